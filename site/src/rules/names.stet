@@ -1,14 +1,17 @@
-// People type the same place in different ways, so names are never compared as they're spelled.
+// The name of a town, a sight or a hotel.
 import text_search
 import unicode
 
-// Ignores case, accents and the spaces at either end.
-pub fn same_name(first: Str, second: Str) -> Bool { name_key(first) == name_key(second) }
+// People type the same place in different ways, so names are compared by a key that ignores case,
+// accents and the spaces at either end.
+pub type Name { pub readonly text: Text, folded: Text }
 
-fn name_key(name: Str) -> Text { text_search.fold(unicode.trim(name)) }
+pub fn Name.new(text: Str) -> Name { Name { text, folded: text_search.fold(unicode.trim(text)) } }
 
-pub fn is_named(name: Str) -> Bool { not unicode.trim(name).is_empty() }
+pub fn Name.matches(self, other: Name) -> Bool { @folded == other.folded }
 
-expect same_name("Ynys Môn", " ynys mon ")
-expect not same_name("Bath", "Baths")
-expect is_named("Bath") and not is_named(" \u{a0}")
+pub fn Name.is_blank(self) -> Bool { @folded.is_empty() }
+
+expect Name("Ynys Môn").matches(Name(" ynys mon "))
+expect not Name("Bath").matches(Name("Baths"))
+expect Name(" \u{a0}").is_blank() and not Name("Bath").is_blank()

@@ -1,21 +1,21 @@
 // A tour and its days. A day knows nothing of its own position, so it can go anywhere.
 import ./calendar { Departure }
-import ./names { is_named, same_name }
+import ./names { Name }
 
 pub data Day {
   key id: Int,
   title: Text = "",
   // The town that the morning was written for. If it's blank, the day can start anywhere.
-  starts_in: Text = "",
-  visits: List<Text> = [],
-  ends_in: Text = "",
+  starts_in: Name = Name(""),
+  visits: List<Name> = [],
+  ends_in: Name = Name(""),
   // If it's blank, the day has no overnight stop.
-  hotel: Text = "",
+  hotel: Name = Name(""),
 }
 
-pub fn Day.is_overnight(self) -> Bool { is_named(@hotel) }
+pub fn Day.is_overnight(self) -> Bool { not @hotel.is_blank() }
 
-pub fn Day.has_visit(self, name: Str) -> Bool { @visits.any(visit => same_name(visit, name)) }
+pub fn Day.has_visit(self, name: Name) -> Bool { @visits.any(visit => visit.matches(name)) }
 
 // A day that's dropped from the route is kept as a spare, perhaps for another season.
 pub type Shelf = route | spare
@@ -23,7 +23,7 @@ pub type Shelf = route | spare
 pub type Tour {
   pub title: Text,
   // Where the coach picks everyone up on the first morning.
-  pub origin: Text,
+  pub origin: Name,
   pub departs: Departure,
   pub readonly days: List<Day>,
   pub readonly spare: List<Day>,
@@ -38,7 +38,7 @@ fn uses_of(id: Int, days: [Day], spare: [Day]) -> Int {
 }
 
 pub fn Tour.new(title: Str, origin: Str, departs: Departure) -> Tour {
-  Tour { title, origin, departs, days: [], spare: [], next_id: 1 }
+  Tour { title, origin: Name(origin), departs, days: [], spare: [], next_id: 1 }
 }
 
 pub fn Tour.position_of(self, id: Int) -> Size? { @days.find_where(day => day.id == id) }
