@@ -1,0 +1,23 @@
+// A small tour for tests. It leaves London on Monday 10 May 2027, and its days have the ids 1 to 5.
+import time
+import ./names { Name }
+import ./tour { Day, Tour }
+
+pub fn day(visits: [Str], ends_in: Str, hotel: Str) -> Day {
+  Day {
+    id: 0,
+    visits: visits.map(visit => Name(visit)),
+    ends_in: Name(ends_in),
+    hotel: Name(hotel),
+  }
+}
+
+pub fn five_days() -> Tour {
+  var tour = Tour("Test", "London", time.Date { year: 2027, month: 5, day: 10 })
+  _ = tour.add(0, day(["Stonehenge"], "Bath", "The Swan"))
+  _ = tour.add(1, day(["Roman Baths"], "Bath", "The Swan"))
+  _ = tour.add(2, day(["Conwy Castle", "Bodnant Garden"], "Conwy", "Quay Hotel"))
+  _ = tour.add(3, day(["Wells Cathedral"], "Bath", "The Crescent"))
+  _ = tour.add(4, day([], "London", ""))
+  tour
+}

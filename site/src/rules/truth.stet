@@ -1,0 +1,78 @@
+// What it takes for a phrase to be true. These definitions never run. They're the standard that
+// judge.stet is proved against, so they're kept apart from it and as plain as they can be.
+import ./calendar { weekday_at }
+import ./meaning { Rank, Saying, Scope, Side }
+import ./tour { Day, Tour }
+
+// Whether a phrase on the day at `today` is true of the day at `position`.
+pub spec fn is_true(tour: Tour, today: Size, position: Size, side: Side, says: Saying) -> Bool {
+  position < tour.days.size and is_on_side(today, position, side) and match says {
+    :days_away(gap) | :near_day(gap) => position == today + gap
+    // A weekday's name can only pick out a day that's less than a week away.
+    :weekday(name) => weekday_at(tour.departs, position) == name and -7 < position - today < 7
+    :fixed_weekday(name) => weekday_at(tour.departs, position) == name
+    :day_number(number) => number == position + 1
+    :some_time => true
+    :night(scope, rank) => has_rank(tour.days, position, scope, rank)
+    :stay_length(scope, nights) => any first in 0..=position {
+      is_whole_stay(tour.days, position, scope, first, first + nights)
+    }
+    :tour_nights(nights) => nights == tour.days.count(day => not day.hotel.is_blank())
+    :tour_days(days) => days == tour.days.size
+    :reaching_town(town, is_return) => {
+      spec was_there = tour.origin.matches(town)
+        or tour.days[..position].any(day => day.ends_in.matches(town) or day.has_visit(town))
+      spec day = tour.days[position]
+      (day.ends_in.matches(town) or day.has_visit(town)) and is_return == was_there
+    }
+    :reaching_hotel(is_return) => {
+      spec day = tour.days[position]
+      not day.hotel.is_blank()
+        and is_return == tour.days[..position].any(other => counts(other, :same_hotel, day))
+    }
+    :leaving(town) =>
+      town.matches(if position == 0 { tour.origin } else { tour.days[position - 1].ends_in })
+  }
+}
+
+pub spec fn is_on_side(today: Size, position: Size, side: Side) -> Bool {
+  match side {
+    :back => position < today
+    :same_day => position == today
+    :ahead => position > today
+  }
+}
+
+// Whether the night of `day` is one of those that a phrase about `subject` counts.
+pub spec fn counts(day: Day, scope: Scope, subject: Day) -> Bool {
+  not day.hotel.is_blank() and match scope {
+    :whole_tour => true
+    :town(name) => day.ends_in.matches(name)
+    :hotel(name) => day.hotel.matches(name) and day.ends_in.matches(subject.ends_in)
+    :same_town => day.ends_in.matches(subject.ends_in)
+    :same_hotel => day.hotel.matches(subject.hotel) and day.ends_in.matches(subject.ends_in)
+  }
+}
+
+pub spec fn has_rank(days: [Day], position: Size, scope: Scope, rank: Rank) -> Bool {
+  require position < days.size
+
+  spec subject = days[position]
+  spec earlier = days[..position].count(day => counts(day, scope, subject))
+  spec later = days[position + 1..].count(day => counts(day, scope, subject))
+  counts(subject, scope, subject) and match rank {
+    :nth(number) => earlier == number - 1
+    :nth_of(number, total) => earlier == number - 1 and later == total - number
+    :last => later == 0
+    :only => earlier == 0 and later == 0
+  }
+}
+
+// Whether the days from `first` up to `end` include `position`, and are one unbroken stay that
+// can't be made any longer.
+pub spec fn is_whole_stay(days: [Day], position: Size, scope: Scope, first: Int, end: Int) -> Bool {
+  0 <= first <= position < end <= days.size
+    and (every other in first..end { counts(days[other], scope, days[position]) })
+    and (first == 0 or not counts(days[first - 1], scope, days[position]))
+    and (end == days.size or not counts(days[end], scope, days[position]))
+}
