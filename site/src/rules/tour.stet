@@ -1,6 +1,7 @@
 // A tour and its days. A day knows nothing of its own position, so it can go anywhere.
 import ./calendar { Departure }
 import ./names { Name }
+import ./prose { Piece }
 
 pub data Day {
   key id: Int,
@@ -11,6 +12,7 @@ pub data Day {
   ends_in: Name = Name(""),
   // If it's blank, the day has no overnight stop.
   hotel: Name = Name(""),
+  prose: List<Piece> = [],
 }
 
 pub fn Day.is_overnight(self) -> Bool { not @hotel.is_blank() }

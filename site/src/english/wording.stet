@@ -1,0 +1,83 @@
+// Puts a meaning into words, in the style of the words that it replaces.
+import unicode
+import ../rules/meaning { Rank, Saying }
+import ../rules/prose { Phrase }
+import ./numbers
+
+pub fn words_for(says: Saying, phrase: Phrase) -> Text {
+  in_case_of(phrase.words, lower_case_words(says, phrase))
+}
+
+fn lower_case_words(says: Saying, phrase: Phrase) -> Text {
+  match says {
+    :days_away(gap) => days_away(gap, phrase)
+    :weekday(day) => if phrase.grammar == :adverb { "on {day.label}" } else { day.label }
+    :day_number(number) => "day {figure(number, phrase)}"
+    :night(_, rank) => ranked_night(rank, phrase)
+    :stay_length(_, nights) | :tour_nights(nights) => length(nights, "night", phrase)
+    :tour_days(days) => length(days, "day", phrase)
+    :reaching_town(_, is_return) => reaching(is_return, "in", phrase)
+    :reaching_hotel(is_return) => reaching(is_return, "at", phrase)
+    // These have no other wording. They're true as they stand, or else they're flagged.
+    :near_day(_) | :fixed_weekday(_) | :some_time | :leaving(_) => phrase.words
+  }
+}
+
+fn days_away(gap: Int, phrase: Phrase) -> Text {
+  match gap {
+    -1 => "yesterday"
+    0 => "today"
+    1 => "tomorrow"
+    _ if gap < 0 => "{figure(-gap, phrase)} days ago"
+    else => "in {figure(gap, phrase)} days"
+  }
+}
+
+fn ranked_night(rank: Rank, phrase: Phrase) -> Text {
+  match rank {
+    :nth(number) => "{numbers.ordinal(number)} night"
+    :nth_of(number, total) => "{numbers.ordinal(number)} of {figure(total, phrase)} nights"
+    :last => "last night"
+    :only => "only night"
+  }
+}
+
+fn length(count: Int, unit: Str, phrase: Phrase) -> Text {
+  number = figure(count, phrase)
+  match phrase.grammar {
+    :compound => "{number}-{unit}"
+    :compound_with_article => "{numbers.article(count)} {number}-{unit}"
+    else => if count == 1 { "{number} {unit}" } else { "{number} {unit}s" }
+  }
+}
+
+fn reaching(is_return: Bool, preposition: Str, phrase: Phrase) -> Text {
+  if phrase.grammar == :participle {
+    if is_return { "returning to" } else { "arriving {preposition}" }
+  } else {
+    if is_return { "return to" } else { "arrive {preposition}" }
+  }
+}
+
+// A writer who used digits gets digits.
+fn figure(number: Int, phrase: Phrase) -> Text {
+  if phrase.words.bytes.any(byte => byte.is_digit()) {
+    "{number}"
+  } else {
+    numbers.cardinal(number)
+  }
+}
+
+fn in_case_of(model: Str, words: Str) -> Text {
+  if model == unicode.upper(model) { return unicode.upper(words) }
+  if model.first_bytes(1) != model.first_bytes(1).lower_ascii() {
+    capitalized(words)
+  } else {
+    words
+  }
+}
+
+pub fn capitalized(words: Str) -> Text {
+  first = words.first_bytes(1)
+  first.upper_ascii() + words[first.size..]
+}

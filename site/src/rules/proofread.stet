@@ -1,0 +1,74 @@
+// Turns a day's saved prose into what the brochure shows today. The saved prose isn't changed, so
+// putting the days back in their old order brings back the writer's own words.
+import ../english/wording
+import ./judge { Problem, holds, judge }
+import ./meaning { Meaning }
+import ./prose { Phrase, Piece }
+import ./route { Snag, snags }
+import ./tour { Day, Tour }
+
+pub type Status = as_written | rewritten(was: Text) | flagged(Problem)
+
+pub data Span { piece: Piece, status: Status }
+
+// A day as it reads in its present place.
+pub data Proof { position: Size, day: Day, spans: List<Span>, snags: List<Snag> }
+
+pub fn Proof.flag_count(self) -> Int {
+  @snags.size + @spans.count(span => span.status is :flagged(_))
+}
+
+pub fn Proof.rewrite_count(self) -> Int { @spans.count(span => span.status is :rewritten(_)) }
+
+pub fn Proof.pieces(self) -> List<Piece> { @spans.map(span => span.piece) }
+
+// Every linked phrase agrees with the current order of days, or is flagged in the writer's own
+// words. A rewrite keeps the phrase's subject and the words around it. Nothing else is touched.
+spec fn is_faithful(tour: Tour, today: Size, saved: Piece, span: Span) -> Bool {
+  match (saved, span.piece, span.status) {
+    (:phrase(written), _, :flagged(_)) =>
+      span.piece == saved and not holds(tour, today, written.meaning)
+    (:phrase(written), :phrase(shown), :rewritten(_)) => holds(tour, today, shown.meaning)
+      and shown == Phrase {
+        ..written,
+        words: shown.words,
+        meaning: Meaning { ..written.meaning, says: shown.meaning.says },
+      }
+    (:phrase(written), _, :as_written) =>
+      span.piece == saved and holds(tour, today, written.meaning)
+    else => saved is not :phrase(_) and span == Span { piece: saved, status: :as_written }
+  }
+}
+
+pub fn proofread(tour: Tour) -> List<Proof> {
+  claim result.size == tour.days.size
+  claim every today, proof in result {
+    proof.position == today
+      and proof.day == tour.days[today]
+      and proof.spans.size == proof.day.prose.size
+      and every at, span in proof.spans { is_faithful(tour, today, proof.day.prose[at], span) }
+  }
+
+  List.filled_by(tour.days.size, today => Proof {
+    position: today,
+    day: tour.days[today],
+    spans: tour.days[today].prose.map(piece => read_piece(tour, today, piece)),
+    snags: snags(tour, today),
+  })
+}
+
+fn read_piece(tour: Tour, today: Size, piece: Piece) -> Span {
+  require today < tour.days.size
+  claim is_faithful(tour, today, piece, result)
+
+  :phrase(phrase) = piece else return Span { piece, status: :as_written }
+  match judge(tour, today, phrase.meaning) {
+    :agrees => Span { piece, status: :as_written }
+    :flag(problem) => Span { piece, status: :flagged(problem) }
+    :rewrite(says) => {
+      words = wording.words_for(says, phrase)
+      shown = Phrase { ..phrase, words, meaning: Meaning { ..phrase.meaning, says } }
+      Span { piece: :phrase(shown), status: :rewritten(phrase.text()) }
+    }
+  }
+}
