@@ -1,0 +1,107 @@
+// Splits prose into words, clauses and sentences, so that phrases can be looked for in it.
+import text_search
+import unicode
+
+// What stands between a word and the one before it.
+pub type Joint = space | hyphen | apostrophe | pause | stop
+
+// `start` and `end` count bytes of the text, and `word` is in lower case with no accents.
+pub data Token {
+  start: Size,
+  end: Size,
+  word: Text,
+  is_capitalized: Bool,
+  joint: Joint,
+  clause: Int,
+  sentence: Int,
+}
+
+pub data Passage { text: Text, tokens: List<Token> }
+
+pub fn Passage.new(text: Str) -> Passage {
+  var passage = Passage { text, tokens: [] }
+  var start: Size? = none
+  for (at, character) in unicode.char_indices(text) {
+    if unicode.is_word_char(character) {
+      if start is none { start = at }
+    } else if start.take() is some(from) {
+      passage.add_word(from, at)
+    }
+  }
+
+  if start is some(from) { passage.add_word(from, text.size) }
+  passage
+}
+
+fn Passage.add_word(edit self, start: Size, end: Size) {
+  written = @text[start..end]
+  word = text_search.fold(written)
+  is_capitalized = unicode.lower(written) != written
+  var token = Token { start, end, word, is_capitalized, joint: :stop, clause: 0, sentence: 0 }
+  if @tokens.last() is some(last) {
+    token.joint = joint_between(last.word, @text[last.end..start])
+    token.sentence = last.sentence + (if token.joint == :stop { 1 } else { 0 })
+    token.clause = last.clause + (if starts_clause(token) { 1 } else { 0 })
+  }
+
+  @tokens.push(token)
+}
+
+fn joint_between(previous: Str, gap: Str) -> Joint {
+  if gap is "-" | "‑" { return :hyphen }
+  if gap is "'" | "’" | "' " | "’ " { return :apostrophe }
+  if gap is "." | ". " and previous is "st" | "mt" { return :space }
+  if gap.bytes.any(byte => byte is '.' | '!' | '?' | '\n') { return :stop }
+  if unicode.trim(gap).is_empty() { :space } else { :pause }
+}
+
+// In "the castle, which we saw yesterday", the comma doesn't change the subject.
+fn starts_clause(token: Token) -> Bool {
+  match token.joint {
+    :stop => true
+    :pause => token.word is not "which" | "where"
+    else => token.word is "and" | "but" | "then" | "while"
+  }
+}
+
+// The word at a position, if it runs on from the one before with no punctuation. Otherwise "".
+pub fn Passage.next(self, at: Size) -> Str {
+  if at < @tokens.size and @tokens[at].joint is not :pause | :stop { @tokens[at].word } else { "" }
+}
+
+// The word that runs on into the one at a position, or "".
+pub fn Passage.previous(self, at: Size) -> Str {
+  if at > 0 and @next(at) != "" { @tokens[at - 1].word } else { "" }
+}
+
+pub fn Passage.has_joint(self, at: Size, joint: Joint) -> Bool { @tokens.get(at)?.joint == joint }
+
+// If one of the wordings begins at this position, returns the position after it.
+pub fn Passage.after(self, at: Size, wordings: [Str]) -> Size? {
+  for wording in wordings {
+    var end = at
+    for word in wording.words() {
+      found = if end == at { @tokens.get(at)?.word == word } else { @next(end) == word }
+      if not found {
+        end = at
+        break
+      }
+
+      end += 1
+    }
+
+    if end > at { return end }
+  }
+
+  none
+}
+
+// The same, for words that have to run on from the one before.
+pub fn Passage.then(self, at: Size, wordings: [Str]) -> Size? {
+  if @next(at) == "" { none } else { @after(at, wordings) }
+}
+
+// The text from the start of one word to the end of the word before `end`.
+pub fn Passage.quote(self, first: Size, end: Size) -> Str {
+  @text[@tokens[first].start..@tokens[end - 1].end]
+}
