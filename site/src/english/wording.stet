@@ -34,12 +34,15 @@ fn days_away(gap: Int, phrase: Phrase) -> Text {
 }
 
 fn ranked_night(rank: Rank, phrase: Phrase) -> Text {
-  match rank {
-    :nth(number) => "{numbers.ordinal(number)} night"
-    :nth_of(number, total) => "{numbers.ordinal(number)} of {figure(total, phrase)} nights"
-    :last => "last night"
-    :only => "only night"
+  night = if phrase.words.lower_ascii().contains("evening") { "evening" } else { "night" }
+  words = match rank {
+    :nth(number) => "{numbers.ordinal(number)} {night}"
+    :nth_of(number, total) => "{numbers.ordinal(number)} of {figure(total, phrase)} {night}s"
+    :last => "last {night}"
+    :only => "only {night}"
   }
+
+  if phrase.grammar == :possessive { "our {words}" } else { words }
 }
 
 fn length(count: Int, unit: Str, phrase: Phrase) -> Text {

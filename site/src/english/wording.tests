@@ -28,3 +28,6 @@ expect replacing("two-night", :stay_length(:same_town, 3), grammar: :compound) =
 expect replacing("A seven-day", :tour_days(8), grammar: :compound_with_article) == "An eight-day"
 expect replacing("return to", :reaching_town(Name("Bath"), false)) == "arrive in"
 expect replacing("Arriving at", :reaching_hotel(true), grammar: :participle) == "Returning to"
+
+expect replacing("a final evening", :night(:same_town, :nth(2)), grammar: :possessive)
+  == "our second evening"

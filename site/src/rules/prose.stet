@@ -14,6 +14,7 @@ pub data Phrase { lead: Text, words: Text, tail: Text, grammar: Grammar, meaning
 pub type Grammar =
   | plain
   | adverb  // A weekday needs "on" here: "yesterday evening" becomes "on Monday evening".
+  | possessive  // The words bring their own "our": "a final night" becomes "our second night".
   | participle  // "returning to"
   | compound  // "two-night"
   | compound_with_article  // "a two-night"

@@ -1,0 +1,83 @@
+import ../rules/fixtures { five_days }
+import ../rules/meaning { Scope }
+import ../rules/names { Name }
+
+// Each phrase that's found, and what it says.
+fn spotted(text: Str) -> List<(Text, Saying)> {
+  passage = Passage(text)
+  find_spots(passage, Places(five_days()))
+    .map(spot => (Text(passage.quote(spot.first, spot.end)), spot.says))
+}
+
+fn reads(text: Str, phrase: Str, says: Saying) -> Bool { spotted(text) == [(Text(phrase), says)] }
+
+fn bath() -> Scope { :town(Name("Bath")) }
+
+test "days are counted back and ahead" {
+  expect reads("It rained yesterday.", "yesterday", :days_away(-1))
+  expect reads("The day after tomorrow we sail", "The day after tomorrow", :days_away(2))
+  expect reads("As 3 days ago", "3 days ago", :days_away(-3))
+  expect reads("We sail in two days’ time", "in two days’ time", :days_away(2))
+  expect reads("More on day four", "day four", :day_number(4))
+}
+
+test "a day that's used as a noun can't become a count" {
+  expect reads("After yesterday’s climb", "yesterday’s", :near_day(-1))
+  expect reads("Rest until tomorrow", "tomorrow", :near_day(1))
+  expect reads("Tomorrow is free", "Tomorrow", :near_day(1))
+  expect reads("We sail tomorrow morning", "tomorrow morning", :near_day(1))
+  expect reads("We dined well last night", "last night", :near_day(-1))
+}
+
+test "a market keeps its weekday, and a morning doesn't" {
+  expect reads("On Friday morning", "Friday", :weekday(:friday))
+  expect reads("The Saturday morning market", "Saturday morning market", :fixed_weekday(:saturday))
+  expect reads("On Good Friday", "Friday", :fixed_weekday(:friday))
+}
+
+test "nights are ranked and counted" {
+  expect reads("It’s our last night in Bath.", "our last night in Bath", :night(bath(), :last))
+  expect reads("Our second night is quiet", "Our second night", :night(:whole_tour, :nth(2)))
+  expect reads("A final evening here", "A final evening here", :night(:same_town, :last))
+  expect reads(
+    "For the first of two nights",
+    "the first of two nights",
+    :night(:same_town, :nth_of(1, 2)),
+  )
+  expect reads("We have three nights in Bath", "three nights in Bath", :stay_length(bath(), 3))
+  expect reads("Check in for 2 nights", "2 nights", :stay_length(:same_hotel, 2))
+  expect reads(
+    "A two-night stay at the Swan",
+    "A two-night stay at the Swan",
+    :stay_length(:hotel(Name("The Swan")), 2),
+  )
+  expect reads("This five-day tour", "five-day tour", :tour_days(5))
+}
+
+test "towns are reached and left" {
+  expect reads("We return to Bath", "return to Bath", :reaching_town(Name("Bath"), true))
+  expect reads(
+    "Arriving in Conwy, we rest",
+    "Arriving in Conwy",
+    :reaching_town(Name("Conwy"), false),
+  )
+  expect reads("We head back to our hotel", "head back to our hotel", :reaching_hotel(true))
+  expect reads("We leave London early", "leave London", :leaving(Name("London")))
+}
+
+test "lookalikes are left alone" {
+  text = each(
+    "The first night of the Proms",
+    "Our last night in Wales",
+    "The next two nights in Bath",
+    "For twenty-one nights",
+    "One night in 1643",
+    "Closed on Mondays",
+    "On our return to Bath",
+    "Within reach of Bath",
+    "We leave Conwy Castle",
+    "A day 3 miles long",
+  )
+
+  expect spotted(text).is_empty()
+}

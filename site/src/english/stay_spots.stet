@@ -1,0 +1,159 @@
+// Wordings about nights and towns: "our last night in Bath", "three nights", "we return to".
+import ../rules/meaning { Rank, Saying, Scope }
+import ../rules/prose { Grammar }
+import ./numbers
+import ./passage { Passage }
+import ./places { Places }
+import ./spots { Spot }
+import ./time_spots { count_at, words_for_tour }
+
+const the_hotel: List<Text> = ["our hotel", "your hotel", "the hotel", "this hotel"]
+
+const ways_back: List<Text> = [
+  "return to", "head back to", "drive back to", "travel back to", "come back to", "go back to",
+  "arrive back in", "arrive back at", "returning to", "heading back to",
+]
+
+const ways_in: List<Text> = [
+  "arrive in", "arrive at", "reach", "arriving in", "arriving at", "reaching",
+]
+
+const ways_out: List<Text> = [
+  "leave", "leaving", "depart from", "depart", "departing from", "departing", "set off from",
+  "set out from", "breakfast in", "wake up in", "wake in",
+]
+
+pub fn spot_at(passage: Passage, places: Places, at: Size) -> Spot? {
+  ranked_night(passage, places, at)
+    else counted_nights(passage, places, at)
+    else hyphenated_length(passage, places, at)
+    else reaching(passage, places, at)
+    else leaving(passage, places, at)
+}
+
+fn ranked_night(passage: Passage, places: Places, at: Size) -> Spot? {
+  opener = passage.tokens[at].word
+  if opener is not "our" | "your" | "the" | "a" | "one" { return none }
+  (rank, words_end) = try rank_at(passage, passage.then(at + 1, ["very"]) else at + 1)
+  (scope, end) = scope_at(passage, places, words_end) else {
+    // "The first night" may be a play's, and "our last night in Wales" isn't the tour's last.
+    if passage.next(words_end) is "in" | "at" | "of" | "on" { return none }
+    if rank is :nth_of(_, _) {
+      (Scope.same_town, words_end)
+    } else if opener == "the" {
+      return none
+    } else {
+      (Scope.whole_tour, words_end)
+    }
+  }
+
+  spot = Spot { ..Spot(at, words_end, :night(scope, rank)), end }
+  if opener is "a" | "one" {
+    Spot { ..spot, grammar: :possessive }
+  } else {
+    Spot { ..spot, words_first: at + 1 }
+  }
+}
+
+// Reads "second night", "final evening" or "first of two nights".
+fn rank_at(passage: Passage, at: Size) -> (Rank, Size)? {
+  word = passage.next(at)
+  if numbers.read_ordinal(word) is some(number)
+      and passage.then(at + 1, ["of our", "of your", "of"]) is some(next) {
+    total = try count_at(passage, next)
+    return (Rank.nth_of(number, total), try passage.then(next + 1, ["nights"]))
+  }
+
+  end = try passage.then(at + 1, ["night", "evening"])
+  match word {
+    "last" | "final" => (Rank.last, end)
+    "only" => (Rank.only, end)
+    else => (Rank.nth(try numbers.read_ordinal(word)), end)
+  }
+}
+
+// Reads "in Bath", "at the Swan", "here" or "of the tour".
+fn scope_at(passage: Passage, places: Places, at: Size) -> (Scope, Size)? {
+  if passage.next(at) == "here" { return (Scope.same_town, at + 1) }
+  place = try passage.then(at, ["in", "at", "on", "of"])
+  if places.hotel_at(passage, place) is some((name, end)) { return (Scope.hotel(name), end) }
+  if places.town_at(passage, place) is some((name, end)) { return (Scope.town(name), end) }
+  if passage.then(place, the_hotel) is some(end) { return (Scope.same_hotel, end) }
+  noun = try passage.then(place, ["the", "our", "your", "this"])
+  (Scope.whole_tour, try passage.then(noun, words_for_tour))
+}
+
+fn counted_nights(passage: Passage, places: Places, at: Size) -> Spot? {
+  count = try count_at(passage, at)
+  if passage.has_joint(at + 1, :hyphen) { return none }
+  words_end = try passage.then(at + 1, ["nights", "night"])
+
+  // "The next two nights" may be only a part of the stay.
+  if passage.previous(at) is "first" | "last" | "final" | "next" | "further" | "another" | "of" {
+    return none
+  }
+
+  if scope_at(passage, places, words_end) is some((scope, end)) {
+    return Spot { ..Spot(at, words_end, length_of(scope, count)), end }
+  }
+
+  is_stay = passage.previous(at) is "for" | "stay" and passage.next(words_end) != "only"
+  if not is_stay or passage.next(words_end) is "in" | "on" { return none }
+  Spot(at, words_end, :stay_length(:same_hotel, count))
+}
+
+fn length_of(scope: Scope, nights: Int) -> Saying {
+  if scope == :whole_tour { :tour_nights(nights) } else { :stay_length(scope, nights) }
+}
+
+// Reads "a two-night stay" or "eight-day tour".
+fn hyphenated_length(passage: Passage, places: Places, at: Size) -> Spot? {
+  has_article = passage.tokens[at].word is "a" | "an" and passage.next(at + 1) != ""
+  number = if has_article { at + 1 } else { at }
+  count = try count_at(passage, number)
+  if not passage.has_joint(number + 1, :hyphen) { return none }
+  (unit, noun) = (passage.next(number + 1), number + 2)
+  (says, end) = if passage.then(noun, words_for_tour) is some(end) and unit is "day" | "night" {
+    (if unit == "day" { Saying.tour_days(count) } else { Saying.tour_nights(count) }, end)
+  } else if unit == "night" and passage.next(noun) == "stay" {
+    (scope, end) = scope_at(passage, places, noun + 1) else (Scope.same_hotel, noun + 1)
+    (length_of(scope, count), end)
+  } else {
+    return none
+  }
+
+  grammar = if has_article { Grammar.compound_with_article } else { Grammar.compound }
+  Spot { ..Spot(at, noun, says), end, grammar }
+}
+
+fn reaching(passage: Passage, places: Places, at: Size) -> Spot? {
+  // In "our return to Bath" it's a noun, which "arrive in" couldn't replace.
+  if passage.previous(at) is "our" | "your" | "the" | "a" | "their" | "his" | "her" | "of"
+      | "within" {
+    return none
+  }
+
+  back = passage.after(at, ways_back)
+  words_end = try (back else passage.after(at, ways_in))
+  grammar = if passage.tokens[at].word.ends_with("ing") {
+    Grammar.participle
+  } else {
+    Grammar.plain
+  }
+
+  if places.town_at(passage, words_end) is some((town, end)) {
+    return Spot { ..Spot(at, words_end, :reaching_town(town, back is not none)), end, grammar }
+  }
+
+  if passage.then(words_end, the_hotel) is some(end) {
+    return Spot { ..Spot(at, words_end, :reaching_hotel(back is not none)), end, grammar }
+  }
+
+  // Going back to a sight is a look back at the first visit.
+  time_spots.looking(:back, at, try back)
+}
+
+fn leaving(passage: Passage, places: Places, at: Size) -> Spot? {
+  (town, end) = try places.town_at(passage, try passage.after(at, ways_out))
+  Spot(at, end, :leaving(town))
+}

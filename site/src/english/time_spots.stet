@@ -1,0 +1,146 @@
+// Wordings that say when something happens: "yesterday", "on Friday", "we saw".
+import ../rules/calendar { Weekday }
+import ../rules/meaning { Side }
+import ./numbers
+import ./passage { Passage }
+import ./spots { Spot }
+
+pub const words_for_tour: List<Text> = ["tour", "trip", "holiday", "journey", "break", "itinerary"]
+
+const verbs_of_seeing: List<Text> = ["see", "visit", "tour", "explore"]
+
+const verbs_of_having_seen: List<Text> = [
+  "saw", "seen", "visited", "toured", "explored", "admired", "passed", "climbed", "glimpsed",
+  "walked", "rode", "enjoyed", "discovered",
+]
+
+const parts_of_day: List<Text> = ["morning", "afternoon", "evening", "night", "lunchtime"]
+
+// These happen on their own day of the week, wherever the tour is.
+const weekly_events: List<Text> = [
+  "market", "markets", "roast", "lunch", "brunch", "service", "mass", "evensong", "fair", "matinee",
+  "concert", "parade",
+]
+
+pub fn spot_at(passage: Passage, at: Size) -> Spot? {
+  named_day(passage, at)
+    else last_night(passage, at)
+    else counted_days(passage, at)
+    else weekday(passage, at)
+    else day_number(passage, at)
+    else vague_time(passage, at)
+    else tensed_verb(passage, at)
+}
+
+fn named_day(passage: Passage, at: Size) -> Spot? {
+  wordings = [
+    ("the day before yesterday", -2),
+    ("yesterday", -1),
+    ("today", 0),
+    ("tomorrow", 1),
+    ("the day after tomorrow", 2),
+  ]
+
+  for (wording, gap) in wordings {
+    end = passage.after(at, [wording]) else continue
+    return Spot { ..suited_to_sentence(passage, at, end, gap), needs_visit: gap == 0 }
+  }
+
+  none
+}
+
+// Looks at the words on either side, to see whether "in two days" could take this day's place.
+fn suited_to_sentence(passage: Passage, first: Size, end: Size, gap: Int) -> Spot {
+  near = Spot(first, end, :near_day(gap))
+  follows_preposition = passage.previous(first) is "until" | "till" | "for" | "of" | "from" | "by"
+    | "before" | "after" | "since" | "to"
+  tail_end = passage.then(end, parts_of_day) else end
+  if passage.next(tail_end) == "s" { return Spot { ..near, end: tail_end + 1 } }
+  is_subject = passage.previous(first) is "" | "and" | "but" | "as" | "because"
+    and passage.next(tail_end) is "is" | "was" | "will" | "brings" | "takes" | "sees" | "begins"
+      | "starts"
+  if follows_preposition or is_subject { return Spot { ..near, end: tail_end } }
+  if tail_end > end or passage.previous(first) is "early" | "late" | "earlier" | "later" {
+    return Spot { ..near, end: tail_end, grammar: :adverb }
+  }
+
+  Spot(first, end, :days_away(gap))
+}
+
+fn last_night(passage: Passage, at: Size) -> Spot? {
+  _ = try passage.after(at, ["last night"])
+  if passage.previous(at) is "our" | "your" | "their" | "his" | "her" | "the" | "this" | "a" | "one"
+      | "very" | "s" {
+    return none
+  }
+
+  suited_to_sentence(passage, at, at + 1, -1)
+}
+
+fn counted_days(passage: Passage, at: Size) -> Spot? {
+  if count_at(passage, at) is some(count)
+      and passage.then(at + 1, ["days ago", "nights ago"]) is some(end) {
+    return Spot(at, end, :days_away(-count))
+  }
+
+  if passage.tokens[at].word != "in" or passage.next(at + 1) == "" { return none }
+  count = try count_at(passage, at + 1)
+  if passage.then(at + 2, ["days time"]) is some(end) { return Spot(at, end, :days_away(count)) }
+  end = try passage.then(at + 2, ["days"])
+  Spot { ..Spot(at, end, :days_away(count)), needs_visit: passage.previous(at) != "" }
+}
+
+// Half of "twenty-one", "2-3" or "two or three" isn't a count.
+pub fn count_at(passage: Passage, at: Size) -> Int? {
+  if passage.has_joint(at, :hyphen) or passage.previous(at) == "or" { return none }
+  count = try numbers.read_cardinal((try passage.tokens.get(at)).word)
+  if count > 0 { count } else { none }
+}
+
+fn weekday(passage: Passage, at: Size) -> Spot? {
+  day = try Weekday.from_name(passage.tokens[at].word)
+  after = passage.then(at + 1, parts_of_day) else at + 1
+  noun = if passage.next(after) == "s" { after + 1 } else { after }
+  if passage.then(noun, weekly_events) is some(end) {
+    return Spot { ..Spot(at, at + 1, :fixed_weekday(day)), end }
+  }
+
+  if passage.previous(at) is "every" | "each" | "easter" | "good" | "palm" | "holiday" {
+    return Spot(at, at + 1, :fixed_weekday(day))
+  }
+
+  Spot(at, at + 1, :weekday(day))
+}
+
+fn day_number(passage: Passage, at: Size) -> Spot? {
+  is_label = passage.tokens[at].is_capitalized
+    or passage.previous(at) is "on" | "of" | "until" | "from" | "by"
+  if passage.tokens[at].word != "day" or not is_label or passage.next(at + 1) == "" { return none }
+  if passage.has_joint(at + 2, :hyphen) { return none }
+  Spot(at, at + 2, :day_number(try count_at(passage, at + 1)))
+}
+
+fn vague_time(passage: Passage, at: Size) -> Spot? {
+  word = passage.tokens[at].word
+  if word is not "earlier" | "later" { return none }
+  noun = try passage.then(try passage.then(at + 1, ["in", "on"]), ["the", "our", "your", "this"])
+  end = try passage.then(noun, words_for_tour)
+  looking(if word == "earlier" { :back } else { :ahead }, at, end)
+}
+
+fn tensed_verb(passage: Passage, at: Size) -> Spot? {
+  if past_verb_at(passage, at) is some(end) { return looking(:back, at, end) }
+  verb = try passage.after(at, ["we will", "we ll", "we shall", "you will", "you ll"])
+  looking(:ahead, at, try passage.then(verb, verbs_of_seeing))
+}
+
+// Finds a verb such as "we saw" or "having visited", and returns the position after it.
+pub fn past_verb_at(passage: Passage, at: Size) -> Size? {
+  subjects = ["we have", "we ve", "you have", "you ve", "we", "you", "having"]
+  verb = try passage.after(at, subjects)
+  passage.then(passage.then(verb, ["already", "first"]) else verb, verbs_of_having_seen)
+}
+
+pub fn looking(side: Side, first: Size, end: Size) -> Spot {
+  Spot { ..Spot(first, end, :some_time), side, needs_visit: true }
+}
