@@ -105,3 +105,19 @@ pub fn Passage.then(self, at: Size, wordings: [Str]) -> Size? {
 pub fn Passage.quote(self, first: Size, end: Size) -> Str {
   @text[@tokens[first].start..@tokens[end - 1].end]
 }
+
+// How many words start before this byte of the text, which is the position of one that starts
+// there.
+pub fn Passage.words_before(self, byte: Size) -> Size {
+  @tokens.partition_point(token => token.start < byte)
+}
+
+// The positions of the words in the same clause as this one.
+pub fn Passage.clause_around(self, at: Size) -> List<Size> {
+  clause = @tokens[at].clause
+  first = @tokens.partition_point(token => token.clause < clause)
+  List.filled_by(
+    @tokens.partition_point(token => token.clause <= clause) - first,
+    step => first + step,
+  )
+}

@@ -11,9 +11,9 @@ data Sight { place: Place, day_id: Int, position: Size? }
 
 pub type Places { towns: List<Place>, hotels: List<Place>, sights: List<Sight> }
 
-// A visit that's named by the word at `at`. A weak mention is a bare noun, such as "a castle",
-// which may be no more than a coincidence.
-pub data Mention { at: Size, name: Name, day_id: Int, position: Size?, is_weak: Bool }
+// A visit that's named by the words from `at` up to `end`. A weak mention is a bare noun, such as
+// "a castle", which may be no more than a coincidence.
+pub data Mention { at: Size, end: Size, name: Name, day_id: Int, position: Size?, is_weak: Bool }
 
 pub fn Places.new(tour: Tour) -> Places {
   days = tour.days + tour.spare
@@ -81,7 +81,7 @@ pub fn Places.mentions(self, passage: Passage) -> List<Mention> {
       taken_until = at + longest
       found += named
         .filter(sight => sight.place.words.size == longest)
-        .map(sight => sight.mention(at, false))
+        .map(sight => sight.mention(at, at + longest, false))
     } else {
       found += @mentions_by_noun(passage, at)
     }
@@ -99,11 +99,11 @@ fn Places.mentions_by_noun(self, passage: Passage, at: Size) -> List<Mention> {
   if token.is_capitalized and (is_town or not is_definite) { return [] }
   @sights
     .filter(sight => singular(sight.place.noun()) == singular(token.word))
-    .map(sight => sight.mention(at, not is_definite))
+    .map(sight => sight.mention(at, at + 1, not is_definite))
 }
 
 fn singular(noun: Str) -> Str { noun.strip_suffix("s") else noun }
 
-fn Sight.mention(self, at: Size, is_weak: Bool) -> Mention {
-  Mention { at, name: @place.name, day_id: @day_id, position: @position, is_weak }
+fn Sight.mention(self, at: Size, end: Size, is_weak: Bool) -> Mention {
+  Mention { at, end, name: @place.name, day_id: @day_id, position: @position, is_weak }
 }

@@ -1,0 +1,162 @@
+// Links the phrases in a day's prose that aren't linked yet. Existing links are never changed.
+import ../rules/judge { judge, locate }
+import ../rules/meaning { Meaning, Saying, Target, side_of }
+import ../rules/prose { Phrase, Piece }
+import ../rules/tour { Day, Tour }
+import ./marked { Marked }
+import ./spots { Spot, find_spots }
+import ./subjects { Setting, visit_target }
+
+type Linker { setting: Setting, marked: Marked }
+
+pub fn link_day(tour: Tour, today: Size, pieces: [Piece]) -> List<Piece> {
+  marked = Marked.of(pieces)
+  var linker = Linker { setting: Setting(tour, today, marked.text), marked }
+  spots = find_spots(linker.setting.passage, linker.setting.places)
+
+  // The phrases that say when go first, since in "tomorrow we return to Bath" the rest go by them.
+  for spot in spots.filter(spot => spot.tells_when()) {
+    linker.add(spot, linker.setting.timed_meaning(spot) else continue)
+  }
+
+  for spot in spots.filter(spot => not spot.tells_when()) {
+    linker.add(spot, linker.untimed_meaning(spot) else continue)
+  }
+
+  linker.link_other_looks_back()
+  linker.marked.pieces()
+}
+
+pub fn link_tour(edit tour: Tour) {
+  for today in 0..tour.days.size {
+    day = copy tour.days[today]
+    tour.update(Day { ..day, prose: link_day(tour, today, day.prose) })
+  }
+}
+
+fn Linker.add(edit self, spot: Spot, meaning: Meaning) {
+  (text, tokens) = (@setting.passage.text, @setting.passage.tokens)
+  (start, end) = (tokens[spot.first].start, tokens[spot.end - 1].end)
+  (words_start, words_end) = (tokens[spot.words_first].start, tokens[spot.words_end - 1].end)
+  phrase = Phrase {
+    lead: text[start..words_start],
+    words: text[words_start..words_end],
+    tail: text[words_end..end],
+    grammar: spot.grammar,
+    meaning,
+  }
+
+  @marked.add(start, :phrase(phrase))
+}
+
+// A phrase that's been linked, with the positions of its first word and of the word after it.
+data Linked { first: Size, end: Size, meaning: Meaning }
+
+fn Linker.linked_in_sentence(self, at: Size) -> List<Linked> {
+  passage = @setting.passage
+  @marked.marks.filter_map(mark => {
+    :phrase(phrase) = mark.piece else return none
+    first = passage.words_before(mark.start)
+    if first == passage.tokens.size or not @setting.same_sentence(first, at) { return none }
+    Linked { first, end: passage.words_before(mark.end), meaning: phrase.meaning }
+  })
+}
+
+// Whether a phrase in this sentence already follows the day that a visit is on.
+fn Linker.is_followed(self, at: Size, day_id: Int) -> Bool {
+  @linked_in_sentence(at).any(linked => linked.meaning.about is :visit(id, _) and id == day_id)
+}
+
+fn Linker.untimed_meaning(self, spot: Spot) -> Meaning? {
+  if spot.side is some(side) {
+    mention = try @setting.visit_meant(spot, side)
+    if @is_followed(spot.first, mention.day_id) { return none }
+    return Meaning { about: visit_target(mention), side, says: spot.says }
+  }
+
+  meaning = if @time_given(spot) is some(time) {
+    Meaning { ..time, says: spot.says }
+  } else {
+    @without_time(spot)
+  }
+
+  // A day may leave a town that it only visited on the way.
+  position = locate(@setting.tour, @setting.today, meaning.about)
+  if spot.says is :leaving(town)
+      and position is some(at)
+      and @setting.tour.days[at].has_visit(town) {
+    return none
+  }
+
+  // "Our second night" counts the whole tour's, unless it's only true of this town's.
+  if spot.says is :night(:whole_tour, rank)
+      and spot.end == spot.words_end
+      and not @agrees(meaning) {
+    in_town = Meaning { ..meaning, says: :night(:same_town, rank) }
+    if @agrees(in_town) { return in_town }
+  }
+
+  meaning
+}
+
+fn Linker.agrees(self, meaning: Meaning) -> Bool {
+  judge(@setting.tour, @setting.today, meaning) is :agrees
+}
+
+// The phrase that says when this one happens, as in "tomorrow we leave Bath" or "we leave Bath on
+// Friday". Only a night can be looked back on, since the other phrases are in the present tense.
+fn Linker.time_given(self, spot: Spot) -> Meaning? {
+  passage = @setting.passage
+  @linked_in_sentence(spot.first)
+    .last_where(linked => {
+      leads_in = linked.end <= spot.first and @setting.same_clause(linked.end, spot.first)
+      follows = passage.next(spot.end) != ""
+        and linked.first == (passage.then(spot.end, ["on"]) else spot.end)
+      linked.meaning.says is :days_away(_) | :near_day(_) | :weekday(_) | :day_number(_)
+        and (leads_in or follows)
+        and (linked.meaning.side != :back or spot.says is :night(_, _))
+    })
+    .map(linked => linked.meaning)
+}
+
+// With no time given, a phrase is about today, unless it names nights that are spent elsewhere.
+fn Linker.without_time(self, spot: Spot) -> Meaning {
+  (tour, today) = (@setting.tour, @setting.today)
+  here = Meaning { about: :this_day, side: :same_day, says: spot.says }
+  if spot.says is not :night(_, _) | :stay_length(_, _) { return here }
+  if @setting.passage.previous(spot.first) is "after" | "following" {
+    return Meaning { about: :day_before, side: :back, says: spot.says }
+  }
+
+  if judge(tour, today, here) is not :flag(_) { return here }
+  nights = List.filled_by(tour.days.size, at => Meaning {
+    about: @setting.day_target(at),
+    side: side_of(today, at),
+    says: spot.says,
+  })
+
+  nights.first_where(night => @agrees(night)) else here
+}
+
+// "We saw Stonehenge and Conwy Castle" looks back at two days, and one phrase can only follow one.
+// The other visits' names become links of their own.
+fn Linker.link_other_looks_back(edit self) {
+  for mention in copy @setting.mentions {
+    is_earlier = mention.position is some(at) and at < @setting.today
+    shares_name = @setting.mentions.any(other => other.at == mention.at and other != mention)
+    if mention.is_weak
+        or shares_name
+        or not is_earlier
+        or @is_followed(mention.at, mention.day_id) {
+      continue
+    }
+
+    if @linked_in_sentence(mention.at).any(other => other.meaning.side == :back) {
+      @add(Spot(mention.at, mention.end, :some_time), Meaning {
+        about: visit_target(mention),
+        side: :back,
+        says: :some_time,
+      })
+    }
+  }
+}

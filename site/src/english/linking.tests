@@ -1,0 +1,99 @@
+import ../rules/fixtures { five_days }
+import ../rules/prose { text_of }
+
+// Links a text on a day of the test tour, and gives each phrase with the day or visit it's about.
+fn links(day: Size, text: Str) -> List<Text> {
+  tour = five_days()
+  link_day(tour, day - 1, [:words(text)]).filter_map(piece => {
+    :phrase(phrase) = piece else return none
+    subject = match phrase.meaning.about {
+      :this_day => "today"
+      :day_before => "the day before"
+      :day(id) => "day {id}"
+      :visit(_, name) => name.text
+      :unknown => "nothing"
+    }
+
+    state = match judge(tour, day - 1, phrase.meaning) {
+      :agrees => ""
+      :rewrite(_) => " (rewritten)"
+      :flag(_) => " (flagged)"
+    }
+
+    "{phrase.text()}: {subject}{state}"
+  })
+}
+
+test "a time is linked to the visit that its sentence names" {
+  expect links(4, "The castle we saw yesterday was grander than the cathedral.")
+    == ["yesterday: Conwy Castle"]
+  expect links(2, "Tomorrow we see the garden.") == ["Tomorrow: Bodnant Garden"]
+  expect links(1, "On Wednesday we reach Conwy Castle.") == ["Wednesday: Conwy Castle"]
+  expect links(3, "Today we see the castle. Today is fine.") == ["Today: Conwy Castle"]
+}
+
+test "a time that's wrong when it's typed is rewritten or flagged" {
+  expect links(5, "Conwy Castle, which we saw yesterday") == ["yesterday: Conwy Castle (rewritten)"]
+  expect links(2, "The castle we saw yesterday") == ["yesterday: Conwy Castle (flagged)"]
+  expect links(1, "On Wednesday we saw the castle") == ["Wednesday: Conwy Castle (flagged)"]
+  expect links(1, "Tomorrow we sleep in Conwy") == ["Tomorrow: day 3 (rewritten)"]
+  expect links(3, "It is Friday.") == ["Friday: today (rewritten)"]
+  expect links(5, "We rest tomorrow.") == ["tomorrow: nothing (flagged)"]
+}
+
+test "a time with no visit is linked to its day" {
+  expect links(1, "Tomorrow we picnic in a garden.") == ["Tomorrow: day 2"]
+  expect links(3, "The castle is calmer than yesterday.") == ["yesterday: day 2"]
+  expect links(3, "A quiet Wednesday, with Friday to come.")
+    == ["Wednesday: today", "Friday: day 5"]
+  expect links(1, "The castle was built in three days.").is_empty()
+}
+
+test "a look back needs no time at all" {
+  expect links(4, "Like the castle we saw") == ["we saw: Conwy Castle"]
+  expect links(2, "Having seen Conwy Castle") == ["Having seen: Conwy Castle (flagged)"]
+  expect links(3, "The castle we saw this morning").is_empty()
+  expect links(4, "We return to the Roman Baths") == ["return to: Roman Baths"]
+  expect links(5, "We saw Stonehenge and Conwy Castle")
+    == ["We saw: Stonehenge", "Conwy Castle: Conwy Castle"]
+}
+
+test "nights and towns are about today, unless the sentence says otherwise" {
+  expect links(4, "After the castle we saw yesterday, we return to Bath.")
+    == ["yesterday: Conwy Castle", "return to Bath: today"]
+  expect links(3, "Tomorrow, we return to Bath.") == ["Tomorrow: day 4", "return to Bath: day 4"]
+  expect links(3, "We return to Bath on Thursday.") == ["return to Bath: day 4", "Thursday: day 4"]
+  expect links(3, "After our second night in Bath we leave Bath.")
+    == ["our second night in Bath: the day before", "leave Bath: today"]
+  expect links(3, "We save the spa for our last night in Bath.")
+    == ["our last night in Bath: day 4"]
+  expect links(2, "It is our last night in Bath.") == ["our last night in Bath: today (rewritten)"]
+}
+
+test "a night with no town counts whichever way makes it true" {
+  expect links(3, "Our third night") == ["Our third night: today"]
+  expect links(3, "Our only night") == ["Our only night: today"]
+  expect links(3, "Our fifth night") == ["Our fifth night: today (rewritten)"]
+}
+
+const fragments: List<Text> = [
+  "the castle ", "we saw ", "yesterday", "tomorrow ", "’s ", "our ", "last ", "night ", "in ",
+  "Bath", ", ", ". ", "two", "-night ", "stay ", "nights ", "return to ", "on ", "Friday ", "Môn ",
+  "a ", "first of ", "days ", "ago", "Stonehenge ", "and ", "after ", "leave ", "day ", "\n",
+  "market", " ",
+]
+
+type Picks = List<u8> where it.size <= 80
+
+test "linking never changes the text, and a second pass changes nothing" (picks: Picks, day: u8) {
+  text = picks.map(pick => fragments[Int(pick) % fragments.size]).join("")
+  (tour, today) = (five_days(), Int(day) % 5)
+  linked = link_day(tour, today, [:words(text)])
+  expect text_of(linked) == text
+  expect link_day(tour, today, linked) == linked
+}
+
+test "a day of six thousand words is linked" {
+  text = "The castle we saw yesterday was grand, and tomorrow we return to London. ".repeat(460)
+  expect links(4, text).size == 3 * 460
+}

@@ -1,0 +1,144 @@
+// Guesses what a phrase is about from the rest of its sentence. A wrong guess can be corrected on
+// the page, and a phrase that fits nothing is flagged.
+import ../rules/calendar { weekday_at }
+import ../rules/judge { locate }
+import ../rules/meaning { Meaning, Saying, Side, Target, side_of }
+import ../rules/tour { Tour }
+import ./passage { Passage }
+import ./places { Mention, Places }
+import ./spots { Spot }
+import ./time_spots
+
+// The prose of the day at `today`, and the visits that it names.
+pub data Setting {
+  tour: Tour,
+  today: Size,
+  passage: Passage,
+  places: Places,
+  mentions: List<Mention>,
+}
+
+pub fn Setting.new(tour: Tour, today: Size, text: Str) -> Setting {
+  (passage, places) = (Passage(text), Places(tour))
+  Setting { tour, today, passage, places, mentions: places.mentions(passage) }
+}
+
+pub fn Setting.same_sentence(self, first: Size, second: Size) -> Bool {
+  @passage.tokens[first].sentence == @passage.tokens[second].sentence
+}
+
+pub fn Setting.same_clause(self, first: Size, second: Size) -> Bool {
+  @passage.tokens[first].clause == @passage.tokens[second].clause
+}
+
+pub fn Setting.day_target(self, position: Size) -> Target {
+  if position == @today { :this_day } else { :day(@tour.days[position].id) }
+}
+
+pub fn visit_target(mention: Mention) -> Target { :visit(mention.day_id, mention.name) }
+
+// For a phrase that says when. It's about a visit that bears it out, or else one that it's plainly
+// meant for, even if it has the day wrong, or else the day that its words point to.
+pub fn Setting.timed_meaning(self, spot: Spot) -> Meaning? {
+  side = @side_meant(spot)
+  pointed_at = @days_fitting(spot.says, side)
+  if spot.says is :weekday(_) and side is none and (pointed_at.has(@today) or @says_it_is(spot)) {
+    return Meaning { about: :this_day, side: :same_day, says: spot.says }
+  }
+
+  bearing_out = @mentions.filter(
+    mention => @same_sentence(mention.at, spot.first)
+      and mention.position is some(at)
+      and pointed_at.has(at)
+  )
+  if bearing_out.is_empty() and spot.needs_visit { return none }
+
+  about = if (@nearest(bearing_out, spot) else @visit_meant(spot, side)) is some(mention) {
+    visit_target(mention)
+  } else {
+    (@stop_meant(spot, pointed_at) else pointed_at.first()).map(at => @day_target(at))
+      else Target.unknown
+  }
+
+  side_now = locate(@tour, @today, about).map(at => side_of(@today, at)) else Side.ahead
+  Meaning { about, side: side else side_now, says: spot.says }
+}
+
+// Returns none if the words would suit either side, as a weekday in the present tense does.
+fn Setting.side_meant(self, spot: Spot) -> Side? {
+  if spot.says is :days_away(gap) | :near_day(gap) {
+    return if gap < 0 { Side.back } else if gap == 0 { Side.same_day } else { Side.ahead }
+  }
+
+  is_past = @passage.clause_around(spot.first).any(
+    at => @passage.tokens[at].word is "was" | "were"
+      or time_spots.past_verb_at(@passage, at) is not none
+  )
+  if is_past { Side.back } else { none }
+}
+
+fn Setting.says_it_is(self, spot: Spot) -> Bool {
+  spot.first >= 2 and @passage.after(spot.first - 2, ["it is", "it s", "today is"]) is not none
+}
+
+// The days that the words could mean, with the likeliest first.
+fn Setting.days_fitting(self, says: Saying, side: Side?) -> List<Size> {
+  var found = List<Size>()
+  for at in 0..@tour.days.size {
+    fits = match says {
+      :days_away(gap) | :near_day(gap) => at - @today == gap
+      :day_number(number) => at + 1 == number
+      :weekday(day) => weekday_at(@tour.departs, at) == day and (at - @today).abs() < 7
+      else => false
+    }
+
+    if fits { found.push(at) }
+  }
+
+  if side == :back { found } else { found.reversed() }
+}
+
+// A visit in the phrase's own clause. One that's on the wrong side still counts, so that the phrase
+// is flagged, but today's own visits are no reason to look back or ahead.
+pub fn Setting.visit_meant(self, spot: Spot, side: Side?) -> Mention? {
+  named = @mentions.filter(mention => not mention.is_weak and @same_clause(mention.at, spot.first))
+  if side is none { return @nearest(named, spot) }
+  on_side = named.filter(mention => mention.position.map(at => side_of(@today, at)) == side)
+  elsewhere = named.filter(
+    mention => not named.any(other => other.at == mention.at and other.position == @today)
+  )
+  @nearest(on_side, spot) else @nearest(elsewhere, spot)
+}
+
+fn Setting.nearest(self, mentions: [Mention], spot: Spot) -> Mention? {
+  mentions.min_by(
+    mention => (
+      (mention.at - spot.first).abs(),
+      mention.position.map(at => (at - @today).abs()) else Int.max_value(),
+    )
+  )
+}
+
+// In "tomorrow we reach Conwy", it's the night in Conwy that's meant, if tomorrow goes nowhere
+// near.
+fn Setting.stop_meant(self, spot: Spot, pointed_at: [Size]) -> Size? {
+  days = @tour.days
+  for at in @passage.clause_around(spot.first) {
+    if @passage.tokens[at].word is not "in" | "to" | "reach" { continue }
+    (town, _) = @places.town_at(@passage, at + 1) else continue
+    if pointed_at.any(
+      day => days[day].starts_in.matches(town)
+        or days[day].ends_in.matches(town)
+        or days[day].has_visit(town)
+    ) {
+      return none
+    }
+
+    stops = List
+      .filled_by(days.size, day => day)
+      .filter(day => day != @today and days[day].ends_in.matches(town))
+    return stops.min_by(day => (day - (pointed_at.first() else @today)).abs())
+  }
+
+  none
+}
