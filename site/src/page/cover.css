@@ -1,0 +1,34 @@
+.cover {
+  position: relative;
+  overflow: hidden;
+  min-height: 10.5rem;
+  border-radius: 0.75rem 0.75rem 0 0;
+  background: linear-gradient(#17494d, #2f7470);
+  color: #fffaf0;
+  print-color-adjust: exact;
+}
+
+svg { position: absolute; inset: 0; width: 100%; height: 100%; }
+.sun { fill: #f2c46d; }
+.far { fill: #3f8a7d; }
+.castle { fill: #1c504c; }
+.middle { fill: #256359; }
+.near { fill: #153d3c; }
+.coach { fill: #fff3d9; }
+.glass { fill: #c8553d; }
+.wheel { fill: #0d2626; }
+
+.words { position: relative; padding: 1.75rem var(--page-margin) 3.25rem; }
+
+h1 {
+  margin: 0;
+  color: inherit;
+  font: 700 clamp(1.7rem, 3.2vw, 2.4rem) / 1.15 var(--serif);
+  overflow-wrap: anywhere;
+}
+
+.dates { margin: 0.5rem 0 0; max-width: 30rem; font-size: 0.9rem; }
+
+@media screen and (max-width: 76rem) {
+  .sun { opacity: 0.25; }
+}
