@@ -27,8 +27,15 @@ body { background: var(--desk); }
 .town-5 { --town: light-dark(#a53f6b, #eb9cbe); }
 .town-6 { --town: light-dark(#1d7373, #74cbcb); }
 
-.desk { max-width: 92rem; margin: 0 auto; }
-.brochure { min-width: 0; padding: 1.5rem 1.5rem 4rem; }
+.desk {
+  display: grid;
+  grid-template-columns: 23.5rem minmax(0, 1fr);
+  align-items: start;
+  max-width: 93rem;
+  margin: 0 auto;
+}
+
+.brochure { padding: 1.25rem 1.25rem 4rem 1rem; }
 
 /* A spread is a strip of the brochure's paper, with a margin beside it for the proofreader. */
 .spread { display: grid; grid-template-columns: minmax(0, 46rem) minmax(15rem, 19rem); column-gap: 1.25rem; }
@@ -52,3 +59,12 @@ body { background: var(--desk); }
 
 .phrase.rewritten { background: var(--rewritten-wash); text-decoration: underline solid var(--rewritten) 1px; }
 .phrase.flagged { background: var(--flagged-wash); text-decoration: underline wavy var(--flagged) 1.5px; }
+
+@media screen and (max-width: 76rem) {
+  .spread { grid-template-columns: minmax(0, 1fr); }
+}
+
+@media screen and (max-width: 52rem) {
+  .desk { grid-template-columns: minmax(0, 1fr); }
+  .brochure { padding: 1rem 0.75rem 3rem; }
+}

@@ -11,7 +11,7 @@
 svg { position: absolute; inset: 0; width: 100%; height: 100%; }
 .sun { fill: #f2c46d; }
 .far { fill: #3f8a7d; }
-.castle { fill: #1c504c; }
+.castle { fill: #123a3a; }
 .middle { fill: #256359; }
 .near { fill: #153d3c; }
 .coach { fill: #fff3d9; }

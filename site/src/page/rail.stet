@@ -1,0 +1,109 @@
+// The route in brief, where days are dragged into order or set aside.
+import icons { Icon }
+import extra/sortable
+import ../rules/calendar
+import ../rules/proofread { Proof, proofread }
+import ../rules/tour { Day, Shelf, Tour }
+import ./departure { DepartureField }
+import ./session
+import ./towns { color_of, journey, title_of }
+
+pub view Rail() {
+  live shelves = [session.tour.days, session.tour.spare]
+  live board = sortable.board(
+    @shelves,
+    day => day.id,
+    day => title_of(day),
+    on.move: session.move_day(value.id, Shelf.all[value.to.list], value.to.index),
+  )
+
+  // While a day is held, the rail shows what dropping it there would do.
+  live preview = after_move(session.tour, @board.planned)
+  live proofs = proofread(@preview)
+
+  <aside class="rail" aria-label="Planner">
+    <DepartureField/>
+    <section class="route">
+      <h2>"Route"</h2>
+      <div class="stops">
+        <sortable.Column board={@board} index={0} label="Route" class="shelf">
+          view row(day) {
+            <Stop
+              day={day}
+              tour={@preview}
+              proof={@proofs.first_where(proof => proof.day.id == day.id)}
+            />
+          }
+        </sortable.Column>
+      </div>
+    </section>
+    <section class="spare">
+      <h2>"Set aside"</h2>
+      <sortable.Column board={@board} index={1} label="Set aside" class="shelf">
+        view row(day) { <Stop day={day} tour={@preview} proof={none}/> }
+      </sortable.Column>
+      if @preview.spare.is_empty() {
+        <p class="hint">"Drag a day here to keep it for another season."</p>
+      }
+    </section>
+  </aside>
+}
+
+fn after_move(take tour: Tour, planned: sortable.Move<Int>?) -> Tour {
+  if planned is some(move) { tour.move(move.id, Shelf.all[move.to.list], move.to.index) }
+  tour
+}
+
+// A day that's set aside has no proof.
+view Stop(day: Day, tour: Tour, proof: Proof?) {
+  title = title_of(day)
+
+  <div class="stop town-{color_of(tour, day)}">
+    if proof is some(placed) {
+      <span class="number">"{placed.position + 1}"</span>
+      <div class="names">
+        <button class="plain title" on.click={Window.scroll_to("day-{day.id}")}>{title}</button>
+        <small>"{calendar.short_date(tour.departs, placed.position)} · {day.ends_in.text}"</small>
+      </div>
+      <Counts proof={placed}/>
+      <button
+        class="ghost icon small"
+        aria-label="Set aside {title}"
+        data-tip="Set aside"
+        on.click={session.move_day(day.id, :spare, 0)}
+      >
+        <Icon name={icons.archive}/>
+      </button>
+    } else {
+      <div class="names">
+        <span class="title">{title}</span>
+        <small>{journey(day)}</small>
+      </div>
+      <button
+        class="small"
+        aria-label="Put back {title}"
+        data-tip="Add it where it fits best"
+        on.click={session.put_back(day.id)}
+      >
+        "Put back"
+      </button>
+    }
+  </div>
+}
+
+view Counts(proof: Proof) {
+  (flags, rewrites) = (proof.flag_count(), proof.rewrite_count())
+
+  <span class="counts">
+    if flags > 0 {
+      <span class="flags" role="img" aria-label="{flags} to check">
+        <Icon name={icons.flag}/>"{flags}"
+      </span>
+    }
+    if rewrites > 0 {
+      <span class="rewrites" role="img" aria-label="{rewrites} rewritten">
+        <Icon name={icons.refresh_cw}/>"{rewrites}"
+      </span>
+    }
+  </span>
+}

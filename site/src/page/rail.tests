@@ -1,0 +1,92 @@
+import test_tabs { css, open_tab }
+import ./steps { flagged, move, phrases, prose, rewritten, titles }
+
+with test_tabs
+
+test "swapping two days rewrites the phrases that they made stale" {
+  tab = open_tab("/")
+  move(tab, "Over the Mendips", -1)
+  expect titles(tab)[..3] == ["West to the stones", "Over the Mendips", "Bath on foot"]
+  expect rewritten(tab) == [
+    "In two days", "our second night in Bath", "in two days", "two days ago",
+    "Our third night in Bath", "two days ago", "four days ago",
+  ]
+  expect flagged(tab) == ["Wednesday market"]
+  expect tab.texts(css(".route small"))[1] == "Tue 11 May · Bath"
+  expect tab.texts(css(".flags")) == ["1"]
+  expect tab.texts(css(".rewrites")) == ["1", "2", "2", "1", "1"]
+
+  move(tab, "Over the Mendips", 1)
+  expect rewritten(tab).is_empty() and flagged(tab).is_empty()
+}
+
+test "a look back at a visit that now lies ahead keeps its words, and is flagged" {
+  tab = open_tab("/")
+  move(tab, "Steam through the mountains", -1)
+  expect prose(tab, 6).contains("the castle we saw yesterday.")
+  expect flagged(tab) == ["yesterday", "tomorrow"]
+  expect rewritten(tab) == ["our second night in Conwy", "Saturday"]
+}
+
+test "we don't return to a town that we haven't been to" {
+  tab = open_tab("/")
+  move(tab, "Over the Mendips", -2)
+  expect phrases(tab, 3)
+    == ["Wednesday market", "arrive in Bath", "our first night in Bath", "in three days"]
+  expect phrases(tab, 1)[2] == "return to Bath"
+}
+
+test "a dropped day shortens the stay and the tour, and goes back to its own place" {
+  tab = open_tab("/")
+  tab.click("Set aside Bath on foot")
+  expect rewritten(tab) == ["two nights", "Thursday", "Sunday", "seven-day tour"]
+  expect flagged(tab) == ["Tomorrow", "Wednesday market", "five days ago"]
+  expect tab.texts(css(".dates")) == ["7 days, 6 nights · Monday 10 May to Sunday 16 May 2027"]
+
+  tab.click("Put back Bath on foot")
+  expect titles(tab)[1] == "Bath on foot"
+  expect rewritten(tab).is_empty() and flagged(tab).is_empty()
+}
+
+test "a spare day joins the stay that it was written for" {
+  tab = open_tab("/")
+  tab.click("Put back Cotswold lanes")
+  expect titles(tab)[3] == "Cotswold lanes"
+  expect rewritten(tab) == [
+    "four nights", "our third night in Bath", "in two days", "two days ago", "Saturday",
+    "six days ago", "Tuesday", "nine-day tour",
+  ]
+  expect flagged(tab).is_empty()
+}
+
+test "the rail shows what a move would do, and Escape calls it off" {
+  tab = open_tab("/")
+  tab.focus("Move Over the Mendips")
+  tab.press("space")
+  tab.press("up")
+  expect tab.texts(css(".flags")) == ["1"] and flagged(tab).is_empty()
+  tab.press("escape")
+  expect tab.count(css(".flags")) == 0 and titles(tab)[2] == "Over the Mendips"
+}
+
+test "a new departure renames the weekdays, but not the day of a market" {
+  tab = open_tab("/")
+  tab.type("Departs", "2027-12-30")
+  tab.press("tab")
+  expect rewritten(tab) == ["Thursday", "Monday", "Thursday"]
+  expect flagged(tab) == ["Wednesday market"]
+  expect tab.texts(css("#day-3 .date")) == ["Saturday 1 January"]
+
+  tab.click("Depart a day later")
+  expect tab.value("Departs") == "2027-12-31"
+  tab.click("Depart a day earlier")
+  expect tab.texts(css(".dates"))
+    == ["8 days, 7 nights · Thursday 30 December to Thursday 6 January 2028"]
+}
+
+test "a date that's blank or half typed leaves the tour alone" {
+  tab = open_tab("/")
+  tab.type("Departs", each("", "0020-05-10"))
+  tab.focus("Depart a day later")
+  expect tab.value("Departs") == "2027-05-10" and rewritten(tab).is_empty()
+}

@@ -1,0 +1,26 @@
+// Steps and questions that the page tests share. The sample's days have the ids 1 to 8, in order,
+// and its spare day has the id 9.
+import test_tabs { BrowserTab, css }
+
+// Moves a day up or down the route with the keyboard.
+pub fn move(tab: BrowserTab, title: Str, by: Int) {
+  tab.focus("Move {title}")
+  tab.press("space")
+  for _ in 0..by.abs() {
+    tab.press(if by < 0 { "up" } else { "down" })
+  }
+
+  tab.press("space")
+}
+
+pub fn prose(tab: BrowserTab, id: Int) -> Text { tab.texts(css("#day-{id} .prose")).join("") }
+
+pub fn phrases(tab: BrowserTab, id: Int) -> List<Text> {
+  tab.texts(css("#day-{id} .prose .phrase"))
+}
+
+pub fn rewritten(tab: BrowserTab) -> List<Text> { tab.texts(css(".prose .rewritten")) }
+
+pub fn flagged(tab: BrowserTab) -> List<Text> { tab.texts(css(".prose .flagged")) }
+
+pub fn titles(tab: BrowserTab) -> List<Text> { tab.texts(css(".day h2")) }
