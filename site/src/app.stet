@@ -1,17 +1,44 @@
 // A tour brochure whose wording stays true when its days are added, dropped or reordered.
+import widgets/shortcuts
 import widgets/tooltips
+import ./page/bar { Bar }
 import ./page/cover { Cover }
 import ./page/day { DayEntry }
 import ./page/rail { Rail }
 import ./page/session
 
+type Command = undo | redo
+
+const commands: List<shortcuts.Command<Command>> = [
+  shortcuts.Command { id: Command.undo, label: "Undo", keys: "mod+z" },
+  shortcuts.Command { id: Command.redo, label: "Redo", keys: "mod+shift+z" },
+]
+
 view Page() {
-  <div class="desk">
-    <Rail/>
-    <main class="brochure">
-      <div class="spread"><Cover/></div>
-      for proof in session.proofs key proof.day.id { <DayEntry proof={proof}/> }
-    </main>
+  var listener = shortcuts.Listener()
+
+  fn press(key: KeyEvent) {
+    command = @listener.press(key, commands) else return
+    match command {
+      :undo => session.undo()
+      :redo => session.redo()
+    }
+  }
+
+  <div on.keydown={press(event)}>
+    <Bar/>
+    <div class="desk">
+      <Rail/>
+      <main class="brochure">
+        if session.is_unreadable {
+          <p class="alert warning" role="alert">
+            "The tour that was saved in this browser couldn’t be read, so this is the sample."
+          </p>
+        }
+        <div class="spread"><Cover/></div>
+        for proof in session.proofs key proof.day.id { <DayEntry proof={proof}/> }
+      </main>
+    </div>
     <tooltips.Tooltips/>
   </div>
 }

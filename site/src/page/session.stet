@@ -1,14 +1,40 @@
-// The tour that's open, and every way of changing it.
+// The tour that's open, which is saved in the browser after every change.
+import storage
+import extra/undo
 import ../rules/calendar { Departure }
 import ../rules/placing
 import ../rules/proofread { proofread }
 import ../rules/tour { Shelf, Tour }
 import ../sample { sample_tour }
 
-pub var tour = sample_tour()
-pub live proofs = proofread(@tour)
+live store = storage.slot("tour", sample_tour(), on.outside_change: forget_history())
 
-fn change(make_change: fn(edit Tour)) { make_change(edit @tour) }
+var history = undo.History<Tour>.new(max_steps: 200)
+
+pub live tour = @store.value
+pub live proofs = proofread(@tour)
+pub live is_unreadable = @store.is_unreadable
+pub live can_undo = @history.can_undo()
+pub live can_redo = @history.can_redo()
+
+fn change(make_change: fn(edit Tour)) {
+  var changed = copy @tour
+  @history.change(edit changed, make_change)
+  @store.set(changed)
+}
+
+pub fn undo() {
+  var changed = copy @tour
+  if @history.undo(edit changed) { @store.set(changed) }
+}
+
+pub fn redo() {
+  var changed = copy @tour
+  if @history.redo(edit changed) { @store.set(changed) }
+}
+
+// Another tab has changed the tour, and an undo here would erase its work.
+fn forget_history() { @history.clear() }
 
 pub fn move_day(id: Int, shelf: Shelf, position: Size) {
   change(it => it.move(id, shelf, position))

@@ -12,6 +12,12 @@ pub fn Name.matches(self, other: Name) -> Bool { @folded == other.folded }
 
 pub fn Name.is_blank(self) -> Bool { @folded.is_empty() }
 
+// Only the text is saved.
+pub Name is StandIn {
+  fn stand_in(self) -> Text { @text }
+  fn from_stand_in(take text: Text) -> Name? { Name(text) }
+}
+
 expect Name("Ynys Môn").matches(Name(" ynys mon "))
 expect not Name("Bath").matches(Name("Baths"))
 expect Name(" \u{a0}").is_blank() and not Name("Bath").is_blank()

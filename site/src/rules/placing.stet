@@ -6,7 +6,7 @@ import ./tour { Tour }
 pub fn best_position(tour: Tour, id: Int) -> Size {
   List
       .filled_by(tour.days.size + 1, position => position)
-      .min_by(position => upset(tour, id, position))
+      .min_by(position => upset(copy tour, id, position))
     else panic("there's always at least one position")
 }
 

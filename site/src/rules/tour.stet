@@ -1,4 +1,5 @@
 // A tour and its days. A day knows nothing of its own position, so it can go anywhere.
+import json { Json }
 import ./calendar { Departure }
 import ./names { Name }
 import ./prose { Piece }
@@ -32,8 +33,12 @@ pub type Tour {
   next_id: Int,
 }
   // Phrases refer to days by id, so no two days share one, and none is ever used again.
+  // allow(slow-guard): a tour has some dozens of days.
   claim every day in @days { day.id < @next_id and uses_of(day.id, @days, @spare) == 1 }
+  // allow(slow-guard): and fewer spare ones.
   claim every day in @spare { day.id < @next_id and uses_of(day.id, @days, @spare) == 1 }
+
+pub Tour is Json { is_saved = true }
 
 fn uses_of(id: Int, days: [Day], spare: [Day]) -> Int {
   days.count(day => day.id == id) + spare.count(day => day.id == id)
