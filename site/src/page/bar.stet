@@ -35,10 +35,20 @@ pub view Bar() {
 view Standing() {
   live flags = session.proofs.sum(proof => proof.flag_count())
   live rewrites = session.proofs.sum(proof => proof.rewrite_count())
+  var last_shown = -1
+
+  // Goes to the next day that has a flag, and round again from the top.
+  fn show_next_flag() {
+    flagged = session.proofs.filter(proof => proof.flag_count() > 0)
+    next = flagged.first_where(proof => proof.position > @last_shown) else flagged.first() else return
+    @last_shown = next.position
+    Window.focus("notes-{next.day.id}")
+    Window.scroll_to("day-{next.day.id}")
+  }
 
   <div class="standing" role="status">
     if @flags > 0 {
-      <span class="pill flags"><Icon name={icons.flag}/>"{@flags} to check"</span>
+      <button class="plain pill flags" data-tip="Go to the next one" on.click={show_next_flag()}><Icon name={icons.flag}/>"{@flags} to check"</button>
     } else {
       <span class="pill clear"><Icon name={icons.check}/>"Nothing to check"</span>
     }

@@ -32,3 +32,8 @@ h2 { margin: 0.45rem 0 0.4rem; font: 700 1.35rem / 1.25 var(--serif); overflow-w
 
 .facts li { display: flex; align-items: center; gap: 0.35rem; margin: 0; overflow-wrap: anywhere; }
 .facts :global(svg) { flex: none; color: var(--town); }
+
+@media print, (max-width: 76rem) {
+  .sheet { border-bottom: 0; }
+  .day { border-bottom: 1px solid var(--rule); }
+}

@@ -2,8 +2,9 @@
 import icons { Icon }
 import ../rules/calendar
 import ../rules/proofread { Proof, Span }
+import ./notes { Notes }
 import ./session
-import ./towns { color_of, journey, title_of }
+import ./towns { color_of, journey }
 
 pub view DayEntry(proof: Proof) {
   day = proof.day
@@ -15,7 +16,7 @@ pub view DayEntry(proof: Proof) {
           <b>"Day {proof.position + 1}"</b>
           <span class="date">{calendar.long_date(session.tour.departs, proof.position)}</span>
         </p>
-        <h2>{title_of(day)}</h2>
+        <h2>{day.heading()}</h2>
       </header>
       <p class="prose">
         for at, span in proof.spans key at { <Words span={span}/> }
@@ -28,6 +29,7 @@ pub view DayEntry(proof: Proof) {
         if day.is_overnight() { <li><Icon name={icons.bed_double}/>{day.hotel.text}</li> }
       </ul>
     </div>
+    <Notes proof={proof}/>
   </article>
 }
 

@@ -6,14 +6,14 @@ import ../rules/proofread { Proof, proofread }
 import ../rules/tour { Day, Shelf, Tour }
 import ./departure { DepartureField }
 import ./session
-import ./towns { color_of, journey, title_of }
+import ./towns { color_of, journey }
 
 pub view Rail() {
   live shelves = [session.tour.days, session.tour.spare]
   live board = sortable.board(
     @shelves,
     day => day.id,
-    day => title_of(day),
+    day => day.heading(),
     on.move: session.move_day(value.id, Shelf.all[value.to.list], value.to.index),
   )
 
@@ -56,7 +56,7 @@ fn after_move(take tour: Tour, planned: sortable.Move<Int>?) -> Tour {
 
 // A day that's set aside has no proof.
 view Stop(day: Day, tour: Tour, proof: Proof?) {
-  title = title_of(day)
+  title = day.heading()
 
   <div class="stop town-{color_of(tour, day)}">
     if proof is some(placed) {

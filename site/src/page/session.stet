@@ -4,7 +4,8 @@ import extra/undo
 import ../rules/calendar { Departure }
 import ../rules/placing
 import ../rules/proofread { proofread }
-import ../rules/tour { Shelf, Tour }
+import ../rules/route
+import ../rules/tour { Day, Shelf, Tour }
 import ../sample { sample_tour }
 
 live store = storage.slot("tour", sample_tour(), on.outside_change: forget_history())
@@ -45,3 +46,20 @@ pub fn put_back(id: Int) {
 }
 
 pub fn set_departure(departs: Departure) { change(it => it.departs = departs) }
+
+// Makes a day start in the town where the party really wakes.
+pub fn start_where_we_wake(id: Int) {
+  change(it => {
+    position = it.position_of(id) else return
+    it.update(Day { ..it.days[position], starts_in: route.wakes_in(it, position) })
+  })
+}
+
+// Makes the rewritten words the writer's own, on one day or on all of them.
+pub fn accept_rewrites(id: Int?) {
+  change(it => {
+    for proof in proofread(it) {
+      if id is none or id == proof.day.id { it.update(Day { ..proof.day, prose: proof.pieces() }) }
+    }
+  })
+}

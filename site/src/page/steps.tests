@@ -26,3 +26,6 @@ pub fn flagged(tab: BrowserTab) -> List<Text> { tab.texts(css(".prose .flagged")
 pub fn titles(tab: BrowserTab) -> List<Text> { tab.texts(css(".day h2")) }
 
 pub fn standing(tab: BrowserTab) -> List<Text> { tab.texts(css(".standing .pill")) }
+
+// The explanation of each flag in a day's margin.
+pub fn reasons(tab: BrowserTab, id: Int) -> List<Text> { tab.texts(css("#day-{id} .note p")) }

@@ -22,7 +22,3 @@ pub fn journey(day: Day) -> Text {
   if day.starts_in.matches(day.ends_in) { return day.ends_in.text }
   "{day.starts_in.text} → {day.ends_in.text}".trim()
 }
-
-pub fn title_of(day: Day) -> Text {
-  if day.title.is_blank() { "Untitled day" } else { day.title }
-}

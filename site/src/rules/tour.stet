@@ -16,6 +16,8 @@ pub data Day {
   prose: List<Piece> = [],
 }
 
+pub fn Day.heading(self) -> Text { if @title.is_blank() { "Untitled day" } else { @title } }
+
 pub fn Day.is_overnight(self) -> Bool { not @hotel.is_blank() }
 
 pub fn Day.has_visit(self, name: Name) -> Bool { @visits.any(visit => visit.matches(name)) }

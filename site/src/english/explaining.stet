@@ -1,0 +1,82 @@
+// Tells the writer what a phrase is about, and why it or its day is flagged.
+import ../rules/calendar { weekday_at }
+import ../rules/judge { Problem, locate }
+import ../rules/meaning { Meaning, Saying, Side, Target }
+import ../rules/route { Snag, wakes_in }
+import ../rules/tour { Tour }
+import ./wording { capitalized }
+
+pub fn subject(tour: Tour, target: Target) -> Text {
+  match target {
+    :this_day => "this day"
+    :day_before => "the day before"
+    :day(id) => tour.day(id).map(day => "“{day.heading()}”") else "a day that was deleted"
+    :visit(_, name) => name.text
+    :unknown => "nothing yet"
+  }
+}
+
+pub fn flag(tour: Tour, today: Size, meaning: Meaning, problem: Problem) -> Text {
+  position = locate(tour, today, meaning.about) else return missing(tour, meaning.about)
+  name = capitalized(subject(tour, meaning.about))
+  day = if position == today { "This day" } else { "Day {position + 1}" }
+  match problem {
+    :missing => missing(tour, meaning.about)
+    :other_side(side) => "{name} {now_on(side, position)}, but this {stance(meaning.side)}."
+    :too_far => "{name} is {(position - today).abs()} days away, which is too far for a weekday’s name to be clear."
+    :wrong_weekday => "{day} now falls on a {weekday_at(tour.departs, position).label}."
+    :no_such_night => "{day} has no night {night_named(meaning.says)}."
+    :town_not_reached => "{day} doesn’t go there."
+    :wakes_elsewhere => "{day} begins {in_town(wakes_in(tour, position).text)}."
+  }
+}
+
+fn missing(tour: Tour, target: Target) -> Text {
+  match target {
+    :unknown => "No day of the tour fits this."
+    :day_before => "There’s no day before this one."
+    :day(id) if tour.day(id) is none => "The day that this was about has been deleted."
+    else => "{capitalized(subject(tour, target))} is no longer on the route."
+  }
+}
+
+fn now_on(side: Side, position: Size) -> Text {
+  match side {
+    :back => "is already behind us, on day {position + 1}"
+    :same_day => "is on this very day"
+    :ahead => "now lies ahead, on day {position + 1}"
+  }
+}
+
+table stance(side: Side) -> Str {
+  :back     => "looks back at it"
+  :same_day => "takes it to be today"
+  :ahead    => "looks forward to it"
+}
+
+fn night_named(says: Saying) -> Text {
+  match says {
+    :night(:town(name), _) | :stay_length(:town(name), _) => "in {name.text}"
+    :night(:hotel(name), _) | :stay_length(:hotel(name), _) => "at {name.text}"
+    else => "at a hotel"
+  }
+}
+
+fn in_town(town: Str) -> Text { if town.is_blank() { "in no named town" } else { "in {town}" } }
+
+pub table snag_heading(snag: Snag) -> Str {
+  :wrong_morning => "Starts in the wrong town"
+  :no_hotel      => "No hotel tonight"
+  :no_way_home   => "No way home"
+}
+
+pub fn snag(tour: Tour, today: Size, found: Snag) -> Text {
+  written_for = "This morning is written for {tour.days[today].starts_in.text}"
+  wakes = in_town(wakes_in(tour, today).text)
+  match found {
+    :wrong_morning if today == 0 => "{written_for}, but the tour starts {wakes}."
+    :wrong_morning => "{written_for}, but day {today} ends {wakes}."
+    :no_hotel => "The tour goes on tomorrow, but this day has no overnight stop."
+    :no_way_home => "This is the last day, but it ends with a night at a hotel."
+  }
+}

@@ -1,0 +1,54 @@
+// The proofreader's notes in a day's margin: what needs the writer, and what was rewritten.
+import icons { Icon }
+import ../english/explaining
+import ../rules/proofread { Proof }
+import ../rules/route { Snag, wakes_in }
+import ./session
+
+pub view Notes(proof: Proof) {
+  <div id="notes-{proof.day.id}" class="notes" tabindex="-1">
+    for snag in proof.snags { <SnagNote proof={proof} snag={snag}/> }
+    for at, span in proof.spans key at {
+      if span.piece is :phrase(phrase) and span.status is :flagged(problem) {
+        <div class="note flag">
+          <b><Icon name={icons.flag}/>"“{phrase.text()}”"</b>
+          <p>{explaining.flag(session.tour, proof.position, phrase.meaning, problem)}</p>
+        </div>
+      }
+    }
+    if proof.rewrite_count() > 0 { <Rewrites proof={proof}/> }
+  </div>
+}
+
+view SnagNote(proof: Proof, snag: Snag) {
+  town = wakes_in(session.tour, proof.position)
+
+  <div class="note flag">
+    <b><Icon name={icons.map_pin}/>{explaining.snag_heading(snag)}</b>
+    <p>{explaining.snag(session.tour, proof.position, snag)}</p>
+    if snag == :wrong_morning and not town.is_blank() {
+      <button class="link" on.click={session.start_where_we_wake(proof.day.id)}>
+        "Start in {town.text}"
+      </button>
+    }
+  </div>
+}
+
+view Rewrites(proof: Proof) {
+  <div class="note rewrite">
+    <ul>
+      for at, span in proof.spans key at {
+        if span.status is :rewritten(was) {
+          <li><del>{was}</del>" → "<ins>{span.piece.text()}</ins></li>
+        }
+      }
+    </ul>
+    <button
+      class="link"
+      aria-label="Accept the rewrites on day {proof.position + 1}"
+      on.click={session.accept_rewrites(proof.day.id)}
+    >
+      "Accept"
+    </button>
+  </div>
+}

@@ -1,0 +1,57 @@
+import test_tabs { css, open_tab }
+import ./steps { flagged, move, phrases, reasons, rewritten, standing }
+
+with test_tabs
+
+test "each side of a swap is told which way its phrase now faces" {
+  tab = open_tab("/")
+  move(tab, "Steam through the mountains", -1)
+  expect reasons(tab, 6) == ["Conwy Castle now lies ahead, on day 6, but this looks back at it."]
+  expect reasons(tab, 5)
+    == ["Ffestiniog Railway is already behind us, on day 5, but this looks forward to it."]
+}
+
+test "mornings in the wrong town are flagged, and so is their prose once they're mended" {
+  tab = open_tab("/")
+  tab.click("Set aside Roman walls, black-and-white towns")
+  expect reasons(tab, 8)
+    == ["This morning is written for Ludlow, but day 6 ends in Conwy.", "This day begins in Conwy."]
+  tab.click("Start in Conwy")
+  expect tab.texts(css("#day-8 .facts li"))[0] == "Conwy → London"
+  expect reasons(tab, 8) == ["This day begins in Conwy."] and flagged(tab) == ["leave Ludlow"]
+}
+
+test "a tour has to set out from its origin, have a bed each night, and get home" {
+  tab = open_tab("/")
+  tab.click("Set aside West to the stones")
+  expect reasons(tab, 2) == [
+    "This morning is written for Bath, but the tour starts in London.",
+    "Stonehenge is no longer on the route.",
+  ]
+  move(tab, "Home by way of Oxford", -1)
+  expect reasons(tab, 8).has("The tour goes on tomorrow, but this day has no overnight stop.")
+  expect reasons(tab, 7).has("This is the last day, but it ends with a night at a hotel.")
+}
+
+test "a rewrite is listed with its old words until it's accepted, and stays linked afterward" {
+  tab = open_tab("/")
+  tab.click("Put back Cotswold lanes")
+  expect tab.texts(css("#day-3 .note li"))
+    == ["our last night in Bath → our third night in Bath", "tomorrow → in two days"]
+  tab.click("Accept the rewrites on day 3")
+  expect tab.count(css("#day-3 .note")) == 0
+    and standing(tab) == ["Nothing to check", "6 rewritten"]
+  expect phrases(tab, 3)[3] == "in two days"
+  tab.click("Set aside Cotswold lanes")
+  expect rewritten(tab) == ["tomorrow"]
+}
+
+test "the count of flags leads to each flagged day in turn" {
+  tab = open_tab("/")
+  tab.click("Set aside Bath on foot")
+  expect reasons(tab, 3) == ["This day now falls on a Tuesday."]
+  for id in [1, 3, 7, 1] {
+    tab.click("3 to check")
+    expect tab.is_focused(css("#notes-{id}"))
+  }
+}
