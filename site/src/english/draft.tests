@@ -1,0 +1,69 @@
+import ../rules/fixtures { five_days }
+import ../rules/judge { judge }
+import ../rules/prose { text_of }
+
+// Writes a text on day 4, moves that day before the castle's, and then types each of the edits.
+// Gives the phrases that are left, with a "!" after those that are flagged.
+fn after_edits(written: Str, edits: [Str]) -> List<Text> {
+  var tour = five_days()
+  var draft = Draft(link_day(tour, 3, [:words(written)]))
+  tour.move(4, :route, 2)
+  for text in edits { draft.retype(text) }
+  draft.pieces(tour, 2).filter_map(piece => {
+    :phrase(phrase) = piece else return none
+    if judge(tour, 2, phrase.meaning) is :flag(_) { "{phrase.text()}!" } else { phrase.text() }
+  })
+}
+
+test "a flag survives edits on both sides of it" {
+  edits = [
+    "Oh, it rained yesterday.",
+    "Oh, it rained yesterday, a lot.",
+    "Oh, it poured yesterday, a lot.",
+  ]
+  expect after_edits("It rained yesterday.", edits) == ["yesterday!"]
+}
+
+test "a flag survives typing that begins as its phrase does" {
+  expect after_edits("Yesterday was wet.", ["YYesterday was wet.", "Yes, Yesterday was wet."])
+    == ["Yesterday!"]
+}
+
+test "a flag survives a cut and a paste" {
+  edits = ["We rest.", "We rest. It rained yesterday."]
+  expect after_edits("It rained yesterday. We rest.", edits) == ["yesterday!"]
+}
+
+test "a flag survives a new name for its visit, but not a different visit" {
+  written = "The castle we saw yesterday."
+  expect after_edits(written, ["The fortress we saw yesterday."]) == ["yesterday!"]
+  expect after_edits(written, ["The baths we saw yesterday."]) == ["yesterday"]
+}
+
+test "rewording clears a flag" {
+  expect after_edits("The castle we saw yesterday.", ["The castle we see tomorrow."])
+    == ["tomorrow"]
+  expect after_edits("On Wednesday we saw the castle.", []) == ["Wednesday!"]
+  expect after_edits("On Wednesday we saw the castle.", ["On Wednesday we see the castle."])
+    == ["Wednesday"]
+}
+
+test "a phrase that's typed on from its end is read again" {
+  expect after_edits("Our fourth night", ["Our fourth night in Bath"])
+    == ["Our fourth night in Bath"]
+  expect after_edits("On Thursday", ["On Thursdays"]).is_empty()
+}
+
+test "no edits can make the saved prose differ from what was typed" (edits: List<(u8, u8, Text)>) {
+  tour = five_days()
+  var text = "Môn: the castle we saw yesterday. Tomorrow, tomorrow, we return to London."
+  var draft = Draft(link_day(tour, 3, [:words(text)]))
+  for (from, length, typed) in edits {
+    start = text.first_bytes(from).size
+    end = text.first_bytes(start + length % 16).size
+    text = "{text[..start]}{typed}{text[end..]}"
+    draft.retype(text)
+  }
+
+  expect text_of(draft.pieces(tour, 3)) == text
+}
