@@ -62,7 +62,9 @@ fn night_named(says: Saying) -> Text {
   }
 }
 
-fn in_town(town: Str) -> Text { if town.is_blank() { "in no named town" } else { "in {town}" } }
+fn in_town(town: Str) -> Text {
+  if town.is_blank() { "in no named town" } else { "in {town}" }
+}
 
 pub table snag_heading(snag: Snag) -> Str {
   :wrong_morning => "Starts in the wrong town"

@@ -40,7 +40,8 @@ view Standing() {
   // Goes to the next day that has a flag, and round again from the top.
   fn show_next_flag() {
     flagged = session.proofs.filter(proof => proof.flag_count() > 0)
-    next = flagged.first_where(proof => proof.position > @last_shown) else flagged.first() else return
+    next =
+      flagged.first_where(proof => proof.position > @last_shown) else flagged.first() else return
     @last_shown = next.position
     Window.focus("notes-{next.day.id}")
     Window.scroll_to("day-{next.day.id}")
@@ -48,7 +49,9 @@ view Standing() {
 
   <div class="standing" role="status">
     if @flags > 0 {
-      <button class="plain pill flags" data-tip="Go to the next one" on.click={show_next_flag()}><Icon name={icons.flag}/>"{@flags} to check"</button>
+      <button class="plain pill flags" data-tip="Go to the next one" on.click={show_next_flag()}>
+        <Icon name={icons.flag}/>"{@flags} to check"
+      </button>
     } else {
       <span class="pill clear"><Icon name={icons.check}/>"Nothing to check"</span>
     }

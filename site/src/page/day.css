@@ -1,13 +1,14 @@
 .day { scroll-margin-top: var(--bar-height); }
 
 .sheet {
-  padding: 1.4rem var(--page-margin) 1.5rem;
+  padding: 1.1rem var(--page-margin) 1.5rem;
   border-bottom: 1px solid var(--rule);
 }
 
-.when { display: flex; flex-wrap: wrap; align-items: center; gap: 0.6rem; margin: 0; font-size: 0.8rem; }
+header { display: flex; flex-wrap: wrap; align-items: center; gap: 0.6rem; min-height: 1.9rem; font-size: 0.8rem; }
+header button { margin: 0 -0.5rem 0 auto; color: var(--muted-foreground); }
 
-.when b {
+header b {
   padding: 0.1rem 0.55rem;
   border-radius: 1rem;
   background: var(--town);
@@ -17,7 +18,7 @@
 
 .date { color: var(--muted-foreground); letter-spacing: 0.06em; text-transform: uppercase; }
 
-h2 { margin: 0.45rem 0 0.4rem; font: 700 1.35rem / 1.25 var(--serif); overflow-wrap: anywhere; }
+h2 { margin: 0.25rem 0 0.4rem; font: 700 1.35rem / 1.25 var(--serif); overflow-wrap: anywhere; }
 
 .facts {
   display: flex;

@@ -2,6 +2,7 @@
 import icons { Icon }
 import time
 import ../rules/calendar { Departure }
+import ./edits
 import ./session
 
 pub view DepartureField() {
@@ -15,7 +16,7 @@ pub view DepartureField() {
   }
 
   fn depart_on(date: time.Date?) {
-    if date is some(day) and Departure.of(day) is some(departs) { session.set_departure(departs) }
+    if date is some(day) and Departure.of(day) is some(departs) { edits.set_departure(departs) }
   }
 
   <div class="departure">

@@ -3,6 +3,8 @@ import icons { Icon }
 import ../english/explaining
 import ../rules/proofread { Proof }
 import ../rules/route { Snag, wakes_in }
+import ./editor
+import ./edits
 import ./session
 
 pub view Notes(proof: Proof) {
@@ -13,6 +15,13 @@ pub view Notes(proof: Proof) {
         <div class="note flag">
           <b><Icon name={icons.flag}/>"“{phrase.text()}”"</b>
           <p>{explaining.flag(session.tour, proof.position, phrase.meaning, problem)}</p>
+          <button
+            class="link"
+            aria-label="Reword “{phrase.text()}” on day {proof.position + 1}"
+            on.click={editor.open_at(proof, at + 1)}
+          >
+            "Reword"
+          </button>
         </div>
       }
     }
@@ -27,7 +36,7 @@ view SnagNote(proof: Proof, snag: Snag) {
     <b><Icon name={icons.map_pin}/>{explaining.snag_heading(snag)}</b>
     <p>{explaining.snag(session.tour, proof.position, snag)}</p>
     if snag == :wrong_morning and not town.is_blank() {
-      <button class="link" on.click={session.start_where_we_wake(proof.day.id)}>
+      <button class="link" on.click={edits.start_where_we_wake(proof.day.id)}>
         "Start in {town.text}"
       </button>
     }
@@ -46,7 +55,7 @@ view Rewrites(proof: Proof) {
     <button
       class="link"
       aria-label="Accept the rewrites on day {proof.position + 1}"
-      on.click={session.accept_rewrites(proof.day.id)}
+      on.click={edits.accept_rewrites(proof.day.id)}
     >
       "Accept"
     </button>

@@ -5,6 +5,7 @@ import ../rules/calendar
 import ../rules/proofread { Proof, proofread }
 import ../rules/tour { Day, Shelf, Tour }
 import ./departure { DepartureField }
+import ./edits
 import ./session
 import ./towns { color_of, journey }
 
@@ -14,7 +15,7 @@ pub view Rail() {
     @shelves,
     day => day.id,
     day => day.heading(),
-    on.move: session.move_day(value.id, Shelf.all[value.to.list], value.to.index),
+    on.move: edits.move_day(value.id, Shelf.all[value.to.list], value.to.index),
   )
 
   // While a day is held, the rail shows what dropping it there would do.
@@ -70,7 +71,7 @@ view Stop(day: Day, tour: Tour, proof: Proof?) {
         class="ghost icon small"
         aria-label="Set aside {title}"
         data-tip="Set aside"
-        on.click={session.move_day(day.id, :spare, 0)}
+        on.click={edits.move_day(day.id, :spare, 0)}
       >
         <Icon name={icons.archive}/>
       </button>
@@ -83,7 +84,7 @@ view Stop(day: Day, tour: Tour, proof: Proof?) {
         class="small"
         aria-label="Put back {title}"
         data-tip="Add it where it fits best"
-        on.click={session.put_back(day.id)}
+        on.click={edits.put_back(day.id)}
       >
         "Put back"
       </button>

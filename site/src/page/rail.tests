@@ -13,8 +13,8 @@ test "swapping two days rewrites the phrases that they made stale" {
   ]
   expect flagged(tab) == ["Wednesday market"]
   expect tab.texts(css(".route small"))[1] == "Tue 11 May · Bath"
-  expect tab.texts(css(".flags")) == ["1"]
-  expect tab.texts(css(".rewrites")) == ["1", "2", "2", "1", "1"]
+  expect tab.texts(css(".rail .flags")) == ["1"]
+  expect tab.texts(css(".rail .rewrites")) == ["1", "2", "2", "1", "1"]
 
   move(tab, "Over the Mendips", 1)
   expect rewritten(tab).is_empty() and flagged(tab).is_empty()
@@ -64,9 +64,9 @@ test "the rail shows what a move would do, and Escape calls it off" {
   tab.focus("Move Over the Mendips")
   tab.press("space")
   tab.press("up")
-  expect tab.texts(css(".flags")) == ["1"] and flagged(tab).is_empty()
+  expect tab.texts(css(".rail .flags")) == ["1"] and flagged(tab).is_empty()
   tab.press("escape")
-  expect tab.count(css(".flags")) == 0 and titles(tab)[2] == "Over the Mendips"
+  expect tab.count(css(".rail .flags")) == 0 and titles(tab)[2] == "Over the Mendips"
 }
 
 test "a new departure renames the weekdays, but not the day of a market" {

@@ -1,16 +1,21 @@
 // The tour that's open, which is saved in the browser after every change.
 import storage
 import extra/undo
-import ../rules/calendar { Departure }
-import ../rules/placing
+import ../english/draft { Draft }
+import ../english/linking { link_tour }
 import ../rules/proofread { proofread }
-import ../rules/route
-import ../rules/tour { Day, Shelf, Tour }
+import ../rules/tour { Day, Tour }
 import ../sample { sample_tour }
 
 live store = storage.slot("tour", sample_tour(), on.outside_change: forget_history())
 
 var history = undo.History<Tour>.new(max_steps: 200)
+
+// The field that was last typed in. More typing there joins the same step of the history.
+var typed_in: Text? = none
+
+// The day whose prose is being typed. Any other change ends this, since the draft would be stale.
+pub var typing: (Int, Draft)? = none
 
 pub live tour = @store.value
 pub live proofs = proofread(@tour)
@@ -18,48 +23,63 @@ pub live is_unreadable = @store.is_unreadable
 pub live can_undo = @history.can_undo()
 pub live can_redo = @history.can_redo()
 
-fn change(make_change: fn(edit Tour)) {
+// Typing gives the name of its `field`, and everything else is a step of its own.
+pub fn change(make_change: fn(edit Tour), field: Text? = none) {
+  if field is none or field != @typed_in { finish_typing() }
   var changed = copy @tour
-  @history.change(edit changed, make_change)
+  make_change(edit changed)
+  if changed == @tour { return }
+  if @typed_in is none { @history.record(@tour) }
+  @typed_in = field
   @store.set(changed)
 }
 
+pub fn change_day(id: Int, make_change: fn(edit Day), field: Text? = none) {
+  change(it => {
+    var day = it.day(id) else return
+    make_change(edit day)
+    it.update(day)
+  }, field: field)
+}
+
+// A new town or visit may make sense of words on any day. They're linked here, before the days can
+// move.
+pub fn finish_typing() {
+  @typing = none
+  if @typed_in.take() is none { return }
+  var linked = copy @tour
+  link_tour(edit linked)
+  if linked != @tour { @store.set(linked) }
+}
+
 pub fn undo() {
+  finish_typing()
   var changed = copy @tour
   if @history.undo(edit changed) { @store.set(changed) }
 }
 
 pub fn redo() {
+  finish_typing()
   var changed = copy @tour
   if @history.redo(edit changed) { @store.set(changed) }
 }
 
-// Another tab has changed the tour, and an undo here would erase its work.
-fn forget_history() { @history.clear() }
-
-pub fn move_day(id: Int, shelf: Shelf, position: Size) {
-  change(it => it.move(id, shelf, position))
+// Another tab has changed the tour, and an undo or an old draft here would erase its work.
+fn forget_history() {
+  @history.clear()
+  (@typing, @typed_in) = (none, none)
 }
 
-pub fn put_back(id: Int) {
-  change(it => it.move(id, :route, placing.best_position(it, id)))
-}
+pub fn type_prose(id: Int, text: Str) {
+  position = @tour.position_of(id) else return
+  var draft = if @typing is some((day_id, begun)) and day_id == id {
+    copy begun
+  } else {
+    Draft(@proofs[position].pieces())
+  }
 
-pub fn set_departure(departs: Departure) { change(it => it.departs = departs) }
-
-// Makes a day start in the town where the party really wakes.
-pub fn start_where_we_wake(id: Int) {
-  change(it => {
-    position = it.position_of(id) else return
-    it.update(Day { ..it.days[position], starts_in: route.wakes_in(it, position) })
-  })
-}
-
-// Makes the rewritten words the writer's own, on one day or on all of them.
-pub fn accept_rewrites(id: Int?) {
-  change(it => {
-    for proof in proofread(it) {
-      if id is none or id == proof.day.id { it.update(Day { ..proof.day, prose: proof.pieces() }) }
-    }
-  })
+  draft.retype(text)
+  pieces = draft.pieces(@tour, position)
+  change_day(id, day => day.prose = pieces, field: "prose {id}")
+  @typing = (id, draft)
 }

@@ -29,3 +29,9 @@ pub fn standing(tab: BrowserTab) -> List<Text> { tab.texts(css(".standing .pill"
 
 // The explanation of each flag in a day's margin.
 pub fn reasons(tab: BrowserTab, id: Int) -> List<Text> { tab.texts(css("#day-{id} .note p")) }
+
+pub fn write(tab: BrowserTab, day: Int, text: Str) {
+  tab.click("Edit day {day}")
+  tab.type("Day’s text", text)
+  tab.click("Done")
+}

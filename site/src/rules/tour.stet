@@ -16,7 +16,9 @@ pub data Day {
   prose: List<Piece> = [],
 }
 
-pub fn Day.heading(self) -> Text { if @title.is_blank() { "Untitled day" } else { @title } }
+pub fn Day.heading(self) -> Text {
+  if @title.is_blank() { "Untitled day" } else { @title }
+}
 
 pub fn Day.is_overnight(self) -> Bool { not @hotel.is_blank() }
 

@@ -1,0 +1,34 @@
+// The changes that the writer can make to the tour, each of which can be undone.
+import ../rules/calendar { Departure }
+import ../rules/placing
+import ../rules/proofread { proofread }
+import ../rules/route
+import ../rules/tour { Day, Shelf }
+import ./session { change }
+
+pub fn move_day(id: Int, shelf: Shelf, position: Size) {
+  change(it => it.move(id, shelf, position))
+}
+
+pub fn put_back(id: Int) {
+  change(it => it.move(id, :route, placing.best_position(it, id)))
+}
+
+pub fn set_departure(departs: Departure) { change(it => it.departs = departs) }
+
+// Makes a day start in the town where the party really wakes.
+pub fn start_where_we_wake(id: Int) {
+  change(it => {
+    position = it.position_of(id) else return
+    it.update(Day { ..it.days[position], starts_in: route.wakes_in(it, position) })
+  })
+}
+
+// Makes the rewritten words the writer's own, on one day or on all of them.
+pub fn accept_rewrites(id: Int?) {
+  change(it => {
+    for proof in proofread(it) {
+      if id is none or id == proof.day.id { it.update(Day { ..proof.day, prose: proof.pieces() }) }
+    }
+  })
+}
