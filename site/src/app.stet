@@ -1,5 +1,6 @@
 // A tour brochure whose wording stays true when its days are added, dropped or reordered.
 import widgets/shortcuts
+import widgets/toasts
 import widgets/tooltips
 import ./page/bar { Bar }
 import ./page/cover { Cover }
@@ -39,6 +40,7 @@ view Page() {
         for proof in session.proofs key proof.day.id { <DayEntry proof={proof}/> }
       </main>
     </div>
+    <toasts.ToastList/>
     <tooltips.Tooltips/>
   </div>
 }

@@ -8,7 +8,7 @@
   print-color-adjust: exact;
 }
 
-svg { position: absolute; inset: 0; width: 100%; height: 100%; }
+header > svg { position: absolute; inset: 0; width: 100%; height: 100%; }
 .sun { fill: #f2c46d; }
 .far { fill: #3f8a7d; }
 .castle { fill: #123a3a; }
@@ -26,6 +26,9 @@ h1 {
   font: 700 clamp(1.7rem, 3.2vw, 2.4rem) / 1.15 var(--serif);
   overflow-wrap: anywhere;
 }
+
+.edit { position: absolute; right: 0.75rem; bottom: 0.9rem; }
+.edit > :global(button) { background: rgb(0 0 0 / 0.3); color: inherit; }
 
 .dates { margin: 0.5rem 0 0; max-width: 30rem; font-size: 0.9rem; }
 

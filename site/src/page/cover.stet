@@ -1,6 +1,9 @@
 // The top of the brochure: a landscape, the tour's title and its dates.
+import icons { Icon }
+import widgets/menus
 import ../rules/calendar
 import ../rules/hotels { overnight_stops }
+import ../rules/names { Name }
 import ../rules/tour { Tour }
 import ./session
 
@@ -13,7 +16,31 @@ pub view Cover() {
       </h1>
       <p class="dates">{summary(session.tour)}</p>
     </div>
+    <div class="edit"><Details/></div>
   </header>
+}
+
+view Details() {
+  <menus.Popover class="small" aria-label="Edit the tour’s details" popup_label="Tour details">
+    view label() { <Icon name={icons.pencil}/>"Edit" }
+    <form on.submit={menus.close_popover()} on.focusout={session.finish_typing()}>
+      <label>
+        "Tour’s title"
+        <input
+          value={session.tour.title}
+          on.input={session.change(it => it.title = copy value, field: "tour title")}
+        />
+      </label>
+      <label>
+        "Sets out from"
+        <input
+          value={session.tour.origin.text}
+          on.input={session.change(it => it.origin = Name(value), field: "origin")}
+        />
+      </label>
+      <footer><button class="primary">"Close"</button></footer>
+    </form>
+  </menus.Popover>
 }
 
 fn summary(tour: Tour) -> Text {

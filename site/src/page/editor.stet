@@ -1,7 +1,9 @@
 // The form that takes a day's place while it's edited. Every key is saved as it's typed.
 import ../rules/proofread { Proof, Span }
 import ../rules/prose { text_of }
+import ./edits
 import ./phrase { Words }
+import ./place_fields { PlaceFields }
 import ./session
 
 pub var open_day: Int? = none
@@ -13,6 +15,13 @@ pub fn open_at(proof: Proof, pieces: Size) {
   @open_day = proof.day.id
   Window.focus("prose")
   Window.place_caret("prose", before)
+}
+
+pub fn open_new_day() {
+  id = edits.add_day()
+  @open_day = id
+  Window.focus("title")
+  Window.scroll_to("day-{id}")
 }
 
 fn close(id: Int) {
@@ -39,6 +48,7 @@ pub view Editor(proof: Proof) {
       value={proof.day.title}
       on.input={session.change_day(id, day => day.title = copy value, field: "title {id}")}
     />
+    <PlaceFields day={proof.day}/>
     <ProseField id={id} spans={spans_to_edit(proof)}/>
     <footer>
       <small>"Write as you always do. Phrases such as “tomorrow” are linked as you type."</small>

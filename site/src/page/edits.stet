@@ -32,3 +32,12 @@ pub fn accept_rewrites(id: Int?) {
     }
   })
 }
+
+// Returns the new day's id.
+pub fn add_day() -> Int {
+  var id = 0
+  change(it => id = placing.add_blank_day(edit it))
+  id
+}
+
+pub fn delete_day(id: Int) { change(it => it.delete(id)) }

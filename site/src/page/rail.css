@@ -55,6 +55,8 @@ small { color: var(--muted-foreground); font-size: 0.74rem; }
 .flags { background: var(--flagged-wash); color: var(--flagged); }
 .rewrites { background: var(--rewritten-wash); color: var(--rewritten); }
 
+.add { margin-top: 0.35rem; color: var(--primary-text); }
+
 .spare { position: relative; }
 .spare .shelf { min-height: 52px; }
 .spare .shelf > :global(li) { border-style: dashed; }

@@ -1,10 +1,12 @@
 // The route in brief, where days are dragged into order or set aside.
 import icons { Icon }
 import extra/sortable
+import widgets/toasts
 import ../rules/calendar
 import ../rules/proofread { Proof, proofread }
 import ../rules/tour { Day, Shelf, Tour }
 import ./departure { DepartureField }
+import ./editor
 import ./edits
 import ./session
 import ./towns { color_of, journey }
@@ -37,6 +39,9 @@ pub view Rail() {
           }
         </sortable.Column>
       </div>
+      <button class="ghost add" on.click={editor.open_new_day()}>
+        <Icon name={icons.plus}/>"Add a day"
+      </button>
     </section>
     <section class="spare">
       <h2>"Set aside"</h2>
@@ -53,6 +58,11 @@ pub view Rail() {
 fn after_move(take tour: Tour, planned: sortable.Move<Int>?) -> Tour {
   if planned is some(move) { tour.move(move.id, Shelf.all[move.to.list], move.to.index) }
   tour
+}
+
+fn delete(day: Day) {
+  edits.delete_day(day.id)
+  toasts.show("Deleted “{day.heading()}”. Undo will bring it back.")
 }
 
 // A day that's set aside has no proof.
@@ -87,6 +97,14 @@ view Stop(day: Day, tour: Tour, proof: Proof?) {
         on.click={edits.put_back(day.id)}
       >
         "Put back"
+      </button>
+      <button
+        class="ghost icon small"
+        aria-label="Delete {title}"
+        data-tip="Delete"
+        on.click={delete(day)}
+      >
+        <Icon name={icons.trash}/>
       </button>
     }
   </div>

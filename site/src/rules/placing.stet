@@ -1,6 +1,8 @@
-// Finds the best place on the route for a day that's been set aside.
+// Chooses where on the route a new day or a spare one goes.
+import ./judge { judge }
+import ./meaning { Meaning }
 import ./proofread { proofread }
-import ./tour { Tour }
+import ./tour { Day, Tour }
 
 // The position that leaves the fewest flags, and among those the fewest rewrites.
 pub fn best_position(tour: Tour, id: Int) -> Size {
@@ -14,4 +16,43 @@ fn upset(take tour: Tour, id: Int, position: Size) -> (Int, Int) {
   tour.move(id, :route, position)
   proofs = proofread(tour)
   (proofs.sum(proof => proof.flag_count()), proofs.sum(proof => proof.rewrite_count()))
+}
+
+// Adds a blank day that starts where the one before it ends, and returns its id. If the tour
+// already gets home, the new day is an extra night before the journey there.
+pub fn add_blank_day(edit tour: Tour) -> Int {
+  size = tour.days.size
+  gets_home = size > 1
+    and not tour.days[size - 1].is_overnight()
+    and tour.days[size - 1].ends_in.matches(tour.origin)
+  town = copy (if gets_home {
+    tour.days[size - 2].ends_in
+  } else {
+    tour.days.last()?.ends_in else tour.origin
+  })
+
+  blank = Day { id: 0, starts_in: town, ends_in: town }
+  id = if gets_home {
+    tour.add(size - 1, Day { ..blank, hotel: tour.days[size - 2].hotel })
+  } else {
+    tour.add(size, blank)
+  }
+
+  tie_loose_ends(edit tour, id)
+  id
+}
+
+// Days are usually written in order, so "tomorrow" is often typed before there is one.
+fn tie_loose_ends(edit tour: Tour, new_id: Int) {
+  for today in 0..tour.days.size {
+    var day = copy tour.days[today]
+    for edit piece in day.prose {
+      if edit piece is :phrase(phrase) and phrase.meaning.about is :unknown {
+        tied = Meaning { ..phrase.meaning, about: :day(new_id) }
+        if judge(tour, today, tied) is :agrees { phrase.meaning = tied }
+      }
+    }
+
+    tour.update(day)
+  }
 }
