@@ -57,6 +57,9 @@ body { background: var(--desk); }
   print-color-adjust: exact;
 }
 
+.phrase[role="button"] { cursor: pointer; }
+.phrase:hover, .phrase[aria-expanded="true"] { background: color-mix(in srgb, var(--linked) 16%, transparent); }
+.phrase.unlinked { text-decoration-color: var(--rule); }
 .phrase.rewritten { background: var(--rewritten-wash); text-decoration: underline solid var(--rewritten) 1px; }
 .phrase.flagged { background: var(--flagged-wash); text-decoration: underline wavy var(--flagged) 1.5px; }
 
@@ -68,3 +71,7 @@ body { background: var(--desk); }
   .desk { grid-template-columns: minmax(0, 1fr); }
   .brochure { padding: 1rem 0.75rem 3rem; }
 }
+
+/* A phrase's menu is drawn inside its paragraph, whose type it would otherwise take. */
+.phrase-menu { max-width: 20rem; font: 0.875rem / 1.4 var(--font-sans); white-space: normal; }
+.phrase-menu .about { margin: 0; padding: 0.4rem 0.5rem; color: var(--muted-foreground); }

@@ -3,7 +3,7 @@ import ../rules/calendar { weekday_at }
 import ../rules/judge { Problem, locate }
 import ../rules/meaning { Meaning, Saying, Side, Target }
 import ../rules/route { Snag, wakes_in }
-import ../rules/tour { Tour }
+import ../rules/tour { Day, Tour }
 import ./wording { capitalized }
 
 pub fn subject(tour: Tour, target: Target) -> Text {
@@ -25,7 +25,11 @@ pub fn flag(tour: Tour, today: Size, meaning: Meaning, problem: Problem) -> Text
     :other_side(side) => "{name} {now_on(side, position)}, but this {stance(meaning.side)}."
     :too_far => "{name} is {(position - today).abs()} days away, which is too far for a weekday’s name to be clear."
     :wrong_weekday => "{day} now falls on a {weekday_at(tour.departs, position).label}."
-    :no_such_night => "{day} has no night {night_named(meaning.says)}."
+    :no_such_night => if tour.days[position].is_overnight() {
+      "{day} has no night {night_named(meaning.says, tour.days[position])}."
+    } else {
+      "{day} has no overnight stop."
+    }
     :town_not_reached => "{day} doesn’t go there."
     :wakes_elsewhere => "{day} begins {in_town(wakes_in(tour, position).text)}."
   }
@@ -54,11 +58,12 @@ table stance(side: Side) -> Str {
   :ahead    => "looks forward to it"
 }
 
-fn night_named(says: Saying) -> Text {
+fn night_named(says: Saying, day: Day) -> Text {
   match says {
     :night(:town(name), _) | :stay_length(:town(name), _) => "in {name.text}"
     :night(:hotel(name), _) | :stay_length(:hotel(name), _) => "at {name.text}"
-    else => "at a hotel"
+    :night(:same_town, _) | :stay_length(:same_town, _) => "in {day.ends_in.text}"
+    else => "at {day.hotel.text}"
   }
 }
 
@@ -80,5 +85,26 @@ pub fn snag(tour: Tour, today: Size, found: Snag) -> Text {
     :wrong_morning => "{written_for}, but day {today} ends {wakes}."
     :no_hotel => "The tour goes on tomorrow, but this day has no overnight stop."
     :no_way_home => "This is the last day, but it ends with a night at a hotel."
+  }
+}
+
+// What a phrase that isn't flagged is following.
+pub fn link(tour: Tour, today: Size, meaning: Meaning) -> Text {
+  position = locate(tour, today, meaning.about) else return missing(tour, meaning.about)
+  day = if position == today { "this day" } else { "day {position + 1}" }
+  match meaning.says {
+    :tour_days(_) | :tour_nights(_) => "Follows the length of the tour."
+    :night(:whole_tour, _) => "Counts the nights of the tour, as of {day}."
+    :night(_, _) =>
+      "Counts the nights {night_named(meaning.says, tour.days[position])}, as of {day}."
+    :stay_length(_, _) =>
+      "Follows the length of the stay {night_named(meaning.says, tour.days[position])}."
+    :reaching_town(town, _) => "Checks whether we’ve been to {town.text} before {day}."
+    :reaching_hotel(_) =>
+      "Checks whether we’ve stayed at {tour.days[position].hotel.text} before {day}."
+    :leaving(town) => "Checks that {day} begins in {town.text}."
+    :fixed_weekday(name) => "Checks that {day} is a {name.label}."
+    _ if meaning.about == :this_day => "Follows this day."
+    else => "Follows {subject(tour, meaning.about)}, on {day}."
   }
 }

@@ -69,8 +69,11 @@ fn Linker.is_followed(self, at: Size, day_id: Int) -> Bool {
 
 fn Linker.untimed_meaning(self, spot: Spot) -> Meaning? {
   if spot.side is some(side) {
+    // In "we saw it yesterday", the time does the following, even if the writer has redirected it.
+    has_time = @linked_in_sentence(spot.first)
+      .any(linked => linked.meaning.side == side and @setting.same_clause(linked.first, spot.first))
     mention = try @setting.visit_meant(spot, side)
-    if @is_followed(spot.first, mention.day_id) { return none }
+    if has_time or @is_followed(spot.first, mention.day_id) { return none }
     return Meaning { about: visit_target(mention), side, says: spot.says }
   }
 
@@ -143,11 +146,9 @@ fn Linker.without_time(self, spot: Spot) -> Meaning {
 fn Linker.link_other_looks_back(edit self) {
   for mention in copy @setting.mentions {
     is_earlier = mention.position is some(at) and at < @setting.today
+    is_name = @setting.passage.tokens[mention.at].is_capitalized
     shares_name = @setting.mentions.any(other => other.at == mention.at and other != mention)
-    if mention.is_weak
-        or shares_name
-        or not is_earlier
-        or @is_followed(mention.at, mention.day_id) {
+    if not is_name or shares_name or not is_earlier or @is_followed(mention.at, mention.day_id) {
       continue
     }
 

@@ -4,7 +4,7 @@ import ../rules/calendar
 import ../rules/proofread { Proof }
 import ./editor { Editor }
 import ./notes { Notes }
-import ./phrase { Words }
+import ./phrase { LinkedWords }
 import ./session
 import ../rules/tour { Day }
 import ./towns { color_of, journey }
@@ -34,7 +34,7 @@ pub view DayEntry(proof: Proof) {
       } else {
         <h2>{day.heading()}</h2>
         <p class="prose">
-          for at, span in proof.spans key at { <Words span={span}/> }
+          for at in 0..proof.spans.size { <LinkedWords proof={proof} at={at}/> }
         </p>
         <Facts day={day}/>
       }

@@ -1,10 +1,12 @@
 // The changes that the writer can make to the tour, each of which can be undone.
 import ../rules/calendar { Departure }
+import ../english/linking { link_day }
 import ../rules/placing
 import ../rules/proofread { proofread }
+import ../rules/prose { Piece }
 import ../rules/route
 import ../rules/tour { Day, Shelf }
-import ./session { change }
+import ./session { change, change_day }
 
 pub fn move_day(id: Int, shelf: Shelf, position: Size) {
   change(it => it.move(id, shelf, position))
@@ -41,3 +43,17 @@ pub fn add_day() -> Int {
 }
 
 pub fn delete_day(id: Int) { change(it => it.delete(id)) }
+
+pub fn replace_piece(id: Int, at: Size, piece: Piece) {
+  change_day(id, day => day.prose[at] = piece)
+}
+
+// Gives a phrase that was unlinked back to the linker.
+pub fn link_again(id: Int, at: Size) {
+  change(it => {
+    position = it.position_of(id) else return
+    var day = copy it.days[position]
+    day.prose[at] = :words(day.prose[at].text())
+    it.update(Day { ..day, prose: link_day(it, position, day.prose) })
+  })
+}

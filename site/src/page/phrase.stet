@@ -1,16 +1,139 @@
-// A piece of a day's prose, marked if it's linked.
-import ../rules/proofread { Span }
+// The pieces of a day's prose, and the menu that a linked one opens.
+import icons { Icon }
+import widgets/menus
+import ../english/explaining
+import ../rules/judge { locate }
+import ../rules/meaning { Meaning, Saying }
+import ../rules/proofread { Proof, Span }
+import ../rules/prose { Phrase }
+import ../rules/retargeting { Choice }
+import ./editor
+import ./edits
+import ./session
+
+// The day that the phrase under the pointer is about, which the rail lights up.
+pub var pointed_day: Int? = none
 
 pub view Words(span: Span) {
-  if span.piece is :phrase(phrase) {
-    <span
-      class="phrase"
-      class.rewritten={span.status is :rewritten(_)}
-      class.flagged={span.status is :flagged(_)}
-    >
-      {phrase.text()}
-    </span>
-  } else {
+  if span.piece is :phrase(_) { <Marked span={span}/> } else { {span.piece.text()} }
+}
+
+view Marked(span: Span, ...span) {
+  <span
+    class="phrase"
+    class.unlinked={span.piece is :unlinked(_)}
+    class.rewritten={span.status is :rewritten(_)}
+    class.flagged={span.status is :flagged(_)}
+    ...
+  >
     {span.piece.text()}
+  </span>
+}
+
+// A real button couldn't wrap from one line to the next, so this is a span that acts as one.
+pub view LinkedWords(proof: Proof, at: Size) {
+  var is_open = false
+
+  span = proof.spans.get(at) else return
+  id = "phrase-{proof.day.id}-{at}"
+
+  if span.piece is :words(text) {
+    {text}
+  } else {
+    <Marked
+      span={span}
+      id="phrase-{proof.day.id}-{at}"
+      role="button"
+      tabindex="0"
+      aria-haspopup="menu"
+      aria-expanded={@is_open}
+      data-tip={describe(proof, span)}
+      on.click={@is_open = true}
+      on.keydown.enter.prevent={@is_open = true}
+      on.keydown.space.prevent={@is_open = true}
+      on.pointerenter={@pointed_day = day_meant(proof, span)}
+      on.pointerleave={@pointed_day = none}
+    />
+    if @is_open {
+      <menus.ContextMenu
+        anchor={:element("#{id}")}
+        popup_label="Phrase"
+        popup_class="phrase-menu"
+        on.close={@is_open = false}
+      >
+        <Actions proof={proof} at={at}/>
+      </menus.ContextMenu>
+    }
+  }
+}
+
+fn day_meant(proof: Proof, span: Span) -> Int? {
+  :phrase(phrase) = span.piece else return none
+  session.tour.days[try locate(session.tour, proof.position, phrase.meaning.about)].id
+}
+
+fn describe(proof: Proof, span: Span) -> Text {
+  :phrase(phrase) = span.piece else return "Not linked, so it’s never checked."
+  if span.status is :flagged(problem) {
+    explaining.flag(session.tour, proof.position, phrase.meaning, problem)
+  } else {
+    explaining.link(session.tour, proof.position, phrase.meaning)
+  }
+}
+
+view Actions(proof: Proof, at: Size) {
+  fn mean(phrase: Phrase, meaning: Meaning) {
+    edits.replace_piece(proof.day.id, at, :phrase(Phrase { ..phrase, meaning }))
+  }
+
+  <p class="about">{describe(proof, proof.spans[at])}</p>
+  if proof.day.prose[at] is :phrase(written) {
+    choices = retargeting.choices(session.tour, proof.position, written.meaning)
+    <menus.MenuItem on.click={editor.open_at(proof, at + 1)}>
+      <Icon name={icons.pencil}/>"Reword"
+    </menus.MenuItem>
+    if choices.any(choice => choice.meaning != written.meaning) {
+      <menus.Submenu popup_class="phrase-menu">
+        view label() { <Icon name={icons.link}/>"Link to" }
+        for index, choice in choices key index {
+          <menus.RadioItem
+            checked={choice.meaning == written.meaning}
+            on.click={mean(written, choice.meaning)}
+          >
+            {choice_label(choice)}
+          </menus.RadioItem>
+        }
+      </menus.Submenu>
+    }
+    if other_kind_of_weekday(written) is some((label, says)) {
+      <menus.MenuItem on.click={mean(written, Meaning { ..written.meaning, says })}>
+        <Icon name={icons.calendar}/>{label}
+      </menus.MenuItem>
+    }
+    <menus.MenuItem on.click={edits.replace_piece(proof.day.id, at, :unlinked(written.text()))}>
+      <Icon name={icons.unlink}/>"Unlink, and keep “{written.text()}”"
+    </menus.MenuItem>
+  } else {
+    <menus.MenuItem on.click={edits.link_again(proof.day.id, at)}>
+      <Icon name={icons.link}/>"Link again"
+    </menus.MenuItem>
+  }
+}
+
+fn choice_label(choice: Choice) -> Text {
+  name = if choice.meaning.about is :visit(_, sight) {
+    sight.text
+  } else {
+    "“{session.tour.days[choice.position].heading()}”"
+  }
+
+  "Day {choice.position + 1}: {name}"
+}
+
+fn other_kind_of_weekday(phrase: Phrase) -> (Text, Saying)? {
+  match phrase.meaning.says {
+    :weekday(day) => ("This only happens on a {day.label}", Saying.fixed_weekday(day))
+    :fixed_weekday(day) => ("Let the weekday change", Saying.weekday(day))
+    else => none
   }
 }

@@ -30,6 +30,8 @@ h2 {
   background: var(--paper);
 }
 
+.shelf > :global(li:has(.pointed)) { border-color: var(--linked); box-shadow: 0 0 0 2px var(--linked); }
+
 .stop { display: flex; flex: 1; align-items: center; gap: 0.4rem; min-width: 0; }
 
 .number {

@@ -8,6 +8,7 @@ import ../rules/tour { Day, Shelf, Tour }
 import ./departure { DepartureField }
 import ./editor
 import ./edits
+import ./phrase
 import ./session
 import ./towns { color_of, journey }
 
@@ -69,7 +70,7 @@ fn delete(day: Day) {
 view Stop(day: Day, tour: Tour, proof: Proof?) {
   title = day.heading()
 
-  <div class="stop town-{color_of(tour, day)}">
+  <div class="stop town-{color_of(tour, day)}" class.pointed={phrase.pointed_day == day.id}>
     if proof is some(placed) {
       <span class="number">"{placed.position + 1}"</span>
       <div class="names">
