@@ -5,6 +5,7 @@ import widgets/tooltips
 import ./page/bar { Bar }
 import ./page/cover { Cover }
 import ./page/day { DayEntry }
+import ./page/hotel_list { HotelList }
 import ./page/rail { Rail }
 import ./page/session
 
@@ -38,6 +39,7 @@ view Page() {
         }
         <div class="spread"><Cover/></div>
         for proof in session.proofs key proof.day.id { <DayEntry proof={proof}/> }
+        <div class="spread"><HotelList/></div>
       </main>
     </div>
     <toasts.ToastList/>
