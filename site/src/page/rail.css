@@ -1,11 +1,12 @@
 .rail {
+  --gutter: 44px;
   position: sticky;
   top: var(--bar-height);
   display: flex;
   flex-direction: column;
   gap: 1rem;
   max-height: calc(100dvh - var(--bar-height));
-  padding: 1.25rem 0.25rem 1.5rem 1.25rem;
+  padding: 1.25rem 0.25rem 1.5rem calc(var(--gutter) + 0.25rem);
   overflow-y: auto;
   scrollbar-width: thin;
 }
@@ -18,6 +19,9 @@ h2 {
   text-transform: uppercase;
 }
 
+.stops { position: relative; margin-left: calc(-1 * var(--gutter)); padding-left: var(--gutter); }
+
+/* threads.stet relies on the rows' height and gap. */
 .shelf { display: flex; flex-direction: column; gap: 4px; min-height: 2rem; margin: 0; padding: 0; }
 
 .shelf > :global(li) {
@@ -78,5 +82,5 @@ small { color: var(--muted-foreground); font-size: 0.74rem; }
 }
 
 @media screen and (max-width: 52rem) {
-  .rail { position: static; max-height: none; padding: 1rem 0.75rem 0; overflow: visible; }
+  .rail { position: static; max-height: none; padding: 1rem 0.75rem 0 var(--gutter); overflow: visible; }
 }

@@ -10,6 +10,7 @@ import ./editor
 import ./edits
 import ./phrase
 import ./session
+import ./threads { Threads }
 import ./towns { color_of, journey }
 
 pub view Rail() {
@@ -30,6 +31,7 @@ pub view Rail() {
     <section class="route">
       <h2>"Route"</h2>
       <div class="stops">
+        <Threads tour={@preview} proofs={@proofs}/>
         <sortable.Column board={@board} index={0} label="Route" class="shelf">
           view row(day) {
             <Stop

@@ -1,4 +1,4 @@
-import test_tabs { css, open_tab }
+import test_tabs { css, open_tab, wait }
 import ./steps { flagged, move, phrases, prose, rewritten, titles }
 
 with test_tabs
@@ -89,4 +89,17 @@ test "a date that's blank or half typed leaves the tour alone" {
   tab.type("Departs", each("", "0020-05-10"))
   tab.focus("Depart a day later")
   expect tab.value("Departs") == "2027-05-10" and rewritten(tab).is_empty()
+}
+
+test "a day can be dragged by its title with the mouse" {
+  tab = open_tab("/")
+  tab.point_at(css(".stops"), 150.0, 296.0)
+  tab.pointer_down()
+  for y in [280.0, 235.0] {
+    tab.point_at(css(".stops"), 150.0, y)
+    wait(500ms)
+  }
+
+  tab.pointer_up()
+  expect titles(tab)[4..6] == ["Steam through the mountains", "Towers and terraces"]
 }
