@@ -40,6 +40,7 @@ body { background: var(--desk); }
 /* A spread is a strip of the brochure's paper, with a margin beside it for the proofreader. */
 .spread { display: grid; grid-template-columns: minmax(0, 46rem) minmax(15rem, 19rem); column-gap: 1.25rem; }
 .sheet { background: var(--paper); }
+.no-days { display: grid; justify-items: start; gap: 1rem; padding: 2rem var(--page-margin); }
 
 .prose {
   margin: 0;
@@ -75,3 +76,12 @@ body { background: var(--desk); }
 /* A phrase's menu is drawn inside its paragraph, whose type it would otherwise take. */
 .phrase-menu { max-width: 20rem; font: 0.875rem / 1.4 var(--font-sans); white-space: normal; }
 .phrase-menu .about { margin: 0; padding: 0.4rem 0.5rem; color: var(--muted-foreground); }
+
+/* On paper the links are invisible, and only the flags remain. */
+@media print {
+  body { background: none; }
+  .desk, .spread { display: block; }
+  .brochure { padding: 0; }
+  .sheet { background: none; }
+  .phrase:not(.flagged) { background: none; text-decoration: none; }
+}

@@ -5,6 +5,7 @@ import widgets/tooltips
 import ./page/bar { Bar }
 import ./page/cover { Cover }
 import ./page/day { DayEntry }
+import ./page/editor
 import ./page/hotel_list { HotelList }
 import ./page/rail { Rail }
 import ./page/session
@@ -38,11 +39,21 @@ view Page() {
           </p>
         }
         <div class="spread"><Cover/></div>
+        if session.proofs.is_empty() { <div class="spread"><NoDays/></div> }
         for proof in session.proofs key proof.day.id { <DayEntry proof={proof}/> }
         <div class="spread"><HotelList/></div>
       </main>
     </div>
     <toasts.ToastList/>
     <tooltips.Tooltips/>
+  </div>
+}
+
+view NoDays() {
+  <div class="sheet no-days">
+    <p>
+      "This tour has no days yet. Give it a title and a starting town with Edit, above, and then write its first day."
+    </p>
+    <button class="primary" on.click={editor.open_new_day()}>"Write day 1"</button>
   </div>
 }

@@ -52,3 +52,5 @@
   .pill { padding-inline: 0.5rem; font-size: 0.76rem; }
   .pill :global(svg) { display: none; }
 }
+
+@media print { .bar { display: none; } }

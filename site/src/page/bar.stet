@@ -1,6 +1,7 @@
 // The bar along the top, which says how the brochure stands.
 import icons { Icon }
 import ./session
+import ./tour_menu { TourMenu }
 
 pub view Bar() {
   <header class="bar">
@@ -28,6 +29,7 @@ pub view Bar() {
       >
         <Icon name={icons.redo_2}/>
       </button>
+      <TourMenu/>
     </div>
   </header>
 }

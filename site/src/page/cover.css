@@ -35,3 +35,5 @@ h1 {
 @media screen and (max-width: 76rem) {
   .sun { opacity: 0.25; }
 }
+
+@media print { .edit { display: none; } }

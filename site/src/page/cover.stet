@@ -11,9 +11,7 @@ pub view Cover() {
   <header class="cover">
     <Landscape/>
     <div class="words">
-      <h1>
-        if session.tour.title.is_blank() { "Untitled tour" } else { {session.tour.title} }
-      </h1>
+      <h1>{session.tour.heading()}</h1>
       <p class="dates">{summary(session.tour)}</p>
     </div>
     <div class="edit"><Details/></div>

@@ -38,3 +38,8 @@ h2 { margin: 0.25rem 0 0.4rem; font: 700 1.35rem / 1.25 var(--serif); overflow-w
   .sheet { border-bottom: 0; }
   .day { border-bottom: 1px solid var(--rule); }
 }
+
+@media print {
+  .day { break-inside: avoid; }
+  header button { display: none; }
+}

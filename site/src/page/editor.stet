@@ -24,9 +24,9 @@ pub fn open_new_day() {
   Window.scroll_to("day-{id}")
 }
 
-fn close(id: Int) {
+pub fn close() {
   session.finish_typing()
-  @open_day = none
+  id = @open_day.take() else return
   Window.focus("edit-{id}")
 }
 
@@ -39,7 +39,7 @@ fn spans_to_edit(proof: Proof) -> List<Span> {
 pub view Editor(proof: Proof) {
   id = proof.day.id
 
-  <div class="editor" on.keydown.escape={close(id)}>
+  <div class="editor" on.keydown.escape={close()}>
     <input
       id="title"
       class="title"
@@ -52,7 +52,7 @@ pub view Editor(proof: Proof) {
     <ProseField id={id} spans={spans_to_edit(proof)}/>
     <footer>
       <small>"Write as you always do. Phrases such as “tomorrow” are linked as you type."</small>
-      <button class="primary" on.click={close(id)}>"Done"</button>
+      <button class="primary" on.click={close()}>"Done"</button>
     </footer>
   </div>
 }

@@ -35,3 +35,8 @@ button { margin: 0.3rem 0.9rem 0 0; font-size: inherit; font-weight: 600; }
   .note { background: var(--desk); box-shadow: none; }
   .note:last-child { margin-bottom: 1.25rem; }
 }
+
+@media print {
+  .notes { background: none; }
+  .rewrite, button { display: none; }
+}

@@ -84,3 +84,5 @@ small { color: var(--muted-foreground); font-size: 0.74rem; }
 @media screen and (max-width: 52rem) {
   .rail { position: static; max-height: none; padding: 1rem 0.75rem 0 var(--gutter); overflow: visible; }
 }
+
+@media print { .rail { display: none; } }

@@ -52,6 +52,10 @@ pub fn Tour.new(title: Str, origin: Str, departs: Departure) -> Tour {
   Tour { title, origin: Name(origin), departs, days: [], spare: [], next_id: 1 }
 }
 
+pub fn Tour.heading(self) -> Text {
+  if @title.is_blank() { "Untitled tour" } else { @title }
+}
+
 pub fn Tour.position_of(self, id: Int) -> Size? { @days.find_where(day => day.id == id) }
 
 // Finds a day, whether it's on the route or spare.

@@ -1,0 +1,34 @@
+// The brochure as plain text, to paste somewhere else. Its flags go with it.
+import ../rules/calendar
+import ../rules/proofread { Proof, Span, proofread }
+import ../rules/tour { Tour }
+import ./explaining
+
+pub fn brochure(tour: Tour) -> Text {
+  ([tour.heading()] + proofread(tour).map(proof => day_text(tour, proof))).join("\n\n") + "\n"
+}
+
+fn day_text(tour: Tour, proof: Proof) -> Text {
+  (day, today) = (proof.day, proof.position)
+  var lines: List<Text> = [
+    "Day {today + 1}, {calendar.long_date(tour.departs, today)}: {day.heading()}",
+  ]
+  for snag in proof.snags { lines.push("[CHECK: {explaining.snag(tour, today, snag)}]") }
+  lines.push(proof.spans.map(span => span_text(tour, today, span)).join(""))
+  if day.is_overnight() {
+    lines.push(
+      "Overnight: "
+        + [day.hotel.text, day.ends_in.text].filter(name => not name.is_blank()).join(", ")
+    )
+  }
+
+  lines.filter(line => not line.is_empty()).join("\n")
+}
+
+fn span_text(tour: Tour, today: Size, span: Span) -> Text {
+  if span.piece is :phrase(phrase) and span.status is :flagged(problem) {
+    "{phrase.text()} [CHECK: {explaining.flag(tour, today, phrase.meaning, problem)}]"
+  } else {
+    span.piece.text()
+  }
+}
