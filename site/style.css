@@ -17,7 +17,7 @@
   --page-margin: clamp(1rem, 3vw, 2.5rem);
 }
 
-body { background: var(--desk); }
+html, body { background: var(--desk); }
 
 .town-0 { --town: light-dark(#6d6a62, #aaa79e); }
 .town-1 { --town: light-dark(#96601a, #e2ae66); }
@@ -38,7 +38,7 @@ body { background: var(--desk); }
 .brochure { padding: 1.25rem 1.25rem 4rem 1rem; }
 
 /* A spread is a strip of the brochure's paper, with a margin beside it for the proofreader. */
-.spread { display: grid; grid-template-columns: minmax(0, 46rem) minmax(15rem, 19rem); column-gap: 1.25rem; }
+.spread { display: grid; grid-template-columns: minmax(0, 46rem) clamp(13rem, 19vw, 19rem); column-gap: 1.25rem; }
 .sheet { background: var(--paper); }
 .no-days { display: grid; justify-items: start; gap: 1rem; padding: 2rem var(--page-margin); }
 
@@ -68,7 +68,7 @@ body { background: var(--desk); }
   .spread { grid-template-columns: minmax(0, 1fr); }
 }
 
-@media screen and (max-width: 52rem) {
+@media screen and (max-width: 60rem) {
   .desk { grid-template-columns: minmax(0, 1fr); }
   .brochure { padding: 1rem 0.75rem 3rem; }
 }
@@ -79,7 +79,7 @@ body { background: var(--desk); }
 
 /* On paper the links are invisible, and only the flags remain. */
 @media print {
-  body { background: none; }
+  html, body { background: none; }
   .desk, .spread { display: block; }
   .brochure { padding: 0; }
   .sheet { background: none; }

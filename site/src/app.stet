@@ -6,6 +6,7 @@ import ./page/bar { Bar }
 import ./page/cover { Cover }
 import ./page/day { DayEntry }
 import ./page/editor
+import ./page/guide { Guide }
 import ./page/hotel_list { HotelList }
 import ./page/rail { Rail }
 import ./page/session
@@ -38,7 +39,7 @@ view Page() {
             "The tour that was saved in this browser couldn’t be read, so this is the sample."
           </p>
         }
-        <div class="spread"><Cover/></div>
+        <div class="spread"><Cover/><Guide/></div>
         if session.proofs.is_empty() { <div class="spread"><NoDays/></div> }
         for proof in session.proofs key proof.day.id { <DayEntry proof={proof}/> }
         <div class="spread"><HotelList/></div>

@@ -20,3 +20,18 @@ test "the sample tour opens with its dates, and with every phrase linked and tru
   ]
   expect tab.count(css(".prose .rewritten")) == 0 and tab.count(css(".prose .flagged")) == 0
 }
+
+test "the guide's experiment does what it says, and is only offered for the untouched sample" {
+  tab = open_tab("/")
+  tab.click("Try it: swap days 2 and 3")
+  expect tab.texts(css(".day h2"))[1..3] == ["Over the Mendips", "Bath on foot"]
+  expect not tab.is_visible("Try it: swap days 2 and 3")
+}
+
+test "the page fits a phone, even with flags showing and a day open" {
+  tab = open_tab("/")
+  tab.resize(360, 740)
+  tab.click("Set aside West to the stones")
+  tab.click("Edit day 1")
+  expect not tab.overflows_horizontally(css("html"))
+}

@@ -80,17 +80,10 @@ fn route() -> List<Day> {
         "We return to our hotel for our last night in Conwy.",
       ],
     ),
-    day(
-      "Roman walls, black-and-white towns",
-      "Conwy",
-      ["Chester Amphitheatre"],
-      "Ludlow",
-      "The Mortimer Inn",
-      [
-        "After breakfast in Conwy we stop at Chester Amphitheatre, a rougher sort of Roman pleasure than the baths we saw five days ago.",
-        "We arrive in Ludlow for a farewell dinner on the last night of our tour.",
-      ],
-    ),
+    day("Chester and Ludlow", "Conwy", ["Chester Amphitheatre"], "Ludlow", "The Mortimer Inn", [
+      "After breakfast in Conwy we stop at Chester Amphitheatre, a rougher sort of Roman pleasure than the baths we saw five days ago.",
+      "We arrive in Ludlow for a farewell dinner on the last night of our tour.",
+    ]),
     day("Home by way of Oxford", "Ludlow", ["Bodleian Library"], "London", "", [
       "We leave Ludlow for a last look at honey-coloured stone in the Bodleian Library.",
       "We return to London on Monday evening, at the end of our eight-day tour.",

@@ -68,7 +68,7 @@ fn night_named(says: Saying, day: Day) -> Text {
 }
 
 fn in_town(town: Str) -> Text {
-  if town.is_blank() { "in no named town" } else { "in {town}" }
+  if town.is_blank() { "somewhere that isn’t named" } else { "in {town}" }
 }
 
 pub table snag_heading(snag: Snag) -> Str {
@@ -81,6 +81,8 @@ pub fn snag(tour: Tour, today: Size, found: Snag) -> Text {
   written_for = "This morning is written for {tour.days[today].starts_in.text}"
   wakes = in_town(wakes_in(tour, today).text)
   match found {
+    :wrong_morning if today == 0 and tour.origin.is_blank() =>
+      "{written_for}, but the tour has no starting town yet."
     :wrong_morning if today == 0 => "{written_for}, but the tour starts {wakes}."
     :wrong_morning => "{written_for}, but day {today} ends {wakes}."
     :no_hotel => "The tour goes on tomorrow, but this day has no overnight stop."

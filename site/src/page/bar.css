@@ -48,7 +48,8 @@
 
 @media (max-width: 40rem) {
   .bar { gap: 0.25rem; padding: 0 0.5rem; }
-  .name { display: none; }
+  .name { font-size: 1rem; }
+  .name :global(svg), .bar:has(.rewrites) .name { display: none; }
   .pill { padding-inline: 0.5rem; font-size: 0.76rem; }
   .pill :global(svg) { display: none; }
 }

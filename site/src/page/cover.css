@@ -1,5 +1,6 @@
 .cover {
   position: relative;
+  container-type: inline-size;
   overflow: hidden;
   min-height: 10.5rem;
   border-radius: 0.75rem 0.75rem 0 0;
@@ -25,6 +26,7 @@ h1 {
   color: inherit;
   font: 700 clamp(1.7rem, 3.2vw, 2.4rem) / 1.15 var(--serif);
   overflow-wrap: anywhere;
+  text-shadow: 0 1px 6px #17494d;
 }
 
 .edit { position: absolute; right: 0.75rem; bottom: 0.9rem; }
@@ -32,8 +34,9 @@ h1 {
 
 .dates { margin: 0.5rem 0 0; max-width: 30rem; font-size: 0.9rem; }
 
-@media screen and (max-width: 76rem) {
-  .sun { opacity: 0.25; }
+/* On a narrow cover the title runs over the sun. */
+@container (max-width: 38rem) {
+  .sun { display: none; }
 }
 
 @media print { .edit { display: none; } }

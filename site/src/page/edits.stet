@@ -1,6 +1,7 @@
 // The changes that the writer can make to the tour, each of which can be undone.
 import ../rules/calendar { Departure }
 import ../english/linking { link_day }
+import ../rules/names { Name }
 import ../rules/placing
 import ../rules/proofread { proofread }
 import ../rules/prose { Piece }
@@ -17,6 +18,8 @@ pub fn put_back(id: Int) {
 }
 
 pub fn set_departure(departs: Departure) { change(it => it.departs = departs) }
+
+pub fn set_origin(town: Name) { change(it => it.origin = town) }
 
 // Makes a day start in the town where the party really wakes.
 pub fn start_where_we_wake(id: Int) {

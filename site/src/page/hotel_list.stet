@@ -41,7 +41,10 @@ pub view HotelList() {
     data_table.column("check_out", "Check out", sortable: false),
     data_table.column("nights", "Nights", sortable: false),
   ]
-  live table = data_table.table(@bookings, row => "{row.first_day}", @columns, is_paged: false)
+
+  // One page holds them all. A table with no pages has fixed columns, too wide for the sheet.
+  live query = data_table.Query { page_size: max(@bookings.size, 1) }
+  live table = data_table.table(@bookings, row => "{row.first_day}", @columns, @query)
 
   <section class="hotels sheet">
     <h2>"Your hotels"</h2>

@@ -20,7 +20,7 @@ test "the hotels are listed with their dates and nights" {
 test "a stay that's split becomes two bookings, and the nights still add up" {
   tab = open_tab("/")
   move(tab, "Bath on foot", 2)
-  tab.click("Set aside Roman walls, black-and-white towns")
+  tab.click("Set aside Chester and Ludlow")
   tab.click("Depart a day later")
   expect rows(tab) == [
     "The Pulteney Lodge | Bath | Tue 11 May | Thu 13 May | 2",
@@ -29,4 +29,14 @@ test "a stay that's split becomes two bookings, and the nights still add up" {
     "The Harbour Arms | Conwy | Sat 15 May | Mon 17 May | 2",
   ]
   expect tab.texts(css(".total")) == ["6 nights booked, for 6 overnight stops"]
+}
+
+test "no column is cut off, at the narrowest width of each layout" {
+  tab = open_tab("/")
+  for width in [1220, 965, 650] {
+    tab.resize(width, 800)
+    (table, total) = (tab.bounding_box(css(".hotels table")), tab.bounding_box(css(".hotels")))
+    expect table.x + table.width <= total.x + total.width
+      and not tab.overflows_horizontally(css(".hotels div:has(> table)"))
+  }
 }

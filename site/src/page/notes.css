@@ -38,5 +38,6 @@ button { margin: 0.3rem 0.9rem 0 0; font-size: inherit; font-weight: 600; }
 
 @media print {
   .notes { background: none; }
+  .flag { margin-bottom: 1rem; }
   .rewrite, button { display: none; }
 }

@@ -40,6 +40,11 @@ view SnagNote(proof: Proof, snag: Snag) {
         "Start in {town.text}"
       </button>
     }
+    if snag == :wrong_morning and proof.position == 0 {
+      <button class="link" on.click={edits.set_origin(proof.day.starts_in)}>
+        "Set out from {proof.day.starts_in.text}"
+      </button>
+    }
   </div>
 }
 

@@ -13,7 +13,7 @@ test "each side of a swap is told which way its phrase now faces" {
 
 test "mornings in the wrong town are flagged, and so is their prose once they're mended" {
   tab = open_tab("/")
-  tab.click("Set aside Roman walls, black-and-white towns")
+  tab.click("Set aside Chester and Ludlow")
   expect reasons(tab, 8)
     == ["This morning is written for Ludlow, but day 6 ends in Conwy.", "This day begins in Conwy."]
   tab.click("Start in Conwy")
@@ -54,4 +54,12 @@ test "the count of flags leads to each flagged day in turn" {
     tab.click("3 to check")
     expect tab.is_focused(css("#notes-{id}"))
   }
+}
+
+test "the first morning can be mended by setting out from somewhere else" {
+  tab = open_tab("/")
+  tab.click("Set aside West to the stones")
+  tab.click("Set out from Bath")
+  expect reasons(tab, 2) == ["Stonehenge is no longer on the route."]
+  expect phrases(tab, 8)[1] == "arrive in London"
 }

@@ -81,7 +81,10 @@ small { color: var(--muted-foreground); font-size: 0.74rem; }
   pointer-events: none;
 }
 
-@media screen and (max-width: 52rem) {
+.lead { display: none; margin: 0; font: italic 1rem / 1.3 var(--serif); }
+
+@media screen and (max-width: 60rem) {
+  .lead { display: block; }
   .rail { position: static; max-height: none; padding: 1rem 0.75rem 0 var(--gutter); overflow: visible; }
 }
 

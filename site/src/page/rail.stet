@@ -27,6 +27,7 @@ pub view Rail() {
   live proofs = proofread(@preview)
 
   <aside class="rail" aria-label="Planner">
+    <p class="lead">"Drag a day, and the brochure below rewrites itself."</p>
     <DepartureField/>
     <section class="route">
       <h2>"Route"</h2>

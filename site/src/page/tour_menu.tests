@@ -41,8 +41,8 @@ test "a tour can be written from nothing, and is copied with its flags" {
     Untitled tour
 
     Day 1, Saturday 5 June: Home
-    [CHECK: This morning is written for York, but the tour starts in no named town.]
-    We leave York [CHECK: This day begins in no named town.].
+    [CHECK: This morning is written for York, but the tour has no starting town yet.]
+    We leave York [CHECK: This day begins somewhere that isn’t named.].
 
     """
   expect tab.is_visible("Copied, with 2 flags marked [CHECK].")
