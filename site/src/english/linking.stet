@@ -15,11 +15,11 @@ pub fn link_day(tour: Tour, today: Size, pieces: [Piece]) -> List<Piece> {
   spots = find_spots(linker.setting.passage, linker.setting.places)
 
   // The phrases that say when go first, since in "tomorrow we return to Bath" the rest go by them.
-  for spot in spots.filter(spot => spot.tells_when()) {
+  for spot in spots.filter(spot => spot.says.tells_when()) {
     linker.add(spot, linker.setting.timed_meaning(spot) else continue)
   }
 
-  for spot in spots.filter(spot => not spot.tells_when()) {
+  for spot in spots.filter(spot => not spot.says.tells_when()) {
     linker.add(spot, linker.untimed_meaning(spot) else continue)
   }
 
@@ -110,16 +110,21 @@ fn Linker.agrees(self, meaning: Meaning) -> Bool {
 // Friday". Only a night can be looked back on, since the other phrases are in the present tense.
 fn Linker.time_given(self, spot: Spot) -> Meaning? {
   passage = @setting.passage
-  @linked_in_sentence(spot.first)
-    .last_where(linked => {
-      leads_in = linked.end <= spot.first and @setting.same_clause(linked.end, spot.first)
-      follows = passage.next(spot.end) != ""
-        and linked.first == (passage.then(spot.end, ["on"]) else spot.end)
-      linked.meaning.says is :days_away(_) | :near_day(_) | :weekday(_) | :day_number(_)
-        and (leads_in or follows)
-        and (linked.meaning.side != :back or spot.says is :night(_, _))
-    })
-    .map(linked => linked.meaning)
+  times = @linked_in_sentence(spot.first).filter(
+    linked => linked.meaning.says.tells_when()
+      and (linked.meaning.side != :back or spot.says is :night(_, _))
+  )
+  earlier = times.filter(time => time.end <= spot.first)
+  next_word = passage.then(spot.end, ["on"]) else spot.end
+  beside = times.first_where(time => time.first == next_word and passage.next(spot.end) != "")
+    else earlier.last_where(time => @setting.same_clause(time.end, spot.first))
+  if beside is some(time) { return time.meaning }
+
+  // "Tomorrow we leave Bath and arrive in Conwy" is all about tomorrow, unless we sleep there
+  // tonight.
+  here = Meaning { about: :this_day, side: :same_day, says: spot.says }
+  if judge(@setting.tour, @setting.today, here) is not :flag(_) { return none }
+  earlier.last_where(time => time.meaning.side == :ahead)?.meaning
 }
 
 // With no time given, a phrase is about today, unless it names nights that are spent elsewhere.

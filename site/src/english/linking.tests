@@ -70,6 +70,25 @@ test "nights and towns are about today, unless the sentence says otherwise" {
   expect links(2, "It is our last night in Bath.") == ["our last night in Bath: today (rewritten)"]
 }
 
+test "a look back is found through a participle or a pronoun" {
+  expect links(2, "Unlike Conwy Castle, seen yesterday, it's small.")
+    == ["yesterday: Conwy Castle (flagged)"]
+  expect links(2, "Remember the castle? We saw it yesterday.")
+    == ["yesterday: Conwy Castle (flagged)"]
+  expect links(4, "We revisit the Roman Baths.") == ["revisit: Roman Baths"]
+}
+
+test "a time carries on through its sentence, where today wouldn't fit" {
+  expect links(2, "Tomorrow we rise early and arrive in Conwy.")
+    == ["Tomorrow: day 3", "arrive in Conwy: day 3"]
+  expect links(2, "Tomorrow is long, so we return to our hotel.")
+    == ["Tomorrow: day 3", "return to our hotel: today"]
+}
+
+test "figures of speech and opening hours aren't about the tour" {
+  expect links(3, "The stars of tomorrow sing. The castle is closed on Monday.").is_empty()
+}
+
 test "a night with no town counts whichever way makes it true" {
   expect links(3, "Our third night") == ["Our third night: today"]
   expect links(3, "Our only night") == ["Our only night: today"]

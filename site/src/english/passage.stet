@@ -55,12 +55,13 @@ fn joint_between(previous: Str, gap: Str) -> Joint {
   if unicode.trim(gap).is_empty() { :space } else { :pause }
 }
 
-// In "the castle, which we saw yesterday", the comma doesn't change the subject.
+// In "the castle, which we saw" or "the castle, seen yesterday", the comma doesn't change the
+// subject.
 fn starts_clause(token: Token) -> Bool {
   match token.joint {
     :stop => true
-    :pause => token.word is not "which" | "where"
-    else => token.word is "and" | "but" | "then" | "while"
+    :pause => token.word is not "which" | "where" | "seen" | "visited"
+    else => token.word is "and" | "but" | "then" | "while" | "so" | "because"
   }
 }
 

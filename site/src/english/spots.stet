@@ -25,11 +25,6 @@ pub fn Spot.new(first: Size, end: Size, says: Saying) -> Spot {
   Spot { first, words_first: first, words_end: end, end, says }
 }
 
-// Whether it says when something happens, rather than something about a night or a town.
-pub fn Spot.tells_when(self) -> Bool {
-  @says is :days_away(_) | :near_day(_) | :weekday(_) | :day_number(_)
-}
-
 pub fn find_spots(passage: Passage, places: Places) -> List<Spot> {
   var found = List<Spot>(), at: Size = 0
   while at < passage.tokens.size {

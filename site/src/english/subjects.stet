@@ -71,7 +71,7 @@ fn Setting.side_meant(self, spot: Spot) -> Side? {
   }
 
   is_past = @passage.clause_around(spot.first).any(
-    at => @passage.tokens[at].word is "was" | "were"
+    at => @passage.tokens[at].word is "was" | "were" | "seen" | "visited"
       or time_spots.past_verb_at(@passage, at) is not none
   )
   if is_past { Side.back } else { none }
@@ -101,13 +101,25 @@ fn Setting.days_fitting(self, says: Saying, side: Side?) -> List<Size> {
 // A visit in the phrase's own clause. One that's on the wrong side still counts, so that the phrase
 // is flagged, but today's own visits are no reason to look back or ahead.
 pub fn Setting.visit_meant(self, spot: Spot, side: Side?) -> Mention? {
-  named = @mentions.filter(mention => not mention.is_weak and @same_clause(mention.at, spot.first))
+  named = @visits_in_view(spot)
   if side is none { return @nearest(named, spot) }
   on_side = named.filter(mention => mention.position.map(at => side_of(@today, at)) == side)
   elsewhere = named.filter(
     mention => not named.any(other => other.at == mention.at and other.position == @today)
   )
   @nearest(on_side, spot) else @nearest(elsewhere, spot)
+}
+
+// In "Remember the abbey? We saw it yesterday", "it" is the visit that was last named.
+fn Setting.visits_in_view(self, spot: Spot) -> List<Mention> {
+  sure = @mentions.filter(mention => not mention.is_weak)
+  named = sure.filter(mention => @same_clause(mention.at, spot.first))
+  says_it = @passage.clause_around(spot.first)
+    .any(at => time_spots.past_verb_at(@passage, at) is some(end) and @passage.next(end) == "it")
+  if not named.is_empty() or not says_it { return named }
+  last = sure.last_where(mention => mention.at < spot.first) else return []
+  is_recent = @passage.tokens[spot.first].sentence - @passage.tokens[last.at].sentence <= 1
+  sure.filter(mention => is_recent and mention.at == last.at)
 }
 
 fn Setting.nearest(self, mentions: [Mention], spot: Spot) -> Mention? {

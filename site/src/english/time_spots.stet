@@ -11,7 +11,7 @@ const verbs_of_seeing: List<Text> = ["see", "visit", "tour", "explore"]
 
 const verbs_of_having_seen: List<Text> = [
   "saw", "seen", "visited", "toured", "explored", "admired", "passed", "climbed", "glimpsed",
-  "walked", "rode", "enjoyed", "discovered",
+  "walked", "rode", "enjoyed", "discovered", "photographed",
 ]
 
 const parts_of_day: List<Text> = ["morning", "afternoon", "evening", "night", "lunchtime"]
@@ -43,7 +43,10 @@ fn named_day(passage: Passage, at: Size) -> Spot? {
 
   for (wording, gap) in wordings {
     end = passage.after(at, [wording]) else continue
-    return Spot { ..suited_to_sentence(passage, at, end, gap), needs_visit: gap == 0 }
+
+    // "Today" needs no link of its own, and "the stars of tomorrow" aren't on the itinerary.
+    needs_visit = gap == 0 or (passage.previous(at) == "of" and passage.next(end) != "s")
+    return Spot { ..suited_to_sentence(passage, at, end, gap), needs_visit }
   }
 
   none
@@ -99,6 +102,12 @@ pub fn count_at(passage: Passage, at: Size) -> Int? {
 
 fn weekday(passage: Passage, at: Size) -> Spot? {
   day = try Weekday.from_name(passage.tokens[at].word)
+
+  // A museum that's "closed on Monday" is closed whichever day we come.
+  if at >= 2 and passage.after(at - 2, ["closed on", "open on", "shut on"]) is not none {
+    return none
+  }
+
   after = passage.then(at + 1, parts_of_day) else at + 1
   noun = if passage.next(after) == "s" { after + 1 } else { after }
   if passage.then(noun, weekly_events) is some(end) {
@@ -130,6 +139,7 @@ fn vague_time(passage: Passage, at: Size) -> Spot? {
 
 fn tensed_verb(passage: Passage, at: Size) -> Spot? {
   if past_verb_at(passage, at) is some(end) { return looking(:back, at, end) }
+  if passage.after(at, ["revisit", "revisiting"]) is some(end) { return looking(:back, at, end) }
   verb = try passage.after(at, ["we will", "we ll", "we shall", "you will", "you ll"])
   looking(:ahead, at, try passage.then(verb, verbs_of_seeing))
 }

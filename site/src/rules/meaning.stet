@@ -30,6 +30,11 @@ pub type Saying =
   | reaching_hotel(is_return: Bool)  // "we return to our hotel"
   | leaving(town: Name)  // "we leave Bath"
 
+// Whether it names a day, rather than saying something about a night or a town.
+pub fn Saying.tells_when(self) -> Bool {
+  self is :days_away(_) | :near_day(_) | :weekday(_) | :day_number(_)
+}
+
 // Which nights a phrase counts.
 pub type Scope = whole_tour | town(Name) | hotel(Name) | same_town | same_hotel
 
