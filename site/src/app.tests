@@ -35,3 +35,8 @@ test "the page fits a phone, even with flags showing and a day open" {
   tab.click("Edit day 1")
   expect not tab.overflows_horizontally(css("html"))
 }
+
+test "random use never breaks the page" {
+  set_time_limit(120s)
+  open_tab("/").run_random_steps(80)
+}

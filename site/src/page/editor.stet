@@ -39,7 +39,7 @@ fn spans_to_edit(proof: Proof) -> List<Span> {
 pub view Editor(proof: Proof) {
   id = proof.day.id
 
-  <div class="editor" on.keydown.escape={close()}>
+  <div class="editor" on.keydown.escape={close()} on.focusout={session.finish_typing()}>
     <input
       id="title"
       class="title"
@@ -70,7 +70,6 @@ view ProseField(id: Int, spans: List<Span>) {
       placeholder="Tomorrow we see the castle, and this is our last night in Bath…"
       value={text_of(spans.map(span => span.piece))}
       on.input={session.type_prose(id, value)}
-      on.blur={session.finish_typing()}
     ></textarea>
   </div>
 }

@@ -11,7 +11,7 @@ live towns = [session.tour.origin] + @all_days.map(day => day.ends_in)
 pub view PlaceFields(day: Day) {
   id = day.id
 
-  <div class="places" on.focusout={session.finish_typing()}>
+  <div class="places">
     <PlaceField
       label="Starts in"
       placeholder="Anywhere"

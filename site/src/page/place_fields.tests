@@ -69,3 +69,21 @@ test "the tour's title and origin can be changed" {
   expect reasons(tab, 1)[0] == "This morning is written for London, but the tour starts in Reading."
   expect rewritten(tab) == ["arrive in London"]
 }
+
+test "Escape closes a list of suggestions first, and the day only after that" {
+  tab = open_tab("/")
+  tab.click("Edit day 3")
+  tab.type("Ends in", "con")
+  tab.press("escape")
+  expect tab.count(role(:option)) == 0 and tab.is_visible("Done")
+  tab.press("escape")
+  expect not tab.is_visible("Done")
+}
+
+test "a visit that's typed but not entered is kept by Done" {
+  tab = open_tab("/")
+  tab.click("Edit day 4")
+  tab.type("Visits", "Chepstow")
+  tab.click("Done")
+  expect tab.texts(css("#day-4 .facts li"))[1] == "Tintern Abbey, Chepstow"
+}
