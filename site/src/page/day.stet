@@ -4,7 +4,7 @@ import ../rules/calendar
 import ../rules/proofread { Proof }
 import ./editor { Editor }
 import ./notes { Notes }
-import ./phrase { LinkedWords }
+import ./phrase { PhraseButton }
 import ./session
 import ../rules/tour { Day }
 import ./towns { color_of, journey }
@@ -34,7 +34,13 @@ pub view DayEntry(proof: Proof) {
       } else {
         <h2>{day.heading()}</h2>
         <p class="prose">
-          for at in 0..proof.spans.size { <LinkedWords proof={proof} at={at}/> }
+          for at, span in proof.spans key at {
+            if span.piece is :words(text) {
+              {text}
+            } else {
+              <PhraseButton span={span} today={proof.position} at={at}/>
+            }
+          }
         </p>
         <Facts day={day}/>
       }

@@ -30,54 +30,48 @@ view Marked(span: Span, ...span) {
   </span>
 }
 
-// A real button couldn't wrap from one line to the next, so this is a span that acts as one.
-pub view LinkedWords(proof: Proof, at: Size) {
+// The span at `at` on the day at `today`. A real button couldn't wrap from one line to the next, so
+// this only acts as one.
+pub view PhraseButton(span: Span, today: Size, at: Size) {
   var is_open = false
 
-  span = proof.spans.get(at) else return
-  id = "phrase-{proof.day.id}-{at}"
-
-  if span.piece is :words(text) {
-    {text}
-  } else {
-    <Marked
-      span={span}
-      id="phrase-{proof.day.id}-{at}"
-      role="button"
-      tabindex="0"
-      aria-haspopup="menu"
-      aria-expanded={@is_open}
-      data-tip={describe(proof, span)}
-      on.click={@is_open = true}
-      on.keydown.enter.prevent={@is_open = true}
-      on.keydown.space.prevent={@is_open = true}
-      on.pointerenter={@pointed_day = day_meant(proof, span)}
-      on.pointerleave={@pointed_day = none}
-    />
-    if @is_open {
-      <menus.ContextMenu
-        anchor={:element("#{id}")}
-        popup_label="Phrase"
-        popup_class="phrase-menu"
-        on.close={@is_open = false}
-      >
-        <Actions proof={proof} at={at}/>
-      </menus.ContextMenu>
-    }
+  <Marked
+    span={span}
+    id="phrase-{today}-{at}"
+    role="button"
+    tabindex="0"
+    aria-haspopup="menu"
+    aria-expanded={@is_open}
+    data-tip={describe(today, span)}
+    on.click={@is_open = true}
+    on.keydown.enter.prevent={@is_open = true}
+    on.keydown.space.prevent={@is_open = true}
+    on.pointerenter={@pointed_day = day_meant(today, span)}
+    on.pointerleave={@pointed_day = none}
+  />
+  if @is_open {
+    <menus.ContextMenu
+      anchor={:element("#phrase-{today}-{at}")}
+      popup_label="Phrase"
+      popup_class="phrase-menu"
+      on.close={@is_open = false}
+    >
+      <Actions proof={session.proofs[today]} at={at}/>
+    </menus.ContextMenu>
   }
 }
 
-fn day_meant(proof: Proof, span: Span) -> Int? {
+fn day_meant(today: Size, span: Span) -> Int? {
   :phrase(phrase) = span.piece else return none
-  session.tour.days[try locate(session.tour, proof.position, phrase.meaning.about)].id
+  session.tour.days[try locate(session.tour, today, phrase.meaning.about)].id
 }
 
-fn describe(proof: Proof, span: Span) -> Text {
+fn describe(today: Size, span: Span) -> Text {
   :phrase(phrase) = span.piece else return "Not linked, so it’s never checked."
   if span.status is :flagged(problem) {
-    explaining.flag(session.tour, proof.position, phrase.meaning, problem)
+    explaining.flag(session.tour, today, phrase.meaning, problem)
   } else {
-    explaining.link(session.tour, proof.position, phrase.meaning)
+    explaining.link(session.tour, today, phrase.meaning)
   }
 }
 
@@ -86,7 +80,7 @@ view Actions(proof: Proof, at: Size) {
     edits.replace_piece(proof.day.id, at, :phrase(Phrase { ..phrase, meaning }))
   }
 
-  <p class="about">{describe(proof, proof.spans[at])}</p>
+  <p class="about">{describe(proof.position, proof.spans[at])}</p>
   if proof.day.prose[at] is :phrase(written) {
     choices = retargeting.choices(session.tour, proof.position, written.meaning)
     <menus.MenuItem on.click={editor.open_at(proof, at + 1)}>
