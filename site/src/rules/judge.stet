@@ -68,6 +68,9 @@ pub fn judge(tour: Tour, today: Size, meaning: Meaning) -> Verdict {
   claim (result is :agrees) == holds(tour, today, meaning)
   claim if result is :rewrite(says) { holds(tour, today, Meaning { ..meaning, says }) }
 
+  // A rewrite can't get to the truth by saying less, or by changing the town.
+  claim if result is :rewrite(says) { truth.is_restatement(meaning.says, says) }
+
   // A look back at something that now lies ahead is always left for the writer.
   claim if meaning.side == :back
       and locate(tour, today, meaning.about) is some(position)

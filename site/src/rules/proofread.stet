@@ -6,12 +6,13 @@ import ./meaning { Meaning }
 import ./prose { Phrase, Piece }
 import ./route { Snag, snags }
 import ./tour { Day, Tour }
+import ./truth
 
 pub type Status = as_written | rewritten(was: Text) | flagged(Problem)
 
 pub data Span { piece: Piece, status: Status }
 
-// A day as it reads in its present place.
+// A printer's proof of a day: how it reads in its present place.
 pub data Proof { position: Size, day: Day, spans: List<Span>, snags: List<Snag> }
 
 pub fn Proof.flag_count(self) -> Int {
@@ -29,6 +30,7 @@ spec fn is_faithful(tour: Tour, today: Size, saved: Piece, span: Span) -> Bool {
     (:phrase(written), _, :flagged(_)) =>
       span.piece == saved and not holds(tour, today, written.meaning)
     (:phrase(written), :phrase(shown), :rewritten(_)) => holds(tour, today, shown.meaning)
+      and truth.is_restatement(written.meaning.says, shown.meaning.says)
       and shown == Phrase {
         ..written,
         words: shown.words,

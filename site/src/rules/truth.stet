@@ -76,3 +76,19 @@ pub spec fn is_whole_stay(days: [Day], position: Size, scope: Scope, first: Int,
     and (first == 0 or not counts(days[first - 1], scope, days[position]))
     and (end == days.size or not counts(days[end], scope, days[position]))
 }
+
+// Whether new words answer the same question as the old ones.
+pub spec fn is_restatement(before: Saying, after: Saying) -> Bool {
+  match before {
+    :days_away(_) => after is :days_away(_)
+    :near_day(_) | :weekday(_) => after is :weekday(_)
+    :day_number(_) => after is :day_number(_)
+    :night(scope, _) => after is :night(same, _) and same == scope
+    :stay_length(scope, _) => after is :stay_length(same, _) and same == scope
+    :tour_nights(_) => after is :tour_nights(_)
+    :tour_days(_) => after is :tour_days(_)
+    :reaching_town(town, _) => after is :reaching_town(same, _) and same == town
+    :reaching_hotel(_) => after is :reaching_hotel(_)
+    :fixed_weekday(_) | :some_time | :leaving(_) => false
+  }
+}
