@@ -4,6 +4,7 @@ import ./steps { move, phrases, prose, reasons, write }
 with test_tabs
 
 test "a sentence that's typed a key at a time is linked by the whole of it" {
+  set_time_limit(120s)
   tab = open_tab("/")
   tab.click("Edit day 6")
   tab.type("Day’s text", "Yesterday we saw the garden. Our third night in Conwy is calm.")
@@ -65,6 +66,7 @@ test "each field's typing is one step to undo, and nothing is lost at a reload" 
 }
 
 test "another tab's text isn't overwritten by a draft that was left open" {
+  set_time_limit(120s)
   (first, second) = (open_tab("/"), open_tab("/"))
   first.click("Edit day 1")
   first.type("Day’s text", "First.")

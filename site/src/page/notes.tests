@@ -1,5 +1,5 @@
 import test_tabs { css, open_tab }
-import ./steps { flagged, move, phrases, reasons, rewritten, standing }
+import ./steps { flagged, move, phrases, reasons, rewritten, standing, write }
 
 with test_tabs
 
@@ -62,4 +62,16 @@ test "the first morning can be mended by setting out from somewhere else" {
   tab.click("Set out from Bath")
   expect reasons(tab, 2) == ["Stonehenge is no longer on the route."]
   expect phrases(tab, 8)[1] == "arrive in London"
+}
+
+test "a morning that's no longer tomorrow is named by its weekday, until it's a week away" {
+  tab = open_tab("/")
+  write(tab, 2, "Tomorrow morning we see the gorge.")
+  move(tab, "Over the Mendips", 1)
+  expect phrases(tab, 2) == ["On Thursday morning"]
+  tab.click("Add a day")
+  move(tab, "Over the Mendips", 5)
+  expect phrases(tab, 2) == ["Tomorrow morning"]
+  expect reasons(tab, 2)
+    == ["Cheddar Gorge is 7 days away, which is too far for a weekday’s name to be clear."]
 }

@@ -103,3 +103,23 @@ test "a day can be dragged by its title with the mouse" {
   tab.pointer_up()
   expect titles(tab)[4..6] == ["Steam through the mountains", "Towers and terraces"]
 }
+
+test "days are numbered by their place, and keep their town's color" {
+  tab = open_tab("/")
+  move(tab, "Chester and Ludlow", -6)
+  expect tab.texts(css(".route .number")) == ["1", "2", "3", "4", "5", "6", "7", "8"]
+  expect tab.texts(css("#day-7 header b")) == ["Day 1"]
+  expect tab.texts(css(".route .town-3 .title")) == ["Chester and Ludlow"]
+  expect tab.texts(css(".route .town-1 .number")) == ["2", "3", "4"]
+  expect tab.texts(css(".day.town-2 header b")) == ["Day 5", "Day 6", "Day 7"]
+}
+
+test "a day can be dragged aside, and a spare one onto the route" {
+  tab = open_tab("/")
+  tab.resize(1280, 900)
+  tab.drag("Move Bath on foot", "Move Cotswold lanes")
+  expect tab.texts(css(".spare .title")).sorted() == ["Bath on foot", "Cotswold lanes"]
+  tab.drag("Move Cotswold lanes", "Move Over the Mendips")
+  expect tab.texts(css(".spare .title")) == ["Bath on foot"]
+  expect titles(tab).size == 8 and titles(tab).has("Cotswold lanes")
+}

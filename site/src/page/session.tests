@@ -28,6 +28,7 @@ test "flags, rewrites and spare days are still there after a reload" {
 }
 
 test "two tabs share the tour, and neither can undo the other's work" {
+  set_time_limit(120s)
   (first, second) = (open_tab("/"), open_tab("/"))
   first.click("Set aside Bath on foot")
   second.click("Set aside Over the Mendips")

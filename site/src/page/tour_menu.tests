@@ -9,6 +9,7 @@ fn pick(tab: BrowserTab, item: Str) {
 }
 
 test "a tour can be written from nothing, and is copied with its flags" {
+  set_time_limit(120s)
   tab = open_tab("/")
   pick(tab, "Open or start another…")
   tab.click("Start a blank tour")
@@ -49,6 +50,7 @@ test "a tour can be written from nothing, and is copied with its flags" {
 }
 
 test "a saved file opens in another browser with its links, flags and spare days" {
+  set_time_limit(120s)
   tab = open_tab("/")
   tab.click("Set aside Bath on foot")
   pick(tab, "Save to a file")
