@@ -47,6 +47,7 @@ pub fn proofread(tour: Tour) -> List<Proof> {
   claim every today, proof in result {
     proof.position == today
       and proof.day == tour.days[today]
+      and proof.snags == snags(tour, today)
       and proof.spans.size == proof.day.prose.size
       and every at, span in proof.spans { is_faithful(tour, today, proof.day.prose[at], span) }
   }
