@@ -35,3 +35,11 @@ pub fn write(tab: BrowserTab, day: Int, text: Str) {
   tab.type("Day’s text", text)
   tab.click("Done")
 }
+
+// The page's first release saved this. It has the sample's days with other prose, and no flags.
+const first_release_tour: [u8] = embed "first_release_tour.json"
+
+pub fn load_first_release_tour(tab: BrowserTab) {
+  tab.store(:local, "tour", first_release_tour.utf8_lossy())
+  tab.reload()
+}
