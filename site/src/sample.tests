@@ -3,7 +3,8 @@
 import ./english/passage { Passage }
 import ./english/places { Places }
 import ./english/spots { find_spots }
-import ./rules/proofread { proofread }
+import ./rules/calendar { Weekday }
+import ./rules/proofread { Proof, proofread }
 import ./rules/prose { text_of }
 
 data Move { day: u8, position: u8, is_dropped: Bool }
@@ -12,8 +13,7 @@ type Moves = List<Move> where it.size <= 12
 
 const sample = sample_tour()
 
-fn shuffled(moves: [Move], delay: u8) -> Tour {
-  var tour = copy sample
+fn shuffled(moves: [Move], delay: u8, take tour: Tour = sample) -> Tour {
   tour.departs = tour.departs.plus_days(delay) else panic("that's within the year")
   for move in moves {
     tour.move(
@@ -52,4 +52,53 @@ test "the castle that we saw is where the words say, or else they're flagged" (m
   } else {
     expect span.status is :flagged(_) and span.piece.text() == "yesterday"
   }
+}
+
+// The sample, with a text in place of one day's own.
+fn with_text(today: Size, text: Str) -> Tour {
+  var tour = copy sample
+  tour.update(Day { ..tour.days[today], prose: link_day(tour, today, [:words(text)]) })
+  tour
+}
+
+// It's none if the day that began at `today` has been set aside.
+fn proof_of(tour: Tour, today: Size) -> Proof? {
+  proofread(tour).first_where(proof => proof.day.id == sample.days[today].id)
+}
+
+fn pick(choices: [Text], number: u8) -> Text { choices[Int(number) % choices.size] }
+
+const market_words: List<Text> = [
+  "market", "markets", "open", "opens", "opening", "closed", "closes", "shut", "Market", "OPEN",
+]
+
+const sentences_with_weekday: List<Text> = [
+  "DAY is WORD day in Wells.",
+  "We rest. Cheddar Gorge is WORD from DAY to Saturday! We dine.",
+  "On DAY, after we leave Bath, we find that the stalls (and the inn) are WORD",
+  "In this market town the WORD hall is best on DAY’s tour.",
+  "We saw the cathedral on DAY; it was WORD.",
+  "The hall is WORD at 9.30 on DAY.",
+  "The hall is WORD from 9 a.m. to 5 P.M. DAY to Friday.",
+  "On DAY Dr. Johnson’s house and the C. S. Lewis room are WORD.",
+]
+
+test "a weekday in a sentence about markets reads as typed, and is flagged where another is stale" (
+  moves: Moves,
+  delay: u8,
+  day: u8,
+  weekday: Weekday,
+  word: u8,
+) {
+  today = Int(day) % 8
+  sentence =
+    sentences_with_weekday[each(0..sentences_with_weekday.size)].replace("DAY", weekday.label)
+  (fact, plan) =
+    (sentence.replace("WORD", pick(market_words, word)), sentence.replace("WORD", "busy"))
+  shown = proof_of(shuffled(moves, delay, tour: with_text(today, fact)), today) else return
+  other =
+    proof_of(shuffled(moves, delay, tour: with_text(today, plan)), today) else panic("it's there")
+  expect text_of(shown.pieces()) == fact
+  expect shown.spans.map(span => span.status is :flagged(_))
+    == other.spans.map(span => span.status != :as_written)
 }
