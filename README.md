@@ -20,6 +20,7 @@ A tour brochure editor that keeps phrases like "tomorrow", "our second night" an
 | **tomorrow morning** | the visit that's named, or else that day | on Thursday morning |
 | on **Friday**, on **day 4** | the same | on Sunday, on day 6 |
 | the **Wednesday market** | this day's weekday | a flag, since the market won't move |
+| open **Monday** to **Saturday** | the same as any weekday | a flag, and never a rewrite |
 | **having seen** Stonehenge | that visit | a flag if it's no longer behind us |
 | **our last night in Bath** | the nights in Bath | our second night in Bath |
 | **three nights**, an **eight-day tour** | the stay, the tour | two nights, a seven-day tour |
@@ -28,11 +29,17 @@ A tour brochure editor that keeps phrases like "tomorrow", "our second night" an
 
 It reads English, by patterns. **Words with no underline aren't checked,** and that includes dates such as "12 May" and any town or sight that no day lists. What a phrase is about is a guess from its sentence, so look at the links in prose that you paste in.
 
+### Markets and opening days
+
+A weekday that you typed is never rewritten if its sentence has any of the words *market, markets, open, opens, opening, closed, closes* or *shut*. "Market town" and "market towns" don't count. Where another weekday would be rewritten, this one is flagged, for you to reword or unlink. "Closed on Monday" has no link at all.
+
+The rule goes by those words alone. So "On Friday we cross open moorland" is flagged though it's only a plan, and "The ferry only sails on Friday" is still rewritten, unless you pick "This only happens on a Friday" from its menu. A sentence runs on past the full stops in "9.30", "5 p.m." and "Dr. Johnson", and past any that's followed by a small letter or a digit.
+
 ## The rules
 
 These are proved, for any tour and any order of days, in site/src/rules. What it takes for a phrase to be true is written out by itself, in truth.stet.
 
-1. **Every linked phrase agrees with the current order of days, or is flagged.** A flagged phrase keeps the writer's words. A true phrase is never flagged or rewritten, and one that only needs a new count or weekday is rewritten and not flagged. A rewrite answers the same question as before, and changes no other text.
+1. **Every linked phrase agrees with the current order of days, or is flagged.** A flagged phrase keeps the writer's words. A true phrase is never flagged or rewritten, and one that only needs a new count or weekday is rewritten and not flagged, unless its sentence pins it, as a market does. A phrase that was found to be pinned is never given a new weekday. A rewrite answers the same question as before, and changes no other text.
 2. **A look back at a visit that now lies ahead is always flagged,** and never rewritten. No look back at a sight goes unflagged unless an earlier day visits that sight.
 3. **Nights counted across all hotels equal the tour's overnight stops.** Each overnight stop is in exactly one booking, at its own hotel.
 4. **A morning that names a town is flagged just when the day before ended somewhere else,** or for day 1, when the tour sets out from somewhere else. So is a missing hotel between two days, and a hotel on the last.
@@ -41,6 +48,7 @@ These are proved, for any tour and any order of days, in site/src/rules. What it
 The proofs are about what a phrase *means*. These are only tested:
 
 - Finding phrases in prose, guessing what they're about, and keeping their links while you type.
+- Finding which weekdays their sentences pin.
 - Putting a meaning into words. The sample is shuffled at random, and its words are read back.
 - Comparing names, which ignores case and accents.
 - All that the page draws, including that a flag is visible, and saving, undo, files and printing.

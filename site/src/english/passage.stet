@@ -77,6 +77,12 @@ pub fn Passage.previous(self, at: Size) -> Str {
 
 pub fn Passage.has_joint(self, at: Size, joint: Joint) -> Bool { @tokens.get(at)?.joint == joint }
 
+// The spaces and punctuation between the word at a position and the one before it.
+pub fn Passage.gap_before(self, at: Size) -> Str {
+  start = if at == 0 { 0 } else { @tokens[at - 1].end }
+  @text[start..@tokens.get(at)?.start else @text.size]
+}
+
 // If one of the wordings begins at this position, returns the position after it.
 pub fn Passage.after(self, at: Size, wordings: [Str]) -> Size? {
   for wording in wordings {

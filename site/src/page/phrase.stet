@@ -2,6 +2,7 @@
 import icons { Icon }
 import widgets/menus
 import ../english/explaining
+import ../english/pinning { pinned_pieces }
 import ../rules/judge { locate }
 import ../rules/meaning { Meaning, Saying }
 import ../rules/proofread { Proof, Span }
@@ -99,7 +100,8 @@ view Actions(proof: Proof, at: Size) {
         }
       </menus.Submenu>
     }
-    if other_kind_of_weekday(written) is some((label, says)) {
+    if other_kind_of_weekday(written) is some((label, says))
+        and not pinned_pieces(proof.day.prose).has(at) {
       <menus.MenuItem on.click={mean(written, Meaning { ..written.meaning, says })}>
         <Icon name={icons.calendar}/>{label}
       </menus.MenuItem>

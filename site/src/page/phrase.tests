@@ -1,5 +1,5 @@
 import test_tabs { BrowserTab, css, open_tab, role }
-import ./steps { flagged, phrases, prose, reasons, rewritten }
+import ./steps { flagged, phrases, prose, reasons, rewritten, write }
 
 with test_tabs
 
@@ -72,15 +72,24 @@ test "an unlinked phrase keeps the writer's words, until it's linked again" {
   expect prose(tab, 5).starts_with("We spend Sunday morning")
 }
 
-test "a weekday can be pinned, and a market's set free" {
+test "a weekday can be pinned, and a concert's set free" {
   tab = open_tab("/")
+  write(tab, 3, "We hear the Wednesday concert.")
   tab.click("Depart a day later")
   tab.click(phrase_on(5, "Saturday"))
   tab.click("This only happens on a Friday")
-  tab.click(phrase_on(3, "Wednesday market"))
+  tab.click(phrase_on(3, "Wednesday concert"))
   tab.click("Let the weekday change")
   expect flagged(tab) == ["Friday"]
-  expect rewritten(tab) == ["Tuesday", "Thursday market", "Tuesday"]
+  expect rewritten(tab) == ["Tuesday", "Thursday concert", "Tuesday"]
+}
+
+test "a market's weekday can't be set free" {
+  tab = open_tab("/")
+  tab.click("Depart a day later")
+  tab.click(phrase_on(3, "Wednesday market"))
+  expect tab.is_visible("Unlink, and keep “Wednesday market”")
+  expect not tab.is_visible("Let the weekday change")
 }
 
 test "rewording from the menu puts the caret after the phrase" {

@@ -1,5 +1,6 @@
 // Turns a day's saved prose into what the brochure shows today. The saved prose isn't changed, so
 // putting the days back in their old order brings back the writer's own words.
+import ../english/pinning { pinned_pieces }
 import ../english/wording
 import ./judge { Problem, holds, judge }
 import ./meaning { Meaning }
@@ -42,6 +43,20 @@ spec fn is_faithful(tour: Tour, today: Size, saved: Piece, span: Span) -> Bool {
   }
 }
 
+// A pinned phrase is never given a new weekday, and no other is flagged if new words would mend it.
+spec fn keeps_pins(tour: Tour, today: Size, at: Size, span: Span) -> Bool {
+  require today < tour.days.size and at < tour.days[today].prose.size
+
+  spec prose = tour.days[today].prose
+  match (prose[at], span.piece, span.status) {
+    (:phrase(written), _, :flagged(_)) =>
+      pinned_pieces(prose).has(at) or judge(tour, today, written.meaning) is :flag(_)
+    (_, :phrase(shown), :rewritten(_)) =>
+      not pinned_pieces(prose).has(at) or shown.meaning.says is not :weekday(_)
+    else => true
+  }
+}
+
 pub fn proofread(tour: Tour) -> List<Proof> {
   claim result.size == tour.days.size
   claim every today, proof in result {
@@ -49,15 +64,37 @@ pub fn proofread(tour: Tour) -> List<Proof> {
       and proof.day == tour.days[today]
       and proof.snags == snags(tour, today)
       and proof.spans.size == proof.day.prose.size
-      and every at, span in proof.spans { is_faithful(tour, today, proof.day.prose[at], span) }
+      and every at, span in proof.spans {
+        is_faithful(tour, today, proof.day.prose[at], span) and keeps_pins(tour, today, at, span)
+      }
   }
 
   List.filled_by(tour.days.size, today => Proof {
     position: today,
     day: tour.days[today],
-    spans: tour.days[today].prose.map(piece => read_piece(tour, today, piece)),
+    spans: read_prose(tour, today),
     snags: snags(tour, today),
   })
+}
+
+fn read_prose(tour: Tour, today: Size) -> List<Span> {
+  require today < tour.days.size
+
+  prose = tour.days[today].prose
+  spans = prose.map(piece => read_piece(tour, today, piece))
+
+  // Every day is proofread at every key, so its sentences are only read if a weekday is at stake.
+  if not spans.any(has_new_weekday) { return spans }
+  pinned = pinned_pieces(prose)
+  List.filled_by(spans.size, at => if has_new_weekday(spans[at]) and pinned.has(at) {
+    Span { piece: prose[at], status: :flagged(:wrong_weekday) }
+  } else {
+    spans[at]
+  })
+}
+
+fn has_new_weekday(span: Span) -> Bool {
+  span.status is :rewritten(_) and span.piece is :phrase(shown) and shown.meaning.says is :weekday(_)
 }
 
 fn read_piece(tour: Tour, today: Size, piece: Piece) -> Span {

@@ -1,0 +1,57 @@
+// Finds the weekdays that the words around them hold still. This goes by the prose and not by the
+// links, so it covers a phrase however and whenever that was linked.
+import ../rules/calendar { Weekday }
+import ../rules/prose { Piece, text_of }
+import ./passage { Passage }
+
+// The positions of the phrases that must never be rewritten to another weekday.
+pub fn pinned_pieces(prose: [Piece]) -> List<Size> {
+  passage = Passage(text_of(prose))
+  is_about_markets = in_market_sentences(passage)
+  var pinned = List<Size>(), end: Size = 0
+  for at, piece in prose {
+    first = passage.words_before(end)
+    end += piece.text().size
+    :phrase(phrase) = piece else continue
+    is_weekday = phrase.meaning.says is :weekday(_) | :fixed_weekday(_)
+    if is_weekday and is_about_markets.get(first) == true { pinned.push(at) }
+  }
+
+  pinned
+}
+
+// For each word, whether its sentence is about markets or opening days.
+fn in_market_sentences(passage: Passage) -> List<Bool> {
+  var answers = List<Bool>(), is_about_markets = false
+  for at in 0..passage.tokens.size {
+    if is_market_word(passage, at) { is_about_markets = true }
+    if at + 1 == passage.tokens.size or starts_sentence(passage, at + 1) {
+      answers.grow_by(at + 1 - answers.size, is_about_markets)
+      is_about_markets = false
+    }
+  }
+
+  answers
+}
+
+fn is_market_word(passage: Passage, at: Size) -> Bool {
+  match passage.tokens[at].word {
+    "market" => passage.next(at + 1) is not "town" | "towns"
+    "markets" | "open" | "opens" | "opening" | "closed" | "closes" | "shut" => true
+    else => false
+  }
+}
+
+// Opening hours are full of stops that end nothing, as in "open from 9.30 to 5 p.m. Monday".
+fn starts_sentence(passage: Passage, at: Size) -> Bool {
+  (before, token) = (passage.tokens[at - 1], passage.tokens[at])
+  if token.joint != :stop { return false }
+  if passage.gap_before(at) is not "." | ". " { return true }
+  if not token.is_capitalized or before.word is "dr" | "mr" | "mrs" { return false }
+  if before.word == "m" and passage.gap_before(at - 1) == "." {
+    return Weekday.from_name(token.word) is none
+  }
+
+  is_initial = before.is_capitalized and before.word.size == 1 and before.joint != :apostrophe
+  not is_initial
+}
