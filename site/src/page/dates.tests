@@ -1,0 +1,61 @@
+import test_tabs { open_tab }
+import ./steps { flagged, load_first_release_tour, phrases, prose, reasons, standing, write }
+
+with test_tabs
+
+test "a weekday and its date are one phrase, which is flagged when the departure moves" {
+  tab = open_tab("/")
+  write(tab, 1, "We join the coach on Monday 10 May.")
+  expect standing(tab) == ["Nothing to check"]
+  tab.click("Depart a day later")
+  expect prose(tab, 1) == "We join the coach on Monday 10 May."
+  expect phrases(tab, 1) == ["Monday 10 May"]
+  expect reasons(tab, 1) == ["This day falls on Tuesday 11 May 2027."]
+  tab.type("Departs", "2027-05-17")
+  expect flagged(tab) == ["Monday 10 May"]
+  expect reasons(tab, 1) == ["This day falls on Monday 17 May 2027."]
+}
+
+test "a date follows the visit that its sentence names" {
+  tab = open_tab("/")
+  write(tab, 2, "We see Conwy Castle on Friday, May 14th.")
+  expect standing(tab) == ["Nothing to check"]
+  tab.click("Set aside Over the Mendips")
+  expect prose(tab, 2) == "We see Conwy Castle on Friday, May 14th."
+  expect reasons(tab, 2) == ["Day 4 falls on Thursday 13 May 2027."]
+  tab.click("Depart a day later")
+  expect phrases(tab, 2) == ["Friday, May 14th"] and reasons(tab, 2).is_empty()
+}
+
+test "a date can be a week away, and its year is only checked if it's written" {
+  tab = open_tab("/")
+  write(tab, 1, "We set off on Monday 10th May 2027. We are home on Monday 17 May.")
+  expect standing(tab) == ["Nothing to check"]
+  tab.type("Departs", "2032-05-10")
+  expect phrases(tab, 1) == ["Monday 10th May 2027", "Monday 17 May"]
+  expect flagged(tab) == ["Monday 10th May 2027"]
+  expect reasons(tab, 1) == ["This day falls on Monday 10 May 2032."]
+}
+
+test "a date that no day has is flagged until one does, and then follows that day" {
+  tab = open_tab("/")
+  write(tab, 1, "We leave London on Monday 24 May.")
+  expect reasons(tab, 1) == ["No day of the tour fits this."]
+  tab.type("Departs", "2027-05-24")
+  expect standing(tab) == ["Nothing to check"]
+  tab.click("Depart a day earlier")
+  expect reasons(tab, 1) == ["This day falls on Sunday 23 May 2027."]
+}
+
+test "the dates that the first release saved are checked, even on a spare day" {
+  tab = open_tab("/")
+  load_first_release_tour(tab)
+  expect standing(tab) == ["Nothing to check"]
+  tab.click("Put back Cotswold lanes")
+  tab.click("Depart a day later")
+  expect prose(tab, 1) == "We join the coach on Monday 10 May. We are home on Monday 17 May."
+  expect flagged(tab) == [
+    "Monday 10 May", "Monday 17 May", "Friday, May 14th", "Wednesday", "Thursday 13 May",
+    "Friday 14 May",
+  ]
+}
