@@ -21,19 +21,28 @@ A tour brochure editor that keeps phrases like "tomorrow", "our second night" an
 | on **Friday**, on **day 4** | the same | on Sunday, on day 6 |
 | the **Wednesday market** | this day's weekday | a flag, since the market won't move |
 | open **Monday** to **Saturday** | the same as any weekday | a flag, and never a rewrite |
+| on **Friday 14 May** | the visit that's named, or else the day with that date | a flag that gives the day's date, and never a rewrite |
 | **having seen** Stonehenge | that visit | a flag if it's no longer behind us |
 | **our last night in Bath** | the nights in Bath | our second night in Bath |
 | **three nights**, an **eight-day tour** | the stay, the tour | two nights, a seven-day tour |
 | we **return to Bath**, or **to our hotel** | whether we've been there | we arrive in Bath |
 | we **leave Bath** | where we woke | a flag if that's somewhere else |
 
-It reads English, by patterns. **Words with no underline aren't checked,** and that includes dates such as "12 May" and any town or sight that no day lists. What a phrase is about is a guess from its sentence, so look at the links in prose that you paste in.
+It reads English, by patterns. **Words with no underline aren't checked,** and that includes a date with no weekday, such as "12 May", and any town or sight that no day lists. What a phrase is about is a guess from its sentence, so look at the links in prose that you paste in.
 
 ### Markets and opening days
 
 A weekday that you typed is never rewritten if its sentence has any of the words *market, markets, open, opens, opening, closed, closes* or *shut*. "Market town" and "market towns" don't count. Where another weekday would be rewritten, this one is flagged, for you to reword or unlink. "Closed on Monday" has no link at all.
 
 The rule goes by those words alone. So "On Friday we cross open moorland" is flagged though it's only a plan, and "The ferry only sails on Friday" is still rewritten, unless you pick "This only happens on a Friday" from its menu. A sentence runs on past the full stops in "9.30", "5 p.m." and "Dr. Johnson", and past any that's followed by a small letter or a digit.
+
+### Dates
+
+A weekday and the date straight after it are one phrase: "Monday 10 May", "Monday 10th May", "Monday the 10th of May", "Monday May 10" or "Monday May 10th", with or without a comma after the weekday and a year at the end, or "Monday the 10th". The month may be cut to three letters. Near misses such as "Monday 10th" and "Monday, Sept. 6, 2027" are read too.
+
+The phrase is true when every part that's written agrees with its day, however far away that is. Otherwise it's flagged. It's never rewritten, since the date may be a festival's.
+
+Other forms aren't read as dates, so the weekday alone is linked, and may be rewritten, in "Monday the tenth", "Monday 10/5" or "Monday morning, 10 May".
 
 ## The rules
 
@@ -43,7 +52,8 @@ These are proved, for any tour and any order of days, in site/src/rules. What it
 2. **A look back at a visit that now lies ahead is always flagged,** and never rewritten. No look back at a sight goes unflagged unless an earlier day visits that sight.
 3. **Nights counted across all hotels equal the tour's overnight stops.** Each overnight stop is in exactly one booking, at its own hotel.
 4. **A morning that names a town is flagged just when the day before ended somewhere else,** or for day 1, when the tour sets out from somewhere else. So is a missing hotel between two days, and a hotel on the last.
-5. Moving a day never loses, repeats or changes one, and weekdays agree with the calendar.
+5. **A weekday with a date is never rewritten,** and is flagged unless every written part agrees with its day on the calendar.
+6. Moving a day never loses, repeats or changes one, and weekdays agree with the calendar.
 
 The proofs are about what a phrase *means*. These are only tested:
 
@@ -58,6 +68,9 @@ The proofs are about what a phrase *means*. These are only tested:
 - A look *ahead* at something that's now behind is flagged too, since its tense is just as wrong.
 - "Our second night in Bath" counts every night in Bath, even over two stays. "Three nights in Bath" is the length of one unbroken stay. With no town, "our second night" counts the whole tour, unless it's only true of the town when it's typed.
 - A weekday that's a week or more away is flagged, since a reader would take it for the nearer one.
+- A date that agrees with its day is still flagged if it looks back at a day that's no longer behind us, since rule 2 comes first. It looks back if it's in the past tense, or was written about an earlier day. A date that looks ahead is true from either side.
+- "Today is Friday 14 May" is about this day, whichever day has that date.
+- "Until tomorrow, 11 May" is flagged where it would have become "until Wednesday, 11 May".
 - A day with a blank hotel has no overnight stop, and one with a blank "Starts in" can start anywhere.
 - Your own words are kept behind a rewrite, and come back with the old order. Accepting a rewrite, or typing in that day's text, makes the new words yours.
 - A departure is in the years 2000 to 2999.

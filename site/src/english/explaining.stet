@@ -1,10 +1,12 @@
 // Tells the writer what a phrase is about, and why it or its day is flagged.
-import ../rules/calendar { weekday_at }
+import ../rules/calendar { date_at, long_date, weekday_at }
 import ../rules/judge { Problem, locate }
 import ../rules/meaning { Meaning, Saying, Side, Target }
 import ../rules/route { Snag, wakes_in }
 import ../rules/tour { Day, Tour }
 import ./wording { capitalized }
+
+const no_day_fits = "No day of the tour fits this."
 
 pub fn subject(tour: Tour, target: Target) -> Text {
   match target {
@@ -17,14 +19,24 @@ pub fn subject(tour: Tour, target: Target) -> Text {
 }
 
 pub fn flag(tour: Tour, today: Size, meaning: Meaning, problem: Problem) -> Text {
-  position = locate(tour, today, meaning.about) else return missing(tour, meaning.about)
+  is_dated = meaning.says is :dated(_, _)
+  position = locate(tour, today, meaning.about) else {
+    reason = missing(tour, meaning.about)
+    return if is_dated and meaning.about != :unknown { "{reason} {no_day_fits}" } else { reason }
+  }
+
   name = capitalized(subject(tour, meaning.about))
   day = if position == today { "This day" } else { "Day {position + 1}" }
+  date = "{long_date(tour.departs, position)} {date_at(tour.departs, position).year}"
   match problem {
     :missing => missing(tour, meaning.about)
-    :other_side(side) => "{name} {now_on(side, position)}, but this {stance(meaning.side)}."
+    :other_side(side) => {
+      when = if is_dated { ", {date}" } else { "" }
+      "{name} {now_on(side, position)}{when}, but this {stance(meaning.side)}."
+    }
     :too_far => "{name} is {(position - today).abs()} days away, which is too far for a weekday’s name to be clear."
     :wrong_weekday => "{day} now falls on a {weekday_at(tour.departs, position).label}."
+    :wrong_date => "{day} falls on {date}."
     :no_such_night => if tour.days[position].is_overnight() {
       "{day} has no night {night_named(meaning.says, tour.days[position])}."
     } else {
@@ -37,7 +49,7 @@ pub fn flag(tour: Tour, today: Size, meaning: Meaning, problem: Problem) -> Text
 
 fn missing(tour: Tour, target: Target) -> Text {
   match target {
-    :unknown => "No day of the tour fits this."
+    :unknown => no_day_fits
     :day_before => "There’s no day before this one."
     :day(id) if tour.day(id) is none => "The day that this was about has been deleted."
     else => "{capitalized(subject(tour, target))} is no longer on the route."

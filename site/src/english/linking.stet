@@ -113,6 +113,7 @@ fn Linker.time_given(self, spot: Spot) -> Meaning? {
   times = @linked_in_sentence(spot.first).filter(
     linked => linked.meaning.says.tells_when()
       and (linked.meaning.side != :back or spot.says is :night(_, _))
+      and not linked.meaning.is_stray_date()
   )
   earlier = times.filter(time => time.end <= spot.first)
   next_word = passage.then(spot.end, ["on"]) else spot.end

@@ -49,6 +49,19 @@ test "a time with no visit is linked to its day" {
   expect links(1, "The castle was built in three days.").is_empty()
 }
 
+test "a date is linked to its visit, or else to the day that has it" {
+  expect links(1, "We see Conwy Castle on Monday 10 May.")
+    == ["Monday 10 May: Conwy Castle (flagged)"]
+  expect links(1, "We dine in Conwy on Tuesday 11 May.") == ["Tuesday 11 May: day 2"]
+  expect links(1, "We rest on Friday 11 May.") == ["Friday 11 May: day 2 (flagged)"]
+  expect links(1, "We rest on Monday 10 May 2026.") == ["Monday 10 May 2026: nothing (flagged)"]
+  expect links(1, "Today is Tuesday 11 May.") == ["Tuesday 11 May: today (flagged)"]
+  expect links(1, "We saw the castle on Wednesday 12 May.")
+    == ["Wednesday 12 May: Conwy Castle (flagged)"]
+  expect links(3, "We return to Bath on Thursday 13 May.")
+    == ["return to Bath: day 4", "Thursday 13 May: day 4"]
+}
+
 test "a look back needs no time at all" {
   expect links(4, "Like the castle we saw") == ["we saw: Conwy Castle"]
   expect links(2, "Having seen Conwy Castle") == ["Having seen: Conwy Castle (flagged)"]
@@ -99,7 +112,7 @@ const fragments: List<Text> = [
   "the castle ", "we saw ", "yesterday", "tomorrow ", "’s ", "our ", "last ", "night ", "in ",
   "Bath", ", ", ". ", "two", "-night ", "stay ", "nights ", "return to ", "on ", "Friday ", "Môn ",
   "a ", "first of ", "days ", "ago", "Stonehenge ", "and ", "after ", "leave ", "day ", "\n",
-  "market", " ",
+  "market", " ", "14", "th ", "May ", "the ", "2027",
 ]
 
 type Picks = List<u8> where it.size <= 80

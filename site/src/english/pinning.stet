@@ -2,9 +2,10 @@
 // links, so it covers a phrase however and whenever that was linked.
 import ../rules/calendar { Weekday }
 import ../rules/prose { Piece, text_of }
+import ./dates
 import ./passage { Passage }
 
-// The positions of the phrases that must never be rewritten to another weekday.
+// The positions of the phrases that must never be given a new weekday.
 pub fn pinned_pieces(prose: [Piece]) -> List<Size> {
   passage = Passage(text_of(prose))
   is_about_markets = in_market_sentences(passage)
@@ -14,7 +15,10 @@ pub fn pinned_pieces(prose: [Piece]) -> List<Size> {
     end += piece.text().size
     :phrase(phrase) = piece else continue
     is_weekday = phrase.meaning.says is :weekday(_) | :fixed_weekday(_)
-    if is_weekday and is_about_markets.get(first) == true { pinned.push(at) }
+
+    // "Until tomorrow, 11 May" mustn't become "until Wednesday, 11 May".
+    has_date = dates.date_at(passage, passage.words_before(end)) is not none
+    if has_date or (is_weekday and is_about_markets.get(first) == true) { pinned.push(at) }
   }
 
   pinned

@@ -23,3 +23,7 @@ test "a market town isn't a market, and nor is a part of a word" {
 test "a day that's counted from today can still become a weekday" {
   expect pinned("Tomorrow morning we see the market.").is_empty()
 }
+
+test "a day that has a date after it can't become a weekday" {
+  expect pinned("We rest until tomorrow, 13 May, and sail tomorrow morning.") == ["tomorrow"]
+}

@@ -1,3 +1,4 @@
+import ../rules/calendar { WrittenDate }
 import ../rules/fixtures { five_days }
 import ../rules/meaning { Scope }
 import ../rules/names { Name }
@@ -80,4 +81,37 @@ test "lookalikes are left alone" {
   )
 
   expect spotted(text).is_empty()
+}
+
+fn monday(day: Int, month: Int? = none, year: Int? = none) -> Saying {
+  :dated(:monday, WrittenDate { day, month, year })
+}
+
+test "a weekday takes in the date that's straight after it" {
+  expect reads("On Monday the 1st we sail", "Monday the 1st", monday(1))
+  expect reads("Monday, the 22nd, is free", "Monday, the 22nd", monday(22))
+  expect reads("From Monday 3rd to the end", "Monday 3rd", monday(3))
+  expect reads("MONDAY THE 10TH MAY", "MONDAY THE 10TH MAY", monday(10, month: 5))
+  expect reads("Closed on Monday 31 June", "Monday 31 June", monday(31, month: 6))
+  expect reads("The Monday 6 Sept market", "Monday 6 Sept", monday(6, month: 9))
+  expect reads("Monday, Aug. 9, 2027", "Monday, Aug. 9, 2027", monday(9, month: 8, year: 2027))
+  expect reads("Monday 10 May, £1299 each", "Monday 10 May", monday(10, month: 5))
+  expect reads("Monday 10 May. 2027 is busy", "Monday 10 May", monday(10, month: 5))
+}
+
+test "a number after a weekday isn't always a date, and a date alone isn't linked" {
+  text = each(
+    "On Monday 10 coaches leave",
+    "On Monday the first stop is lunch",
+    "On Monday the 12th-century keep is lit",
+    "On Monday, the 2nd day out",
+    "Monday may be wet",
+    "We rest on Monday. 10 May is busy",
+    "Monday, May 2027",
+    "Monday the",
+    "Monday Aug. ",
+  )
+
+  expect reads(text, "Monday", :weekday(:monday))
+  expect spotted("We sail on 10 May 2027").is_empty()
 }

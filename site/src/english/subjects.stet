@@ -1,6 +1,6 @@
 // Guesses what a phrase is about from the rest of its sentence. A wrong guess can be corrected on
 // the page, and a phrase that fits nothing is flagged.
-import ../rules/calendar { weekday_at }
+import ../rules/calendar { falls_on, weekday_at }
 import ../rules/judge { locate }
 import ../rules/meaning { Meaning, Saying, Side, Target, side_of }
 import ../rules/tour { Tour }
@@ -56,12 +56,19 @@ pub fn Setting.timed_meaning(self, spot: Spot) -> Meaning? {
   about = if (@nearest(bearing_out, spot) else @visit_meant(spot, side)) is some(mention) {
     visit_target(mention)
   } else {
-    (@stop_meant(spot, pointed_at) else pointed_at.first()).map(at => @day_target(at))
-      else Target.unknown
+    @day_meant(spot, pointed_at).map(at => @day_target(at)) else Target.unknown
   }
 
   side_now = locate(@tour, @today, about).map(at => side_of(@today, at)) else Side.ahead
   Meaning { about, side: side else side_now, says: spot.says }
+}
+
+fn Setting.day_meant(self, spot: Spot, pointed_at: [Size]) -> Size? {
+  :dated(weekday, _) = spot.says else return @stop_meant(spot, pointed_at) else pointed_at.first()
+  if @says_it_is(spot) { return @today }
+
+  // A long tour may have more than one "10th".
+  pointed_at.min_by(at => (weekday_at(@tour.departs, at) != weekday, (at - @today).abs()))
 }
 
 // Returns none if the words would suit either side, as a weekday in the present tense does.
@@ -89,6 +96,7 @@ fn Setting.days_fitting(self, says: Saying, side: Side?) -> List<Size> {
       :days_away(gap) | :near_day(gap) => at - @today == gap
       :day_number(number) => at + 1 == number
       :weekday(day) => weekday_at(@tour.departs, at) == day and (at - @today).abs() < 7
+      :dated(_, date) => falls_on(@tour.departs, at, date)
       else => false
     }
 

@@ -1,6 +1,7 @@
 // Wordings that say when something happens: "yesterday", "on Friday", "we saw".
 import ../rules/calendar { Weekday }
 import ../rules/meaning { Side }
+import ./dates
 import ./numbers
 import ./passage { Passage }
 import ./spots { Spot }
@@ -102,6 +103,7 @@ pub fn count_at(passage: Passage, at: Size) -> Int? {
 
 fn weekday(passage: Passage, at: Size) -> Spot? {
   day = try Weekday.from_name(passage.tokens[at].word)
+  if dates.date_at(passage, at + 1) is some((date, end)) { return Spot(at, end, :dated(day, date)) }
 
   // A museum that's "closed on Monday" is closed whichever day we come.
   if at >= 2 and passage.after(at - 2, ["closed on", "open on", "shut on"]) is not none {

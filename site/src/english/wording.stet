@@ -19,7 +19,7 @@ fn lower_case_words(says: Saying, phrase: Phrase) -> Text {
     :reaching_town(_, is_return) => reaching(is_return, "in", phrase)
     :reaching_hotel(is_return) => reaching(is_return, "at", phrase)
     // These have no other wording. They're true as they stand, or else they're flagged.
-    :near_day(_) | :fixed_weekday(_) | :some_time | :leaving(_) => phrase.words
+    :near_day(_) | :fixed_weekday(_) | :dated(_, _) | :some_time | :leaving(_) => phrase.words
   }
 }
 

@@ -1,5 +1,5 @@
 import test_tabs { open_tab }
-import ./steps { flagged, load_first_release_tour, phrases, prose, reasons, standing, write }
+import ./steps { flagged, load_first_release_tour, move, phrases, prose, reasons, standing, write }
 
 with test_tabs
 
@@ -35,6 +35,26 @@ test "a date can be a week away, and its year is only checked if it's written" {
   expect phrases(tab, 1) == ["Monday 10th May 2027", "Monday 17 May"]
   expect flagged(tab) == ["Monday 10th May 2027"]
   expect reasons(tab, 1) == ["This day falls on Monday 10 May 2032."]
+}
+
+test "a look back with a date is flagged once its visit lies ahead, or is set aside" {
+  tab = open_tab("/")
+  write(tab, 6, "We saw Conwy Castle on Friday 14 May.")
+  move(tab, "Towers and terraces", 1)
+  tab.click("Depart a day earlier")
+  expect reasons(tab, 6)
+    == ["Conwy Castle now lies ahead, on day 6, Friday 14 May 2027, but this looks back at it."]
+  tab.click("Set aside Towers and terraces")
+  expect reasons(tab, 6)
+    == ["Conwy Castle is no longer on the route. No day of the tour fits this."]
+}
+
+test "a rewrite never puts a weekday in front of a date" {
+  tab = open_tab("/")
+  write(tab, 2, "We save the gorge for tomorrow, 12 May.")
+  move(tab, "Over the Mendips", 1)
+  expect prose(tab, 2) == "We save the gorge for tomorrow, 12 May."
+  expect reasons(tab, 2) == ["Day 4 now falls on a Thursday."]
 }
 
 test "a date that no day has is flagged until one does, and then follows that day" {

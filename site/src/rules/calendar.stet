@@ -19,6 +19,23 @@ const months: List<Text> = [
   "November", "December",
 ]
 
+// Reads a word in lower case, such as "august" or "aug".
+pub fn month_named(word: Str) -> Int? {
+  if word == "sept" { return 9 }
+  names = months.map(name => name.lower_ascii())
+  (try names.find_where(name => word == name or word == name.first_bytes(3))) + 1
+}
+
+// As much of a date as the writer gave. It needn't exist, as "31 June" doesn't.
+pub data WrittenDate { day: Int, month: Int? = none, year: Int? = none }
+
+pub fn falls_on(departs: Departure, position: Size, written: WrittenDate) -> Bool {
+  date = departs.plus_days(position) else return false
+  written.day == date.day
+    and (written.month else date.month) == date.month
+    and (written.year else date.year) == date.year
+}
+
 // The day of departure is at position 0.
 pub fn weekday_at(departs: Departure, position: Size) -> Weekday {
   claim if departs.plus_days(position) is some(date) { Int(result) + 1 == date.weekday() }

@@ -1,5 +1,5 @@
 // Decides whether a phrase still agrees with the tour, can be rewritten, or needs its writer.
-import ./calendar { weekday_at }
+import ./calendar { falls_on, weekday_at }
 import ./meaning { Meaning, Saying, Side, Target, side_of }
 import ./names { Name }
 import ./nights
@@ -14,6 +14,7 @@ pub type Problem =
   | other_side(Side)  // What it's about is now on this side, so the sentence's tense is wrong.
   | too_far           // It's a week or more away, where a weekday's name would mislead.
   | wrong_weekday
+  | wrong_date
   | no_such_night
   | town_not_reached
   | wakes_elsewhere
@@ -83,6 +84,9 @@ pub fn judge(tour: Tour, today: Size, meaning: Meaning) -> Verdict {
     tour.days[..today].any(day => day.has_visit(name))
   }
 
+  // A weekday with a date keeps the writer's words.
+  claim if meaning.says is :dated(_, _) { result is not :rewrite(_) }
+
   // The writer isn't troubled with a phrase that only needs new words.
   claim if locate(tour, today, meaning.about) is some(position)
       and is_on_side(today, position, meaning.side)
@@ -92,7 +96,8 @@ pub fn judge(tour: Tour, today: Size, meaning: Meaning) -> Verdict {
 
   position = locate(tour, today, meaning.about) else return :flag(:missing)
   side = side_of(today, position)
-  if side != meaning.side { return :flag(:other_side(side)) }
+  has_tense = meaning.says is not :dated(_, _) or meaning.side == :back
+  if has_tense and side != meaning.side { return :flag(:other_side(side)) }
   says = restate(tour, today, position, meaning.says) catch problem { return :flag(problem) }
   if says == meaning.says { :agrees } else { :rewrite(says) }
 }
@@ -107,7 +112,7 @@ spec fn needs_only_words(tour: Tour, today: Size, position: Size, says: Saying) 
     :night(scope, _) | :stay_length(scope, _) => truth.counts(day, scope, day)
     :reaching_town(town, _) => day.ends_in.matches(town) or day.has_visit(town)
     :reaching_hotel(_) => not day.hotel.is_blank()
-    :fixed_weekday(_) | :leaving(_) => false
+    :fixed_weekday(_) | :dated(_, _) | :leaving(_) => false
   }
 }
 
@@ -127,6 +132,11 @@ fn restate(tour: Tour, today: Size, position: Size, says: Saying) -> Saying {
       fail Problem.too_far
     }
     :fixed_weekday(said) => if said == weekday { says } else { fail Problem.wrong_weekday }
+    :dated(said, date) => if said == weekday and falls_on(tour.departs, position, date) {
+      says
+    } else {
+      fail Problem.wrong_date
+    }
     :day_number(_) => :day_number(position + 1)
     :some_time => says
     :night(scope, rank) => :night(

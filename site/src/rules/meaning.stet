@@ -1,9 +1,12 @@
 // What a linked phrase tells the reader, apart from the words that it uses.
-import ./calendar { Weekday }
+import ./calendar { Weekday, WrittenDate }
 import ./names { Name }
 
 // "The castle we saw yesterday" is about a visit, looks back, and says that it's one day away.
 pub data Meaning { about: Target, side: Side, says: Saying }
+
+// Whether it's a date that no day had when it was written.
+pub fn Meaning.is_stray_date(self) -> Bool { @says is :dated(_, _) and @about == :unknown }
 
 pub type Target =
   | this_day
@@ -20,6 +23,7 @@ pub type Saying =
   | near_day(Int)  // "yesterday's", where a count of days wouldn't fit the sentence
   | weekday(Weekday)  // "on Tuesday"
   | fixed_weekday(Weekday)  // "the Saturday market", which doesn't move when the tour does
+  | dated(Weekday, WrittenDate)  // "Monday 10 May", which may be a festival's and so stays put
   | day_number(Int)  // "on day 4"
   | some_time  // "we saw", "later in the tour"
   | night(Scope, Rank)  // "our second night in Bath"
@@ -32,7 +36,7 @@ pub type Saying =
 
 // Whether it names a day, rather than saying something about a night or a town.
 pub fn Saying.tells_when(self) -> Bool {
-  self is :days_away(_) | :near_day(_) | :weekday(_) | :day_number(_)
+  self is :days_away(_) | :near_day(_) | :weekday(_) | :dated(_, _) | :day_number(_)
 }
 
 // Which nights a phrase counts.

@@ -6,11 +6,18 @@ import ./tour { Day, Tour }
 
 // Whether a phrase on the day at `today` is true of the day at `position`.
 pub spec fn is_true(tour: Tour, today: Size, position: Size, side: Side, says: Saying) -> Bool {
-  position < tour.days.size and is_on_side(today, position, side) and match says {
+  // A date names the same day from anywhere on the route, so only a look back can be misplaced.
+  spec suits_side = is_on_side(today, position, side) or (says is :dated(_, _) and side != :back)
+  position < tour.days.size and suits_side and match says {
     :days_away(gap) | :near_day(gap) => position == today + gap
     // A weekday's name can only pick out a day that's less than a week away.
     :weekday(name) => weekday_at(tour.departs, position) == name and -7 < position - today < 7
     :fixed_weekday(name) => weekday_at(tour.departs, position) == name
+    :dated(name, written) => tour.departs.plus_days(position) is some(date)
+      and Int(name) + 1 == date.weekday()
+      and written.day == date.day
+      and (written.month is none or written.month == date.month)
+      and (written.year is none or written.year == date.year)
     :day_number(number) => number == position + 1
     :some_time => true
     :night(scope, rank) => has_rank(tour.days, position, scope, rank)
@@ -89,6 +96,6 @@ pub spec fn is_restatement(before: Saying, after: Saying) -> Bool {
     :tour_days(_) => after is :tour_days(_)
     :reaching_town(town, _) => after is :reaching_town(same, _) and same == town
     :reaching_hotel(_) => after is :reaching_hotel(_)
-    :fixed_weekday(_) | :some_time | :leaving(_) => false
+    :fixed_weekday(_) | :dated(_, _) | :some_time | :leaving(_) => false
   }
 }
