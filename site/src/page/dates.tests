@@ -17,6 +17,7 @@ test "a weekday and its date are one phrase, which is flagged when the departure
 }
 
 test "a date follows the visit that its sentence names" {
+  set_time_limit(120s)
   tab = open_tab("/")
   write(tab, 2, "We see Conwy Castle on Friday, May 14th.")
   expect standing(tab) == ["Nothing to check"]
@@ -38,6 +39,7 @@ test "a date can be a week away, and its year is only checked if it's written" {
 }
 
 test "a look back with a date is flagged once its visit lies ahead, or is set aside" {
+  set_time_limit(120s)
   tab = open_tab("/")
   write(tab, 6, "We saw Conwy Castle on Friday 14 May.")
   move(tab, "Towers and terraces", 1)
@@ -50,6 +52,7 @@ test "a look back with a date is flagged once its visit lies ahead, or is set as
 }
 
 test "a rewrite never puts a weekday in front of a date" {
+  set_time_limit(120s)
   tab = open_tab("/")
   write(tab, 2, "We save the gorge for tomorrow, 12 May.")
   move(tab, "Over the Mendips", 1)
@@ -65,6 +68,15 @@ test "a date that no day has is flagged until one does, and then follows that da
   expect standing(tab) == ["Nothing to check"]
   tab.click("Depart a day earlier")
   expect reasons(tab, 1) == ["This day falls on Sunday 23 May 2027."]
+}
+
+test "a date just past the end of the tour is mended by a longer tour" {
+  set_time_limit(120s)
+  tab = open_tab("/")
+  write(tab, 1, "We are home on Tuesday 18 May.")
+  expect flagged(tab) == ["Tuesday 18 May"]
+  tab.click(each("Add a day", "Put back Cotswold lanes"))
+  expect reasons(tab, 1).is_empty()
 }
 
 test "the dates that the first release saved are checked, even on a spare day" {

@@ -3,6 +3,7 @@ import storage
 import extra/undo
 import ../english/draft { Draft }
 import ../english/linking { link_tour }
+import ../rules/placing
 import ../rules/proofread { proofread }
 import ../rules/tour { Day, Tour }
 import ../sample { sample_tour }
@@ -29,6 +30,8 @@ pub fn change(make_change: fn(edit Tour), field: Text? = none) {
   var changed = copy @tour
   make_change(edit changed)
   if changed == @tour { return }
+  has_new_dates = changed.departs != @tour.departs or changed.days.size != @tour.days.size
+  if has_new_dates { placing.tie_stray_dates(edit changed) }
   if @typed_in is none { @history.record(@tour) }
   @typed_in = field
   @store.set(changed)

@@ -2,6 +2,7 @@
 import ./judge { judge }
 import ./meaning { Meaning }
 import ./proofread { proofread }
+import ./retargeting
 import ./tour { Day, Tour }
 
 // The position that leaves the fewest flags, and among those the fewest rewrites.
@@ -50,6 +51,21 @@ fn tie_loose_ends(edit tour: Tour, new_id: Int) {
       if edit piece is :phrase(phrase) and phrase.meaning.about is :unknown {
         tied = Meaning { ..phrase.meaning, about: :day(new_id) }
         if judge(tour, today, tied) is :agrees { phrase.meaning = tied }
+      }
+    }
+
+    tour.update(day)
+  }
+}
+
+// A date may be typed before the departure is set. It follows the first day that comes to have it.
+pub fn tie_stray_dates(edit tour: Tour) {
+  for today in 0..tour.days.size {
+    var day = copy tour.days[today]
+    for edit piece in day.prose {
+      if edit piece is :phrase(phrase) and phrase.meaning.is_stray_date() {
+        choice = retargeting.choices(tour, today, phrase.meaning).first() else continue
+        phrase.meaning = choice.meaning
       }
     }
 
