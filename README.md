@@ -74,6 +74,7 @@ The proofs are about what a phrase *means*. These are only tested:
 - "Until tomorrow, 11 May" is flagged where it would have become "until Wednesday, 11 May".
 - A day with a blank hotel has no overnight stop, and one with a blank "Starts in" can start anywhere.
 - Your own words are kept behind a rewrite, and come back with the old order. Accepting a rewrite, or typing in that day's text, makes the new words yours.
+- When a tour from an earlier release is opened, each weekday takes in its date and keeps its link, unless the date shows that a farther day was meant. One that you unlinked stays unlinked.
 - A departure is in the years 2000 to 2999.
 
 ## The code

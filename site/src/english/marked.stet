@@ -1,5 +1,5 @@
 // Prose as one text with marks on it, which is the handier form while links are being added.
-import ../rules/prose { Piece, text_of }
+import ../rules/prose { Phrase, Piece, text_of }
 
 // The piece covers the bytes from `start` up to `end`.
 pub data Mark { start: Size, end: Size, piece: Piece }
@@ -26,6 +26,12 @@ pub fn Marked.add(edit self, start: Size, take piece: Piece) {
   if end == start or end > @text.size or @text.bytes[start..end] != piece.text().bytes { return }
   if @marks.any(mark => mark.start < end and start < mark.end) { return }
   @marks.insert(@marks.count(mark => mark.start < start), Mark { start, end, piece })
+}
+
+// The phrase that covers a byte of the text.
+pub fn Marked.phrase_at(self, byte: Size) -> Phrase? {
+  mark = try @marks.first_where(mark => mark.start <= byte < mark.end)
+  if mark.piece is :phrase(phrase) { phrase } else { none }
 }
 
 pub fn Marked.pieces(self) -> List<Piece> {

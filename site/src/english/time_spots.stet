@@ -27,6 +27,7 @@ pub fn spot_at(passage: Passage, at: Size) -> Spot? {
   named_day(passage, at)
     else last_night(passage, at)
     else counted_days(passage, at)
+    else dated_weekday(passage, at)
     else weekday(passage, at)
     else day_number(passage, at)
     else vague_time(passage, at)
@@ -101,9 +102,14 @@ pub fn count_at(passage: Passage, at: Size) -> Int? {
   if count > 0 { count } else { none }
 }
 
+pub fn dated_weekday(passage: Passage, at: Size) -> Spot? {
+  day = try Weekday.from_name(passage.tokens[at].word)
+  (date, end) = try dates.date_at(passage, at + 1)
+  Spot(at, end, :dated(day, date))
+}
+
 fn weekday(passage: Passage, at: Size) -> Spot? {
   day = try Weekday.from_name(passage.tokens[at].word)
-  if dates.date_at(passage, at + 1) is some((date, end)) { return Spot(at, end, :dated(day, date)) }
 
   // A museum that's "closed on Monday" is closed whichever day we come.
   if at >= 2 and passage.after(at - 2, ["closed on", "open on", "shut on"]) is not none {

@@ -3,12 +3,14 @@ import storage
 import extra/undo
 import ../english/draft { Draft }
 import ../english/linking { link_tour }
+import ../english/reopening { read_tour }
 import ../rules/placing
 import ../rules/proofread { proofread }
 import ../rules/tour { Day, Tour }
 import ../sample { sample_tour }
 
-live store = storage.slot("tour", sample_tour(), on.outside_change: forget_history())
+live store =
+  storage.slot("tour", sample_tour(), from_text: read_tour, on.outside_change: forget_history())
 
 var history = undo.History<Tour>.new(max_steps: 200)
 

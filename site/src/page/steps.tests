@@ -37,7 +37,7 @@ pub fn write(tab: BrowserTab, day: Int, text: Str) {
 }
 
 // The page's first release saved this. It has the sample's days with other prose, and no flags.
-const first_release_tour: [u8] = embed "first_release_tour.json"
+pub const first_release_tour: [u8] = embed "first_release_tour.json"
 
 pub fn load_first_release_tour(tab: BrowserTab) {
   tab.store(:local, "tour", first_release_tour.utf8_lossy())

@@ -9,6 +9,7 @@ import widgets/menus
 import widgets/toasts
 import ../english/passage { Passage }
 import ../english/plain_text
+import ../english/reopening { read_tour }
 import ../rules/calendar { Departure }
 import ../rules/tour { Tour }
 import ../sample { sample_tour }
@@ -85,7 +86,7 @@ view Chooser(on.close) {
     restart if running
 
     text = await Files.read_text(files.first() else return)
-    if json.try_decode<Tour>(text else "") is some(tour) {
+    if read_tour(text else "") is some(tour) {
       switch_to(tour)
     } else {
       @problem = "That file isn’t a tour that was saved from this page."

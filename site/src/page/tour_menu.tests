@@ -1,5 +1,5 @@
 import test_tabs { BrowserTab, css, open_tab }
-import ./steps { phrases, standing, titles }
+import ./steps { first_release_tour, phrases, standing, titles }
 
 with test_tabs
 
@@ -64,6 +64,15 @@ test "a saved file opens in another browser with its links, flags and spare days
   expect standing(other) == ["3 to check", "4 rewritten"]
   other.click("Undo")
   expect titles(other).size == 8
+}
+
+test "a file from the first release opens with its dates linked" {
+  tab = open_tab("/")
+  tab.add_file("tour.json", "application/json", first_release_tour)
+  pick(tab, "Open or start another…")
+  tab.drop_files(css(".drop-zone"), ["tour.json"])
+  expect phrases(tab, 1) == ["Monday 10 May", "Monday 17 May"]
+  expect standing(tab) == ["Nothing to check"]
 }
 
 test "a file that isn't a tour is refused, and the tour is kept" {

@@ -94,10 +94,13 @@ pub fn Tour.move(edit self, id: Int, shelf: Shelf, position: Size) {
   }
 }
 
-// Replaces the day on the route that has the same id.
+// Replaces the day that has the same id, whether it's on the route or spare.
 pub fn Tour.update(edit self, take day: Day) {
-  position = @position_of(day.id) else return
-  @days[position] = day
+  if @position_of(day.id) is some(position) {
+    @days[position] = day
+  } else if @spare.find_where(other => other.id == day.id) is some(position) {
+    @spare[position] = day
+  }
 }
 
 // Only a spare day can be deleted for good.

@@ -1,0 +1,40 @@
+import ../rules/calendar { Weekday }
+import ../rules/fixtures { five_days }
+import ../rules/proofread { proofread }
+import ./linking { link_day }
+
+// Saves the test tour with this prose on day 1, and opens it again.
+fn reopened(prose: [Piece], delay: Int = 0) -> Tour {
+  var tour = five_days()
+  tour.update(Day { ..tour.days[0], prose })
+  tour.departs = tour.departs.plus_days(delay) else panic("that's within the year")
+  read_tour(json.encode(tour)) else panic("it was saved just now")
+}
+
+fn todays(words: Str, weekday: Weekday) -> Piece {
+  meaning = Meaning { about: :this_day, side: :same_day, says: :weekday(weekday) }
+  :phrase(Phrase { lead: "", words, tail: "", grammar: :plain, meaning })
+}
+
+test "a weekday that had gone stale stays with its day, though another now has its date" {
+  spans = proofread(reopened([todays("Monday", :monday), :words(" 10 May")], delay: -1))[0].spans
+  expect spans.map(span => (span.piece.text(), span.status))
+    == [(Text("Monday 10 May"), proofread.Status.flagged(:wrong_date))]
+}
+
+test "a weekday that was unlinked stays unlinked" {
+  prose: List<Piece> = [:unlinked("Monday"), :words(" 10 May")]
+  expect reopened(prose).days[0].prose == prose
+}
+
+const fragments: List<Text> = [
+  "Monday ", "Wednesday, ", "12 May", "the 10th", " 2027", " ", ". ", "we saw the castle ", "for ",
+]
+
+type Picks = List<u8> where it.size <= 40
+
+test "a tour from this release opens just as it was saved" (picks: Picks, delay: u8) {
+  text = picks.map(pick => fragments[Int(pick) % fragments.size]).join("")
+  prose = link_day(five_days(), 0, [:words(text)])
+  expect reopened(prose, delay: Int(delay) % 15 - 7).days[0].prose == prose
+}
