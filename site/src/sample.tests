@@ -160,3 +160,45 @@ test "a weekday with a date reads as typed, and is flagged just when its day has
     and (meant >= today or position < proof.position)
   expect (proof.spans[1].status is :flagged(_)) == not is_true
 }
+
+// Sentences for day 4, as they read when the stay in Conwy has this many nights.
+fn possessives(nights: Int) -> List<Text> {
+  count = counts[nights]
+  owning = if nights == 1 { "one night's" } else { "{count} nights'" }
+  plain = if nights == 1 { "one night" } else { "{count} nights" }
+  ranked = if nights == 1 { "only night's" } else { "first of {owning}" }
+  [
+    "We check in for {owning} dinner, bed and breakfast.",
+    "WE CHECK IN FOR {owning.upper_ascii()} DINNER.",
+    "We have {owning} in Conwy.",
+    "It's the owners' inn for {owning} board, and it's ours.",
+    "Our {ranked} stay is calm.",
+    "In {owning.replace("night", "day")} drive we reach Chester Amphitheatre.",
+    // A quotation may have a possessive in it, but the mark that closes one isn't an apostrophe.
+    "‘Stay for {owning} board,' they say.",
+    "They say ‘stay for {plain}' and we do.",
+  ]
+}
+
+test "a possessive reads as if it had been typed for the stay as it is now" {
+  (written_for, nights) = (each(1..=3), each(1..=3))
+  (at, apostrophe) = (each(0..possessives(1).size), each("'", "’"))
+  var tour = with_conwy_nights(sample, written_for)
+  typed = possessives(written_for)[at].replace("'", apostrophe)
+
+
+  // The first of these has no count to rewrite, and the second isn't linked.
+  if typed.starts_with("Our only night") or typed.starts_with("In one day") { return }
+  tour.update(Day { ..tour.days[3], prose: link_day(tour, 3, [:words(typed)]) })
+  shown = proofread(with_conwy_nights(tour, nights))[3]
+  expect text_of(shown.pieces()) == possessives(nights)[at].replace("'", apostrophe)
+}
+
+// Days 5 and 6 are the second and third nights in Conwy.
+fn with_conwy_nights(take tour: Tour, nights: Int) -> Tour {
+  for id in 5..=6 {
+    tour.move(id, if id - 3 <= nights { :route } else { :spare }, id - 1)
+  }
+
+  tour
+}
