@@ -25,6 +25,7 @@ A tour brochure editor that keeps phrases like "tomorrow", "our second night" an
 | **having seen** Stonehenge | that visit | a flag if it's no longer behind us |
 | **our last night in Bath** | the nights in Bath | our second night in Bath |
 | **three nights**, an **eight-day tour** | the stay, the tour | two nights, a seven-day tour |
+| for **three nights'** dinner | the stay | one night's dinner, with your kind of apostrophe |
 | we **return to Bath**, or **to our hotel** | whether we've been there | we arrive in Bath |
 | we **leave Bath** | where we woke | a flag if that's somewhere else |
 
@@ -74,7 +75,8 @@ The proofs are about what a phrase *means*. These are only tested:
 - "Until tomorrow, 11 May" is flagged where it would have become "until Wednesday, 11 May".
 - A day with a blank hotel has no overnight stop, and one with a blank "Starts in" can start anywhere.
 - Your own words are kept behind a rewrite, and come back with the old order. Accepting a rewrite, or typing in that day's text, makes the new words yours.
-- When a tour from an earlier release is opened, each weekday takes in its date and keeps its link, unless the date shows that a farther day was meant. One that you unlinked stays unlinked.
+- The mark after "three nights" is an apostrophe if a word follows it, unless it's the only mark that could close a quotation in its sentence.
+- When a tour from an earlier release is opened, each count takes in its apostrophe. Each weekday takes in its date and keeps its link, unless the date shows that a farther day was meant. One that you unlinked stays unlinked.
 - A departure is in the years 2000 to 2999.
 
 ## The code

@@ -174,6 +174,7 @@ fn possessives(nights: Int) -> List<Text> {
     "It's the owners' inn for {owning} board, and it's ours.",
     "Our {ranked} stay is calm.",
     "In {owning.replace("night", "day")} drive we reach Chester Amphitheatre.",
+    "Our '60s inn is ours for {owning} “full board”.",
     // A quotation may have a possessive in it, but the mark that closes one isn't an apostrophe.
     "‘Stay for {owning} board,' they say.",
     "They say ‘stay for {plain}' and we do.",
@@ -186,9 +187,11 @@ test "a possessive reads as if it had been typed for the stay as it is now" {
   var tour = with_conwy_nights(sample, written_for)
   typed = possessives(written_for)[at].replace("'", apostrophe)
 
+  // The first of these has no count to rewrite, and the others aren't linked.
+  if ["Our only night", "In one day", "We have one"].any(start => typed.starts_with(start)) {
+    return
+  }
 
-  // The first of these has no count to rewrite, and the second isn't linked.
-  if typed.starts_with("Our only night") or typed.starts_with("In one day") { return }
   tour.update(Day { ..tour.days[3], prose: link_day(tour, 3, [:words(typed)]) })
   shown = proofread(with_conwy_nights(tour, nights))[3]
   expect text_of(shown.pieces()) == possessives(nights)[at].replace("'", apostrophe)

@@ -4,6 +4,7 @@ import ../rules/meaning { Meaning, Saying, Target, side_of }
 import ../rules/prose { Phrase, Piece }
 import ../rules/tour { Day, Tour }
 import ./marked { Marked }
+import ./possessives
 import ./spots { Spot, find_spots }
 import ./subjects { Setting, visit_target }
 
@@ -46,7 +47,7 @@ fn Linker.add(edit self, spot: Spot, meaning: Meaning) {
     meaning,
   }
 
-  @marked.add(start, :phrase(phrase))
+  @marked.add(start, :phrase(possessives.with_ending(@setting.passage, start, phrase)))
 }
 
 // A phrase that's been linked, with the positions of its first word and of the word after it.

@@ -7,6 +7,7 @@ import ../rules/prose { Phrase, Piece }
 import ../rules/tour { Day, Tour }
 import ./marked { Marked }
 import ./passage { Passage }
+import ./possessives
 import ./spots { Spot }
 import ./subjects { Setting }
 import ./time_spots
@@ -35,7 +36,11 @@ fn widened(tour: Tour, day: Day) -> List<Piece> {
     marked.add(token.start, :phrase(Phrase { lead: "", words, tail: "", grammar: :plain, meaning }))
   }
 
-  for mark in saved.marks { marked.add(mark.start, mark.piece) }
+  for mark in saved.marks {
+    :phrase(phrase) = mark.piece else continue
+    marked.add(mark.start, :phrase(possessives.with_ending(passage, mark.start, phrase)))
+  }
+
   marked.pieces()
 }
 

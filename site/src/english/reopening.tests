@@ -29,6 +29,7 @@ test "a weekday that was unlinked stays unlinked" {
 
 const fragments: List<Text> = [
   "Monday ", "Wednesday, ", "12 May", "the 10th", " 2027", " ", ". ", "we saw the castle ", "for ",
+  "two nights", "one night", "’s ", "' ", "‘", "in Bath ",
 ]
 
 type Picks = List<u8> where it.size <= 40

@@ -3,9 +3,15 @@ import unicode
 import ../rules/meaning { Rank, Saying }
 import ../rules/prose { Phrase }
 import ./numbers
+import ./possessives { apostrophe_of }
 
 pub fn words_for(says: Saying, phrase: Phrase) -> Text {
-  in_case_of(phrase.words, lower_case_words(says, phrase))
+  var words = lower_case_words(says, phrase)
+  if apostrophe_of(phrase.words) is some(mark) {
+    words += if words.ends_with("s") { mark } else { "{mark}s" }
+  }
+
+  in_case_of(phrase.words, words)
 }
 
 fn lower_case_words(says: Saying, phrase: Phrase) -> Text {
@@ -27,6 +33,7 @@ fn days_away(gap: Int, phrase: Phrase) -> Text {
   match gap {
     -1 => "yesterday"
     0 => "today"
+    1 if apostrophe_of(phrase.words) is not none => "in {figure(1, phrase)} day"
     1 => "tomorrow"
     _ if gap < 0 => "{figure(-gap, phrase)} days ago"
     else => "in {figure(gap, phrase)} days"

@@ -24,6 +24,9 @@ expect replacing("first of two nights", :night(:same_town, :nth_of(2, 3)))
   == "second of three nights"
 
 expect replacing("two nights", :stay_length(:same_town, 1)) == "one night"
+expect replacing("3 nights’", :tour_nights(1)) == "1 night’s"
+expect replacing("in one day's", :days_away(2)) == "in two days'"
+expect replacing("in two days’ time", :days_away(1)) == "tomorrow"
 expect replacing("two-night", :stay_length(:same_town, 3), grammar: :compound) == "three-night"
 expect replacing("A seven-day", :tour_days(8), grammar: :compound_with_article) == "An eight-day"
 expect replacing("return to", :reaching_town(Name("Bath"), false)) == "arrive in"
