@@ -5,9 +5,15 @@ import ../rules/prose { Piece, text_of }
 import ./dates
 import ./passage { Passage }
 
+const market_words: List<Text> = [
+  "market", "markets", "open", "opens", "opening", "closed", "closes", "shut",
+]
+
 // The positions of the phrases that must never be given a new weekday.
 pub fn pinned_pieces(prose: [Piece]) -> List<Size> {
-  passage = Passage(text_of(prose))
+  text = text_of(prose)
+  if not might_pin(text) { return [] }
+  passage = Passage(text)
   is_about_markets = in_market_sentences(passage)
   var pinned = List<Size>(), end: Size = 0
   for at, piece in prose {
@@ -22,6 +28,12 @@ pub fn pinned_pieces(prose: [Piece]) -> List<Size> {
   }
 
   pinned
+}
+
+// Most days have no date and no market, and this is far quicker than splitting them into words.
+fn might_pin(text: Str) -> Bool {
+  lower = text.lower_ascii()
+  lower.bytes.any(byte => byte.is_digit()) or market_words.any(word => lower.contains(word))
 }
 
 // For each word, whether its sentence is about markets or opening days.
@@ -39,11 +51,8 @@ fn in_market_sentences(passage: Passage) -> List<Bool> {
 }
 
 fn is_market_word(passage: Passage, at: Size) -> Bool {
-  match passage.tokens[at].word {
-    "market" => passage.next(at + 1) is not "town" | "towns"
-    "markets" | "open" | "opens" | "opening" | "closed" | "closes" | "shut" => true
-    else => false
-  }
+  market_words.has(passage.tokens[at].word)
+    and passage.after(at, ["market town", "market towns"]) is none
 }
 
 // Opening hours are full of stops that end nothing, as in "open from 9.30 to 5 p.m. Monday".
