@@ -62,6 +62,12 @@ test "a date is linked to its visit, or else to the day that has it" {
     == ["return to Bath: day 4", "Thursday 13 May: day 4"]
 }
 
+test "the punctuation inside a date doesn't cut it off from its sentence" {
+  date = each("Wednesday, May 12th", "Wednesday, May 12, 2027", "Wednesday Aug. 11")
+  expect links(1, "On {date} we saw the castle.") == ["{date}: Conwy Castle (flagged)"]
+  expect links(1, "On {date} we see the cathedral.") == ["{date}: Wells Cathedral (flagged)"]
+}
+
 test "a look back needs no time at all" {
   expect links(4, "Like the castle we saw") == ["we saw: Conwy Castle"]
   expect links(2, "Having seen Conwy Castle") == ["Having seen: Conwy Castle (flagged)"]

@@ -65,6 +65,18 @@ fn starts_clause(token: Token) -> Bool {
   }
 }
 
+// Takes out any breaks between clauses or sentences from the word at `first` up to `end`.
+pub fn Passage.run_together(edit self, first: Size, end: Size) {
+  (clause, sentence) = (@tokens[first].clause, @tokens[first].sentence)
+  (last_clause, last_sentence) = (@tokens[end - 1].clause, @tokens[end - 1].sentence)
+  for at in first..@tokens.size {
+    edit token = @tokens[at]
+    if token.sentence > last_sentence { break }
+    token.sentence = sentence
+    if token.clause <= last_clause { token.clause = clause }
+  }
+}
+
 // The word at a position, if it runs on from the one before with no punctuation. Otherwise "".
 pub fn Passage.next(self, at: Size) -> Str {
   if at < @tokens.size and @tokens[at].joint is not :pause | :stop { @tokens[at].word } else { "" }
