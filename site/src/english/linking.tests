@@ -89,6 +89,11 @@ test "nights and towns are about today, unless the sentence says otherwise" {
   expect links(2, "It is our last night in Bath.") == ["our last night in Bath: today (rewritten)"]
 }
 
+test "a time in another clause doesn't hide a look back at a later visit" {
+  expect links(1, "On Wednesday, we saw Conwy Castle.")
+    == ["Wednesday: Conwy Castle", "we saw: Conwy Castle (flagged)"]
+}
+
 test "a look back is found through a participle or a pronoun" {
   expect links(2, "Unlike Conwy Castle, seen yesterday, it's small.")
     == ["yesterday: Conwy Castle (flagged)"]
