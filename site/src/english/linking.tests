@@ -94,6 +94,13 @@ test "a time in another clause doesn't hide a look back at a later visit" {
     == ["Wednesday: Conwy Castle", "we saw: Conwy Castle (flagged)"]
 }
 
+test "however its time is put, a look back is flagged just when its visit lies ahead" {
+  time = each("on Wednesday", "on day 3", "on Wednesday 12 May", "on Wednesday, May 12th")
+  (verb, comma, day) = (each("we saw", "having seen"), each("", ","), each(1, 2, 4, 5))
+  text = each("{time}{comma} {verb} Conwy Castle", "{verb} the castle{comma} {time}")
+  expect links(day, text).any(link => link.ends_with("(flagged)")) == (day < 3)
+}
+
 test "a look back is found through a participle or a pronoun" {
   expect links(2, "Unlike Conwy Castle, seen yesterday, it's small.")
     == ["yesterday: Conwy Castle (flagged)"]
