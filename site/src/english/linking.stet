@@ -63,9 +63,9 @@ fn Linker.linked_in_sentence(self, at: Size) -> List<Linked> {
   })
 }
 
-// Whether a phrase in this sentence already follows the day that a visit is on.
-fn Linker.is_followed(self, at: Size, day_id: Int) -> Bool {
-  @linked_in_sentence(at).any(linked => linked.meaning.about is :visit(id, _) and id == day_id)
+// The phrases in this sentence that already follow the day that a visit is on.
+fn Linker.followers(self, at: Size, day_id: Int) -> List<Linked> {
+  @linked_in_sentence(at).filter(linked => linked.meaning.about is :visit(id, _) and id == day_id)
 }
 
 fn Linker.untimed_meaning(self, spot: Spot) -> Meaning? {
@@ -74,7 +74,11 @@ fn Linker.untimed_meaning(self, spot: Spot) -> Meaning? {
     has_time = @linked_in_sentence(spot.first)
       .any(linked => linked.meaning.side == side and @setting.same_clause(linked.first, spot.first))
     mention = try @setting.visit_meant(spot, side)
-    if has_time or @is_followed(spot.first, mention.day_id) { return none }
+
+    // Only another look back can stand in for this one, or it wouldn't be flagged when it's ahead.
+    is_followed = @followers(spot.first, mention.day_id)
+      .any(linked => side != :back or linked.meaning.side == :back)
+    if has_time or is_followed { return none }
     return Meaning { about: visit_target(mention), side, says: spot.says }
   }
 
@@ -155,9 +159,8 @@ fn Linker.link_other_looks_back(edit self) {
     is_earlier = mention.position is some(at) and at < @setting.today
     is_name = @setting.passage.tokens[mention.at].is_capitalized
     shares_name = @setting.mentions.any(other => other.at == mention.at and other != mention)
-    if not is_name or shares_name or not is_earlier or @is_followed(mention.at, mention.day_id) {
-      continue
-    }
+    if not is_name or shares_name or not is_earlier { continue }
+    if not @followers(mention.at, mention.day_id).is_empty() { continue }
 
     if @linked_in_sentence(mention.at).any(other => other.meaning.side == :back) {
       @add(Spot(mention.at, mention.end, :some_time), Meaning {
