@@ -81,6 +81,8 @@ const sentences_with_weekday: List<Text> = [
   "We saw the cathedral on DAY; it was WORD.",
   "The hall is WORD at 9.30 on DAY.",
   "The hall is WORD from 9 a.m. to 5 P.M. DAY to Friday.",
+  "The hall is WORD 9 a.m.–5 p.m., DAY to Friday.",
+  "Some days are WORD days, e.g. DAY.",
   "On DAY Dr. Johnson’s house and the C. S. Lewis room are WORD.",
 ]
 

@@ -59,12 +59,13 @@ fn is_market_word(passage: Passage, at: Size) -> Bool {
 fn starts_sentence(passage: Passage, at: Size) -> Bool {
   (before, token) = (passage.tokens[at - 1], passage.tokens[at])
   if token.joint != :stop { return false }
-  if passage.gap_before(at) is not "." | ". " { return true }
-  if not token.is_capitalized or before.word is "dr" | "mr" | "mrs" { return false }
-  if before.word == "m" and passage.gap_before(at - 1) == "." {
-    return Weekday.from_name(token.word) is none
-  }
-
+  gap = passage.gap_before(at)
+  if gap.bytes.any(byte => byte is '!' | '?' | '\n') { return true }
   is_initial = before.is_capitalized and before.word.size == 1 and before.joint != :apostrophe
-  not is_initial
+  is_short_form = is_initial or before.word is "dr" | "mr" | "mrs" | "incl" | "excl"
+  if is_short_form or gap.contains(".,") or not token.is_capitalized { return false }
+
+  // A sentence may well end in "p.m.", but a weekday straight after that belongs to the hours.
+  is_dotted = before.word.size == 1 and passage.gap_before(at - 1) == "."
+  not is_dotted or Weekday.from_name(token.word) is none
 }
