@@ -49,18 +49,19 @@ Other forms aren't read as dates, so the weekday alone is linked, and may be rew
 
 These are proved, for any tour and any order of days, in site/src/rules. What it takes for a phrase to be true is written out by itself, in truth.stet.
 
-1. **Every linked phrase agrees with the current order of days, or is flagged.** A flagged phrase keeps the writer's words. A true phrase is never flagged or rewritten, and one that only needs a new count or weekday is rewritten and not flagged, unless its sentence pins it, as a market does. A phrase that was found to be pinned is never given a new weekday. A rewrite answers the same question as before, and changes no other text.
+1. **Every linked phrase agrees with the current order of days, or is flagged.** A flagged phrase keeps the writer's words. A true phrase is never flagged or rewritten, and one that only needs a new count or weekday is rewritten and not flagged, with one exception: a phrase that's been found to be in a sentence about markets, or to have a date after it, is never given a new weekday. A rewrite answers the same question as before, and changes no other text.
 2. **A look back at a visit that now lies ahead is always flagged,** and never rewritten. No look back at a sight goes unflagged unless an earlier day visits that sight.
 3. **Nights counted across all hotels equal the tour's overnight stops.** Each overnight stop is in exactly one booking, at its own hotel.
 4. **A morning that names a town is flagged just when the day before ended somewhere else,** or for day 1, when the tour sets out from somewhere else. So is a missing hotel between two days, and a hotel on the last.
-5. **A weekday with a date is never rewritten,** and is flagged unless every written part agrees with its day on the calendar.
+5. **A weekday that's linked with its date is never rewritten,** and is flagged unless every written part agrees with its day on the calendar.
 6. Moving a day never loses, repeats or changes one, and weekdays agree with the calendar.
 
 The proofs are about what a phrase *means*. These are only tested:
 
 - Finding phrases in prose, guessing what they're about, and keeping their links while you type.
-- Finding which weekdays their sentences pin.
-- Putting a meaning into words. The sample is shuffled at random, and its words are read back.
+- Finding the sentences about markets, and reading dates.
+- Putting a meaning into words, with its apostrophe. The sample is shuffled at random, and its words are read back.
+- Opening tours that an earlier release saved.
 - Comparing names, which ignores case and accents.
 - All that the page draws, including that a flag is visible, and saving, undo, files and printing.
 
@@ -68,15 +69,15 @@ The proofs are about what a phrase *means*. These are only tested:
 
 - A look *ahead* at something that's now behind is flagged too, since its tense is just as wrong.
 - "Our second night in Bath" counts every night in Bath, even over two stays. "Three nights in Bath" is the length of one unbroken stay. With no town, "our second night" counts the whole tour, unless it's only true of the town when it's typed.
-- A weekday that's a week or more away is flagged, since a reader would take it for the nearer one.
+- A weekday with no date that's a week or more away is flagged, since a reader would take it for the nearer one.
 - A date that agrees with its day is still flagged if it looks back at a day that's no longer behind us, since rule 2 comes first. It looks back if it's in the past tense, or was written about an earlier day. A date that looks ahead is true from either side.
 - A date that no day has is flagged until a new departure or a longer route gives it one, and follows that day from then on.
 - "Today is Friday 14 May" is about this day, whichever day has that date.
 - "Until tomorrow, 11 May" is flagged where it would have become "until Wednesday, 11 May".
 - A day with a blank hotel has no overnight stop, and one with a blank "Starts in" can start anywhere.
-- Your own words are kept behind a rewrite, and come back with the old order. Accepting a rewrite, or typing in that day's text, makes the new words yours.
+- Your own words are kept behind a rewrite, and come back with the old order. Accepting a rewrite, or typing in that day's text, makes the new words yours. So "tomorrow morning" can become "on Thursday morning" in a sentence about markets, and once that's yours, it's treated as if you had typed it.
 - The mark after "three nights" is an apostrophe if a word follows it, unless it's the only mark that could close a quotation in its sentence.
-- When a tour from an earlier release is opened, each count takes in its apostrophe. Each weekday takes in its date and keeps its link, unless the date shows that a farther day was meant. One that you unlinked stays unlinked.
+- When a tour from an earlier release is opened, each count takes in its apostrophe. Each weekday takes in its date and keeps its link, unless the date shows that another day was meant. One that you unlinked stays unlinked. The earlier release can't open a tour that has a linked date.
 - A departure is in the years 2000 to 2999.
 
 ## The code
