@@ -7,7 +7,8 @@ import ./passage { Passage }
 // Returns the date that begins at a position, and the position after it.
 pub fn date_at(passage: Passage, at: Size) -> (WrittenDate, Size)? {
   if not runs_on(passage, at) { return none }
-  (date, end) = month_first(passage, at) else day_first(passage, at) else return day_alone(passage, at)
+  (date, end) =
+    month_first(passage, at) else day_first(passage, at) else return day_alone(passage, at)
   year = year_at(passage, end) else return (date, end)
   (WrittenDate { ..date, year }, end + 1)
 }
@@ -27,7 +28,8 @@ fn day_first(passage: Passage, at: Size) -> (WrittenDate, Size)? {
   (WrittenDate { day, month: try calendar.month_named(passage.next(name)) }, name + 1)
 }
 
-// "The 10th", but not "10 coaches", "the 12th-century keep" or "on Monday, the 2nd day of our tour".
+// "The 10th", but not "10 coaches", "the 12th-century keep" or "on Monday, the 2nd day of our
+// tour".
 fn day_alone(passage: Passage, at: Size) -> (WrittenDate, Size)? {
   (day, end) = try day_at(passage, at)
   is_ordinal = numbers.read_ordinal(passage.tokens[end - 1].word) is not none

@@ -4,7 +4,8 @@ import ./passage { Passage }
 
 const apostrophes: List<Text> = ["'", "’"]
 
-// If the phrase that starts at this byte is a count that's possessive, its words take in the ending.
+// If the phrase that starts at this byte is a count that's possessive, its words take in the
+// ending.
 pub fn with_ending(passage: Passage, start: Size, phrase: Phrase) -> Phrase {
   words_end = start + phrase.lead.size + phrase.words.size
   next = passage.words_before(words_end)
@@ -26,7 +27,8 @@ fn ending_before(passage: Passage, at: Size) -> Text? {
   gap = passage.gap_before(at)
   apostrophe = try apostrophes.first_where(mark => gap.starts_with(mark))
   if gap == apostrophe and token.word == "s" { return apostrophe + passage.quote(at, at + 1) }
-  leads_on = token.joint != :stop and [" ", "\u{a0}"].any(space => gap.starts_with(apostrophe + space))
+  leads_on =
+    token.joint != :stop and [" ", "\u{a0}"].any(space => gap.starts_with(apostrophe + space))
   if leads_on and not closes_quotation(passage, at) { apostrophe } else { none }
 }
 
@@ -35,7 +37,8 @@ fn closes_quotation(passage: Passage, at: Size) -> Bool {
   sentence = passage.tokens[at].sentence
   first = passage.tokens.partition_point(token => token.sentence < sentence)
   end = passage.tokens.partition_point(token => token.sentence <= sentence)
-  earlier = List.filled_by(at - first, step => first + step).filter_map(gap => quote_at(passage, gap))
+  earlier =
+    List.filled_by(at - first, step => first + step).filter_map(gap => quote_at(passage, gap))
   later = List.filled_by(end - at, step => at + 1 + step).filter_map(gap => quote_at(passage, gap))
   earlier.last() == Quote.opening and later.first() != Quote.closing
 }

@@ -23,7 +23,8 @@ pub fn Setting.new(tour: Tour, today: Size, text: Str) -> Setting {
   Setting { tour, today, passage, places, mentions: places.mentions(passage) }
 }
 
-// The comma in "on Friday, May 14th we saw" doesn't end a clause, nor the stop in "Aug." a sentence.
+// The comma in "on Friday, May 14th we saw" doesn't end a clause, nor the stop in "Aug." a
+// sentence.
 fn with_whole_dates(take passage: Passage) -> Passage {
   for at in 0..passage.tokens.size {
     if time_spots.dated_weekday(passage, at) is some(spot) { passage.run_together(at, spot.end) }

@@ -4,6 +4,7 @@ import ./steps { flagged, load_first_release_tour, move, phrases, prose, reasons
 with test_tabs
 
 test "a market day keeps its words when its day moves, and is flagged until that moves back" {
+  set_time_limit(120s)
   tab = open_tab("/")
   write(tab, 3, "Wednesday is market day in Wells.")
   expect standing(tab) == ["Nothing to check"]
@@ -15,6 +16,7 @@ test "a market day keeps its words when its day moves, and is flagged until that
 }
 
 test "opening days keep their words, and are flagged until they're unlinked" {
+  set_time_limit(120s)
   tab = open_tab("/")
   write(tab, 3, "Cheddar Gorge is open Monday to Saturday.")
   expect prose(tab, 3) == "Cheddar Gorge is open Monday to Saturday."

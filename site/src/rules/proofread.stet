@@ -94,7 +94,9 @@ fn read_prose(tour: Tour, today: Size) -> List<Span> {
 }
 
 fn has_new_weekday(span: Span) -> Bool {
-  span.status is :rewritten(_) and span.piece is :phrase(shown) and shown.meaning.says is :weekday(_)
+  span.status is :rewritten(_)
+    and span.piece is :phrase(shown)
+    and shown.meaning.says is :weekday(_)
 }
 
 fn read_piece(tour: Tour, today: Size, piece: Piece) -> Span {

@@ -31,9 +31,13 @@ fn side_for(written: Meaning, side_now: Side) -> Side {
 fn targets(day: Day, is_today: Bool, says: Saying) -> List<Target> {
   whole_day = if is_today { Target.this_day } else { Target.day(day.id) }
   match says {
-    :days_away(_) | :near_day(_) | :weekday(_) | :fixed_weekday(_) | :dated(_, _)
-      | :day_number(_) | :some_time =>
-      [whole_day] + day.visits.map(name => Target.visit(day.id, name))
+    :days_away(_)
+      | :near_day(_)
+      | :weekday(_)
+      | :fixed_weekday(_)
+      | :dated(_, _)
+      | :day_number(_)
+      | :some_time => [whole_day] + day.visits.map(name => Target.visit(day.id, name))
     :tour_days(_) | :tour_nights(_) => []
     else => [whole_day]
   }
