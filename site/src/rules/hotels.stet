@@ -1,6 +1,7 @@
 // The hotel list, which is worked out from the days and so can't drift away from them.
 import ./names { Name }
 import ./tour { Day }
+import ./truth
 
 // One booking: some nights in a row at one hotel, from the day at position `first`.
 pub data Stay { key first: Size, nights: Size }
@@ -18,10 +19,13 @@ spec fn covers(stay: Stay, position: Int) -> Bool {
   stay.first <= position < stay.first + stay.nights
 }
 
+// Whether the party sleeps at one hotel, in one town, on both of these days.
+spec fn share_a_hotel(day: Day, other: Day) -> Bool { truth.counts(day, :same_hotel, other) }
+
 spec fn is_one_hotel(days: [Day], stay: Stay) -> Bool {
   spec end = stay.first + stay.nights
   stay.first < end <= days.size
-    and every position in stay.first..end { same_hotel(days[position], days[stay.first]) }
+    and every position in stay.first..end { share_a_hotel(days[position], days[stay.first]) }
 }
 
 pub fn stays(days: [Day]) -> List<Stay> {
@@ -35,6 +39,16 @@ pub fn stays(days: [Day]) -> List<Stay> {
 
   // Each night is booked at its own day's hotel.
   claim every stay in result { is_one_hotel(days, stay) }
+
+  // Nights in a row at one hotel are one booking, so nobody checks out only to check in again.
+  claim every position in 1..days.size {
+    if share_a_hotel(days[position - 1], days[position]) {
+      any stay in result { covers(stay, position - 1) and covers(stay, position) }
+    }
+  }
+
+  // The bookings are in the order of the route.
+  claim every at in 1..result.size { result[at - 1].first < result[at].first }
 
   var found = List<Stay>()
   for position, day in days {

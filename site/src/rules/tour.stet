@@ -63,11 +63,16 @@ pub fn Tour.day(self, id: Int) -> Day? {
   @days.first_where(day => day.id == id) else @spare.first_where(day => day.id == id)
 }
 
+// Whether two tours have the same title, origin and departure.
+pub spec fn has_same_cover(tour: Tour, other: Tour) -> Bool {
+  tour.title == other.title and tour.origin == other.origin and tour.departs == other.departs
+}
+
 // Puts a day on the route under a new id, which it returns.
 pub fn Tour.add(edit self, position: Size, take day: Day) -> Int {
   require position <= @days.size
   claim @days == (old @days)[..position] + [Day { ..day, id: result }] + (old @days)[position..]
-  claim @spare == old @spare
+  claim @spare == old @spare and has_same_cover(self, old self)
 
   id = @next_id
   @days.insert(position, Day { ..day, id })
@@ -75,10 +80,25 @@ pub fn Tour.add(edit self, position: Size, take day: Day) -> Int {
   id
 }
 
+spec fn apart_from(id: Int, days: [Day]) -> [Day] { days.filter(day => day.id != id) }
+
 // A position past the end of the shelf means its end.
 pub fn Tour.move(edit self, id: Int, shelf: Shelf, position: Size) {
   // However the days are shuffled, none is lost, repeated or changed.
   claim is_permutation(@days + @spare, old @days + old @spare)
+
+  // The other days stay on their own shelves, in their old order.
+  claim apart_from(id, @days) == apart_from(id, old @days)
+  claim apart_from(id, @spare) == apart_from(id, old @spare)
+  claim has_same_cover(self, old self)
+
+  // The day lands where it's put.
+  claim if old @day(id) is some(moved) {
+    spec landed = if shelf == :route { @days } else { @spare }
+    landed.get(min(position, landed.size - 1)) == moved
+  } else {
+    self == old self
+  }
 
   day = if @days.find_where(day => day.id == id) is some(from) {
     @days.remove(from)
@@ -88,6 +108,8 @@ pub fn Tour.move(edit self, id: Int, shelf: Shelf, position: Size) {
     return
   }
 
+  prove apart_from(id, @days) == apart_from(id, old @days)
+  prove apart_from(id, @spare) == apart_from(id, old @spare)
   match shelf {
     :route => @days.insert(min(position, @days.size), day)
     :spare => @spare.insert(min(position, @spare.size), day)
@@ -96,6 +118,10 @@ pub fn Tour.move(edit self, id: Int, shelf: Shelf, position: Size) {
 
 // Replaces the day that has the same id, whether it's on the route or spare.
 pub fn Tour.update(edit self, take day: Day) {
+  claim @days == (old @days).map(other => if other.id == day.id { day } else { other })
+  claim @spare == (old @spare).map(other => if other.id == day.id { day } else { other })
+  claim has_same_cover(self, old self)
+
   if @position_of(day.id) is some(position) {
     @days[position] = day
   } else if @spare.find_where(other => other.id == day.id) is some(position) {
@@ -105,7 +131,8 @@ pub fn Tour.update(edit self, take day: Day) {
 
 // Only a spare day can be deleted for good.
 pub fn Tour.delete(edit self, id: Int) {
-  claim @days == old @days
+  claim @days == old @days and has_same_cover(self, old self)
+  claim @spare == apart_from(id, old @spare)
 
   position = @spare.find_where(day => day.id == id) else return
   @spare.remove(position)
