@@ -1,8 +1,8 @@
 // Links the phrases in a day's prose that aren't linked yet. Existing links are never changed.
 import ../rules/judge { judge, locate }
 import ../rules/meaning { Meaning, Saying, Target, side_of }
-import ../rules/prose { Phrase, Piece }
-import ../rules/tour { Day, Tour }
+import ../rules/prose { Phrase, Piece, keeps_links, spelled }
+import ../rules/tour { Tour, differs_in_prose_alone }
 import ./marked { Marked }
 import ./possessives
 import ./spots { Spot, find_spots }
@@ -11,16 +11,24 @@ import ./subjects { Setting, visit_target }
 type Linker { setting: Setting, marked: Marked }
 
 pub fn link_day(tour: Tour, today: Size, pieces: [Piece]) -> List<Piece> {
+  claim spelled(result) == spelled(pieces)
+  claim keeps_links(pieces, result)
+
   marked = Marked.of(pieces)
   var linker = Linker { setting: Setting(tour, today, marked.text), marked }
+  spec begun = linker.marked
   spots = find_spots(linker.setting.passage, linker.setting.places)
 
   // The phrases that say when go first, since in "tomorrow we return to Bath" the rest go by them.
   for spot in spots.filter(spot => spot.says.tells_when()) {
+    invariant linker.marked.extends(begun)
+
     linker.add(spot, linker.setting.timed_meaning(spot) else continue)
   }
 
   for spot in spots.filter(spot => not spot.says.tells_when()) {
+    invariant linker.marked.extends(begun)
+
     linker.add(spot, linker.untimed_meaning(spot) else continue)
   }
 
@@ -29,13 +37,20 @@ pub fn link_day(tour: Tour, today: Size, pieces: [Piece]) -> List<Piece> {
 }
 
 pub fn link_tour(edit tour: Tour) {
+  claim differs_in_prose_alone(tour, old tour)
+  claim every today, day in (old tour).days {
+    spelled(tour.days[today].prose) == spelled(day.prose)
+      and keeps_links(day.prose, tour.days[today].prose)
+  }
+
   for today in 0..tour.days.size {
-    day = copy tour.days[today]
-    tour.update(Day { ..day, prose: link_day(tour, today, day.prose) })
+    tour.set_prose(today, link_day(tour, today, tour.days[today].prose))
   }
 }
 
 fn Linker.add(edit self, spot: Spot, meaning: Meaning) {
+  claim @marked.extends(old @marked)
+
   (text, tokens) = (@setting.passage.text, @setting.passage.tokens)
   (start, end) = (tokens[spot.first].start, tokens[spot.end - 1].end)
   (words_start, words_end) = (tokens[spot.words_first].start, tokens[spot.words_end - 1].end)
@@ -155,6 +170,8 @@ fn Linker.without_time(self, spot: Spot) -> Meaning {
 // "We saw Stonehenge and Conwy Castle" looks back at two days, and one phrase can only follow one.
 // The other visits' names become links of their own.
 fn Linker.link_other_looks_back(edit self) {
+  claim @marked.extends(old @marked)
+
   for mention in copy @setting.mentions {
     is_earlier = mention.position is some(at) and at < @setting.today
     is_name = @setting.passage.tokens[mention.at].is_capitalized

@@ -1,17 +1,55 @@
 // Prose as one text with marks on it, which is the handier form while links are being added.
-import ../rules/prose { Phrase, Piece, text_of }
+import ../rules/prose { Phrase, Piece, is_marked, spelled, spelling, text_of }
 
 // The piece covers the bytes from `start` up to `end`.
 pub data Mark { start: Size, end: Size, piece: Piece }
 
-// The marks are in order, and don't overlap.
 pub type Marked { pub readonly text: Text, pub readonly marks: List<Mark> }
+  // No mark can change what the writer typed.
+  claim every mark in @marks {
+    is_at(@text, mark.start, mark.piece) and mark.end == mark.start + spelling(mark.piece).size
+  }
+  // The marks are in order, and don't overlap.
+  claim every later in 0..@marks.size {
+    every earlier in 0..later { @marks[earlier].end <= @marks[later].start }
+  }
+
+// Whether the text from `start` on begins with the piece's own.
+pub spec fn is_at(text: [u8], start: Int, piece: Piece) -> Bool {
+  spec end = start + spelling(piece).size
+  0 <= start < end <= text.size and text[start..end] == spelling(piece)
+}
+
+pub spec fn Marked.has(self, piece: Piece) -> Bool {
+  any mark in @marks { mark.piece == piece }
+}
+
+// Whether it has the same text as an earlier one, and all of its marks.
+pub spec fn Marked.extends(self, earlier: Marked) -> Bool {
+  @text == earlier.text and every mark in earlier.marks { @marks.has(mark) }
+}
+
+pub spec fn Marked.is_free(self, start: Int, end: Int) -> Bool {
+  every mark in @marks { mark.end <= start or end <= mark.start }
+}
 
 pub fn Marked.new(text: Str) -> Marked { Marked { text, marks: [] } }
 
 pub fn Marked.of(pieces: [Piece]) -> Marked {
+  claim result.text == spelled(pieces)
+  claim every piece in pieces {
+    if is_marked(piece) { result.has(piece) }
+  }
+
   var marked = Marked(text_of(pieces)), start: Size = 0
-  for piece in pieces {
+  for at, piece in pieces {
+    invariant marked.text == spelled(pieces) and start == spelled(pieces[..at]).size
+    invariant every mark in marked.marks { mark.end <= start }
+    invariant every done in pieces[..at] {
+      if is_marked(done) { marked.has(done) }
+    }
+
+    prove spelled(pieces) == spelled(pieces[..at]) + spelling(piece) + spelled(pieces[at + 1..])
     if piece is not :words(_) { marked.add(start, piece) }
     start += piece.text().size
   }
@@ -19,9 +57,17 @@ pub fn Marked.of(pieces: [Piece]) -> Marked {
   marked
 }
 
-// Does nothing if the place is taken, or if the text there isn't the piece's own. So no mark can
-// change what the writer typed.
+// Does nothing if the place is taken, or if the text there isn't the piece's own.
 pub fn Marked.add(edit self, start: Size, take piece: Piece) {
+  claim @extends(old self)
+  claim every mark in @marks {
+    (old @marks).has(mark) or (mark.start == start and mark.piece == piece)
+  }
+
+  claim if is_at(@text, start, piece) and old @is_free(start, start + spelling(piece).size) {
+    @has(piece)
+  }
+
   end = start + piece.text().size
   if end == start or end > @text.size or @text.bytes[start..end] != piece.text().bytes { return }
   if @marks.any(mark => mark.start < end and start < mark.end) { return }
@@ -35,8 +81,15 @@ pub fn Marked.phrase_at(self, byte: Size) -> Phrase? {
 }
 
 pub fn Marked.pieces(self) -> List<Piece> {
+  claim spelled(result) == @text
+  claim every mark in @marks { result.has(mark.piece) }
+
   var pieces = List<Piece>(), at: Size = 0
-  for mark in @marks {
+  for index, mark in @marks {
+    invariant at == if index == 0 { 0 } else { @marks[index - 1].end }
+    invariant spelled(pieces) == @text.bytes[..at]
+    invariant every done in @marks[..index] { pieces.has(done.piece) }
+
     if at < mark.start { pieces.push(:words(@text[at..mark.start])) }
     pieces.push(mark.piece)
     at = mark.end

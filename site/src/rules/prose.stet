@@ -22,10 +22,38 @@ pub type Grammar =
 pub fn Phrase.text(self) -> Text { "{@lead}{@words}{@tail}" }
 
 pub fn Piece.text(self) -> Text {
+  claim result == spelling(self)
+
   match self {
     :words(text) | :unlinked(text) => text
     :phrase(phrase) => phrase.text()
   }
 }
 
-pub fn text_of(pieces: [Piece]) -> Text { pieces.map(piece => piece.text()).join("") }
+pub fn text_of(pieces: [Piece]) -> Text {
+  claim result == spelled(pieces)
+
+  var text = ""
+  for piece in pieces { text.add(piece.text()) }
+  text
+}
+
+// What the guest reads.
+pub spec fn spelled(pieces: [Piece]) -> [u8] { pieces.flat_map(piece => spelling(piece)) }
+
+pub spec fn spelling(piece: Piece) -> [u8] {
+  match piece {
+    :words(text) | :unlinked(text) => text.bytes
+    :phrase(phrase) => phrase.lead.bytes + phrase.words.bytes + phrase.tail.bytes
+  }
+}
+
+// Whether it's a link, or words that the writer has unlinked. Neither counts if it has no text.
+pub spec fn is_marked(piece: Piece) -> Bool { piece is not :words(_) and spelling(piece).size > 0 }
+
+// Whether every link is still there, and all that the writer unlinked is still unlinked.
+pub spec fn keeps_links(before: [Piece], after: [Piece]) -> Bool {
+  every piece in before {
+    if is_marked(piece) { after.has(piece) }
+  }
+}

@@ -68,6 +68,14 @@ pub spec fn has_same_cover(tour: Tour, other: Tour) -> Bool {
   tour.title == other.title and tour.origin == other.origin and tour.departs == other.departs
 }
 
+// Whether two tours are the same but for the prose of the days on the route.
+pub spec fn differs_in_prose_alone(tour: Tour, other: Tour) -> Bool {
+  has_same_cover(tour, other)
+    and tour.spare == other.spare
+    and tour.days.size == other.days.size
+    and every position, day in tour.days { day == Day { ..other.days[position], prose: day.prose } }
+}
+
 // Puts a day on the route under a new id, which it returns.
 pub fn Tour.add(edit self, position: Size, take day: Day) -> Int {
   require position <= @days.size
@@ -127,6 +135,14 @@ pub fn Tour.update(edit self, take day: Day) {
   } else if @spare.find_where(other => other.id == day.id) is some(position) {
     @spare[position] = day
   }
+}
+
+pub fn Tour.set_prose(edit self, position: Size, take prose: List<Piece>) {
+  require position < @days.size
+  claim @days == (old @days).with_item_at(position, Day { ..(old @days)[position], prose })
+  claim @spare == old @spare and has_same_cover(self, old self)
+
+  @days[position].prose = prose
 }
 
 // Only a spare day can be deleted for good.
