@@ -8,6 +8,12 @@ pub data Choice { position: Size, meaning: Meaning }
 // Only offers what the phrase could be true of, so a look back is never pointed at a later day.
 pub fn choices(tour: Tour, today: Size, written: Meaning) -> List<Choice> {
   require today < tour.days.size
+  claim every choice in result {
+    choice.meaning.says == written.says and judge(tour, today, choice.meaning) is not :flag(_)
+  }
+
+  // The words are still in the past tense, so no run of choices can turn a look back around.
+  claim every choice in result { (choice.meaning.side == :back) == (written.side == :back) }
 
   var found = List<Choice>()
   for position, day in tour.days {
@@ -24,7 +30,7 @@ pub fn choices(tour: Tour, today: Size, written: Meaning) -> List<Choice> {
 // A weekday or a night in the present tense suits today as well as any day to come.
 fn side_for(written: Meaning, side_now: Side) -> Side {
   has_own_side = written.says is :days_away(_) | :near_day(_) | :some_time
-  if has_own_side or (side_now != :same_day and written.side == :back) { return written.side }
+  if has_own_side or written.side == :back { return written.side }
   if side_now == :back { Side.ahead } else { side_now }
 }
 

@@ -15,3 +15,9 @@ test "a night in the present tense is offered the nights in its town that are st
   night = Meaning { about: :this_day, side: :same_day, says: :night(:town(Name("Bath")), :last) }
   expect days_offered(1, night) == [2, 4]
 }
+
+test "a look back can't be pointed at today, from where it could go on to a later visit" {
+  castle = Target.visit(3, Name("Conwy Castle"))
+  says = each(Saying.weekday(:wednesday), Saying.day_number(3))
+  expect days_offered(1, Meaning { about: castle, side: :back, says }) == [1, 1]
+}
