@@ -6,6 +6,7 @@ import ./nights
 import ./route { wakes_in }
 import ./tour { Day, Tour }
 import ./truth { is_on_side, is_true }
+import ./warnings { is_to_come }
 
 pub type Verdict = agrees | rewrite(Saying) | flag(Problem)
 
@@ -82,6 +83,10 @@ pub fn judge(tour: Tour, today: Size, meaning: Meaning) -> Verdict {
   // Nobody reads that they've seen a sight that no earlier day has taken them to.
   claim if meaning.side == :back and meaning.about is :visit(_, name) and result is not :flag(_) {
     tour.days[..today].any(day => day.has_visit(name))
+  }
+
+  claim if meaning.side == :back and is_to_come(tour.days, today, meaning.about) {
+    result is :flag(_)
   }
 
   // A weekday with a date keeps the writer's words.

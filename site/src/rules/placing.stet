@@ -2,8 +2,10 @@
 import ./judge { judge }
 import ./meaning { Meaning }
 import ./proofread { proofread }
+import ./prose { Phrase, Piece }
 import ./retargeting
-import ./tour { Day, Tour }
+import ./tour { Day, Tour, differs_in_prose_alone }
+import ./warnings { keeps_warnings, prose_alone_keeps_warnings }
 
 // The position that leaves the fewest flags, and among those the fewest rewrites.
 pub fn best_position(tour: Tour, id: Int) -> Size {
@@ -22,6 +24,8 @@ fn upset(take tour: Tour, id: Int, position: Size) -> (Int, Int) {
 // Adds a blank day that starts where the one before it ends, and returns its id. If the tour
 // already gets home, the new day is an extra night before the journey there.
 pub fn add_blank_day(edit tour: Tour) -> Int {
+  claim keeps_warnings(old tour, tour)
+
   size = tour.days.size
   gets_home = size > 1
     and not tour.days[size - 1].is_overnight()
@@ -45,30 +49,59 @@ pub fn add_blank_day(edit tour: Tour) -> Int {
 
 // Days are usually written in order, so "tomorrow" is often typed before there is one.
 fn tie_loose_ends(edit tour: Tour, new_id: Int) {
+  claim only_ties(old tour, tour) and keeps_warnings(old tour, tour)
+
   for today in 0..tour.days.size {
-    var day = copy tour.days[today]
-    for edit piece in day.prose {
+    var prose = copy tour.days[today].prose
+    for edit piece in prose {
       if edit piece is :phrase(phrase) and phrase.meaning.about is :unknown {
         tied = Meaning { ..phrase.meaning, about: :day(new_id) }
         if judge(tour, today, tied) is :agrees { phrase.meaning = tied }
       }
     }
 
-    tour.update(day)
+    tour.set_prose(today, prose)
   }
+
+  proof prose_alone_keeps_warnings(old tour, tour)
 }
 
 // A date may be typed before the departure is set. It follows the first day that comes to have it.
 pub fn tie_stray_dates(edit tour: Tour) {
+  claim only_ties(old tour, tour) and keeps_warnings(old tour, tour)
+
   for today in 0..tour.days.size {
-    var day = copy tour.days[today]
-    for edit piece in day.prose {
+    var prose = copy tour.days[today].prose
+    for edit piece in prose {
       if edit piece is :phrase(phrase) and phrase.meaning.is_stray_date() {
         choice = retargeting.choices(tour, today, phrase.meaning).first() else continue
         phrase.meaning = choice.meaning
       }
     }
 
-    tour.update(day)
+    tour.set_prose(today, prose)
   }
+
+  proof prose_alone_keeps_warnings(old tour, tour)
+}
+
+// Whether the only change is that phrases which were about nothing may now be about something.
+spec fn only_ties(before: Tour, after: Tour) -> Bool {
+  differs_in_prose_alone(after, before)
+    and every today, day in before.days { is_prose_tied(day.prose, after.days[today].prose) }
+}
+
+spec fn is_prose_tied(before: [Piece], after: [Piece]) -> Bool {
+  after.size == before.size and every at, piece in before { is_tied(piece, after[at]) }
+}
+
+// A phrase that's tied keeps its words and what they say, and a look back is still a look back.
+spec fn is_tied(before: Piece, after: Piece) -> Bool {
+  after == before
+    or (before is :phrase(loose)
+      and after is :phrase(tied)
+      and loose.meaning.about == :unknown
+      and tied == Phrase { ..loose, meaning: tied.meaning }
+      and tied.meaning.says == loose.meaning.says
+      and (tied.meaning.side == :back) == (loose.meaning.side == :back))
 }

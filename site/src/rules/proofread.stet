@@ -3,11 +3,12 @@
 import ../english/pinning { pinned_pieces }
 import ../english/wording
 import ./judge { Problem, holds, judge }
-import ./meaning { Meaning }
+import ./meaning { Meaning, Target }
 import ./prose { Phrase, Piece }
 import ./route { Snag, snags }
 import ./tour { Day, Tour }
 import ./truth
+import ./warnings { has_warning, looks_back_at }
 
 pub type Status = as_written | rewritten(was: Text) | flagged(Problem)
 
@@ -75,6 +76,17 @@ pub fn proofread(tour: Tour) -> List<Proof> {
     spans: read_prose(tour, today),
     snags: snags(tour, today),
   })
+}
+
+// The writer is shown every look back at something that's still to come, in their own words.
+pub proof fn warnings_are_flagged(tour: Tour, today: Size, target: Target) {
+  require has_warning(tour, today, target)
+  claim if proofread(tour) returns proofs {
+    every at, piece in tour.days[today].prose {
+      spec span = proofs[today].spans[at]
+      if looks_back_at(piece, target) { span.piece == piece and span.status is :flagged(_) }
+    }
+  }
 }
 
 fn read_prose(tour: Tour, today: Size) -> List<Span> {
