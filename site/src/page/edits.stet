@@ -1,13 +1,12 @@
 // The changes that the writer can make to the tour, each of which can be undone.
 import ../rules/calendar { Departure }
-import ../english/linking { link_day }
 import ../rules/names { Name }
 import ../rules/placing
-import ../rules/proofread { proofread }
-import ../rules/prose { Piece }
+import ../rules/retargeting { Choice }
+import ../rules/revising
 import ../rules/route
 import ../rules/tour { Day, Shelf }
-import ./session { change, change_day }
+import ./session { change }
 
 pub fn move_day(id: Int, shelf: Shelf, position: Size) {
   change(it => it.move(id, shelf, position))
@@ -29,14 +28,7 @@ pub fn start_where_we_wake(id: Int) {
   })
 }
 
-// Makes the rewritten words the writer's own, on one day or on all of them.
-pub fn accept_rewrites(id: Int?) {
-  change(it => {
-    for proof in proofread(it) {
-      if id is none or id == proof.day.id { it.update(Day { ..proof.day, prose: proof.pieces() }) }
-    }
-  })
-}
+pub fn accept_rewrites(id: Int?) { change(it => revising.accept_rewrites(edit it, id)) }
 
 // Returns the new day's id.
 pub fn add_day() -> Int {
@@ -47,16 +39,15 @@ pub fn add_day() -> Int {
 
 pub fn delete_day(id: Int) { change(it => it.delete(id)) }
 
-pub fn replace_piece(id: Int, at: Size, piece: Piece) {
-  change_day(id, day => day.prose[at] = piece)
+// Each of these changes the piece at `at` in the prose of the day at `today`.
+pub fn relink(today: Size, at: Size, choice: Choice) {
+  change(it => revising.relink(edit it, today, at, choice))
 }
 
-// Gives a phrase that was unlinked back to the linker.
-pub fn link_again(id: Int, at: Size) {
-  change(it => {
-    position = it.position_of(id) else return
-    var day = copy it.days[position]
-    day.prose[at] = :words(day.prose[at].text())
-    it.update(Day { ..day, prose: link_day(it, position, day.prose) })
-  })
+pub fn toggle_fixed_weekday(today: Size, at: Size) {
+  change(it => revising.toggle_fixed_weekday(edit it, today, at))
 }
+
+pub fn unlink(today: Size, at: Size) { change(it => revising.unlink(edit it, today, at)) }
+
+pub fn link_again(today: Size, at: Size) { change(it => revising.link_again(edit it, today, at)) }

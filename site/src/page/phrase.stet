@@ -4,7 +4,6 @@ import widgets/menus
 import ../english/explaining
 import ../english/pinning { pinned_pieces }
 import ../rules/judge { locate }
-import ../rules/meaning { Meaning, Saying }
 import ../rules/proofread { Proof, Span }
 import ../rules/prose { Phrase }
 import ../rules/retargeting { Choice }
@@ -77,10 +76,6 @@ fn describe(today: Size, span: Span) -> Text {
 }
 
 view Actions(proof: Proof, at: Size) {
-  fn mean(phrase: Phrase, meaning: Meaning) {
-    edits.replace_piece(proof.day.id, at, :phrase(Phrase { ..phrase, meaning }))
-  }
-
   <p class="about">{describe(proof.position, proof.spans[at])}</p>
   if proof.day.prose[at] is :phrase(written) {
     choices = retargeting.choices(session.tour, proof.position, written.meaning)
@@ -93,24 +88,24 @@ view Actions(proof: Proof, at: Size) {
         for index, choice in choices key index {
           <menus.RadioItem
             checked={choice.meaning == written.meaning}
-            on.click={mean(written, choice.meaning)}
+            on.click={edits.relink(proof.position, at, choice)}
           >
             {choice_label(choice)}
           </menus.RadioItem>
         }
       </menus.Submenu>
     }
-    if other_kind_of_weekday(written) is some((label, says))
+    if other_kind_of_weekday(written) is some(label)
         and not pinned_pieces(proof.day.prose).has(at) {
-      <menus.MenuItem on.click={mean(written, Meaning { ..written.meaning, says })}>
+      <menus.MenuItem on.click={edits.toggle_fixed_weekday(proof.position, at)}>
         <Icon name={icons.calendar}/>{label}
       </menus.MenuItem>
     }
-    <menus.MenuItem on.click={edits.replace_piece(proof.day.id, at, :unlinked(written.text()))}>
+    <menus.MenuItem on.click={edits.unlink(proof.position, at)}>
       <Icon name={icons.unlink}/>"Unlink, and keep “{written.text()}”"
     </menus.MenuItem>
   } else {
-    <menus.MenuItem on.click={edits.link_again(proof.day.id, at)}>
+    <menus.MenuItem on.click={edits.link_again(proof.position, at)}>
       <Icon name={icons.link}/>"Link again"
     </menus.MenuItem>
   }
@@ -126,10 +121,10 @@ fn choice_label(choice: Choice) -> Text {
   "Day {choice.position + 1}: {name}"
 }
 
-fn other_kind_of_weekday(phrase: Phrase) -> (Text, Saying)? {
+fn other_kind_of_weekday(phrase: Phrase) -> Text? {
   match phrase.meaning.says {
-    :weekday(day) => ("This only happens on a {day.label}", Saying.fixed_weekday(day))
-    :fixed_weekday(day) => ("Let the weekday change", Saying.weekday(day))
+    :weekday(day) => "This only happens on a {day.label}"
+    :fixed_weekday(_) => "Let the weekday change"
     else => none
   }
 }
