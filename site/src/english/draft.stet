@@ -1,10 +1,10 @@
 // A day's prose while it's being typed. The links that it began with are carried along through the
 // edits, and the rest are guessed afresh at every key, since half a sentence is a poor guide.
 import ../rules/meaning { Meaning }
-import ../rules/prose { Phrase, Piece }
+import ../rules/prose { Phrase, Piece, is_marked, spelled }
 import ../rules/tour { Tour }
 import ./linking { link_day }
-import ./marked { Mark, Marked }
+import ./marked { Mark, Marked, is_at }
 
 pub type Draft {
   original: Marked,
@@ -12,47 +12,181 @@ pub type Draft {
   // Where each of the original's marks starts now, or none if its words have been typed over.
   starts: List<Size?>,
 }
+  claim are_in_place(@original.marks, @starts, @text)
+
+// Whether each mark that has a start is on its own words, in order, and clear of the others.
+spec fn are_in_place(marks: [Mark], starts: [Size?], text: [u8]) -> Bool {
+  starts.size == marks.size and every later in 0..marks.size {
+    if starts[later] is some(start) {
+      is_at(text, start, marks[later].piece) and every earlier in 0..later {
+        if starts[earlier] is some(other) { other + length(marks[earlier]) <= start }
+      }
+    }
+  }
+}
+
+spec fn length(mark: Mark) -> Int { mark.end - mark.start }
 
 pub fn Draft.new(pieces: [Piece]) -> Draft {
+  claim result.text == spelled(pieces)
+  claim every piece in pieces {
+    if is_marked(piece) { result.original.has(piece) }
+  }
+
+  claim every index, mark in result.original.marks { result.starts[index] == mark.start }
+
   original = Marked.of(pieces)
   Draft { original, text: original.text, starts: original.marks.map(mark => some(mark.start)) }
 }
 
-// A mark stays if all the text up to its end is the same, or all the text from its start.
-pub fn Draft.retype(edit self, text: Str) {
-  same_start = shared_start(@text.bytes, text.bytes)
-  same_end = shared_start(@text.bytes.reversed(), text.bytes.reversed())
-  for index, mark in @original.marks {
-    start = @starts[index] else continue
-    from_end = @text.size - start
-    if start + (mark.end - mark.start) <= same_start { continue }
-    @starts[index] = if from_end <= same_end { text.size - from_end } else { none }
+// A mark stays if all the text up to its end is the same, or all the text from its start. When one
+// of two like passages is deleted, both may fit the one that's left, and then the first has it.
+spec fn Draft.is_carried(self, index: Int, text: [u8], starts: [Size?]) -> Bool {
+  require 0 <= index < starts.size <= @starts.size
+
+  some(start) = @starts[index] else return true
+  spec rest = @text.bytes[start..]
+  spec is_taken = any earlier in 0..index {
+    starts[earlier] is some(other)
+      and other + length(@original.marks[earlier]) > text.size - rest.size
   }
 
+  if text.starts_with(@text.bytes[..start + length(@original.marks[index])]) {
+    return starts[index] == start
+  }
+
+  if text.ends_with(rest) and not is_taken { starts[index] is not none } else { true }
+}
+
+pub fn Draft.retype(edit self, text: Str) {
+  claim @text == text and @original == old @original
+  claim every index in 0..@starts.size { (old self).is_carried(index, text, @starts) }
+
+  same_start = shared_start(@text.bytes, text.bytes)
+  same_end = shared_end(@text.bytes, text.bytes)
+  var starts = List<Size?>(), taken_until: Size = 0
+  for index, mark in @original.marks {
+    invariant starts.size == index
+    invariant are_in_place(@original.marks[..index], starts, text)
+    invariant every done in 0..index { @is_carried(done, text, starts) }
+    invariant every done in 0..index {
+      if starts[done] is some(other) { other + length(@original.marks[done]) <= taken_until }
+    }
+
+    invariant taken_until == 0 or any done in 0..index {
+      starts[done] is some(other) and other + length(@original.marks[done]) == taken_until
+    }
+
+    invariant every later in index..@starts.size {
+      if @starts[later] is some(other) and other <= same_start { taken_until <= other }
+    }
+
+    var now: Size? = none
+    if @starts[index] is some(start) {
+      from_end = @text.size - start
+      if start + (mark.end - mark.start) <= same_start {
+        now = start
+      } else if from_end <= same_end and taken_until <= text.size - from_end {
+        now = text.size - from_end
+      }
+    }
+
+    if now is some(start) { taken_until = start + (mark.end - mark.start) }
+    starts.push(now)
+  }
+
+  @starts = starts
   @text = text
 }
 
 fn shared_start(first: [u8], second: [u8]) -> Size {
+  claim result <= min(first.size, second.size) and first[..result] == second[..result]
+  claim result == min(first.size, second.size) or first[result] != second[result]
+
   var size: Size = 0
   while size < min(first.size, second.size) and first[size] == second[size] { size += 1 }
+  size
+}
+
+fn shared_end(first: [u8], second: [u8]) -> Size {
+  claim result <= min(first.size, second.size)
+    and first[first.size - result..] == second[second.size - result..]
+  claim result == min(first.size, second.size)
+    or first[first.size - result - 1] != second[second.size - result - 1]
+
+  var size: Size = 0
+  while size < min(first.size, second.size)
+      and first[first.size - size - 1] == second[second.size - size - 1] {
+    size += 1
+  }
+
   size
 }
 
 // The prose to save. An old link is kept, flag and all, unless the edits have changed how its
 // phrase reads. That's found by guessing the links from scratch, before the edits and after them.
 pub fn Draft.pieces(self, tour: Tour, today: Size) -> List<Piece> {
-  before = Marked.of(link_day(tour, today, [:words(@original.text)]))
-  after = Marked.of(link_day(tour, today, [:words(@text)]))
-  var kept = Marked(@text)
-  for index, mark in @original.marks {
-    start = @starts[index] else @find_sentence_of(mark) else continue
-    guessed_now = phrases_between(after, start, start + mark.end - mark.start)
-    if reads_the_same(phrases_between(before, mark.start, mark.end), guessed_now) {
-      kept.add(start, mark.piece)
+  claim spelled(result) == @text
+  claim if guessed(tour, today, @original.text) returns before
+      and guessed(tour, today, @text) returns after {
+    every index, mark in @original.marks {
+      if @starts[index] is some(start) and still_reads(mark, before, start, after) returns true {
+        result.has(mark.piece)
+      }
     }
   }
 
-  link_day(tour, today, kept.pieces())
+  (before, after) = (guessed(tour, today, @original.text), guessed(tour, today, @text))
+  var kept = Marked(@text)
+  for index, mark in @original.marks {
+    invariant kept.text == @text
+    invariant every done in 0..index {
+      if @starts[done] is some(at)
+          and still_reads(@original.marks[done], before, at, after) returns true {
+        kept.has(@original.marks[done].piece)
+      }
+    }
+
+    invariant every other in kept.marks {
+      any done in 0..index {
+        @starts[done] == other.start and other.piece == @original.marks[done].piece
+      }
+    }
+
+    start = @starts[index] else continue
+    if still_reads(mark, before, start, after) { kept.add(start, mark.piece) }
+  }
+
+  // These come second, so that a deleted sentence can't take the place of one like it.
+  spec in_place = kept
+  for index, mark in @original.marks {
+    invariant kept.extends(in_place)
+
+    if @starts[index] is not none { continue }
+    start = @find_sentence_of(mark) else continue
+    if still_reads(mark, before, start, after) { kept.add(start, mark.piece) }
+  }
+
+  carried = kept.pieces()
+  prove every mark in in_place.marks { carried.has(mark.piece) }
+  linked = link_day(tour, today, carried)
+  prove every mark in in_place.marks {
+    if is_marked(mark.piece) { linked.has(mark.piece) }
+  }
+
+  linked
+}
+
+fn guessed(tour: Tour, today: Size, text: Str) -> Marked {
+  Marked.of(link_day(tour, today, [:words(text)]))
+}
+
+// Whether a mark's words are guessed to mean the same at `start` as they were in their old place.
+fn still_reads(mark: Mark, before: Marked, start: Size, after: Marked) -> Bool {
+  reads_the_same(
+    phrases_between(before, mark.start, mark.end),
+    phrases_between(after, start, start + mark.end - mark.start),
+  )
 }
 
 // A sentence that was cut and pasted back, or deleted and brought back, keeps its links.
@@ -75,6 +209,8 @@ fn phrases_between(marked: Marked, start: Size, end: Size) -> List<Phrase> {
 
 // Calling the castle "the fortress" leaves no visit to guess, but doesn't change which is meant.
 fn reads_the_same(before: [Phrase], after: [Phrase]) -> Bool {
+  claim if before == after { result }
+
   if before is [earlier]
       and after is [later]
       and earlier.meaning.about is :visit(_, _)

@@ -67,3 +67,12 @@ test "no edits can make the saved prose differ from what was typed" (edits: List
 
   expect text_of(draft.pieces(tour, 3)) == text
 }
+
+test "a deleted sentence doesn't hand its link to another that has the same words" {
+  tour = five_days()
+  rain = link_day(tour, 1, [:words("It rained yesterday.")])
+  flagged_rain = link_day(tour, 3, [:words("It rained yesterday.")])
+  var draft = Draft([Piece.words("Oh! ")] + rain + [Piece.words(" We rest. ")] + flagged_rain)
+  draft.retype("We rest. It rained yesterday.")
+  expect draft.pieces(tour, 1)[1] == flagged_rain[1]
+}

@@ -9,6 +9,7 @@ pub type Marked { pub readonly text: Text, pub readonly marks: List<Mark> }
   claim every mark in @marks {
     is_at(@text, mark.start, mark.piece) and mark.end == mark.start + spelling(mark.piece).size
   }
+  claim every mark in @marks { mark.piece is not :words(_) }
   // The marks are in order, and don't overlap.
   claim every later in 0..@marks.size {
     every earlier in 0..later { @marks[earlier].end <= @marks[later].start }
@@ -59,6 +60,7 @@ pub fn Marked.of(pieces: [Piece]) -> Marked {
 
 // Does nothing if the place is taken, or if the text there isn't the piece's own.
 pub fn Marked.add(edit self, start: Size, take piece: Piece) {
+  proved require piece is not :words(_)
   claim @extends(old self)
   claim every mark in @marks {
     (old @marks).has(mark) or (mark.start == start and mark.piece == piece)
