@@ -71,6 +71,7 @@ The proofs are about what a phrase *means*. These are only tested:
 - "Our second night in Bath" counts every night in Bath, even over two stays. "Three nights in Bath" is the length of one unbroken stay. With no town, "our second night" counts the whole tour, unless it's only true of the town when it's typed.
 - A weekday with no date that's a week or more away is flagged, since a reader would take it for the nearer one.
 - A date that agrees with its day is still flagged if it looks back at a day that's no longer behind us, since rule 2 comes first. It looks back if it's in the past tense, or was written about an earlier day. A date that looks ahead is true from either side.
+- In "the castle we saw" or "we saw the castle", the verb is flagged if the castle is still to come and nothing else in the sentence is flagged for it. That's so even if the sentence's time is linked to something else.
 - "Link to" only offers a look back the earlier days. If a phrase was wrongly taken for one, unlink it and link it again, and it's guessed afresh.
 - A date that no day has is flagged until a new departure or a longer route gives it one, and follows that day from then on.
 - "Today is Friday 14 May" is about this day, whichever day has that date.

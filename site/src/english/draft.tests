@@ -76,3 +76,10 @@ test "a deleted sentence doesn't hand its link to another that has the same word
   draft.retype("We rest. It rained yesterday.")
   expect draft.pieces(tour, 1)[1] == flagged_rain[1]
 }
+
+test "a flag survives the naming of another visit, which does fit its time" {
+  written = "The castle we saw yesterday"
+  expect after_edits(written, ["{written} is older than the baths."]) == ["we saw!", "yesterday"]
+  expect after_edits(written, ["The castle is older than the baths we saw yesterday."])
+    == ["yesterday"]
+}

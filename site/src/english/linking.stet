@@ -5,6 +5,7 @@ import ../rules/prose { Phrase, Piece, keeps_links, spelled }
 import ../rules/tour { Tour, differs_in_prose_alone }
 import ../rules/warnings { keeps_warnings, prose_alone_keeps_warnings }
 import ./marked { Marked }
+import ./places { Mention }
 import ./possessives
 import ./spots { Spot, find_spots }
 import ./subjects { Setting, visit_target }
@@ -89,6 +90,10 @@ fn Linker.followers(self, at: Size, day_id: Int) -> List<Linked> {
 }
 
 fn Linker.untimed_meaning(self, spot: Spot) -> Meaning? {
+  if spot.side == :back and @unflagged_object(spot) is some(mention) {
+    return Meaning { about: visit_target(mention), side: :back, says: spot.says }
+  }
+
   if spot.side is some(side) {
     // In "we saw it yesterday", the time does the following, even if the writer has redirected it.
     has_time = @linked_in_sentence(spot.first)
@@ -125,6 +130,19 @@ fn Linker.untimed_meaning(self, spot: Spot) -> Meaning? {
   }
 
   meaning
+}
+
+// A visit that a verb looks back at too soon, where no other link says so. The sentence's time may
+// have been taken for another visit's, or been linked before this one was listed.
+fn Linker.unflagged_object(self, verb: Spot) -> Mention? {
+  objects = @setting.unseen_objects(verb)
+  first = try objects.first()
+  is_flagged = @linked_in_sentence(verb.first).any(
+    linked => linked.meaning.side == :back
+      and linked.meaning.about is :visit(_, name)
+      and objects.any(object => object.name.matches(name))
+  )
+  if is_flagged { none } else { first }
 }
 
 fn Linker.agrees(self, meaning: Meaning) -> Bool {

@@ -101,6 +101,32 @@ test "however its time is put, a look back is flagged just when its visit lies a
   expect links(day, text).any(link => link.ends_with("(flagged)")) == (day < 3)
 }
 
+test "a look back at a later visit is flagged, whatever else its sentence names" {
+  (time, day) = (each("", " yesterday", " on Monday", " on day 1"), each(2, 4))
+  seen = each(
+    "the castle we saw",
+    "Conwy Castle, which we saw",
+    "we visited the castle",
+    "having seen Conwy Castle",
+  )
+  text = each(
+    "{seen}{time} and not Stonehenge",
+    "Unlike Stonehenge {seen}{time}",
+    "{seen}{time} near Stonehenge",
+  )
+  expect links(day, text).any(link => link.ends_with("Conwy Castle (flagged)")) == (day < 3)
+}
+
+test "a later visit that's only named beside a look back isn't flagged" {
+  text = each(
+    "Before Conwy Castle we saw Stonehenge",
+    "Before Conwy Castle we saw a ring at Stonehenge",
+    "Conwy Castle is newer than Stonehenge, which we saw yesterday",
+    "We saw Stonehenge yesterday, and Conwy Castle is next",
+  )
+  expect not links(2, text).any(link => link.ends_with("(flagged)"))
+}
+
 test "a look back is found through a participle or a pronoun" {
   expect links(2, "Unlike Conwy Castle, seen yesterday, it's small.")
     == ["yesterday: Conwy Castle (flagged)"]

@@ -128,6 +128,26 @@ pub fn Setting.visit_meant(self, spot: Spot, side: Side?) -> Mention? {
   @nearest(on_side, spot) else @nearest(elsewhere, spot)
 }
 
+// The visits that a verb such as "we saw" could have as its object, if we've come to none of them.
+// That's the castle in "we saw the castle" or "the castle, which we saw", whatever else is named.
+pub fn Setting.unseen_objects(self, verb: Spot) -> List<Mention> {
+  next = @passage.next(verb.end)
+  after = if next == "the" { verb.end + 1 } else { verb.end }
+  before = if @passage.previous(verb.first) is "which" | "that" {
+    verb.first - 1
+  } else {
+    verb.first
+  }
+
+  named = @mentions.filter(mention => not mention.is_weak and @same_clause(mention.at, verb.first))
+  var objects = named.filter(mention => mention.at == after)
+  if objects.is_empty() and next is not "the" | "a" | "an" | "some" {
+    objects = named.filter(mention => mention.end == before)
+  }
+
+  if objects.any(mention => mention.position is some(at) and at <= @today) { [] } else { objects }
+}
+
 // In "Remember the abbey? We saw it yesterday", "it" is the visit that was last named.
 fn Setting.visits_in_view(self, spot: Spot) -> List<Mention> {
   sure = @mentions.filter(mention => not mention.is_weak)

@@ -1,5 +1,5 @@
 import test_tabs { BrowserTab, css, open_tab, role }
-import ./steps { flagged, phrases, prose, reasons, rewritten, write }
+import ./steps { flagged, move, phrases, prose, reasons, rewritten, write }
 
 with test_tabs
 
@@ -98,4 +98,13 @@ test "rewording from the menu puts the caret after the phrase" {
   tab.click("Reword")
   tab.press("!")
   expect tab.value("Day’s text").contains("yesterday!.")
+}
+
+test "pointing its time at an earlier day doesn't hide a look back at a later visit" {
+  tab = open_tab("/")
+  move(tab, "Steam through the mountains", -1)
+  tab.click(phrase_on(6, "yesterday"))
+  tab.click("Link to")
+  tab.click("Day 1: Stonehenge")
+  expect reasons(tab, 6) == ["Conwy Castle now lies ahead, on day 6, but this looks back at it."]
 }

@@ -87,3 +87,13 @@ test "a visit that's typed but not entered is kept by Done" {
   tab.click("Done")
   expect tab.texts(css("#day-4 .facts li"))[1] == "Tintern Abbey, Chepstow"
 }
+
+test "a look back is flagged when its sight is first listed, on a later day" {
+  tab = open_tab("/")
+  write(tab, 2, "It's like the windmill we saw yesterday.")
+  expect flagged(tab).is_empty()
+  tab.click("Edit day 3")
+  tab.type("Visits", "Ashton Windmill")
+  tab.press("enter")
+  expect reasons(tab, 2) == ["Ashton Windmill now lies ahead, on day 3, but this looks back at it."]
+}
