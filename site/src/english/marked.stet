@@ -1,4 +1,5 @@
 // Prose as one text with marks on it, which is the handier form while links are being added.
+import ../rules/meaning { Meaning }
 import ../rules/prose { Phrase, Piece, is_marked, spelled, spelling, text_of }
 
 // The piece covers the bytes from `start` up to `end`.
@@ -71,9 +72,35 @@ pub fn Marked.add(edit self, start: Size, take piece: Piece) {
   }
 
   end = start + piece.text().size
-  if end == start or end > @text.size or @text.bytes[start..end] != piece.text().bytes { return }
+  if not @fits(start, piece) { return }
   if @marks.any(mark => mark.start < end and start < mark.end) { return }
   @marks.insert(@marks.count(mark => mark.start < start), Mark { start, end, piece })
+}
+
+// Like `add`, but it can take the place of the phrase that covers `start`, and of no other mark.
+pub fn Marked.replace(edit self, start: Size, take phrase: Phrase) {
+  claim @text == old @text
+  claim every mark in old @marks {
+    @marks.has(mark)
+      or (mark.piece is :phrase(replaced)
+        and old @phrase_at(start) == replaced
+        and @has(:phrase(phrase)))
+  }
+
+  piece = Piece.phrase(phrase)
+  index = @marks.find_where(mark => mark.start <= start < mark.end) else return @add(start, piece)
+  end = start + piece.text().size
+  runs_into_next = @marks.get(index + 1) is some(next) and next.start < end
+  if @marks[index].piece is :phrase(_) and @fits(start, piece) and not runs_into_next {
+    @marks[index] = Mark { start, end, piece }
+  }
+}
+
+fn Marked.fits(self, start: Size, piece: Piece) -> Bool {
+  claim result == is_at(@text, start, piece)
+
+  end = start + piece.text().size
+  start < end <= @text.size and @text.bytes[start..end] == piece.text().bytes
 }
 
 // The phrase that covers a byte of the text.
@@ -109,4 +136,15 @@ test "marks that overlap or don't match the text are refused" {
   marked.add(4, :unlinked("six"))
   expect marked.pieces() == [:unlinked("one"), :words(" two "), :unlinked("three")]
   expect Marked.of(marked.pieces()) == marked
+}
+
+test "a phrase is widened in its place, but never over another mark" {
+  meaning = Meaning { about: :this_day, side: :same_day, says: :some_time }
+  one = Phrase { lead: "", words: "one", tail: "", grammar: :plain, meaning }
+  var marked = Marked.of([:phrase(one), :words(" two "), :unlinked("three")])
+  marked.replace(0, Phrase { ..one, tail: " two" })
+  marked.replace(0, Phrase { ..one, tail: " two three" })
+  marked.replace(8, Phrase { ..one, words: "three" })
+  expect marked.pieces()
+    == [:phrase(Phrase { ..one, tail: " two" }), :words(" "), :unlinked("three")]
 }

@@ -2,9 +2,10 @@
 // now, and those are widened. A tour from this release comes back unchanged.
 import json
 import ../rules/judge { judge }
-import ../rules/meaning { Meaning }
-import ../rules/prose { Phrase, Piece }
-import ../rules/tour { Day, Tour }
+import ../rules/meaning { Meaning, Target }
+import ../rules/prose { Phrase, Piece, spelled }
+import ../rules/tour { Day, Tour, has_same_cover }
+import ../rules/warnings { has_look_back, is_to_come, keeps_warnings, looks_back_at }
 import ./marked { Marked }
 import ./passage { Passage }
 import ./possessives
@@ -13,32 +14,85 @@ import ./subjects { Setting }
 import ./time_spots
 
 pub fn read_tour(saved: Str) -> Tour? {
-  var tour = try json.try_decode<Tour>(saved)
-  for day in tour.days + tour.spare { tour.update(Day { ..day, prose: widened(tour, day) }) }
+  claim if json.try_decode<Tour>(saved) returns some(stored) {
+    result is some(opened) and reads_as_saved(stored, opened) and keeps_warnings(stored, opened)
+  }
+
+  stored = try json.try_decode<Tour>(saved)
+  updated(stored)
+}
+
+// Whether it has the same days in the same places, with the same text.
+spec fn reads_as_saved(stored: Tour, opened: Tour) -> Bool {
+  has_same_cover(opened, stored)
+    and read_alike(stored.days, opened.days)
+    and read_alike(stored.spare, opened.spare)
+}
+
+spec fn read_alike(stored: [Day], opened: [Day]) -> Bool {
+  opened.size == stored.size and every at, day in opened {
+    day == Day { ..stored[at], prose: day.prose }
+      and spelled(day.prose) == spelled(stored[at].prose)
+  }
+}
+
+fn updated(stored: Tour) -> Tour {
+  claim reads_as_saved(stored, result) and keeps_warnings(stored, result)
+
+  // A spare day may come back anywhere, so it keeps all of its look backs.
+  claim every at, day in stored.spare {
+    keeps_look_backs(stored, none, day.prose, result.spare[at].prose)
+  }
+
+  var tour = copy stored
+  for today, day in stored.days { tour.set_prose(today, widened(stored, today, day.prose)) }
+  for at, day in stored.spare { tour.set_spare_prose(at, widened(stored, none, day.prose)) }
   tour
 }
 
-// The first mark to be added in a place keeps it.
-fn widened(tour: Tour, day: Day) -> List<Piece> {
-  saved = Marked.of(day.prose)
-  passage = Passage(saved.text)
-  var marked = Marked(saved.text)
-  for mark in saved.marks {
-    if mark.piece is :unlinked(_) { marked.add(mark.start, mark.piece) }
-  }
+// Whether a look back at this could be flagged for coming too soon. `position` is none for a spare
+// day.
+spec fn is_at_stake(tour: Tour, position: Size?, target: Target) -> Bool {
+  if position is some(today) { is_to_come(tour.days, today, target) } else { target != :unknown }
+}
 
+spec fn keeps_look_backs(tour: Tour, position: Size?, before: [Piece], after: [Piece]) -> Bool {
+  every target: Target {
+    if is_at_stake(tour, position, target) and has_look_back(before, target) {
+      has_look_back(after, target)
+    }
+  }
+}
+
+spec fn marks_look_backs(tour: Tour, position: Size?, before: [Piece], after: Marked) -> Bool {
+  every target: Target {
+    if is_at_stake(tour, position, target) and has_look_back(before, target) {
+      any mark in after.marks { looks_back_at(mark.piece, target) }
+    }
+  }
+}
+
+fn widened(tour: Tour, position: Size?, prose: [Piece]) -> List<Piece> {
+  claim spelled(result) == spelled(prose) and keeps_look_backs(tour, position, prose, result)
+
+  var marked = Marked.of(prose)
+  passage = Passage(marked.text)
   for at, token in passage.tokens {
+    invariant marked.text == spelled(prose) and marks_look_backs(tour, position, prose, marked)
+
     spot = time_spots.dated_weekday(passage, at) else continue
-    link = saved.phrase_at(token.start)?.meaning
+    link = marked.phrase_at(token.start)?.meaning
     if link?.says == spot.says { continue }
-    meaning = dated_meaning(tour, tour.position_of(day.id), passage, spot, link)
+    meaning = dated_meaning(tour, position, passage, spot, link)
     words = passage.quote(spot.first, spot.end)
-    marked.add(token.start, :phrase(Phrase { lead: "", words, tail: "", grammar: :plain, meaning }))
+    marked.replace(token.start, Phrase { lead: "", words, tail: "", grammar: :plain, meaning })
   }
 
-  for mark in saved.marks {
-    :phrase(phrase) = mark.piece else continue
-    marked.add(mark.start, :phrase(possessives.with_ending(passage, mark.start, phrase)))
+  for start in marked.marks.map(mark => mark.start) {
+    invariant marked.text == spelled(prose) and marks_look_backs(tour, position, prose, marked)
+
+    phrase = marked.phrase_at(start) else continue
+    marked.replace(start, possessives.with_ending(passage, start, phrase))
   }
 
   marked.pieces()
@@ -52,6 +106,12 @@ fn dated_meaning(
   spot: Spot,
   link: Meaning?,
 ) -> Meaning {
+  claim if link is some(saved)
+      and saved.side == :back
+      and is_at_stake(tour, position, saved.about) {
+    result.about == saved.about and result.side == :back
+  }
+
   kept = link.map(meaning => Meaning { ..meaning, says: spot.says })
     else Meaning { about: :unknown, side: :ahead, says: spot.says }
   today = position else return kept

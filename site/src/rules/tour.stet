@@ -145,6 +145,14 @@ pub fn Tour.set_prose(edit self, position: Size, take prose: List<Piece>) {
   @days[position].prose = prose
 }
 
+pub fn Tour.set_spare_prose(edit self, position: Size, take prose: List<Piece>) {
+  require position < @spare.size
+  claim @spare == (old @spare).with_item_at(position, Day { ..(old @spare)[position], prose })
+  claim @days == old @days and has_same_cover(self, old self)
+
+  @spare[position].prose = prose
+}
+
 // Only a spare day can be deleted for good.
 pub fn Tour.delete(edit self, id: Int) {
   claim @days == old @days and has_same_cover(self, old self)
