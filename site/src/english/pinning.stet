@@ -1,9 +1,10 @@
 // Finds the weekdays that the words around them hold still. This goes by the prose and not by the
 // links, so it covers a phrase however and whenever that was linked.
 import ../rules/calendar { Weekday }
-import ../rules/prose { Piece, text_of }
+import ../rules/prose { Piece, spelled, text_of }
 import ./dates
 import ./passage { Passage }
+import ./pins
 
 const market_words: List<Text> = [
   "market", "markets", "open", "opens", "opening", "closed", "closes", "shut",
@@ -11,12 +12,23 @@ const market_words: List<Text> = [
 
 // The positions of the phrases that must never be given a new weekday.
 pub fn pinned_pieces(prose: [Piece]) -> List<Size> {
+  claim if text_of(prose) returns text and Passage(text) returns passage {
+    every at in 0..prose.size {
+      result.has(at) == (pins.has_digit_or_market(text) and pins.is_pinned(prose, passage, at))
+    }
+  }
+
   text = text_of(prose)
   if not might_pin(text) { return [] }
   passage = Passage(text)
   is_about_markets = in_market_sentences(passage)
   var pinned = List<Size>(), end: Size = 0
   for at, piece in prose {
+    invariant end == spelled(prose[..at]).size
+    invariant every done in pinned { done < at }
+    invariant every done in 0..at { pinned.has(done) == pins.is_pinned(prose, passage, done) }
+
+    prove spelled(prose) == spelled(prose[..at + 1]) + spelled(prose[at + 1..])
     first = passage.words_before(end)
     end += piece.text().size
     :phrase(phrase) = piece else continue
@@ -32,14 +44,28 @@ pub fn pinned_pieces(prose: [Piece]) -> List<Size> {
 
 // Most days have no date and no market, and this is far quicker than splitting them into words.
 fn might_pin(text: Str) -> Bool {
+  claim result == pins.has_digit_or_market(text)
+
   lower = text.lower_ascii()
   lower.bytes.any(byte => byte.is_digit()) or market_words.any(word => lower.contains(word))
 }
 
 // For each word, whether its sentence is about markets or opening days.
 fn in_market_sentences(passage: Passage) -> List<Bool> {
+  claim result.size == passage.tokens.size
+  claim every at, answer in result { answer == pins.is_about_markets(passage, at) }
+
   var answers = List<Bool>(), is_about_markets = false
   for at in 0..passage.tokens.size {
+    invariant answers.size <= at and (at < passage.tokens.size or answers.size == at)
+    invariant answers.size == 0
+      or answers.size == passage.tokens.size
+      or starts_sentence(passage, answers.size)
+    invariant pins.is_one_sentence(passage, answers.size, at)
+    invariant is_about_markets
+      == any word in answers.size..at { pins.names_a_market(passage, word) }
+    invariant every done, answer in answers { answer == pins.is_about_markets(passage, done) }
+
     if is_market_word(passage, at) { is_about_markets = true }
     if at + 1 == passage.tokens.size or starts_sentence(passage, at + 1) {
       answers.grow_by(at + 1 - answers.size, is_about_markets)
@@ -51,12 +77,17 @@ fn in_market_sentences(passage: Passage) -> List<Bool> {
 }
 
 fn is_market_word(passage: Passage, at: Size) -> Bool {
-  market_words.has(passage.tokens[at].word)
-    and passage.after(at, ["market town", "market towns"]) is none
+  require at < passage.tokens.size
+  claim result == pins.names_a_market(passage, at)
+
+  word = passage.tokens[at].word
+  market_words.has(word) and not (word == "market" and passage.next(at + 1) is "town" | "towns")
 }
 
 // Opening hours are full of stops that end nothing, as in "open from 9.30 to 5 p.m. Monday".
-fn starts_sentence(passage: Passage, at: Size) -> Bool {
+pub fn starts_sentence(passage: Passage, at: Size) -> Bool {
+  claim if result { passage.has_joint(at, :stop) }
+
   (before, token) = (passage.tokens[at - 1], passage.tokens[at])
   if token.joint != :stop { return false }
   gap = passage.gap_before(at)
