@@ -1,4 +1,5 @@
 // Numbers as a brochure writes them: in words up to twenty, and in digits after that.
+import ./phrasebook
 
 const cardinals: List<Text> = [
   "one", "two", "three", "four", "five", "six", "seven", "eight", "nine", "ten", "eleven", "twelve",
@@ -12,10 +13,14 @@ const ordinals: List<Text> = [
 ]
 
 pub fn cardinal(number: Int) -> Text {
+  claim result == phrasebook.cardinal(number)
+
   if 1 <= number <= cardinals.size { cardinals[number - 1] } else { "{number}" }
 }
 
 pub fn ordinal(number: Int) -> Text {
+  claim result == phrasebook.ordinal(number)
+
   if 1 <= number <= ordinals.size { ordinals[number - 1] } else { "{number}{suffix(number)}" }
 }
 

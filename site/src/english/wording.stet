@@ -3,9 +3,12 @@ import unicode
 import ../rules/meaning { Rank, Saying }
 import ../rules/prose { Phrase }
 import ./numbers
+import ./phrasebook { is_wording, reads_as }
 import ./possessives { apostrophe_of }
 
 pub fn words_for(says: Saying, phrase: Phrase) -> Text {
+  claim if has_other_words(says) { reads_as(result, says) }
+
   var words = lower_case_words(says, phrase)
   if apostrophe_of(phrase.words) is some(mark) {
     words += if words.ends_with("s") { mark } else { "{mark}s" }
@@ -14,7 +17,13 @@ pub fn words_for(says: Saying, phrase: Phrase) -> Text {
   in_case_of(phrase.words, words)
 }
 
+spec fn has_other_words(says: Saying) -> Bool {
+  says is not :near_day(_) | :fixed_weekday(_) | :dated(_, _) | :some_time | :leaving(_)
+}
+
 fn lower_case_words(says: Saying, phrase: Phrase) -> Text {
+  claim if has_other_words(says) { is_wording(result, says) }
+
   match says {
     :days_away(gap) => days_away(gap, phrase)
     :weekday(day) => if phrase.grammar == :adverb { "on {day.label}" } else { day.label }
@@ -79,7 +88,9 @@ fn figure(number: Int, phrase: Phrase) -> Text {
 }
 
 fn in_case_of(model: Str, words: Str) -> Text {
-  if model == unicode.upper(model) { return unicode.upper(words) }
+  claim result.bytes.equals_no_case_ascii(words.bytes)
+
+  if model == unicode.upper(model) { return words.upper_ascii() }
   if model.first_bytes(1) != model.first_bytes(1).lower_ascii() {
     capitalized(words)
   } else {

@@ -1,10 +1,11 @@
 // Turns a day's saved prose into what the brochure shows today. The saved prose isn't changed, so
 // putting the days back in their old order brings back the writer's own words.
+import ../english/phrasebook { reads_as }
 import ../english/pinning { pinned_pieces }
 import ../english/wording
 import ./judge { Problem, holds, judge }
 import ./meaning { Meaning, Target }
-import ./prose { Phrase, Piece }
+import ./prose { Phrase, Piece, spelling }
 import ./route { Snag, snags }
 import ./tour { Day, Tour }
 import ./truth
@@ -26,12 +27,15 @@ pub fn Proof.rewrite_count(self) -> Int { @spans.count(span => span.status is :r
 pub fn Proof.pieces(self) -> List<Piece> { @spans.map(span => span.piece) }
 
 // Every linked phrase agrees with the current order of days, or is flagged in the writer's own
-// words. A rewrite keeps the phrase's subject and the words around it. Nothing else is touched.
+// words. A rewrite's words say what's now true, and it keeps the phrase's subject and the words
+// around it. Nothing else is touched.
 spec fn is_faithful(tour: Tour, today: Size, saved: Piece, span: Span) -> Bool {
   match (saved, span.piece, span.status) {
     (:phrase(written), _, :flagged(_)) =>
       span.piece == saved and not holds(tour, today, written.meaning)
-    (:phrase(written), :phrase(shown), :rewritten(_)) => holds(tour, today, shown.meaning)
+    (:phrase(written), :phrase(shown), :rewritten(was)) => holds(tour, today, shown.meaning)
+      and reads_as(shown.words, shown.meaning.says)
+      and was == spelling(saved)
       and truth.is_restatement(written.meaning.says, shown.meaning.says)
       and shown == Phrase {
         ..written,
