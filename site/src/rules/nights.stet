@@ -25,6 +25,7 @@ pub fn rank_of(days: [Day], position: Size, scope: Scope, written: Rank) -> Rank
   claim (result is none) == not truth.counts(days[position], scope, days[position])
   claim if result is some(rank) { truth.has_rank(days, position, scope, rank) }
   claim if truth.has_rank(days, position, scope, written) { result == written }
+  claim if result is some(:nth_of(_, _)) { written is :nth_of(_, _) }
 
   subject = days[position]
   if not is_within(subject, scope, subject) { return none }
