@@ -79,7 +79,7 @@ test "a deleted sentence doesn't hand its link to another that has the same word
 
 test "a flag survives the naming of another visit, which does fit its time" {
   written = "The castle we saw yesterday"
-  expect after_edits(written, ["{written} is older than the baths."]) == ["we saw!", "yesterday"]
+  expect after_edits(written, ["{written} is older than the baths."]) == ["yesterday!"]
   expect after_edits(written, ["The castle is older than the baths we saw yesterday."])
     == ["yesterday"]
 }

@@ -135,8 +135,9 @@ fn Linker.untimed_meaning(self, spot: Spot) -> Meaning? {
 // A visit that a verb looks back at too soon, where no other link says so. The sentence's time may
 // have been taken for another visit's, or been linked before this one was listed.
 fn Linker.unflagged_object(self, verb: Spot) -> Mention? {
-  objects = @setting.unseen_objects(verb)
+  objects = @setting.objects_of(verb.first, verb.end)
   first = try objects.first()
+  if objects.any(object => object.position is some(at) and at <= @setting.today) { return none }
   is_flagged = @linked_in_sentence(verb.first).any(
     linked => linked.meaning.side == :back
       and linked.meaning.about is :visit(_, name)

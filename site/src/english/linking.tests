@@ -117,6 +117,18 @@ test "a look back at a later visit is flagged, whatever else its sentence names"
   expect links(day, text).any(link => link.ends_with("Conwy Castle (flagged)")) == (day < 3)
 }
 
+test "a time is for what was seen then, though another visit would bear it out" {
+  text = each(
+    "The castle we saw yesterday",
+    "We saw Conwy Castle yesterday",
+    "Yesterday we saw the castle",
+  )
+  expect links(5, "{text} near the cathedral").map(link => link.lower_ascii())
+    == ["yesterday: conwy castle (rewritten)"]
+  expect links(5, "We saw the castle before yesterday’s cathedral")
+    == ["yesterday’s: Wells Cathedral"]
+}
+
 test "a later visit that's only named beside a look back isn't flagged" {
   text = each(
     "Before Conwy Castle we saw Stonehenge",

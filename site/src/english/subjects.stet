@@ -56,14 +56,18 @@ pub fn Setting.timed_meaning(self, spot: Spot) -> Meaning? {
     return Meaning { about: :this_day, side: :same_day, says: spot.says }
   }
 
+  seen = if side == :back { @seen_at(spot) } else { [] }
   bearing_out = @mentions.filter(
     mention => @same_sentence(mention.at, spot.first)
+      and (seen.is_empty() or seen.has(mention))
       and mention.position is some(at)
       and pointed_at.has(at)
   )
   if bearing_out.is_empty() and spot.needs_visit { return none }
 
-  about = if (@nearest(bearing_out, spot) else @visit_meant(spot, side)) is some(mention) {
+  visit =
+    @nearest(bearing_out, spot) else @likeliest(seen, spot, side) else @visit_meant(spot, side)
+  about = if visit is some(mention) {
     visit_target(mention)
   } else {
     @day_meant(spot, pointed_at).map(at => @day_target(at)) else Target.unknown
@@ -119,7 +123,10 @@ fn Setting.days_fitting(self, says: Saying, side: Side?) -> List<Size> {
 // A visit in the phrase's own clause. One that's on the wrong side still counts, so that the phrase
 // is flagged, but today's own visits are no reason to look back or ahead.
 pub fn Setting.visit_meant(self, spot: Spot, side: Side?) -> Mention? {
-  named = @visits_in_view(spot)
+  @likeliest(@visits_in_view(spot), spot, side)
+}
+
+fn Setting.likeliest(self, named: [Mention], spot: Spot, side: Side?) -> Mention? {
   if side is none { return @nearest(named, spot) }
   on_side = named.filter(mention => mention.position.map(at => side_of(@today, at)) == side)
   elsewhere = named.filter(
@@ -128,24 +135,31 @@ pub fn Setting.visit_meant(self, spot: Spot, side: Side?) -> Mention? {
   @nearest(on_side, spot) else @nearest(elsewhere, spot)
 }
 
-// The visits that a verb such as "we saw" could have as its object, if we've come to none of them.
-// That's the castle in "we saw the castle" or "the castle, which we saw", whatever else is named.
-pub fn Setting.unseen_objects(self, verb: Spot) -> List<Mention> {
-  next = @passage.next(verb.end)
-  after = if next == "the" { verb.end + 1 } else { verb.end }
-  before = if @passage.previous(verb.first) is "which" | "that" {
-    verb.first - 1
-  } else {
-    verb.first
+// The visits that the verb from `first` up to `end` could have as its object. That's the castle in
+// "we saw the castle" or "the castle, which we saw", whatever else is named.
+pub fn Setting.objects_of(self, first: Size, end: Size) -> List<Mention> {
+  next = @passage.next(end)
+  after = if next == "the" { end + 1 } else { end }
+  before = if @passage.previous(first) is "which" | "that" { first - 1 } else { first }
+  named = @mentions.filter(mention => not mention.is_weak and @same_clause(mention.at, first))
+  objects = named.filter(mention => mention.at == after)
+  if not objects.is_empty() or next is "the" | "a" | "an" | "some" { return objects }
+  named.filter(mention => mention.end == before)
+}
+
+// The visits that a time is plainly given for, as in "the castle we saw yesterday", "we saw the
+// castle on Monday" or "yesterday we saw the castle".
+fn Setting.seen_at(self, time: Spot) -> List<Mention> {
+  start = if @passage.previous(time.first) == "on" { time.first - 1 } else { time.first }
+  for verb in @passage.clause_around(time.first) {
+    end = time_spots.past_verb_at(@passage, verb) else continue
+    objects = @objects_of(verb, end)
+    if verb == time.end or end == start or objects.any(object => object.end == start) {
+      return if objects.any(object => object.position == @today) { [] } else { objects }
+    }
   }
 
-  named = @mentions.filter(mention => not mention.is_weak and @same_clause(mention.at, verb.first))
-  var objects = named.filter(mention => mention.at == after)
-  if objects.is_empty() and next is not "the" | "a" | "an" | "some" {
-    objects = named.filter(mention => mention.end == before)
-  }
-
-  if objects.any(mention => mention.position is some(at) and at <= @today) { [] } else { objects }
+  []
 }
 
 // In "Remember the abbey? We saw it yesterday", "it" is the visit that was last named.
