@@ -77,6 +77,15 @@ test "a look back needs no time at all" {
     == ["We saw: Stonehenge", "Conwy Castle: Conwy Castle"]
 }
 
+test "each way of looking back or ahead without a time is flagged on the wrong side of its visit" {
+  day = each(1, 2, 4, 5)
+  back =
+    each("We have already seen", "You’ve visited", "We first glimpsed", "Earlier in the tour came")
+  ahead = each("We will see", "You’ll visit", "Later on our trip comes")
+  expect links(day, "{back} the castle.").map(link => link.ends_with("(flagged)")) == [day < 3]
+  expect links(day, "{ahead} the castle.").map(link => link.ends_with("(flagged)")) == [day > 3]
+}
+
 test "nights and towns are about today, unless the sentence says otherwise" {
   expect links(4, "After the castle we saw yesterday, we return to Bath.")
     == ["yesterday: Conwy Castle", "return to Bath: today"]

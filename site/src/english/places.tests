@@ -24,3 +24,10 @@ expect town_after_to("To Bath Abbey") is none
 expect town_after_to("To Bath’s abbey") is none
 expect town_after_to("To Paris") is none
 expect Places(five_days()).hotel_at(Passage("At the Swan"), 1)?.1 == 3
+
+test "a name doesn't run over a full stop, and its noun comes before any “of”" {
+  var tour = five_days()
+  tour.update(Day { ..tour.days[4], visits: [Name("The Tower of London")] })
+  expect Places(tour).mentions(Passage("Past the tower")).map(mention => mention.day_id) == [5]
+  expect named("We leave Conwy. Castle walls fade.").is_empty()
+}

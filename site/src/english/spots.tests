@@ -78,6 +78,8 @@ test "lookalikes are left alone" {
     "Within reach of Bath",
     "We leave Conwy Castle",
     "A day 3 miles long",
+    "By day 2-hour walks are best",
+    "The first night was a triumph",
   )
 
   expect spotted(text).is_empty()
@@ -94,6 +96,7 @@ test "a weekday takes in the date that's straight after it" {
   expect reads("MONDAY THE 10TH MAY", "MONDAY THE 10TH MAY", monday(10, month: 5))
   expect reads("Closed on Monday 31 June", "Monday 31 June", monday(31, month: 6))
   expect reads("The Monday 6 Sept market", "Monday 6 Sept", monday(6, month: 9))
+  expect reads("Monday, Sept. 6, 2027", "Monday, Sept. 6, 2027", monday(6, month: 9, year: 2027))
   expect reads("Monday, Aug. 9, 2027", "Monday, Aug. 9, 2027", monday(9, month: 8, year: 2027))
   expect reads("Monday 10 May, £1299 each", "Monday 10 May", monday(10, month: 5))
   expect reads("Monday 10 May. 2027 is busy", "Monday 10 May", monday(10, month: 5))

@@ -75,3 +75,14 @@ test "a morning that's no longer tomorrow is named by its weekday, until it's a 
   expect reasons(tab, 2)
     == ["Cheddar Gorge is 7 days away, which is too far for a weekday’s name to be clear."]
 }
+
+test "a printout keeps each flag and its reason, and leaves out the list of rewrites" {
+  set_time_limit(120s)
+  tab = open_tab("/")
+  tab.click("Set aside West to the stones")
+  expect tab.is_visible("Accept the rewrites on day 1")
+  tab.set_printing(true)
+  expect not tab.is_visible("Accept the rewrites on day 1")
+  expect tab.is_visible("This morning is written for Bath, but the tour starts in London.")
+  expect tab.is_visible("“yesterday”") and tab.is_visible("Stonehenge is no longer on the route.")
+}

@@ -19,6 +19,11 @@ pub data Span { piece: Piece, status: Status }
 pub data Proof { position: Size, day: Day, spans: List<Span>, snags: List<Snag> }
 
 pub fn Proof.flag_count(self) -> Int {
+  // The page only says that there's nothing to check if there isn't.
+  claim result >= 0
+  claim (result == 0)
+    == (@snags.is_empty() and every span in @spans { span.status is not :flagged(_) })
+
   @snags.size + @spans.count(span => span.status is :flagged(_))
 }
 

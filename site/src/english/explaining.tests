@@ -1,0 +1,42 @@
+import ../rules/fixtures { five_days }
+import ../rules/names { Name }
+import ../rules/proofread { proofread }
+import ./linking { link_day }
+
+// Writes a text on a day of the test tour, changes the tour, and gives the reason for each flag.
+fn reasons(day: Size, text: Str, change: fn(edit Tour)) -> List<Text> {
+  var tour = five_days()
+  tour.set_prose(day - 1, link_day(tour, day - 1, [:words(text)]))
+  change(edit tour)
+  today = tour.position_of(day) else panic("it's still on the route")
+  proofread(tour)[today].spans.filter_map(span => {
+    (:phrase(phrase), :flagged(problem)) = (span.piece, span.status) else return none
+    flag(tour, today, phrase.meaning, problem)
+  })
+}
+
+test "a day that's gone is named until it's deleted" {
+  expect reasons(2, "It rained yesterday.", tour => tour.move(1, :spare, 0))
+    == ["“Untitled day” is no longer on the route."]
+  expect reasons(2, "It rained yesterday.", tour => {
+    tour.move(1, :spare, 0)
+    tour.delete(1)
+  }) == ["The day that this was about has been deleted."]
+}
+
+test "a night that isn't there says why" {
+  expect reasons(2, "After our first night we rest.", tour => tour.move(2, :route, 0))
+    == ["There’s no day before this one."]
+  expect reasons(5, "We return to our hotel.", _ => {}) == ["This day has no overnight stop."]
+  expect reasons(1, "We have two nights at the Swan.", tour => tour.update(Day {
+    ..tour.days[0],
+    hotel: Name("The Crown"),
+  })) == ["This day has no night at The Swan."]
+}
+
+test "a visit that's now today's is neither behind nor ahead" {
+  expect reasons(4, "We saw the castle yesterday.", tour => {
+    tour.move(3, :spare, 0)
+    tour.update(Day { ..tour.days[2], visits: [Name("Conwy Castle")] })
+  }) == ["Conwy Castle is on this very day, but this looks back at it."]
+}
