@@ -66,9 +66,7 @@ pub fn Draft.retype(edit self, text: Str) {
   same_end = shared_end(@text.bytes, text.bytes)
   var starts = List<Size?>(), taken_until: Size = 0
   for index, mark in @original.marks {
-    invariant starts.size == index
     invariant are_in_place(@original.marks[..index], starts, text)
-    invariant every done in 0..index { @is_carried(done, text, starts) }
     invariant every done in 0..index {
       if starts[done] is some(other) { other + length(@original.marks[done]) <= taken_until }
     }
@@ -139,7 +137,6 @@ pub fn Draft.pieces(self, tour: Tour, today: Size) -> List<Piece> {
   (before, after) = (guessed(tour, today, @original.text), guessed(tour, today, @text))
   var kept = Marked(@text)
   for index, mark in @original.marks {
-    invariant kept.text == @text
     invariant every done in 0..index {
       if @starts[done] is some(at)
           and still_reads(@original.marks[done], before, at, after) returns true {
@@ -169,12 +166,7 @@ pub fn Draft.pieces(self, tour: Tour, today: Size) -> List<Piece> {
 
   carried = kept.pieces()
   prove every mark in in_place.marks { carried.has(mark.piece) }
-  linked = link_day(tour, today, carried)
-  prove every mark in in_place.marks {
-    if is_marked(mark.piece) { linked.has(mark.piece) }
-  }
-
-  linked
+  link_day(tour, today, carried)
 }
 
 fn guessed(tour: Tour, today: Size, text: Str) -> Marked {

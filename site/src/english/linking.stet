@@ -3,7 +3,7 @@ import ../rules/judge { judge, locate }
 import ../rules/meaning { Meaning, Saying, Target, side_of }
 import ../rules/prose { Phrase, Piece, keeps_links, spelled }
 import ../rules/tour { Tour, differs_in_prose_alone }
-import ../rules/warnings { keeps_warnings, prose_alone_keeps_warnings }
+import ../rules/warnings { keeps_warnings }
 import ./marked { Marked }
 import ./places { Mention }
 import ./possessives
@@ -50,8 +50,6 @@ pub fn link_tour(edit tour: Tour) {
   for today in 0..tour.days.size {
     tour.set_prose(today, link_day(tour, today, tour.days[today].prose))
   }
-
-  proof prose_alone_keeps_warnings(old tour, tour)
 }
 
 fn Linker.add(edit self, spot: Spot, meaning: Meaning) {

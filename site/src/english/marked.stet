@@ -47,11 +47,7 @@ pub fn Marked.of(pieces: [Piece]) -> Marked {
   for at, piece in pieces {
     invariant marked.text == spelled(pieces) and start == spelled(pieces[..at]).size
     invariant every mark in marked.marks { mark.end <= start }
-    invariant every done in pieces[..at] {
-      if is_marked(done) { marked.has(done) }
-    }
 
-    prove spelled(pieces) == spelled(pieces[..at]) + spelling(piece) + spelled(pieces[at + 1..])
     if piece is not :words(_) { marked.add(start, piece) }
     start += piece.text().size
   }
@@ -117,7 +113,6 @@ pub fn Marked.pieces(self) -> List<Piece> {
   for index, mark in @marks {
     invariant at == if index == 0 { 0 } else { @marks[index - 1].end }
     invariant spelled(pieces) == @text.bytes[..at]
-    invariant every done in @marks[..index] { pieces.has(done.piece) }
 
     if at < mark.start { pieces.push(:words(@text[at..mark.start])) }
     pieces.push(mark.piece)

@@ -36,7 +36,13 @@ pub fn pinned_pieces(prose: [Piece]) -> List<Size> {
 
     // "Until tomorrow, 11 May" mustn't become "until Wednesday, 11 May".
     has_date = dates.date_at(passage, passage.words_before(end)) is not none
-    if has_date or (is_weekday and is_about_markets.get(first) == true) { pinned.push(at) }
+    is_pinned = has_date or (is_weekday and is_about_markets.get(first) == true)
+
+    // The proof is slow without these steps.
+    prove end == spelled(prose[..at + 1]).size and end <= passage.text.size
+    prove (is_about_markets.get(first) == true) == pins.is_about_markets(passage, first)
+    prove is_pinned == pins.is_pinned(prose, passage, at)
+    if is_pinned { pinned.push(at) }
   }
 
   pinned
@@ -64,7 +70,6 @@ fn in_market_sentences(passage: Passage) -> List<Bool> {
     invariant pins.is_one_sentence(passage, answers.size, at)
     invariant is_about_markets
       == any word in answers.size..at { pins.names_a_market(passage, word) }
-    invariant every done, answer in answers { answer == pins.is_about_markets(passage, done) }
 
     if is_market_word(passage, at) { is_about_markets = true }
     if at + 1 == passage.tokens.size or starts_sentence(passage, at + 1) {

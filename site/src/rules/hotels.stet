@@ -52,6 +52,21 @@ pub fn stays(days: [Day]) -> List<Stay> {
 
   var found = List<Stay>()
   for position, day in days {
+    // The proof is slow without these.
+    invariant every stay in found { stay.first + stay.nights <= position }
+    invariant position == 0
+      or not days[position - 1].is_overnight()
+      or (found.last() is some(latest) and latest.first + latest.nights == position)
+    invariant every done in 1..position {
+      if share_a_hotel(days[done - 1], days[done]) {
+        any stay in found { covers(stay, done - 1) and covers(stay, done) }
+      }
+    }
+
+    invariant every done in 0..position {
+      found.count(stay => covers(stay, done)) == if days[done].is_overnight() { 1 } else { 0 }
+    }
+
     if not day.is_overnight() { continue }
     if found.last() is some(last)
         and last.first + last.nights == position

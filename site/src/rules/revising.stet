@@ -65,7 +65,6 @@ pub fn toggle_fixed_weekday(edit tour: Tour, today: Size, at: Size) {
 
   meaning = Meaning { ..written.meaning, says }
   replace_piece(edit tour, today, at, :phrase(Phrase { ..written, meaning }))
-  proof prose_alone_keeps_warnings(old tour, tour)
 }
 
 pub fn unlink(edit tour: Tour, today: Size, at: Size) {
