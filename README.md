@@ -29,7 +29,7 @@ A tour brochure editor that keeps phrases like "tomorrow", "our second night" an
 | we **return to Bath**, or **to our hotel** | whether we've been there | we arrive in Bath |
 | we **leave Bath** | where we woke | a flag if that's somewhere else |
 
-It reads English, by patterns. **Words with no underline aren't checked,** and that includes a date with no weekday, such as "12 May", and any town or sight that no day lists. What a phrase is about is a guess from its sentence, so look at the links in prose that you paste in.
+It reads English, by patterns. **Words with no underline aren't checked,** and that includes a date with no weekday, such as "12 May", any town or sight that no day lists, and a town or hotel that runs on into a word with a capital, as in "OUR LAST NIGHT IN BATH IS FREE". What a phrase is about is a guess from its sentence, so look at the links in prose that you paste in.
 
 ### Markets and opening days
 
@@ -47,30 +47,40 @@ Other forms aren't read as dates, so the weekday alone is linked, and may be rew
 
 ## The rules
 
-These are proved, for any tour and any order of days, in site/src/rules. What it takes for a phrase to be true is written out by itself, in truth.stet.
+These are proved, for any tour and any order of days. The standards that they're proved against are written out by themselves: what makes a phrase true in rules/truth.stet, what its words say in english/phrasebook.stet, what's still to come in rules/warnings.stet, and what's pinned in english/pins.stet.
 
-1. **Every linked phrase agrees with the current order of days, or is flagged.** A flagged phrase keeps the writer's words. A true phrase is never flagged or rewritten, and one that only needs a new count or weekday is rewritten and not flagged, with one exception: a phrase that's been found to be in a sentence about markets, or to have a date after it, is never given a new weekday. A rewrite answers the same question as before, and changes no other text.
-2. **A look back at a visit that now lies ahead is always flagged,** and never rewritten. No look back at a sight goes unflagged unless an earlier day visits that sight.
-3. **Nights counted across all hotels equal the tour's overnight stops.** Each overnight stop is in exactly one booking, at its own hotel.
-4. **A morning that names a town is flagged just when the day before ended somewhere else,** or for day 1, when the tour sets out from somewhere else. So is a missing hotel between two days, and a hotel on the last.
-5. **A weekday that's linked with its date is never rewritten,** and is flagged unless every written part agrees with its day on the calendar.
-6. Moving a day never loses, repeats or changes one, and weekdays agree with the calendar.
+1. **Every linked phrase agrees with the current order of days, or is flagged.** A flagged phrase keeps the writer's words. A true phrase is never flagged or rewritten, and one that only needs a new count or weekday is rewritten and not flagged, except under rule 6.
+2. **A rewrite's words say what's now true:** the right count, rank, weekday or verb. It answers the same question as before, and changes no other text.
+3. **A linked look back at a visit that now lies ahead is always flagged,** and never rewritten. No linked look back at a sight goes unflagged unless an earlier day visits that sight.
+    - It's still flagged after a rewrite is accepted, a day is added, a stray date is tied, other words are linked, a weekday is held or set free, or the tour is opened.
+    - "Link to" leaves it a look back, and only moves it to something that's behind us.
+    - Typing keeps a link if the key leaves alone all the text before its end, or all the text after its start, and the phrase is still guessed to mean what it did. When one of two like passages is deleted, the first one's link may be the one that stays. Otherwise the phrase is guessed afresh, which is only tested.
+4. **Nights counted across all hotels equal the tour's overnight stops.** Each overnight stop is in exactly one booking, at its own hotel. Nights in a row at one hotel are one booking, and the bookings are in the order of the route.
+5. **A morning that names a town is flagged just when the day before ended somewhere else,** or for day 1, when the tour sets out from somewhere else. So is a missing hotel between two days, and a hotel on the last.
+6. **A pinned phrase is never given a new weekday.** It's pinned just when a date is found after it, or it's a weekday and one of the eight market words is found in its sentence. Nothing is pinned on a day whose text has no digit and none of those words in plain letters.
+7. **A weekday that's linked with its date is never rewritten,** and is flagged unless every written part agrees with its day on the calendar.
+8. **Links never change the text.** Typing saves just what was typed. Linking, relinking, unlinking, tying and opening a tour leave every day's text as it was, and accepting saves just what was shown. Linking keeps the links that were there, and what was unlinked stays unlinked.
+9. A day that's moved lands where it's put, the others keep their order, and none is lost, repeated or changed. Updating or deleting a day touches no other. Weekdays agree with the calendar.
 
-The proofs are about what a phrase *means*. These are only tested:
+The proofs start from the links that were made, end at a phrase's own words, and say nothing of a call that panics. These are only tested:
 
-- Finding phrases in prose, guessing what they're about, and keeping their links while you type.
-- Finding the sentences about markets, and reading dates.
-- Putting a meaning into words, with its apostrophe. The sample is shuffled at random, and its words are read back.
-- Opening tours that an earlier release saved.
+- Finding phrases in prose, and guessing what they're about. So a look back that's never linked, or is linked to the wrong thing, is outside rule 3. Random runs of edits check six look backs against the words that a guest would read.
+- Splitting text into words and sentences, and reading dates. Rule 6 takes those as they're found.
+- How a rewrite sits in its sentence: its capitals, its apostrophe and any "on". Each kind is read back from its sentence, before and after it's accepted.
+- That a cut and pasted sentence keeps its links.
+- Reading a saved tour's JSON, and what the dates and counts of an earlier release become.
 - Comparing names, which ignores case and accents.
-- All that the page draws, including that a flag is visible, and saving, undo, files and printing.
+- That the page calls these rules, and all that it draws, saves, undoes, copies and prints. A flag's note is tested to be visible, on the screen and in print, but no test looks at colors.
+
+That no two days share an id is proved of every change, and checked at run time when a tour is opened.
 
 ## Where the brief is silent
 
 - A look *ahead* at something that's now behind is flagged too, since its tense is just as wrong.
 - "Our second night in Bath" counts every night in Bath, even over two stays. "Three nights in Bath" is the length of one unbroken stay. With no town, "our second night" counts the whole tour, unless it's only true of the town when it's typed.
 - A weekday with no date that's a week or more away is flagged, since a reader would take it for the nearer one.
-- A date that agrees with its day is still flagged if it looks back at a day that's no longer behind us, since rule 2 comes first. It looks back if it's in the past tense, or was written about an earlier day. A date that looks ahead is true from either side.
+- A date that agrees with its day is still flagged if it looks back at a day that's no longer behind us, since rule 3 comes first. It looks back if it's in the past tense, or was written about an earlier day. A date that looks ahead is true from either side.
+- In "the castle we saw yesterday", the time follows the castle, even if the sentence also names a visit that really was yesterday.
 - In "the castle we saw" or "we saw the castle", the verb is flagged if the castle is still to come and nothing else in the sentence is flagged for it. That's so even if the sentence's time is linked to something else.
 - "Link to" only offers a look back the earlier days. If a phrase was wrongly taken for one, unlink it and link it again, and it's guessed afresh.
 - A date that no day has is flagged until a new departure or a longer route gives it one, and follows that day from then on.
@@ -84,7 +94,7 @@ The proofs are about what a phrase *means*. These are only tested:
 
 ## The code
 
-- site/src/rules has the tour, the judge of phrases and the hotel list.
+- site/src/rules has the tour, the judge of phrases, the edits to links and the hotel list.
 - site/src/english reads prose, links it, and writes phrases and explanations.
 - site/src/page has the state and the views, each with its styles and tests beside it.
 
