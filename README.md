@@ -54,7 +54,7 @@ These are proved, for any tour and any order of days. The standards that they're
 3. **A linked look back at a visit that now lies ahead is always flagged,** and never rewritten. No linked look back at a sight goes unflagged unless an earlier day visits that sight.
     - It's still flagged after a rewrite is accepted, a day is added, a stray date is tied, other words are linked, a weekday is held or set free, or the tour is opened.
     - "Link to" leaves it a look back, and only moves it to something that's behind us.
-    - Typing keeps a link if the key leaves alone all the text before its end, or all the text after its start, and the phrase is still guessed to mean what it did. When one of two like passages is deleted, the first one's link may be the one that stays. Otherwise the phrase is guessed afresh, which is only tested.
+    - Typing keeps a link that the day began with if each key leaves alone all the text before its end, or all the text after its start, and the phrase is still guessed to mean what it did. When one of two like passages is deleted, the first one's link may be the one that stays. Otherwise the phrase is guessed afresh. Making and comparing those guesses is only tested.
 4. **Nights counted across all hotels equal the tour's overnight stops.** Each overnight stop is in exactly one booking, at its own hotel. Nights in a row at one hotel are one booking, and the bookings are in the order of the route.
 5. **A morning that names a town is flagged just when the day before ended somewhere else,** or for day 1, when the tour sets out from somewhere else. So is a missing hotel between two days, and a hotel on the last.
 6. **A pinned phrase is never given a new weekday.** It's pinned just when a date is found after it, or it's a weekday and one of the eight market words is found in its sentence. Nothing is pinned on a day whose text has no digit and none of those words in plain letters.
