@@ -36,6 +36,13 @@ pub fn write(tab: BrowserTab, day: Int, text: Str) {
   tab.click("Done")
 }
 
+pub fn list_visit(tab: BrowserTab, day: Int, sight: Str) {
+  tab.click("Edit day {day}")
+  tab.type("Visits", sight)
+  tab.press("enter")
+  tab.click("Done")
+}
+
 // The page's first release saved this. It has the sample's days with other prose, and no flags.
 pub const first_release_tour: [u8] = embed "first_release_tour.json"
 
