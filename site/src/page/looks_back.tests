@@ -1,21 +1,39 @@
 // A look back at a later visit is flagged, however the tour came to be as it is.
 import test_tabs { BrowserTab, css, open_tab }
-import ./steps { list_visit, move, reasons, write }
+import ./steps { list_visit, move, paste_in, reasons, titles }
 
 with test_tabs
 
 test "a look back is flagged when its sight is moved ahead, though its time follows another" {
   tab = open_tab("/")
-  write(tab, 7, "We saw the castle before yesterday’s railway.")
+  paste_in(tab, 7, "We saw the castle before yesterday’s railway.")
   move(tab, "Towers and terraces", 2)
   expect reasons(tab, 7) == ["Conwy Castle now lies ahead, on day 7, but this looks back at it."]
 }
 
 test "a day that's put back is checked against the sights that were listed while it was away" {
   tab = open_tab("/")
-  write(tab, 2, "Like the windmill we saw.")
+  paste_in(tab, 2, "Like the windmill we saw.")
   tab.click("Set aside Bath on foot")
   list_visit(tab, 6, "Ashton Windmill")
   tab.click("Put back Bath on foot")
   expect reasons(tab, 2) == ["Ashton Windmill now lies ahead, on day 7, but this looks back at it."]
+}
+
+// The rows only take their new order in the page once the day is dropped.
+fn counts_in_rail(tab: BrowserTab) -> List<Text> { tab.texts(css(".rail .flags")).sorted() }
+
+test "whichever day is moved, the rail and then the margin flag a look back at a later visit" {
+  set_time_limit(120s)
+  tab = open_tab("/")
+  paste_in(tab, 6, each("The castle we saw.", "We saw the castle before Monday’s Stonehenge."))
+  tab.focus(each("Move Towers and terraces", "Move Steam through the mountains"))
+  tab.press("space")
+  tab.press(each("up", "down"))
+  foreseen = counts_in_rail(tab)
+  tab.press("space")
+  expect counts_in_rail(tab) == foreseen
+
+  is_ahead = titles(tab).find("Towers and terraces") == 5
+  expect reasons(tab, 6).any(reason => reason.starts_with("Conwy Castle now lies")) == is_ahead
 }

@@ -36,6 +36,14 @@ pub fn write(tab: BrowserTab, day: Int, text: Str) {
   tab.click("Done")
 }
 
+// This is far quicker than `write`, which goes a key at a time.
+pub fn paste_in(tab: BrowserTab, day: Int, text: Str) {
+  tab.click("Edit day {day}")
+  tab.type("Day’s text", "")
+  tab.paste("Day’s text", text)
+  tab.click("Done")
+}
+
 pub fn list_visit(tab: BrowserTab, day: Int, sight: Str) {
   tab.click("Edit day {day}")
   tab.type("Visits", sight)
