@@ -67,6 +67,7 @@ fn take_step(edit tour: Tour, step: Step) {
   }
 
   placing.tie_stray_dates(edit tour)
+  link_tour(edit tour)
 }
 
 fn today_in(tour: Tour) -> Size { tour.position_of(writer) else panic("it's never set aside") }
@@ -77,7 +78,6 @@ fn retype(edit tour: Tour, retyping: Str) {
   clause = Text(draft.text.strip_suffix(".") else draft.text)
   draft.retype(retyping.replace("TEXT", draft.text).replace("CLAUSE", clause))
   tour.set_prose(today, draft.pieces(tour, today))
-  link_tour(edit tour)
 }
 
 // Only a flagged phrase is relinked, as it would be by a writer who wants to be rid of the flag.
@@ -91,7 +91,6 @@ fn relink(edit tour: Tour, choice: u8) {
   offered = retargeting.choices(tour, today, phrase.meaning)
   if offered.is_empty() { return }
   revising.relink(edit tour, today, at, pick(offered, choice))
-  link_tour(edit tour)
 }
 
 fn written(text: Str) -> Tour {

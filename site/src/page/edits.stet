@@ -1,6 +1,5 @@
 // The changes that the writer can make to the tour, each of which can be undone.
 import ../rules/calendar { Departure }
-import ../english/linking { link_tour }
 import ../rules/names { Name }
 import ../rules/placing
 import ../rules/retargeting { Choice }
@@ -42,12 +41,7 @@ pub fn delete_day(id: Int) { change(it => it.delete(id)) }
 
 // Each of these changes the piece at `at` in the prose of the day at `today`.
 pub fn relink(today: Size, at: Size, choice: Choice) {
-  change(it => {
-    revising.relink(edit it, today, at, choice)
-
-    // If the words still look back at a later visit, their verb takes over the flag.
-    link_tour(edit it)
-  })
+  change(it => revising.relink(edit it, today, at, choice))
 }
 
 pub fn toggle_fixed_weekday(today: Size, at: Size) {

@@ -2,6 +2,7 @@
 import icons { Icon }
 import extra/sortable
 import widgets/toasts
+import ../english/linking { link_tour }
 import ../rules/calendar
 import ../rules/proofread { Proof, proofread }
 import ../rules/tour { Day, Shelf, Tour }
@@ -60,7 +61,9 @@ pub view Rail() {
 }
 
 fn after_move(take tour: Tour, planned: sortable.Move<Int>?) -> Tour {
-  if planned is some(move) { tour.move(move.id, Shelf.all[move.to.list], move.to.index) }
+  move = planned else return tour
+  tour.move(move.id, Shelf.all[move.to.list], move.to.index)
+  link_tour(edit tour)
   tour
 }
 
