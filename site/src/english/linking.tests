@@ -194,3 +194,10 @@ test "a day of six thousand words is linked" {
   text = "The castle we saw yesterday was grand, and tomorrow we return to London. ".repeat(460)
   expect links(4, text).size == 3 * 460
 }
+
+test "the second of two sights that we saw is flagged if it lies ahead" {
+  expect links(2, "We saw Stonehenge and Conwy Castle.")
+    == ["We saw: Stonehenge", "Conwy Castle: Conwy Castle (flagged)"]
+  expect links(4, "We saw the baths and the garden.")
+    == ["We saw: Roman Baths", "garden: Bodnant Garden"]
+}
