@@ -144,8 +144,38 @@ test "a later visit that's only named beside a look back isn't flagged" {
     "Before Conwy Castle we saw a ring at Stonehenge",
     "Conwy Castle is newer than Stonehenge, which we saw yesterday",
     "We saw Stonehenge yesterday, and Conwy Castle is next",
+    "We saw Stonehenge and Conwy Castle comes next",
+    "Having seen Stonehenge, Conwy Castle, our next stop, will seem new",
   )
   expect not links(2, text).any(link => link.ends_with("(flagged)"))
+}
+
+// Each of these names a visit, on the day that's given.
+const sights: List<(Text, Text, Int)> = [
+  ("Stonehenge", "Stonehenge", 1),
+  ("the baths", "Roman Baths", 2),
+  ("Conwy Castle", "Conwy Castle", 3),
+  ("the garden", "Bodnant Garden", 3),
+  ("the cathedral", "Wells Cathedral", 4),
+]
+
+test "every sight in a list that we saw is followed, and flagged just when it lies ahead" {
+  listed = [0, 1, 2].map(_ => sights[each(0..sights.size)])
+  if Set.of(listed).size < listed.size { return }
+  (first, second, third) = (listed[0].0, listed[1].0, listed[2].0)
+  text = each(
+    "We saw {first}, {second} and {third}.",
+    "Having seen {first}, {second}, and {third}, we rest.",
+    "We visited {first} and {second} and {third} in the rain.",
+  )
+
+  for day in 1..=5 {
+    found = links(day, text)
+    for (_, name, seen_on) in listed {
+      link = if seen_on < day { ": {name}" } else { ": {name} (flagged)" }
+      if seen_on != day { expect found.any(other => other.ends_with(link)) }
+    }
+  }
 }
 
 test "a look back is found through a participle or a pronoun" {
