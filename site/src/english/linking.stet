@@ -34,6 +34,12 @@ pub fn link_day(tour: Tour, today: Size, pieces: [Piece]) -> List<Piece> {
     linker.add(spot, linker.untimed_meaning(spot) else continue)
   }
 
+  for spot in spots.filter(spot => spot.side == :back) {
+    invariant linker.marked.extends(begun)
+
+    linker.link_listed(spot)
+  }
+
   linker.link_other_looks_back()
   linker.marked.pieces()
 }
@@ -136,12 +142,16 @@ fn Linker.unflagged_object(self, verb: Spot) -> Mention? {
   objects = @setting.objects_of(verb.first, verb.end)
   first = try objects.first()
   if objects.any(object => object.position is some(at) and at <= @setting.today) { return none }
-  is_flagged = @linked_in_sentence(verb.first).any(
+  if objects.any(object => @has_look_back_at(object)) { none } else { first }
+}
+
+// Whether a link in its sentence already looks back at this sight.
+fn Linker.has_look_back_at(self, mention: Mention) -> Bool {
+  @linked_in_sentence(mention.at).any(
     linked => linked.meaning.side == :back
       and linked.meaning.about is :visit(_, name)
-      and objects.any(object => object.name.matches(name))
+      and mention.name.matches(name)
   )
-  if is_flagged { none } else { first }
 }
 
 fn Linker.agrees(self, meaning: Meaning) -> Bool {
@@ -191,6 +201,15 @@ fn Linker.without_time(self, spot: Spot) -> Meaning {
 
 // "We saw Stonehenge and Conwy Castle" looks back at two days, and one phrase can only follow one.
 // The other visits' names become links of their own.
+fn Linker.link_listed(edit self, verb: Spot) {
+  claim @marked.extends(old @marked)
+
+  for mention in @setting.listed_after(verb.first) {
+    if not @has_look_back_at(mention) { @link_name(mention) }
+  }
+}
+
+// So does any other name in a sentence that looks back, if its visit is behind us.
 fn Linker.link_other_looks_back(edit self) {
   claim @marked.extends(old @marked)
 
@@ -202,11 +221,14 @@ fn Linker.link_other_looks_back(edit self) {
     if not @followers(mention.at, mention.day_id).is_empty() { continue }
 
     if @linked_in_sentence(mention.at).any(other => other.meaning.side == :back) {
-      @add(Spot(mention.at, mention.end, :some_time), Meaning {
-        about: visit_target(mention),
-        side: :back,
-        says: :some_time,
-      })
+      @link_name(mention)
     }
   }
+}
+
+fn Linker.link_name(edit self, mention: Mention) {
+  claim @marked.extends(old @marked)
+
+  meaning = Meaning { about: visit_target(mention), side: :back, says: :some_time }
+  @add(Spot(mention.at, mention.end, :some_time), meaning)
 }

@@ -135,8 +135,11 @@ pub fn Passage.words_before(self, byte: Size) -> Size {
 pub fn Passage.clause_around(self, at: Size) -> List<Size> {
   clause = @tokens[at].clause
   first = @tokens.partition_point(token => token.clause < clause)
-  List.filled_by(
-    @tokens.partition_point(token => token.clause <= clause) - first,
-    step => first + step,
-  )
+  List.filled_by(@end_of_clause(at) - first, step => first + step)
+}
+
+// The position after the last word in the same clause as this one.
+pub fn Passage.end_of_clause(self, at: Size) -> Size {
+  clause = @tokens[at].clause
+  @tokens.partition_point(token => token.clause <= clause)
 }

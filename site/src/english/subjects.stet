@@ -9,6 +9,11 @@ import ./places { Mention, Places }
 import ./spots { Spot }
 import ./time_spots
 
+const words_after_object: List<Text> = [
+  "in", "on", "at", "from", "with", "by", "before", "after", "during", "too", "as", "which",
+  "where", "yesterday", "earlier", "last",
+]
+
 // The prose of the day at `today`, and the visits that it names.
 pub data Setting {
   tour: Tour,
@@ -145,6 +150,26 @@ pub fn Setting.objects_of(self, first: Size, end: Size) -> List<Mention> {
   objects = named.filter(mention => mention.at == after)
   if not objects.is_empty() or next is "the" | "a" | "an" | "some" { return objects }
   named.filter(mention => mention.end == before)
+}
+
+// The later visits in a list that a verb looks back at, which are the garden and the abbey in "we
+// saw the castle, the garden and the abbey". Each is a clause of its own, and the last has "and".
+pub fn Setting.listed_after(self, verb: Size) -> List<Mention> {
+  var listed = List<Mention>(), until_last_and: Size = 0
+  var at = @passage.end_of_clause(verb)
+  while at < @passage.tokens.size and @same_sentence(at, verb) {
+    name = @passage.after(at, ["and the", "and", "the"]) else at
+    named = @mentions.filter(mention => mention.at == name and not mention.is_weak)
+    end = named.first()?.end else break
+
+    // In "and the abbey is next", the abbey begins a new statement.
+    if end < @passage.end_of_clause(at) and not words_after_object.has(@passage.next(end)) { break }
+    if @likeliest(named, Spot(name, end, :some_time), :back) is some(meant) { listed.push(meant) }
+    if @passage.tokens[at].word == "and" { until_last_and = listed.size }
+    at = @passage.end_of_clause(at)
+  }
+
+  listed[..until_last_and]
 }
 
 // The visits that a time is plainly given for, as in "the castle we saw yesterday", "we saw the
