@@ -37,3 +37,12 @@ test "whichever day is moved, the rail and then the margin flag a look back at a
   is_ahead = titles(tab).find("Towers and terraces") == 5
   expect reasons(tab, 6).any(reason => reason.starts_with("Conwy Castle now lies")) == is_ahead
 }
+
+test "a sight is followed though its name has a full stop or an “and” in it" {
+  tab = open_tab("/")
+  sight = each("No. 1 Royal Crescent", "Victoria and Albert Museum")
+  list_visit(tab, 2, sight)
+  paste_in(tab, 3, "It’s like the {sight}, which we visited.")
+  move(tab, "Bath on foot", 1)
+  expect reasons(tab, 3) == ["{sight} now lies ahead, on day 3, but this looks back at it."]
+}
