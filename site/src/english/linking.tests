@@ -1,9 +1,12 @@
 import ../rules/fixtures { five_days }
+import ../rules/names { Name }
 import ../rules/prose { text_of }
+import ../rules/tour { Day }
 
 // Links a text on a day of the test tour, and gives each phrase with the day or visit it's about.
-fn links(day: Size, text: Str) -> List<Text> {
-  tour = five_days()
+fn links(day: Size, text: Str) -> List<Text> { links_in(five_days(), day, text) }
+
+fn links_in(tour: Tour, day: Size, text: Str) -> List<Text> {
   link_day(tour, day - 1, [:words(text)]).filter_map(piece => {
     :phrase(phrase) = piece else return none
     subject = match phrase.meaning.about {
@@ -175,6 +178,26 @@ test "every sight in a list that we saw is followed, and flagged just when it li
       link = if seen_on < day { ": {name}" } else { ": {name} (flagged)" }
       if seen_on != day { expect found.any(other => other.ends_with(link)) }
     }
+  }
+}
+
+const joints: List<Text> = [" ", ". ", ".", "! ", ", ", " and ", " & ", " then ", "-", "’s ", ": "]
+
+test "however a sight's name is punctuated, it's linked as a plain name would be" {
+  sight = "Old{joints[each(0..joints.size)]}Mill{joints[each(0..joints.size)]}House"
+  text = each(
+    "We saw NAME yesterday.",
+    "Like NAME, which we saw.",
+    "NAME is what we see tomorrow.",
+    "We saw Stonehenge and NAME.",
+  )
+
+  var tour = five_days()
+  tour.update(Day { ..tour.days[2], visits: [Name(sight)] })
+  for day in 1..=5 {
+    expect links_in(tour, day, text.replace("NAME", sight))
+      == links(day, text.replace("NAME", "Conwy Castle"))
+        .map(link => link.replace("Conwy Castle", sight))
   }
 }
 
