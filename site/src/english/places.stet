@@ -3,8 +3,9 @@ import ../rules/names { Name }
 import ../rules/tour { Day, Tour }
 import ./passage { Passage }
 
-// `words` are the name's words, without a leading "the".
-data Place { name: Name, words: List<Text> }
+// `words` are the name's words, without a leading "the". Only a name that has a full stop of its
+// own, as "No. 1 Royal Crescent" does, can run over one.
+data Place { name: Name, words: List<Text>, has_stop: Bool }
 
 // `position` is none if the visit's day has been set aside.
 data Sight { place: Place, day_id: Int, position: Size? }
@@ -30,15 +31,17 @@ fn sights_of(day: Day, position: Size?) -> List<Sight> {
 }
 
 fn place_called(name: Name) -> Place? {
-  var words = Passage(name.text).tokens.map(token => token.word)
+  tokens = Passage(name.text).tokens
+  has_stop = tokens.any(token => token.sentence > 0)
+  var words = tokens.map(token => token.word)
   if words.size > 1 and words[0] == "the" { words.remove(0) }
-  if words.is_empty() { none } else { Place { name, words } }
+  if words.is_empty() { none } else { Place { name, words, has_stop } }
 }
 
 fn Place.is_at(self, passage: Passage, at: Size) -> Bool {
   for offset, word in @words {
     if passage.tokens.get(at + offset)?.word != word { return false }
-    if offset > 0 and passage.has_joint(at + offset, :stop) { return false }
+    if offset > 0 and not @has_stop and passage.has_joint(at + offset, :stop) { return false }
   }
 
   true

@@ -24,8 +24,13 @@ pub data Setting {
 }
 
 pub fn Setting.new(tour: Tour, today: Size, text: Str) -> Setting {
-  (passage, places) = (with_whole_dates(Passage(text)), Places(tour))
-  Setting { tour, today, passage, places, mentions: places.mentions(passage) }
+  var passage = with_whole_dates(Passage(text))
+  places = Places(tour)
+  mentions = places.mentions(passage)
+
+  // "The Victoria and Albert Museum" is one name, and not two clauses.
+  for mention in mentions { passage.run_together(mention.at, mention.end) }
+  Setting { tour, today, passage, places, mentions }
 }
 
 // The comma in "on Friday, May 14th we saw" doesn't end a clause, nor the stop in "Aug." a
