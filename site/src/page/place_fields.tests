@@ -1,5 +1,7 @@
 import test_tabs { css, open_tab, role }
-import ./steps { flagged, phrases, reasons, rewritten, standing, titles, write }
+import ./steps {
+  flagged, list_visit, paste_in, phrases, prose, reasons, rewritten, standing, titles, write,
+}
 
 with test_tabs
 
@@ -96,4 +98,11 @@ test "a look back is flagged when its sight is first listed, on a later day" {
   tab.type("Visits", "Ashton Windmill")
   tab.press("enter")
   expect reasons(tab, 2) == ["Ashton Windmill now lies ahead, on day 3, but this looks back at it."]
+}
+
+test "a time follows its sight, though that's only listed afterward" {
+  tab = open_tab("/")
+  paste_in(tab, 1, "Tomorrow we see Ashton Windmill.")
+  list_visit(tab, 3, "Ashton Windmill")
+  expect prose(tab, 1) == "In two days we see Ashton Windmill."
 }
