@@ -106,3 +106,16 @@ test "a time follows its sight, though that's only listed afterward" {
   list_visit(tab, 3, "Ashton Windmill")
   expect prose(tab, 1) == "In two days we see Ashton Windmill."
 }
+
+test "the brochure reads the same whether a sight is listed before its prose or after" {
+  set_time_limit(120s)
+  day = each(2, 3, 5, 7)
+  text = "Tomorrow we see Ashton Windmill. The windmill we saw yesterday is old. "
+    + "On Monday we climbed the windmill. We saw the windmill on day 1."
+  (first, second) = (open_tab("/"), open_tab("/", browser: "other"))
+  list_visit(first, day, "Ashton Windmill")
+  paste_in(first, 4, text)
+  paste_in(second, 4, text)
+  list_visit(second, day, "Ashton Windmill")
+  expect prose(second, 4) == prose(first, 4) and reasons(second, 4) == reasons(first, 4)
+}
