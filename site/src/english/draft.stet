@@ -3,7 +3,7 @@
 import ../rules/meaning { Meaning }
 import ../rules/prose { Phrase, Piece, is_marked, spelled }
 import ../rules/tour { Tour }
-import ./linking { link_day }
+import ./linking { guessed, link_day }
 import ./marked { Mark, Marked, is_at }
 
 pub type Draft {
@@ -167,10 +167,6 @@ pub fn Draft.pieces(self, tour: Tour, today: Size) -> List<Piece> {
   carried = kept.pieces()
   prove every mark in in_place.marks { carried.has(mark.piece) }
   link_day(tour, today, carried)
-}
-
-fn guessed(tour: Tour, today: Size, text: Str) -> Marked {
-  Marked.of(link_day(tour, today, [:words(text)]))
 }
 
 // Whether a mark's words are guessed to mean the same at `start` as they were in their old place.

@@ -44,6 +44,11 @@ pub fn link_day(tour: Tour, today: Size, pieces: [Piece]) -> List<Piece> {
   linker.marked.pieces()
 }
 
+// The links that a text would get if it were typed now.
+pub fn guessed(tour: Tour, today: Size, text: Str) -> Marked {
+  Marked.of(link_day(tour, today, [:words(text)]))
+}
+
 pub fn link_tour(edit tour: Tour) {
   claim differs_in_prose_alone(tour, old tour)
   claim every today, day in (old tour).days {

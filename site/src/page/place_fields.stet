@@ -3,6 +3,7 @@ import text_search
 import widgets/combobox
 import ../rules/names { Name }
 import ../rules/tour { Day }
+import ./edits
 import ./session
 
 live all_days = session.tour.days + session.tour.spare
@@ -92,12 +93,6 @@ fn suggestions(known: [Name], typed: Name) -> List<Text> {
 }
 
 view Visits(day: Day) {
-  fn set_visits(chosen: [combobox.Option]) {
-    visits = chosen.map(option => Name(option.label))
-    session.change_day(day.id, it => it.visits = visits, field: "visits {day.id}")
-    session.finish_typing()
-  }
-
   <div class="visits">
     <label for="visits">"Visits"</label>
     <combobox.MultiSelect
@@ -107,7 +102,7 @@ view Visits(day: Day) {
       options={[]}
       no_options=""
       chosen={day.visits.map(visit => combobox.Option { value: visit.text, label: visit.text })}
-      on.change={set_visits(value)}
+      on.change={edits.set_visits(day.id, value.map(option => Name(option.label)))}
     />
   </div>
 }
