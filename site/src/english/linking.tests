@@ -254,3 +254,8 @@ test "the second of two sights that we saw is flagged if it lies ahead" {
   expect links(4, "We saw the baths and the garden.")
     == ["We saw: Roman Baths", "garden: Bodnant Garden"]
 }
+
+test "a plan for today isn't a look back because it mentions history" {
+  expect links(3, "On Wednesday we visit the house where the poet was born.")
+    == ["Wednesday: today"]
+}
