@@ -259,3 +259,18 @@ test "a plan for today isn't a look back because it mentions history" {
   expect links(3, "On Wednesday we visit the house where the poet was born.")
     == ["Wednesday: today"]
 }
+
+test "what's said to describe a place doesn't change the tense of the time before it" {
+  (day, time) = (each(1, 3, 5), each("Wednesday", "day 3", "Wednesday 12 May"))
+  plan = each("On {time} we visit a mill", "We spend {time} at a mill", "On {time} we saw a mill")
+  description = each(
+    " where the poet was born",
+    ", which was built in 1750",
+    " that kings visited",
+    " whose wheels were never still",
+    " to learn how wool was spun",
+    " that can be seen for miles",
+  )
+
+  expect links(day, "{plan}{description}.") == links(day, "{plan}.")
+}
