@@ -101,11 +101,23 @@ fn Setting.side_meant(self, spot: Spot) -> Side? {
     return if gap < 0 { Side.back } else if gap == 0 { Side.same_day } else { Side.ahead }
   }
 
-  is_past = @passage.clause_around(spot.first).any(
-    at => @passage.tokens[at].word is "was" | "were" | "seen" | "visited"
-      or time_spots.past_verb_at(@passage, at) is not none
-  )
-  if is_past { Side.back } else { none }
+  if @is_in_past_tense(spot) { Side.back } else { none }
+}
+
+// A description that comes later has a tense of its own, as in "on Friday we visit the house where
+// the poet was born".
+pub fn Setting.is_in_past_tense(self, spot: Spot) -> Bool {
+  for at in @passage.clause_around(spot.first) {
+    word = @passage.tokens[at].word
+    if at >= spot.end and word is "where" | "which" | "that" | "who" | "whose" | "what" | "how" {
+      break
+    }
+
+    if word is "was" | "were" | "seen" | "visited" { return true }
+    if time_spots.past_verb_at(@passage, at) is not none { return true }
+  }
+
+  false
 }
 
 fn Setting.says_it_is(self, spot: Spot) -> Bool {
