@@ -274,3 +274,11 @@ test "what's said to describe a place doesn't change the tense of the time befor
 
   expect links(day, "{plan}{description}.") == links(day, "{plan}.")
 }
+
+test "a true mention of a night isn't rewritten to be about some other night" {
+  expect links(1, "On the last night of our tour there is a gala dinner.")
+    == ["the last night of our tour: day 4"]
+  expect links(3, "The pub we enjoyed on our first night was better.") == ["our first night: day 1"]
+  expect links(2, "The stones we saw yesterday are floodlit for our second night in Bath.")
+    == ["yesterday: day 1", "our second night in Bath: today"]
+}
