@@ -282,3 +282,34 @@ test "a true mention of a night isn't rewritten to be about some other night" {
   expect links(2, "The stones we saw yesterday are floodlit for our second night in Bath.")
     == ["yesterday: day 1", "our second night in Bath: today"]
 }
+
+// Each of these is a true name for the night of the day that's given.
+const named_nights: List<(Text, Int)> = [
+  ("our first night", 1),
+  ("our second night", 2),
+  ("our first night in Bath", 1),
+  ("our second evening in Bath", 2),
+  ("our only night in Conwy", 3),
+  ("the third night of the tour", 3),
+  ("our last night in Bath", 4),
+  ("the last night of our tour", 4),
+]
+
+test "what's true of a night when it's typed follows that night, from any day" {
+  ((night, its_day), day) = (named_nights[each(0..named_nights.size)], each(1..=5))
+  text = if its_day < day {
+    each("The pub we enjoyed on {night} was better.", "It recalls the band from {night}.")
+  } else if its_day > day {
+    each("On {night} we dine out.", "We save the spa for {night}.", "You will love {night}.")
+  } else {
+    each(
+      "On {night} we dine out.",
+      "After {night} we move on.",
+      "The hills we saw yesterday glow for {night}.",
+      "The hills we cross tomorrow glow for {night}.",
+    )
+  }
+
+  expect links(day, text).last()
+    == "{night}: {if its_day == day { "today" } else { "day {its_day}" }}"
+}
