@@ -116,11 +116,7 @@ fn Linker.untimed_meaning(self, spot: Spot) -> Meaning? {
     return Meaning { about: visit_target(mention), side, says: spot.says }
   }
 
-  meaning = if @time_given(spot) is some(time) {
-    Meaning { ..time, says: spot.says }
-  } else {
-    @without_time(spot)
-  }
+  meaning = @stay_meaning(spot)
 
   // A day may leave a town that it only visited on the way.
   position = locate(@setting.tour, @setting.today, meaning.about)
@@ -128,14 +124,6 @@ fn Linker.untimed_meaning(self, spot: Spot) -> Meaning? {
       and position is some(at)
       and @setting.tour.days[at].has_visit(town) {
     return none
-  }
-
-  // "Our second night" counts the whole tour's, unless it's only true of this town's.
-  if spot.says is :night(:whole_tour, rank)
-      and spot.end == spot.words_end
-      and not @agrees(meaning) {
-    in_town = Meaning { ..meaning, says: :night(:same_town, rank) }
-    if @agrees(in_town) { return in_town }
   }
 
   meaning
@@ -163,9 +151,65 @@ fn Linker.agrees(self, meaning: Meaning) -> Bool {
   judge(@setting.tour, @setting.today, meaning) is :agrees
 }
 
+// For a phrase about a night or a town. The writer is taken to be right if any fair reading makes
+// them so, and only otherwise is it the likeliest one that's rewritten or flagged.
+fn Linker.stay_meaning(self, spot: Spot) -> Meaning {
+  here = Meaning { about: :this_day, side: :same_day, says: spot.says }
+  time = @time_given(spot)
+  if time is some(given) and @is_bound_by(spot, given) {
+    timed = Meaning { ..given.meaning, says: spot.says }
+    return @true_reading(spot, timed) else timed
+  }
+
+  counts_nights = spot.says is :night(_, _) | :stay_length(_, _)
+  is_after = counts_nights and @setting.passage.previous(spot.first) is "after" | "following"
+  likeliest = if time is some(given) {
+    Meaning { ..given.meaning, says: spot.says }
+  } else if is_after {
+    Meaning { about: :day_before, side: :back, says: spot.says }
+  } else {
+    here
+  }
+
+  other = if counts_nights and not is_after { @other_night(spot) } else { none }
+
+  // "The pub we enjoyed on our first night" isn't about tonight, even on the first in a new town.
+  if other is some(night) and night.side == :back and not @agrees(likeliest) and not @agrees(here) {
+    return night
+  }
+
+  @true_reading(spot, likeliest) else @true_reading(spot, here) else other else likeliest
+}
+
+// "Our second night" counts the whole tour's, unless it's only true of this town's.
+fn Linker.true_reading(self, spot: Spot, meaning: Meaning) -> Meaning? {
+  if @agrees(meaning) { return meaning }
+  :night(:whole_tour, rank) = spot.says else return none
+  in_town = Meaning { ..meaning, says: :night(:same_town, rank) }
+  if spot.end == spot.words_end and @agrees(in_town) { in_town } else { none }
+}
+
+// Another night that the words are true of. If a new rank or count would suit them to tonight, the
+// sentence has to point away from it.
+fn Linker.other_night(self, spot: Spot) -> Meaning? {
+  (tour, today) = (@setting.tour, @setting.today)
+  nights = List.filled_by(tour.days.size, at => Meaning {
+    about: @setting.day_target(at),
+    side: side_of(today, at),
+    says: spot.says,
+  })
+
+  if judge(tour, today, nights[today]) is :flag(_) {
+    return nights.first_where(night => @agrees(night))
+  }
+
+  side = try @setting.side_of_night(spot)
+  nights.first_where(night => night.side == side and @agrees(night))
+}
+
 // The phrase that says when this one happens, as in "tomorrow we leave Bath" or "we leave Bath on
 // Friday". Only a night can be looked back on, since the other phrases are in the present tense.
-fn Linker.time_given(self, spot: Spot) -> Meaning? {
+fn Linker.time_given(self, spot: Spot) -> Linked? {
   passage = @setting.passage
   times = @linked_in_sentence(spot.first).filter(
     linked => linked.meaning.says.tells_when()
@@ -176,32 +220,21 @@ fn Linker.time_given(self, spot: Spot) -> Meaning? {
   next_word = passage.then(spot.end, ["on"]) else spot.end
   beside = times.first_where(time => time.first == next_word and passage.next(spot.end) != "")
     else earlier.last_where(time => @setting.same_clause(time.end, spot.first))
-  if beside is some(time) { return time.meaning }
+  if beside is some(time) { return time }
 
   // "Tomorrow we leave Bath and arrive in Conwy" is all about tomorrow, unless we sleep there
   // tonight.
   here = Meaning { about: :this_day, side: :same_day, says: spot.says }
   if judge(@setting.tour, @setting.today, here) is not :flag(_) { return none }
-  earlier.last_where(time => time.meaning.side == :ahead)?.meaning
+  earlier.last_where(time => time.meaning.side == :ahead)
 }
 
-// With no time given, a phrase is about today, unless it names nights that are spent elsewhere.
-fn Linker.without_time(self, spot: Spot) -> Meaning {
-  (tour, today) = (@setting.tour, @setting.today)
-  here = Meaning { about: :this_day, side: :same_day, says: spot.says }
-  if spot.says is not :night(_, _) | :stay_length(_, _) { return here }
-  if @setting.passage.previous(spot.first) is "after" | "following" {
-    return Meaning { about: :day_before, side: :back, says: spot.says }
-  }
-
-  if judge(tour, today, here) is not :flag(_) { return here }
-  nights = List.filled_by(tour.days.size, at => Meaning {
-    about: @setting.day_target(at),
-    side: side_of(today, at),
-    says: spot.says,
-  })
-
-  nights.first_where(night => @agrees(night)) else here
+// A time that opens its clause, or comes straight after the phrase, is surely the phrase's own. The
+// one in "the castle we saw yesterday is lit for our last night" may not be.
+fn Linker.is_bound_by(self, spot: Spot, time: Linked) -> Bool {
+  passage = @setting.passage
+  start = if passage.previous(time.first) == "on" { time.first - 1 } else { time.first }
+  time.first >= spot.end or passage.previous(start) is "" | "and" | "but" | "so" | "as" | "because"
 }
 
 // "We saw Stonehenge and Conwy Castle" looks back at two days, and one phrase can only follow one.

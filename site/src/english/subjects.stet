@@ -106,7 +106,7 @@ fn Setting.side_meant(self, spot: Spot) -> Side? {
 
 // A description that comes later has a tense of its own, as in "on Friday we visit the house where
 // the poet was born".
-pub fn Setting.is_in_past_tense(self, spot: Spot) -> Bool {
+fn Setting.is_in_past_tense(self, spot: Spot) -> Bool {
   for at in @passage.clause_around(spot.first) {
     word = @passage.tokens[at].word
     if at >= spot.end and word is "where" | "which" | "that" | "who" | "whose" | "what" | "how" {
@@ -118,6 +118,19 @@ pub fn Setting.is_in_past_tense(self, spot: Spot) -> Bool {
   }
 
   false
+}
+
+// The side that a sentence puts a night on, as in "the band from our first night" or "on our last
+// night we dine out". It's none for "it's our last night", which can only be tonight.
+pub fn Setting.side_of_night(self, spot: Spot) -> Side? {
+  before = @passage.previous(spot.first)
+  if @is_in_past_tense(spot) or before is "from" | "since" | "than" | "like" | "unlike" {
+    return Side.back
+  }
+
+  is_planned = @passage.clause_around(spot.first)
+    .any(at => @passage.tokens[at].word is "will" | "ll" | "save" | "keep" | "forward")
+  if is_planned or before is "on" | "until" | "till" | "before" { Side.ahead } else { none }
 }
 
 fn Setting.says_it_is(self, spot: Spot) -> Bool {
