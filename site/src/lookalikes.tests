@@ -29,3 +29,48 @@ test "a promise, a side trip and a feast day keep their words" {
 
   expect shown_after(text, [(1, 2)], 1) == text
 }
+
+// Each is a sentence with a gap, and the words that could go there.
+const families: List<(Text, List<Text>)> = [
+  ("Dinner is included _ of the tour.", ["on two nights", "for 3 nights", "on one night"]),
+  ("Dinner is included on _ in Bath.", ["one night", "3 nights"]),
+  ("Ask about the _ three nights in Bath.", ["remaining", "other", "extra", "following", "next"]),
+  ("We hear of _ to Wells.", ["a one-day trip", "a one-day tour", "the king’s three-day journey"]),
+  ("There’s _ to Skye.", ["a two-night trip", "an optional two-day trip"]),
+  (
+    "It’s our _ night in Bath.",
+    ["second-last", "second to last", "next-to-last", "memorable last"],
+  ),
+  ("We have _ last night.", ["a memorable", "an easy", "a long lazy"]),
+  ("It’s the grand _ of the festival.", ["last night"]),
+  (
+    "The fair began on _.",
+    [
+      "Shrove Tuesday", "Ash Wednesday", "Maundy Thursday", "Good Friday", "Holy Saturday",
+      "Whit Monday", "Mothering Sunday", "Remembrance Sunday", "Black Friday",
+    ],
+  ),
+]
+
+type Moves = List<(u8, u8)> where it.size <= 4
+
+test "no order of days or departure changes a lookalike" (moves: Moves, days_later: u8) {
+  for (sentence, fillings) in families {
+    for words in fillings {
+      text = sentence.replace("_", words)
+      expect shown_after(text, moves, Int(days_later) % 7) == text
+    }
+  }
+}
+
+test "the phrases that they resemble are still rewritten" {
+  (text, shown) = each(
+    ("We dine on all three nights of the tour.", "We dine on all four nights of the tour."),
+    ("Enjoy our epic six-day journey.", "Enjoy our epic five-day journey."),
+    ("We dined at our hotel last night in Bath.", "We dined at our hotel on Monday night in Bath."),
+    ("We saw a play last night.", "We saw a play on Monday night."),
+    ("It beats the play last night.", "It beats the play on Monday night."),
+  )
+
+  expect shown_after(text, [(1, 2)], 0) == shown
+}
