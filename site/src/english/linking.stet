@@ -116,6 +116,8 @@ fn Linker.untimed_meaning(self, spot: Spot) -> Meaning? {
     return Meaning { about: visit_target(mention), side, says: spot.says }
   }
 
+  // "A one-day tour" is an outing, even while the tour has only its first day.
+  if spot.says == :tour_days(1) { return none }
   meaning = @stay_meaning(spot)
 
   // A day may leave a town that it only visited on the way.

@@ -87,6 +87,17 @@ pub fn Passage.previous(self, at: Size) -> Str {
   if at > 0 and @next(at) != "" { @tokens[at - 1].word } else { "" }
 }
 
+// Whether one of these words leads up to a position, with at most two others in between.
+pub fn Passage.is_led_by(self, at: Size, openers: [Str]) -> Bool {
+  var word = at
+  while word + 3 > at and @previous(word) != "" {
+    if openers.has(@previous(word)) { return true }
+    word -= 1
+  }
+
+  false
+}
+
 pub fn Passage.has_joint(self, at: Size, joint: Joint) -> Bool { @tokens.get(at)?.joint == joint }
 
 // The spaces and punctuation between the word at a position and the one before it.

@@ -23,6 +23,11 @@ const ways_out: List<Text> = [
   "set out from", "breakfast in", "wake up in", "wake in",
 ]
 
+const words_for_part: List<Text> = [
+  "first", "last", "final", "next", "further", "another", "of", "on", "remaining", "other", "extra",
+  "additional", "following",
+]
+
 pub fn spot_at(passage: Passage, places: Places, at: Size) -> Spot? {
   ranked_night(passage, places, at)
     else counted_nights(passage, places, at)
@@ -88,10 +93,9 @@ fn counted_nights(passage: Passage, places: Places, at: Size) -> Spot? {
   if passage.has_joint(at + 1, :hyphen) { return none }
   words_end = try passage.then(at + 1, ["nights", "night"])
 
-  // "The next two nights" may be only a part of the stay.
-  if passage.previous(at) is "first" | "last" | "final" | "next" | "further" | "another" | "of" {
-    return none
-  }
+  // "The next two nights" may be only a part of the stay, and so may "two nights of the tour".
+  is_some_of = passage.next(words_end) == "of" and passage.previous(at) is not "all" | "the"
+  if is_some_of or words_for_part.has(passage.previous(at)) { return none }
 
   if scope_at(passage, places, words_end) is some((scope, end)) {
     return Spot { ..Spot(at, words_end, length_of(scope, count)), end }
@@ -113,6 +117,10 @@ fn hyphenated_length(passage: Passage, places: Places, at: Size) -> Spot? {
   count = try count_at(passage, number)
   if not passage.has_joint(number + 1, :hyphen) { return none }
   (unit, noun) = (passage.next(number + 1), number + 2)
+
+  // "A two-day trip" is as likely to be a part of the tour, or someone else's.
+  is_ours = passage.is_led_by(number, ["our", "your", "this"])
+  if passage.next(noun) is "trip" | "journey" and not is_ours { return none }
   (says, end) = if passage.then(noun, words_for_tour) is some(end) and unit is "day" | "night" {
     (if unit == "day" { Saying.tour_days(count) } else { Saying.tour_nights(count) }, end)
   } else if unit == "night" and passage.next(noun) == "stay" {

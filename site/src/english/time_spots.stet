@@ -23,6 +23,12 @@ const weekly_events: List<Text> = [
   "concert", "parade",
 ]
 
+// Each is the first half of a day's name, as in "Shrove Tuesday".
+const feast_names: List<Text> = [
+  "advent", "ash", "black", "bloody", "easter", "good", "holiday", "holy", "maundy", "mothering",
+  "palm", "remembrance", "shrove", "trinity", "whit",
+]
+
 pub fn spot_at(passage: Passage, at: Size) -> Spot? {
   named_day(passage, at)
     else last_night(passage, at)
@@ -74,12 +80,29 @@ fn suited_to_sentence(passage: Passage, first: Size, end: Size, gap: Int) -> Spo
 
 fn last_night(passage: Passage, at: Size) -> Spot? {
   _ = try passage.after(at, ["last night"])
-  if passage.previous(at) is "our" | "your" | "their" | "his" | "her" | "the" | "this" | "a" | "one"
-      | "very" | "s" {
-    return none
-  }
+  if is_final_night(passage, at) { none } else { suited_to_sentence(passage, at, at + 1, -1) }
+}
 
-  suited_to_sentence(passage, at, at + 1, -1)
+// Whether "last night" is the last of several, as in "a memorable last night", and not yesterday's.
+fn is_final_night(passage: Passage, at: Size) -> Bool {
+  has_owner = passage.previous(at) is "our" | "your" | "their" | "his" | "her" | "the" | "this"
+    | "a" | "one" | "very" | "s"
+  is_next_to_last = passage.has_joint(at, :hyphen)
+    or (at >= 2 and passage.after(at - 2, ["second to", "next to"]) is not none)
+  if has_owner or is_next_to_last or passage.next(at + 2) == "of" { return true }
+
+  // "We saw a play last night" has the same shape, so the tense decides.
+  has_place = passage.next(at + 2) is "in" | "at" | "here" | "together"
+  is_described =
+    passage.is_led_by(at, ["a", "an"]) or (has_place and passage.is_led_by(at, ["our", "your"]))
+  is_described and not passage.clause_around(at).any(word => is_past_verb(passage, word))
+}
+
+fn is_past_verb(passage: Passage, at: Size) -> Bool {
+  word = passage.tokens[at].word
+  word is "was" | "were" | "had" | "saw" | "ate" | "met" | "went" | "heard" | "slept" | "spent"
+      | "took"
+    or (word.ends_with("ed") and passage.previous(at) is "we" | "you")
 }
 
 fn counted_days(passage: Passage, at: Size) -> Spot? {
@@ -122,7 +145,7 @@ fn weekday(passage: Passage, at: Size) -> Spot? {
     return Spot { ..Spot(at, at + 1, :fixed_weekday(day)), end }
   }
 
-  if passage.previous(at) is "every" | "each" | "easter" | "good" | "palm" | "holiday" {
+  if passage.previous(at) is "every" | "each" or feast_names.has(passage.previous(at)) {
     return Spot(at, at + 1, :fixed_weekday(day))
   }
 
