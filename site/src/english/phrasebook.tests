@@ -99,7 +99,10 @@ fn linked(bracketed: Str) -> Sentence {
 
 fn Sentence.saying(self, says: Saying) -> Sentence {
   meaning = Meaning { ..@phrase.meaning, says }
-  Sentence { ..self, phrase: Phrase { ..@phrase, words: words_for(says, @phrase), meaning } }
+  Sentence {
+    ..self,
+    phrase: Phrase { ..@phrase, words: words_for(says, @phrase, @before), meaning },
+  }
 }
 
 fn Sentence.text(self) -> Text { "{@before}{@phrase.text()}{@after}" }

@@ -68,14 +68,26 @@ fn suited_to_sentence(passage: Passage, first: Size, end: Size, gap: Int) -> Spo
   tail_end = passage.then(end, parts_of_day) else end
   if passage.next(tail_end) == "s" { return Spot { ..near, end: tail_end + 1 } }
   is_subject = passage.previous(first) is "" | "and" | "but" | "as" | "because"
-    and passage.next(tail_end) is "is" | "was" | "will" | "brings" | "takes" | "sees" | "begins"
-      | "starts"
+    and may_be_verb(passage, tail_end)
   if follows_preposition or is_subject { return Spot { ..near, end: tail_end } }
   if tail_end > end or passage.previous(first) is "early" | "late" | "earlier" | "later" {
     return Spot { ..near, end: tail_end, grammar: :adverb }
   }
 
   Spot(first, end, :days_away(gap))
+}
+
+// Whether the word here could have a day as its subject. A weekday reads well either way, where "in
+// two days offers" doesn't, so a plural such as "guests" may count too.
+fn may_be_verb(passage: Passage, at: Size) -> Bool {
+  word = passage.next(at)
+  if word is "is" | "was" | "will" | "brings" | "takes" | "sees" | "begins" | "starts" {
+    return true
+  }
+
+  if word == "" or passage.tokens[at].is_capitalized { return false }
+  word is "can" | "could" | "may" | "should" | "brought" | "gave" | "took"
+    or (word.ends_with("s") and word is not "as" | "this" | "his" | "its" | "perhaps" | "across")
 }
 
 fn last_night(passage: Passage, at: Size) -> Spot? {

@@ -3,10 +3,12 @@ import unicode
 import ../rules/meaning { Rank, Saying }
 import ../rules/prose { Phrase }
 import ./numbers
+import ./passage { Passage }
 import ./phrasebook { is_wording, reads_as }
 import ./possessives { apostrophe_of }
 
-pub fn words_for(says: Saying, phrase: Phrase) -> Text {
+// `before` is the day's text up to the phrase.
+pub fn words_for(says: Saying, phrase: Phrase, before: Str) -> Text {
   claim if has_other_words(says) { reads_as(result, says) }
 
   var words = lower_case_words(says, phrase)
@@ -14,7 +16,7 @@ pub fn words_for(says: Saying, phrase: Phrase) -> Text {
     words += if words.ends_with("s") { mark } else { "{mark}s" }
   }
 
-  in_case_of(phrase.words, words)
+  in_case_of(phrase.words, words, before + phrase.lead)
 }
 
 spec fn has_other_words(says: Saying) -> Bool {
@@ -87,15 +89,20 @@ fn figure(number: Int, phrase: Phrase) -> Text {
   }
 }
 
-fn in_case_of(model: Str, words: Str) -> Text {
+fn in_case_of(model: Str, words: Str, before: Str) -> Text {
   claim result.bytes.equals_no_case_ascii(words.bytes)
 
   if model == unicode.upper(model) { return words.upper_ascii() }
-  if model.first_bytes(1) != model.first_bytes(1).lower_ascii() {
-    capitalized(words)
+  initial = model.first_bytes(1)
+
+  // A digit has no case to copy, so then it goes by whether the words open their sentence.
+  has_capital = if initial.bytes.any(byte => byte.is_digit()) {
+    Passage(before + initial).tokens.last()?.joint == :stop
   } else {
-    words
+    initial != initial.lower_ascii()
   }
+
+  if has_capital { capitalized(words) } else { words }
 }
 
 pub fn capitalized(words: Str) -> Text {

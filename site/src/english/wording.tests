@@ -4,7 +4,7 @@ import ../rules/prose { Grammar }
 
 fn replacing(words: Str, says: Saying, grammar: Grammar = :plain) -> Text {
   meaning = Meaning { about: :this_day, side: :same_day, says }
-  words_for(says, Phrase { lead: "", words, tail: "", grammar, meaning })
+  words_for(says, Phrase { lead: "", words, tail: "", grammar, meaning }, "We say ")
 }
 
 expect replacing("yesterday", :days_away(-3)) == "three days ago"

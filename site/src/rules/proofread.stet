@@ -5,7 +5,7 @@ import ../english/pinning { pinned_pieces }
 import ../english/wording
 import ./judge { Problem, holds, judge }
 import ./meaning { Meaning, Target }
-import ./prose { Phrase, Piece, spelling }
+import ./prose { Phrase, Piece, spelling, text_of }
 import ./route { Snag, snags }
 import ./tour { Day, Tour }
 import ./truth
@@ -102,7 +102,7 @@ fn read_prose(tour: Tour, today: Size) -> List<Span> {
   require today < tour.days.size
 
   prose = tour.days[today].prose
-  spans = prose.map(piece => read_piece(tour, today, piece))
+  spans = List.filled_by(prose.size, at => read_piece(tour, today, prose[at], prose[..at]))
 
   // Every day is proofread at every key, so its sentences are only read if a weekday is at stake.
   if not spans.any(has_new_weekday) { return spans }
@@ -120,7 +120,7 @@ fn has_new_weekday(span: Span) -> Bool {
     and shown.meaning.says is :weekday(_)
 }
 
-fn read_piece(tour: Tour, today: Size, piece: Piece) -> Span {
+fn read_piece(tour: Tour, today: Size, piece: Piece, before: [Piece]) -> Span {
   require today < tour.days.size
   claim is_faithful(tour, today, piece, result)
 
@@ -129,7 +129,7 @@ fn read_piece(tour: Tour, today: Size, piece: Piece) -> Span {
     :agrees => Span { piece, status: :as_written }
     :flag(problem) => Span { piece, status: :flagged(problem) }
     :rewrite(says) => {
-      words = wording.words_for(says, phrase)
+      words = wording.words_for(says, phrase, text_of(before))
       shown = Phrase { ..phrase, words, meaning: Meaning { ..phrase.meaning, says } }
       Span { piece: :phrase(shown), status: :rewritten(phrase.text()) }
     }

@@ -45,7 +45,9 @@ pub fn set_visits(edit tour: Tour, id: Int, visits: [Name]) {
 // linked to one of these sights now, it follows that from here on.
 fn follow_new_sights(edit tour: Tour, sights: [Name]) {
   claim differs_in_prose_alone(tour, old tour) and keeps_warnings(old tour, tour)
-  claim every today, day in tour.days { spelled(day.prose) == spelled((old tour).days[today].prose) }
+  claim every today, day in tour.days {
+    spelled(day.prose) == spelled((old tour).days[today].prose)
+  }
 
   for today in 0..tour.days.size { tour.set_prose(today, following(tour, today, sights)) }
   proof prose_alone_keeps_warnings(old tour, tour)
@@ -79,7 +81,8 @@ fn following(tour: Tour, today: Size, sights: [Name]) -> List<Piece> {
 fn is_loose(tour: Tour, today: Size, meaning: Meaning) -> Bool {
   require today < tour.days.size
 
-  meaning.about == :unknown or (meaning.about is :day(_) and judge(tour, today, meaning) is not :flag(_))
+  meaning.about == :unknown
+    or (meaning.about is :day(_) and judge(tour, today, meaning) is not :flag(_))
 }
 
 // Points the phrase at `at` to something else. A choice that isn't on offer changes nothing.
