@@ -119,3 +119,17 @@ test "the brochure reads the same whether a sight is listed before its prose or 
   list_visit(second, day, "Ashton Windmill")
   expect prose(second, 4) == prose(first, 4) and reasons(second, 4) == reasons(first, 4)
 }
+
+test "days whose towns aren't filled in yet stay in the order that they're written" {
+  tab = open_tab("/")
+  tab.click("Tour")
+  tab.click("Open or start another…")
+  tab.click("Start a blank tour")
+  for title in ["A", "B", "C", "D"] {
+    tab.click("Add a day")
+    tab.type("Day’s title", title)
+    tab.click("Done")
+  }
+
+  expect titles(tab) == ["A", "B", "C", "D"]
+}
