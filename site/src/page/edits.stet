@@ -28,7 +28,9 @@ pub fn start_where_we_wake(id: Int) {
   })
 }
 
-pub fn set_visits(id: Int, visits: [Name]) { change(it => revising.set_visits(edit it, id, visits)) }
+pub fn set_visits(id: Int, visits: [Name]) {
+  change(it => revising.set_visits(edit it, id, visits))
+}
 
 pub fn accept_rewrites(id: Int?) { change(it => revising.accept_rewrites(edit it, id)) }
 

@@ -26,6 +26,17 @@ fn upset(take tour: Tour, id: Int, position: Size) -> (Int, Int) {
 pub fn add_blank_day(edit tour: Tour) -> Int {
   claim keeps_warnings(old tour, tour)
 
+  // A new day only goes before one that's written if it's an extra night on the way to a named
+  // home.
+  spec end = (old tour).days.size
+  claim tour.days.size == end + 1
+  claim tour.days[end].id == result
+    or (end > 0
+      and tour.days[end - 1].id == result
+      and tour.days[end - 1].is_overnight()
+      and not tour.origin.is_blank()
+      and tour.days[end].ends_in.matches(tour.origin))
+
   size = tour.days.size
   gets_home = size > 1
     and not tour.days[size - 1].is_overnight()
