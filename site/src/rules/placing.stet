@@ -39,6 +39,8 @@ pub fn add_blank_day(edit tour: Tour) -> Int {
 
   size = tour.days.size
   gets_home = size > 1
+    and tour.days[size - 2].is_overnight()
+    and not tour.origin.is_blank()
     and not tour.days[size - 1].is_overnight()
     and tour.days[size - 1].ends_in.matches(tour.origin)
   town = copy (if gets_home {
