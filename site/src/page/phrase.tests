@@ -1,5 +1,5 @@
 import test_tabs { BrowserTab, css, open_tab, role }
-import ./steps { flagged, move, phrases, prose, reasons, rewritten, write }
+import ./steps { flagged, move, paste_in, phrases, prose, reasons, rewritten, write }
 
 with test_tabs
 
@@ -107,4 +107,13 @@ test "pointing its time at an earlier day doesn't hide a look back at a later vi
   tab.click("Link to")
   tab.click("Day 1: Stonehenge")
   expect reasons(tab, 6) == ["Conwy Castle now lies ahead, on day 6, but this looks back at it."]
+}
+
+test "a weekday that's held stays held when a sight is typed into its sentence" {
+  tab = open_tab("/")
+  paste_in(tab, 1, "The ferry only sails on Thursday.")
+  tab.click(phrase_on(1, "Thursday"))
+  tab.click("This only happens on a Thursday")
+  write(tab, 1, "The ferry to Conwy Castle only sails on Thursday.")
+  expect prose(tab, 1) == "The ferry to Conwy Castle only sails on Thursday."
 }
