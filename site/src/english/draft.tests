@@ -1,6 +1,7 @@
 import ../rules/fixtures { five_days }
 import ../rules/judge { judge }
 import ../rules/prose { text_of }
+import ../rules/revising
 
 // Writes a text on day 4, moves that day before the castle's, and then types each of the edits.
 // Gives the phrases that are left, with a "!" after those that are flagged.
@@ -82,4 +83,31 @@ test "a flag survives the naming of another visit, which does fit its time" {
   expect after_edits(written, ["{written} is older than the baths."]) == ["yesterday!"]
   expect after_edits(written, ["The castle is older than the baths we saw yesterday."])
     == ["yesterday"]
+}
+
+type Choice = unlink | hold_or_free
+
+const insertions: List<Text> = [
+  " to Conwy Castle", " we saw", " was", " past the baths", ",", " new",
+]
+
+type Insertions = List<(u8, Bool)> where it.size <= 4
+
+test "what the writer chose for a weekday outlasts any typing around it" (typed: Insertions) {
+  (choice, words) = (each(Choice.unlink, :hold_or_free), each("Tuesday", "Tuesday concert"))
+  var tour = five_days(), before = "The boat", after = " is fun."
+  tour.set_prose(0, link_day(tour, 0, [:words("{before} on {words}{after}")]))
+  match choice {
+    :unlink => revising.unlink(edit tour, 0, 1)
+    :hold_or_free => revising.toggle_fixed_weekday(edit tour, 0, 1)
+  }
+
+  var draft = Draft(tour.days[0].prose)
+  for (pick, is_before) in typed {
+    insertion = insertions[Int(pick) % insertions.size]
+    if is_before { before += insertion } else { after = insertion + after }
+    draft.retype("{before} on {words}{after}")
+  }
+
+  expect draft.pieces(tour, 0).has(tour.days[0].prose[1])
 }
