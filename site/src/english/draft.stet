@@ -170,11 +170,20 @@ pub fn Draft.pieces(self, tour: Tour, today: Size) -> List<Piece> {
 }
 
 // Whether a mark's words are guessed to mean the same at `start` as they were in their old place.
+// Where the writer overruled the guess, it's enough that they aren't part of a longer phrase now.
 fn still_reads(mark: Mark, before: Marked, start: Size, after: Marked) -> Bool {
-  reads_the_same(
-    phrases_between(before, mark.start, mark.end),
-    phrases_between(after, start, start + mark.end - mark.start),
-  )
+  earlier = phrases_between(before, mark.start, mark.end)
+  later = phrases_between(after, start, start + mark.end - mark.start)
+  reads_the_same(earlier, later)
+    or (is_overruled(earlier, mark.piece)
+      and later.all(phrase => mark.piece.text().contains(phrase.text())))
+}
+
+// Whether the writer unlinked a phrase, or held or freed its weekday.
+fn is_overruled(guesses: [Phrase], piece: Piece) -> Bool {
+  :phrase(chosen) = piece else return true
+  guesses is [guess]
+    and (guess.meaning.says is :fixed_weekday(_)) != (chosen.meaning.says is :fixed_weekday(_))
 }
 
 // A sentence that was cut and pasted back, or deleted and brought back, keeps its links.

@@ -114,6 +114,9 @@ test "a weekday that's held stays held when a sight is typed into its sentence" 
   paste_in(tab, 1, "The ferry only sails on Thursday.")
   tab.click(phrase_on(1, "Thursday"))
   tab.click("This only happens on a Thursday")
-  write(tab, 1, "The ferry to Conwy Castle only sails on Thursday.")
-  expect prose(tab, 1) == "The ferry to Conwy Castle only sails on Thursday."
+  tab.click(phrase_on(1, "Thursday"))
+  tab.click("Reword")
+  tab.paste("Day’s text", " to Conwy Castle")
+  tab.click("Done")
+  expect prose(tab, 1) == "The ferry only sails on Thursday to Conwy Castle."
 }
