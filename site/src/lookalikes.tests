@@ -74,3 +74,8 @@ test "the phrases that they resemble are still rewritten" {
 
   expect shown_after(text, [(1, 2)], 0) == shown
 }
+
+test "how long a siege took isn't changed by passing through an order that it happens to fit" {
+  text = "Conwy Castle was taken in two days."
+  expect shown_after(text, [(2, 3), (2, 2)], 0) == text
+}
