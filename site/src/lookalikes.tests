@@ -42,6 +42,10 @@ const families: List<(Text, List<Text>)> = [
     ["second-last", "second to last", "next-to-last", "memorable last"],
   ),
   ("We have _ last night.", ["a memorable", "an easy", "a long lazy"]),
+  (
+    "Conwy Castle _ in two days.",
+    ["was built", "is said to have been built", "surrendered", "fell"],
+  ),
   ("It’s the grand _ of the festival.", ["last night"]),
   (
     "The fair began on _.",
@@ -68,6 +72,7 @@ test "the phrases that they resemble are still rewritten" {
     ("We dine on all three nights of the tour.", "We dine on all four nights of the tour."),
     ("Enjoy our epic six-day journey.", "Enjoy our epic five-day journey."),
     ("We dined at our hotel last night in Bath.", "We dined at our hotel on Monday night in Bath."),
+    ("Wells Cathedral awaits in two days.", "Wells Cathedral awaits tomorrow."),
     ("We saw a play last night.", "We saw a play on Monday night."),
     ("It beats the play last night.", "It beats the play on Monday night."),
   )
