@@ -127,6 +127,14 @@ fn counted_days(passage: Passage, at: Size) -> Spot? {
   count = try count_at(passage, at + 1)
   if passage.then(at + 2, ["days time"]) is some(end) { return Spot(at, end, :days_away(count)) }
   end = try passage.then(at + 2, ["days"])
+
+  // "Built in three days" is how long it took, even if the castle is three days ahead.
+  verb = passage.previous(at)
+  is_history = verb.ends_with("ed")
+    or verb is "built" | "fell"
+    or passage.clause_around(at)
+      .any(word => word < at and passage.tokens[word].word is "was" | "were")
+  if is_history { return none }
   Spot { ..Spot(at, end, :days_away(count)), needs_visit: passage.previous(at) != "" }
 }
 
