@@ -169,6 +169,7 @@ test "every sight in a list that we saw is followed, and flagged just when it li
   text = each(
     "We saw {first}, {second} and {third}.",
     "Having seen {first}, {second}, and {third}, we rest.",
+    "We saw {first}, the green hills, {second}, a river and {third}.",
     "We visited {first} and {second} and {third} in the rain.",
   )
 
