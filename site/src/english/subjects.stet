@@ -189,14 +189,20 @@ pub fn Setting.listed_after(self, verb: Size) -> List<Mention> {
   var at = @passage.end_of_clause(verb)
   while at < @passage.tokens.size and @same_sentence(at, verb) {
     name = @passage.after(at, ["and the", "and", "the"]) else at
+    clause_end = @passage.end_of_clause(at)
     named = @mentions.filter(mention => mention.at == name and not mention.is_weak)
-    end = named.first()?.end else break
+    if named.first()?.end is some(end) {
+      // In "and the abbey is next", the abbey begins a new statement.
+      if end < clause_end and not words_after_object.has(@passage.next(end)) { break }
+      if @likeliest(named, Spot(name, end, :some_time), :back) is some(meant) { listed.push(meant) }
+    } else {
+      // The list may have a few words that name no visit, such as "the green hills".
+      noun = @passage.after(at, ["and the", "and a", "the", "a", "an", "some"]) else break
+      if clause_end > noun + 2 { break }
+    }
 
-    // In "and the abbey is next", the abbey begins a new statement.
-    if end < @passage.end_of_clause(at) and not words_after_object.has(@passage.next(end)) { break }
-    if @likeliest(named, Spot(name, end, :some_time), :back) is some(meant) { listed.push(meant) }
     if @passage.tokens[at].word == "and" { until_last_and = listed.size }
-    at = @passage.end_of_clause(at)
+    at = clause_end
   }
 
   listed[..until_last_and]
