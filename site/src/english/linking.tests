@@ -314,3 +314,15 @@ test "what's true of a night when it's typed follows that night, from any day" {
   expect links(day, text).last()
     == "{night}: {if its_day == day { "today" } else { "day {its_day}" }}"
 }
+
+// The test tour, with a Monday at each end. It sees Stonehenge on the first and Kew on the last.
+fn eight_days() -> Tour {
+  var tour = five_days()
+  for _ in 0..2 { _ = tour.add(5, Day { id: 0 }) }
+  _ = tour.add(7, Day { id: 0, visits: [Name("Kew")] })
+  tour
+}
+
+test "next Monday isn't today" {
+  expect links_in(eight_days(), 1, "Next Monday we see Kew.") == ["Monday: Kew (flagged)"]
+}
