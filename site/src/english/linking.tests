@@ -326,3 +326,21 @@ fn eight_days() -> Tour {
 test "next Monday isn't today" {
   expect links_in(eight_days(), 1, "Next Monday we see Kew.") == ["Monday: Kew (flagged)"]
 }
+
+test "today's weekday is flagged if it's said of a day that's a week away, and not otherwise" {
+  (day, near, far) = each((1, "Stonehenge", "Kew"), (8, "Kew", "Stonehenge"))
+  (text, is_far) = each(
+    ("On Monday we see {far}.", true),
+    ("{far} is ours on Monday.", true),
+    ("Next Monday is free.", true),
+    ("Unlike last Monday, it's dry.", true),
+    ("On Monday we see {near}.", false),
+    ("On Monday we see {near} before {far}.", false),
+    ("On Monday we pass near Conwy Castle.", false),
+    ("It is Monday at last, like the day at {far}.", false),
+    ("Our last Monday is free.", false),
+  )
+
+  found = links_in(eight_days(), day, text)
+  expect if is_far { found[0].ends_with("(flagged)") } else { found == ["Monday: today"] }
+}
