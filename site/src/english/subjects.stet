@@ -61,7 +61,8 @@ pub fn visit_target(mention: Mention) -> Target { :visit(mention.day_id, mention
 // meant for, even if it has the day wrong, or else the day that its words point to.
 pub fn Setting.timed_meaning(self, spot: Spot) -> Meaning? {
   side = @side_meant(spot)
-  pointed_at = @days_fitting(spot.says, side)
+  pointed_at =
+    @days_fitting(spot.says, side).filter(at => at != @today or not @is_another_week(spot))
   if spot.says is :weekday(_) and side is none and (pointed_at.has(@today) or @says_it_is(spot)) {
     return Meaning { about: :this_day, side: :same_day, says: spot.says }
   }
@@ -85,6 +86,18 @@ pub fn Setting.timed_meaning(self, spot: Spot) -> Meaning? {
 
   side_now = locate(@tour, @today, about).map(at => side_of(@today, at)) else Side.ahead
   Meaning { about, side: side else side_now, says: spot.says }
+}
+
+// Whether a weekday that's also today's is said of another week, as in "next Monday", or of a visit
+// that's on that other Monday.
+fn Setting.is_another_week(self, spot: Spot) -> Bool {
+  if spot.says is not :weekday(_) { return false }
+  if @passage.previous(spot.first) is "next" | "last" {
+    return @passage.previous(spot.first - 1) is not "our" | "your" | "the" | "this"
+  }
+
+  visited = @visits_in_view(spot).filter_map(mention => mention.position)
+  not visited.has(@today) and visited.any(at => (at - @today) % 7 == 0)
 }
 
 fn Setting.day_meant(self, spot: Spot, pointed_at: [Size]) -> Size? {
