@@ -7,6 +7,17 @@ A tour brochure editor that keeps phrases like "tomorrow", "our second night" an
     stet test           # runs the tests
     stet release        # writes the site to site/dist
 
+## Open questions for the owner
+
+Each of these can put something untrue in a brochure. The page does as it says here until you decide.
+
+1. **Should a weekday be held when a date is near it in another form?** "Monday morning, 10 May", "Monday (10 May)" and "Monday 10/5" get a new weekday and keep the old date. "Tomorrow, 11 May, we rest" keeps its date too. They could be flagged instead.
+2. **Should words that are wrong as they're typed be flagged, and not rewritten?** A rewrite puts stale prose right, but makes a wrong guess false. "A two-day tour of the Lakes" becomes "an eight-day tour", "a surprise for our last night in Bath" becomes tonight's, and "return to our hotel" after checking in becomes "arrive at". Each is shown in yellow, and can be unlinked.
+3. **Should "our first of three nights" become "our only night here"?** It becomes "our only night", which a guest may take for the whole tour's.
+4. **Should a time answer for every sight in its sentence?** It follows one. "Tomorrow we see the castle and the garden" isn't flagged if the garden is listed on another day, and "yesterday we saw" them only if the garden then lies ahead or is dropped.
+5. **Should the writer be able to say that a phrase isn't a look back?** "The house where he was born is ours on Friday" is taken for one and flagged. It can only be reworded or unlinked, since "Link to" never turns a look back around.
+6. **Should more be checked?** A day's title isn't, nor "OUR LAST NIGHT IN BATH IS FREE" in capitals, nor a look back with no time and an unknown verb, such as "we went to the gorge".
+
 ## Using it
 
 - **Reshuffle.** Drag a day along the route, set it aside for another season, or change the departure. While you hold a day, the threads and badges beside the route show what dropping it would do.
@@ -29,11 +40,11 @@ A tour brochure editor that keeps phrases like "tomorrow", "our second night" an
 | we **return to Bath**, or **to our hotel** | whether we've been there | we arrive in Bath |
 | we **leave Bath** | where we woke | a flag if that's somewhere else |
 
-It reads English, by patterns. **Words with no underline aren't checked,** and that includes a date with no weekday, such as "12 May", any town or sight that no day lists, and a town or hotel that runs on into a word with a capital, as in "OUR LAST NIGHT IN BATH IS FREE". What a phrase is about is a guess from its sentence, so look at the links in prose that you paste in.
+It reads English, by patterns. **Words with no underline aren't checked,** and that includes a date with no weekday, such as "12 May", any town or sight that no day lists, and a town or hotel that runs on into a word with a capital, as in "OUR LAST NIGHT IN BATH IS FREE". So that it isn't rewritten, there's no link in "on five nights of the tour", "a one-day trip", "a memorable last night" or "built in three days" either. What a phrase is about is a guess from its sentence, so look at the links in prose that you paste in.
 
 ### Markets and opening days
 
-A weekday that you typed is never rewritten if its sentence has any of the words *market, markets, open, opens, opening, closed, closes* or *shut*. "Market town" and "market towns" don't count. Where another weekday would be rewritten, this one is flagged, for you to reword or unlink. "Closed on Monday" has no link at all.
+A weekday that you typed is never rewritten if its sentence has any of the words *market, markets, open, opens, opening, closed, closes* or *shut*. "Market town" and "market towns" don't count. Where another weekday would be rewritten, this one is flagged, for you to reword or unlink. "Closed on Monday" has no link at all. The common feast days, such as "Shrove Tuesday", are held in the same way.
 
 The rule goes by those words alone. So "On Friday we cross open moorland" is flagged though it's only a plan, and "The ferry only sails on Friday" is still rewritten, unless you pick "This only happens on a Friday" from its menu. A sentence runs on past the full stops in "9.30", "5 p.m." and "Dr. Johnson", and past any that's followed by a small letter or a digit.
 
@@ -49,25 +60,25 @@ Other forms aren't read as dates, so the weekday alone is linked, and may be rew
 
 These are proved, for any tour and any order of days. The standards that they're proved against are written out by themselves: what makes a phrase true in rules/truth.stet, what its words say in english/phrasebook.stet, what's still to come in rules/warnings.stet, and what's pinned in english/pins.stet.
 
-1. **Every linked phrase agrees with the current order of days, or is flagged.** A flagged phrase keeps the writer's words. A true phrase is never flagged or rewritten, and one that only needs a new count or weekday is rewritten and not flagged, except under rule 6.
+1. **Every linked phrase agrees with the current order of days, or is flagged.** A flagged phrase keeps the writer's words. A phrase that's true of what it's linked to is never flagged or rewritten, and one that only needs a new count or weekday is rewritten and not flagged, except under rule 6.
 2. **A rewrite's words say what's now true:** the right count, rank, weekday or verb. It answers the same question as before, and changes no other text.
 3. **A linked look back at a visit that now lies ahead is always flagged,** and never rewritten. No linked look back at a sight goes unflagged unless an earlier day visits that sight.
     - It's still flagged after a rewrite is accepted, a day is added, a stray date is tied, other words are linked, a weekday is held or set free, or the tour is opened.
     - "Link to" leaves it a look back, and only moves it to something that's behind us.
-    - Typing keeps a link that the day began with if each key leaves alone all the text before its end, or all the text after its start, and the phrase is still guessed to mean what it did. When one of two like passages is deleted, the first one's link may be the one that stays. Otherwise the phrase is guessed afresh. Making and comparing those guesses is only tested.
+    - Typing keeps a link that the day began with if each key leaves alone all the text before its end, or all the text after its start, and the phrase is still guessed to mean what it did. When one of two like passages is deleted, the first one's link may be the one that stays. Making and comparing those guesses is only tested.
 4. **Nights counted across all hotels equal the tour's overnight stops.** Each overnight stop is in exactly one booking, at its own hotel. Nights in a row at one hotel are one booking, and the bookings are in the order of the route.
-5. **A morning that names a town is flagged just when the day before ended somewhere else,** or for day 1, when the tour sets out from somewhere else. So is a missing hotel between two days, and a hotel on the last.
+5. **A day that has a "Starts in" is flagged just when the day before ended somewhere else,** or for day 1, when the tour sets out from somewhere else. So is a missing hotel between two days, and a hotel on the last.
 6. **A pinned phrase is never given a new weekday.** It's pinned just when a date is found after it, or it's a weekday and one of the eight market words is found in its sentence. Nothing is pinned on a day whose text has no digit and none of those words in plain letters.
 7. **A weekday that's linked with its date is never rewritten,** and is flagged unless every written part agrees with its day on the calendar.
-8. **Links never change the text.** Typing saves just what was typed. Linking, relinking, unlinking, tying and opening a tour leave every day's text as it was, and accepting saves just what was shown. Linking keeps the links that were there, and what was unlinked stays unlinked.
-9. A day that's moved lands where it's put, the others keep their order, and none is lost, repeated or changed. Updating or deleting a day touches no other. Weekdays agree with the calendar.
+8. **Links never change the text.** Typing saves just what was typed. Linking, relinking, unlinking, tying and opening a tour leave every day's saved text as it was, and accepting saves just what was shown. Linking keeps the links that were there, and doesn't touch what was unlinked.
+9. A day that's moved lands where it's put, the others keep their order, and none is lost, repeated or changed. Updating or deleting a day touches no other. A new day goes last, unless it's an extra night before the journey home. Weekdays agree with the calendar.
 
 The proofs start from the links that were made, end at a phrase's own words, and say nothing of a call that panics. These are only tested:
 
-- Finding phrases in prose, and guessing what they're about. So a look back that's never linked, or is linked to the wrong thing, is outside rule 3. Random runs of edits check six look backs against the words that a guest would read.
+- Finding phrases in prose, and guessing what they're about. So a look back that's never linked, or is linked to the wrong thing, is outside rule 3, and a wrong link can make a true sentence false without breaking rule 1. Random runs of edits check six look backs against the words that a guest would read.
 - Splitting text into words and sentences, and reading dates. Rule 6 takes those as they're found.
 - How a rewrite sits in its sentence: its capitals, its apostrophe and any "on". Each kind is read back from its sentence, before and after it's accepted.
-- That a cut and pasted sentence keeps its links.
+- That a cut and pasted sentence keeps its links, and that a phrase which you unlinked, held or set free stays so as you type around it.
 - Reading a saved tour's JSON, and what the dates and counts of an earlier release become.
 - Comparing names, which ignores case and accents.
 - That the page calls these rules, and all that it draws, saves, undoes, copies and prints. A flag's note is tested to be visible, on the screen and in print, but no test looks at colors.
@@ -78,11 +89,14 @@ That no two days share an id is proved of every change, and checked at run time 
 
 - A look *ahead* at something that's now behind is flagged too, since its tense is just as wrong.
 - "Our second night in Bath" counts every night in Bath, even over two stays. "Three nights in Bath" is the length of one unbroken stay. With no town, "our second night" counts the whole tour, unless it's only true of the town when it's typed.
-- A weekday with no date that's a week or more away is flagged, since a reader would take it for the nearer one.
+- A night is taken for tonight's, unless its words are true of another night and the sentence points there, as in "on our last night we dine out" or "the pub we enjoyed on our first night".
+- A weekday with no date that's a week or more away is flagged, since a reader would take it for the nearer one. So is "next Monday" on a Monday.
 - A date that agrees with its day is still flagged if it looks back at a day that's no longer behind us, since rule 3 comes first. It looks back if it's in the past tense, or was written about an earlier day. A date that looks ahead is true from either side.
 - In "the castle we saw yesterday", the time follows the castle, even if the sentence also names a visit that really was yesterday.
 - In "the castle we saw" or "we saw the castle", the verb is flagged if the castle is still to come and nothing else in the sentence is flagged for it. That's so even if the sentence's time is linked to something else.
-- "Link to" only offers a look back the earlier days. If a phrase was wrongly taken for one, unlink it and link it again, and it's guessed afresh.
+- In "we saw the baths, the abbey and the castle", each sight is followed, and flagged if it's still to come.
+- A time that's written before its sight is listed follows that sight once it is, unless its day is set aside just then, or it's already flagged for the day that it followed.
+- "Link to" only offers a look back the earlier days. Unlinking a phrase and linking it again guesses it afresh, from the route as it is now.
 - A date that no day has is flagged until a new departure or a longer route gives it one, and follows that day from then on.
 - "Today is Friday 14 May" is about this day, whichever day has that date.
 - "Until tomorrow, 11 May" is flagged where it would have become "until Wednesday, 11 May".
