@@ -231,7 +231,8 @@ const fragments: List<Text> = [
   "the castle ", "we saw ", "yesterday", "tomorrow ", "’s ", "our ", "last ", "night ", "in ",
   "Bath", ", ", ". ", "two", "-night ", "stay ", "nights ", "return to ", "on ", "Friday ", "Môn ",
   "a ", "first of ", "days ", "ago", "Stonehenge ", "and ", "after ", "leave ", "day ", "\n",
-  "market", " ", "14", "th ", "May ", "the ", "2027",
+  "market", " ", "14", "th ", "May ", "the ", "2027", "next ", "the garden", "was ", "where ",
+  "to ",
 ]
 
 type Picks = List<u8> where it.size <= 80
