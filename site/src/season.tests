@@ -5,6 +5,7 @@ import time
 import ./english/draft { Draft }
 import ./english/linking { link_tour }
 import ./english/reopening { read_tour }
+import ./rules/calendar { Weekday }
 import ./rules/fixtures { five_days }
 import ./rules/names { Name }
 import ./rules/placing
@@ -162,5 +163,59 @@ test "whatever is done to the tour, a look back with no flag gives the castle's 
     text = text_of(proofread(tour)[today_in(tour)].pieces())
     seen_on = castle_day(tour) else panic("it's been seen")
     expect true_words(tour, form, seen_on).any(words => text.lower_ascii().contains(words))
+  }
+}
+
+// Each has a gap for a count or a weekday, which `true_filling` works out from the route.
+const statements: List<Text> = [
+  "We begin our _-day tour.",
+  "We settle in for _.",
+  "It is _.",
+  "We saw Stonehenge on day _.",
+]
+
+fn nights(count: Int) -> Text {
+  if count == 1 { "1 night" } else { "{count} nights" }
+}
+
+// It's none if no words would make the statement true.
+fn true_filling(tour: Tour, form: Size) -> Text? {
+  today = today_in(tour)
+  is_elsewhere = tour.days.map(day => day.hotel.text != "The Crescent")
+  match form {
+    0 => "{tour.days.size}"
+    1 => nights(
+      (is_elsewhere[today..].find(true) else tour.days.size - today)
+        + (is_elsewhere[..today].reversed().find(true) else today)
+    )
+    2 => Weekday.all[(try tour.departs.plus_days(today)).weekday() - 1].label
+    else => "{(try tour.days[..today].find_where(day => day.id == 1)) + 1}"
+  }
+}
+
+test "words stay as typed and flagged until they've been true, and are then kept true" (
+  steps: Steps,
+  number: u8,
+) {
+  (form, count) = (each(0..statements.size), Int(number) % 3 + 1)
+  typed = [Text("{count + 4}"), nights(count), Weekday.all[count + 2].label, "{count}"][form]
+  var tour = written(statements[form].replace("_", typed)), has_been_true = false
+  for step in [Step.accept] + steps {
+    // A relink or a new clause may change what the statement is about.
+    if step is :relink(_)
+        or (step is :type_around(text) and pick(retypings, text).contains("CLAUSE")) {
+      continue
+    }
+
+    take_step(edit tour, step)
+    truth = true_filling(tour, form)
+    if truth == typed { has_been_true = true }
+    shown = text_of(proofread(tour)[today_in(tour)].pieces())
+    expect is_flagged(tour) == (not has_been_true or truth is none)
+    if not has_been_true {
+      expect shown.contains(statements[form].replace("_", typed))
+    } else if truth is some(words) {
+      expect shown.contains(statements[form].replace("_", words))
+    }
   }
 }

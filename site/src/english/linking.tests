@@ -1,5 +1,6 @@
 import ../rules/fixtures { five_days }
 import ../rules/names { Name }
+import ../rules/proofread { proofread }
 import ../rules/prose { text_of }
 import ../rules/tour { Day }
 
@@ -243,6 +244,14 @@ test "linking never changes the text, and a second pass changes nothing" (picks:
   linked = link_day(tour, today, [:words(text)])
   expect text_of(linked) == text
   expect link_day(tour, today, linked) == linked
+}
+
+test "whatever is typed is shown as typed, until the tour changes" (picks: Picks, day: u8) {
+  text = picks.map(pick => fragments[Int(pick) % fragments.size]).join("")
+  var tour = five_days()
+  today = Int(day) % 5
+  tour.set_prose(today, link_day(tour, today, [:words(text)]))
+  expect text_of(proofread(tour)[today].pieces()) == text
 }
 
 test "a day of six thousand words is linked" {
