@@ -12,11 +12,10 @@ A tour brochure editor that keeps phrases like "tomorrow", "our second night" an
 Each of these can put something untrue in a brochure. The page does as it says here until you decide.
 
 1. **Should a weekday be held when a date is near it in another form?** "Monday morning, 10 May", "Monday (10 May)" and "Monday 10/5" get a new weekday and keep the old date. "Tomorrow, 11 May, we rest" keeps its date too. They could be flagged instead.
-2. **Should words that are wrong as they're typed be flagged, and not rewritten?** A rewrite puts stale prose right, but makes a wrong guess false. "A two-day tour of the Lakes" becomes "an eight-day tour", "a surprise for our last night in Bath" becomes tonight's, and "return to our hotel" after checking in becomes "arrive at". Each is shown in yellow, and can be unlinked.
-3. **Should "our first of three nights" become "our only night here"?** It becomes "our only night", which a guest may take for the whole tour's.
-4. **Should a time answer for every sight in its sentence?** It follows one. "Tomorrow we see the castle and the garden" isn't flagged if the garden is listed on another day, and "yesterday we saw" them only if the garden then lies ahead or is dropped.
-5. **Should the writer be able to say that a phrase isn't a look back?** "The house where he was born is ours on Friday" is taken for one and flagged. It can only be reworded or unlinked, since "Link to" never turns a look back around.
-6. **Should more be checked?** A day's title isn't, nor "OUR LAST NIGHT IN BATH IS FREE" in capitals, nor a look back with no time and an unknown verb, such as "we went to the gorge".
+2. **Should "our first of three nights" become "our only night here"?** It becomes "our only night", which a guest may take for the whole tour's.
+3. **Should a time answer for every sight in its sentence?** It follows one. "Tomorrow we see the castle and the garden" isn't flagged if the garden is listed on another day, and "yesterday we saw" them only if the garden then lies ahead or is dropped.
+4. **Should the writer be able to say that a phrase isn't a look back?** "The house where he was born is ours on Friday" is taken for one and flagged. It can only be reworded or unlinked, since "Link to" never turns a look back around.
+5. **Should more be checked?** A day's title isn't, nor "OUR LAST NIGHT IN BATH IS FREE" in capitals, nor a look back with no time and an unknown verb, such as "we went to the gorge".
 
 ## Using it
 
@@ -42,6 +41,12 @@ Each of these can put something untrue in a brochure. The page does as it says h
 
 It reads English, by patterns. **Words with no underline aren't checked,** and that includes a date with no weekday, such as "12 May", any town or sight that no day lists, and a town or hotel that runs on into a word with a capital, as in "OUR LAST NIGHT IN BATH IS FREE". So that it isn't rewritten, there's no link in "on five nights of the tour", "a one-day trip", "a memorable last night" or "built in three days" either. What a phrase is about is a guess from its sentence, so look at the links in prose that you paste in.
 
+### Words that have never been true
+
+The page can't tell a wrong guess from stale prose, so only words that have been true are rewritten. A phrase that's untrue when it's linked, such as "a two-day tour of Snowdonia", keeps your words and is flagged. Where it would have been rewritten, its note shows the new words, with a button that puts them in. Once it's true, by that button, a new link or a change to the tour, the flag goes, and from then on it's rewritten like any other. Phrases in tours that were saved by an earlier release count as having been true.
+
+**A wrong guess that happens to be true is still followed.** If your tour is ever two days long, even for one step, "a two-day tour of Snowdonia" grows with it from then on. So unlink a phrase that isn't about the tour.
+
 ### Markets and opening days
 
 A weekday that you typed is never rewritten if its sentence has any of the words *market, markets, open, opens, opening, closed, closes* or *shut*. "Market town" and "market towns" don't count. Where another weekday would be rewritten, this one is flagged, for you to reword or unlink. "Closed on Monday" has no link at all. The common feast days, such as "Shrove Tuesday", are held in the same way.
@@ -60,7 +65,7 @@ Other forms aren't read as dates, so the weekday alone is linked, and may be rew
 
 These are proved, for any tour and any order of days. The standards that they're proved against are written out by themselves: what makes a phrase true in rules/truth.stet, what its words say in english/phrasebook.stet, what's still to come in rules/warnings.stet, and what's pinned in english/pins.stet.
 
-1. **Every linked phrase agrees with the current order of days, or is flagged.** A flagged phrase keeps the writer's words. A phrase that's true of what it's linked to is never flagged or rewritten, and one that only needs a new count or weekday is rewritten and not flagged, except under rule 6.
+1. **Every linked phrase agrees with the current order of days, or is flagged.** A flagged phrase keeps the writer's words. A phrase that's true of what it's linked to is never flagged or rewritten, and one that only needs a new count or weekday is rewritten and not flagged, except under rules 6 and 10.
 2. **A rewrite's words say what's now true:** the right count, rank, weekday or verb. It answers the same question as before, and changes no other text.
 3. **A linked look back at a visit that now lies ahead is always flagged,** and never rewritten. No linked look back at a sight goes unflagged unless an earlier day visits that sight.
     - It's still flagged after a rewrite is accepted, a day is added, a stray date is tied, other words are linked, a weekday is held or set free, or the tour is opened.
@@ -72,10 +77,11 @@ These are proved, for any tour and any order of days. The standards that they're
 7. **A weekday that's linked with its date is never rewritten,** and is flagged unless every written part agrees with its day on the calendar.
 8. **Links never change the text.** Typing saves just what was typed. Linking, relinking, unlinking, tying and opening a tour leave every day's saved text as it was, and accepting saves just what was shown. Linking keeps the links that were there, and doesn't touch what was unlinked.
 9. A day that's moved lands where it's put, the others keep their order, and none is lost, repeated or changed. Updating or deleting a day touches no other. A new day goes last, unless it's an extra night before the journey home. Weekdays agree with the calendar.
+10. **Only words that count as having been true are rewritten.** The others are flagged, with an offer of words that meet rule 2, and taking the offer saves just those. Linking a day counts each phrase that's true then, and no other that wasn't counted before. That the page links after every step, and that the count lasts through typing and saving, is only tested.
 
 The proofs start from the links that were made, end at a phrase's own words, and say nothing of a call that panics. These are only tested:
 
-- Finding phrases in prose, and guessing what they're about. So a look back that's never linked, or is linked to the wrong thing, is outside rule 3, and a wrong link can make a true sentence false without breaking rule 1. Random runs of edits check six look backs against the words that a guest would read.
+- Finding phrases in prose, and guessing what they're about. So a look back that's never linked, or is linked to the wrong thing, is outside rule 3, and a wrong link that has once been true can make a true sentence false without breaking rule 1. Random runs of edits check six look backs against the words that a guest would read.
 - Splitting text into words and sentences, and reading dates. Rule 6 takes those as they're found.
 - How a rewrite sits in its sentence: its capitals, its apostrophe and any "on". Each kind is read back from its sentence, before and after it's accepted.
 - That a cut and pasted sentence keeps its links, and that a phrase which you unlinked, held or set free stays so as you type around it.
@@ -95,8 +101,9 @@ That no two days share an id is proved of every change, and checked at run time 
 - In "the castle we saw yesterday", the time follows the castle, even if the sentence also names a visit that really was yesterday.
 - In "the castle we saw" or "we saw the castle", the verb is flagged if the castle is still to come and nothing else in the sentence is flagged for it. That's so even if the sentence's time is linked to something else.
 - In "we saw the baths, the abbey and the castle", each sight is followed, and flagged if it's still to come.
-- A time that's written before its sight is listed follows that sight once it is, unless its day is set aside just then, or it's already flagged for the day that it followed.
-- "Link to" only offers a look back the earlier days. Unlinking a phrase and linking it again guesses it afresh, from the route as it is now.
+- A time that's written before its sight is listed follows that sight once it is, unless its day is set aside just then, or it's already flagged for the day that it followed. It has to be true of the sight before it's rewritten, so the brochure reads the same whichever came first.
+- "Link to" only offers a look back the earlier days. Unlinking a phrase and linking it again guesses it afresh, from the route as it is now, and forgets that it was ever true. A phrase that has been true is rewritten to suit what you pick in "Link to".
+- Words aren't made true by a day that you're still holding, or by a town or hotel that's half typed. Undoing the step that made them true brings back their flag.
 - A date that no day has is flagged until a new departure or a longer route gives it one, and follows that day from then on.
 - "Today is Friday 14 May" is about this day, whichever day has that date.
 - "Until tomorrow, 11 May" is flagged where it would have become "until Wednesday, 11 May".

@@ -1,11 +1,11 @@
 // Ordinary brochure prose that only resembles a phrase. It must come through any reshuffle as it
-// was written.
+// was written, and with no offer of other words.
 import ./english/linking { link_tour }
-import ./rules/fixtures { five_days }
+import ./rules/fixtures { five_days, text_with_offers }
 import ./rules/proofread { proofread }
-import ./rules/prose { text_of }
 
-// Writes a text on day 2, which has that id, and gives what's shown there after some changes.
+// Writes a text on day 2, which has that id, and gives what's shown or offered there after some
+// changes.
 fn shown_after(text: Str, moves: [(u8, u8)], days_later: Int) -> Text {
   var tour = five_days()
   tour.set_prose(1, [:words(text)])
@@ -16,7 +16,7 @@ fn shown_after(text: Str, moves: [(u8, u8)], days_later: Int) -> Text {
     link_tour(edit tour)
   }
 
-  text_of(proofread(tour)[tour.position_of(2) else panic("it's never set aside")].pieces())
+  text_with_offers(proofread(tour)[tour.position_of(2) else panic("it's never set aside")])
 }
 
 test "a promise, a side trip and a feast day keep their words" {
@@ -67,7 +67,7 @@ test "no order of days or departure changes a lookalike" (moves: Moves, days_lat
   }
 }
 
-test "the phrases that they resemble are still rewritten" {
+test "the phrases that they resemble still get new words" {
   (text, shown) = each(
     ("We dine on all three nights of the tour.", "We dine on all four nights of the tour."),
     ("Enjoy our epic six-day journey.", "Enjoy our epic five-day journey."),

@@ -4,6 +4,7 @@ import ./english/passage { Passage }
 import ./english/places { Places }
 import ./english/spots { find_spots }
 import ./rules/calendar { Departure, Weekday, date_at }
+import ./rules/fixtures { text_with_offers }
 import ./rules/proofread { Proof, proofread }
 import ./rules/prose { text_of }
 
@@ -101,7 +102,7 @@ test "a weekday in a sentence about markets reads as typed, and is flagged where
   shown = proof_of(shuffled(moves, delay, tour: with_text(today, fact)), today) else return
   other =
     proof_of(shuffled(moves, delay, tour: with_text(today, plan)), today) else panic("it's there")
-  expect text_of(shown.pieces()) == fact
+  expect text_of(shown.pieces()) == fact and text_with_offers(shown) == fact
   expect shown.spans.map(span => span.status is :flagged(_))
     == other.spans.map(span => span.status != :as_written)
 }

@@ -1,7 +1,7 @@
 // A day's prose while it's being typed. The links that it began with are carried along through the
 // edits, and the rest are guessed afresh at every key, since half a sentence is a poor guide.
 import ../rules/meaning { Meaning }
-import ../rules/prose { Phrase, Piece, is_marked, spelled }
+import ../rules/prose { Phrase, Piece, has_link, is_marked, spelled }
 import ../rules/tour { Tour }
 import ./linking { guessed, link_day }
 import ./marked { Mark, Marked, is_at }
@@ -129,7 +129,7 @@ pub fn Draft.pieces(self, tour: Tour, today: Size) -> List<Piece> {
       and guessed(tour, today, @text) returns after {
     every index, mark in @original.marks {
       if @starts[index] is some(start) and still_reads(mark, before, start, after) returns true {
-        result.has(mark.piece)
+        has_link(result, mark.piece)
       }
     }
   }

@@ -44,6 +44,7 @@ pub fn flag(tour: Tour, today: Size, meaning: Meaning, problem: Problem) -> Text
     }
     :town_not_reached => "{day} doesn’t go there."
     :wakes_elsewhere => "{day} begins {in_town(wakes_in(tour, position).text)}."
+    :never_true(offer) => "This doesn’t fit the tour, where it would be “{offer.text()}”."
   }
 }
 

@@ -1,10 +1,12 @@
-// Links the phrases in a day's prose that aren't linked yet. Existing links are never changed.
-import ../rules/judge { judge, locate }
+// Links the phrases in a day's prose that aren't linked yet. Existing links keep their words and
+// their meanings.
+import ../rules/judge { holds, judge, locate }
 import ../rules/meaning { Meaning, Saying, Target, side_of }
-import ../rules/prose { Phrase, Piece, keeps_links, spelled }
+import ../rules/prose { Phrase, Piece, is_marked, keeps_links, spelled }
 import ../rules/tour { Tour, differs_in_prose_alone }
 import ../rules/warnings { keeps_warnings }
 import ./marked { Marked }
+import ./noting { noted }
 import ./places { Mention }
 import ./possessives
 import ./spots { Spot, find_spots }
@@ -16,6 +18,30 @@ pub fn link_day(tour: Tour, today: Size, pieces: [Piece]) -> List<Piece> {
   claim spelled(result) == spelled(pieces)
   claim keeps_links(pieces, result)
 
+  // Words that are true count as having been so, and no others do unless they did already.
+  claim every piece in result {
+    if piece is :phrase(phrase) {
+      if holds(tour, today, phrase.meaning) {
+        phrase.has_been_true
+      } else {
+        not phrase.has_been_true or pieces.has(piece)
+      }
+    }
+  }
+
+  noted(tour, today, with_new_links(tour, today, pieces))
+}
+
+fn with_new_links(tour: Tour, today: Size, pieces: [Piece]) -> List<Piece> {
+  claim spelled(result) == spelled(pieces)
+  claim every piece in pieces {
+    if is_marked(piece) { result.has(piece) }
+  }
+
+  claim every piece in result {
+    if counts_as_true(piece) { pieces.has(piece) }
+  }
+
   marked = Marked.of(pieces)
   var linker = Linker { setting: Setting(tour, today, marked.text), marked }
   spec begun = linker.marked
@@ -23,19 +49,19 @@ pub fn link_day(tour: Tour, today: Size, pieces: [Piece]) -> List<Piece> {
 
   // The phrases that say when go first, since in "tomorrow we return to Bath" the rest go by them.
   for spot in spots.filter(spot => spot.says.tells_when()) {
-    invariant linker.marked.extends(begun)
+    invariant adds_guesses(begun, linker.marked)
 
     linker.add(spot, linker.setting.timed_meaning(spot) else continue)
   }
 
   for spot in spots.filter(spot => not spot.says.tells_when()) {
-    invariant linker.marked.extends(begun)
+    invariant adds_guesses(begun, linker.marked)
 
     linker.add(spot, linker.untimed_meaning(spot) else continue)
   }
 
   for spot in spots.filter(spot => spot.side == :back) {
-    invariant linker.marked.extends(begun)
+    invariant adds_guesses(begun, linker.marked)
 
     linker.link_listed(spot)
   }
@@ -44,9 +70,18 @@ pub fn link_day(tour: Tour, today: Size, pieces: [Piece]) -> List<Piece> {
   linker.marked.pieces()
 }
 
+spec fn counts_as_true(piece: Piece) -> Bool { piece is :phrase(phrase) and phrase.has_been_true }
+
+// Whether it has all of an earlier one's marks, and no others that count as having been true.
+spec fn adds_guesses(earlier: Marked, later: Marked) -> Bool {
+  later.extends(earlier) and every mark in later.marks {
+    if counts_as_true(mark.piece) { earlier.marks.has(mark) }
+  }
+}
+
 // The links that a text would get if it were typed now.
 pub fn guessed(tour: Tour, today: Size, text: Str) -> Marked {
-  Marked.of(link_day(tour, today, [:words(text)]))
+  Marked.of(with_new_links(tour, today, [:words(text)]))
 }
 
 pub fn link_tour(edit tour: Tour) {
@@ -64,7 +99,7 @@ pub fn link_tour(edit tour: Tour) {
 }
 
 fn Linker.add(edit self, spot: Spot, meaning: Meaning) {
-  claim @marked.extends(old @marked)
+  claim adds_guesses(old @marked, @marked)
 
   (text, tokens) = (@setting.passage.text, @setting.passage.tokens)
   (start, end) = (tokens[spot.first].start, tokens[spot.end - 1].end)
@@ -75,6 +110,7 @@ fn Linker.add(edit self, spot: Spot, meaning: Meaning) {
     tail: text[words_end..end],
     grammar: spot.grammar,
     meaning,
+    has_been_true: false,
   }
 
   @marked.add(start, :phrase(possessives.with_ending(@setting.passage, start, phrase)))
@@ -242,7 +278,7 @@ fn Linker.is_bound_by(self, spot: Spot, time: Linked) -> Bool {
 // "We saw Stonehenge and Conwy Castle" looks back at two days, and one phrase can only follow one.
 // The other visits' names become links of their own.
 fn Linker.link_listed(edit self, verb: Spot) {
-  claim @marked.extends(old @marked)
+  claim adds_guesses(old @marked, @marked)
 
   for mention in @setting.listed_after(verb.first) {
     if not @has_look_back_at(mention) { @link_name(mention) }
@@ -251,7 +287,7 @@ fn Linker.link_listed(edit self, verb: Spot) {
 
 // So does any other name in a sentence that looks back, if its visit is behind us.
 fn Linker.link_other_looks_back(edit self) {
-  claim @marked.extends(old @marked)
+  claim adds_guesses(old @marked, @marked)
 
   for mention in copy @setting.mentions {
     is_earlier = mention.position is some(at) and at < @setting.today
@@ -267,7 +303,7 @@ fn Linker.link_other_looks_back(edit self) {
 }
 
 fn Linker.link_name(edit self, mention: Mention) {
-  claim @marked.extends(old @marked)
+  claim adds_guesses(old @marked, @marked)
 
   meaning = Meaning { about: visit_target(mention), side: :back, says: :some_time }
   @add(Spot(mention.at, mention.end, :some_time), meaning)

@@ -20,7 +20,7 @@ fn links_in(tour: Tour, day: Size, text: Str) -> List<Text> {
 
     state = match judge(tour, day - 1, phrase.meaning) {
       :agrees => ""
-      :rewrite(_) => " (rewritten)"
+      :rewrite(_) => " (new words)"
       :flag(_) => " (flagged)"
     }
 
@@ -36,12 +36,12 @@ test "a time is linked to the visit that its sentence names" {
   expect links(3, "Today we see the castle. Today is fine.") == ["Today: Conwy Castle"]
 }
 
-test "a time that's wrong when it's typed is rewritten or flagged" {
-  expect links(5, "Conwy Castle, which we saw yesterday") == ["yesterday: Conwy Castle (rewritten)"]
+test "a time that's wrong when it's typed needs new words, or is flagged" {
+  expect links(5, "Conwy Castle, which we saw yesterday") == ["yesterday: Conwy Castle (new words)"]
   expect links(2, "The castle we saw yesterday") == ["yesterday: Conwy Castle (flagged)"]
   expect links(1, "On Wednesday we saw the castle") == ["Wednesday: Conwy Castle (flagged)"]
-  expect links(1, "Tomorrow we sleep in Conwy") == ["Tomorrow: day 3 (rewritten)"]
-  expect links(3, "It is Friday.") == ["Friday: today (rewritten)"]
+  expect links(1, "Tomorrow we sleep in Conwy") == ["Tomorrow: day 3 (new words)"]
+  expect links(3, "It is Friday.") == ["Friday: today (new words)"]
   expect links(5, "We rest tomorrow.") == ["tomorrow: nothing (flagged)"]
 }
 
@@ -99,7 +99,7 @@ test "nights and towns are about today, unless the sentence says otherwise" {
     == ["our second night in Bath: the day before", "leave Bath: today"]
   expect links(3, "We save the spa for our last night in Bath.")
     == ["our last night in Bath: day 4"]
-  expect links(2, "It is our last night in Bath.") == ["our last night in Bath: today (rewritten)"]
+  expect links(2, "It is our last night in Bath.") == ["our last night in Bath: today (new words)"]
 }
 
 test "a time in another clause doesn't hide a look back at a later visit" {
@@ -137,7 +137,7 @@ test "a time is for what was seen then, though another visit would bear it out" 
     "Yesterday we saw the castle",
   )
   expect links(5, "{text} near the cathedral").map(link => link.lower_ascii())
-    == ["yesterday: conwy castle (rewritten)"]
+    == ["yesterday: conwy castle (new words)"]
   expect links(5, "We saw the castle before yesterday’s cathedral")
     == ["yesterday’s: Wells Cathedral"]
 }
@@ -225,7 +225,7 @@ test "figures of speech and opening hours aren't about the tour" {
 test "a night with no town counts whichever way makes it true" {
   expect links(3, "Our third night") == ["Our third night: today"]
   expect links(3, "Our only night") == ["Our only night: today"]
-  expect links(3, "Our fifth night") == ["Our fifth night: today (rewritten)"]
+  expect links(3, "Our fifth night") == ["Our fifth night: today (new words)"]
 }
 
 const fragments: List<Text> = [

@@ -43,6 +43,8 @@ pub fn Marked.of(pieces: [Piece]) -> Marked {
     if is_marked(piece) { result.has(piece) }
   }
 
+  claim every mark in result.marks { pieces.has(mark.piece) }
+
   var marked = Marked(text_of(pieces)), start: Size = 0
   for at, piece in pieces {
     invariant marked.text == spelled(pieces) and start == spelled(pieces[..at]).size
@@ -108,6 +110,7 @@ pub fn Marked.phrase_at(self, byte: Size) -> Phrase? {
 pub fn Marked.pieces(self) -> List<Piece> {
   claim spelled(result) == @text
   claim every mark in @marks { result.has(mark.piece) }
+  claim every piece in result { piece is :words(_) or @has(piece) }
 
   var pieces = List<Piece>(), at: Size = 0
   for index, mark in @marks {

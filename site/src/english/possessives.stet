@@ -7,7 +7,7 @@ const apostrophes: List<Text> = ["'", "’"]
 // If the phrase that starts at this byte is a count that's possessive, its words take in the
 // ending.
 pub fn with_ending(passage: Passage, start: Size, phrase: Phrase) -> Phrase {
-  claim result.meaning == phrase.meaning
+  claim result == Phrase { ..phrase, words: result.words, tail: result.tail }
 
   words_end = start + phrase.lead.size + phrase.words.size
   next = passage.words_before(words_end)

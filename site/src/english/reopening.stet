@@ -1,11 +1,13 @@
 // Opens a saved tour. It may be from a release whose phrases took in less of the text than they do
-// now, and those are widened. A tour from this release comes back unchanged.
+// now, and those are widened. Then it's linked, as it is after any step, since it may have been
+// saved in the middle of typing.
 import json
 import ../rules/judge { judge }
 import ../rules/meaning { Meaning, Target }
 import ../rules/prose { Phrase, Piece, spelled }
 import ../rules/tour { Day, Tour, has_same_cover }
 import ../rules/warnings { has_look_back, is_to_come, keeps_warnings, looks_back_at }
+import ./linking { link_tour }
 import ./marked { Marked }
 import ./passage { Passage }
 import ./possessives
@@ -19,7 +21,9 @@ pub fn read_tour(saved: Str) -> Tour? {
   }
 
   stored = try json.try_decode<Tour>(saved)
-  updated(stored)
+  var tour = updated(stored)
+  link_tour(edit tour)
+  tour
 }
 
 // Whether it has the same days in the same places, with the same text.

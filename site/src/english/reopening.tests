@@ -1,7 +1,6 @@
 import ../rules/calendar { Weekday }
 import ../rules/fixtures { five_days }
 import ../rules/proofread { proofread }
-import ./linking { link_day }
 
 // Saves the test tour with this prose on day 1, and opens it again.
 fn reopened(prose: [Piece], delay: Int = 0) -> Tour {
@@ -36,6 +35,10 @@ type Picks = List<u8> where it.size <= 40
 
 test "a tour from this release opens just as it was saved" (picks: Picks, delay: u8) {
   text = picks.map(pick => fragments[Int(pick) % fragments.size]).join("")
-  prose = link_day(five_days(), 0, [:words(text)])
-  expect reopened(prose, delay: Int(delay) % 15 - 7).days[0].prose == prose
+  var tour = five_days()
+  tour.set_prose(0, [:words(text)])
+  link_tour(edit tour)
+  tour.departs = tour.departs.plus_days(Int(delay) % 15 - 7) else panic("that's within the year")
+  link_tour(edit tour)
+  expect read_tour(json.encode(tour)) == tour
 }

@@ -1,4 +1,4 @@
-import test_tabs { css, open_tab }
+import test_tabs { open_tab }
 import ./steps { move, phrases, prose, reasons, write }
 
 with test_tabs
@@ -16,13 +16,15 @@ test "a sentence that's typed a key at a time is linked by the whole of it" {
   expect phrases(tab, 6) == ["Yesterday", "Our second night in Conwy"]
 }
 
-test "a wrong phrase is left alone under the caret, and put right afterward" {
+test "a wrong phrase is left alone under the caret, and put right by its note's button" {
   tab = open_tab("/")
   tab.click("Edit day 5")
   tab.type("Day’s text", "We saw Stonehenge yesterday.")
   expect tab.value("Day’s text") == "We saw Stonehenge yesterday."
-  expect tab.texts(css("#day-5 .note li")) == ["yesterday → four days ago"]
-  tab.press("escape")
+  expect reasons(tab, 5) == ["This doesn’t fit the tour, where it would be “four days ago”."]
+  tab.click("Use “four days ago” on day 5")
+  expect tab.value("Day’s text") == "We saw Stonehenge four days ago."
+  tab.click("Done")
   expect prose(tab, 5) == "We saw Stonehenge four days ago."
 }
 

@@ -44,6 +44,10 @@ pub fn add_day() -> Int {
 pub fn delete_day(id: Int) { change(it => it.delete(id)) }
 
 // Each of these changes the piece at `at` in the prose of the day at `today`.
+pub fn accept_offer(today: Size, at: Size) {
+  change(it => revising.accept_offer(edit it, today, at))
+}
+
 pub fn relink(today: Size, at: Size, choice: Choice) {
   change(it => revising.relink(edit it, today, at, choice))
 }

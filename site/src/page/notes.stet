@@ -15,6 +15,15 @@ pub view Notes(proof: Proof) {
         <div class="note flag">
           <b><Icon name={icons.flag}/>"“{phrase.text()}”"</b>
           <p>{explaining.flag(session.tour, proof.position, phrase.meaning, problem)}</p>
+          if problem is :never_true(offer) {
+            <button
+              class="link"
+              aria-label="Use “{offer.text()}” on day {proof.position + 1}"
+              on.click={edits.accept_offer(proof.position, at)}
+            >
+              "Use “{offer.text()}”"
+            </button>
+          }
           <button
             class="link"
             aria-label="Reword “{phrase.text()}” on day {proof.position + 1}"

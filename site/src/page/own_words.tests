@@ -1,6 +1,8 @@
 // Only words that have been true are rewritten. The rest stay as typed, with a flag and an offer.
 import test_tabs { css, open_tab }
-import ./steps { flagged, prose, reasons, rewritten, write }
+import ./steps {
+  first_release_tour, flagged, list_visit, move, paste_in, prose, reasons, rewritten, write,
+}
 
 with test_tabs
 
@@ -59,4 +61,67 @@ test "words that the tour comes to fit lose their flag, and are rewritten from t
   tab.click("Add a day")
   expect prose(tab, 7) == "We settle in for three nights." and flagged(tab).is_empty()
   expect rewritten(tab).has("three nights")
+}
+
+test "a new link makes words true, or else changes what's offered" {
+  tab = open_tab("/")
+  paste_in(tab, 4, "We saw Stonehenge yesterday.")
+  for (choice, flags) in [
+    ("Day 2: The Circus", [offer_of("two days ago")][..]),
+    ("Day 3: Cheddar Gorge", []),
+  ] {
+    tab.click(css("#day-4 .phrase", text: "yesterday"))
+    tab.click("Link to")
+    tab.click(choice)
+    expect prose(tab, 4) == "We saw Stonehenge yesterday." and reasons(tab, 4) == flags
+  }
+
+  move(tab, "Over the Mendips", -1)
+  expect prose(tab, 4) == "We saw Stonehenge two days ago."
+}
+
+test "a time that's true of a sight listed afterward is rewritten from then on" {
+  tab = open_tab("/")
+  paste_in(tab, 1, "Tomorrow we see Ashton Windmill.")
+  list_visit(tab, 2, "Ashton Windmill")
+  move(tab, "Bath on foot", 1)
+  expect prose(tab, 1) == "In two days we see Ashton Windmill."
+}
+
+test "words aren't made true by a day that's only held, or a name that's half typed" {
+  set_time_limit(120s)
+  tab = open_tab("/")
+  paste_in(tab, 4, "We settle in for two nights.")
+  tab.focus("Move Steam through the mountains")
+  for key in ["space", "down", "up", "space"] { tab.press(key) }
+  tab.click("Edit day 6")
+  tab.type("Hotel", "The Harbour Arms")
+  tab.click("Done")
+  expect prose(tab, 4) == "We settle in for two nights." and flagged(tab) == ["two nights"]
+}
+
+test "words that are true when the page is closed in the middle of a name have been true" {
+  tab = open_tab("/")
+  paste_in(tab, 4, "We settle in for two nights.")
+  tab.click("Edit day 6")
+  tab.type("Hotel", "Inn")
+  tab.reload()
+  tab.click("Set aside Towers and terraces")
+  expect prose(tab, 4) == "We settle in for one night."
+}
+
+test "undoing the step that made words true brings back their flag" {
+  tab = open_tab("/")
+  paste_in(tab, 4, "We settle in for two nights.")
+  tab.click(each("Use “three nights” on day 4", "Set aside Towers and terraces"))
+  expect not flagged(tab).has("two nights")
+  tab.click("Undo")
+  expect prose(tab, 4) == "We settle in for two nights." and flagged(tab) == ["two nights"]
+}
+
+test "a phrase that an earlier release saved is rewritten, though it's stale when it's opened" {
+  tab = open_tab("/")
+  tab.store(:local, "tour", first_release_tour.utf8_lossy().replace("2027-05-10", "2027-05-11"))
+  tab.reload()
+  expect prose(tab, 3) == "Wednesday is market day in Wells. We dine out on Thursday."
 }

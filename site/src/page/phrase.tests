@@ -69,6 +69,8 @@ test "an unlinked phrase keeps the writer's words, until it's linked again" {
   expect prose(tab, 5).starts_with("We spend Friday morning") and reasons(tab, 5).is_empty()
   tab.click(phrase_on(5, "Friday"))
   tab.click("Link again")
+  expect prose(tab, 5).starts_with("We spend Friday morning")
+  tab.click("Use “Sunday” on day 5")
   expect prose(tab, 5).starts_with("We spend Sunday morning")
 }
 

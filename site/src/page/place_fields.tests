@@ -104,6 +104,8 @@ test "a time follows its sight, though that's only listed afterward" {
   tab = open_tab("/")
   paste_in(tab, 1, "Tomorrow we see Ashton Windmill.")
   list_visit(tab, 3, "Ashton Windmill")
+  expect prose(tab, 1) == "Tomorrow we see Ashton Windmill." and flagged(tab) == ["Tomorrow"]
+  tab.click("Use “In two days” on day 1")
   expect prose(tab, 1) == "In two days we see Ashton Windmill."
 }
 

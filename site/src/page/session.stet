@@ -35,7 +35,8 @@ pub fn change(make_change: fn(edit Tour), field: Text? = none) {
   has_new_dates = changed.departs != @tour.departs or changed.days.size != @tour.days.size
   if has_new_dates { placing.tie_stray_dates(edit changed) }
 
-  // Any step may leave a look back ahead of its visit, with no link yet to flag it.
+  // Any step may leave a look back ahead of its visit, with no link yet to flag it, or make a
+  // phrase true. A half-typed name doesn't count.
   if field is none { link_tour(edit changed) }
   if @typed_in is none { @history.record(@tour) }
   @typed_in = field

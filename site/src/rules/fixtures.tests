@@ -1,6 +1,7 @@
 // A small tour for tests. It leaves London on Monday 10 May 2027, and its days have the ids 1 to 5.
 import time
 import ./names { Name }
+import ./proofread { Proof }
 import ./tour { Day, Tour }
 
 pub fn day(visits: [Str], ends_in: Str, hotel: Str) -> Day {
@@ -20,4 +21,15 @@ pub fn five_days() -> Tour {
   _ = tour.add(3, day(["Wells Cathedral"], "Bath", "The Crescent"))
   _ = tour.add(4, day([], "London", ""))
   tour
+}
+
+// How a day would read if the writer took every offer in its margin.
+pub fn text_with_offers(proof: Proof) -> Text {
+  proof.spans
+    .map(span => if span.status is :flagged(:never_true(offer)) {
+      offer.text()
+    } else {
+      span.piece.text()
+    })
+    .join("")
 }

@@ -3,6 +3,7 @@ import ./calendar { falls_on, weekday_at }
 import ./meaning { Meaning, Saying, Side, Target, side_of }
 import ./names { Name }
 import ./nights
+import ./prose { Phrase }
 import ./route { wakes_in }
 import ./tour { Day, Tour }
 import ./truth { is_on_side, is_true }
@@ -19,6 +20,7 @@ pub type Problem =
   | no_such_night
   | town_not_reached
   | wakes_elsewhere
+  | never_true(offer: Phrase)  // New words would mend it, but only the writer may put them in.
 
 // Finds the day that a phrase on the day at `today` is about.
 pub fn locate(tour: Tour, today: Size, target: Target) -> Size? {

@@ -32,37 +32,46 @@ pub fn Proof.rewrite_count(self) -> Int { @spans.count(span => span.status is :r
 pub fn Proof.pieces(self) -> List<Piece> { @spans.map(span => span.piece) }
 
 // Every linked phrase agrees with the current order of days, or is flagged in the writer's own
-// words. A rewrite's words say what's now true, and it keeps the phrase's subject and the words
-// around it. Nothing else is touched.
+// words. Only words that have been true are rewritten. Nothing else is touched.
 spec fn is_faithful(tour: Tour, today: Size, saved: Piece, span: Span) -> Bool {
   match (saved, span.piece, span.status) {
-    (:phrase(written), _, :flagged(_)) =>
-      span.piece == saved and not holds(tour, today, written.meaning)
-    (:phrase(written), :phrase(shown), :rewritten(was)) => holds(tour, today, shown.meaning)
-      and reads_as(shown.words, shown.meaning.says)
-      and was == spelling(saved)
-      and truth.is_restatement(written.meaning.says, shown.meaning.says)
-      and shown == Phrase {
-        ..written,
-        words: shown.words,
-        meaning: Meaning { ..written.meaning, says: shown.meaning.says },
+    (:phrase(written), _, :flagged(problem)) => span.piece == saved
+      and not holds(tour, today, written.meaning)
+      and if problem is :never_true(offer) {
+        not written.has_been_true and mends(tour, today, written, offer)
       }
+    (:phrase(written), :phrase(shown), :rewritten(was)) =>
+      written.has_been_true and mends(tour, today, written, shown) and was == spelling(saved)
     (:phrase(written), _, :as_written) =>
       span.piece == saved and holds(tour, today, written.meaning)
     else => saved is not :phrase(_) and span == Span { piece: saved, status: :as_written }
   }
 }
 
-// A pinned phrase is never given a new weekday, and no other is flagged if new words would mend it.
+// New words say what's now true, and keep the phrase's subject and the words around it.
+spec fn mends(tour: Tour, today: Size, written: Phrase, mended: Phrase) -> Bool {
+  holds(tour, today, mended.meaning)
+    and reads_as(mended.words, mended.meaning.says)
+    and truth.is_restatement(written.meaning.says, mended.meaning.says)
+    and mended == Phrase {
+      ..written,
+      words: mended.words,
+      meaning: Meaning { ..written.meaning, says: mended.meaning.says },
+      has_been_true: true,
+    }
+}
+
+// A pinned phrase is never given or offered a new weekday. Any other that new words would mend gets
+// them, or an offer of them.
 spec fn keeps_pins(tour: Tour, today: Size, at: Size, span: Span) -> Bool {
   require today < tour.days.size and at < tour.days[today].prose.size
 
   spec prose = tour.days[today].prose
   match (prose[at], span.piece, span.status) {
+    (_, :phrase(mended), :rewritten(_)) | (_, _, :flagged(:never_true(mended))) =>
+      not pinned_pieces(prose).has(at) or mended.meaning.says is not :weekday(_)
     (:phrase(written), _, :flagged(_)) =>
       pinned_pieces(prose).has(at) or judge(tour, today, written.meaning) is :flag(_)
-    (_, :phrase(shown), :rewritten(_)) =>
-      not pinned_pieces(prose).has(at) or shown.meaning.says is not :weekday(_)
     else => true
   }
 }
@@ -115,9 +124,11 @@ fn read_prose(tour: Tour, today: Size) -> List<Span> {
 }
 
 fn has_new_weekday(span: Span) -> Bool {
-  span.status is :rewritten(_)
-    and span.piece is :phrase(shown)
-    and shown.meaning.says is :weekday(_)
+  match (span.piece, span.status) {
+    (:phrase(mended), :rewritten(_)) | (_, :flagged(:never_true(mended))) =>
+      mended.meaning.says is :weekday(_)
+    else => false
+  }
 }
 
 fn read_piece(tour: Tour, today: Size, piece: Piece, before: [Piece]) -> Span {
@@ -130,8 +141,10 @@ fn read_piece(tour: Tour, today: Size, piece: Piece, before: [Piece]) -> Span {
     :flag(problem) => Span { piece, status: :flagged(problem) }
     :rewrite(says) => {
       words = wording.words_for(says, phrase, text_of(before))
-      shown = Phrase { ..phrase, words, meaning: Meaning { ..phrase.meaning, says } }
-      Span { piece: :phrase(shown), status: :rewritten(phrase.text()) }
+      meaning = Meaning { ..phrase.meaning, says }
+      mended = Phrase { ..phrase, words, meaning, has_been_true: true }
+      if not phrase.has_been_true { return Span { piece, status: :flagged(:never_true(mended)) } }
+      Span { piece: :phrase(mended), status: :rewritten(phrase.text()) }
     }
   }
 }

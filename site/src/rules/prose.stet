@@ -8,7 +8,16 @@ pub type Piece =
 
 // "Our last night in Bath" has the lead "Our ", the words "last night" and the tail " in Bath".
 // Only the words are ever rewritten.
-pub data Phrase { lead: Text, words: Text, tail: Text, grammar: Grammar, meaning: Meaning }
+pub data Phrase {
+  lead: Text,
+  words: Text,
+  tail: Text,
+  grammar: Grammar,
+  meaning: Meaning,
+  // Words that have never been true may be a wrong guess, so they aren't rewritten. Earlier
+  // releases didn't save this, and their phrases count as having been true.
+  has_been_true: Bool = true,
+}
 
 // How a phrase's words sit in their sentence, which any new words have to suit.
 pub type Grammar =
@@ -51,9 +60,19 @@ pub spec fn spelling(piece: Piece) -> [u8] {
 // Whether it's a link, or words that the writer has unlinked. Neither counts if it has no text.
 pub spec fn is_marked(piece: Piece) -> Bool { piece is not :words(_) and spelling(piece).size > 0 }
 
+// Whether two pieces are the same, but for what a link remembers of the tour.
+pub spec fn is_same_link(before: Piece, after: Piece) -> Bool {
+  (:phrase(earlier), :phrase(later)) = (before, after) else return before == after
+  later == Phrase { ..earlier, has_been_true: later.has_been_true }
+}
+
+pub spec fn has_link(prose: [Piece], piece: Piece) -> Bool {
+  any other in prose { is_same_link(piece, other) }
+}
+
 // Whether every link is still there, and all that the writer unlinked is still unlinked.
 pub spec fn keeps_links(before: [Piece], after: [Piece]) -> Bool {
   every piece in before {
-    if is_marked(piece) { after.has(piece) }
+    if is_marked(piece) { has_link(after, piece) }
   }
 }

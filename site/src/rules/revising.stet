@@ -1,5 +1,5 @@
-// What the writer can do to links without typing: accept rewrites, list a sight, or use a phrase's
-// menu.
+// What the writer can do to links without typing: accept rewrites or an offer, list a sight, or use
+// a phrase's menu.
 import ../english/linking { guessed, link_day }
 import ./judge { judge }
 import ./meaning { Meaning, Saying, Target }
@@ -33,6 +33,27 @@ pub fn accept_rewrites(edit tour: Tour, id: Int?) {
   proof prose_alone_keeps_warnings(old tour, tour)
 }
 
+// Puts in the words that are offered for the phrase at `at`, which has never been true.
+pub fn accept_offer(edit tour: Tour, today: Size, at: Size) {
+  require today < tour.days.size and at < tour.days[today].prose.size
+  claim differs_in_prose_alone(tour, old tour) and keeps_warnings(old tour, tour)
+
+  // What's saved is just what was offered, and no other words are touched.
+  claim if proofread(old tour) returns proofs {
+    every position, day in (old tour).days {
+      tour.days[position].prose
+        == if position == today and proofs[today].spans[at].status is :flagged(:never_true(offer)) {
+          day.prose.with_item_at(at, :phrase(offer))
+        } else {
+          day.prose
+        }
+    }
+  }
+
+  :flagged(:never_true(offer)) = proofread(tour)[today].spans[at].status else return
+  replace_piece(edit tour, today, at, :phrase(offer))
+}
+
 pub fn set_visits(edit tour: Tour, id: Int, visits: [Name]) {
   day = tour.day(id) else return
   all_days = tour.days + tour.spare
@@ -42,7 +63,8 @@ pub fn set_visits(edit tour: Tour, id: Int, visits: [Name]) {
 }
 
 // A time that was written before its sight was listed could only be linked to a day. If it would be
-// linked to one of these sights now, it follows that from here on.
+// linked to one of these sights now, it follows that from here on. It may never have been true of
+// the sight, whatever it was of the day.
 fn follow_new_sights(edit tour: Tour, sights: [Name]) {
   claim differs_in_prose_alone(tour, old tour) and keeps_warnings(old tour, tour)
   claim every today, day in tour.days {
@@ -68,7 +90,8 @@ fn following(tour: Tour, today: Size, sights: [Name]) -> List<Piece> {
         and fresh.phrase_at(text_of(prose).size)?.meaning.about is some(about)
         and about is :visit(_, name)
         and sights.any(sight => sight.matches(name)) {
-      prose.push(:phrase(Phrase { ..written, meaning: Meaning { ..written.meaning, about } }))
+      meaning = Meaning { ..written.meaning, about }
+      prose.push(:phrase(Phrase { ..written, meaning, has_been_true: false }))
     } else {
       prose.push(piece)
     }
