@@ -34,6 +34,9 @@ pub type Tour {
   pub departs: Departure,
   pub readonly days: List<Day>,
   pub readonly spare: List<Day>,
+  // Each sight that has been taken off a day, or deleted with one, since prose may still promise
+  // it.
+  pub readonly former_sights: List<Name> = [],
   next_id: Int,
 }
   // Phrases refer to days by id, so no two days share one, and none is ever used again.
@@ -61,6 +64,10 @@ pub fn Tour.position_of(self, id: Int) -> Size? { @days.find_where(day => day.id
 // Finds a day, whether it's on the route or spare.
 pub fn Tour.day(self, id: Int) -> Day? {
   @days.first_where(day => day.id == id) else @spare.first_where(day => day.id == id)
+}
+
+spec fn Tour.has_ever_listed(self, sight: Name) -> Bool {
+  (@days + @spare).any(day => day.has_visit(sight)) or @former_sights.any(it => it.matches(sight))
 }
 
 // Whether two tours have the same title, origin and departure.
@@ -129,12 +136,25 @@ pub fn Tour.update(edit self, take day: Day) {
   claim @days == (old @days).map(other => if other.id == day.id { day } else { other })
   claim @spare == (old @spare).map(other => if other.id == day.id { day } else { other })
   claim has_same_cover(self, old self)
+  claim every sight: Name {
+    if old @has_ever_listed(sight) {
+      @has_ever_listed(sight)
+    } else if @has_ever_listed(sight) {
+      day.has_visit(sight)
+    }
+  }
 
+  replaced = @day(day.id) else return
+  remember(edit @former_sights, replaced.visits.filter(sight => not day.has_visit(sight)))
   if @position_of(day.id) is some(position) {
     @days[position] = day
   } else if @spare.find_where(other => other.id == day.id) is some(position) {
     @spare[position] = day
   }
+}
+
+fn remember(edit known: List<Name>, sights: [Name]) {
+  known += sights.filter(sight => not known.any(other => other.matches(sight)))
 }
 
 pub fn Tour.set_prose(edit self, position: Size, take prose: List<Piece>) {
@@ -157,7 +177,9 @@ pub fn Tour.set_spare_prose(edit self, position: Size, take prose: List<Piece>) 
 pub fn Tour.delete(edit self, id: Int) {
   claim @days == old @days and has_same_cover(self, old self)
   claim @spare == apart_from(id, old @spare)
+  claim every sight: Name { @has_ever_listed(sight) == old @has_ever_listed(sight) }
 
   position = @spare.find_where(day => day.id == id) else return
+  remember(edit @former_sights, @spare[position].visits)
   @spare.remove(position)
 }

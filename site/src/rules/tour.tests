@@ -1,4 +1,5 @@
 import time
+import ./fixtures { five_days }
 
 fn three_days() -> Tour {
   var tour = Tour("Test", "London", time.Date { year: 2027, month: 5, day: 10 })
@@ -40,4 +41,16 @@ test "an update changes one day, in its place" {
   tour.update(Day { id: 2, title: "X" })
   tour.update(Day { id: 9, title: "Y" })
   expect titles(tour.days) == "AXC"
+}
+
+test "a sight that's taken off its day, or deleted with it, is remembered once" {
+  var tour = five_days()
+  for visits in [[Name("Conwy Castle")][..], [Name("bodnant garden")], []] {
+    tour.update(Day { ..tour.days[2], visits })
+  }
+
+  tour.move(1, :spare, 0)
+  tour.delete(1)
+  expect tour.former_sights.map(sight => sight.text)
+    == ["Bodnant Garden", "Conwy Castle", "Stonehenge"]
 }
