@@ -13,9 +13,8 @@ Each of these can put something untrue in a brochure. The page does as it says h
 
 1. **Should a weekday be held when a date is near it in another form?** "Monday morning, 10 May", "Monday (10 May)" and "Monday 10/5" get a new weekday and keep the old date. "Tomorrow, 11 May, we rest" keeps its date too. They could be flagged instead.
 2. **Should "our first of three nights" become "our only night here"?** It becomes "our only night", which a guest may take for the whole tour's.
-3. **Should a time answer for every sight in its sentence?** It follows one. "Tomorrow we see the castle and the garden" isn't flagged if the garden is listed on another day, and "yesterday we saw" them only if the garden then lies ahead or is dropped.
-4. **Should the writer be able to say that a phrase isn't a look back?** "The house where he was born is ours on Friday" is taken for one and flagged. It can only be reworded or unlinked, since "Link to" never turns a look back around.
-5. **Should more be checked?** A day's title isn't, nor "OUR LAST NIGHT IN BATH IS FREE" in capitals, nor a look back with no time and an unknown verb, such as "we went to the gorge".
+3. **Should the writer be able to say that a phrase isn't a look back?** "The house where he was born is ours on Friday" is taken for one and flagged. It can only be reworded or unlinked, since "Link to" never turns a look back around.
+4. **Should more be checked?** A day's title isn't, nor "OUR LAST NIGHT IN BATH IS FREE" in capitals, nor a look back with no time and an unknown verb, such as "we went to the gorge".
 
 ## Using it
 
@@ -27,6 +26,7 @@ Each of these can put something untrue in a brochure. The page does as it says h
 | You write | It follows | After a reshuffle |
 |-|-|-|
 | the castle we saw **yesterday** | the visit to Conwy Castle | three days ago, or a flag if that now lies ahead |
+| **tomorrow** we see the castle and the garden | both visits | in two days, or a flag if they're no longer on one day |
 | **tomorrow morning** | the visit that's named, or else that day | on Thursday morning |
 | on **Friday**, on **day 4** | the same | on Sunday, on day 6 |
 | the **Wednesday market** | this day's weekday | a flag, since the market won't move |
@@ -47,6 +47,12 @@ The page can't tell a wrong guess from stale prose, so only words that have been
 
 **A wrong guess that happens to be true is still followed.** If your tour is ever two days long, even for one step, "a two-day tour of Snowdonia" grows with it from then on. So unlink a phrase that isn't about the tour.
 
+### Lists of sights
+
+When the sight that a time follows is in a list, joined by commas or "and", the time is flagged unless that day visits every sight in the list. That holds looking ahead or back, and the reason names a sight that's elsewhere or gone. Things that no day ever listed don't count, nor do sights outside the list, as in "the castle, far younger than Stonehenge".
+
+A list ends at a new verb or another time, so the second sight isn't checked in "tomorrow we see the castle and visit the garden" or "we see the castle on Friday, and the garden too". Nor is it without its "the", as in "the castle and gardens" or "the castle and lovely Bodnant Garden". A tour doesn't know of the sights that an earlier release took off it.
+
 ### Markets and opening days
 
 A weekday that you typed is never rewritten if its sentence has any of the words *market, markets, open, opens, opening, closed, closes* or *shut*. "Market town" and "market towns" don't count. Where another weekday would be rewritten, this one is flagged, for you to reword or unlink. "Closed on Monday" has no link at all. The common feast days, such as "Shrove Tuesday", are held in the same way.
@@ -65,7 +71,7 @@ Other forms aren't read as dates, so the weekday alone is linked, and may be rew
 
 These are proved, for any tour and any order of days. The standards that they're proved against are written out by themselves: what makes a phrase true in rules/truth.stet, what its words say in english/phrasebook.stet, what's still to come in rules/warnings.stet, and what's pinned in english/pins.stet.
 
-1. **Every linked phrase agrees with the current order of days, or is flagged.** A flagged phrase keeps the writer's words. A phrase that's true of what it's linked to is never flagged or rewritten, and one that only needs a new count or weekday is rewritten and not flagged, except under rules 6 and 10.
+1. **Every linked phrase agrees with the current order of days, or is flagged.** A flagged phrase keeps the writer's words. A phrase that's true of all that it's linked to is never flagged or rewritten, and one that only needs a new count or weekday is rewritten and not flagged, except under rules 6, 10 and 11.
 2. **A rewrite's words say what's now true:** the right count, rank, weekday or verb. It answers the same question as before, and changes no other text.
 3. **A linked look back at a visit that now lies ahead is always flagged,** and never rewritten. No linked look back at a sight goes unflagged unless an earlier day visits that sight.
     - It's still flagged after a rewrite is accepted, a day is added, a stray date is tied, other words are linked, a weekday is held or set free, or the tour is opened.
@@ -78,6 +84,7 @@ These are proved, for any tour and any order of days. The standards that they're
 8. **Links never change the text.** Typing saves just what was typed. Linking, relinking, unlinking, tying and opening a tour leave every day's saved text as it was, and accepting saves just what was shown. Linking keeps the links that were there, and doesn't touch what was unlinked.
 9. A day that's moved lands where it's put, the others keep their order, and none is lost, repeated or changed. Updating or deleting a day touches no other. A new day goes last, unless it's an extra night before the journey home. Weekdays agree with the calendar.
 10. **Only words that count as having been true are rewritten.** The others are flagged, with an offer of words that meet rule 2, and taking the offer saves just those. Linking a day counts each phrase that's true then, and no other that wasn't counted before. That the page links after every step, and that the count lasts through typing and saving, is only tested.
+11. **A time is flagged, and keeps its words, unless its day visits every sight that was found in its list.** Changing or deleting a day never makes the tour forget that a sight was listed. Finding the list is only tested.
 
 The proofs start from the links that were made, end at a phrase's own words, and say nothing of a call that panics. These are only tested:
 

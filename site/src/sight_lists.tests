@@ -87,6 +87,9 @@ test "a list is flagged just when its sights aren't all on one day, on the side 
       day => [Sight.castle, :garden, :mill].all(sight => day.has_visit(Name(name_of(sight))))
     )
     is_true = together is some(at) and (if writer < 3 { at > today } else { at < today })
-    expect proofread(tour)[today].spans.any(span => span.status is :flagged(_)) == not is_true
+
+    // In a sentence that looks back, Stonehenge's name is a look back of its own.
+    spans = proofread(tour)[today].spans.filter(span => span.piece.text() != "Stonehenge")
+    expect spans.any(span => span.status is :flagged(_)) == not is_true
   }
 }

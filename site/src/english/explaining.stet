@@ -44,6 +44,11 @@ pub fn flag(tour: Tour, today: Size, meaning: Meaning, problem: Problem) -> Text
     }
     :town_not_reached => "{day} doesn’t go there."
     :wakes_elsewhere => "{day} begins {in_town(wakes_in(tour, position).text)}."
+    :not_visited(sight) => if tour.days.find_where(other => other.has_visit(sight)) is some(at) {
+      "{capitalized(sight.text)} is on day {at + 1}, but {subject(tour, meaning.about)} is on day {position + 1}."
+    } else {
+      off_route(sight.text)
+    }
     :never_true(offer) => "This doesn’t fit the tour, where it would be “{offer.text()}”."
   }
 }
@@ -53,9 +58,11 @@ fn missing(tour: Tour, target: Target) -> Text {
     :unknown => no_day_fits
     :day_before => "There’s no day before this one."
     :day(id) if tour.day(id) is none => "The day that this was about has been deleted."
-    else => "{capitalized(subject(tour, target))} is no longer on the route."
+    else => off_route(subject(tour, target))
   }
 }
+
+fn off_route(name: Str) -> Text { "{capitalized(name)} is no longer on the route." }
 
 fn now_on(side: Side, position: Size) -> Text {
   match side {

@@ -1,8 +1,8 @@
 // Links the phrases in a day's prose that aren't linked yet. Existing links keep their words and
 // their meanings.
-import ../rules/judge { holds, judge, locate }
+import ../rules/judge { judge, locate, phrase_holds }
 import ../rules/meaning { Meaning, Saying, Target, side_of }
-import ../rules/prose { Phrase, Piece, is_marked, keeps_links, spelled }
+import ../rules/prose { Phrase, Piece, is_marked, is_same_link, keeps_links, spelled, text_of }
 import ../rules/tour { Tour, differs_in_prose_alone }
 import ../rules/warnings { keeps_warnings }
 import ./marked { Marked }
@@ -12,7 +12,7 @@ import ./possessives
 import ./spots { Spot, find_spots }
 import ./subjects { Setting, visit_target }
 
-type Linker { setting: Setting, marked: Marked }
+type Linker { setting: read Setting, marked: Marked }
 
 pub fn link_day(tour: Tour, today: Size, pieces: [Piece]) -> List<Piece> {
   claim spelled(result) == spelled(pieces)
@@ -21,18 +21,22 @@ pub fn link_day(tour: Tour, today: Size, pieces: [Piece]) -> List<Piece> {
   // Words that are true count as having been so, and no others do unless they did already.
   claim every piece in result {
     if piece is :phrase(phrase) {
-      if holds(tour, today, phrase.meaning) {
+      if phrase_holds(tour, today, phrase) {
         phrase.has_been_true
       } else {
-        not phrase.has_been_true or pieces.has(piece)
+        not phrase.has_been_true
+          or any saved in pieces { counts_as_true(saved) and is_same_link(saved, piece) }
       }
     }
   }
 
-  noted(tour, today, with_new_links(tour, today, pieces))
+  setting = Setting(tour, today, text_of(pieces))
+  linked = with_new_links(setting, pieces)
+  noted(tour, today, linked, setting.with_former_sights())
 }
 
-fn with_new_links(tour: Tour, today: Size, pieces: [Piece]) -> List<Piece> {
+// `setting` has the text of `pieces`.
+fn with_new_links(setting: Setting, pieces: [Piece]) -> List<Piece> {
   claim spelled(result) == spelled(pieces)
   claim every piece in pieces {
     if is_marked(piece) { result.has(piece) }
@@ -42,8 +46,7 @@ fn with_new_links(tour: Tour, today: Size, pieces: [Piece]) -> List<Piece> {
     if counts_as_true(piece) { pieces.has(piece) }
   }
 
-  marked = Marked.of(pieces)
-  var linker = Linker { setting: Setting(tour, today, marked.text), marked }
+  var linker = Linker { setting, marked: Marked.of(pieces) }
   spec begun = linker.marked
   spots = find_spots(linker.setting.passage, linker.setting.places)
 
@@ -81,7 +84,7 @@ spec fn adds_guesses(earlier: Marked, later: Marked) -> Bool {
 
 // The links that a text would get if it were typed now.
 pub fn guessed(tour: Tour, today: Size, text: Str) -> Marked {
-  Marked.of(with_new_links(tour, today, [:words(text)]))
+  Marked.of(with_new_links(Setting(tour, today, text), [:words(text)]))
 }
 
 pub fn link_tour(edit tour: Tour) {

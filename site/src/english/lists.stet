@@ -36,7 +36,7 @@ data Reader { passage: read Passage, named: List<Mention>, first: Size, end: Siz
 
 // The other sights in the same list as `sight`, which the time from `first` up to `end` follows.
 // Where a word could name several, one that `day` visits is meant.
-pub fn listed_with(setting: Setting, first: Size, end: Size, sight: Name, day: Day?) -> List<Name> {
+pub fn listed_with(setting: Setting, first: Size, end: Size, sight: Name, day: Day) -> List<Name> {
   named = setting.mentions.filter(
     mention => setting.same_sentence(mention.at, first)
       and (not mention.is_weak or mention.name.matches(sight))
@@ -51,7 +51,7 @@ pub fn listed_with(setting: Setting, first: Size, end: Size, sight: Name, day: D
     if not items.has(followed.at) { continue }
     return items.filter(at => at != followed.at).filter_map(at => {
       names = named.filter(mention => mention.at == at).map(mention => mention.name)
-      names.first_where(name => day?.has_visit(name) == true) else names.first()
+      names.first_where(name => day.has_visit(name)) else names.first()
     })
   }
 

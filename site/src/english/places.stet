@@ -26,6 +26,11 @@ pub fn Places.new(tour: Tour) -> Places {
   }
 }
 
+// Adds sights that are on no day.
+pub fn Places.with_sights(self, names: [Name]) -> Places {
+  Places { ..self, sights: @sights + sights_of(Day { id: 0, visits: names }, none) }
+}
+
 fn sights_of(day: Day, position: Size?) -> List<Sight> {
   day.visits.filter_map(place_called).map(place => Sight { place, day_id: day.id, position })
 }

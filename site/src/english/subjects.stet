@@ -24,8 +24,16 @@ pub data Setting {
 }
 
 pub fn Setting.new(tour: Tour, today: Size, text: Str) -> Setting {
-  var passage = with_whole_dates(Passage(text))
-  places = Places(tour)
+  setting_among(Places(tour), tour, today, with_whole_dates(Passage(text)))
+}
+
+// Nothing is linked to a sight that no day lists any longer, but a list may still promise one.
+pub fn Setting.with_former_sights(take self) -> Setting {
+  if @tour.former_sights.is_empty() { return self }
+  setting_among(@places.with_sights(@tour.former_sights), @tour, @today, @passage)
+}
+
+fn setting_among(take places: Places, tour: Tour, today: Size, take passage: Passage) -> Setting {
   mentions = places.mentions(passage)
 
   // "The Victoria and Albert Museum" is one name, and not two clauses.

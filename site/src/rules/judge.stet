@@ -20,6 +20,7 @@ pub type Problem =
   | no_such_night
   | town_not_reached
   | wakes_elsewhere
+  | not_visited(sight: Name)   // It's in the list that a time is given for, and not on that day.
   | never_true(offer: Phrase)  // New words would mend it, but only the writer may put them in.
 
 // Finds the day that a phrase on the day at `today` is about.
@@ -107,6 +108,32 @@ pub fn judge(tour: Tour, today: Size, meaning: Meaning) -> Verdict {
   if has_tense and side != meaning.side { return :flag(:other_side(side)) }
   says = restate(tour, today, position, meaning.says) catch problem { return :flag(problem) }
   if says == meaning.says { :agrees } else { :rewrite(says) }
+}
+
+// Whether the day that a phrase is about visits every other sight that the phrase answers for.
+pub spec fn visits_list(tour: Tour, today: Size, phrase: Phrase) -> Bool {
+  if today < tour.days.size and locate(tour, today, phrase.meaning.about) is some(position) {
+    every sight in phrase.listed_with { tour.days[position].has_visit(sight) }
+  }
+}
+
+pub spec fn phrase_holds(tour: Tour, today: Size, phrase: Phrase) -> Bool {
+  holds(tour, today, phrase.meaning) and visits_list(tour, today, phrase)
+}
+
+pub fn judge_phrase(tour: Tour, today: Size, phrase: Phrase) -> Verdict {
+  require today < tour.days.size
+  claim if visits_list(tour, today, phrase) {
+    result == judge(tour, today, phrase.meaning)
+  } else {
+    result is :flag(_)
+  }
+
+  verdict = judge(tour, today, phrase.meaning)
+  if phrase.listed_with.is_empty() or verdict is :flag(:other_side(_)) { return verdict }
+  position = locate(tour, today, phrase.meaning.about) else return verdict
+  left_out = phrase.listed_with.first_where(sight => not tour.days[position].has_visit(sight))
+  if left_out is some(sight) { :flag(:not_visited(sight)) } else { verdict }
 }
 
 spec fn needs_only_words(tour: Tour, today: Size, position: Size, says: Saying) -> Bool {

@@ -3,7 +3,7 @@
 import ../english/phrasebook { reads_as }
 import ../english/pinning { pinned_pieces }
 import ../english/wording
-import ./judge { Problem, holds, judge }
+import ./judge { Problem, judge_phrase, phrase_holds }
 import ./meaning { Meaning, Target }
 import ./prose { Phrase, Piece, spelling, text_of }
 import ./route { Snag, snags }
@@ -36,21 +36,20 @@ pub fn Proof.pieces(self) -> List<Piece> { @spans.map(span => span.piece) }
 spec fn is_faithful(tour: Tour, today: Size, saved: Piece, span: Span) -> Bool {
   match (saved, span.piece, span.status) {
     (:phrase(written), _, :flagged(problem)) => span.piece == saved
-      and not holds(tour, today, written.meaning)
+      and not phrase_holds(tour, today, written)
       and if problem is :never_true(offer) {
         not written.has_been_true and mends(tour, today, written, offer)
       }
     (:phrase(written), :phrase(shown), :rewritten(was)) =>
       written.has_been_true and mends(tour, today, written, shown) and was == spelling(saved)
-    (:phrase(written), _, :as_written) =>
-      span.piece == saved and holds(tour, today, written.meaning)
+    (:phrase(written), _, :as_written) => span.piece == saved and phrase_holds(tour, today, written)
     else => saved is not :phrase(_) and span == Span { piece: saved, status: :as_written }
   }
 }
 
 // New words say what's now true, and keep the phrase's subject and the words around it.
 spec fn mends(tour: Tour, today: Size, written: Phrase, mended: Phrase) -> Bool {
-  holds(tour, today, mended.meaning)
+  phrase_holds(tour, today, mended)
     and reads_as(mended.words, mended.meaning.says)
     and truth.is_restatement(written.meaning.says, mended.meaning.says)
     and mended == Phrase {
@@ -71,7 +70,7 @@ spec fn keeps_pins(tour: Tour, today: Size, at: Size, span: Span) -> Bool {
     (_, :phrase(mended), :rewritten(_)) | (_, _, :flagged(:never_true(mended))) =>
       not pinned_pieces(prose).has(at) or mended.meaning.says is not :weekday(_)
     (:phrase(written), _, :flagged(_)) =>
-      pinned_pieces(prose).has(at) or judge(tour, today, written.meaning) is :flag(_)
+      pinned_pieces(prose).has(at) or judge_phrase(tour, today, written) is :flag(_)
     else => true
   }
 }
@@ -136,7 +135,7 @@ fn read_piece(tour: Tour, today: Size, piece: Piece, before: [Piece]) -> Span {
   claim is_faithful(tour, today, piece, result)
 
   :phrase(phrase) = piece else return Span { piece, status: :as_written }
-  match judge(tour, today, phrase.meaning) {
+  match judge_phrase(tour, today, phrase) {
     :agrees => Span { piece, status: :as_written }
     :flag(problem) => Span { piece, status: :flagged(problem) }
     :rewrite(says) => {

@@ -1,5 +1,6 @@
 // A day's text is a list of pieces, some of which are linked to the tour.
 import ./meaning { Meaning }
+import ./names { Name }
 
 pub type Piece =
   | words(Text)
@@ -17,6 +18,8 @@ pub data Phrase {
   // Words that have never been true may be a wrong guess, so they aren't rewritten. Earlier
   // releases didn't save this, and their phrases count as having been true.
   has_been_true: Bool = true,
+  // In "tomorrow we see the castle and the garden", the time follows one and answers for both.
+  listed_with: List<Name> = [],
 }
 
 // How a phrase's words sit in their sentence, which any new words have to suit.
@@ -60,10 +63,10 @@ pub spec fn spelling(piece: Piece) -> [u8] {
 // Whether it's a link, or words that the writer has unlinked. Neither counts if it has no text.
 pub spec fn is_marked(piece: Piece) -> Bool { piece is not :words(_) and spelling(piece).size > 0 }
 
-// Whether two pieces are the same, but for what a link remembers of the tour.
+// Whether two pieces are the same, but for what a link notes of the tour and its sentence.
 pub spec fn is_same_link(before: Piece, after: Piece) -> Bool {
   (:phrase(earlier), :phrase(later)) = (before, after) else return before == after
-  later == Phrase { ..earlier, has_been_true: later.has_been_true }
+  later == Phrase { ..earlier, has_been_true: later.has_been_true, listed_with: later.listed_with }
 }
 
 pub spec fn has_link(prose: [Piece], piece: Piece) -> Bool {
