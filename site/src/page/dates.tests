@@ -1,5 +1,7 @@
 import test_tabs { open_tab }
-import ./steps { flagged, load_first_release_tour, move, phrases, prose, reasons, standing, write }
+import ./steps {
+  flagged, load_first_release_tour, move, paste_in, phrases, prose, reasons, standing, write,
+}
 
 with test_tabs
 
@@ -90,4 +92,23 @@ test "the dates that the first release saved are checked, even on a spare day" {
     "Monday 10 May", "Monday 17 May", "Friday, May 14th", "Wednesday", "Thursday 13 May",
     "Friday 14 May",
   ]
+}
+
+test "a weekday is held by a date anywhere in its sentence, and by none in another" {
+  set_time_limit(120s)
+  tab = open_tab("/")
+  time = each("Monday morning, 10 May", "Monday (10 May)", "Monday 10/5")
+  paste_in(tab, 1, "We join the coach on {time}. We see Wells Cathedral on Wednesday.")
+  expect standing(tab) == ["Nothing to check"]
+  tab.click("Depart a day later")
+  expect prose(tab, 1) == "We join the coach on {time}. We see Wells Cathedral on Thursday."
+  expect flagged(tab) == ["Monday", "Wednesday market"]
+  expect reasons(tab, 1) == ["This day now falls on a Tuesday."]
+}
+
+test "an hour and a month aren't a date" {
+  tab = open_tab("/")
+  paste_in(tab, 1, "We join the coach on Monday at 9.30, with the May blossom out.")
+  tab.click("Depart a day later")
+  expect prose(tab, 1) == "We join the coach on Tuesday at 9.30, with the May blossom out."
 }
