@@ -107,6 +107,50 @@ test "a weekday in a sentence about markets reads as typed, and is flagged where
     == other.spans.map(span => span.status != :as_written)
 }
 
+const dates_alone: List<Text> = [
+  "10 May",
+  "10th May",
+  "the 10th of May",
+  "May 10",
+  "May the 10th",
+  "1 Sept",
+  "Aug. 31",
+  "3 JUNE 2027",
+  "10–12 May",
+  "10\u{a0}may",
+  "10/5",
+  "5/10/2027",
+  "10 / 5",
+]
+
+const sentences_with_date: List<Text> = [
+  "We join the coach on DAY morning, DATE.",
+  "We rest. DAY (DATE) is free! We dine.",
+  "From DATE, the DAY of the fair, we rest.",
+  "On DAY, after we leave Bath, we hear that the inn (and its garden) may be sold on DATE",
+  "We saw the cathedral on DAY; it was built on DATE.",
+  "On DATE at 9.30 a.m. Dr. Johnson meets us, and on DAY we see Conwy Castle.",
+]
+
+test "a weekday in a sentence with a date reads as typed, and is flagged where another is stale" (
+  moves: Moves,
+  delay: u8,
+  day: u8,
+  date: u8,
+) {
+  today = Int(day) % 8
+  weekday = Weekday.all[today % 7].label
+  sentence = sentences_with_date[each(0..sentences_with_date.size)].replace("DAY", weekday)
+  (fact, plan) =
+    (sentence.replace("DATE", pick(dates_alone, date)), sentence.replace("DATE", "time"))
+  shown = proof_of(shuffled(moves, delay, tour: with_text(today, fact)), today) else return
+  other =
+    proof_of(shuffled(moves, delay, tour: with_text(today, plan)), today) else panic("it's there")
+  expect text_of(shown.pieces()) == fact and text_with_offers(shown) == fact
+  expect shown.spans.map(span => span.status is :flagged(_))
+    == other.spans.map(span => span.status != :as_written)
+}
+
 // Every way to write a weekday with its date, for a day of the month that ends in "th".
 fn date_forms(date: time.Date) -> List<Text> {
   (weekday, day) = (Weekday.all[date.weekday() - 1].label, date.day)

@@ -1,4 +1,4 @@
-// Reads the date that comes straight after a weekday.
+// Reads the date that comes straight after a weekday, and finds any other in its sentence.
 import unicode
 import ../rules/calendar { WrittenDate }
 import ./numbers
@@ -11,6 +11,19 @@ pub fn date_at(passage: Passage, at: Size) -> (WrittenDate, Size)? {
     month_first(passage, at) else day_first(passage, at) else return day_alone(passage, at)
   year = year_at(passage, end) else return (date, end)
   (WrittenDate { ..date, year }, end + 1)
+}
+
+// Whether a day's number with a month's name begins here, or two numbers joined by a slash.
+pub fn begins_date(passage: Passage, at: Size) -> Bool {
+  if (month_first(passage, at) else day_first(passage, at)) is some((date, _)) and 1 <= date.day <= 31 {
+    return true
+  }
+
+  is_number(passage, at) and is_number(passage, at + 1) and unicode.trim(passage.gap_before(at + 1)) == "/"
+}
+
+fn is_number(passage: Passage, at: Size) -> Bool {
+  at < passage.tokens.size and passage.tokens[at].word.bytes.all(byte => byte.is_digit())
 }
 
 // "May 10", "May 10th"

@@ -40,7 +40,7 @@ pub fn pinned_pieces(prose: [Piece]) -> List<Size> {
 
     // The proof is slow without these steps.
     prove end == spelled(prose[..at + 1]).size and end <= passage.text.size
-    prove (is_about_markets.get(first) == true) == pins.is_about_markets(passage, first)
+    prove (is_about_markets.get(first) == true) == pins.is_in_fixed_sentence(passage, first)
     prove is_pinned == pins.is_pinned(prose, passage, at)
     if is_pinned { pinned.push(at) }
   }
@@ -59,7 +59,7 @@ fn might_pin(text: Str) -> Bool {
 // For each word, whether its sentence is about markets or opening days.
 fn in_market_sentences(passage: Passage) -> List<Bool> {
   claim result.size == passage.tokens.size
-  claim every at, answer in result { answer == pins.is_about_markets(passage, at) }
+  claim every at, answer in result { answer == pins.is_in_fixed_sentence(passage, at) }
 
   var answers = List<Bool>(), is_about_markets = false
   for at in 0..passage.tokens.size {

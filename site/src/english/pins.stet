@@ -14,13 +14,13 @@ pub spec fn is_pinned(prose: [Piece], passage: Passage, at: Int) -> Bool {
   spec is_weekday = phrase.meaning.says is :weekday(_) | :fixed_weekday(_)
   end <= passage.text.size
     and (dates.date_at(passage, passage.words_before(end)) is not none
-      or (is_weekday and is_about_markets(passage, passage.words_before(start))))
+      or (is_weekday and is_in_fixed_sentence(passage, passage.words_before(start))))
 }
 
-// Whether the word at `at` is in a sentence about markets or opening days.
-pub spec fn is_about_markets(passage: Passage, at: Int) -> Bool {
+// Whether the word at `at` is in a sentence that has a date, or is about markets or opening days.
+pub spec fn is_in_fixed_sentence(passage: Passage, at: Int) -> Bool {
   0 <= at < passage.tokens.size and any other in 0..passage.tokens.size {
-    names_a_market(passage, other) and is_one_sentence(passage, min(at, other), max(at, other))
+    fixes_weekdays(passage, other) and is_one_sentence(passage, min(at, other), max(at, other))
   }
 }
 
@@ -28,6 +28,12 @@ pub spec fn is_one_sentence(passage: Passage, first: Int, last: Int) -> Bool {
   every at in 1..passage.tokens.size {
     if first < at <= last { not starts_sentence(passage, at) }
   }
+}
+
+pub spec fn fixes_weekdays(passage: Passage, at: Int) -> Bool {
+  require 0 <= at < passage.tokens.size
+
+  names_a_market(passage, at) or dates.begins_date(passage, at)
 }
 
 pub spec fn names_a_market(passage: Passage, at: Int) -> Bool {
