@@ -11,10 +11,9 @@ A tour brochure editor that keeps phrases like "tomorrow", "our second night" an
 
 Each of these can put something untrue in a brochure. The page does as it says here until you decide.
 
-1. **Should a weekday be held when a date is near it in another form?** "Monday morning, 10 May", "Monday (10 May)" and "Monday 10/5" get a new weekday and keep the old date. "Tomorrow, 11 May, we rest" keeps its date too. They could be flagged instead.
-2. **Should "our first of three nights" become "our only night here"?** It becomes "our only night", which a guest may take for the whole tour's.
-3. **Should the writer be able to say that a phrase isn't a look back?** "The house where he was born is ours on Friday" is taken for one and flagged. It can only be reworded or unlinked, since "Link to" never turns a look back around.
-4. **Should more be checked?** A day's title isn't, nor "OUR LAST NIGHT IN BATH IS FREE" in capitals, nor a look back with no time and an unknown verb, such as "we went to the gorge".
+1. **Should "our first of three nights" become "our only night here"?** It becomes "our only night", which a guest may take for the whole tour's.
+2. **Should the writer be able to say that a phrase isn't a look back?** "The house where he was born is ours on Friday" is taken for one and flagged. It can only be reworded or unlinked, since "Link to" never turns a look back around.
+3. **Should more be checked?** A day's title isn't, nor "OUR LAST NIGHT IN BATH IS FREE" in capitals, nor a look back with no time and an unknown verb, such as "we went to the gorge".
 
 ## Using it
 
@@ -32,6 +31,7 @@ Each of these can put something untrue in a brochure. The page does as it says h
 | the **Wednesday market** | this day's weekday | a flag, since the market won't move |
 | open **Monday** to **Saturday** | the same as any weekday | a flag, and never a rewrite |
 | on **Friday 14 May** | the visit that's named, or else the day with that date | a flag that gives the day's date, and never a rewrite |
+| on **Monday** morning, 10 May | the same as any weekday | a flag, and never a rewrite |
 | **having seen** Stonehenge | that visit | a flag if it's no longer behind us |
 | **our last night in Bath** | the nights in Bath | our second night in Bath |
 | **three nights**, an **eight-day tour** | the stay, the tour | two nights, a seven-day tour |
@@ -57,7 +57,7 @@ A list ends at a new verb or another time, so the second sight isn't checked in 
 
 A weekday that you typed is never rewritten if its sentence has any of the words *market, markets, open, opens, opening, closed, closes* or *shut*. "Market town" and "market towns" don't count. Where another weekday would be rewritten, this one is flagged, for you to reword or unlink. "Closed on Monday" has no link at all. The common feast days, such as "Shrove Tuesday", are held in the same way.
 
-The rule goes by those words alone. So "On Friday we cross open moorland" is flagged though it's only a plan, and "The ferry only sails on Friday" is still rewritten, unless you pick "This only happens on a Friday" from its menu. A sentence runs on past the full stops in "9.30", "5 p.m." and "Dr. Johnson", and past any that's followed by a small letter or a digit.
+The rule goes by those words alone. So "On Friday we cross open moorland" is flagged though it's only a plan, and "The ferry only sails on Friday" is still rewritten, unless you pick "This only happens on a Friday" from its menu. A sentence runs on past the full stops in "9.30" and "Dr. Johnson", and past any that's followed by a small letter or a digit. A capital after "5 p.m." or "Aug." begins a new one, unless it's a weekday's or a title's.
 
 ### Dates
 
@@ -65,7 +65,9 @@ A weekday and the date straight after it are one phrase: "Monday 10 May", "Monda
 
 The phrase is true when every part that's written agrees with its day, however far away that is. Otherwise it's flagged. It's never rewritten, since the date may be a festival's.
 
-Other forms aren't read as dates, so the weekday alone is linked, and may be rewritten, in "Monday the tenth", "Monday 10/5" or "Monday morning, 10 May".
+Any other weekday that you typed is held, just as a market day is, if its sentence has a date: a day's number in digits with a month's name ("10 May", "10th of May", "May 10"), or two numbers joined by a slash. So "Monday morning, 10 May" is flagged when its day is no longer a Monday. That goes by the form alone, so "24/7" and "we march 10 miles" hold a weekday too.
+
+Other forms aren't read as dates, so the weekday may be rewritten in "Monday the tenth of May" or "Monday 10.5.27". A date itself is only checked straight after its weekday. So "Monday morning, 10 May" isn't flagged a whole week later, and "Tomorrow, 11 May, we rest" or "tomorrow morning (11 May)" may get new words beside the old date.
 
 ## The rules
 
@@ -79,7 +81,7 @@ These are proved, for any tour and any order of days. The standards that they're
     - Typing keeps a link that the day began with if each key leaves alone all the text before its end, or all the text after its start, and the phrase is still guessed to mean what it did. When one of two like passages is deleted, the first one's link may be the one that stays. Making and comparing those guesses is only tested.
 4. **Nights counted across all hotels equal the tour's overnight stops.** Each overnight stop is in exactly one booking, at its own hotel. Nights in a row at one hotel are one booking, and the bookings are in the order of the route.
 5. **A day that has a "Starts in" is flagged just when the day before ended somewhere else,** or for day 1, when the tour sets out from somewhere else. So is a missing hotel between two days, and a hotel on the last.
-6. **A pinned phrase is never given a new weekday.** It's pinned just when a date is found after it, or it's a weekday and one of the eight market words is found in its sentence. Nothing is pinned on a day whose text has no digit and none of those words in plain letters.
+6. **A pinned phrase is never given or offered a new weekday.** It's pinned just when a date is found after it, or it's a weekday and a date or one of the eight market words is found in its sentence. Nothing is pinned on a day whose text has no digit and none of those words in plain letters.
 7. **A weekday that's linked with its date is never rewritten,** and is flagged unless every written part agrees with its day on the calendar.
 8. **Links never change the text.** Typing saves just what was typed. Linking, relinking, unlinking, tying and opening a tour leave every day's saved text as it was, and accepting saves just what was shown. Linking keeps the links that were there, and doesn't touch what was unlinked.
 9. A day that's moved lands where it's put, the others keep their order, and none is lost, repeated or changed. Updating or deleting a day touches no other. A new day goes last, unless it's an extra night before the journey home. Weekdays agree with the calendar.

@@ -13,13 +13,30 @@ pub fn date_at(passage: Passage, at: Size) -> (WrittenDate, Size)? {
   (WrittenDate { ..date, year }, end + 1)
 }
 
-// Whether a day's number with a month's name begins here, or two numbers joined by a slash.
-pub fn begins_date(passage: Passage, at: Size) -> Bool {
-  if (month_first(passage, at) else day_first(passage, at)) is some((date, _)) and 1 <= date.day <= 31 {
-    return true
+// The position of each date's first number. A date here is a day's number with a month's name, or
+// two numbers joined by a slash.
+pub fn find_all(passage: Passage) -> List<Size> {
+  var found = List<Size>()
+  for at, token in passage.tokens {
+    if not token.word.bytes.any(byte => byte.is_digit()) { continue }
+    if is_day_of_month(passage, at) or is_before_slash(passage, at) { found.push(at) }
   }
 
-  is_number(passage, at) and is_number(passage, at + 1) and unicode.trim(passage.gap_before(at + 1)) == "/"
+  found
+}
+
+fn is_day_of_month(passage: Passage, at: Size) -> Bool {
+  (day, _) = day_at(passage, at) else return false
+  start = if passage.previous(at) == "the" { at - 1 } else { at }
+  has_month = day_first(passage, at) is not none
+    or (start > 0 and month_first(passage, start - 1) is not none)
+  has_month and 1 <= day <= 31
+}
+
+fn is_before_slash(passage: Passage, at: Size) -> Bool {
+  is_number(passage, at)
+    and is_number(passage, at + 1)
+    and unicode.trim(passage.gap_before(at + 1)) == "/"
 }
 
 fn is_number(passage: Passage, at: Size) -> Bool {
@@ -73,9 +90,11 @@ fn runs_on(passage: Passage, at: Size) -> Bool {
 
 // Whether there's a word here that follows a month such as "Aug.".
 fn follows_short_month(passage: Passage, at: Size) -> Bool {
-  month = passage.tokens[at - 1].word
   at < passage.tokens.size
     and passage.gap_before(at) == ". "
-    and (month.size == 3 or month == "sept")
-    and month != "may"
+    and is_short_month(passage.tokens[at - 1].word)
+}
+
+pub fn is_short_month(word: Str) -> Bool {
+  (word.size == 3 or word == "sept") and word != "may" and calendar.month_named(word) is not none
 }

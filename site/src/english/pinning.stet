@@ -10,23 +10,31 @@ const market_words: List<Text> = [
   "market", "markets", "open", "opens", "opening", "closed", "closes", "shut",
 ]
 
+const titles: List<Text> = ["dr", "mr", "mrs"]
+
 // The positions of the phrases that must never be given a new weekday.
 pub fn pinned_pieces(prose: [Piece]) -> List<Size> {
-  claim if text_of(prose) returns text and Passage(text) returns passage {
+  claim if text_of(prose) returns text
+      and Passage(text) returns passage
+      and dates.find_all(passage) returns dated {
     every at in 0..prose.size {
-      result.has(at) == (pins.has_digit_or_market(text) and pins.is_pinned(prose, passage, at))
+      result.has(at)
+        == (pins.has_digit_or_market(text) and pins.is_pinned(prose, passage, dated, at))
     }
   }
 
   text = text_of(prose)
   if not might_pin(text) { return [] }
   passage = Passage(text)
-  is_about_markets = in_market_sentences(passage)
+  dated = dates.find_all(passage)
+  is_fixed = in_fixed_sentences(passage, dated)
   var pinned = List<Size>(), end: Size = 0
   for at, piece in prose {
     invariant end == spelled(prose[..at]).size
     invariant every done in pinned { done < at }
-    invariant every done in 0..at { pinned.has(done) == pins.is_pinned(prose, passage, done) }
+    invariant every done in 0..at {
+      pinned.has(done) == pins.is_pinned(prose, passage, dated, done)
+    }
 
     prove spelled(prose) == spelled(prose[..at + 1]) + spelled(prose[at + 1..])
     first = passage.words_before(end)
@@ -36,12 +44,12 @@ pub fn pinned_pieces(prose: [Piece]) -> List<Size> {
 
     // "Until tomorrow, 11 May" mustn't become "until Wednesday, 11 May".
     has_date = dates.date_at(passage, passage.words_before(end)) is not none
-    is_pinned = has_date or (is_weekday and is_about_markets.get(first) == true)
+    is_pinned = has_date or (is_weekday and is_fixed.get(first) == true)
 
     // The proof is slow without these steps.
     prove end == spelled(prose[..at + 1]).size and end <= passage.text.size
-    prove (is_about_markets.get(first) == true) == pins.is_in_fixed_sentence(passage, first)
-    prove is_pinned == pins.is_pinned(prose, passage, at)
+    prove (is_fixed.get(first) == true) == pins.is_in_fixed_sentence(passage, dated, first)
+    prove is_pinned == pins.is_pinned(prose, passage, dated, at)
     if is_pinned { pinned.push(at) }
   }
 
@@ -56,25 +64,25 @@ fn might_pin(text: Str) -> Bool {
   lower.bytes.any(byte => byte.is_digit()) or market_words.any(word => lower.contains(word))
 }
 
-// For each word, whether its sentence is about markets or opening days.
-fn in_market_sentences(passage: Passage) -> List<Bool> {
+// For each word, whether its sentence has a date, or is about markets or opening days.
+fn in_fixed_sentences(passage: Passage, dated: [Size]) -> List<Bool> {
   claim result.size == passage.tokens.size
-  claim every at, answer in result { answer == pins.is_in_fixed_sentence(passage, at) }
+  claim every at, answer in result { answer == pins.is_in_fixed_sentence(passage, dated, at) }
 
-  var answers = List<Bool>(), is_about_markets = false
+  var answers = List<Bool>(), is_fixed = false
   for at in 0..passage.tokens.size {
     invariant answers.size <= at and (at < passage.tokens.size or answers.size == at)
     invariant answers.size == 0
       or answers.size == passage.tokens.size
       or starts_sentence(passage, answers.size)
     invariant pins.is_one_sentence(passage, answers.size, at)
-    invariant is_about_markets
-      == any word in answers.size..at { pins.names_a_market(passage, word) }
+    invariant is_fixed
+      == any word in answers.size..at { pins.names_a_market(passage, word) or dated.has(word) }
 
-    if is_market_word(passage, at) { is_about_markets = true }
+    if is_market_word(passage, at) or dated.has(at) { is_fixed = true }
     if at + 1 == passage.tokens.size or starts_sentence(passage, at + 1) {
-      answers.grow_by(at + 1 - answers.size, is_about_markets)
-      is_about_markets = false
+      answers.grow_by(at + 1 - answers.size, is_fixed)
+      is_fixed = false
     }
   }
 
@@ -98,10 +106,12 @@ pub fn starts_sentence(passage: Passage, at: Size) -> Bool {
   gap = passage.gap_before(at)
   if gap.bytes.any(byte => byte is '!' | '?' | '\n') { return true }
   is_initial = before.is_capitalized and before.word.size == 1 and before.joint != :apostrophe
-  is_short_form = is_initial or before.word is "dr" | "mr" | "mrs" | "incl" | "excl"
+  is_short_form = is_initial or titles.has(before.word) or before.word is "incl" | "excl"
   if is_short_form or gap.contains(".,") or not token.is_capitalized { return false }
 
-  // A sentence may well end in "p.m.", but a weekday straight after that belongs to the hours.
-  is_dotted = before.word.size == 1 and passage.gap_before(at - 1) == "."
-  not is_dotted or Weekday.from_name(token.word) is none
+  // A sentence may well end in "p.m." or "Aug.", but a weekday straight after that belongs to the
+  // hours or the date, and a title could be either.
+  is_dotted = (before.word.size == 1 and passage.gap_before(at - 1) == ".")
+    or dates.is_short_month(before.word)
+  not is_dotted or (Weekday.from_name(token.word) is none and not titles.has(token.word))
 }

@@ -5,8 +5,8 @@ import ./dates
 import ./passage { Passage }
 import ./pinning { starts_sentence }
 
-// `passage` is the text of `prose`, split into words.
-pub spec fn is_pinned(prose: [Piece], passage: Passage, at: Int) -> Bool {
+// `passage` is the text of `prose`, split into words, and `dated` is where its dates are.
+pub spec fn is_pinned(prose: [Piece], passage: Passage, dated: [Size], at: Int) -> Bool {
   require 0 <= at < prose.size
 
   spec (start, end) = (spelled(prose[..at]).size, spelled(prose[..at + 1]).size)
@@ -14,13 +14,14 @@ pub spec fn is_pinned(prose: [Piece], passage: Passage, at: Int) -> Bool {
   spec is_weekday = phrase.meaning.says is :weekday(_) | :fixed_weekday(_)
   end <= passage.text.size
     and (dates.date_at(passage, passage.words_before(end)) is not none
-      or (is_weekday and is_in_fixed_sentence(passage, passage.words_before(start))))
+      or (is_weekday and is_in_fixed_sentence(passage, dated, passage.words_before(start))))
 }
 
 // Whether the word at `at` is in a sentence that has a date, or is about markets or opening days.
-pub spec fn is_in_fixed_sentence(passage: Passage, at: Int) -> Bool {
+pub spec fn is_in_fixed_sentence(passage: Passage, dated: [Size], at: Int) -> Bool {
   0 <= at < passage.tokens.size and any other in 0..passage.tokens.size {
-    fixes_weekdays(passage, other) and is_one_sentence(passage, min(at, other), max(at, other))
+    (dated.has(other) or names_a_market(passage, other))
+      and is_one_sentence(passage, min(at, other), max(at, other))
   }
 }
 
@@ -28,12 +29,6 @@ pub spec fn is_one_sentence(passage: Passage, first: Int, last: Int) -> Bool {
   every at in 1..passage.tokens.size {
     if first < at <= last { not starts_sentence(passage, at) }
   }
-}
-
-pub spec fn fixes_weekdays(passage: Passage, at: Int) -> Bool {
-  require 0 <= at < passage.tokens.size
-
-  names_a_market(passage, at) or dates.begins_date(passage, at)
 }
 
 pub spec fn names_a_market(passage: Passage, at: Int) -> Bool {
