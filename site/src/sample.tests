@@ -7,6 +7,7 @@ import ./rules/calendar { Departure, Weekday, date_at }
 import ./rules/fixtures { text_with_offers }
 import ./rules/proofread { Proof, proofread }
 import ./rules/prose { text_of }
+import ./rules/revising { accept_rewrites }
 
 data Move { day: u8, position: u8, is_dropped: Bool }
 
@@ -251,4 +252,37 @@ fn with_conwy_nights(take tour: Tour, nights: Int) -> Tour {
   }
 
   tour
+}
+
+// Each is true on the day with this id, and counts the nights in Conwy.
+const nights_in_conwy: List<(Int, Text)> = [
+  (4, "Tonight is our first of three nights."),
+  (4, "It's the first of our 3 nights, so we rest."),
+  (4, "Your first evening is free."),
+  (4, "We have our first night here."),
+  (4, "It's our first of three nights in Conwy."),
+  (4, "It's our first of three nights at our hotel."),
+  (6, "We have one last evening."),
+  (6, "OUR THIRD OF THREE NIGHTS IS FREE."),
+]
+
+type Stays = List<u8> where it.size <= 4
+
+// As the stay grows and shrinks, with each rewrite accepted, no guest should take it for the
+// tour's.
+test "a night that's once been called a stay's only one goes on saying where" (stays: Stays) {
+  (id, typed) = nights_in_conwy[each(0..nights_in_conwy.size)]
+  var tour = with_text(id - 1, typed), has_been_only = false
+  for stay in stays {
+    others = [4, 5, 6].filter(other => other != id)
+    for other in others { tour.move(other, :spare, 0) }
+    for other in others[..Int(stay) % 3] { tour.move(other, :route, 3 + Int(stay) / 3 % 2) }
+    accept_rewrites(edit tour, none)
+    text = text_of(tour.day(id)?.prose else panic("it's never deleted")).lower_ascii()
+    places =
+      ["here", "in conwy", "at our hotel"].sum(place => text.split_text(place).list().size - 1)
+    expect (text, places <= 1) == (text, true)
+    if text.contains("only") { has_been_only = true }
+    if has_been_only { expect (text, places) == (text, 1) }
+  }
 }
