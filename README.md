@@ -7,14 +7,6 @@ A tour brochure editor that keeps phrases like "tomorrow", "our second night" an
     stet test           # runs the tests
     stet release        # writes the site to site/dist
 
-## Open questions for the owner
-
-Each of these can put something untrue in a brochure. The page does as it says here until you decide.
-
-1. **Should "our first of three nights" become "our only night here"?** It becomes "our only night", which a guest may take for the whole tour's.
-2. **Should the writer be able to say that a phrase isn't a look back?** "The house where he was born is ours on Friday" is taken for one and flagged. It can only be reworded or unlinked, since "Link to" never turns a look back around.
-3. **Should more be checked?** A day's title isn't, nor "OUR LAST NIGHT IN BATH IS FREE" in capitals, nor a look back with no time and an unknown verb, such as "we went to the gorge".
-
 ## Using it
 
 - **Reshuffle.** Drag a day along the route, set it aside for another season, or change the departure. While you hold a day, the threads and badges beside the route show what dropping it would do.
@@ -34,12 +26,15 @@ Each of these can put something untrue in a brochure. The page does as it says h
 | on **Monday** morning, 10 May | the same as any weekday | a flag, and never a rewrite |
 | **having seen** Stonehenge | that visit | a flag if it's no longer behind us |
 | **our last night in Bath** | the nights in Bath | our second night in Bath |
+| **our first of three nights** | the nights in this town | our first of two nights, our only night here |
 | **three nights**, an **eight-day tour** | the stay, the tour | two nights, a seven-day tour |
 | for **three nights'** dinner | the stay | one night's dinner, with your kind of apostrophe |
 | we **return to Bath**, or **to our hotel** | whether we've been there | we arrive in Bath |
 | we **leave Bath** | where we woke | a flag if that's somewhere else |
 
 It reads English, by patterns. **Words with no underline aren't checked,** and that includes a date with no weekday, such as "12 May", any town or sight that no day lists, and a town or hotel that runs on into a word with a capital, as in "OUR LAST NIGHT IN BATH IS FREE". So that it isn't rewritten, there's no link in "on five nights of the tour", "a one-day trip", "a memorable last night" or "built in three days" either. What a phrase is about is a guess from its sentence, so look at the links in prose that you paste in.
+
+A day's title isn't checked, nor is a look back with no time and an unknown verb, such as "we went to the gorge". A phrase that's wrongly taken for a look back, as in "The house where he was born is ours on Friday", has to be reworded or unlinked, since "Link to" never turns a look back around.
 
 ### Words that have never been true
 
@@ -92,7 +87,7 @@ The proofs start from the links that were made, end at a phrase's own words, and
 
 - Finding phrases in prose, and guessing what they're about. So a look back that's never linked, or is linked to the wrong thing, is outside rule 3, and a wrong link that has once been true can make a true sentence false without breaking rule 1. Random runs of edits check six look backs against the words that a guest would read.
 - Splitting text into words and sentences, and reading dates. Rule 6 takes those as they're found.
-- How a rewrite sits in its sentence: its capitals, its apostrophe and any "on". Each kind is read back from its sentence, before and after it's accepted.
+- How a rewrite sits in its sentence: its capitals, its apostrophe and any "on" or "here". Each kind is read back from its sentence, before and after it's accepted.
 - That a cut and pasted sentence keeps its links, and that a phrase which you unlinked, held or set free stays so as you type around it.
 - Reading a saved tour's JSON, and what the dates and counts of an earlier release become.
 - Comparing names, which ignores case and accents.
@@ -104,6 +99,7 @@ That no two days share an id is proved of every change, and checked at run time 
 
 - A look *ahead* at something that's now behind is flagged too, since its tense is just as wrong.
 - "Our second night in Bath" counts every night in Bath, even over two stays. "Three nights in Bath" is the length of one unbroken stay. With no town, "our second night" counts the whole tour, unless it's only true of the town when it's typed.
+- "Our only night here" keeps its "here" if you accept it and the stay grows again. It isn't added where "here" or "there" comes next, nor to a possessive, so "our first of three nights' stay" becomes "our only night's stay". It's "here" even when it's said on another day.
 - A night is taken for tonight's, unless its words are true of another night and the sentence points there, as in "on our last night we dine out" or "the pub we enjoyed on our first night".
 - A weekday with no date that's a week or more away is flagged, since a reader would take it for the nearer one. So is "next Monday" on a Monday.
 - A date that agrees with its day is still flagged if it looks back at a day that's no longer behind us, since rule 3 comes first. It looks back if it's in the past tense, or was written about an earlier day. A date that looks ahead is true from either side.

@@ -262,6 +262,8 @@ const nights_in_conwy: List<(Int, Text)> = [
   (4, "We have our first night here."),
   (4, "It's our first of three nights in Conwy."),
   (4, "It's our first of three nights at our hotel."),
+  (4, "It's our first of three nights there."),
+  (4, "It's our first of three nights, here by the sea."),
   (6, "We have one last evening."),
   (6, "OUR THIRD OF THREE NIGHTS IS FREE."),
 ]

@@ -4,11 +4,13 @@ import ../rules/calendar { Weekday }
 import ../rules/meaning { Rank, Saying }
 
 // Whether a phrase's words say this, in capitals or not, and with or without a possessive ending.
-// The town or hotel that it names isn't among them, since that's never rewritten.
+// The town or hotel that it names isn't among them, since that's never rewritten, but a night that
+// names neither may say "here".
 pub spec fn reads_as(words: [u8], says: Saying) -> Bool {
   any plain: Text {
     is_wording(plain, says)
-      and any ending in endings(plain) { words.equals_no_case_ascii(plain.bytes + ending) }
+      and ((any ending in endings(plain) { words.equals_no_case_ascii(plain.bytes + ending) })
+        or (says is :night(:same_town, _) and words.equals_no_case_ascii(plain.bytes + " here")))
   }
 }
 

@@ -101,7 +101,7 @@ fn Sentence.saying(self, says: Saying) -> Sentence {
   meaning = Meaning { ..@phrase.meaning, says }
   Sentence {
     ..self,
-    phrase: Phrase { ..@phrase, words: words_for(says, @phrase, @before), meaning },
+    phrase: Phrase { ..@phrase, words: words_for(says, @phrase, @before, @after), meaning },
   }
 }
 

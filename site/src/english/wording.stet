@@ -7,16 +7,29 @@ import ./passage { Passage }
 import ./phrasebook { is_wording, reads_as }
 import ./possessives { apostrophe_of }
 
-// `before` is the day's text up to the phrase.
-pub fn words_for(says: Saying, phrase: Phrase, before: Str) -> Text {
+// `before` and `after` are the day's text on each side of the phrase.
+pub fn words_for(says: Saying, phrase: Phrase, before: Str, after: Str) -> Text {
   claim if has_other_words(says) { reads_as(result, says) }
 
   var words = lower_case_words(says, phrase)
   if apostrophe_of(phrase.words) is some(mark) {
     words += if words.ends_with("s") { mark } else { "{mark}s" }
+  } else if needs_here(says, phrase, after) {
+    words += " here"
   }
 
   in_case_of(phrase.words, words, before + phrase.lead)
+}
+
+// With no place, "our only night" would be taken for the whole tour's. Once "here" has been
+// accepted it's among the words, and has to stay when the stay grows again.
+fn needs_here(says: Saying, phrase: Phrase, after: Str) -> Bool {
+  :night(:same_town, rank) = says else return false
+  if phrase.words.lower_ascii().ends_with(" here") { return true }
+  if rank != :only or phrase.tail != "" { return false }
+  next = Passage(phrase.words + after)
+  at = next.words_before(phrase.words.size)
+  next.has_joint(at, :stop) or next.tokens.get(at)?.word is not some("here" | "there")
 }
 
 spec fn has_other_words(says: Saying) -> Bool {

@@ -4,7 +4,7 @@ import ../rules/prose { Grammar }
 
 fn replacing(words: Str, says: Saying, grammar: Grammar = :plain) -> Text {
   meaning = Meaning { about: :this_day, side: :same_day, says }
-  words_for(says, Phrase { lead: "", words, tail: "", grammar, meaning }, "We say ")
+  words_for(says, Phrase { lead: "", words, tail: "", grammar, meaning }, "We say ", " to you.")
 }
 
 expect replacing("yesterday", :days_away(-3)) == "three days ago"
@@ -34,3 +34,6 @@ expect replacing("Arriving at", :reaching_hotel(true), grammar: :participle) == 
 
 expect replacing("a final evening", :night(:same_town, :nth(2)), grammar: :possessive)
   == "our second evening"
+
+expect replacing("first of two nights", :night(:same_town, :only)) == "only night here"
+expect replacing("ONLY NIGHT HERE", :night(:same_town, :nth(1))) == "FIRST NIGHT HERE"

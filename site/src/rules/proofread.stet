@@ -110,7 +110,10 @@ fn read_prose(tour: Tour, today: Size) -> List<Span> {
   require today < tour.days.size
 
   prose = tour.days[today].prose
-  spans = List.filled_by(prose.size, at => read_piece(tour, today, prose[at], prose[..at]))
+  spans = List.filled_by(
+    prose.size,
+    at => read_piece(tour, today, prose[at], prose[..at], prose[at + 1..]),
+  )
 
   // Every day is proofread at every key, so its sentences are only read if a weekday is at stake.
   if not spans.any(has_new_weekday) { return spans }
@@ -130,7 +133,7 @@ fn has_new_weekday(span: Span) -> Bool {
   }
 }
 
-fn read_piece(tour: Tour, today: Size, piece: Piece, before: [Piece]) -> Span {
+fn read_piece(tour: Tour, today: Size, piece: Piece, before: [Piece], after: [Piece]) -> Span {
   require today < tour.days.size
   claim is_faithful(tour, today, piece, result)
 
@@ -139,7 +142,7 @@ fn read_piece(tour: Tour, today: Size, piece: Piece, before: [Piece]) -> Span {
     :agrees => Span { piece, status: :as_written }
     :flag(problem) => Span { piece, status: :flagged(problem) }
     :rewrite(says) => {
-      words = wording.words_for(says, phrase, text_of(before))
+      words = wording.words_for(says, phrase, text_of(before), text_of(after))
       meaning = Meaning { ..phrase.meaning, says }
       mended = Phrase { ..phrase, words, meaning, has_been_true: true }
       if not phrase.has_been_true { return Span { piece, status: :flagged(:never_true(mended)) } }
