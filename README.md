@@ -4,7 +4,7 @@ A tour brochure editor that keeps phrases like "tomorrow", "our second night" an
 
     stet run --watch    # serves it at http://127.0.0.1:8080 (needs Node 22.15 or later)
     stet prove          # proves the rules
-    stet test           # runs the tests
+    stet test           # runs the tests, and with --scripts checks pictures of the page (needs Python 3)
     stet release        # writes the site to site/dist
 
 ## Using it
@@ -91,7 +91,7 @@ The proofs start from the links that were made, end at a phrase's own words, and
 - That a cut and pasted sentence keeps its links, and that a phrase which you unlinked, held or set free stays so as you type around it.
 - Reading a saved tour's JSON, and what the dates and counts of an earlier release become.
 - Comparing names, which ignores case and accents.
-- That the page calls these rules, and all that it draws, saves, undoes, copies and prints. A flag's note is tested to be visible, on the screen and in print, but no test looks at colors.
+- That the page calls these rules, and all that it draws, saves, undoes, copies and prints. A flag's note is tested to be visible, on the screen and in print. A script in test/ finds a flagged phrase's red wash and wavy line in pictures of the page: light, dark, printed and being edited.
 
 That no two days share an id is proved of every change, and checked at run time when a tour is opened.
 
