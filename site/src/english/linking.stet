@@ -7,14 +7,20 @@ import ../rules/tour { Tour, differs_in_prose_alone }
 import ../rules/warnings { keeps_warnings }
 import ./marked { Marked }
 import ./noting { noted }
-import ./places { Mention }
+import ./places { Mention, Places }
 import ./possessives
 import ./spots { Spot, find_spots }
 import ./subjects { Setting, visit_target }
 
 type Linker { setting: read Setting, marked: Marked }
 
-pub fn link_day(tour: Tour, today: Size, pieces: [Piece]) -> List<Piece> {
+// Finding the tour's `places` is most of the work, so a caller that links many days passes them in.
+pub fn link_day(
+  tour: Tour,
+  today: Size,
+  pieces: [Piece],
+  places: read Places? = none,
+) -> List<Piece> {
   claim spelled(result) == spelled(pieces)
   claim keeps_links(pieces, result)
 
@@ -30,7 +36,7 @@ pub fn link_day(tour: Tour, today: Size, pieces: [Piece]) -> List<Piece> {
     }
   }
 
-  setting = Setting(tour, today, text_of(pieces))
+  setting = Setting(tour, today, text_of(pieces), places: places)
   linked = with_new_links(setting, pieces)
   noted(tour, today, linked, setting.with_former_sights())
 }
@@ -96,8 +102,9 @@ pub fn link_tour(edit tour: Tour) {
 
   claim keeps_warnings(old tour, tour)
 
+  places = Places(tour)
   for today in 0..tour.days.size {
-    tour.set_prose(today, link_day(tour, today, tour.days[today].prose))
+    tour.set_prose(today, link_day(tour, today, tour.days[today].prose, places: places))
   }
 }
 

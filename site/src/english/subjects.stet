@@ -23,8 +23,8 @@ pub data Setting {
   mentions: List<Mention>,
 }
 
-pub fn Setting.new(tour: Tour, today: Size, text: Str) -> Setting {
-  setting_among(Places(tour), tour, today, with_whole_dates(Passage(text)))
+pub fn Setting.new(tour: Tour, today: Size, text: Str, places: read Places? = none) -> Setting {
+  setting_among(places else Places(tour), tour, today, with_whole_dates(Passage(text)))
 }
 
 // Nothing is linked to a sight that no day lists any longer, but a list may still promise one.
