@@ -1,5 +1,5 @@
-import test_tabs { open_tab }
-import ./steps { move, phrases, prose, reasons, write }
+import test_tabs { css, open_tab }
+import ./steps { move, paste_in, phrases, prose, reasons, write }
 
 with test_tabs
 
@@ -26,6 +26,18 @@ test "a wrong phrase is left alone under the caret, and put right by its note's 
   expect tab.value("Day’s text") == "We saw Stonehenge four days ago."
   tab.click("Done")
   expect prose(tab, 5) == "We saw Stonehenge four days ago."
+}
+
+test "a phrase that has been true is left alone under the caret, and rewritten afterward" {
+  tab = open_tab("/")
+  paste_in(tab, 3, "We sail on Wednesday at 9/1")
+  tab.click("Depart a day later")
+  tab.click("Edit day 3")
+  for _ in 0..2 { tab.press("backspace") }
+  expect tab.value("Day’s text") == "We sail on Wednesday at 9"
+  expect tab.texts(css("#day-3 .note li")) == ["Wednesday → Thursday"]
+  tab.press("escape")
+  expect prose(tab, 3) == "We sail on Thursday at 9"
 }
 
 test "a flag stays through other edits, until its phrase is reworded" {
