@@ -46,7 +46,7 @@ The page can't tell a wrong guess from stale prose, so only words that have been
 
 When the sight that a time follows is in a list, joined by commas or "and", the time is flagged unless that day visits every sight in the list. That holds looking ahead or back, and the reason names a sight that's elsewhere or gone. Things that no day ever listed don't count, nor do sights outside the list, as in "the castle, far younger than Stonehenge".
 
-A list ends at a new verb or another time, so the second sight isn't checked in "tomorrow we see the castle and visit the garden" or "we see the castle on Friday, and the garden too". Nor is it without its "the", as in "the castle and gardens" or "the castle and lovely Bodnant Garden". A tour doesn't know of the sights that an earlier release took off it.
+A list ends at a new verb or another time, so the second sight isn't checked in "tomorrow we see the castle and visit the garden" or "we see the castle on Friday, and the garden too". Nor is it without its "the", as in "the castle and gardens" or "the castle and lovely Bodnant Garden". A day's own weekday follows the day and not a sight, so it has no list. A tour doesn't know of the sights that an earlier release took off it.
 
 ### Markets and opening days
 
@@ -71,7 +71,7 @@ These are proved, for any tour and any order of days. The standards that they're
 1. **Every linked phrase agrees with the current order of days, or is flagged.** A flagged phrase keeps the writer's words. A phrase that's true of all that it's linked to is never flagged or rewritten, and one that only needs a new count or weekday is rewritten and not flagged, except under rules 6, 10 and 11.
 2. **A rewrite's words say what's now true:** the right count, rank, weekday or verb. It answers the same question as before, and changes no other text.
 3. **A linked look back at a visit that now lies ahead is always flagged,** and never rewritten. No linked look back at a sight goes unflagged unless an earlier day visits that sight.
-    - It's still flagged after a rewrite is accepted, a day is added, a stray date is tied, other words are linked, a weekday is held or set free, or the tour is opened.
+    - It's still flagged after a rewrite or an offer is accepted, a day is added, a stray date is tied, other words are linked, a weekday is held or set free, or the tour is opened.
     - "Link to" leaves it a look back, and only moves it to something that's behind us.
     - Typing keeps a link that the day began with if each key leaves alone all the text before its end, or all the text after its start, and the phrase is still guessed to mean what it did. When one of two like passages is deleted, the first one's link may be the one that stays. Making and comparing those guesses is only tested.
 4. **Nights counted across all hotels equal the tour's overnight stops.** Each overnight stop is in exactly one booking, at its own hotel. Nights in a row at one hotel are one booking, and the bookings are in the order of the route.
@@ -80,7 +80,7 @@ These are proved, for any tour and any order of days. The standards that they're
 7. **A weekday that's linked with its date is never rewritten,** and is flagged unless every written part agrees with its day on the calendar.
 8. **Links never change the text.** Typing saves just what was typed. Linking, relinking, unlinking, tying and opening a tour leave every day's saved text as it was, and accepting saves just what was shown. Linking keeps the links that were there, and doesn't touch what was unlinked.
 9. A day that's moved lands where it's put, the others keep their order, and none is lost, repeated or changed. Updating or deleting a day touches no other. A new day goes last, unless it's an extra night before the journey home. Weekdays agree with the calendar.
-10. **Only words that count as having been true are rewritten.** The others are flagged, with an offer of words that meet rule 2, and taking the offer saves just those. Linking a day counts each phrase that's true then, and no other that wasn't counted before. That the page links after every step, and that the count lasts through typing and saving, is only tested.
+10. **Only words that count as having been true are rewritten.** Where any others would have been, they're flagged, with an offer of words that meet rule 2, and taking the offer saves just those. Linking a day counts each phrase that's true then, and no other that wasn't counted before. That the page links after every step, and that the count lasts through typing and saving, is only tested.
 11. **A time is flagged, and keeps its words, unless its day visits every sight that was found in its list.** Changing or deleting a day never makes the tour forget that a sight was listed. Finding the list is only tested.
 
 The proofs start from the links that were made, end at a phrase's own words, and say nothing of a call that panics. These are only tested:
