@@ -10,9 +10,9 @@ A tour brochure editor that keeps phrases like "tomorrow", "our second night" an
 ## Using it
 
 - **Reshuffle.** Drag a day along the route, set it aside for another season, or change the departure. While you hold a day, the threads and badges beside the route show what dropping it would do.
-- **Read the margin.** Rewritten phrases are yellow, and are listed with their old words. What needs you is red, with the reason. The count in the top bar leads to each flag in turn.
+- **Read the margin.** Rewritten phrases are yellow, and are listed with their old words. What needs you is red, with the reason. Words to reread are blue, with what changed. The counts in the top bar lead to each in turn.
 - **Write.** Edit a day, list its towns, visits and hotel, and type ordinary prose. Phrases are linked as you type. Click one to see what it follows, link it to something else, or unlink it.
-- **Take it away.** The Tour menu copies the text, prints it, and saves or opens a file. Flags stay in a copy and a printout. The browser keeps one tour, saved at every change.
+- **Take it away.** The Tour menu copies the text, prints it, and saves or opens a file. Flags and words to reread stay marked in a copy and a printout. The browser keeps one tour, saved at every change.
 
 | You write | It follows | After a reshuffle |
 |-|-|-|
@@ -28,13 +28,33 @@ A tour brochure editor that keeps phrases like "tomorrow", "our second night" an
 | **our last night in Bath** | the nights in Bath | our second night in Bath |
 | **our first of three nights** | the nights in this town | our first of two nights, our only night here |
 | **three nights**, an **eight-day tour** | the stay, the tour | two nights, a seven-day tour |
+| where we spend **three nights**, **seven nights away** | the stay, the tour's overnight stops | two nights, six nights away |
+| **the next three nights** | tonight and the rest of this stay in the town | the next two nights, the night |
+| **our third day**, **our final day** | the day's place on the route | our second day, our eighth day |
+| **our last full day** | all days but the tour's first and last | our sixth full day, or a flag if it isn't one |
+| **our first full day in Bath** | the days that both wake and sleep in Bath | our second full day in Bath, or a flag if it isn't one |
 | for **three nights'** dinner | the stay | one night's dinner, with your kind of apostrophe |
 | we **return to Bath**, or **to our hotel** | whether we've been there | we arrive in Bath |
 | we **leave Bath** | where we woke | a flag if that's somewhere else |
 
-It reads English, by patterns. **Words with no underline aren't checked,** and that includes a date with no weekday, such as "12 May", any town or sight that no day lists, and a town or hotel that runs on into a word with a capital, as in "OUR LAST NIGHT IN BATH IS FREE". So that it isn't rewritten, there's no link in "on five nights of the tour", "a one-day trip", "a memorable last night" or "built in three days" either. What a phrase is about is a guess from its sentence, so look at the links in prose that you paste in.
+It reads English, by patterns. **Words with no underline aren't checked,** though some are watched, as the next section says. That includes a date with no weekday, such as "12 May", any town or sight that no day lists, and a town or hotel that runs on into a word with a capital, as in "OUR LAST NIGHT IN BATH IS FREE". So that it isn't rewritten, there's no link in "on five nights of the tour", "a one-day trip", "a memorable last night" or "built in three days" either. What a phrase is about is a guess from its sentence, so look at the links in prose that you paste in.
 
 A day's title isn't checked, nor is a look back with no time and an unknown verb, such as "we went to the gorge". A phrase that's wrongly taken for a look back, as in "The house where he was born is ours on Friday", has to be reworded or unlinked, since "Link to" never turns a look back around.
+
+### Words to reread
+
+The page watches two things that it doesn't understand, in the text of days on the route. It never rewrites them. They look like plain text until they're due to be reread.
+
+| It watches | Which is | It's due while this differs from when you last read it |
+|-|-|-|
+| a count that's no part of a linked phrase | *day, night, morning, afternoon* or *evening*, or a plural, where one of the two words before it is a number, a rank, *last, final, next, previous, following* or *only* | the route: which days, their order, and each day's town and hotel for the night, but not the departure |
+| a sight that no link answers for | the full name of one that any day lists or has listed | whether it's today's, or else behind us, or else ahead, or else off the route |
+
+You've read watched words when you type them, type in their sentence, or press "Still true" in their note. Typing in another sentence, accepting a rewrite or an offer, setting their day aside and reopening the tour aren't reading. "Not about the tour" stops watching those words for good, and words that you unlinked aren't watched. Both buttons can be undone. In a tour from an earlier release, watched words count as read when it's first opened.
+
+The top bar doesn't say "Nothing to check" while any are due. Their days have a badge on the route, and in a copy each is followed by "[REREAD]".
+
+**Titles, and wording outside these forms, are neither checked nor watched.** So nothing tells you when "a week away", "halfway through" or "the castle" goes stale.
 
 ### Words that have never been true
 
