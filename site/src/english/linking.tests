@@ -354,3 +354,8 @@ test "today's weekday is flagged if it's said of a day that's a week away, and n
   found = links_in(eight_days(), day, text)
   expect if is_far { found[0].ends_with("(flagged)") } else { found == ["Monday: today"] }
 }
+
+test "the nights that we spend in a town aren't taken for tonight's in another" {
+  expect links(2, "Tomorrow we see Conwy, where we spend two nights.")
+    == ["Tomorrow: day 3", "two nights: day 3 (new words)"]
+}

@@ -131,6 +131,17 @@ pub fn Passage.then(self, at: Size, wordings: [Str]) -> Size? {
   if @next(at) == "" { none } else { @after(at, wordings) }
 }
 
+// If one of the wordings runs on into the word at a position, returns where it begins.
+pub fn Passage.start_of(self, at: Size, wordings: [Str]) -> Size? {
+  if @next(at) == "" { return none }
+  for wording in wordings {
+    size = wording.words().list().size
+    if size <= at and @after(at - size, [wording]) == at { return at - size }
+  }
+
+  none
+}
+
 // The text from the start of one word to the end of the word before `end`.
 pub fn Passage.quote(self, first: Size, end: Size) -> Str {
   @text[@tokens[first].start..@tokens[end - 1].end]

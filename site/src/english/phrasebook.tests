@@ -42,6 +42,8 @@ const sentences: List<Text> = [
   "It’s [our second of 3 nights at our hotel].",
   "We have [three nights in Bath].",
   "We stay [one night].",
+  "It’s the town where we spend [three nights].",
+  "We are home after [seven nights away].",
   "We pay for [2 nights’] board.",
   "We pay for [one night's] board.",
   "[A two-night stay at the Swan], at last.",

@@ -55,6 +55,19 @@ test "nights are ranked and counted" {
   expect reads("This five-day tour", "five-day tour", :tour_days(5))
 }
 
+test "the nights that we spend are a stay, and nights away are the tour's" {
+  (place, scope) = each(
+    ("Bath,", bath()),
+    ("the Swan", Scope.hotel(Name("The Swan"))),
+    ("our hotel,", Scope.same_hotel),
+    ("Bath, a spa", Scope.same_town),
+  )
+
+  expect reads("On to {place} where we spend two nights", "two nights", :stay_length(scope, 2))
+  expect reads("Home after seven nights away.", "seven nights away", :tour_nights(7))
+  expect reads("Pack for 7 nights away from home", "7 nights away", :tour_nights(7))
+}
+
 test "towns are reached and left" {
   expect reads("We return to Bath", "return to Bath", :reaching_town(Name("Bath"), true))
   expect reads(
@@ -72,6 +85,10 @@ test "lookalikes are left alone" {
     "Our last night in Wales",
     "The next two nights in Bath",
     "For twenty-one nights",
+    "Conwy is only two nights away",
+    "After two nights away from Bath",
+    "Wales, where we spend two nights in tents",
+    "Bath, where the king spent two nights",
     "One night in 1643",
     "Closed on Mondays",
     "On our return to Bath",

@@ -23,6 +23,11 @@ const ways_out: List<Text> = [
   "set out from", "breakfast in", "wake up in", "wake in",
 ]
 
+const ways_to_spend: List<Text> = [
+  "where we spend", "where we will spend", "where we ll spend", "where you spend",
+  "where you will spend", "where you ll spend",
+]
+
 const words_for_part: List<Text> = [
   "first", "last", "final", "next", "further", "another", "of", "on", "remaining", "other", "extra",
   "additional", "following",
@@ -101,9 +106,44 @@ fn counted_nights(passage: Passage, places: Places, at: Size) -> Spot? {
     return Spot { ..Spot(at, words_end, length_of(scope, count)), end }
   }
 
-  is_stay = passage.previous(at) is "for" | "stay" and passage.next(words_end) != "only"
-  if not is_stay or passage.next(words_end) is "in" | "on" { return none }
-  Spot(at, words_end, :stay_length(:same_hotel, count))
+  if is_away_from_home(passage, at, words_end) {
+    return Spot { ..Spot(at, words_end, :tour_nights(count)), end: words_end + 1 }
+  }
+
+  if passage.next(words_end) is "in" | "on" | "only" { return none }
+  scope = if passage.previous(at) is "for" | "stay" {
+    Scope.same_hotel
+  } else {
+    try where_spent(passage, places, at)
+  }
+
+  Spot(at, words_end, :stay_length(scope, count))
+}
+
+// "Conwy is two nights away" is a wait, and "two nights away from Bath" is a side trip.
+fn is_away_from_home(passage: Passage, first: Size, end: Size) -> Bool {
+  passage.next(end) == "away"
+    and passage.previous(first) is not "is" | "s" | "only" | "just" | "still" | "now"
+    and (passage.next(end + 1) is not "from" | "in" | "at"
+      or passage.then(end + 1, ["from home"]) is not none)
+}
+
+// If "where we spend" leads up to a position, it's of the hotel or town that's named just before
+// it, or else of that night's town.
+fn where_spent(passage: Passage, places: Places, at: Size) -> Scope? {
+  opening = try passage.start_of(at, ways_to_spend)
+  if opening >= 2 and passage.after(opening - 2, the_hotel) is not none { return Scope.same_hotel }
+  for first in 0..opening {
+    if places.hotel_at(passage, first) is some((name, end)) and end == opening {
+      return Scope.hotel(name)
+    }
+
+    if places.town_at(passage, first) is some((name, end)) and end == opening {
+      return Scope.town(name)
+    }
+  }
+
+  Scope.same_town
 }
 
 fn length_of(scope: Scope, nights: Int) -> Saying {
