@@ -34,7 +34,7 @@ test "a promise, a side trip and a feast day keep their words" {
 const families: List<(Text, List<Text>)> = [
   ("Dinner is included _ of the tour.", ["on two nights", "for 3 nights", "on one night"]),
   ("Dinner is included on _ in Bath.", ["one night", "3 nights"]),
-  ("Ask about the _ three nights in Bath.", ["remaining", "other", "extra", "following", "next"]),
+  ("Ask about the _ three nights in Bath.", ["remaining", "other", "extra", "following"]),
   ("We hear of _ to Wells.", ["a one-day trip", "a one-day tour", "the king’s three-day journey"]),
   ("There’s _ to Skye.", ["a two-night trip", "an optional two-day trip"]),
   (

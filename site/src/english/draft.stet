@@ -5,6 +5,7 @@ import ../rules/prose { Phrase, Piece, has_link, is_marked, spelled }
 import ../rules/tour { Tour }
 import ./linking { guessed, link_day }
 import ./marked { Mark, Marked, is_at }
+import ./passage { Passage }
 
 pub type Draft {
   original: Marked,
@@ -172,8 +173,18 @@ pub fn Draft.pieces(self, tour: Tour, today: Size) -> List<Piece> {
 // Whether a mark's words are guessed to mean the same at `start` as they were in their old place.
 // Where the writer overruled the guess, it's enough that they aren't part of a longer phrase now.
 fn still_reads(mark: Mark, before: Marked, start: Size, after: Marked) -> Bool {
+  end = start + mark.end - mark.start
+
+  // "The night" is never guessed, so no guess would tell that it had become "the nightingale".
+  if mark.piece is :phrase(phrase)
+      and phrase.meaning.says is :nights_left(_, 1)
+      and Passage(after.text).tokens
+        .any(word => word.start < start < word.end or word.start < end < word.end) {
+    return false
+  }
+
   earlier = phrases_between(before, mark.start, mark.end)
-  later = phrases_between(after, start, start + mark.end - mark.start)
+  later = phrases_between(after, start, end)
   reads_the_same(earlier, later)
     or (is_overruled(earlier, mark.piece)
       and later.all(phrase => mark.piece.text().contains(phrase.text())))

@@ -111,3 +111,19 @@ test "what the writer chose for a weekday outlasts any typing around it" (typed:
 
   expect draft.pieces(tour, 0).has(tour.days[0].prose[1])
 }
+
+test "“the night” keeps its link through typing, until it's part of another word" {
+  var tour = five_days()
+  tour.set_prose(0, link_day(tour, 0, [:words("We stay the next two nights")]))
+  tour.move(2, :spare, 0)
+  revising.accept_rewrites(edit tour, none)
+  (text, is_linked) = each(
+    ("We stay the night, and rest.", true),
+    ("We stay the nightingale", false),
+    ("We stay bathe night", false),
+  )
+
+  var draft = Draft(tour.days[0].prose)
+  draft.retype(text)
+  expect draft.pieces(tour, 0).has(tour.days[0].prose[1]) == is_linked
+}

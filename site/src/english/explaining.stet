@@ -1,7 +1,7 @@
 // Tells the writer what a phrase is about, and why it or its day is flagged.
 import ../rules/calendar { date_at, long_date, weekday_at }
 import ../rules/judge { Problem, locate }
-import ../rules/meaning { Meaning, Saying, Side, Target }
+import ../rules/meaning { Meaning, Saying, Scope, Side, Target }
 import ../rules/route { Snag, wakes_in }
 import ../rules/tour { Day, Tour }
 import ./wording { capitalized }
@@ -79,10 +79,15 @@ table stance(side: Side) -> Str {
 }
 
 fn night_named(says: Saying, day: Day) -> Text {
-  match says {
-    :night(:town(name), _) | :stay_length(:town(name), _) => "in {name.text}"
-    :night(:hotel(name), _) | :stay_length(:hotel(name), _) => "at {name.text}"
-    :night(:same_town, _) | :stay_length(:same_town, _) => "in {day.ends_in.text}"
+  scope = match says {
+    :night(counted, _) | :stay_length(counted, _) | :nights_left(counted, _) => counted
+    else => Scope.same_hotel
+  }
+
+  match scope {
+    :town(name) => "in {name.text}"
+    :hotel(name) => "at {name.text}"
+    :same_town => "in {day.ends_in.text}"
     else => "at {day.hotel.text}"
   }
 }
@@ -121,6 +126,7 @@ pub fn link(tour: Tour, today: Size, meaning: Meaning) -> Text {
       "Counts the nights {night_named(meaning.says, tour.days[position])}, as of {day}."
     :stay_length(_, _) =>
       "Follows the length of the stay {night_named(meaning.says, tour.days[position])}."
+    :nights_left(_, _) => "Counts the nights that are left {night_named(meaning.says, tour.days[position])}, as of {day}."
     :reaching_town(town, _) => "Checks whether we’ve been to {town.text} before {day}."
     :reaching_hotel(_) =>
       "Checks whether we’ve stayed at {tour.days[position].hotel.text} before {day}."

@@ -359,3 +359,10 @@ test "the nights that we spend in a town aren't taken for tonight's in another" 
   expect links(2, "Tomorrow we see Conwy, where we spend two nights.")
     == ["Tomorrow: day 3", "two nights: day 3 (new words)"]
 }
+
+test "the next nights begin tonight, unless a time says otherwise" {
+  expect links(3, "We have the next two nights in Bath.")
+    == ["the next two nights in Bath: today (flagged)"]
+  expect links(2, "Tomorrow we settle in for the next two nights.")
+    == ["Tomorrow: day 3", "the next two nights: day 3 (new words)"]
+}

@@ -35,6 +35,8 @@ pub spec fn is_wording(words: [u8], says: Saying) -> Bool {
       or is_rank(words, "", rank, "evening")
       or is_rank(words, "our ", rank, "evening")
     :stay_length(_, nights) | :tour_nights(nights) => is_length(words, nights, "night")
+    :nights_left(_, 1) => words == "the night"
+    :nights_left(_, nights) => is_count(words, "the next ", nights, " nights")
     :tour_days(days) => is_length(words, days, "day")
     :reaching_town(_, true) | :reaching_hotel(true) =>
       words == "return to" or words == "returning to"

@@ -42,6 +42,9 @@ const sentences: List<Text> = [
   "It’s [our second of 3 nights at our hotel].",
   "We have [three nights in Bath].",
   "We stay [one night].",
+  "It’s our base for [the next three nights].",
+  "[The next 2 nights in Bath], at last.",
+  "We pay for [the next two nights’] board.",
   "It’s the town where we spend [three nights].",
   "We are home after [seven nights away].",
   "We pay for [2 nights’] board.",
@@ -71,6 +74,8 @@ fn restatements(says: Saying) -> List<Saying> {
     :day_number(_) => counts.map(count => Saying.day_number(count))
     :night(scope, written) => ranks(written).map(rank => Saying.night(scope, rank))
     :stay_length(scope, _) => counts.map(count => Saying.stay_length(scope, count))
+    // A typed "the night" isn't linked, so that one is read back in wording.tests.
+    :nights_left(scope, _) => counts[1..].map(count => Saying.nights_left(scope, count))
     :tour_nights(_) => counts.map(count => Saying.tour_nights(count))
     :tour_days(_) => counts.map(count => Saying.tour_days(count))
     :reaching_town(town, _) => [:reaching_town(town, true), :reaching_town(town, false)]

@@ -68,6 +68,20 @@ test "the nights that we spend are a stay, and nights away are the tour's" {
   expect reads("Pack for 7 nights away from home", "7 nights away", :tour_nights(7))
 }
 
+test "the next nights are in this town, unless they say where" {
+  expect reads("For the next 3 nights.", "the next 3 nights", :nights_left(:same_town, 3))
+  expect reads(
+    "The next two nights in Bath",
+    "The next two nights in Bath",
+    :nights_left(bath(), 2),
+  )
+  expect reads(
+    "On to Bath, where we spend the next two nights",
+    "the next two nights",
+    :nights_left(bath(), 2),
+  )
+}
+
 test "towns are reached and left" {
   expect reads("We return to Bath", "return to Bath", :reaching_town(Name("Bath"), true))
   expect reads(
@@ -83,7 +97,10 @@ test "lookalikes are left alone" {
   text = each(
     "The first night of the Proms",
     "Our last night in Wales",
-    "The next two nights in Bath",
+    "The next two nights in Wales",
+    "The next two nights of the tour",
+    "The first two nights in Bath",
+    "We stop for the night",
     "For twenty-one nights",
     "Conwy is only two nights away",
     "After two nights away from Bath",

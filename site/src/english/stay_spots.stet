@@ -35,6 +35,7 @@ const words_for_part: List<Text> = [
 
 pub fn spot_at(passage: Passage, places: Places, at: Size) -> Spot? {
   ranked_night(passage, places, at)
+    else next_nights(passage, places, at)
     else counted_nights(passage, places, at)
     else hyphenated_length(passage, places, at)
     else reaching(passage, places, at)
@@ -93,12 +94,28 @@ fn scope_at(passage: Passage, places: Places, at: Size) -> (Scope, Size)? {
   (Scope.whole_tour, try passage.then(noun, words_for_tour))
 }
 
+// Reads "the next three nights", with or without a place.
+fn next_nights(passage: Passage, places: Places, at: Size) -> Spot? {
+  number = try passage.after(at, ["the next"])
+  if passage.next(number) == "" or passage.has_joint(number + 1, :hyphen) { return none }
+  count = try count_at(passage, number)
+  words_end = try passage.then(number + 1, ["nights"])
+  (scope, end) = scope_at(passage, places, words_end) else {
+    // "The next two nights in Wales" may be in two towns.
+    if passage.next(words_end) is "in" | "at" | "of" | "on" { return none }
+    (where_spent(passage, places, at) else Scope.same_town, words_end)
+  }
+
+  if scope == :whole_tour { return none }
+  Spot { ..Spot(at, words_end, :nights_left(scope, count)), end }
+}
+
 fn counted_nights(passage: Passage, places: Places, at: Size) -> Spot? {
   count = try count_at(passage, at)
   if passage.has_joint(at + 1, :hyphen) { return none }
   words_end = try passage.then(at + 1, ["nights", "night"])
 
-  // "The next two nights" may be only a part of the stay, and so may "two nights of the tour".
+  // "The first two nights" may be only a part of the stay, and so may "two nights of the tour".
   is_some_of = passage.next(words_end) == "of" and passage.previous(at) is not "all" | "the"
   if is_some_of or words_for_part.has(passage.previous(at)) { return none }
 

@@ -45,6 +45,8 @@ fn lower_case_words(says: Saying, phrase: Phrase) -> Text {
     :day_number(number) => "day {figure(number, phrase)}"
     :night(_, rank) => ranked_night(rank, phrase)
     :stay_length(_, nights) | :tour_nights(nights) => length(nights, "night", phrase)
+    :nights_left(_, 1) => "the night"
+    :nights_left(_, nights) => "the next {figure(nights, phrase)} nights"
     :tour_days(days) => length(days, "day", phrase)
     :reaching_town(_, is_return) => reaching(is_return, "in", phrase)
     :reaching_hotel(is_return) => reaching(is_return, "at", phrase)

@@ -25,6 +25,9 @@ expect replacing("first of two nights", :night(:same_town, :nth_of(2, 3)))
 
 expect replacing("two nights", :stay_length(:same_town, 1)) == "one night"
 expect replacing("3 nights’", :tour_nights(1)) == "1 night’s"
+expect replacing("The next two nights", :nights_left(:same_town, 1)) == "The night"
+expect replacing("the next 2 nights’", :nights_left(:same_town, 1)) == "the night’s"
+expect replacing("THE NIGHT'S", :nights_left(:same_town, 2)) == "THE NEXT TWO NIGHTS'"
 expect replacing("in one day's", :days_away(2)) == "in two days'"
 expect replacing("in two days’ time", :days_away(1)) == "tomorrow"
 expect replacing("two-night", :stay_length(:same_town, 3), grammar: :compound) == "three-night"

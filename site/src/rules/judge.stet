@@ -143,7 +143,8 @@ spec fn needs_only_words(tour: Tour, today: Size, position: Size, says: Saying) 
   match says {
     :days_away(_) | :day_number(_) | :some_time | :tour_nights(_) | :tour_days(_) => true
     :near_day(_) | :weekday(_) => -7 < position - today < 7
-    :night(scope, _) | :stay_length(scope, _) => truth.counts(day, scope, day)
+    :night(scope, _) | :stay_length(scope, _) | :nights_left(scope, _) =>
+      truth.counts(day, scope, day)
     :reaching_town(town, _) => day.ends_in.matches(town) or day.has_visit(town)
     :reaching_hotel(_) => not day.hotel.is_blank()
     :fixed_weekday(_) | :dated(_, _) | :leaving(_) => false
@@ -180,6 +181,10 @@ fn restate(tour: Tour, today: Size, position: Size, says: Saying) -> Saying {
     :stay_length(scope, _) => :stay_length(
       scope,
       nights.stay_length(tour.days, position, scope) else fail Problem.no_such_night,
+    )
+    :nights_left(scope, _) => :nights_left(
+      scope,
+      nights.nights_left(tour.days, position, scope) else fail Problem.no_such_night,
     )
     :tour_nights(_) => :tour_nights(tour.days.count(other => other.is_overnight()))
     :tour_days(_) => :tour_days(tour.days.size)

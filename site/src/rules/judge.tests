@@ -50,6 +50,16 @@ test "nights in a town are counted over both stays, and a stay's length isn't" {
   expect judge(tour, 0, today(:stay_length(bath, 3))) == :rewrite(:stay_length(bath, 2))
 }
 
+test "the nights that are left run to the end of this stay in the town, at any hotel" {
+  var tour = five_days()
+  two = today(:nights_left(:same_town, 2))
+  expect judge(tour, 0, two) == :agrees
+  expect judge(tour, 1, two) == :rewrite(:nights_left(:same_town, 1))
+  expect judge(tour, 4, two) == :flag(:no_such_night)
+  tour.move(3, :spare, 0)
+  expect judge(tour, 0, two) == :rewrite(:nights_left(:same_town, 3))
+}
+
 test "we only return to where we've been" {
   tour = five_days()
   bath = Name("Bath")

@@ -28,6 +28,7 @@ pub type Saying =
   | some_time  // "we saw", "later in the tour"
   | night(Scope, Rank)  // "our second night in Bath"
   | stay_length(Scope, Int)  // "three nights in Bath"
+  | nights_left(Scope, Int)  // "the next three nights", of which the first is tonight
   | tour_nights(Int)  // "a seven-night tour"
   | tour_days(Int)  // "an eight-day tour"
   | reaching_town(town: Name, is_return: Bool)  // "we arrive in Bath", "we return to Bath"

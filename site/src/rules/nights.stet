@@ -59,3 +59,18 @@ pub fn stay_length(days: [Day], position: Size, scope: Scope) -> Int? {
   while end < days.size and is_within(days[end], scope, subject) { end += 1 }
   end - first
 }
+
+// Counts a night and the rest of its unbroken stay, or gives none if that night isn't in the scope.
+pub fn nights_left(days: [Day], position: Size, scope: Scope) -> Int? {
+  require position < days.size
+  claim (result is none) == not truth.counts(days[position], scope, days[position])
+  claim every nights: Int {
+    (result == nights) == truth.is_rest_of_stay(days, position, scope, position + nights)
+  }
+
+  subject = days[position]
+  if not is_within(subject, scope, subject) { return none }
+  var end = position + 1
+  while end < days.size and is_within(days[end], scope, subject) { end += 1 }
+  end - position
+}

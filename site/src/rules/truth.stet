@@ -24,6 +24,7 @@ pub spec fn is_true(tour: Tour, today: Size, position: Size, side: Side, says: S
     :stay_length(scope, nights) => any first in 0..=position {
       is_whole_stay(tour.days, position, scope, first, first + nights)
     }
+    :nights_left(scope, nights) => is_rest_of_stay(tour.days, position, scope, position + nights)
     :tour_nights(nights) => nights == tour.days.count(day => not day.hotel.is_blank())
     :tour_days(days) => days == tour.days.size
     :reaching_town(town, is_return) => {
@@ -84,6 +85,13 @@ pub spec fn is_whole_stay(days: [Day], position: Size, scope: Scope, first: Int,
     and (end == days.size or not counts(days[end], scope, days[position]))
 }
 
+// Whether the nights from `position` up to `end` are all in one stay, which goes on no further.
+pub spec fn is_rest_of_stay(days: [Day], position: Size, scope: Scope, end: Int) -> Bool {
+  position < end <= days.size
+    and (every other in position..end { counts(days[other], scope, days[position]) })
+    and (end == days.size or not counts(days[end], scope, days[position]))
+}
+
 // Whether new words answer the same question as the old ones.
 pub spec fn is_restatement(before: Saying, after: Saying) -> Bool {
   match before {
@@ -92,6 +100,7 @@ pub spec fn is_restatement(before: Saying, after: Saying) -> Bool {
     :day_number(_) => after is :day_number(_)
     :night(scope, _) => after is :night(same, _) and same == scope
     :stay_length(scope, _) => after is :stay_length(same, _) and same == scope
+    :nights_left(scope, _) => after is :nights_left(same, _) and same == scope
     :tour_nights(_) => after is :tour_nights(_)
     :tour_days(_) => after is :tour_days(_)
     :reaching_town(town, _) => after is :reaching_town(same, _) and same == town
