@@ -2,6 +2,7 @@
 import ../rules/calendar { date_at, long_date, weekday_at }
 import ../rules/judge { Problem, locate }
 import ../rules/meaning { Meaning, Saying, Scope, Side, Target }
+import ../rules/names { Name }
 import ../rules/route { Snag, wakes_in }
 import ../rules/tour { Day, Tour }
 import ./wording { capitalized }
@@ -41,6 +42,11 @@ pub fn flag(tour: Tour, today: Size, meaning: Meaning, problem: Problem) -> Text
       "{day} has no night {night_named(meaning.says, tour.days[position])}."
     } else {
       "{day} has no overnight stop."
+    }
+    :not_a_full_day => if meaning.says is :ranked_day(:full_days_in(town), _) {
+      "{day} isn’t a full day in {town.text}, since it {spent_elsewhere(tour, position, town)}."
+    } else {
+      "{day} isn’t a full day, since it’s the tour’s {if position == 0 { "first" } else { "last" }}."
     }
     :town_not_reached => "{day} doesn’t go there."
     :wakes_elsewhere => "{day} begins {in_town(wakes_in(tour, position).text)}."
@@ -92,6 +98,12 @@ fn night_named(says: Saying, day: Day) -> Text {
   }
 }
 
+fn spent_elsewhere(tour: Tour, position: Size, town: Name) -> Text {
+  (wakes, sleeps) = (wakes_in(tour, position), tour.days[position].ends_in)
+  if not wakes.matches(town) { return "wakes {in_town(wakes.text)}" }
+  if sleeps.matches(town) { "has no overnight stop" } else { "ends {in_town(sleeps.text)}" }
+}
+
 fn in_town(town: Str) -> Text {
   if town.is_blank() { "somewhere that isn’t named" } else { "in {town}" }
 }
@@ -124,6 +136,10 @@ pub fn link(tour: Tour, today: Size, meaning: Meaning) -> Text {
     :night(:whole_tour, _) => "Counts the nights of the tour, as of {day}."
     :night(_, _) =>
       "Counts the nights {night_named(meaning.says, tour.days[position])}, as of {day}."
+    :ranked_day(:all_days, _) => "Counts the days of the tour, as of {day}."
+    :ranked_day(:full_days, _) => "Counts all days but the tour’s first and last, as of {day}."
+    :ranked_day(:full_days_in(town), _) =>
+      "Counts the days that wake and sleep in {town.text}, as of {day}."
     :stay_length(_, _) =>
       "Follows the length of the stay {night_named(meaning.says, tour.days[position])}."
     :nights_left(_, _) => "Counts the nights that are left {night_named(meaning.says, tour.days[position])}, as of {day}."

@@ -199,8 +199,8 @@ fn Linker.agrees(self, meaning: Meaning) -> Bool {
   judge(@setting.tour, @setting.today, meaning) is :agrees
 }
 
-// For a phrase about a night or a town. The writer is taken to be right if any fair reading makes
-// them so, and only otherwise is it the likeliest one that's rewritten or flagged.
+// For a phrase about a day, a night or a town. The writer is taken to be right if any fair reading
+// makes them so, and only otherwise is it the likeliest one that's rewritten or flagged.
 fn Linker.stay_meaning(self, spot: Spot) -> Meaning {
   here = Meaning { about: :this_day, side: :same_day, says: spot.says }
   time = @time_given(spot)
@@ -209,8 +209,8 @@ fn Linker.stay_meaning(self, spot: Spot) -> Meaning {
     return @true_reading(spot, timed) else timed
   }
 
-  counts_nights = spot.says is :night(_, _) | :stay_length(_, _)
-  is_after = counts_nights and @setting.passage.previous(spot.first) is "after" | "following"
+  is_count = spot.says is :night(_, _) | :ranked_day(_, _) | :stay_length(_, _)
+  is_after = is_count and @setting.passage.previous(spot.first) is "after" | "following"
   likeliest = if time is some(given) {
     Meaning { ..given.meaning, says: spot.says }
   } else if is_after {
@@ -219,7 +219,7 @@ fn Linker.stay_meaning(self, spot: Spot) -> Meaning {
     here
   }
 
-  other = if counts_nights and not is_after { @other_night(spot) } else { none }
+  other = if is_count and not is_after { @other_night(spot) } else { none }
 
   // "The pub we enjoyed on our first night" isn't about tonight, even on the first in a new town.
   if other is some(night) and night.side == :back and not @agrees(likeliest) and not @agrees(here) {
@@ -237,8 +237,8 @@ fn Linker.true_reading(self, spot: Spot, meaning: Meaning) -> Meaning? {
   if spot.end == spot.words_end and @agrees(in_town) { in_town } else { none }
 }
 
-// Another night that the words are true of. If a new rank or count would suit them to tonight, the
-// sentence has to point away from it.
+// Another night or day that the words are true of. If a new rank or count would suit them to
+// tonight, the sentence has to point away from it.
 fn Linker.other_night(self, spot: Spot) -> Meaning? {
   (tour, today) = (@setting.tour, @setting.today)
   nights = List.filled_by(tour.days.size, at => Meaning {
@@ -247,7 +247,7 @@ fn Linker.other_night(self, spot: Spot) -> Meaning? {
     says: spot.says,
   })
 
-  if judge(tour, today, nights[today]) is :flag(_) {
+  if judge(tour, today, nights[today]) is :flag(_) and not @speaks_of_today(spot) {
     return nights.first_where(night => @agrees(night))
   }
 
@@ -255,13 +255,23 @@ fn Linker.other_night(self, spot: Spot) -> Meaning? {
   nights.first_where(night => night.side == side and @agrees(night))
 }
 
+// "Our first full day is on foot" has to be flagged on a day that isn't one, however well it suits
+// the next. It's otherwise in "we rest for our first full day" or "our first full day is tomorrow".
+fn Linker.speaks_of_today(self, spot: Spot) -> Bool {
+  spot.says is :ranked_day(_, _)
+    and @setting.passage.previous(spot.first) != "for"
+    and not @linked_in_sentence(spot.first).any(
+      linked => linked.meaning.side != :same_day and @setting.same_clause(linked.first, spot.first)
+    )
+}
+
 // The phrase that says when this one happens, as in "tomorrow we leave Bath" or "we leave Bath on
-// Friday". Only a night can be looked back on, since the other phrases are in the present tense.
+// Friday". Only a night or a day can be looked back on, since the rest are in the present tense.
 fn Linker.time_given(self, spot: Spot) -> Linked? {
   passage = @setting.passage
   times = @linked_in_sentence(spot.first).filter(
     linked => linked.meaning.says.tells_when()
-      and (linked.meaning.side != :back or spot.says is :night(_, _))
+      and (linked.meaning.side != :back or spot.says is :night(_, _) | :ranked_day(_, _))
       and not linked.meaning.is_stray_date()
   )
   earlier = times.filter(time => time.end <= spot.first)

@@ -366,3 +366,19 @@ test "the next nights begin tonight, unless a time says otherwise" {
   expect links(2, "Tomorrow we settle in for the next two nights.")
     == ["Tomorrow: day 3", "the next two nights: day 3 (new words)"]
 }
+
+test "a day is taken for today, unless its sentence points to another that it's true of" {
+  expect links(2, "Our last day is free.") == ["Our last day: today (new words)"]
+  expect links(2, "On our last day we rest.") == ["our last day: day 5"]
+  expect links(4, "The pub we enjoyed on our first day.") == ["our first day: day 1"]
+  expect links(3, "After our second day we rest.") == ["our second day: the day before"]
+  expect links(4, "Tomorrow is our last day.") == ["Tomorrow: day 5", "our last day: day 5"]
+  expect links(2, "Yesterday was our first day.") == ["Yesterday: day 1", "our first day: day 1"]
+}
+
+test "a full day that's typed on a day that isn't one is flagged, unless another is meant" {
+  expect links(1, "Our first full day is on foot.") == ["Our first full day: today (flagged)"]
+  expect links(1, "We rest for our first full day.") == ["our first full day: day 2"]
+  expect links(1, "Our first full day is tomorrow.")
+    == ["Our first full day: day 2", "tomorrow: day 2"]
+}

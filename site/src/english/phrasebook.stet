@@ -34,6 +34,8 @@ pub spec fn is_wording(words: [u8], says: Saying) -> Bool {
       or is_rank(words, "our ", rank, "night")
       or is_rank(words, "", rank, "evening")
       or is_rank(words, "our ", rank, "evening")
+    :ranked_day(:all_days, rank) => is_rank(words, "", rank, "day")
+    :ranked_day(_, rank) => is_rank(words, "", rank, "full day")
     :stay_length(_, nights) | :tour_nights(nights) => is_length(words, nights, "night")
     :nights_left(_, 1) => words == "the night"
     :nights_left(_, nights) => is_count(words, "the next ", nights, " nights")
@@ -51,13 +53,13 @@ pub spec fn is_count(words: [u8], before: [u8], number: Int, after: [u8]) -> Boo
   words == before + signed_decimal(number) + after or words == before + cardinal(number) + after
 }
 
-pub spec fn is_rank(words: [u8], before: [u8], rank: Rank, night: [u8]) -> Bool {
+pub spec fn is_rank(words: [u8], before: [u8], rank: Rank, unit: [u8]) -> Bool {
   match rank {
-    :nth(number) => words == before + ordinal(number) + " " + night
+    :nth(number) => words == before + ordinal(number) + " " + unit
     :nth_of(number, total) =>
-      is_count(words, before + ordinal(number) + " of ", total, " ".bytes + night + "s")
-    :last => words == before + "last " + night
-    :only => words == before + "only " + night
+      is_count(words, before + ordinal(number) + " of ", total, " ".bytes + unit + "s")
+    :last => words == before + "last " + unit
+    :only => words == before + "only " + unit
   }
 }
 

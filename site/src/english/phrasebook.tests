@@ -40,6 +40,10 @@ const sentences: List<Text> = [
   "[Our third night] is free.",
   "It’s [the first of two nights in Bath].",
   "It’s [our second of 3 nights at our hotel].",
+  "[Our third day] is free.",
+  "[Our final day]’s drive is short.",
+  "It’s [the last full day of the tour].",
+  "It’s [your first full day in Bath].",
   "We have [three nights in Bath].",
   "We stay [one night].",
   "It’s our base for [the next three nights].",
@@ -73,6 +77,7 @@ fn restatements(says: Saying) -> List<Saying> {
     :near_day(_) | :weekday(_) => Weekday.all.map(day => Saying.weekday(day))
     :day_number(_) => counts.map(count => Saying.day_number(count))
     :night(scope, written) => ranks(written).map(rank => Saying.night(scope, rank))
+    :ranked_day(scope, written) => ranks(written).map(rank => Saying.ranked_day(scope, rank))
     :stay_length(scope, _) => counts.map(count => Saying.stay_length(scope, count))
     // A typed "the night" isn't linked, so that one is read back in wording.tests.
     :nights_left(scope, _) => counts[1..].map(count => Saying.nights_left(scope, count))

@@ -82,6 +82,21 @@ test "the next nights are in this town, unless they say where" {
   )
 }
 
+test "days and full days are ranked" {
+  expect reads("Our third day is free", "Our third day", :ranked_day(:all_days, :nth(3)))
+  expect reads(
+    "The final day of our tour",
+    "The final day of our tour",
+    :ranked_day(:all_days, :last),
+  )
+  expect reads("Your very last full day", "Your very last full day", :ranked_day(:full_days, :last))
+  expect reads(
+    "Our 2nd full day in Bath is free",
+    "Our 2nd full day in Bath",
+    :ranked_day(:full_days_in(Name("Bath")), :nth(2)),
+  )
+}
+
 test "towns are reached and left" {
   expect reads("We return to Bath", "return to Bath", :reaching_town(Name("Bath"), true))
   expect reads(
@@ -101,6 +116,12 @@ test "lookalikes are left alone" {
     "The next two nights of the tour",
     "The first two nights in Bath",
     "We stop for the night",
+    "Our second day in Bath",
+    "Our last full day in Wales",
+    "Our last day here",
+    "Our first day trip",
+    "The third day of the siege",
+    "He rose on the third day",
     "For twenty-one nights",
     "Conwy is only two nights away",
     "After two nights away from Bath",

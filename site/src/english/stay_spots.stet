@@ -1,5 +1,5 @@
-// Wordings about nights and towns: "our last night in Bath", "three nights", "we return to".
-import ../rules/meaning { Rank, Saying, Scope }
+// Wordings about days, nights and towns: "our third day", "three nights", "we return to".
+import ../rules/meaning { DayScope, Rank, Saying, Scope }
 import ../rules/prose { Grammar }
 import ./numbers
 import ./passage { Passage }
@@ -33,8 +33,15 @@ const words_for_part: List<Text> = [
   "additional", "following",
 ]
 
+// "Our first day in Wales" isn't the tour's first, and nor is "our first day trip".
+const words_that_narrow: List<Text> = [
+  "in", "at", "of", "on", "here", "there", "aboard", "ashore", "abroad", "among", "around", "near",
+  "back", "off", "out", "trip", "tour", "excursion",
+]
+
 pub fn spot_at(passage: Passage, places: Places, at: Size) -> Spot? {
   ranked_night(passage, places, at)
+    else ranked_day(passage, places, at)
     else next_nights(passage, places, at)
     else counted_nights(passage, places, at)
     else hyphenated_length(passage, places, at)
@@ -76,11 +83,38 @@ fn rank_at(passage: Passage, at: Size) -> (Rank, Size)? {
   }
 
   end = try passage.then(at + 1, ["night", "evening"])
+  (try read_rank(word), end)
+}
+
+fn read_rank(word: Str) -> Rank? {
   match word {
-    "last" | "final" => (Rank.last, end)
-    "only" => (Rank.only, end)
-    else => (Rank.nth(try numbers.read_ordinal(word)), end)
+    "last" | "final" => Rank.last
+    "only" => Rank.only
+    else => Rank.nth(try numbers.read_ordinal(word))
   }
+}
+
+// Reads "our third day", "the last day of the tour" or "our first full day in Bath".
+fn ranked_day(passage: Passage, places: Places, at: Size) -> Spot? {
+  opener = passage.tokens[at].word
+  if opener is not "our" | "your" | "the" { return none }
+  word = passage.then(at + 1, ["very"]) else at + 1
+  rank = try read_rank(passage.next(word))
+  words_end = try passage.then(word + 1, ["day", "full day"])
+  is_full = passage.next(word + 1) == "full"
+  of_tour = if is_full { DayScope.full_days } else { DayScope.all_days }
+  (scope, end) = match scope_at(passage, places, words_end) {
+    some((:whole_tour, end)) => (of_tour, end)
+    some((:town(name), end)) if is_full => (DayScope.full_days_in(name), end)
+    else => {
+      is_narrowed =
+        words_that_narrow.has(passage.next(words_end)) or passage.has_joint(words_end, :hyphen)
+      if is_narrowed or opener == "the" { return none }
+      (of_tour, words_end)
+    }
+  }
+
+  Spot { ..Spot(at, words_end, :ranked_day(scope, rank)), words_first: at + 1, end }
 }
 
 // Reads "in Bath", "at the Swan", "here" or "of the tour".

@@ -44,6 +44,8 @@ fn lower_case_words(says: Saying, phrase: Phrase) -> Text {
     :weekday(day) => if phrase.grammar == :adverb { "on {day.label}" } else { day.label }
     :day_number(number) => "day {figure(number, phrase)}"
     :night(_, rank) => ranked_night(rank, phrase)
+    :ranked_day(:all_days, rank) => ranked(rank, "day", phrase)
+    :ranked_day(_, rank) => ranked(rank, "full day", phrase)
     :stay_length(_, nights) | :tour_nights(nights) => length(nights, "night", phrase)
     :nights_left(_, 1) => "the night"
     :nights_left(_, nights) => "the next {figure(nights, phrase)} nights"
@@ -68,14 +70,17 @@ fn days_away(gap: Int, phrase: Phrase) -> Text {
 
 fn ranked_night(rank: Rank, phrase: Phrase) -> Text {
   night = if phrase.words.lower_ascii().contains("evening") { "evening" } else { "night" }
-  words = match rank {
-    :nth(number) => "{numbers.ordinal(number)} {night}"
-    :nth_of(number, total) => "{numbers.ordinal(number)} of {figure(total, phrase)} {night}s"
-    :last => "last {night}"
-    :only => "only {night}"
-  }
-
+  words = ranked(rank, night, phrase)
   if phrase.grammar == :possessive { "our {words}" } else { words }
+}
+
+fn ranked(rank: Rank, unit: Str, phrase: Phrase) -> Text {
+  match rank {
+    :nth(number) => "{numbers.ordinal(number)} {unit}"
+    :nth_of(number, total) => "{numbers.ordinal(number)} of {figure(total, phrase)} {unit}s"
+    :last => "last {unit}"
+    :only => "only {unit}"
+  }
 }
 
 fn length(count: Int, unit: Str, phrase: Phrase) -> Text {

@@ -1,6 +1,6 @@
 // Counts of days, of the nights that are left, and of the nights away.
 import test_tabs { css, open_tab }
-import ./steps { flagged, paste_in, prose, reasons }
+import ./steps { flagged, move, paste_in, prose, reasons }
 
 with test_tabs
 
@@ -45,4 +45,22 @@ test "a count of the next nights that has never been true is flagged, with an of
   expect flagged(tab) == ["the next two nights"]
   expect reasons(tab, 4)
     == ["This doesn’t fit the tour, where it would be “the next three nights”."]
+}
+
+test "days and full days are counted, and a full day that's no longer one is flagged" {
+  set_time_limit(120s)
+  tab = open_tab("/")
+  paste_in(tab, 2, "Our first full day in Bath is on foot.")
+  paste_in(tab, 3, "Our third day is in the hills.")
+  paste_in(tab, 7, "Our last full day begins early.")
+  paste_in(tab, 8, "Our final day is a short one.")
+  move(tab, "Bath on foot", 1)
+  expect prose(tab, 2) == "Our second full day in Bath is on foot."
+  expect prose(tab, 3) == "Our second day is in the hills."
+  tab.click("Add a day")
+  expect prose(tab, 7) == "Our sixth full day begins early."
+  expect prose(tab, 8) == "Our final day is a short one."
+  move(tab, "Bath on foot", -2)
+  expect flagged(tab).has("Our first full day in Bath")
+  expect reasons(tab, 2).has("This day isn’t a full day in Bath, since it wakes in London.")
 }

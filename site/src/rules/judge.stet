@@ -1,5 +1,6 @@
 // Decides whether a phrase still agrees with the tour, can be rewritten, or needs its writer.
 import ./calendar { falls_on, weekday_at }
+import ./days
 import ./meaning { Meaning, Saying, Side, Target, side_of }
 import ./names { Name }
 import ./nights
@@ -18,6 +19,7 @@ pub type Problem =
   | wrong_weekday
   | wrong_date
   | no_such_night
+  | not_a_full_day
   | town_not_reached
   | wakes_elsewhere
   | not_visited(sight: Name)   // It's in the list that a time is given for, and not on that day.
@@ -145,6 +147,7 @@ spec fn needs_only_words(tour: Tour, today: Size, position: Size, says: Saying) 
     :near_day(_) | :weekday(_) => -7 < position - today < 7
     :night(scope, _) | :stay_length(scope, _) | :nights_left(scope, _) =>
       truth.counts(day, scope, day)
+    :ranked_day(scope, _) => truth.counts_day(tour, position, scope)
     :reaching_town(town, _) => day.ends_in.matches(town) or day.has_visit(town)
     :reaching_hotel(_) => not day.hotel.is_blank()
     :fixed_weekday(_) | :dated(_, _) | :leaving(_) => false
@@ -178,6 +181,8 @@ fn restate(tour: Tour, today: Size, position: Size, says: Saying) -> Saying {
       scope,
       nights.rank_of(tour.days, position, scope, rank) else fail Problem.no_such_night,
     )
+    :ranked_day(scope, rank) =>
+      :ranked_day(scope, days.rank_of(tour, position, scope, rank) else fail Problem.not_a_full_day)
     :stay_length(scope, _) => :stay_length(
       scope,
       nights.stay_length(tour.days, position, scope) else fail Problem.no_such_night,

@@ -60,6 +60,19 @@ test "the nights that are left run to the end of this stay in the town, at any h
   expect judge(tour, 0, two) == :rewrite(:nights_left(:same_town, 3))
 }
 
+test "a full day isn't the tour's first or last, and one in a town wakes and sleeps there" {
+  var tour = five_days()
+  (first, in_bath) = (meaning.Rank.nth(1), meaning.DayScope.full_days_in(Name("Bath")))
+  expect judge(tour, 4, today(:ranked_day(:all_days, first)))
+    == :rewrite(:ranked_day(:all_days, :nth(5)))
+  expect judge(tour, 3, today(:ranked_day(:full_days, :last))) == :agrees
+  expect judge(tour, each(0, 4), today(:ranked_day(:full_days, first))) == :flag(:not_a_full_day)
+  expect judge(tour, each(0, 2, 3, 4), today(:ranked_day(in_bath, first))) == :flag(:not_a_full_day)
+  _ = tour.add(4, day([], "Bath", "The Crescent"))
+  expect judge(tour, 4, today(:ranked_day(in_bath, first)))
+    == :rewrite(:ranked_day(in_bath, :nth(2)))
+}
+
 test "we only return to where we've been" {
   tour = five_days()
   bath = Name("Bath")

@@ -27,6 +27,7 @@ pub type Saying =
   | day_number(Int)  // "on day 4"
   | some_time  // "we saw", "later in the tour"
   | night(Scope, Rank)  // "our second night in Bath"
+  | ranked_day(DayScope, Rank)  // "our third day", "our last full day in Bath"
   | stay_length(Scope, Int)  // "three nights in Bath"
   | nights_left(Scope, Int)  // "the next three nights", of which the first is tonight
   | tour_nights(Int)  // "a seven-night tour"
@@ -42,6 +43,9 @@ pub fn Saying.tells_when(self) -> Bool {
 
 // Which nights a phrase counts.
 pub type Scope = whole_tour | town(Name) | hotel(Name) | same_town | same_hotel
+
+// Which days a phrase counts.
+pub type DayScope = all_days | full_days | full_days_in(town: Name)
 
 pub type Rank = nth(Int) | nth_of(Int, Int) | last | only
 

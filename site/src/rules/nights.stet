@@ -31,6 +31,11 @@ pub fn rank_of(days: [Day], position: Size, scope: Scope, written: Rank) -> Rank
   if not is_within(subject, scope, subject) { return none }
   number = days[..position].count(day => is_within(day, scope, subject)) + 1
   total = number + days[position + 1..].count(day => is_within(day, scope, subject))
+  nearest_rank(written, number, total)
+}
+
+// The rank of the one that's `number` out of `total`, in the style of `written`.
+pub fn nearest_rank(written: Rank, number: Int, total: Int) -> Rank {
   match written {
     :nth(said) if said == number => written
     :nth_of(said, of) if said == number and of == total => written

@@ -1,7 +1,7 @@
 // What it takes for a phrase to be true. These definitions never run. They're the standard that
 // judge.stet is proved against, so they're kept apart from it and as plain as they can be.
 import ./calendar { weekday_at }
-import ./meaning { Rank, Saying, Scope, Side }
+import ./meaning { DayScope, Rank, Saying, Scope, Side }
 import ./tour { Day, Tour }
 
 // Whether a phrase on the day at `today` is true of the day at `position`.
@@ -21,6 +21,7 @@ pub spec fn is_true(tour: Tour, today: Size, position: Size, side: Side, says: S
     :day_number(number) => number == position + 1
     :some_time => true
     :night(scope, rank) => has_rank(tour.days, position, scope, rank)
+    :ranked_day(scope, rank) => has_day_rank(tour, position, scope, rank)
     :stay_length(scope, nights) => any first in 0..=position {
       is_whole_stay(tour.days, position, scope, first, first + nights)
     }
@@ -68,7 +69,29 @@ pub spec fn has_rank(days: [Day], position: Size, scope: Scope, rank: Rank) -> B
   spec subject = days[position]
   spec earlier = days[..position].count(day => counts(day, scope, subject))
   spec later = days[position + 1..].count(day => counts(day, scope, subject))
-  counts(subject, scope, subject) and match rank {
+  counts(subject, scope, subject) and is_ranked(rank, earlier, later)
+}
+
+// Whether the day at `position` is one of those that a phrase counts.
+pub spec fn counts_day(tour: Tour, position: Int, scope: DayScope) -> Bool {
+  0 <= position < tour.days.size and match scope {
+    :all_days => true
+    :full_days => position != 0 and position != tour.days.size - 1
+    :full_days_in(town) => not tour.days[position].hotel.is_blank()
+      and tour.days[position].ends_in.matches(town)
+      and town.matches(if position == 0 { tour.origin } else { tour.days[position - 1].ends_in })
+  }
+}
+
+pub spec fn has_day_rank(tour: Tour, position: Size, scope: DayScope, rank: Rank) -> Bool {
+  spec earlier = range_list(0, position).count(day => counts_day(tour, day, scope))
+  spec later = range_list(position + 1, tour.days.size).count(day => counts_day(tour, day, scope))
+  counts_day(tour, position, scope) and is_ranked(rank, earlier, later)
+}
+
+// Whether a night or a day has this rank, when so many others come before and after it.
+pub spec fn is_ranked(rank: Rank, earlier: Int, later: Int) -> Bool {
+  match rank {
     :nth(number) => earlier == number - 1
     :nth_of(number, total) => earlier == number - 1 and later == total - number
     :last => later == 0
@@ -99,6 +122,7 @@ pub spec fn is_restatement(before: Saying, after: Saying) -> Bool {
     :near_day(_) | :weekday(_) => after is :weekday(_)
     :day_number(_) => after is :day_number(_)
     :night(scope, _) => after is :night(same, _) and same == scope
+    :ranked_day(scope, _) => after is :ranked_day(same, _) and same == scope
     :stay_length(scope, _) => after is :stay_length(same, _) and same == scope
     :nights_left(scope, _) => after is :nights_left(same, _) and same == scope
     :tour_nights(_) => after is :tour_nights(_)
