@@ -10,13 +10,14 @@ import ./route { Snag, snags }
 import ./tour { Day, Tour }
 import ./truth
 import ./warnings { has_warning, looks_back_at }
+import ./watch { Watch, is_due, needs_rereading }
 
 pub type Status = as_written | rewritten(was: Text) | flagged(Problem)
 
 pub data Span { piece: Piece, status: Status }
 
 // A printer's proof of a day: how it reads in its present place.
-pub data Proof { position: Size, day: Day, spans: List<Span>, snags: List<Snag> }
+pub data Proof { position: Size, day: Day, spans: List<Span>, snags: List<Snag>, due: List<Watch> }
 
 pub fn Proof.flag_count(self) -> Int {
   // The page only says that there's nothing to check if there isn't.
@@ -87,11 +88,17 @@ pub fn proofread(tour: Tour) -> List<Proof> {
       }
   }
 
+  // Watched words are due just when what they watch differs from when they were last read.
+  claim every today, proof in result {
+    proof.due == proof.day.watches.filter(watch => needs_rereading(tour.days, today, watch))
+  }
+
   List.filled_by(tour.days.size, today => Proof {
     position: today,
     day: tour.days[today],
     spans: read_prose(tour, today),
     snags: snags(tour, today),
+    due: tour.days[today].watches.filter(watch => is_due(tour.days, today, watch)),
   })
 }
 

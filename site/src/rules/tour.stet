@@ -3,6 +3,7 @@ import json { Json }
 import ./calendar { Departure }
 import ./names { Name }
 import ./prose { Piece }
+import ./watch { Watch }
 
 pub data Day {
   key id: Int,
@@ -14,6 +15,10 @@ pub data Day {
   // If it's blank, the day has no overnight stop.
   hotel: Name = Name(""),
   prose: List<Piece> = [],
+  // They're in the order of the text.
+  watches: List<Watch> = [],
+  // It's false until the prose has been searched for watches, as in a tour from an earlier release.
+  is_watched: Bool = false,
 }
 
 pub fn Day.heading(self) -> Text {
