@@ -1,6 +1,6 @@
 // The tour that a first visit opens with. Its prose is plain text, linked as a writer's would be.
 import time
-import ./english/linking { link_day, link_tour }
+import ./english/linking { link_tour }
 import ./rules/names { Name }
 import ./rules/tour { Day, Tour }
 
@@ -11,7 +11,9 @@ pub fn sample_tour() -> Tour {
 
   // The spare day is linked in the place that it was written for, and then set aside.
   id = tour.add(3, cotswolds())
-  tour.update(Day { ..tour.days[3], prose: link_day(tour, 3, tour.days[3].prose) })
+  var with_spare = copy tour
+  link_tour(edit with_spare)
+  tour.update(with_spare.days[3])
   tour.move(id, :spare, 0)
   tour
 }

@@ -1,5 +1,6 @@
 // Shuffles the sample at random, and checks the words that a reader would see. The proofs stop at
 // what a phrase means, and these tests go the rest of the way.
+import ./english/linking { link_day }
 import ./english/passage { Passage }
 import ./english/places { Places }
 import ./english/spots { find_spots }
@@ -36,6 +37,15 @@ test "every phrase reads back as saying what it means" (moves: Moves, delay: u8)
       .filter_map(piece => if piece is :phrase(phrase) { phrase.meaning.says } else { none })
     read = find_spots(Passage(text_of(proof.pieces())), places).map(spot => spot.says)
     expect read.filter(says => says != :some_time) == meant
+  }
+}
+
+test "there's nothing to reread, however the days are moved or set aside" (moves: Moves) {
+  var tour = copy sample
+  for move in moves {
+    tour = shuffled([move], 0, tour: tour)
+    link_tour(edit tour)
+    expect proofread(tour).all(proof => proof.due.is_empty())
   }
 }
 

@@ -3,7 +3,7 @@
 import ../rules/judge { judge, locate, phrase_holds }
 import ../rules/meaning { Meaning, Saying, Target, side_of }
 import ../rules/prose { Phrase, Piece, is_marked, is_same_link, keeps_links, spelled, text_of }
-import ../rules/tour { Tour, differs_in_prose_alone }
+import ../rules/tour { Tour, differs_in_text_alone }
 import ../rules/warnings { keeps_warnings }
 import ./marked { Marked }
 import ./noting { noted }
@@ -11,6 +11,7 @@ import ./places { Mention, Places }
 import ./possessives
 import ./spots { Spot, find_spots }
 import ./subjects { Setting, visit_target }
+import ./watching { keeps_readings }
 
 type Linker { setting: read Setting, marked: Marked }
 
@@ -93,18 +94,25 @@ pub fn guessed(tour: Tour, today: Size, text: Str) -> Marked {
   Marked.of(with_new_links(Setting(tour, today, text), [:words(text)]))
 }
 
+// Links each day on the route, and watches what's left.
 pub fn link_tour(edit tour: Tour) {
-  claim differs_in_prose_alone(tour, old tour)
+  claim differs_in_text_alone(tour, old tour)
   claim every today, day in (old tour).days {
     spelled(tour.days[today].prose) == spelled(day.prose)
       and keeps_links(day.prose, tour.days[today].prose)
   }
 
   claim keeps_warnings(old tour, tour)
+  claim every today, day in (old tour).days {
+    if day.is_watched { keeps_readings(day.watches, tour.days[today].watches) }
+  }
 
   places = Places(tour)
   for today in 0..tour.days.size {
     tour.set_prose(today, link_day(tour, today, tour.days[today].prose, places: places))
+    setting =
+      Setting(tour, today, text_of(tour.days[today].prose), places: places).with_former_sights()
+    tour.set_watches(today, watching.renewed(setting, today, tour.days[today]))
   }
 }
 

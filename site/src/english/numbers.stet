@@ -53,6 +53,22 @@ pub fn read_ordinal(word: Str) -> Int? {
   digits.parse_digits(10)
 }
 
+const larger_numbers: List<Text> = [
+  "thirty", "forty", "fifty", "sixty", "seventy", "eighty", "ninety", "dozen", "hundred",
+  "thousand", "million", "thirtieth", "fortieth", "fiftieth", "sixtieth", "seventieth", "eightieth",
+  "ninetieth", "hundredth", "thousandth",
+]
+
+// Whether a word in lower case is a number or a rank, even one that's too large to be read.
+pub fn is_number_or_rank(word: Str) -> Bool {
+  digits = word.bytes.find_where(byte => not byte.is_digit()) else word.size
+  if digits > 0 { return word[digits..] is "" | "st" | "nd" | "rd" | "th" }
+  cardinals.has(word)
+    or ordinals.has(word)
+    or larger_numbers.has(word)
+    or word is "zero" | "penultimate"
+}
+
 expect [2, 12, 21, 22, 23, 111].map(ordinal)
   == ["second", "twelfth", "21st", "22nd", "23rd", "111th"]
 

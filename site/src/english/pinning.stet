@@ -97,6 +97,14 @@ fn is_market_word(passage: Passage, at: Size) -> Bool {
   market_words.has(word) and not (word == "market" and passage.next(at + 1) is "town" | "towns")
 }
 
+// The positions of the first word in a word's sentence, and of the word after its last.
+pub fn sentence_around(passage: Passage, at: Size) -> (Size, Size) {
+  var first = at, end = at + 1
+  while first > 0 and not starts_sentence(passage, first) { first -= 1 }
+  while end < passage.tokens.size and not starts_sentence(passage, end) { end += 1 }
+  (first, end)
+}
+
 // Opening hours are full of stops that end nothing, as in "open from 9.30 to 5 p.m. Monday".
 pub fn starts_sentence(passage: Passage, at: Size) -> Bool {
   claim if result { passage.has_joint(at, :stop) }

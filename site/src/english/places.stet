@@ -14,7 +14,15 @@ pub type Places { towns: List<Place>, hotels: List<Place>, sights: List<Sight> }
 
 // A visit that's named by the words from `at` up to `end`. A weak mention is a bare noun, such as
 // "a castle", which may be no more than a coincidence.
-pub data Mention { at: Size, end: Size, name: Name, day_id: Int, position: Size?, is_weak: Bool }
+pub data Mention {
+  at: Size,
+  end: Size,
+  name: Name,
+  day_id: Int,
+  position: Size?,
+  is_weak: Bool,
+  is_full_name: Bool,
+}
 
 pub fn Places.new(tour: Tour) -> Places {
   days = tour.days + tour.spare
@@ -89,7 +97,7 @@ pub fn Places.mentions(self, passage: Passage) -> List<Mention> {
       taken_until = at + longest
       found += named
         .filter(sight => sight.place.words.size == longest)
-        .map(sight => sight.mention(at, at + longest, false))
+        .map(sight => Mention { ..sight.mention(at, at + longest, false), is_full_name: true })
     } else {
       found += @mentions_by_noun(passage, at)
     }
@@ -113,5 +121,13 @@ fn Places.mentions_by_noun(self, passage: Passage, at: Size) -> List<Mention> {
 fn singular(noun: Str) -> Str { noun.strip_suffix("s") else noun }
 
 fn Sight.mention(self, at: Size, end: Size, is_weak: Bool) -> Mention {
-  Mention { at, end, name: @place.name, day_id: @day_id, position: @position, is_weak }
+  Mention {
+    at,
+    end,
+    name: @place.name,
+    day_id: @day_id,
+    position: @position,
+    is_weak,
+    is_full_name: false,
+  }
 }

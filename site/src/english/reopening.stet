@@ -5,7 +5,7 @@ import json
 import ../rules/judge { judge }
 import ../rules/meaning { Meaning, Target }
 import ../rules/prose { Phrase, Piece, spelled }
-import ../rules/tour { Day, Tour, has_same_cover }
+import ../rules/tour { Day, Tour, has_same_cover, is_same_plan }
 import ../rules/warnings { has_look_back, is_to_come, keeps_warnings, looks_back_at }
 import ./linking { link_tour }
 import ./marked { Marked }
@@ -35,8 +35,7 @@ spec fn reads_as_saved(stored: Tour, opened: Tour) -> Bool {
 
 spec fn read_alike(stored: [Day], opened: [Day]) -> Bool {
   opened.size == stored.size and every at, day in opened {
-    day == Day { ..stored[at], prose: day.prose }
-      and spelled(day.prose) == spelled(stored[at].prose)
+    is_same_plan(day, stored[at]) and spelled(day.prose) == spelled(stored[at].prose)
   }
 }
 

@@ -88,6 +88,19 @@ pub spec fn differs_in_prose_alone(tour: Tour, other: Tour) -> Bool {
     and every position, day in tour.days { day == Day { ..other.days[position], prose: day.prose } }
 }
 
+// The same, but that those days' watches may differ too.
+pub spec fn differs_in_text_alone(tour: Tour, other: Tour) -> Bool {
+  has_same_cover(tour, other)
+    and tour.spare == other.spare
+    and tour.days.size == other.days.size
+    and every position, day in tour.days { is_same_plan(day, other.days[position]) }
+}
+
+// Whether two days are the same but for their prose and its watches.
+pub spec fn is_same_plan(day: Day, other: Day) -> Bool {
+  day == Day { ..other, prose: day.prose, watches: day.watches, is_watched: day.is_watched }
+}
+
 // Puts a day on the route under a new id, which it returns.
 pub fn Tour.add(edit self, position: Size, take day: Day) -> Int {
   require position <= @days.size
@@ -168,6 +181,20 @@ pub fn Tour.set_prose(edit self, position: Size, take prose: List<Piece>) {
   claim @spare == old @spare and has_same_cover(self, old self)
 
   @days[position].prose = prose
+}
+
+pub fn Tour.set_watches(edit self, position: Size, take watches: List<Watch>) {
+  require position < @days.size
+  claim @days == (old @days).with_item_at(position, Day {
+    ..(old @days)[position],
+    watches,
+    is_watched: true,
+  })
+
+  claim @spare == old @spare and has_same_cover(self, old self)
+
+  @days[position].watches = watches
+  @days[position].is_watched = true
 }
 
 pub fn Tour.set_spare_prose(edit self, position: Size, take prose: List<Piece>) {

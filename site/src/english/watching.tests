@@ -1,0 +1,102 @@
+import ../rules/fixtures { five_days }
+import ../rules/names { Name }
+import ../rules/proofread { proofread }
+import ../rules/revising
+import ../rules/tour { Tour }
+import ./linking { link_tour }
+
+// Writes a text on day 4 of the test tour, which comes after the castle and the garden.
+fn written(text: Str) -> Tour {
+  var tour = five_days()
+  tour.set_prose(3, [:words(text)])
+  link_tour(edit tour)
+  tour
+}
+
+fn watched(text: Str) -> List<Text> {
+  written(text).days[3].watches.filter(watch => not watch.is_answered).map(watch => watch.words)
+}
+
+fn due(take tour: Tour) -> List<Text> {
+  link_tour(edit tour)
+  proofread(tour).flat_map(proof => proof.due.map(watch => watch.words))
+}
+
+test "a count is a part of the day, with a number or the like in the two words before it" {
+  unit = each("day", "Nights", "morning", "AFTERNOONS", "evening")
+  count = each(
+    "ten",
+    "forty",
+    "1000",
+    "third",
+    "22nd",
+    "last",
+    "final",
+    "next",
+    "previous",
+    "following",
+    "only",
+  )
+  between = each(" ", " long ", "-", ", long ")
+  expect watched("Their {count}{between}{unit} went by.") == ["{count}{between}{unit}"]
+}
+
+test "a count ends with its sentence, and isn't watched in a phrase" {
+  text = each(
+    "We have ten long, lazy days.",
+    "We leave at ten. Morning is best.",
+    "The coach has the day off.",
+    "One daylight saving",
+    "It's our third night in Bath, on day 4 of our five-day tour.",
+    "We stay for one night’s evening meal.",
+  )
+
+  expect watched(text).is_empty()
+}
+
+test "a count takes in the words that lead up to it, but not a link" {
+  expect watched("It's our last night in Wales, for the last two days.")
+    == ["last night", "last two days"]
+  expect watched("Only Thursday morning is free.") == ["morning"]
+}
+
+test "a sight's full name is watched, unless a link answers for it" {
+  expect watched("Conwy Castle and the roman baths beat the garden.")
+    == ["Conwy Castle", "roman baths"]
+  expect watched("Yesterday we saw Conwy Castle and Bodnant Garden.").is_empty()
+  expect watched("Remember Conwy Castle? We saw it yesterday.").is_empty()
+  expect watched("We saw Conwy Castle yesterday. Conwy Castle is big.") == ["Conwy Castle"]
+  expect watched("Tomorrow we miss nothing, unlike Stonehenge.") == ["Stonehenge"]
+}
+
+test "a time that's flagged for a dropped sight still answers for its whole list" {
+  var tour = five_days()
+  tour.set_prose(1, [:words("Tomorrow we see Conwy Castle and Bodnant Garden.")])
+  link_tour(edit tour)
+  tour.move(3, :spare, 0)
+  expect due(tour).is_empty()
+}
+
+test "a name is still watched once no day lists it, and under another spelling" {
+  var tour = written("Think of the Roman Baths.")
+  revising.set_visits(edit tour, 2, [])
+  expect due(tour) == ["Roman Baths"]
+  revising.set_visits(edit tour, 1, [Name("The Roman Baths")])
+  expect due(tour).is_empty()
+}
+
+test "a name that was written before any day listed it was off the route when it was read" {
+  var tour = written("Think of Ashton Windmill.")
+  revising.set_visits(edit tour, 2, [Name("Ashton Windmill")])
+  expect due(tour) == ["Ashton Windmill"]
+  tour.move(2, :spare, 0)
+  expect due(tour).is_empty()
+}
+
+test "a name that loses its link goes by when it was read, and unlinked words aren't watched" {
+  var tour = written("Tomorrow we end our five-day tour. Friday is for Stonehenge.")
+  tour.move(1, :route, 4)
+  expect due(tour).is_empty()
+  for at in [2, 4] { revising.unlink(edit tour, 2, at) }
+  expect due(tour) == ["Stonehenge"]
+}
