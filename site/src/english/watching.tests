@@ -1,6 +1,7 @@
 import ../rules/fixtures { five_days }
 import ../rules/names { Name }
 import ../rules/proofread { proofread }
+import ../rules/prose { text_of }
 import ../rules/revising
 import ../rules/tour { Tour }
 import ./linking { link_tour }
@@ -99,4 +100,39 @@ test "a name that loses its link goes by when it was read, and unlinked words ar
   expect due(tour).is_empty()
   for at in [2, 4] { revising.unlink(edit tour, 2, at) }
   expect due(tour) == ["Stonehenge"]
+}
+
+// The test tour without Stonehenge's day, where one phrase is rewritten and the other has an offer.
+fn stale() -> Tour {
+  var tour =
+    written("Our four-night tour has ten days. Our 1st day is near Stonehenge. Nine nights.")
+  tour.move(1, :spare, 0)
+  link_tour(edit tour)
+  tour
+}
+
+test "accepting a rewrite or an offer isn't reading, though it moves the watched words" {
+  var tour = stale()
+  expect due(tour) == ["ten days", "Stonehenge", "Nine nights"]
+  revising.accept_offer(edit tour, 2, 3)
+  expect due(tour) == ["ten days", "Stonehenge", "Nine nights"]
+  link_tour(edit tour)
+  revising.accept_rewrites(edit tour, none)
+  expect text_of(tour.days[2].prose)
+    == "Our three-night tour has ten days. Our third day is near Stonehenge. Nine nights."
+  expect due(tour) == ["ten days", "Stonehenge", "Nine nights"]
+  tour.move(1, :route, 0)
+  expect due(tour).is_empty()
+}
+
+test "words that are still true are due again on the old route, and dismissed ones never are" {
+  var tour = stale()
+  [ten_days, stonehenge, _] = proofread(tour)[2].due else panic("all three are due")
+  revising.mark_read(edit tour, 2, ten_days)
+  revising.dismiss(edit tour, 2, stonehenge)
+  expect due(tour) == ["Nine nights"]
+  tour.move(1, :route, 0)
+  expect due(tour) == ["ten days"]
+  tour.move(1, :route, 4)
+  expect due(tour) == ["ten days", "Nine nights"]
 }

@@ -1,5 +1,5 @@
-// What the writer can do to links without typing: accept rewrites or an offer, list a sight, or use
-// a phrase's menu.
+// What the writer can do to links and watches without typing: accept rewrites or an offer, list a
+// sight, use a phrase's menu, or answer a note about words to reread.
 import ../english/linking { guessed, link_day }
 import ./judge { judge }
 import ./meaning { Meaning, Saying, Target }
@@ -7,12 +7,14 @@ import ./names { Name }
 import ./proofread { proofread }
 import ./prose { Phrase, Piece, spelled, spelling, text_of }
 import ./retargeting { Choice, choices }
-import ./tour { Day, Tour, differs_in_prose_alone }
+import ./tour { Day, Tour, differs_in_prose_alone, differs_in_text_alone }
 import ./warnings { can_replace, is_to_come, keeps_warnings, prose_alone_keeps_warnings }
+import ./watch { Watch, needs_rereading, only_moves, reading_now }
 
 // Makes the rewritten words the writer's own, on one day or on all of them.
 pub fn accept_rewrites(edit tour: Tour, id: Int?) {
-  claim differs_in_prose_alone(tour, old tour) and keeps_warnings(old tour, tour)
+  claim differs_in_text_alone(tour, old tour) and keeps_warnings(old tour, tour)
+  claim reads_nothing(old tour, tour)
 
   // What's saved is just what was shown, and no other day is touched.
   claim if proofread(old tour) returns proofs {
@@ -27,7 +29,7 @@ pub fn accept_rewrites(edit tour: Tour, id: Int?) {
   }
 
   for today, proof in proofread(tour) {
-    if id is none or id == proof.day.id { tour.set_prose(today, proof.pieces()) }
+    if id is none or id == proof.day.id { tour.rewrite_prose(today, proof.pieces()) }
   }
 
   proof prose_alone_keeps_warnings(old tour, tour)
@@ -36,7 +38,8 @@ pub fn accept_rewrites(edit tour: Tour, id: Int?) {
 // Puts in the words that are offered for the phrase at `at`, which has never been true.
 pub fn accept_offer(edit tour: Tour, today: Size, at: Size) {
   require today < tour.days.size and at < tour.days[today].prose.size
-  claim differs_in_prose_alone(tour, old tour) and keeps_warnings(old tour, tour)
+  claim differs_in_text_alone(tour, old tour) and keeps_warnings(old tour, tour)
+  claim reads_nothing(old tour, tour)
 
   // What's saved is just what was offered, and no other words are touched.
   claim if proofread(old tour) returns proofs {
@@ -51,7 +54,58 @@ pub fn accept_offer(edit tour: Tour, today: Size, at: Size) {
   }
 
   :flagged(:never_true(offer)) = proofread(tour)[today].spans[at].status else return
-  replace_piece(edit tour, today, at, :phrase(offer))
+  var prose = copy tour.days[today].prose
+  prose[at] = :phrase(offer)
+  tour.rewrite_prose(today, prose)
+}
+
+// Whether every watch is still there, and was last read when it was before.
+spec fn reads_nothing(before: Tour, after: Tour) -> Bool {
+  after.days.size == before.days.size
+    and every today, day in before.days { only_moves(day.watches, after.days[today].watches) }
+}
+
+// "Still true": the writer has read these words against the route as it is.
+pub fn mark_read(edit tour: Tour, today: Size, watch: Watch) {
+  require today < tour.days.size
+  claim settles_one_watch(old tour, tour, today, watch)
+  claim every at, later in tour.days[today].watches {
+    later == Watch { ..(old tour).days[today].watches[at], last_read: later.last_read }
+  }
+
+  last_read = reading_now(tour.days, today, tour.days[today], watch.sights)
+  replace_watch(edit tour, today, watch, Watch { ..watch, last_read })
+}
+
+// "Not about the tour": these words are never due again.
+pub fn dismiss(edit tour: Tour, today: Size, watch: Watch) {
+  require today < tour.days.size
+  claim settles_one_watch(old tour, tour, today, watch)
+  claim every at, earlier in (old tour).days[today].watches {
+    if earlier == watch { tour.days[today].watches[at].is_dismissed }
+  }
+
+  replace_watch(edit tour, today, watch, Watch { ..watch, is_dismissed: true })
+}
+
+fn replace_watch(edit tour: Tour, today: Size, before: Watch, after: Watch) {
+  tour.set_watches(today, tour.days[today].watches.map(it => if it == before { after } else { it }))
+}
+
+// Whether one watch is no longer due, and no other has changed, nor any prose.
+spec fn settles_one_watch(before: Tour, after: Tour, today: Size, watch: Watch) -> Bool {
+  differs_in_text_alone(after, before) and every position, day in before.days {
+    spec watches = after.days[position].watches
+    after.days[position].prose == day.prose
+      and watches.size == day.watches.size
+      and every at, earlier in day.watches {
+        if position == today and earlier == watch {
+          not needs_rereading(after.days, today, watches[at])
+        } else {
+          watches[at] == earlier
+        }
+      }
+  }
 }
 
 pub fn set_visits(edit tour: Tour, id: Int, visits: [Name]) {

@@ -3,7 +3,7 @@ import json { Json }
 import ./calendar { Departure }
 import ./names { Name }
 import ./prose { Piece }
-import ./watch { Watch }
+import ./watch { Watch, moved_along, only_moves }
 
 pub data Day {
   key id: Int,
@@ -180,6 +180,19 @@ pub fn Tour.set_prose(edit self, position: Size, take prose: List<Piece>) {
   claim @days == (old @days).with_item_at(position, Day { ..(old @days)[position], prose })
   claim @spare == old @spare and has_same_cover(self, old self)
 
+  @days[position].prose = prose
+}
+
+// Gives some of a day's phrases new words, which moves the watches that come after them.
+pub fn Tour.rewrite_prose(edit self, position: Size, take prose: List<Piece>) {
+  require position < @days.size and prose.size == @days[position].prose.size
+  spec day = (old @days)[position]
+  claim @days
+    == (old @days).with_item_at(position, Day { ..day, prose, watches: @days[position].watches })
+  claim only_moves(day.watches, @days[position].watches)
+  claim @spare == old @spare and has_same_cover(self, old self)
+
+  @days[position].watches = moved_along(@days[position].watches, @days[position].prose, prose)
   @days[position].prose = prose
 }
 

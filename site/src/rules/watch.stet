@@ -1,6 +1,7 @@
 // Words that the page doesn't understand, and only watches so as to say when to reread them. A
 // watch lies beside its day's prose and is no part of it, so it can't change the text.
 import ./names { Name }
+import ./prose { Piece }
 import ./tour { Day }
 
 pub data Watch {
@@ -115,4 +116,32 @@ pub fn reading_now(days: [Day], position: Size?, day: Day, sights: [Name]) -> Re
   } else {
     :standing(Standing.off_route)
   }
+}
+
+// Where the watches lie once some of their day's phrases have new words, piece for piece.
+pub fn moved_along(watches: [Watch], before: [Piece], after: [Piece]) -> List<Watch> {
+  require before.size == after.size
+  claim only_moves(watches, result)
+
+  watches.map(watch => Watch { ..watch, end: watch.end + growth_until(watch.end, before, after) })
+}
+
+fn growth_until(byte: Int, before: [Piece], after: [Piece]) -> Int {
+  require before.size == after.size
+
+  var start = 0, growth = 0
+  for at, piece in before {
+    if start >= byte { break }
+    size = piece.text().size
+    start += size
+    growth += after[at].text().size - size
+  }
+
+  growth
+}
+
+// Whether they're the same watches, with the same readings, wherever they lie now.
+pub spec fn only_moves(before: [Watch], after: [Watch]) -> Bool {
+  after.size == before.size
+    and every at, watch in after { watch == Watch { ..before[at], end: watch.end } }
 }
