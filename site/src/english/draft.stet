@@ -98,7 +98,7 @@ pub fn Draft.retype(edit self, text: Str) {
   @text = text
 }
 
-fn shared_start(first: [u8], second: [u8]) -> Size {
+pub fn shared_start(first: [u8], second: [u8]) -> Size {
   claim result <= min(first.size, second.size) and first[..result] == second[..result]
   claim result == min(first.size, second.size) or first[result] != second[result]
 
@@ -107,7 +107,7 @@ fn shared_start(first: [u8], second: [u8]) -> Size {
   size
 }
 
-fn shared_end(first: [u8], second: [u8]) -> Size {
+pub fn shared_end(first: [u8], second: [u8]) -> Size {
   claim result <= min(first.size, second.size)
     and first[first.size - result..] == second[second.size - result..]
   claim result == min(first.size, second.size)

@@ -4,8 +4,10 @@ import extra/undo
 import ../english/draft { Draft }
 import ../english/linking { link_tour }
 import ../english/reopening { read_tour }
+import ../english/watch_draft { WatchDraft }
 import ../rules/placing
 import ../rules/proofread { proofread }
+import ../rules/prose { text_of }
 import ../rules/tour { Day, Tour }
 import ../sample { sample_tour }
 
@@ -17,8 +19,8 @@ var history = undo.History<Tour>.new(max_steps: 200)
 // The field that was last typed in. More typing there joins the same step of the history.
 var typed_in: Text? = none
 
-// The day whose prose is being typed. Any other change ends this, since the draft would be stale.
-pub var typing: (Int, Draft)? = none
+// The day whose prose is being typed. Any other change ends this, since the drafts would be stale.
+pub var typing: (Int, Draft, WatchDraft)? = none
 
 pub live tour = @store.value
 pub live proofs = proofread(@tour)
@@ -81,14 +83,17 @@ fn forget_history() {
 
 pub fn type_prose(id: Int, text: Str) {
   position = @tour.position_of(id) else return
-  var draft = if @typing is some((day_id, begun)) and day_id == id {
-    copy begun
+  var (draft, watching) = if @typing is some((day_id, begun, watched)) and day_id == id {
+    (copy begun, copy watched)
   } else {
-    Draft(@proofs[position].pieces())
+    shown = @proofs[position].pieces()
+    (Draft(shown), WatchDraft(text_of(shown), @proofs[position].watches()))
   }
 
   draft.retype(text)
-  pieces = draft.pieces(@tour, position)
-  change_day(id, day => day.prose = pieces, field: "prose {id}")
-  @typing = (id, draft)
+  watching.retype(text)
+  prose = draft.pieces(@tour, position)
+  watches = watching.watches(@tour, position, prose)
+  change_day(id, day => day = Day { ..day, prose, watches }, field: "prose {id}")
+  @typing = (id, draft, watching)
 }

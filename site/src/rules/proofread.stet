@@ -10,7 +10,7 @@ import ./route { Snag, snags }
 import ./tour { Day, Tour }
 import ./truth
 import ./warnings { has_warning, looks_back_at }
-import ./watch { Watch, is_due, needs_rereading }
+import ./watch { Watch, is_due, moved_along, needs_rereading }
 
 pub type Status = as_written | rewritten(was: Text) | flagged(Problem)
 
@@ -31,6 +31,9 @@ pub fn Proof.flag_count(self) -> Int {
 pub fn Proof.rewrite_count(self) -> Int { @spans.count(span => span.status is :rewritten(_)) }
 
 pub fn Proof.pieces(self) -> List<Piece> { @spans.map(span => span.piece) }
+
+// The day's watches, as they lie in the text that's shown.
+pub fn Proof.watches(self) -> List<Watch> { moved_along(@day.watches, @day.prose, @pieces()) }
 
 // Every linked phrase agrees with the current order of days, or is flagged in the writer's own
 // words. Only words that have been true are rewritten. Nothing else is touched.
