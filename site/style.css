@@ -13,6 +13,8 @@
   --rewritten-wash: light-dark(#fcebb6, #54431a);
   --flagged: light-dark(#b02e1c, #ff9d8c);
   --flagged-wash: light-dark(#fde0d9, #57271f);
+  --due: light-dark(#2850b0, #a3bfff);
+  --due-wash: light-dark(#dde7fd, #25365e);
   --bar-height: 3.5rem;
   --page-margin: clamp(1rem, 3vw, 2.5rem);
 }
@@ -64,6 +66,9 @@ html, body { background: var(--desk); }
 .phrase.rewritten { background: var(--rewritten-wash); text-decoration: underline solid var(--rewritten) 1px; }
 .phrase.flagged { background: var(--flagged-wash); text-decoration: underline wavy var(--flagged) 1.5px; }
 
+/* Words to reread have no link, so they're boxed and not underlined. */
+.due { border-radius: 0.15rem; outline: 1px dashed var(--due); background: var(--due-wash); print-color-adjust: exact; }
+
 @media screen and (max-width: 76rem) {
   .spread { grid-template-columns: minmax(0, 1fr); }
 }
@@ -77,7 +82,7 @@ html, body { background: var(--desk); }
 .phrase-menu { max-width: 20rem; font: 0.875rem / 1.4 var(--font-sans); white-space: normal; }
 .phrase-menu .about { margin: 0; padding: 0.4rem 0.5rem; color: var(--muted-foreground); }
 
-/* On paper the links are invisible, and only the flags remain. */
+/* On paper the links are invisible, and only the flags and the words to reread remain. */
 @media print {
   html, body { background: none; }
   .desk, .spread { display: block; }

@@ -1,10 +1,12 @@
-// Tells the writer what a phrase is about, and why it or its day is flagged.
+// Tells the writer what a phrase is about, and why it or its day is flagged, and what has changed
+// for words that are due to be reread.
 import ../rules/calendar { date_at, long_date, weekday_at }
 import ../rules/judge { Problem, locate }
 import ../rules/meaning { Meaning, Saying, Scope, Side, Target }
 import ../rules/names { Name }
 import ../rules/route { Snag, wakes_in }
 import ../rules/tour { Day, Tour }
+import ../rules/watch { Stop, Watch, first_change, standing_of, visits_any }
 import ./wording { capitalized }
 
 const no_day_fits = "No day of the tour fits this."
@@ -151,4 +153,50 @@ pub fn link(tour: Tour, today: Size, meaning: Meaning) -> Text {
     _ if meaning.about == :this_day => "Follows this day."
     else => "Follows {subject(tour, meaning.about)}, on {day}."
   }
+}
+
+// What has changed since these words were last read.
+pub fn reread(tour: Tour, today: Size, watch: Watch) -> Text {
+  if watch.last_read is :route(stops) {
+    return "Since you last read this, {route_change(tour, stops)}."
+  }
+
+  name = capitalized(watch.sights[0].text)
+  day = (tour.days.find_where(it => visits_any(it, watch.sights)) else today) + 1
+  match standing_of(tour.days, today, watch.sights) {
+    :today => "{name} is now on this very day."
+    :behind => "{name} is now behind us, on day {day}."
+    :ahead => "{name} now lies ahead, on day {day}."
+    :off_route => "{name} is now off the route."
+  }
+}
+
+fn route_change(tour: Tour, stops: [Stop]) -> Text {
+  added = tour.days.filter(day => not stops.any(stop => stop.day_id == day.id)).map(day => day.id)
+  dropped = stops.map(stop => stop.day_id).filter(id => tour.position_of(id) is none)
+  var changes = List<Text>()
+  if not added.is_empty() { changes.push("{days_named(tour, added)} joined the route") }
+  if not dropped.is_empty() { changes.push("{days_named(tour, dropped)} left the route") }
+
+  // The days that were on the route then and still are, in their old order and their new.
+  before = stops.filter(stop => not dropped.has(stop.day_id))
+  after = tour.days.filter(day => not added.has(day.id))
+  if before.map(stop => stop.day_id) != after.map(day => day.id) {
+    changes.push("the days have changed order")
+  } else if first_change(before, after) is some(at) {
+    change = if before[at].town.matches(after[at].ends_in) {
+      "has changed its hotel"
+    } else {
+      "has changed its town for the night"
+    }
+
+    changes.push("{subject(tour, :day(after[at].id))} {change}")
+  }
+
+  changes.join(", and ")
+}
+
+// The subject of a sentence, with its "has" or "have".
+fn days_named(tour: Tour, ids: [Int]) -> Text {
+  if ids is [id] { "{subject(tour, :day(id))} has" } else { "{ids.size} days have" }
 }

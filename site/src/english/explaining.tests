@@ -1,7 +1,7 @@
 import ../rules/fixtures { five_days }
 import ../rules/names { Name }
 import ../rules/proofread { proofread }
-import ./linking { link_day }
+import ./linking { link_day, link_tour }
 
 // Writes a text on a day of the test tour, changes the tour, and gives the reason for each flag.
 fn reasons(day: Size, text: Str, change: fn(edit Tour)) -> List<Text> {
@@ -39,4 +39,48 @@ test "a visit that's now today's is neither behind nor ahead" {
     tour.move(3, :spare, 0)
     tour.update(Day { ..tour.days[2], visits: [Name("Conwy Castle")] })
   }) == ["Conwy Castle is on this very day, but this looks back at it."]
+}
+
+// Writes a text on day 4 of the test tour, changes the tour, and says why it's to be reread.
+fn changes(text: Str, change: fn(edit Tour)) -> List<Text> {
+  var tour = five_days()
+  tour.set_prose(3, [:words(text)])
+  link_tour(edit tour)
+  change(edit tour)
+  today = tour.position_of(4) else panic("it's still on the route")
+  proofread(tour)[today].due.map(watch => reread(tour, today, watch))
+}
+
+test "a count's note says how the route has changed" {
+  (step, change) = each(
+    (0, "the days have changed order"),
+    (1, "“Untitled day” has changed its town for the night"),
+    (2, "“Untitled day” has changed its hotel"),
+    (3, "2 days have left the route"),
+    (4, "“New” has joined the route, and a day that was deleted has left the route"),
+  )
+
+  expect changes("It took ten days.", tour => match step {
+    0 => tour.move(1, :route, 1)
+    1 => tour.update(Day { ..tour.days[1], ends_in: Name("Wells") })
+    2 => tour.update(Day { ..tour.days[1], hotel: Name("") })
+    3 => for id in 1..=2 { tour.move(id, :spare, 0) }
+    else => {
+      _ = tour.add(0, Day { id: 0, title: "New" })
+      tour.move(1, :spare, 0)
+      tour.delete(1)
+    }
+  }) == ["Since you last read this, {change}."]
+}
+
+test "a sight's note says where it is now" {
+  expect changes("Think of Wells Cathedral.", tour => {
+    tour.update(Day { ..tour.days[3], visits: [] })
+    tour.update(Day { ..tour.days[1], visits: [Name("Wells Cathedral")] })
+  }) == ["Wells Cathedral is now behind us, on day 2."]
+
+  expect changes("Think of Stonehenge.", tour => tour.update(Day {
+    ..tour.days[3],
+    visits: [Name("Stonehenge")],
+  })) == ["Stonehenge is now on this very day."]
 }

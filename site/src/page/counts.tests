@@ -1,6 +1,6 @@
 // Counts of days, of the nights that are left, and of the nights away.
 import test_tabs { css, open_tab }
-import ./steps { flagged, move, paste_in, prose, reasons }
+import ./steps { due, flagged, move, paste_in, prose, reasons }
 
 with test_tabs
 
@@ -19,7 +19,7 @@ test "counts of nights follow the stay, what's left of it, and the tour" {
   tab.click("Set aside Bath on foot")
   expect prose(tab, 1) == "We arrive in Bath, where we spend two nights."
   expect prose(tab, 8) == "We are home after five nights away."
-  expect not flagged(tab).any(words => words.contains("night"))
+  expect not flagged(tab).any(words => words.contains("night")) and due(tab).is_empty()
 }
 
 test "“the night” stays linked once it's accepted, typed around and reopened" {
@@ -45,6 +45,8 @@ test "a count of the next nights that has never been true is flagged, with an of
   expect flagged(tab) == ["the next two nights"]
   expect reasons(tab, 4)
     == ["This doesn’t fit the tour, where it would be “the next three nights”."]
+  tab.click("Put back Cotswold lanes")
+  expect flagged(tab) == ["the next two nights"] and due(tab).is_empty()
 }
 
 test "days and full days are counted, and a full day that's no longer one is flagged" {

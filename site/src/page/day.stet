@@ -4,7 +4,7 @@ import ../rules/calendar
 import ../rules/proofread { Proof }
 import ./editor { Editor }
 import ./notes { Notes }
-import ./phrase { PhraseButton }
+import ./phrase { PhraseButton, PlainWords }
 import ./session
 import ../rules/tour { Day }
 import ./towns { color_of, journey }
@@ -35,8 +35,8 @@ pub view DayEntry(proof: Proof) {
         <h2>{day.heading()}</h2>
         <p class="prose">
           for at, span in proof.spans key at {
-            if span.piece is :words(text) {
-              {text}
+            if span.piece is :words(_) {
+              <PlainWords proof={proof} at={at}/>
             } else {
               <PhraseButton span={span} today={proof.position} at={at}/>
             }

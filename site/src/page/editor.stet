@@ -49,7 +49,7 @@ pub view Editor(proof: Proof) {
       on.input={session.change_day(id, day => day.title = copy value, field: "title {id}")}
     />
     <PlaceFields day={proof.day}/>
-    <ProseField id={id} spans={spans_to_edit(proof)}/>
+    <ProseField proof={proof} spans={spans_to_edit(proof)}/>
     <footer>
       <small>"Write as you always do. Phrases such as “tomorrow” are linked as you type."</small>
       <button class="primary" on.click={close()}>"Done"</button>
@@ -58,10 +58,10 @@ pub view Editor(proof: Proof) {
 }
 
 // A textarea can't mark its own words, so the marks are drawn on a copy that lies behind it.
-view ProseField(id: Int, spans: List<Span>) {
+view ProseField(proof: Proof, spans: List<Span>) {
   <div class="layers">
     <div class="prose backdrop" aria-hidden="true">
-      for at, span in spans key at { <Words span={span}/> }
+      for at, span in spans key at { <Words proof={proof} at={at} span={span}/> }
     </div>
     <textarea
       id="prose"
@@ -69,7 +69,7 @@ view ProseField(id: Int, spans: List<Span>) {
       aria-label="Day’s text"
       placeholder="Tomorrow we see the castle, and this is our last night in Bath…"
       value={text_of(spans.map(span => span.piece))}
-      on.input={session.type_prose(id, value)}
+      on.input={session.type_prose(proof.day.id, value)}
     ></textarea>
   </div>
 }

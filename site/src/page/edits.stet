@@ -6,6 +6,7 @@ import ../rules/retargeting { Choice }
 import ../rules/revising
 import ../rules/route
 import ../rules/tour { Day, Shelf }
+import ../rules/watch { Watch }
 import ./session { change }
 
 pub fn move_day(id: Int, shelf: Shelf, position: Size) {
@@ -59,3 +60,10 @@ pub fn toggle_fixed_weekday(today: Size, at: Size) {
 pub fn unlink(today: Size, at: Size) { change(it => revising.unlink(edit it, today, at)) }
 
 pub fn link_again(today: Size, at: Size) { change(it => revising.link_again(edit it, today, at)) }
+
+// Each of these answers the note about a watch on the day at `today`.
+pub fn mark_read(today: Size, watch: Watch) {
+  change(it => revising.mark_read(edit it, today, watch))
+}
+
+pub fn dismiss(today: Size, watch: Watch) { change(it => revising.dismiss(edit it, today, watch)) }

@@ -16,6 +16,8 @@ pub view Guide() {
       <dd>"Changed to stay true."</dd>
       <dt><span class="phrase flagged">"Flagged"</span></dt>
       <dd>"Left for you to reword."</dd>
+      <dt><span class="due">"To reread"</span></dt>
+      <dd>"Not linked, and may be stale."</dd>
     </dl>
     if session.tour == @sample {
       <button class="small" on.click={edits.move_day(@sample.days[2].id, :route, 1)}>

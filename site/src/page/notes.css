@@ -12,6 +12,7 @@
 }
 
 .flag { --ink: var(--flagged); }
+.reread { --ink: var(--due); }
 .rewrite { --ink: var(--rewritten); }
 
 b { display: flex; align-items: center; gap: 0.35rem; color: var(--ink); }
@@ -38,6 +39,6 @@ button { margin: 0.3rem 0.9rem 0 0; font-size: inherit; font-weight: 600; }
 
 @media print {
   .notes { background: none; }
-  .flag { margin-bottom: 1rem; }
+  .flag, .reread { margin-bottom: 1rem; }
   .rewrite, button { display: none; }
 }

@@ -1,8 +1,10 @@
-// The proofreader's notes in a day's margin: what needs the writer, and what was rewritten.
+// The proofreader's notes in a day's margin: what needs the writer, what to reread, and what was
+// rewritten.
 import icons { Icon }
 import ../english/explaining
 import ../rules/proofread { Proof }
 import ../rules/route { Snag, wakes_in }
+import ../rules/watch { Watch }
 import ./editor
 import ./edits
 import ./session
@@ -34,6 +36,7 @@ pub view Notes(proof: Proof) {
         </div>
       }
     }
+    for watch in proof.due key watch.end { <RereadNote proof={proof} watch={watch}/> }
     if proof.rewrite_count() > 0 { <Rewrites proof={proof}/> }
   </div>
 }
@@ -54,6 +57,29 @@ view SnagNote(proof: Proof, snag: Snag) {
         "Set out from {proof.day.starts_in.text}"
       </button>
     }
+  </div>
+}
+
+view RereadNote(proof: Proof, watch: Watch) {
+  which = "“{watch.words}” on day {proof.position + 1}"
+
+  <div id="reread-{proof.day.id}-{watch.end}" class="note reread" tabindex="-1">
+    <b><Icon name={icons.eye}/>"Reread “{watch.words}”"</b>
+    <p>{explaining.reread(session.tour, proof.position, watch)}</p>
+    <button
+      class="link"
+      aria-label="Still true: {which}"
+      on.click={edits.mark_read(proof.position, watch)}
+    >
+      "Still true"
+    </button>
+    <button
+      class="link"
+      aria-label="Not about the tour: {which}"
+      on.click={edits.dismiss(proof.position, watch)}
+    >
+      "Not about the tour"
+    </button>
   </div>
 }
 

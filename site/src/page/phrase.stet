@@ -14,8 +14,15 @@ import ./session
 // The day that the phrase under the pointer is about, which the rail lights up.
 pub var pointed_day: Int? = none
 
-pub view Words(span: Span) {
-  if span.piece is :phrase(_) { <Marked span={span}/> } else { {span.piece.text()} }
+// `span` is the one at `at`, as it's shown while its day is edited.
+pub view Words(proof: Proof, at: Size, span: Span) {
+  if span.piece is :phrase(_) { <Marked span={span}/> } else { <PlainWords proof={proof} at={at}/> }
+}
+
+pub view PlainWords(proof: Proof, at: Size) {
+  for index, run in proof.runs(at) key index {
+    if run.is_due { <span class="due">{run.text}</span> } else { {run.text} }
+  }
 }
 
 view Marked(span: Span, ...span) {

@@ -23,6 +23,8 @@ pub fn rewritten(tab: BrowserTab) -> List<Text> { tab.texts(css(".prose .rewritt
 
 pub fn flagged(tab: BrowserTab) -> List<Text> { tab.texts(css(".prose .flagged")) }
 
+pub fn due(tab: BrowserTab) -> List<Text> { tab.texts(css(".prose .due")) }
+
 pub fn titles(tab: BrowserTab) -> List<Text> { tab.texts(css(".day h2")) }
 
 pub fn standing(tab: BrowserTab) -> List<Text> { tab.texts(css(".standing .pill")) }

@@ -32,6 +32,31 @@ pub fn Proof.rewrite_count(self) -> Int { @spans.count(span => span.status is :r
 
 pub fn Proof.pieces(self) -> List<Piece> { @spans.map(span => span.piece) }
 
+// A stretch of a span's text, which is due to be reread or not.
+pub data Run { text: Text, is_due: Bool }
+
+// The span at `at`, cut where words to reread begin and end.
+pub fn Proof.runs(self, at: Size) -> List<Run> {
+  require at < @spans.size and at < @day.prose.size
+  claim result.flat_map(run => run.text.bytes) == spelling(@spans[at].piece)
+
+  text = @spans[at].piece.text()
+  if @due.is_empty() or @spans[at].piece is not :words(_) { return [Run { text, is_due: false }] }
+  offset = text_of(@day.prose[..at]).size
+  var runs = List<Run>(), done: Size = 0
+  for watch in @due {
+    end = watch.end - offset
+    if end <= done or end > text.size { continue }
+    start = max(end - watch.words.size, done)
+    runs.push(Run { text: text[done..start], is_due: false })
+    runs.push(Run { text: text[start..end], is_due: true })
+    done = end
+  }
+
+  runs.push(Run { text: text[done..], is_due: false })
+  runs
+}
+
 // The day's watches, as they lie in the text that's shown.
 pub fn Proof.watches(self) -> List<Watch> { moved_along(@day.watches, @day.prose, @pieces()) }
 
