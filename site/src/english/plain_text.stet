@@ -1,6 +1,6 @@
-// The brochure as plain text, to paste somewhere else. Its flags go with it.
+// The brochure as plain text, to paste somewhere else. Its flags and words to reread stay marked.
 import ../rules/calendar
-import ../rules/proofread { Proof, Span, proofread }
+import ../rules/proofread { Proof, proofread }
 import ../rules/tour { Tour }
 import ./explaining
 
@@ -14,7 +14,7 @@ fn day_text(tour: Tour, proof: Proof) -> Text {
     "Day {today + 1}, {calendar.long_date(tour.departs, today)}: {day.heading()}",
   ]
   for snag in proof.snags { lines.push("[CHECK: {explaining.snag(tour, today, snag)}]") }
-  lines.push(proof.spans.map(span => span_text(tour, today, span)).join(""))
+  lines.push(List.filled_by(proof.spans.size, at => span_text(tour, proof, at)).join(""))
   if day.is_overnight() {
     lines.push(
       "Overnight: "
@@ -25,10 +25,11 @@ fn day_text(tour: Tour, proof: Proof) -> Text {
   lines.filter(line => not line.is_empty()).join("\n")
 }
 
-fn span_text(tour: Tour, today: Size, span: Span) -> Text {
+fn span_text(tour: Tour, proof: Proof, at: Size) -> Text {
+  (span, today) = (proof.spans[at], proof.position)
   if span.piece is :phrase(phrase) and span.status is :flagged(problem) {
     "{phrase.text()} [CHECK: {explaining.flag(tour, today, phrase.meaning, problem)}]"
   } else {
-    span.piece.text()
+    proof.runs(at).map(run => if run.is_due { "{run.text} [REREAD]" } else { run.text }).join("")
   }
 }

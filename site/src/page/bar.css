@@ -39,6 +39,7 @@
 
 .clear { background: color-mix(in srgb, var(--linked) 14%, transparent); color: var(--primary-text); }
 .flags { background: var(--flagged-wash); color: var(--flagged); }
+.rereads { background: var(--due-wash); color: var(--due); }
 .rewrites { background: var(--rewritten-wash); color: var(--rewritten); }
 
 @media (max-width: 64rem) {
@@ -49,9 +50,9 @@
 @media (max-width: 40rem) {
   .bar { gap: 0.25rem; padding: 0 0.5rem; }
   .name { font-size: 1rem; }
-  .name :global(svg), .bar:has(.rewrites) .name { display: none; }
+  .name :global(svg), .bar:has(.rewrites, .rereads) .name { display: none; }
   .pill { padding-inline: 0.5rem; font-size: 0.76rem; }
-  .pill :global(svg) { display: none; }
+  .pill :global(svg), .standing:has(.flags):has(.rereads) .rewrites { display: none; }
 }
 
 @media print { .bar { display: none; } }

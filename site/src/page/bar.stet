@@ -1,5 +1,6 @@
 // The bar along the top, which says how the brochure stands.
 import icons { Icon }
+import ../rules/proofread { is_clear }
 import ./session
 import ./tour_menu { TourMenu }
 
@@ -37,7 +38,11 @@ pub view Bar() {
 view Standing() {
   live flags = session.proofs.sum(proof => proof.flag_count())
   live rewrites = session.proofs.sum(proof => proof.rewrite_count())
+
+  // The position of each one's day, and where its words end.
+  live due = session.proofs.flat_map(proof => proof.due.map(watch => (proof.position, watch.end)))
   var last_shown = -1
+  var last_due: (Size, Int) = (0, 0)
 
   // Goes to the next day that has a flag, and round again from the top.
   fn show_next_flag() {
@@ -49,12 +54,26 @@ view Standing() {
     Window.scroll_to("day-{next.day.id}")
   }
 
+  fn show_next_due() {
+    next = @due.first_where(place => place > @last_due) else @due.first() else return
+    @last_due = next
+    id = session.proofs[next.0].day.id
+    Window.scroll_to("day-{id}")
+    Window.focus("reread-{id}-{next.1}")
+  }
+
   <div class="standing" role="status">
     if @flags > 0 {
       <button class="plain pill flags" data-tip="Go to the next one" on.click={show_next_flag()}>
         <Icon name={icons.flag}/>"{@flags} to check"
       </button>
-    } else {
+    }
+    if not @due.is_empty() {
+      <button class="plain pill rereads" data-tip="Go to the next one" on.click={show_next_due()}>
+        <Icon name={icons.eye}/>"{@due.size} to reread"
+      </button>
+    }
+    if is_clear(session.proofs) {
       <span class="pill clear"><Icon name={icons.check}/>"Nothing to check"</span>
     }
     if @rewrites > 0 {

@@ -12,7 +12,8 @@
 }
 
 .flag { --ink: var(--flagged); }
-.reread { --ink: var(--due); }
+.reread { --ink: var(--due); scroll-margin-top: var(--bar-height); }
+.reread:focus { outline: 2px solid var(--due); }
 .rewrite { --ink: var(--rewritten); }
 
 b { display: flex; align-items: center; gap: 0.35rem; color: var(--ink); }

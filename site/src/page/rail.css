@@ -56,9 +56,11 @@ h2 {
 small { color: var(--muted-foreground); font-size: 0.74rem; }
 
 .counts { display: grid; gap: 2px; font-size: 0.7rem; font-weight: 700; line-height: 1.1rem; }
+.counts:has(> :nth-child(3)) { gap: 1px; line-height: 0.95rem; }
 .counts > span { display: flex; align-items: center; gap: 0.15rem; padding: 0 0.3rem; border-radius: 1rem; }
 .counts :global(svg) { width: 0.7rem; height: 0.7rem; }
 .flags { background: var(--flagged-wash); color: var(--flagged); }
+.rereads { background: var(--due-wash); color: var(--due); }
 .rewrites { background: var(--rewritten-wash); color: var(--rewritten); }
 
 .add { margin-top: 0.35rem; color: var(--primary-text); }

@@ -126,6 +126,11 @@ view Counts(proof: Proof) {
         <Icon name={icons.flag}/>"{flags}"
       </span>
     }
+    if not proof.due.is_empty() {
+      <span class="rereads" role="img" aria-label="{proof.due.size} to reread">
+        <Icon name={icons.eye}/>"{proof.due.size}"
+      </span>
+    }
     if rewrites > 0 {
       <span class="rewrites" role="img" aria-label="{rewrites} rewritten">
         <Icon name={icons.refresh_cw}/>"{rewrites}"

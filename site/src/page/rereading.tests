@@ -1,6 +1,6 @@
 // Counts and sights that have no link are watched, and marked when they're due to be reread.
 import test_tabs { css, open_tab }
-import ./steps { due, list_visit, move, paste_in, prose, reasons }
+import ./steps { due, list_visit, move, paste_in, pick, prose, reasons, standing }
 
 with test_tabs
 
@@ -10,16 +10,19 @@ test "counts are due while the route differs from when each was last read" {
   set_time_limit(120s)
   tab = open_tab("/")
   paste_in(tab, 6, wales)
+  expect standing(tab) == ["Nothing to check"]
   for _ in 0..7 { tab.click("Depart a day later") }
+  expect standing(tab) == ["Nothing to check"]
   expect due(tab).is_empty() and tab.count(css("#day-6 .prose span")) == 0
   tab.click("Put back Cotswold lanes")
   expect due(tab) == ["last night", "following day"] and prose(tab, 6) == wales
+  expect standing(tab) == ["2 to reread", "8 rewritten"]
   expect reasons(tab, 6)[0] == "Since you last read this, “Cotswold lanes” has joined the route."
   tab.click("Undo")
   expect due(tab).is_empty()
   tab.click("Redo")
   tab.click("Still true: “last night” on day 7")
-  expect due(tab) == ["following day"]
+  expect due(tab) == ["following day"] and standing(tab)[0] == "1 to reread"
   tab.click("Set aside Cotswold lanes")
   expect due(tab) == ["last night"]
   expect reasons(tab, 6) == ["Since you last read this, “Cotswold lanes” has left the route."]
@@ -82,4 +85,90 @@ test "setting a day aside isn't reading it, and nothing is due while it's there"
   expect due(tab).is_empty()
   tab.click("Put back Steam through the mountains")
   expect due(tab) == ["last night", "following day"]
+}
+
+test "only typing in its own sentence reads a count, and a copy marks what's due" {
+  set_time_limit(120s)
+  tab = open_tab("/")
+  both: List<Text> = ["last night", "following day"]
+  paste_in(tab, 6, wales)
+  tab.click("Put back Cotswold lanes")
+  pick(tab, "Accept all rewrites")
+  expect due(tab) == both
+  tab.click("Edit day 7")
+  for character in " Bring a coat.".chars { tab.paste("Day’s text", "{character}") }
+  tab.click("Done")
+  expect due(tab) == both and prose(tab, 6) == "{wales} Bring a coat."
+  tab.reload()
+  expect due(tab) == both
+  pick(tab, "Save to a file")
+
+  other = open_tab("/", browser: "other")
+  other.add_file("tour.json", "application/json", tab.downloads()[0].body)
+  pick(other, "Open or start another…")
+  other.drop_files(css(".drop-zone"), ["tour.json"])
+  expect due(other) == both
+  pick(other, "Copy as text")
+  expect (other.copied() else "").lines().filter(line => line.contains("REREAD")) == [
+    "This is our last night [REREAD] in Wales. The following day [REREAD] is a long one. Bring a coat.",
+  ]
+  expect other.is_visible("Copied, with 2 to reread marked [REREAD].")
+
+  other.click("Edit day 7")
+  for _ in 0.." one. Bring a coat.".size { other.press("left") }
+  for _ in 0.."long".size { other.press("backspace") }
+  other.paste("Day’s text", "short")
+  other.click("Done")
+  expect prose(other, 6) == "{wales.replace("long", "short")} Bring a coat."
+  expect due(other) == ["last night"]
+}
+
+test "the count in the bar leads to each in turn, and flags keep their own" {
+  set_time_limit(120s)
+  tab = open_tab("/")
+  paste_in(tab, 6, wales)
+  paste_in(tab, 8, "It took ten days.")
+  tab.click("Set aside Bath on foot")
+  expect standing(tab)[..2] == ["3 to check", "3 to reread"]
+  for words in ["last night", "following day", "ten days", "last night"] {
+    tab.click(css(".standing .rereads"))
+    expect tab.texts(css(".note:focus b")) == ["Reread “{words}”"]
+  }
+}
+
+test "a day has a badge on the route, and shows what dropping a held day would do" {
+  set_time_limit(120s)
+  tab = open_tab("/")
+  paste_in(tab, 6, wales)
+  tab.focus("Move Over the Mendips")
+  for key in ["space", "up"] { tab.press(key) }
+  expect tab.texts(css(".stop:has(.rereads) .title")) == ["Steam through the mountains"]
+  expect tab.texts(css(".rail .rereads")) == ["2"] and due(tab).is_empty()
+  tab.press("escape")
+  expect tab.count(css(".rail .rereads")) == 0
+  move(tab, "Over the Mendips", -1)
+  expect tab.texts(css(".rail .rereads")) == ["2"]
+}
+
+test "a printout keeps the notes about words to reread, without their buttons" {
+  set_time_limit(120s)
+  tab = open_tab("/")
+  paste_in(tab, 6, "It took ten days.")
+  tab.click("Put back Cotswold lanes")
+  expect tab.is_visible("Still true: “ten days” on day 7")
+  tab.set_printing(true)
+  expect tab.is_visible("Reread “ten days”")
+  expect tab.is_visible("Since you last read this, “Cotswold lanes” has joined the route.")
+  expect not tab.is_visible("Still true: “ten days” on day 7")
+}
+
+test "the bar fits any screen with flags, rewrites and words to reread" {
+  set_time_limit(120s)
+  tab = open_tab("/")
+  paste_in(tab, 6, wales)
+  tab.click("Set aside Bath on foot")
+  for width in [360, 660, 1040] {
+    tab.resize(width, 740)
+    expect not tab.overflows_horizontally(css("html"))
+  }
 }

@@ -46,6 +46,11 @@ pub fn paste_in(tab: BrowserTab, day: Int, text: Str) {
   tab.click("Done")
 }
 
+pub fn pick(tab: BrowserTab, item: Str) {
+  tab.click("Tour")
+  tab.click(item)
+}
+
 pub fn list_visit(tab: BrowserTab, day: Int, sight: Str) {
   tab.click("Edit day {day}")
   tab.type("Visits", sight)

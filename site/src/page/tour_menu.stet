@@ -46,10 +46,17 @@ action copy_text() {
   skip if running
 
   flags = session.proofs.sum(proof => proof.flag_count())
+  due = session.proofs.sum(proof => proof.due.size)
+  var marks = List<Text>()
+  if flags > 0 {
+    marks.push("{flags.with_noun("flag", "flags")} marked [CHECK]")
+  }
+
+  if due > 0 { marks.push("{due} to reread marked [REREAD]") }
   if not await Clipboard.write(plain_text.brochure(session.tour)) {
     toasts.show("This browser wouldn’t copy it.", kind: :error)
-  } else if flags > 0 {
-    toasts.show("Copied, with {flags.with_noun("flag", "flags")} marked [CHECK].", kind: :warning)
+  } else if not marks.is_empty() {
+    toasts.show("Copied, with {marks.join(" and ")}.", kind: :warning)
   } else {
     toasts.show("Copied.", kind: :success)
   }

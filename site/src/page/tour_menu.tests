@@ -1,12 +1,7 @@
-import test_tabs { BrowserTab, css, open_tab }
-import ./steps { first_release_tour, phrases, standing, titles }
+import test_tabs { css, open_tab }
+import ./steps { first_release_tour, phrases, pick, standing, titles }
 
 with test_tabs
-
-fn pick(tab: BrowserTab, item: Str) {
-  tab.click("Tour")
-  tab.click(item)
-}
 
 test "a tour can be written from nothing, and is copied with its flags" {
   set_time_limit(120s)

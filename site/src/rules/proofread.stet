@@ -28,6 +28,13 @@ pub fn Proof.flag_count(self) -> Int {
   @snags.size + @spans.count(span => span.status is :flagged(_))
 }
 
+// Whether the page may say "Nothing to check".
+pub fn is_clear(proofs: [Proof]) -> Bool {
+  claim result == every proof in proofs { proof.flag_count() == 0 and proof.due.is_empty() }
+
+  proofs.all(proof => proof.flag_count() == 0 and proof.due.is_empty())
+}
+
 pub fn Proof.rewrite_count(self) -> Int { @spans.count(span => span.status is :rewritten(_)) }
 
 pub fn Proof.pieces(self) -> List<Piece> { @spans.map(span => span.piece) }
@@ -139,6 +146,13 @@ pub proof fn warnings_are_flagged(tour: Tour, today: Size, target: Target) {
       if looks_back_at(piece, target) { span.piece == piece and span.status is :flagged(_) }
     }
   }
+}
+
+// The writer is never told that there's nothing to check while any watched words need rereading.
+pub proof fn rereading_is_never_hidden(tour: Tour, today: Size, watch: Watch) {
+  require today < tour.days.size and tour.days[today].watches.has(watch)
+  require needs_rereading(tour.days, today, watch)
+  claim if proofread(tour) returns proofs { proofs[today].due.has(watch) and not is_clear(proofs) }
 }
 
 fn read_prose(tour: Tour, today: Size) -> List<Span> {
