@@ -1,10 +1,10 @@
 // Opens a saved tour. It may be from a release whose phrases took in less of the text than they do
 // now, and those are widened. Then it's linked, as it is after any step, since it may have been
-// saved in the middle of typing.
+// saved in the middle of typing. Words that had no watches then count as read now.
 import json
 import ../rules/judge { judge }
 import ../rules/meaning { Meaning, Target }
-import ../rules/prose { Phrase, Piece, spelled }
+import ../rules/prose { Phrase, Piece, spelled, text_of }
 import ../rules/tour { Day, Tour, has_same_cover, is_same_plan }
 import ../rules/warnings { has_look_back, is_to_come, keeps_warnings, looks_back_at }
 import ./linking { link_tour }
@@ -14,6 +14,7 @@ import ./possessives
 import ./spots { Spot }
 import ./subjects { Setting }
 import ./time_spots
+import ./watching
 
 pub fn read_tour(saved: Str) -> Tour? {
   claim if json.try_decode<Tour>(saved) returns some(stored) {
@@ -22,6 +23,7 @@ pub fn read_tour(saved: Str) -> Tour? {
 
   stored = try json.try_decode<Tour>(saved)
   var tour = updated(stored)
+  watch_spare_days(edit tour)
   link_tour(edit tour)
   tour
 }
@@ -51,6 +53,19 @@ fn updated(stored: Tour) -> Tour {
   for today, day in stored.days { tour.set_prose(today, widened(stored, today, day.prose)) }
   for at, day in stored.spare { tour.set_spare_prose(at, widened(stored, none, day.prose)) }
   tour
+}
+
+// Linking only sees to the days on the route. If a spare day's words waited until it was put back,
+// that would count as reading them.
+fn watch_spare_days(edit tour: Tour) {
+  claim tour.days == (old tour).days and has_same_cover(tour, old tour)
+  claim read_alike((old tour).spare, tour.spare)
+
+  for at, day in copy tour.spare {
+    if day.is_watched { continue }
+    setting = Setting(tour, 0, text_of(day.prose)).with_former_sights()
+    tour.set_spare_watches(at, watching.read_afresh(setting, none, day))
+  }
 }
 
 // Whether a look back at this could be flagged for coming too soon. `position` is none for a spare

@@ -28,7 +28,8 @@ test "a weekday that was unlinked stays unlinked" {
 
 const fragments: List<Text> = [
   "Monday ", "Wednesday, ", "12 May", "the 10th", " 2027", " ", ". ", "we saw the castle ", "for ",
-  "two nights", "one night", "’s ", "' ", "‘", "in Bath ",
+  "two nights", "one night", "’s ", "' ", "‘", "in Bath ", "the next ", "our last day ",
+  "Stonehenge ",
 ]
 
 type Picks = List<u8> where it.size <= 40
@@ -41,4 +42,14 @@ test "a tour from this release opens just as it was saved" (picks: Picks, delay:
   tour.departs = tour.departs.plus_days(Int(delay) % 15 - 7) else panic("that's within the year")
   link_tour(edit tour)
   expect read_tour(json.encode(tour)) == tour
+}
+
+test "a spare day that had no watches is read as it's opened, and not as it's put back" {
+  var saved = five_days()
+  saved.set_prose(2, [:words("Conwy Castle took ten days, unlike Stonehenge and Wells Cathedral.")])
+  for id in [3, 4] { saved.move(id, :spare, 0) }
+  var tour = read_tour(json.encode(saved)) else panic("it was saved just now")
+  tour.move(3, :route, 2)
+  link_tour(edit tour)
+  expect proofread(tour)[2].due.map(watch => watch.words) == ["ten days", "Stonehenge"]
 }

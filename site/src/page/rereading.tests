@@ -172,3 +172,21 @@ test "the bar fits any screen with flags, rewrites and words to reread" {
     expect not tab.overflows_horizontally(css("html"))
   }
 }
+
+// The last release with no watches saved this. It's the sample, with other prose on days 4 and 6.
+const unwatched_tour: [u8] = embed "unwatched_tour.json"
+
+test "a tour from an earlier release counts as read when it's first opened" {
+  set_time_limit(120s)
+  tab = open_tab("/")
+  tab.store(:local, "tour", unwatched_tour.utf8_lossy())
+  tab.reload()
+  expect prose(tab, 4) == "Conwy is our base for the next two nights." and prose(tab, 6) == wales
+  expect standing(tab) == ["1 to check"]
+  expect reasons(tab, 4)
+    == ["This doesn’t fit the tour, where it would be “the next three nights”."]
+  tab.click("Put back Cotswold lanes")
+  expect standing(tab)[..2] == ["1 to check", "2 to reread"]
+  tab.reload()
+  expect due(tab) == ["last night", "following day"]
+}

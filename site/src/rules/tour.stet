@@ -218,6 +218,20 @@ pub fn Tour.set_spare_prose(edit self, position: Size, take prose: List<Piece>) 
   @spare[position].prose = prose
 }
 
+pub fn Tour.set_spare_watches(edit self, position: Size, take watches: List<Watch>) {
+  require position < @spare.size
+  claim @spare == (old @spare).with_item_at(position, Day {
+    ..(old @spare)[position],
+    watches,
+    is_watched: true,
+  })
+
+  claim @days == old @days and has_same_cover(self, old self)
+
+  @spare[position].watches = watches
+  @spare[position].is_watched = true
+}
+
 // Only a spare day can be deleted for good.
 pub fn Tour.delete(edit self, id: Int) {
   claim @days == old @days and has_same_cover(self, old self)
