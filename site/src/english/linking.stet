@@ -109,6 +109,14 @@ pub fn link_tour(edit tour: Tour) {
 
   places = Places(tour)
   for today in 0..tour.days.size {
+    invariant every at, day in (old tour).days {
+      if at >= today {
+        tour.days[at] == day
+      } else if day.is_watched {
+        keeps_readings(day.watches, tour.days[at].watches)
+      }
+    }
+
     tour.set_prose(today, link_day(tour, today, tour.days[today].prose, places: places))
     setting =
       Setting(tour, today, text_of(tour.days[today].prose), places: places).with_former_sights()

@@ -111,6 +111,13 @@ spec fn keeps_pins(tour: Tour, today: Size, at: Size, span: Span) -> Bool {
   }
 }
 
+spec fn are_due(tour: Tour, today: Size, due: [Watch]) -> Bool {
+  today < tour.days.size and every watch: Watch {
+    due.has(watch)
+      == (tour.days[today].watches.has(watch) and needs_rereading(tour.days, today, watch))
+  }
+}
+
 pub fn proofread(tour: Tour) -> List<Proof> {
   claim result.size == tour.days.size
   claim every today, proof in result {
@@ -124,16 +131,14 @@ pub fn proofread(tour: Tour) -> List<Proof> {
   }
 
   // Watched words are due just when what they watch differs from when they were last read.
-  claim every today, proof in result {
-    proof.due == proof.day.watches.filter(watch => needs_rereading(tour.days, today, watch))
-  }
+  claim every today, proof in result { are_due(tour, today, proof.due) }
 
   List.filled_by(tour.days.size, today => Proof {
     position: today,
     day: tour.days[today],
     spans: read_prose(tour, today),
     snags: snags(tour, today),
-    due: tour.days[today].watches.filter(watch => is_due(tour.days, today, watch)),
+    due: due_watches(tour, today),
   })
 }
 
@@ -153,6 +158,13 @@ pub proof fn rereading_is_never_hidden(tour: Tour, today: Size, watch: Watch) {
   require today < tour.days.size and tour.days[today].watches.has(watch)
   require needs_rereading(tour.days, today, watch)
   claim if proofread(tour) returns proofs { proofs[today].due.has(watch) and not is_clear(proofs) }
+}
+
+fn due_watches(tour: Tour, today: Size) -> List<Watch> {
+  require today < tour.days.size
+  claim are_due(tour, today, result)
+
+  tour.days[today].watches.filter(watch => is_due(tour.days, today, watch))
 }
 
 fn read_prose(tour: Tour, today: Size) -> List<Span> {
