@@ -1,5 +1,8 @@
 #!/usr/bin/env python3
-"""A flagged phrase has to look flagged. A page test can't see styles, so this reads pictures."""
+"""A flagged phrase has to look flagged, and words to reread have to look different again.
+
+A page test can't see styles, so this reads pictures.
+"""
 import collections
 import colorsys
 import json
@@ -9,14 +12,16 @@ import subprocess
 import sys
 import zlib
 
-# Day 4 gets a phrase that has never been true, and the later departure rewrites one on day 1.
+# Day 4 gets a phrase that has never been true, and a sight that it no longer visits. The later
+# departure rewrites a phrase on day 1.
 STEPS = [
     'tab = open_tab("/")',
     "tab.resize(1300, 1400)",
     'tab.click("Depart a day later")',
     'tab.click("Edit day 4")',
     'tab.type("Day’s text", "")',
-    'tab.paste("Day’s text", "We begin a two-day tour of Snowdonia.")',
+    'tab.paste("Day’s text", "We begin a two-day tour of Snowdonia. See Tintern Abbey.")',
+    'tab.click("Remove: Tintern Abbey")',
 ]
 LOOKS = {
     "light": ['tab.click("Done")'],
@@ -24,13 +29,19 @@ LOOKS = {
     "print": ['tab.click("Done")', "tab.set_printing(true)"],
     "editor": [],
 }
-# Each phrase's day and words, and whether it's flagged.
-PHRASES = [(4, "a two-day tour", True), (1, "three nights", False), (1, "Tuesday", False)]
+MARKS = ["red wash", "red wavy line", "blue wash"]
+# Each phrase's day and words, and the marks that it should have.
+PHRASES = [
+    (4, "a two-day tour", ["red wash", "red wavy line"]),
+    (4, "Tintern Abbey", ["blue wash"]),
+    (1, "three nights", []),
+    (1, "Tuesday", []),
+]
 
 
 def photograph(look):
     """Returns the picture's path, and the box that each phrase has in it."""
-    boxes = [f'tab.bounding_box(css("#day-{day} .phrase", text: "{words}"))' for day, words, _ in PHRASES]
+    boxes = [f'tab.bounding_box(css("#day-{day} .prose span", text: "{words}"))' for day, words, _ in PHRASES]
     shot = ['tab.hover(css("h1"))', "wait(1s)", f'tab.screenshot("flags-{look}")']
     line = "; ".join(STEPS + LOOKS[look] + shot + ["[" + ", ".join(boxes) + "]"])
     run = subprocess.run(["stet", "eval", "site/src/app.stet", "--json", line], capture_output=True, text=True)
@@ -82,21 +93,21 @@ def is_red(color, strength):
 
 
 def marks_of(rows, box):
-    """Whether a phrase has a red wash behind it, and a red line that waves beneath it."""
+    """Whether a phrase has a red wash behind it, a red line that waves beneath it, and a blue wash."""
     x, y, width, height = box
     wash = collections.Counter(colors_in(rows, x, y, width, height)).most_common(1)[0][0]
     lines = [colors_in(rows, x, y + height + down, width, 1) for down in range(-3, 8)]
     inked = [line for line in lines if sum(is_red(color, 90) for color in line) > width / 10]
-    return is_red(wash, 25), len(inked) >= 3
+    return is_red(wash, 25), len(inked) >= 3, wash[2] >= wash[0] + 25
 
 
 mistakes = []
 for look in LOOKS:
     path, boxes = photograph(look)
     rows = read_rows(path)
-    for (_, words, is_flagged), box in zip(PHRASES, boxes):
-        for mark, is_there in zip(["red wash", "red wavy line"], marks_of(rows, box)):
-            if is_there != is_flagged:
+    for (_, words, wanted), box in zip(PHRASES, boxes):
+        for mark, is_there in zip(MARKS, marks_of(rows, box)):
+            if is_there != (mark in wanted):
                 mistakes.append(f"{path}: “{words}” {'has a' if is_there else 'has no'} {mark}")
 
 sys.exit("\n".join(mistakes) or 0)
