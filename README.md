@@ -7,6 +7,10 @@ A tour brochure editor that keeps phrases like "tomorrow", "our second night" an
     stet test           # runs the tests, and with --scripts checks pictures of the page (needs Python 3)
     stet release        # writes the site to site/dist
 
+## An open question
+
+Should a sight be due when you name it in the text first, and only list it afterward? For now it is, since it was off the route when you read it, and listing isn't one of the ways to read. One press of "Still true" clears it.
+
 ## Using it
 
 - **Reshuffle.** Drag a day along the route, set it aside for another season, or change the departure. While you hold a day, the threads and badges beside the route show what dropping it would do.
@@ -56,6 +60,12 @@ The top bar doesn't say "Nothing to check" while any are due. Their days have a 
 
 **Titles, and wording outside these forms, are neither checked nor watched.** So nothing tells you when "a week away", "halfway through" or "the castle" goes stale.
 
+### Counts of days and nights
+
+A day is taken for today, unless its words are true of another day and the sentence points there, as in "on our last day we see Oxford". "Our first full day" with no town always counts the whole tour. Days in any other place aren't linked, so "our second day in Bath", "our last full day here" and "our first day trip" are only watched.
+
+"The next three nights" may name a town or a hotel, and then counts that stay. "The night" stays linked when the page wrote it, but isn't linked when you type it, or by "Link again". "Where we spend three nights" is of the town or hotel that's named just before it, or else of that night's town. There's no link in "Conwy is two nights away" or "two nights away from Bath".
+
 ### Words that have never been true
 
 The page can't tell a wrong guess from stale prose, so only words that have been true are rewritten. A phrase that's untrue when it's linked, such as "a two-day tour of Snowdonia", keeps your words and is flagged. Where it would have been rewritten, its note shows the new words, with a button that puts them in. Once it's true, by that button, a new link or a change to the tour, the flag goes, and from then on it's rewritten like any other. Phrases in tours that were saved by an earlier release count as having been true.
@@ -86,7 +96,7 @@ Other forms aren't read as dates, so the weekday may be rewritten in "Monday the
 
 ## The rules
 
-These are proved, for any tour and any order of days. The standards that they're proved against are written out by themselves: what makes a phrase true in rules/truth.stet, what its words say in english/phrasebook.stet, what's still to come in rules/warnings.stet, and what's pinned in english/pins.stet.
+These are proved, for any tour and any order of days. The standards that they're proved against are written out by themselves: what makes a phrase true in rules/truth.stet, what its words say in english/phrasebook.stet, what's still to come in rules/warnings.stet, what needs rereading in rules/watch.stet, and what's pinned in english/pins.stet.
 
 1. **Every linked phrase agrees with the current order of days, or is flagged.** A flagged phrase keeps the writer's words. A phrase that's true of all that it's linked to is never flagged or rewritten, and one that only needs a new count or weekday is rewritten and not flagged, except under rules 6, 10 and 11.
 2. **A rewrite's words say what's now true:** the right count, rank, weekday or verb. It answers the same question as before, and changes no other text.
@@ -102,16 +112,21 @@ These are proved, for any tour and any order of days. The standards that they're
 9. A day that's moved lands where it's put, the others keep their order, and none is lost, repeated or changed. Updating or deleting a day touches no other. A new day goes last, unless it's an extra night before the journey home. Weekdays agree with the calendar.
 10. **Only words that count as having been true are rewritten.** Where any others would have been, they're flagged, with an offer of words that meet rule 2, and taking the offer saves just those. Linking a day counts each phrase that's true then, and no other that wasn't counted before. That the page links after every step, and that the count lasts through typing and saving, is only tested.
 11. **A time is flagged, and keeps its words, unless its day visits every sight that was found in its list.** Changing or deleting a day never makes the tour forget that a sight was listed. Finding the list is only tested.
+12. **Watched words are due just when what they watch differs from the reading that's kept for them,** unless they're not about the tour or a link answers for them. The test for "Nothing to check" fails while any are due.
+    - Accepting a rewrite or an offer changes no reading. Nor does linking, for words that it finds again.
+    - "Still true" and "Not about the tour" each stop those words being due, and change no other watch.
+13. **Watching never changes the text.** That holds for finding watches, for both buttons, and for cutting a paragraph up to mark it.
 
 The proofs start from the links that were made, end at a phrase's own words, and say nothing of a call that panics. These are only tested:
 
 - Finding phrases in prose, and guessing what they're about. So a look back that's never linked, or is linked to the wrong thing, is outside rule 3, and a wrong link that has once been true can make a true sentence false without breaking rule 1. Random runs of edits check six look backs against the words that a guest would read.
+- Finding words to watch, and finding them again after a rewrite, which link answers for a name, and which typing counts as reading. So words that are missed are outside rule 12. Random runs of edits check two counts and two sights against a plain model.
 - Splitting text into words and sentences, and reading dates. Rule 6 takes those as they're found.
 - How a rewrite sits in its sentence: its capitals, its apostrophe and any "on" or "here". Each kind is read back from its sentence, before and after it's accepted.
 - That a cut and pasted sentence keeps its links, and that a phrase which you unlinked, held or set free stays so as you type around it.
 - Reading a saved tour's JSON, and what the dates and counts of an earlier release become.
 - Comparing names, which ignores case and accents.
-- That the page calls these rules, and all that it draws, saves, undoes, copies and prints. A flag's note is tested to be visible, on the screen and in print. A script in test/ finds a flagged phrase's red wash and wavy line in pictures of the page: light, dark, printed and being edited.
+- That the page calls these rules, and all that it draws, saves, undoes, copies and prints. A flag's note is tested to be visible, on the screen and in print. A script in test/ finds a flagged phrase's red wash and wavy line, and the blue wash of words to reread, in pictures of the page: light, dark, printed and being edited.
 
 That no two days share an id is proved of every change, and checked at run time when a tour is opened.
 
@@ -136,12 +151,17 @@ That no two days share an id is proved of every change, and checked at run time 
 - Your own words are kept behind a rewrite, and come back with the old order. Accepting a rewrite, or typing in that day's text, makes the new words yours. So "tomorrow morning" can become "on Thursday morning" in a sentence about markets, and once that's yours, it's treated as if you had typed it.
 - The mark after "three nights" is an apostrophe if a word follows it, unless it's the only mark that could close a quotation in its sentence.
 - When a tour from an earlier release is opened, each count takes in its apostrophe. Each weekday takes in its date and keeps its link, unless the date shows that another day was meant. One that you unlinked stays unlinked. The earlier release can't open a tour that has a linked date.
+- A count's two words may have a comma between them, but not the end of a sentence. Its number doesn't count if it's in a link or was unlinked. The last day's town is part of the route, though it has no night.
+- A link answers for a sight's name in its own sentence, or in the one before if it says "it". If the link is taken away, the name goes by when you last read it.
+- A new sentence that you type before, between or after others doesn't read them, and nor does cutting and pasting one whole. Words that are "Not about the tour" are watched again if you type over them.
+- A spare day in a tour from an earlier release is read against the route that it's not on. So when it's put back, its counts are due, and so are other days' sights that it names.
+- Each watched count keeps a copy of the route, so a 60-day tour with two on each day saves about half a megabyte. The earlier release drops what you've read, and can't open a tour that has a linked "third day" or "next three nights".
 - A departure is in the years 2000 to 2999.
 
 ## The code
 
-- site/src/rules has the tour, the judge of phrases, the edits to links and the hotel list.
-- site/src/english reads prose, links it, and writes phrases and explanations.
+- site/src/rules has the tour, the judge of phrases, the watches, the edits to links and the hotel list.
+- site/src/english reads prose, links it, finds words to watch, and writes phrases and explanations.
 - site/src/page has the state and the views, each with its styles and tests beside it.
 
 The page uses Stet's look, extra/sortable, extra/data_table, extra/undo, uploads, icons, and the widgets for dialogs, menus, comboboxes, toasts, tooltips and shortcuts. It leaves extra/diff_view, which compares two whole texts, since a rewrite here is already known exactly and has to stay clickable in its paragraph. It leaves extra/panes and the tabs too, since the margin has to scroll with its day, and the route has to be in view beside both.
