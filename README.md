@@ -9,14 +9,14 @@ A tour brochure editor that keeps phrases like "tomorrow", "our second night" an
 
 ## An open question
 
-Should a sight be due when you name it in the text first, and only list it afterward? For now it is, since it was off the route when you read it, and listing isn't one of the ways to read. One press of "Still true" clears it.
+Is a line for each stay right, when the route leaves a hotel and comes back to it? You asked "Copy hotel list" for one line per hotel, from the first check-in to the last check-out. That would also book the nights in between: move "Bath on foot" two days later, and the sample's 7 nights would be copied as 9. The nights across all hotels have to equal the overnight stops (rule 4), so such a hotel gets a line each time that we check in.
 
 ## Using it
 
 - **Reshuffle.** Drag a day along the route, set it aside for another season, or change the departure. While you hold a day, the threads and badges beside the route show what dropping it would do.
 - **Read the margin.** Rewritten phrases are yellow, and are listed with their old words. What needs you is red, with the reason. Words to reread are blue, with what changed. The counts in the top bar lead to each in turn.
 - **Write.** Edit a day, list its towns, visits and hotel, and type ordinary prose. Phrases are linked as you type. Click one to see what it follows, link it to something else, or unlink it.
-- **Take it away.** The Tour menu copies the text, prints it, and saves or opens a file. Flags and words to reread stay marked in a copy and a printout. The browser keeps one tour, saved at every change.
+- **Take it away.** The Tour menu copies the text or the hotel list, prints the brochure, and saves or opens a file. Flags and words to reread stay marked in a copy of the text and in a printout. The browser keeps one tour, saved at every change.
 
 | You write | It follows | After a reshuffle |
 |-|-|-|
@@ -56,7 +56,9 @@ The page watches two things that it doesn't understand, in the text of days on t
 
 You've read watched words when you type them, type in their sentence, or press "Still true" in their note. Typing in another sentence, accepting a rewrite or an offer, setting their day aside and reopening the tour aren't reading. "Not about the tour" stops watching those words for good, and words that you unlinked aren't watched. Both buttons can be undone. In a tour from an earlier release, watched words count as read when it's first opened.
 
-The top bar doesn't say "Nothing to check" while any are due. Their days have a badge on the route, and in a copy each is followed by "[REREAD]".
+When you add a sight that no day has ever listed, you've read its name in that day's own text. On other days it's due, since it was off the route when you read it there. Adding a sight that any day lists or has listed, even a spare or deleted day, isn't reading.
+
+The top bar doesn't say "Nothing to check" while any are due. Their days have a badge on the route, and in a copy of the text each is followed by "[REREAD]".
 
 **Titles, and wording outside these forms, are neither checked nor watched.** So nothing tells you when "a week away", "halfway through" or "the castle" goes stale.
 
@@ -93,6 +95,20 @@ The phrase is true when every part that's written agrees with its day, however f
 Any other weekday that you typed is held, just as a market day is, if its sentence has a date: a day's number in digits with a month's name ("10 May", "10th of May", "May 10"), or two numbers joined by a slash. So "Monday morning, 10 May" is flagged when its day is no longer a Monday. That goes by the form alone, so "24/7" and "we march 10 miles" hold a weekday too.
 
 Other forms aren't read as dates, so the weekday may be rewritten in "Monday the tenth of May" or "Monday 10.5.27". A date itself is only checked straight after its weekday. So "Monday morning, 10 May" isn't flagged a whole week later, and "Tomorrow, 11 May, we rest" or "tomorrow morning (11 May)" may get new words beside the old date.
+
+### The hotel list
+
+"Copy hotel list" copies plain lines for booking, from the route and the departure as they are now:
+
+    Castles & Crescents
+    The Pulteney Lodge, Bath: Mon 10 May 2027 to Thu 13 May 2027, 3 nights
+    The Harbour Arms, Conwy: Thu 13 May 2027 to Sun 16 May 2027, 3 nights
+    The Mortimer Inn, Ludlow: Sun 16 May 2027 to Mon 17 May 2027, 1 night
+    7 nights in all
+
+Hotels are told apart by name and town, ignoring case and accents. Each is spelled as on its first night on the route, without any spaces at either end. A blank town is left out, and days that are set aside don't count. A hotel that we come back to, after a night at another or at none, has a line for each stay, in the order of the route.
+
+Flags and words to reread neither appear in the list nor stop it. Copying changes nothing in the tour, and adds no step to undo. The menu item is disabled while no day on the route has a hotel.
 
 ## The rules
 
@@ -154,6 +170,7 @@ That no two days share an id is proved of every change, and checked at run time 
 - A count's two words may have a comma between them, but not the end of a sentence. Its number doesn't count if it's in a link or was unlinked. The last day's town is part of the route, though it has no night.
 - A link answers for a sight's name in its own sentence, or in the one before if it says "it". If the link is taken away, the name goes by when you last read it.
 - A new sentence that you type before, between or after others doesn't read them, and nor does cutting and pasting one whole. Words that are "Not about the tour" are watched again if you type over them.
+- A sight isn't new if it differs from a listed one only in case, accents, punctuation or a leading "The". A name that an earlier release made due, because you listed it afterward, stays due until you read it.
 - A spare day in a tour from an earlier release is read against the route that it's not on. So when it's put back, its counts are due, and so are other days' sights that it names.
 - Each watched count keeps a copy of the route, so a 60-day tour with two on each day saves about half a megabyte. The earlier release drops what you've read, and can't open a tour that has a linked "third day" or "next three nights".
 - A departure is in the years 2000 to 2999.
