@@ -36,7 +36,7 @@ type Steps = List<Step> where it.size <= 16
 // the watched words.
 const writer = 4
 
-const text = "Oh, our five-day tour! Sieges took ten days, and nine nights. Sum: a 99-night tour. Think of Conwy Castle. Well, Wells Cathedral is old."
+const text = "Oh, our five-day tour! Sieges took ten days, and nine nights. Sum: a 99-night tour. Think of Conwy Castle. Well, Wells Cathedral is old. Pity about Ashton Windmill."
 
 // `sentence` is how the words' sentence begins.
 data Watched { words: Text, sentence: Text, is_sight: Bool }
@@ -46,6 +46,7 @@ const watched: List<Watched> = [
   Watched { words: "nine nights", sentence: "Sieges", is_sight: false },
   Watched { words: "Conwy Castle", sentence: "Think", is_sight: true },
   Watched { words: "Wells Cathedral", sentence: "Well,", is_sight: true },
+  Watched { words: "Ashton Windmill", sentence: "Pity", is_sight: true },
 ]
 
 fn pick<T: Copy>(choices: [T], number: u8) -> T { choices[Int(number) % choices.size] }
@@ -62,8 +63,9 @@ fn state_of(tour: Tour, today: Size, it: Watched) -> Text {
   if visits.has(true) { "ahead" } else { "off the route" }
 }
 
-// `last_read` has each of the watched words that hasn't been dismissed.
-data Session { tour: Tour, last_read: Map<Text, Text> }
+// `last_read` has each of the watched words that hasn't been dismissed. No day lists the windmill
+// at first.
+data Session { tour: Tour, last_read: Map<Text, Text>, ever_listed: Set<Text> }
 
 fn Session.read(edit self, today: Size, it: Watched) {
   if @last_read.has(it.words) { @last_read[it.words] = state_of(@tour, today, it) }
@@ -88,12 +90,15 @@ fn Session.change_route(edit self, step: Step) {
     }
     :toggle_visit(id, number) => {
       day = copy (@tour.day(Int(id) % 5 + 1) else panic("it's never deleted"))
-      sight = Name(pick(watched[2..], number).words)
+      it = pick(watched[2..], number)
+      sight = Name(it.words)
       revising.set_visits(
         edit @tour,
         day.id,
         if day.has_visit(sight) { [] } else { day.visits + [sight] },
       )
+      if day.id == writer and not @ever_listed.has(it.words) { @last_read[it.words] = "today's" }
+      _ = @ever_listed.add(it.words)
     }
     :accept => revising.accept_rewrites(edit @tour, none)
     :reopen => @tour = read_tour(json.encode(@tour)) else panic("it was saved just now")
@@ -159,6 +164,7 @@ test "words are due just when what they watch differs from when they were last r
   var session = Session {
     tour,
     last_read: Map.of(watched, it => (it.words, state_of(tour, writer - 1, it))),
+    ever_listed: Set.of(tour.days.flat_map(day => day.visits.map(visit => visit.text))),
   }
 
   for step in steps {

@@ -1,6 +1,7 @@
-// Keeps a day's watches in step with its links and the tour's sights. None of this is reading.
+// Keeps a day's watches in step with its links and the tour's sights. None of this is reading,
+// but for the name of a sight that its own day is the first to list.
 import ../rules/tour { Day }
-import ../rules/watch { Standing, Watch, reading_now }
+import ../rules/watch { Standing, Watch, reading_now, visits_any }
 import ./marked { Marked }
 import ./subjects { Setting }
 import ./watch_spots { find_watch_spots }
@@ -22,6 +23,15 @@ pub fn read_afresh(setting: Setting, position: Size?, day: Day) -> List<Watch> {
 pub fn renewed(setting: Setting, position: Size?, day: Day) -> List<Watch> {
   claim if day.is_watched { keeps_readings(day.watches, result) }
 
+  // A name that's new to the page is read as today's if this day lists it, and never otherwise.
+  claim every later in result {
+    spec is_new = not day.watches.any(earlier => are_same_words(earlier, later))
+    if day.is_watched and is_new and not later.sights.is_empty() {
+      spec is_listed_here = any sight in later.sights { day.has_visit(sight) }
+      later.last_read == :standing(if is_listed_here { Standing.today } else { Standing.off_route })
+    }
+  }
+
   fresh = read_afresh(setting, position, day)
   if not day.is_watched { return fresh }
   fresh.map(
@@ -30,8 +40,10 @@ pub fn renewed(setting: Setting, position: Size?, day: Day) -> List<Watch> {
     } else if found.sights.is_empty() {
       found
     } else {
-      // This name had no watch when it was read, so no day listed it then.
-      Watch { ..found, last_read: :standing(Standing.off_route) }
+      // This name had no watch, so no day had ever listed it. Listing it here is reading it.
+      // Otherwise it was off the route when it was read.
+      seen = if visits_any(day, found.sights) { Standing.today } else { Standing.off_route }
+      Watch { ..found, last_read: :standing(seen) }
     }
   )
 }

@@ -94,6 +94,44 @@ test "a name that was written before any day listed it was off the route when it
   expect due(tour).is_empty()
 }
 
+test "a sight that no day has ever listed is read in the text of the day that lists it" {
+  var tour =
+    written("Think of Ashton Windmill. It took ten days. Stonehenge beats ashton windmill.")
+  tour.move(1, :spare, 0)
+  revising.set_visits(edit tour, 4, [Name("The Ashton Windmill")])
+  link_tour(edit tour)
+  expect due(tour) == ["ten days", "Stonehenge"]
+  revising.set_visits(edit tour, 4, [])
+  expect due(tour) == ["Ashton Windmill", "ten days", "Stonehenge", "ashton windmill"]
+}
+
+type Fate = still_listed | taken_off | set_aside | deleted
+
+test "listing a sight isn't reading if any day has ever listed it, however it's spelled" {
+  var tour = written("Think of the Roman Baths.")
+  fate = each(Fate.still_listed, Fate.taken_off, Fate.set_aside, Fate.deleted)
+  if fate == :taken_off { revising.set_visits(edit tour, 2, []) }
+  if fate is :set_aside | :deleted { tour.move(2, :spare, 0) }
+  if fate == :deleted { tour.delete(2) }
+  link_tour(edit tour)
+  today = tour.position_of(4) else panic("it stays on the route")
+  revising.mark_read(edit tour, today, tour.days[today].watches[0])
+  expect due(tour).is_empty()
+  revising.set_visits(edit tour, 4, [Name(each("Roman Baths", "róman-baths", "The Roman Baths"))])
+  expect due(tour) == ["Roman Baths"]
+}
+
+test "a day that was set aside when a sight was first listed hasn't read its name" {
+  var tour = written("Think of Ashton Windmill.")
+  tour.move(4, :spare, 0)
+  revising.set_visits(edit tour, 2, [Name("Ashton Windmill")])
+  link_tour(edit tour)
+  tour.move(4, :route, 3)
+  link_tour(edit tour)
+  revising.set_visits(edit tour, 4, [Name("Ashton Windmill")])
+  expect due(tour) == ["Ashton Windmill"]
+}
+
 test "a name that loses its link goes by when it was read, and unlinked words aren't watched" {
   var tour = written("Tomorrow we end our five-day tour. Friday is for Stonehenge.")
   tour.move(1, :route, 4)

@@ -48,6 +48,22 @@ test "a sight is due while it's on another side, or off the route" {
   expect due(tab).is_empty()
 }
 
+test "adding a new sight reads its name on that day, and on no other" {
+  set_time_limit(120s)
+  tab = open_tab("/")
+  paste_in(tab, 6, "The highlight is Harlech Castle.")
+  paste_in(tab, 7, "Chester is older than Harlech Castle.")
+  list_visit(tab, 6, "Harlech Castle")
+  expect due(tab) == ["Harlech Castle"] and tab.count(css("#day-7 .prose .due")) == 1
+  tab.reload()
+  expect due(tab) == ["Harlech Castle"] and tab.count(css("#day-7 .prose .due")) == 1
+  tab.click("Edit day 6")
+  tab.click("Remove: Harlech Castle")
+  tab.click("Done")
+  expect due(tab) == ["Harlech Castle"] and tab.count(css("#day-6 .prose .due")) == 1
+  expect reasons(tab, 6) == ["Harlech Castle is now off the route."]
+}
+
 test "words that are unlinked, or not about the tour, aren't watched" {
   set_time_limit(120s)
   (tab, text) = (open_tab("/"), "The siege lasted ten days. We begin a two-day tour of Snowdonia.")
