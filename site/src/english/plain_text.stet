@@ -1,9 +1,12 @@
-// The brochure as plain text, to paste somewhere else. Its flags and words to reread stay marked.
+// The brochure and the hotel list as plain text, to paste somewhere else.
+import unicode
 import ../rules/calendar
+import ../rules/hotels { Stay }
 import ../rules/proofread { Proof, proofread }
 import ../rules/tour { Tour }
 import ./explaining
 
+// Its flags and words to reread stay marked.
 pub fn brochure(tour: Tour) -> Text {
   ([tour.heading()] + proofread(tour).map(proof => day_text(tour, proof))).join("\n\n") + "\n"
 }
@@ -32,4 +35,24 @@ fn span_text(tour: Tour, proof: Proof, at: Size) -> Text {
   } else {
     proof.runs(at).map(run => if run.is_due { "{run.text} [REREAD]" } else { run.text }).join("")
   }
+}
+
+// A hotel that we come back to has a line for each stay. One line from its first check-in to its
+// last check-out would book the nights in between as well.
+pub fn hotel_list(tour: Tour) -> Text {
+  // The nights in all are the tour's overnight stops.
+  claim result.ends_with("\n{hotels.overnight_stops(tour.days).with_noun("night")} in all\n")
+
+  stays = hotels.stays(tour.days)
+  lines = [tour.heading()] + stays.map(stay => stay_line(tour, stay))
+  "{lines.join("\n")}\n{hotels.nights_booked(stays).with_noun("night")} in all\n"
+}
+
+fn stay_line(tour: Tour, stay: Stay) -> Text {
+  day = tour.days[hotels.first_night_at(tour.days, stay)]
+  names = [day.hotel, day.ends_in].filter(name => not name.is_blank())
+  place = names.map(name => Text(unicode.trim(name.text))).join(", ")
+  check_in = calendar.short_date_with_year(tour.departs, stay.first)
+  check_out = calendar.short_date_with_year(tour.departs, stay.first + stay.nights)
+  "{place}: {check_in} to {check_out}, {stay.nights.with_noun("night")}"
 }

@@ -60,6 +60,11 @@ pub fn short_date(departs: Departure, position: Size) -> Text {
   "{weekday.first_bytes(3)} {date.day} {months[date.month - 1].first_bytes(3)}"
 }
 
+// Gives a date such as "Mon 10 May 2027".
+pub fn short_date_with_year(departs: Departure, position: Size) -> Text {
+  "{short_date(departs, position)} {date_at(departs, position).year}"
+}
+
 test "dates run on over the end of a month, a leap day and the end of a year" {
   expect long_date(time.Date { year: 2027, month: 5, day: 10 }, 0) == "Monday 10 May"
   expect long_date(time.Date { year: 2028, month: 2, day: 27 }, 3) == "Wednesday 1 March"

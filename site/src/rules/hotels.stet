@@ -80,6 +80,15 @@ pub fn stays(days: [Day]) -> List<Stay> {
   found
 }
 
+// The position of the route's first night at a stay's hotel, which may be in an earlier stay.
+pub fn first_night_at(days: [Day], stay: Stay) -> Size {
+  require stay.first < days.size and days[stay.first].is_overnight()
+  claim result <= stay.first and share_a_hotel(days[result], days[stay.first])
+  claim every earlier in 0..result { not share_a_hotel(days[earlier], days[stay.first]) }
+
+  days[..stay.first].find_where(day => same_hotel(day, days[stay.first])) else stay.first
+}
+
 fn night(town: Str, hotel: Str) -> Day { Day { id: 0, ends_in: Name(town), hotel: Name(hotel) } }
 
 test "nights in a row at one hotel are one stay" {
