@@ -11,6 +11,7 @@ import ../english/passage { Passage }
 import ../english/plain_text
 import ../english/reopening { read_tour }
 import ../rules/calendar { Departure }
+import ../rules/hotels { overnight_stops }
 import ../rules/tour { Tour }
 import ../sample { sample_tour }
 import ./editor
@@ -30,6 +31,9 @@ pub view TourMenu() {
     </menus.MenuItem>
     <menus.MenuItem on.click={copy_text()}>
       <Icon name={icons.clipboard}/>"Copy as text"
+    </menus.MenuItem>
+    <menus.MenuItem disabled={overnight_stops(session.tour.days) == 0} on.click={copy_hotel_list()}>
+      <Icon name={icons.bed_double}/>"Copy hotel list"
     </menus.MenuItem>
     <menus.MenuItem on.click={print()}><Icon name={icons.printer}/>"Print"</menus.MenuItem>
     <menus.MenuItem on.click={download()}>
@@ -53,7 +57,23 @@ action copy_text() {
   }
 
   if due > 0 { marks.push("{due} to reread marked [REREAD]") }
-  if not await Clipboard.write(plain_text.brochure(session.tour)) {
+  await copy_out(plain_text.brochure(session.tour), marks: marks)
+}
+
+// A second press is never skipped, since the route may have changed while the browser was busy.
+action copy_hotel_list() {
+  restart if running
+
+  // Copying neither changes the tour nor adds a step to undo.
+  claim session.change never called and session.finish_typing never called
+  claim never uses Storage
+
+  await copy_out(plain_text.hotel_list(session.tour))
+}
+
+// `marks` says what's marked in the text, if anything is.
+fn copy_out(text: Str, marks: [Text] = []) {
+  if not await Clipboard.write(text) {
     toasts.show("This browser wouldn’t copy it.", kind: :error)
   } else if not marks.is_empty() {
     toasts.show("Copied, with {marks.join(" and ")}.", kind: :warning)
