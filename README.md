@@ -121,6 +121,7 @@ These are proved, for any tour and any order of days. The standards that they're
     - "Link to" leaves it a look back, and only moves it to something that's behind us.
     - Typing keeps a link that the day began with if each key leaves alone all the text before its end, or all the text after its start, and the phrase is still guessed to mean what it did. When one of two like passages is deleted, the first one's link may be the one that stays. Making and comparing those guesses is only tested.
 4. **Nights counted across all hotels equal the tour's overnight stops.** Each overnight stop is in exactly one booking, at its own hotel. Nights in a row at one hotel are one booking, and the bookings are in the order of the route.
+    - The copied hotel list ends with the number of overnight stops. Making that copy never saves the tour or takes a step.
 5. **A day that has a "Starts in" is flagged just when the day before ended somewhere else,** or for day 1, when the tour sets out from somewhere else. So is a missing hotel between two days, and a hotel on the last.
 6. **A pinned phrase is never given or offered a new weekday.** It's pinned just when a date is found after it, or it's a weekday and a date or one of the eight market words is found in its sentence. Nothing is pinned on a day whose text has no digit and none of those words in plain letters.
 7. **A weekday that's linked with its date is never rewritten,** and is flagged unless every written part agrees with its day on the calendar.
@@ -130,13 +131,15 @@ These are proved, for any tour and any order of days. The standards that they're
 11. **A time is flagged, and keeps its words, unless its day visits every sight that was found in its list.** Changing or deleting a day never makes the tour forget that a sight was listed. Finding the list is only tested.
 12. **Watched words are due just when what they watch differs from the reading that's kept for them,** unless they're not about the tour or a link answers for them. The test for "Nothing to check" fails while any are due.
     - Accepting a rewrite or an offer changes no reading. Nor does linking, for words that it finds again.
+    - A name that's found with no earlier watch is read as today's if its own day lists the sight, and otherwise as off the route.
     - "Still true" and "Not about the tour" each stop those words being due, and change no other watch.
 13. **Watching never changes the text.** That holds for finding watches, for both buttons, and for cutting a paragraph up to mark it.
 
 The proofs start from the links that were made, end at a phrase's own words, and say nothing of a call that panics. These are only tested:
 
 - Finding phrases in prose, and guessing what they're about. So a look back that's never linked, or is linked to the wrong thing, is outside rule 3, and a wrong link that has once been true can make a true sentence false without breaking rule 1. Random runs of edits check six look backs against the words that a guest would read.
-- Finding words to watch, and finding them again after a rewrite, which link answers for a name, and which typing counts as reading. So words that are missed are outside rule 12. Random runs of edits check two counts and two sights against a plain model.
+- Finding words to watch, and finding them again after a rewrite, which link answers for a name, and which typing counts as reading. So words that are missed are outside rule 12, and so is the fact that a name only lacks a watch until its sight is first listed. Random runs of edits check two counts and three sights against a plain model.
+- The copied hotel list's lines, with their names, dates and nights. The lists of random routes are read back, and have to book each night once, at its own hotel. No test has the browser refuse a copy.
 - Splitting text into words and sentences, and reading dates. Rule 6 takes those as they're found.
 - How a rewrite sits in its sentence: its capitals, its apostrophe and any "on" or "here". Each kind is read back from its sentence, before and after it's accepted.
 - That a cut and pasted sentence keeps its links, and that a phrase which you unlinked, held or set free stays so as you type around it.
