@@ -112,33 +112,39 @@ Flags and words to reread neither appear in the list nor stop it. Copying change
 
 ## The rules
 
-These are proved, for any tour and any order of days. The standards that they're proved against are written out by themselves: what makes a phrase true in rules/truth.stet, what its words say in english/phrasebook.stet, what's still to come in rules/warnings.stet, what needs rereading in rules/watch.stet, and what's pinned in english/pins.stet.
+These are proved, for any tour and any order of days.
 
-1. **Every linked phrase agrees with the current order of days, or is flagged.** A flagged phrase keeps the writer's words. A phrase that's true of all that it's linked to is never flagged or rewritten, and one that only needs a new count or weekday is rewritten and not flagged, except under rules 6, 10 and 11.
-2. **A rewrite's words say what's now true:** the right count, rank, weekday or verb. It answers the same question as before, and changes no other text.
-3. **A linked look back at a visit that now lies ahead is always flagged,** and never rewritten. No linked look back at a sight goes unflagged unless an earlier day visits that sight.
-    - It's still flagged after a rewrite or an offer is accepted, a day is added, a stray date is tied, other words are linked, a weekday is held or set free, or the tour is opened.
+**The proofs take each link as it was guessed.** Finding a phrase, and guessing what it's about and whether it looks back or ahead, is only tested. With a wrong guess, the page can leave a false sentence unflagged, or rewrite a true one into a false one, and still keep every rule here. REVIEWS.md has ordinary sentences where it does. So read the rewrites, and click a phrase to see what it follows.
+
+1. **Every linked phrase is true of what it's linked to, or is flagged.** A flagged phrase keeps your words. A phrase that's true of all that it's linked to is left alone. One that only needs a new count or weekday is rewritten, with these exceptions, which are flagged:
+    - a weekday that's held still, as in "Sunday lunch", or is a week or more away
+    - the phrases in rules 6, 7, 10 and 11
+2. **A rewrite is true of what the phrase is linked to:** it has the right count, rank, weekday or verb. It answers the same question as before, and changes no other text.
+3. **A phrase that's linked as a look back is flagged, and never rewritten, once its day or sight lies ahead.** If it's linked to a sight, it's flagged unless an earlier day visits that sight. A look back that was taken for a look ahead has no such protection.
+    - The flag stays when you accept new words, add a day, hold a weekday or set it free, or reopen the tour. It also stays when the page links other words or finds the day for a date.
     - "Link to" leaves it a look back, and only moves it to something that's behind us.
-    - Typing keeps a link that the day began with if each key leaves alone all the text before its end, or all the text after its start, and the phrase is still guessed to mean what it did. When one of two like passages is deleted, the first one's link may be the one that stays. Making and comparing those guesses is only tested.
+    - Typing before or after a phrase keeps its link, so long as the phrase is still guessed to mean the same. If you delete one of two like passages, the one that's left may get the first one's link.
 4. **Nights counted across all hotels equal the tour's overnight stops.** Each overnight stop is in exactly one booking, at its own hotel. Nights in a row at one hotel are one booking, and the bookings are in the order of the route.
-    - The copied hotel list ends with the number of overnight stops. Making that copy never saves the tour or takes a step.
-5. **A day that has a "Starts in" is flagged just when the day before ended somewhere else,** or for day 1, when the tour sets out from somewhere else. So is a missing hotel between two days, and a hotel on the last.
-6. **A pinned phrase is never given or offered a new weekday.** It's pinned just when a date is found after it, or it's a weekday and a date or one of the eight market words is found in its sentence. Nothing is pinned on a day whose text has no digit and none of those words in plain letters.
+    - The copied hotel list ends with the number of overnight stops. Copying it never saves the tour or adds a step to undo.
+5. **A day that has a "Starts in" is flagged just when the day before ended somewhere else,** or for day 1, when the tour sets out from somewhere else. A missing hotel between two days is flagged too, and so is a hotel on the last day.
+6. **A weekday that you typed isn't changed if a date or one of the eight market words is found in its sentence,** and no new one is offered. Nor is any phrase turned into a weekday when a date is found straight after it. It can still get other words, as in "In two days, 14 May".
 7. **A weekday that's linked with its date is never rewritten,** and is flagged unless every written part agrees with its day on the calendar.
-8. **Links never change the text.** Typing saves just what was typed. Linking, relinking, unlinking, tying and opening a tour leave every day's saved text as it was, and accepting saves just what was shown. Linking keeps the links that were there, and doesn't touch what was unlinked.
-9. A day that's moved lands where it's put, the others keep their order, and none is lost, repeated or changed. Updating or deleting a day touches no other. A new day goes last, unless it's an extra night before the journey home. Weekdays agree with the calendar.
-10. **Only words that count as having been true are rewritten.** Where any others would have been, they're flagged, with an offer of words that meet rule 2, and taking the offer saves just those. Linking a day counts each phrase that's true then, and no other that wasn't counted before. That the page links after every step, and that the count lasts through typing and saving, is only tested.
-11. **A time is flagged, and keeps its words, unless its day visits every sight that was found in its list.** Changing or deleting a day never makes the tour forget that a sight was listed. Finding the list is only tested.
-12. **Watched words are due just when what they watch differs from the reading that's kept for them,** unless they're not about the tour or a link answers for them. The test for "Nothing to check" fails while any are due.
-    - Accepting a rewrite or an offer changes no reading. Nor does linking, for words that it finds again.
-    - A name that's found with no earlier watch is read as today's if its own day lists the sight, and otherwise as off the route.
-    - "Still true" and "Not about the tour" each stop those words being due, and change no other watch.
-13. **Watching never changes the text.** That holds for finding watches, for both buttons, and for cutting a paragraph up to mark it.
+8. **Links never change the text.** Typing saves just what was typed, and accepting a rewrite saves just what was shown. Making, moving or removing a link leaves every day's saved text as it was, and so does opening a tour. Finding new links keeps the old ones, and doesn't touch what you unlinked.
+9. **A day that's moved lands where it's put.** The others keep their order, and none is lost, repeated or changed. Editing or deleting a day changes no other day's details or saved text. A new day goes last, unless it's an extra night before the journey home. Each day's weekday agrees with the calendar.
+10. **Only a phrase that's marked as having been true is rewritten.** Any other is flagged instead, with an offer of words that meet rule 2, and taking the offer saves just those. Linking a day gives the mark to each phrase that's true at that moment, and to no other. That the page links after every step, and that the mark lasts through typing and saving, is only tested.
+11. **A time that's given for a list of sights is flagged, and keeps its words, unless its day visits them all.** The tour remembers a sight after you take it off a day or delete that day. Finding the list in the sentence is only tested.
+12. **Watched words are due just when what they watch has changed since they last counted as read.** The exceptions are words that are "Not about the tour", and a name that a link answers for, even if that link was made after you read it. While any are due, the tour doesn't count as having "Nothing to check".
+    - Accepting new words doesn't count as reading. Nor does linking, for watched words that it finds again.
+    - When linking first finds a sight's name in a day's text, the name counts as read if that day lists the sight. Otherwise it's due while the sight is on the route. It's only tested that this happens just when a sight is first listed.
+    - "Still true" and "Not about the tour" each stop those words being due, and affect no others.
+13. **Watching never changes the text.** That holds for finding words to watch, for both buttons, and for marking the words in their paragraph.
 
-The proofs start from the links that were made, end at a phrase's own words, and say nothing of a call that panics. These are only tested:
+The proofs cover a phrase's own words and not the rest of its sentence, and say nothing of a call that panics. What they're proved against is written out by itself: what makes a phrase true in rules/truth.stet, what its words say in english/phrasebook.stet, what's still to come in rules/warnings.stet, what needs rereading in rules/watch.stet, and which weekdays rule 6 holds in english/pins.stet.
 
-- Finding phrases in prose, and guessing what they're about. So a look back that's never linked, or is linked to the wrong thing, is outside rule 3, and a wrong link that has once been true can make a true sentence false without breaking rule 1. Random runs of edits check six look backs against the words that a guest would read.
-- Finding words to watch, and finding them again after a rewrite, which link answers for a name, and which typing counts as reading. So words that are missed are outside rule 12, and so is the fact that a name only lacks a watch until its sight is first listed. Random runs of edits check two counts and three sights against a plain model.
+These are only tested:
+
+- The guesses behind the links, as said above. Random runs of edits check six looks back against the words that a guest would read.
+- Finding words to watch, finding them again after a rewrite, which link answers for a name, and which typing counts as reading. Words that are missed are outside rule 12. Random runs of edits check two counts and three sights against a plain model.
 - The copied hotel list's lines, with their names, dates and nights. The lists of random routes are read back, and have to book each night once, at its own hotel. No test has the browser refuse a copy.
 - Splitting text into words and sentences, and reading dates. Rule 6 takes those as they're found.
 - How a rewrite sits in its sentence: its capitals, its apostrophe and any "on" or "here". Each kind is read back from its sentence, before and after it's accepted.
