@@ -1,14 +1,10 @@
 // A time answers for every sight in the list that it's given for.
-import test_tabs { BrowserTab, css, open_tab }
-import ./steps { first_release_tour, flagged, list_visit, move, paste_in, prose, reasons, standing }
+import test_tabs { css, open_tab }
+import ./steps {
+  first_release_tour, flagged, list_visit, move, paste_in, prose, reasons, remove_visit, standing,
+}
 
 with test_tabs
-
-fn remove_visit(tab: BrowserTab, day: Int, sight: Str) {
-  tab.click("Edit day {day}")
-  tab.click("Remove: {sight}")
-  tab.click("Done")
-}
 
 test "a time is flagged while a sight in its list is gone or elsewhere, looking ahead or back" {
   set_time_limit(120s)

@@ -65,3 +65,26 @@ pub fn load_first_release_tour(tab: BrowserTab) {
   tab.store(:local, "tour", first_release_tour.utf8_lossy())
   tab.reload()
 }
+
+// Types over some words of a day's text, without clearing the rest.
+pub fn reword(tab: BrowserTab, day: Int, words: Str, typed: Str) {
+  tab.click("Edit day {day}")
+  text = tab.value("Day’s text")
+  (before, some(after)) = text.cut_text(words) else panic("the day has those words")
+  for _ in 0..after.char_count() { tab.press("left") }
+  for _ in 0..words.char_count() { tab.press("shift+left") }
+  tab.paste("Day’s text", typed)
+  expect tab.value("Day’s text") == "{before}{typed}{after}"
+  tab.click("Done")
+}
+
+pub fn remove_visit(tab: BrowserTab, day: Int, sight: Str) {
+  tab.click("Edit day {day}")
+  tab.click("Remove: {sight}")
+  tab.click("Done")
+}
+
+pub fn move_visit(tab: BrowserTab, sight: Str, from: Int, to: Int) {
+  remove_visit(tab, from, sight)
+  list_visit(tab, to, sight)
+}
