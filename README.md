@@ -45,6 +45,12 @@ It reads English, by patterns. **Words with no underline aren't checked,** thoug
 
 A day's title isn't checked, nor is a look back with no time and an unknown verb, such as "we went to the gorge". A phrase that's wrongly taken for a look back, as in "The house where he was born is ours on Friday", has to be reworded or unlinked, since "Link to" never turns a look back around.
 
+### Line breaks
+
+One line break, with any spaces beside it, counts as a space in every check, and a blank line ends a sentence. **So a line with no full stop runs on into the next.** Put a full stop or a blank line after a heading or an item in a list. A word that ends in a hyphen runs on too, over a break or a space, so "eight-day" can be split there.
+
+Your breaks stay as you typed them, though a rewrite may drop one inside its own words. Breaking a sentence's lines elsewhere keeps its links and flags.
+
 ### Words to reread
 
 The page watches two things that it doesn't understand, in the text of days on the route. It never rewrites them. They look like plain text until they're due to be reread.

@@ -1,4 +1,5 @@
 // A sentence gets the same flags and new words wherever its lines happen to break.
+import ./english/linking { link_tour }
 import ./reshuffling { Moves, marked_up, position, proof_of, reshuffled, retyped, written }
 import ./rules/meaning { Meaning }
 import ./rules/prose { Piece, text_of }
@@ -72,6 +73,7 @@ test "breaking a day's lines elsewhere changes none of its links" (
   if is_unlinked
       and proof_of(tour, id).pieces().find_where(piece => piece is :phrase(_)) is some(at) {
     revising.unlink(edit tour, position(tour, id), at)
+    link_tour(edit tour)
   }
 
   before = proof_of(tour, id).pieces()

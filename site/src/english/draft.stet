@@ -5,7 +5,7 @@ import ../rules/prose { Phrase, Piece, has_link, is_marked, spelled }
 import ../rules/tour { Tour }
 import ./linking { guessed, link_day }
 import ./marked { Mark, Marked, is_at }
-import ./passage { Passage }
+import ./passage { Passage, unwrapped }
 
 pub type Draft {
   original: Marked,
@@ -129,7 +129,8 @@ pub fn Draft.pieces(self, tour: Tour, today: Size) -> List<Piece> {
   claim if guessed(tour, today, @original.text) returns before
       and guessed(tour, today, @text) returns after {
     every index, mark in @original.marks {
-      if @starts[index] is some(start) and still_reads(mark, before, start, after) returns true {
+      if @starts[index] is some(start)
+          and still_reads(mark, before, start, mark.piece, after) returns true {
         has_link(result, mark.piece)
       }
     }
@@ -140,7 +141,13 @@ pub fn Draft.pieces(self, tour: Tour, today: Size) -> List<Piece> {
   for index, mark in @original.marks {
     invariant every done in 0..index {
       if @starts[done] is some(at)
-          and still_reads(@original.marks[done], before, at, after) returns true {
+          and still_reads(
+            @original.marks[done],
+            before,
+            at,
+            @original.marks[done].piece,
+            after,
+          ) returns true {
         kept.has(@original.marks[done].piece)
       }
     }
@@ -152,17 +159,18 @@ pub fn Draft.pieces(self, tour: Tour, today: Size) -> List<Piece> {
     }
 
     start = @starts[index] else continue
-    if still_reads(mark, before, start, after) { kept.add(start, mark.piece) }
+    if still_reads(mark, before, start, mark.piece, after) { kept.add(start, mark.piece) }
   }
 
   // These come second, so that a deleted sentence can't take the place of one like it.
   spec in_place = kept
+  (old_passage, passage) = (Passage(@original.text), Passage(@text))
   for index, mark in @original.marks {
     invariant kept.extends(in_place)
 
     if @starts[index] is not none { continue }
-    start = @find_sentence_of(mark) else continue
-    if still_reads(mark, before, start, after) { kept.add(start, mark.piece) }
+    (start, piece) = found_again(mark, old_passage, passage) else continue
+    if still_reads(mark, before, start, piece, after) { kept.add(start, piece) }
   }
 
   carried = kept.pieces()
@@ -172,8 +180,8 @@ pub fn Draft.pieces(self, tour: Tour, today: Size) -> List<Piece> {
 
 // Whether a mark's words are guessed to mean the same at `start` as they were in their old place.
 // Where the writer overruled the guess, it's enough that they aren't part of a longer phrase now.
-fn still_reads(mark: Mark, before: Marked, start: Size, after: Marked) -> Bool {
-  end = start + mark.end - mark.start
+fn still_reads(mark: Mark, before: Marked, start: Size, piece: Piece, after: Marked) -> Bool {
+  end = start + piece.text().size
 
   // "The night" is never guessed, so no guess would tell that it had become "the nightingale".
   if mark.piece is :phrase(phrase)
@@ -187,7 +195,7 @@ fn still_reads(mark: Mark, before: Marked, start: Size, after: Marked) -> Bool {
   later = phrases_between(after, start, end)
   reads_the_same(earlier, later)
     or (is_overruled(earlier, mark.piece)
-      and later.all(phrase => mark.piece.text().contains(phrase.text())))
+      and later.all(phrase => unwrapped(piece.text()).contains(phrase.text())))
 }
 
 // Whether the writer unlinked a phrase, or held or freed its weekday.
@@ -197,21 +205,59 @@ fn is_overruled(guesses: [Phrase], piece: Piece) -> Bool {
     and (guess.meaning.says is :fixed_weekday(_)) != (chosen.meaning.says is :fixed_weekday(_))
 }
 
-// A sentence that was cut and pasted back, or deleted and brought back, keeps its links.
-fn Draft.find_sentence_of(self, mark: Mark) -> Size? {
-  bytes = @original.text.bytes
-  var first = bytes[..mark.start].find_last_where(ends_sentence).map(at => at + 1) else 0
-  while first < mark.start and bytes[first] == ' ' { first += 1 }
-  end = bytes[mark.end..].find_where(ends_sentence).map(at => mark.end + at) else bytes.size
-  (try @text.bytes.find_bytes(bytes[first..end])) + (mark.start - first)
+// A sentence keeps its links if it's cut and pasted back, or deleted and brought back, or if its
+// lines are broken elsewhere. Returns where the mark starts now, and its piece as it's spelled
+// there.
+fn found_again(mark: Mark, before: Passage, after: Passage) -> (Size, Piece)? {
+  claim if result is some((_, piece)) { piece is not :words(_) }
+
+  word = before.words_before(mark.start)
+  if before.tokens.get(word)?.start != mark.start { return none }
+  first = before.sentence_bounds(word).0
+  end = before.sentence_bounds(before.words_before(mark.end) - 1).1
+  shift = (try find_words(before, first, end, after)) - first
+
+  start = shifted(mark.start, before, shift, after)
+  text = after.text[start..shifted(mark.end, before, shift, after)]
+  :phrase(phrase) = mark.piece else return (start, :unlinked(text))
+  from = shifted(mark.start + phrase.lead.size, before, shift, after) - start
+  until = shifted(mark.end - phrase.tail.size, before, shift, after) - start
+  (
+    start,
+    :phrase(Phrase { ..phrase, lead: text[..from], words: text[from..until], tail: text[until..] }),
+  )
 }
 
-fn ends_sentence(byte: u8) -> Bool { byte is '.' | '!' | '?' | '\n' }
+// Where `after` has the words of `before` from `first` up to `end`, wherever its lines break.
+fn find_words(before: Passage, first: Size, end: Size, after: Passage) -> Size? {
+  for at in 0..=after.tokens.size - (end - first) {
+    var size: Size = 0
+    while first + size < end and after.tokens[at + size].word == before.tokens[first + size].word {
+      size += 1
+    }
 
+    if first + size == end
+        and unwrapped(after.quote(at, at + size)) == unwrapped(before.quote(first, end)) {
+      return at
+    }
+  }
+
+  none
+}
+
+// Where a byte in or just after a word is, once that word has moved along by so many others.
+fn shifted(byte: Size, before: Passage, shift: Int, after: Passage) -> Size {
+  word = before.words_before(byte + 1) - 1
+  after.tokens[word + shift].start + (byte - before.tokens[word].start)
+}
+
+// Each is given as it would be on one line.
 fn phrases_between(marked: Marked, start: Size, end: Size) -> List<Phrase> {
   marked.marks.filter_map(mark => {
     :phrase(phrase) = mark.piece else return none
-    if mark.start < end and start < mark.end { phrase } else { none }
+    if mark.end <= start or end <= mark.start { return none }
+    (lead, words, tail) = (unwrapped(phrase.lead), unwrapped(phrase.words), unwrapped(phrase.tail))
+    Phrase { ..phrase, lead, words, tail }
   })
 }
 

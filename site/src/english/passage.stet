@@ -2,6 +2,8 @@
 import text_search
 import unicode
 
+const hyphens: List<Text> = ["-", "‑"]
+
 // What stands between a word and the one before it.
 pub type Joint = space | hyphen | apostrophe | pause | stop
 
@@ -39,7 +41,7 @@ fn Passage.add_word(edit self, start: Size, end: Size) {
   is_capitalized = unicode.lower(written) != written
   var token = Token { start, end, word, is_capitalized, joint: :stop, clause: 0, sentence: 0 }
   if @tokens.last() is some(last) {
-    token.joint = joint_between(last.word, @text[last.end..start])
+    token.joint = joint_between(last.word, unwrapped(@text[last.end..start]))
     token.sentence = last.sentence + (if token.joint == :stop { 1 } else { 0 })
     token.clause = last.clause + (if starts_clause(token) { 1 } else { 0 })
   }
@@ -47,8 +49,26 @@ fn Passage.add_word(edit self, start: Size, end: Size) {
   @tokens.push(token)
 }
 
+// The text as the checks read it. One line break, with any spaces beside it, is a space, so only
+// the breaks of blank lines are left. A line may also break in "eight-day", where no space belongs.
+pub fn unwrapped(text: Str) -> Text {
+  if text == " " { return text }
+  var read = "", rest = text
+  while not rest.is_empty() {
+    (printed, after) = unicode.split_prefix_where(rest, character => not character.is_space())
+    (spaces, next) = unicode.split_prefix_where(after, character => character.is_space())
+    space = if spaces.bytes.count(byte => byte == '\n') == 1 { " " } else { spaces }
+    is_mid_word =
+      hyphens.any(hyphen => printed.ends_with(hyphen) and (printed != hyphen or read == ""))
+    read += printed + if is_mid_word and space == " " { "" } else { space }
+    rest = next
+  }
+
+  read
+}
+
 fn joint_between(previous: Str, gap: Str) -> Joint {
-  if gap is "-" | "‑" { return :hyphen }
+  if hyphens.has(gap) { return :hyphen }
   if gap is "'" | "’" | "' " | "’ " { return :apostrophe }
   if gap is "." | ". " and previous is "st" | "mt" { return :space }
   if gap.bytes.any(byte => byte is '.' | '!' | '?' | '\n') { return :stop }
@@ -100,8 +120,11 @@ pub fn Passage.is_led_by(self, at: Size, openers: [Str]) -> Bool {
 
 pub fn Passage.has_joint(self, at: Size, joint: Joint) -> Bool { @tokens.get(at)?.joint == joint }
 
-// The spaces and punctuation between the word at a position and the one before it.
-pub fn Passage.gap_before(self, at: Size) -> Str {
+// The spaces and punctuation between the word at a position and the one before it, as they're read.
+pub fn Passage.gap_before(self, at: Size) -> Text { unwrapped(@typed_gap_before(at)) }
+
+// The same, byte for byte.
+pub fn Passage.typed_gap_before(self, at: Size) -> Str {
   start = if at == 0 { 0 } else { @tokens[at - 1].end }
   @text[start..@tokens.get(at)?.start else @text.size]
 }
@@ -151,6 +174,15 @@ pub fn Passage.quote(self, first: Size, end: Size) -> Str {
 // there.
 pub fn Passage.words_before(self, byte: Size) -> Size {
   @tokens.partition_point(token => token.start < byte)
+}
+
+// The positions of the first word in a word's sentence, and of the word after its last.
+pub fn Passage.sentence_bounds(self, at: Size) -> (Size, Size) {
+  sentence = @tokens[at].sentence
+  (
+    @tokens.partition_point(token => token.sentence < sentence),
+    @tokens.partition_point(token => token.sentence <= sentence),
+  )
 }
 
 // The positions of the words in the same clause as this one.

@@ -5,10 +5,13 @@ expect words("We’ll see Ynys Môn’s two-night fair.")
 
 expect words(" … ").is_empty()
 
-test "a saint's full stop doesn't end a sentence, and a new line does" {
-  passage = Passage("See St. Davids. Rest\nGo")
-  expect passage.tokens.map(token => token.sentence) == [0, 0, 0, 1, 2]
+test "a saint's full stop doesn't end a sentence, nor does a new line, but a blank one does" {
+  passage = Passage("See St. Davids. Rest\nNow\n\nGo")
+  expect passage.tokens.map(token => token.sentence) == [0, 0, 0, 1, 1, 2]
 }
+
+expect unwrapped("An eight-\nday \r\n tour -\nor so.\n \nRest")
+  == "An eight-day tour - or so.\n \nRest"
 
 test "a comma starts a clause, unless it leads into a description" {
   passage = Passage("Rested, castle, which towers and gleams")

@@ -9,7 +9,8 @@ fn pinned(text: Str) -> List<Text> {
 test "only the weekdays in the sentence itself are pinned" {
   expect pinned("On Monday we rest. It’s shut Tuesday to Thursday! Friday is free.")
     == ["Tuesday", "Thursday"]
-  expect pinned("The shops are open\nWednesday is free").is_empty()
+  expect pinned("The shops are open\nWednesday is free") == ["Wednesday"]
+  expect pinned("The shops are open\n\nWednesday is free").is_empty()
   expect pinned("It’s open until 5 p.m. On Wednesday we rest.").is_empty()
   expect pinned("“We are closed.” Wednesday is free.").is_empty()
 }

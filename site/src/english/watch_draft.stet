@@ -37,7 +37,7 @@ pub fn WatchDraft.new(text: Str, watches: [Watch]) -> WatchDraft {
 fn sentence_bytes(passage: Passage, start: Size, end: Size) -> (Size, Size) {
   first = sentence_around(passage, passage.words_before(start)).0
   after = sentence_around(passage, passage.words_before(end) - 1).1
-  gap = passage.gap_before(after)
+  gap = passage.typed_gap_before(after)
   closing = gap.bytes.find_where(byte => byte.is_space()) else gap.size
   (passage.tokens[first].start, passage.tokens[after - 1].end + closing)
 }
