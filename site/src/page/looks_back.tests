@@ -1,6 +1,6 @@
 // A look back at a later visit is flagged, however the tour came to be as it is.
 import test_tabs { BrowserTab, css, open_tab }
-import ./steps { list_visit, move, paste_in, reasons, titles }
+import ./steps { list_visit, move, paste_in, prose, reasons, titles }
 
 with test_tabs
 
@@ -45,4 +45,34 @@ test "a sight is followed though its name has a full stop or an “and” in it"
   paste_in(tab, 3, "It’s like the {sight}, which we visited.")
   move(tab, "Bath on foot", 1)
   expect reasons(tab, 3) == ["{sight} now lies ahead, on day 3, but this looks back at it."]
+}
+
+test "a weekday in the past tense stays with the earlier day, and one in the present with the later" {
+  set_time_limit(120s)
+  (text, weekday) = each(
+    ("We left London on Monday.", "Monday"),
+    ("On Monday, we saw the great stone circle.", "Monday"),
+    ("On Monday we stopped at the great stone circle.", "Monday"),
+    ("We proceed to London on Monday.", "Sunday"),
+  )
+
+  tab = open_tab("/")
+  paste_in(tab, 3, text)
+  tab.click("Set aside Chester and Ludlow")
+  expect prose(tab, 3) == text.replace("Monday", weekday) and reasons(tab, 3).is_empty()
+}
+
+test "a look back by weekday is flagged once it lies ahead, if its sight is listed later or never" {
+  set_time_limit(120s)
+  (tab, text) = (open_tab("/"), "On Monday we stopped at Avebury.")
+  paste_in(tab, 3, text)
+  subject = each("Avebury", "“West to the stones”")
+  if subject == "Avebury" { list_visit(tab, 1, subject) }
+  expect reasons(tab, 3).is_empty()
+  move(tab, "West to the stones", 3)
+  for _ in 0..2 {
+    expect prose(tab, 3) == text
+    expect reasons(tab, 3) == ["{subject} now lies ahead, on day 4, but this looks back at it."]
+    tab.click("Depart a day later")
+  }
 }
