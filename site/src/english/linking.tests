@@ -1,4 +1,4 @@
-import ../rules/fixtures { five_days }
+import ../rules/fixtures { eight_days, five_days }
 import ../rules/names { Name }
 import ../rules/proofread { proofread }
 import ../rules/prose { text_of }
@@ -323,14 +323,6 @@ test "what's true of a night when it's typed follows that night, from any day" {
 
   expect links(day, text).last()
     == "{night}: {if its_day == day { "today" } else { "day {its_day}" }}"
-}
-
-// The test tour, with a Monday at each end. It sees Stonehenge on the first and Kew on the last.
-fn eight_days() -> Tour {
-  var tour = five_days()
-  for _ in 0..2 { _ = tour.add(5, Day { id: 0 }) }
-  _ = tour.add(7, Day { id: 0, visits: [Name("Kew")] })
-  tour
 }
 
 test "next Monday isn't today" {

@@ -23,6 +23,14 @@ pub fn five_days() -> Tour {
   tour
 }
 
+// The test tour, with a Monday at each end. It sees Stonehenge on the first and Kew on the last.
+pub fn eight_days() -> Tour {
+  var tour = five_days()
+  for _ in 0..2 { _ = tour.add(5, Day { id: 0 }) }
+  _ = tour.add(7, Day { id: 0, visits: [Name("Kew")] })
+  tour
+}
+
 // How a day would read if the writer took every offer in its margin.
 pub fn text_with_offers(proof: Proof) -> Text {
   proof.spans
