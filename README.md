@@ -43,13 +43,27 @@ Is a line for each stay right, when the route leaves a hotel and comes back to i
 
 It reads English, by patterns. **Words with no underline aren't checked,** though some are watched, as the next section says. That includes a date with no weekday, such as "12 May", any town or sight that no day lists, and a town or hotel that runs on into a word with a capital, as in "OUR LAST NIGHT IN BATH IS FREE". So that it isn't rewritten, there's no link in "on five nights of the tour", "a one-day trip", "a memorable last night" or "built in three days" either. What a phrase is about is a guess from its sentence, so look at the links in prose that you paste in.
 
-A day's title isn't checked, nor is a look back with no time and an unknown verb, such as "we went to the gorge". A phrase that's wrongly taken for a look back, as in "The house where he was born is ours on Friday", has to be reworded or unlinked, since "Link to" never turns a look back around.
+A day's title isn't checked, nor is a look back with no time and an unknown verb, such as "we went to the gorge". A phrase that's wrongly taken for a look back, as in "The castle can be seen on Friday", has to be reworded or unlinked, since "Link to" never turns a look back around.
 
 ### Line breaks
 
 One line break, with any spaces beside it, counts as a space in every check, and a blank line ends a sentence. **So a line with no full stop runs on into the next.** Put a full stop or a blank line after a heading or an item in a list. A word that ends in a hyphen runs on too, over a break or a space, so "eight-day" can be split there.
 
 Your breaks stay as you typed them, though a rewrite may drop one inside its own words. Breaking a sentence's lines elsewhere keeps its links and flags.
+
+### The past tense
+
+A weekday looks back when its own verb comes after "we" or "you" and is in the past tense, whether its sight is listed first, later or never. So do a date and "day 4". Its own verb is the last before it in its clause, or else the one that it leads up to, as in "On Monday, after tea, we left", or else the one that its clause leaves out, as in "we saw the hills and the sea on Monday". The past tense in "On Friday we return to the inn we loved" is another verb's.
+
+These verbs are known as past:
+
+- Any that ends in *-ed*, except *bed, embed, shed, shred, sled* and *wed*. Of those that end in *-eed*, only *agreed, disagreed, freed* and *guaranteed*.
+- *ate, awoke, became, began, blew, bought, broke, brought, built, came, caught, chose, did, drank, drew, drove, dug, fell, felt, flew, forgot, found, gave, got, grew, had, heard, held, hung, kept, knew, learnt, left, lit, lost, made, met, paid, ran, rang, rode, rose, said, sang, sank, sat, saw, sent, shone, slept, sought, spent, spoke, stood, strode, struck, swam, swept, taught, thought, threw, told, took, was, went, were, woke, won, wore, wound* and *wrote*, and *didn't, hadn't, wasn't* and *weren't*.
+- After "have", only the verbs of having seen: *seen, visited, toured, explored, admired, passed, climbed, glimpsed, walked, enjoyed, discovered* and *photographed*. "We have booked dinner on Friday" looks ahead.
+
+**A weekday with any other verb is taken for a day to come, if there's one that fits.** That includes "we set off on Monday", since *set* and *put* look the same in both tenses, and "it rained on Monday", which has no "we" or "you". Nor does the verb count in "we booked for Friday". But *was, were, seen* or *visited* makes a look back whatever its subject is.
+
+A day's own weekday follows that day, even in "On Wednesday we stopped for tea". Only *was, were, we saw, we rode* and the verbs of having seen make it a look back.
 
 ### Words to reread
 

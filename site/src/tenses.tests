@@ -33,7 +33,7 @@ const sentences: List<Text> = [
   "On Monday morning, after tea and cake, we VERB Avebury.",
   "On Monday after a long drive we VERB Avebury.",
   "We VERB Avebury, in the rain, on Monday.",
-  "We VERB Avebury at 9.30 on Monday.",
+  "We VERB the hills at 9.30 on Monday.",
   "We VERB the green hills and Avebury on Monday.",
   "We VERB Avebury and the green hills on Monday.",
   "Think of Avebury, which we VERB on Monday.",
@@ -44,7 +44,7 @@ const sentences: List<Text> = [
   "On Monday, as we promised, we VERB Avebury.",
   "On Monday, as you know, we VERB Avebury.",
   "On Monday, having seen the hills, we VERB Avebury.",
-  "On Monday we VERB Avebury near the inn we enjoyed.",
+  "On Monday we VERB Avebury near the inn we loved.",
   "We VERB Avebury on Monday, and we loved the inn.",
   "We VERB Avebury on Monday and hope to go again.",
 ]
@@ -101,6 +101,9 @@ test "a verb that's left out is the one before, and another statement's verb isn
     ("We booked early, so dinner on Monday is free.", false),
     ("We booked early; dinner on Monday.", false),
     ("The inn we enjoyed is ours again on Monday.", false),
+    ("On Monday we return to the inn we enjoyed.", false),
+    ("Monday was wet, we know.", true),
+    ("We booked a table for Monday.", false),
     ("The inn we loved serves dinner on Monday.", false),
     ("The friends we met join us on Monday.", false),
     ("On Monday, as we promised, the coach takes us home.", false),

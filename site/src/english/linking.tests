@@ -103,7 +103,8 @@ test "nights and towns are about today, unless the sentence says otherwise" {
 }
 
 test "a time in another clause doesn't hide a look back at a later visit" {
-  expect links(1, "On Wednesday, we saw Conwy Castle.")
+  expect links(1, "On Wednesday, we saw Conwy Castle.") == ["Wednesday: Conwy Castle (flagged)"]
+  expect links(1, "Wednesday is wet, and we saw Conwy Castle.")
     == ["Wednesday: Conwy Castle", "we saw: Conwy Castle (flagged)"]
 }
 

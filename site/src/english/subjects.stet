@@ -7,6 +7,7 @@ import ../rules/tour { Tour }
 import ./passage { Passage }
 import ./places { Mention, Places }
 import ./spots { Spot }
+import ./tenses
 import ./time_spots
 
 const words_after_object: List<Text> = [
@@ -122,13 +123,32 @@ fn Setting.side_meant(self, spot: Spot) -> Side? {
     return if gap < 0 { Side.back } else if gap == 0 { Side.same_day } else { Side.ahead }
   }
 
-  if @is_in_past_tense(spot) { Side.back } else { none }
+  if @looks_back(spot) { Side.back } else { none }
 }
 
-// A description that comes later has a tense of its own, as in "on Friday we visit the house where
-// the poet was born".
-fn Setting.is_in_past_tense(self, spot: Spot) -> Bool {
-  for at in @passage.clause_around(spot.first) {
+// For a weekday, a date or a day's number.
+fn Setting.looks_back(self, spot: Spot) -> Bool {
+  clause = @passage.clause_around(spot.first)
+  verb = tenses.own_verb(@passage, spot.first, spot.end) else return @has_past_tense(clause, spot)
+  if not verb.is_past {
+    // The past tense is another verb's in "the inn we enjoyed is ours on Friday", and in "on Friday
+    // we return to the inn we enjoyed".
+    near = clause.filter(at => if verb.at < spot.first { at > verb.at } else { at < spot.first })
+    return @has_past_tense(near, spot)
+  }
+
+  // Nothing happens on Friday in "we booked for Friday" or "before Friday's climb we rested".
+  before = @passage.previous(spot.first)
+  is_beside_the_point = before == "for"
+    or (verb.at > spot.first and before is "before" | "of" | "with" | "like" | "unlike")
+  is_today = @days_fitting(spot.says, none).has(@today) and not @is_another_week(spot)
+  (verb.is_ours and not is_beside_the_point and not is_today) or @has_past_tense(clause, spot)
+}
+
+// Whether these words of a phrase's clause have "was", "were" or a verb of having seen. A
+// description that comes later has a tense of its own, as in "the house where the poet was born".
+fn Setting.has_past_tense(self, words: [Size], spot: Spot) -> Bool {
+  for at in words {
     word = @passage.tokens[at].word
     if at >= spot.end and word is "where" | "which" | "that" | "who" | "whose" | "what" | "how" {
       break
@@ -144,13 +164,13 @@ fn Setting.is_in_past_tense(self, spot: Spot) -> Bool {
 // The side that a sentence puts a night on, as in "the band from our first night" or "on our last
 // night we dine out". It's none for "it's our last night", which can only be tonight.
 pub fn Setting.side_of_night(self, spot: Spot) -> Side? {
-  before = @passage.previous(spot.first)
-  if @is_in_past_tense(spot) or before is "from" | "since" | "than" | "like" | "unlike" {
+  (before, clause) = (@passage.previous(spot.first), @passage.clause_around(spot.first))
+  if @has_past_tense(clause, spot) or before is "from" | "since" | "than" | "like" | "unlike" {
     return Side.back
   }
 
-  is_planned = @passage.clause_around(spot.first)
-    .any(at => @passage.tokens[at].word is "will" | "ll" | "save" | "keep" | "forward")
+  is_planned =
+    clause.any(at => @passage.tokens[at].word is "will" | "ll" | "save" | "keep" | "forward")
   if is_planned or before is "on" | "until" | "till" | "before" { Side.ahead } else { none }
 }
 

@@ -15,7 +15,7 @@ const verbs_of_having_seen: List<Text> = [
   "walked", "rode", "enjoyed", "discovered", "photographed",
 ]
 
-const parts_of_day: List<Text> = ["morning", "afternoon", "evening", "night", "lunchtime"]
+pub const parts_of_day: List<Text> = ["morning", "afternoon", "evening", "night", "lunchtime"]
 
 // These happen on their own day of the week, wherever the tour is.
 const weekly_events: List<Text> = [

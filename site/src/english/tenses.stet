@@ -1,0 +1,83 @@
+// Finds the verb that a time belongs to, whose tense says whether it looks back.
+import ../rules/calendar { Weekday }
+import ./passage { Passage }
+import ./time_spots { parts_of_day }
+import ./verbs { Verb, determiners, prepositions }
+
+// For the time that runs from `first` up to `end`. It's the last verb before it in its clause, or
+// else the one that it leads up to, or else one that its clause leaves out.
+pub fn own_verb(passage: Passage, first: Size, end: Size) -> Verb? {
+  found = verbs.in_sentence(passage, first)
+  earlier = found.last_where(verb => verb.at < first)
+  if earlier is some(verb) and runs_on_to(passage, verb.at, first) { return verb }
+
+  later = found.filter(verb => verb.at >= end and leads_up_to(passage, first, end, verb.at))
+  if later.first_where(verb => not verb.is_aside) is some(verb) { return verb }
+  if earlier is some(verb) and is_left_out(passage, verb.at, first, end) { return verb }
+
+  // "At the inn we dined" only looked like an aside, if "on Monday" has no other verb.
+  next = passage.then(end, parts_of_day) else end
+  is_opening = passage.previous(first) is "on" | "last"
+    and opens_clause(passage, first - 1)
+    and prepositions.has(passage.tokens.get(next)?.word else "")
+  if is_opening { later.first() } else { none }
+}
+
+fn opens_clause(passage: Passage, at: Size) -> Bool {
+  passage.previous(at) is "" | "and" | "but" | "so" | "then"
+}
+
+// "We recall that on Monday we left" has a new clause with no comma.
+fn runs_on_to(passage: Passage, verb: Size, time: Size) -> Bool {
+  passage.tokens[verb].clause == passage.tokens[time].clause
+    and not passage.tokens[verb + 1..time].any(
+      token => token.word is "that" | "as" | "since" | "when" | "where" | "though" | "although"
+    )
+}
+
+// Whether no new statement begins between a time and a later verb. A time that opens its clause has
+// a verb to come, so it reaches past the "and" in "on Monday, after tea and cake, we left".
+fn leads_up_to(passage: Passage, first: Size, end: Size, verb: Size) -> Bool {
+  is_opening = passage.previous(first) == "on" and opens_clause(passage, first - 1)
+  for at in end..=verb {
+    if passage.gap_before(at).has(';') { return false }
+    if passage.tokens[at].word is not "and" | "but" | "so" | "because" { continue }
+    is_in_phrase = passage.tokens[at].word == "and"
+      and not passage.has_joint(at, :pause)
+      and passage.next(at + 1) is not "we" | "you"
+    if not (is_in_phrase and (is_opening or names_a_day(passage.next(at + 1)))) { return false }
+  }
+
+  true
+}
+
+// Whether a time's clause goes on with an earlier verb, as in "we saw the hills and the sea on
+// Monday". After a comma and "and", or after another time, it may well have a verb that isn't
+// known, so there it can have no more than a name or one noun.
+fn is_left_out(passage: Passage, verb: Size, first: Size, end: Size) -> Bool {
+  var may_have_verb = passage.previous(first) == "on" and passage.previous(first - 1) == "and"
+  for at in verb + 1..=first {
+    word = passage.tokens[at].word
+    if passage.gap_before(at).has(';') or word is "but" | "so" | "because" | "while" {
+      return false
+    }
+
+    if (word == "and" and passage.has_joint(at, :pause)) or (at < first and names_a_day(word)) {
+      may_have_verb = true
+    }
+  }
+
+  not may_have_verb or passage.clause_around(first).all(at => {
+    token = passage.tokens[at]
+    first <= at < end
+      or token.is_capitalized
+      or token.word is "and" | "then" | "on"
+      or parts_of_day.has(token.word)
+      or determiners.has(token.word)
+      or determiners.has(passage.previous(at))
+  })
+}
+
+fn names_a_day(word: Str) -> Bool {
+  word is "yesterday" | "today" | "tomorrow" or Weekday.from_name(word) is not none
+}

@@ -1,0 +1,165 @@
+// Finds a sentence's verbs and their tenses. It goes by the words beside them, so it misses some.
+import ./passage { Passage }
+import ./pinning { sentence_around }
+import ./time_spots
+
+// `is_ours` is whether it comes after "we" or "you". An aside isn't what its sentence says, as in
+// "the inn we loved" or "as we promised".
+pub data Verb { at: Size, is_past: Bool, is_ours: Bool = false, is_aside: Bool = false }
+
+pub const determiners: List<Text> = [
+  "the", "a", "an", "our", "your", "its", "their", "this", "some",
+]
+
+pub const prepositions: List<Text> = [
+  "about", "above", "across", "after", "along", "among", "around", "at", "before", "behind",
+  "below", "beside", "between", "beyond", "by", "despite", "during", "for", "from", "in", "inside",
+  "into", "like", "near", "of", "on", "outside", "over", "past", "through", "to", "toward",
+  "towards", "under", "unlike", "until", "with", "without",
+]
+
+// These can stand between a subject and its verb, as most words that end in "ly" can.
+const adverbs: List<Text> = [
+  "again", "all", "almost", "already", "also", "always", "both", "each", "even", "first", "just",
+  "last", "later", "never", "next", "now", "often", "once", "soon", "still", "then", "too",
+]
+
+const irregular_pasts: List<Text> = [
+  "ate", "awoke", "became", "began", "blew", "bought", "broke", "brought", "built", "came",
+  "caught", "chose", "did", "didn", "drank", "drew", "drove", "dug", "fell", "felt", "flew",
+  "forgot", "found", "gave", "got", "grew", "had", "hadn", "heard", "held", "hung", "kept", "knew",
+  "learnt", "left", "lit", "lost", "made", "met", "paid", "ran", "rang", "rode", "rose", "said",
+  "sang", "sank", "sat", "saw", "sent", "shone", "slept", "sought", "spent", "spoke", "stood",
+  "strode", "struck", "swam", "swept", "taught", "thought", "threw", "told", "took", "was", "wasn",
+  "went", "were", "weren", "woke", "won", "wore", "wound", "wrote",
+]
+
+// These are verbs in the present tense, whatever their subject is.
+const presents: List<Text> = [
+  "is", "isn", "are", "aren", "has", "will", "shall", "can", "awaits", "begins", "brings", "offers",
+  "sees", "starts", "takes",
+]
+
+// These are taken for verbs when they follow "and" or a comma.
+const verbs_of_travel: List<Text> = [
+  "arrive", "come", "continue", "cross", "depart", "dine", "drive", "explore", "fly", "go", "head",
+  "leave", "meet", "move", "reach", "return", "sail", "see", "spend", "stay", "travel", "visit",
+]
+
+// The verbs in the sentence that has the word at this position.
+pub fn in_sentence(passage: Passage, word: Size) -> List<Verb> {
+  (first, end) = sentence_around(passage, word)
+  var verbs = List<Verb>(), is_in_aside = false
+  for at in first..end {
+    if passage.has_joint(at, :pause) { is_in_aside = false }
+    if opens_aside(passage, at) {
+      is_in_aside = true
+    } else if verb_at(passage, at, verbs.last()) is some(verb) {
+      verbs.push(Verb { ..verb, is_aside: verb.is_aside or is_in_aside })
+      is_in_aside = false
+    }
+  }
+
+  verbs
+}
+
+fn opens_aside(passage: Passage, at: Size) -> Bool {
+  match passage.tokens[at].word {
+    "where" | "which" | "who" | "whose" | "what" | "how" | "when" | "while" | "having" => true
+    "that" | "as" | "after" | "before" | "once" | "since" | "until" | "if" | "though"
+      | "although" => passage.next(at + 1) is "we" | "you" | "it" | "they" | "was" | "were"
+    else => false
+  }
+}
+
+// `last` is the verb before this word in its sentence.
+fn verb_at(passage: Passage, at: Size, last: Verb?) -> Verb? {
+  word = passage.tokens[at].word
+  if is_adverb(word) or determiners.has(word) or prepositions.has(word) { return none }
+  var start = at
+  while is_adverb(passage.previous(start)) { start -= 1 }
+  if passage.previous(start) is "we" | "you" and not is_object(passage, start - 1, last) {
+    return our_verb(passage, start - 1, at)
+  }
+
+  if passage.previous(start) == "having" and (is_past(word) or word == "seen") {
+    return Verb { at, is_past: true, is_ours: true }
+  }
+
+  if word is "was" | "were" { return Verb { at, is_past: true } }
+  if is_present(passage, at, last) { return Verb { at, is_past: false } }
+  is_joined = passage.has_joint(start, :pause)
+    or passage.previous(start) is "and" | "but"
+    or passage.tokens[start].word == "then"
+  if is_joined { joined_verb(passage, at, try last) } else { none }
+}
+
+fn is_adverb(word: Str) -> Bool {
+  adverbs.has(word) or (word.ends_with("ly") and word is not "fly" | "apply" | "rely" | "july")
+}
+
+fn is_past(word: Str) -> Bool {
+  if word.ends_with("eed") {
+    return word is "agreed" | "disagreed" | "freed" | "guaranteed"
+  }
+
+  irregular_pasts.has(word)
+    or (word.ends_with("ed") and word is not "bed" | "embed" | "shed" | "shred" | "sled" | "wed")
+}
+
+// "You" is no subject in "we took you home" or "the spa leaves you refreshed".
+fn is_object(passage: Passage, at: Size, last: Verb?) -> Bool {
+  before = passage.previous(at)
+  if passage.tokens[at].word != "you" or before == "" { return false }
+  if before is "hope" | "trust" | "know" | "think" | "recall" | "remember" { return false }
+  last?.at == at - 1
+    or before is "to" | "for" | "with" | "get" | "gets" | "keep" | "keeps" | "leave" | "leaves"
+      | "find" | "finds" | "have"
+}
+
+fn our_verb(passage: Passage, subject: Size, at: Size) -> Verb {
+  word = passage.tokens[at].word
+  next = passage.next(at + 1)
+  has_object = determiners.has(next) or (next != "" and passage.tokens[at + 1].is_capitalized)
+  Verb {
+    at,
+    // "We have booked" may be of a day to come, but "we have seen" isn't.
+    is_past: is_past(word)
+      or (word == "d" and is_past(next))
+      or time_spots.past_verb_at(passage, subject) is not none,
+    is_ours: true,
+    is_aside: passage.is_led_by(subject, determiners)
+      and not has_object
+      and not passage.is_led_by(subject - 1, ["after", "before"]),
+  }
+}
+
+fn is_present(passage: Passage, at: Size, last: Verb?) -> Bool {
+  (word, before) = (passage.tokens[at].word, passage.previous(at))
+  if before == "" or determiners.has(before) or is_past(word) { return false }
+  presents.has(word)
+    or (word is "s" | "ll" and before is "it" | "there" | "that")
+    or (passage.next(at + 1) == "us" and not word.ends_with("ing") and before != "to")
+    // As in "the inn we loved serves dinner".
+    or (word.ends_with("s")
+      and last is some(verb)
+      and verb.is_aside
+      and verb.at + 1 == at
+      and passage.is_led_by(verb.at, determiners)
+      and not passage.is_led_by(verb.at, ["where", "when"]))
+}
+
+// A verb that shares its subject with the one before, as in "we packed and left". It's only past if
+// that one is, since "we see the lanes and walled gardens" has no second verb.
+fn joined_verb(passage: Passage, at: Size, last: Verb) -> Verb? {
+  token = passage.tokens[at]
+  if token.is_capitalized { return none }
+  if is_past(token.word) {
+    return if last.is_past { Verb { ..last, at } } else { none }
+  }
+
+  has_object = determiners.has(passage.next(at + 1)) and not token.word.ends_with("ing")
+  is_verb = verbs_of_travel.has(token.word)
+    or (has_object and token.word is not "and" | "but" | "so" | "as" | "because" | "yesterday")
+  if is_verb { Verb { ..last, at, is_past: false } } else { none }
+}
