@@ -65,6 +65,15 @@ These verbs are known as past:
 
 A day's own weekday follows that day, even in "On Wednesday we stopped for tea". Only *was, were, we saw, we rode* and the verbs of having seen make it a look back.
 
+### Rewording in place
+
+When your typing takes out the sight that a time follows, the time is linked as if you'd written that sentence afresh. The sight is out once its sentence no longer names it, or gives it another time. Two links still stay:
+
+- One that you picked in "Link to", unless it looked ahead and you've put it in the past tense.
+- A look back where you change only the sight's name, as from "the castle" to "the fortress". **That new name is taken to mean the same sight,** even if it's "the sea", until you take it out in turn. Words that have a verb, or that name another sight which a day lists or has listed, aren't a new name.
+
+A weekday that you held or set free stays so. An earlier release didn't save which links you picked, so one of those is let go if you type its sight out of the sentence.
+
 ### Words to reread
 
 The page watches two things that it doesn't understand, in the text of days on the route. It never rewrites them. They look like plain text until they're due to be reread.
@@ -143,7 +152,7 @@ These are proved, for any tour and any order of days.
 3. **A phrase that's linked as a look back is flagged, and never rewritten, once its day or sight lies ahead.** If it's linked to a sight, it's flagged unless an earlier day visits that sight. A look back that was taken for a look ahead has no such protection.
     - The flag stays when you accept new words, add a day, hold a weekday or set it free, or reopen the tour. It also stays when the page links other words or finds the day for a date.
     - "Link to" leaves it a look back, and only moves it to something that's behind us.
-    - Typing before or after a phrase keeps its link, so long as the phrase is still guessed to mean the same. If you delete one of two like passages, the one that's left may get the first one's link.
+    - Typing before or after a phrase keeps its link, so long as the phrase is still guessed to mean the same, and either you picked the link or its sight isn't found to have been taken out. A look back also keeps its link when its sight is found to have only been renamed. If you delete one of two like passages, the one that's left may get the first one's link.
 4. **Nights counted across all hotels equal the tour's overnight stops.** Each overnight stop is in exactly one booking, at its own hotel. Nights in a row at one hotel are one booking, and the bookings are in the order of the route.
     - The copied hotel list ends with the number of overnight stops. Copying it never saves the tour or adds a step to undo.
 5. **A day that has a "Starts in" is flagged just when the day before ended somewhere else,** or for day 1, when the tour sets out from somewhere else. A missing hotel between two days is flagged too, and so is a hotel on the last day.

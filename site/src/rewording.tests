@@ -1,18 +1,18 @@
 // What becomes of a time when its sentence is reworded in place. These are written on day 2 or 4,
 // on either side of the castle's day, and reworded after any reshuffle.
 import ./english/linking { link_tour }
-import ./reshuffling { Moves, position, proof_of, reshuffled, retyped, written }
+import ./reshuffling { Moves, marked_up, position, proof_of, reshuffled, retyped, written }
 import ./rules/meaning { Meaning, Target }
 import ./rules/names { Name }
 import ./rules/prose { Piece, text_of }
-import ./rules/retargeting { choices }
+import ./rules/retargeting { Choice, choices }
 import ./rules/revising
 import ./rules/tour { Tour }
 
 // Each has its day, its words about the castle, and a sentence with a gap for them.
 const plans: List<(Size, Text, Text)> = [
   (2, "we see Conwy Castle", "Tomorrow _."),
-  (2, "the castle opens its gates", "We rest. On Wednesday _ and we dine."),
+  (2, "the castle unlocks its gates", "We rest. On Wednesday _ and we dine."),
   (2, "we see the castle", "On day 3 _ and arrive in Conwy."),
   (2, "we see the castle", "Remember Stonehenge? Well, _ tomorrow morning."),
   (4, "we saw the castle", "Yesterday _."),
@@ -89,6 +89,23 @@ test "a link that was picked stays, whatever takes its sight's place" (moves: Mo
   }
 
   expect time_of(reworded(tour, day, words, typed), day) == time_of(tour, day)
+}
+
+test "a look ahead that was picked is flagged once it's reworded to look back" {
+  var tour = written(2, "On Wednesday we see the castle.")
+  revising.relink(edit tour, 1, 1, Choice { position: 2, meaning: time_of(tour, 2) })
+  expect marked_up(reworded(tour, 2, "see the castle", "are free"), 2)
+    == "On Wednesday we are free."
+  expect marked_up(reworded(tour, 2, "see the castle", "rested"), 2) == "On [Wednesday!] we rested."
+}
+
+test "a link that was picked takes new words that suit its new sentence" {
+  var tour = written(2, "Tomorrow we see the castle.")
+  revising.relink(edit tour, 1, 0, Choice { position: 2, meaning: time_of(tour, 2) })
+  tour = reworded(tour, 2, "we see the castle", "brings a surprise")
+  revising.set_visits(edit tour, 3, [])
+  revising.set_visits(edit tour, 5, [Name("Conwy Castle")])
+  expect marked_up(tour, 2) == "Friday brings a surprise."
 }
 
 const looks_back: List<Text> = [

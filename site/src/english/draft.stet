@@ -1,11 +1,12 @@
 // A day's prose while it's being typed. The links that it began with are carried along through the
 // edits, and the rest are guessed afresh at every key, since half a sentence is a poor guide.
-import ../rules/meaning { Meaning }
-import ../rules/prose { Phrase, Piece, has_link, is_marked, spelled }
+import ../rules/prose { Phrase, Piece, has_link, is_marked, spelled, spelling }
 import ../rules/tour { Tour }
-import ./linking { guessed, link_day }
+import ./carrying { Moved, Version, carried }
+import ./linking { link_day }
 import ./marked { Mark, Marked, is_at }
 import ./passage { Passage, unwrapped }
+import ./places { Places }
 
 pub type Draft {
   original: Marked,
@@ -122,94 +123,62 @@ pub fn shared_end(first: [u8], second: [u8]) -> Size {
   size
 }
 
-// The prose to save. An old link is kept, flag and all, unless the edits have changed how its
-// phrase reads. That's found by guessing the links from scratch, before the edits and after them.
+// The prose to save, with the old links that carrying.stet keeps, and new ones for the rest.
 pub fn Draft.pieces(self, tour: Tour, today: Size) -> List<Piece> {
   claim spelled(result) == @text
-  claim if guessed(tour, today, @original.text) returns before
-      and guessed(tour, today, @text) returns after {
-    every index, mark in @original.marks {
-      if @starts[index] is some(start)
-          and still_reads(mark, before, start, mark.piece, after) returns true {
-        has_link(result, mark.piece)
-      }
+  claim if Places(tour) returns places
+      and Version(tour, today, @original.text, places) returns before
+      and Version(tour, today, @text, places) returns after {
+    every index in 0..@starts.size {
+      if @kept_in_place(index, before, after) returns some(piece) { has_link(result, piece) }
     }
   }
 
-  (before, after) = (guessed(tour, today, @original.text), guessed(tour, today, @text))
+  places = Places(tour)
+  (before, after) =
+    (Version(tour, today, @original.text, places), Version(tour, today, @text, places))
   var kept = Marked(@text)
-  for index, mark in @original.marks {
+  for index in 0..@starts.size {
+    invariant kept.text == @text
     invariant every done in 0..index {
-      if @starts[done] is some(at)
-          and still_reads(
-            @original.marks[done],
-            before,
-            at,
-            @original.marks[done].piece,
-            after,
-          ) returns true {
-        kept.has(@original.marks[done].piece)
-      }
+      if @kept_in_place(done, before, after) returns some(piece) { kept.has(piece) }
     }
 
     invariant every other in kept.marks {
       any done in 0..index {
-        @starts[done] == other.start and other.piece == @original.marks[done].piece
+        @starts[done] == other.start
+          and spelling(other.piece) == spelling(@original.marks[done].piece)
       }
     }
 
     start = @starts[index] else continue
-    if still_reads(mark, before, start, mark.piece, after) { kept.add(start, mark.piece) }
+    kept.add(start, @kept_in_place(index, before, after) else continue)
   }
 
   // These come second, so that a deleted sentence can't take the place of one like it.
   spec in_place = kept
-  (old_passage, passage) = (Passage(@original.text), Passage(@text))
   for index, mark in @original.marks {
     invariant kept.extends(in_place)
 
     if @starts[index] is not none { continue }
-    (start, piece) = found_again(mark, old_passage, passage) else continue
-    if still_reads(mark, before, start, piece, after) { kept.add(start, piece) }
+    moved = found_again(mark, before.setting.passage, after.setting.passage) else continue
+    kept.add(moved.start, carried(moved, before, after) else continue)
   }
 
-  carried = kept.pieces()
-  prove every mark in in_place.marks { carried.has(mark.piece) }
-  link_day(tour, today, carried)
+  pieces = kept.pieces()
+  prove every mark in in_place.marks { pieces.has(mark.piece) }
+  link_day(tour, today, pieces, places: places)
 }
 
-// Whether a mark's words are guessed to mean the same at `start` as they were in their old place.
-// Where the writer overruled the guess, it's enough that they aren't part of a longer phrase now.
-fn still_reads(mark: Mark, before: Marked, start: Size, piece: Piece, after: Marked) -> Bool {
-  end = start + piece.text().size
-
-  // "The night" is never guessed, so no guess would tell that it had become "the nightingale".
-  if mark.piece is :phrase(phrase)
-      and phrase.meaning.says is :nights_left(_, 1)
-      and Passage(after.text).tokens
-        .any(word => word.start < start < word.end or word.start < end < word.end) {
-    return false
-  }
-
-  earlier = phrases_between(before, mark.start, mark.end)
-  later = phrases_between(after, start, end)
-  reads_the_same(earlier, later)
-    or (is_overruled(earlier, mark.piece)
-      and later.all(phrase => unwrapped(piece.text()).contains(phrase.text())))
-}
-
-// Whether the writer unlinked a phrase, or held or freed its weekday.
-fn is_overruled(guesses: [Phrase], piece: Piece) -> Bool {
-  :phrase(chosen) = piece else return true
-  guesses is [guess]
-    and (guess.meaning.says is :fixed_weekday(_)) != (chosen.meaning.says is :fixed_weekday(_))
+fn Draft.kept_in_place(self, index: Size, before: Version, after: Version) -> Piece? {
+  mark = @original.marks[index]
+  carried(Moved { mark, start: try @starts[index], piece: mark.piece }, before, after)
 }
 
 // A sentence keeps its links if it's cut and pasted back, or deleted and brought back, or if its
-// lines are broken elsewhere. Returns where the mark starts now, and its piece as it's spelled
-// there.
-fn found_again(mark: Mark, before: Passage, after: Passage) -> (Size, Piece)? {
-  claim if result is some((_, piece)) { piece is not :words(_) }
+// lines are broken elsewhere.
+fn found_again(mark: Mark, before: Passage, after: Passage) -> Moved? {
+  claim if result is some(moved) { moved.piece is not :words(_) }
 
   word = before.words_before(mark.start)
   if before.tokens.get(word)?.start != mark.start { return none }
@@ -219,13 +188,11 @@ fn found_again(mark: Mark, before: Passage, after: Passage) -> (Size, Piece)? {
 
   start = shifted(mark.start, before, shift, after)
   text = after.text[start..shifted(mark.end, before, shift, after)]
-  :phrase(phrase) = mark.piece else return (start, :unlinked(text))
+  :phrase(phrase) = mark.piece else return Moved { mark, start, piece: :unlinked(text) }
   from = shifted(mark.start + phrase.lead.size, before, shift, after) - start
   until = shifted(mark.end - phrase.tail.size, before, shift, after) - start
-  (
-    start,
-    :phrase(Phrase { ..phrase, lead: text[..from], words: text[from..until], tail: text[until..] }),
-  )
+  (lead, words, tail) = (text[..from], text[from..until], text[until..])
+  Moved { mark, start, piece: :phrase(Phrase { ..phrase, lead, words, tail }) }
 }
 
 // Where `after` has the words of `before` from `first` up to `end`, wherever its lines break.
@@ -249,29 +216,4 @@ fn find_words(before: Passage, first: Size, end: Size, after: Passage) -> Size? 
 fn shifted(byte: Size, before: Passage, shift: Int, after: Passage) -> Size {
   word = before.words_before(byte + 1) - 1
   after.tokens[word + shift].start + (byte - before.tokens[word].start)
-}
-
-// Each is given as it would be on one line.
-fn phrases_between(marked: Marked, start: Size, end: Size) -> List<Phrase> {
-  marked.marks.filter_map(mark => {
-    :phrase(phrase) = mark.piece else return none
-    if mark.end <= start or end <= mark.start { return none }
-    (lead, words, tail) = (unwrapped(phrase.lead), unwrapped(phrase.words), unwrapped(phrase.tail))
-    Phrase { ..phrase, lead, words, tail }
-  })
-}
-
-// Calling the castle "the fortress" leaves no visit to guess, but doesn't change which is meant.
-fn reads_the_same(before: [Phrase], after: [Phrase]) -> Bool {
-  claim if before == after { result }
-
-  if before is [earlier]
-      and after is [later]
-      and earlier.meaning.about is :visit(_, _)
-      and later.meaning.about is not :visit(_, _) {
-    return earlier
-      == Phrase { ..later, meaning: Meaning { ..later.meaning, about: earlier.meaning.about } }
-  }
-
-  before == after
 }

@@ -90,8 +90,8 @@ spec fn adds_guesses(earlier: Marked, later: Marked) -> Bool {
 }
 
 // The links that a text would get if it were typed now.
-pub fn guessed(tour: Tour, today: Size, text: Str) -> Marked {
-  Marked.of(with_new_links(Setting(tour, today, text), [:words(text)]))
+pub fn guessed(tour: Tour, today: Size, text: Str, places: read Places? = none) -> Marked {
+  Marked.of(with_new_links(Setting(tour, today, text, places: places), [:words(text)]))
 }
 
 // Links each day on the route, and watches what's left.

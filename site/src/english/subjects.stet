@@ -118,7 +118,7 @@ fn Setting.day_meant(self, spot: Spot, pointed_at: [Size]) -> Size? {
 }
 
 // Returns none if the words would suit either side, as a weekday in the present tense does.
-fn Setting.side_meant(self, spot: Spot) -> Side? {
+pub fn Setting.side_meant(self, spot: Spot) -> Side? {
   if spot.says is :days_away(gap) | :near_day(gap) {
     return if gap < 0 { Side.back } else if gap == 0 { Side.same_day } else { Side.ahead }
   }
@@ -268,12 +268,16 @@ fn Setting.seen_at(self, time: Spot) -> List<Mention> {
 fn Setting.visits_in_view(self, spot: Spot) -> List<Mention> {
   sure = @mentions.filter(mention => not mention.is_weak)
   named = sure.filter(mention => @same_clause(mention.at, spot.first))
-  says_it = @passage.clause_around(spot.first)
-    .any(at => time_spots.past_verb_at(@passage, at) is some(end) and @passage.next(end) == "it")
-  if not named.is_empty() or not says_it { return named }
+  if not named.is_empty() or not @says_it(spot.first) { return named }
   last = sure.last_where(mention => mention.at < spot.first) else return []
   is_recent = @passage.tokens[spot.first].sentence - @passage.tokens[last.at].sentence <= 1
   sure.filter(mention => is_recent and mention.at == last.at)
+}
+
+// Whether a word's clause has "we saw it", or the like.
+pub fn Setting.says_it(self, word: Size) -> Bool {
+  @passage.clause_around(word)
+    .any(at => time_spots.past_verb_at(@passage, at) is some(end) and @passage.next(end) == "it")
 }
 
 fn Setting.nearest(self, mentions: [Mention], spot: Spot) -> Mention? {

@@ -20,7 +20,14 @@ pub data Phrase {
   has_been_true: Bool = true,
   // In "tomorrow we see the castle and the garden", the time follows one and answers for both.
   listed_with: List<Name> = [],
+  basis: Basis = :guessed,
 }
+
+// Why a phrase is about what it is, which decides whether that outlasts a rewording.
+pub type Basis =
+  | guessed
+  | picked         // The writer chose it in "Link to".
+  | renamed(Text)  // It's a look back, and the writer now calls its sight this, in lower case.
 
 // How a phrase's words sit in their sentence, which any new words have to suit.
 pub type Grammar =

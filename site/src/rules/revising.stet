@@ -145,7 +145,7 @@ fn following(tour: Tour, today: Size, sights: [Name]) -> List<Piece> {
         and about is :visit(_, name)
         and sights.any(sight => sight.matches(name)) {
       meaning = Meaning { ..written.meaning, about }
-      prose.push(:phrase(Phrase { ..written, meaning, has_been_true: false }))
+      prose.push(:phrase(Phrase { ..written, meaning, basis: :guessed, has_been_true: false }))
     } else {
       prose.push(piece)
     }
@@ -168,7 +168,8 @@ pub fn relink(edit tour: Tour, today: Size, at: Size, choice: Choice) {
   claim changes_one_link(old tour, tour, today, at)
   claim if (old tour).days[today].prose[at] is :phrase(written)
       and choices(old tour, today, written.meaning).has(choice) {
-    tour.days[today].prose[at] == :phrase(Phrase { ..written, meaning: choice.meaning })
+    tour.days[today].prose[at]
+      == :phrase(Phrase { ..written, meaning: choice.meaning, basis: :picked })
   }
 
   // A look back only loses its flag by being pointed at something that's behind us.
@@ -180,7 +181,11 @@ pub fn relink(edit tour: Tour, today: Size, at: Size, choice: Choice) {
 
   :phrase(written) = tour.days[today].prose[at] else return
   if not choices(tour, today, written.meaning).has(choice) { return }
-  replace_piece(edit tour, today, at, :phrase(Phrase { ..written, meaning: choice.meaning }))
+  replace_piece(edit tour, today, at, :phrase(Phrase {
+    ..written,
+    meaning: choice.meaning,
+    basis: :picked,
+  }))
 }
 
 // Holds a weekday still, or lets one that's held change.
