@@ -65,6 +65,12 @@ These verbs are known as past:
 
 A day's own weekday follows that day, even in "On Wednesday we stopped for tea". Only *was, were, we saw, we rode* and the verbs of having seen make it a look back.
 
+### Last night
+
+"Last night" means yesterday's only in "last night's", or when its own verb is in the past tense, whatever that verb's subject is. Otherwise it's never rewritten, and is watched like any other count, as in "Dinner and last night in Bath". "Our last night" and the other ranks are linked as ranks. Nor is it ever yesterday's straight after a word such as "the" or "their", before "of", or in "third and last night".
+
+**The tense is all that it goes by.** So "We had a memorable last night" is taken for yesterday's and may be rewritten, unless you unlink it. And "It beats the play last night" is only watched, as is a sentence whose past tense isn't recognized.
+
 ### Rewording in place
 
 When your typing takes out the sight that a time follows, the time is linked as if you'd written that sentence afresh. The sight is out once its sentence no longer names it, or gives it another time. Two links still stay:

@@ -35,6 +35,8 @@ const endings: List<Text> = [
   " in Bath, where Jane Austen lived",
   " in Bath, which was founded by the Romans",
   " in Bath with dinner included",
+  " in Bath, dinner provided",
+  " in Bath, a city the Romans built",
   " in Bath followed by a show",
   " in Bath; we loved it",
   " in Bath, and we loved it",
@@ -71,6 +73,7 @@ const looks_back: List<(Text, Text)> = [
   ("[Last] night after a long drive we ate well.", "On "),
   ("[Last] night in Bath we met the mayor.", "On "),
   ("[Last] night at the inn we met the mayor.", "On "),
+  ("[Last] night at the inn we dined by the river.", "On "),
   ("[Last] night the chef served lamb.", "On "),
   ("[Last] night in Bath the band played.", "On "),
   ("[Last] night was wet.", ""),

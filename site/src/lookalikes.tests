@@ -46,6 +46,7 @@ const families: List<(Text, List<Text>)> = [
     "Conwy Castle _ in two days.",
     ["was built", "is said to have been built", "surrendered", "fell"],
   ),
+  ("It beats the play _.", ["last night"]),
   ("It’s the grand _ of the festival.", ["last night"]),
   (
     "The fair began on _.",
@@ -74,7 +75,7 @@ test "the phrases that they resemble still get new words" {
     ("We dined at our hotel last night in Bath.", "We dined at our hotel on Monday night in Bath."),
     ("Wells Cathedral awaits in two days.", "Wells Cathedral awaits tomorrow."),
     ("We saw a play last night.", "We saw a play on Monday night."),
-    ("It beats the play last night.", "It beats the play on Monday night."),
+    ("It beats last night’s play.", "It beats Monday night’s play."),
   )
 
   expect shown_after(text, [(1, 2)], 0) == shown

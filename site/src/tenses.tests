@@ -94,9 +94,19 @@ test "a verb that's left out is the one before, and another statement's verb isn
   (text, is_past) = each(
     ("We packed and left on Monday.", true),
     ("We packed, then slowly drove west on Monday.", true),
+    ("We saw the hills and the old ruined abbey on Monday.", true),
+    ("We saw the hills bathed in light on Monday.", true),
+    ("We left as the sun rose on Monday.", true),
+    ("On Monday, when we left, the sun shone.", true),
+    ("On Monday, bags packed, we left.", true),
+    ("We stayed at the inn, which is old, on Monday.", true),
+    ("We packed and set off on Monday.", true),
     ("We had tea and scones on Monday.", true),
     ("Having seen the hills on Monday, we rest.", true),
     ("We loved the inn and return on Monday.", false),
+    ("We loved the inn and sleep in Wales on Monday.", false),
+    ("We loved the inn and Monday promises more.", false),
+    ("The coat you packed should help on Monday.", false),
     ("We loved the inn, and the ferry sails on Monday.", false),
     ("We booked early, so dinner on Monday is free.", false),
     ("We booked early; dinner on Monday.", false),

@@ -137,12 +137,8 @@ fn Setting.looks_back(self, spot: Spot) -> Bool {
     return @has_past_tense(near, spot)
   }
 
-  // Nothing happens on Friday in "we booked for Friday" or "before Friday's climb we rested".
-  before = @passage.previous(spot.first)
-  is_beside_the_point = before == "for"
-    or (verb.at > spot.first and before is "before" | "of" | "with" | "like" | "unlike")
   is_today = @days_fitting(spot.says, none).has(@today) and not @is_another_week(spot)
-  (verb.is_ours and not is_beside_the_point and not is_today) or @has_past_tense(clause, spot)
+  (verb.is_ours and not is_today) or @has_past_tense(clause, spot)
 }
 
 // Whether these words of a phrase's clause have "was", "were" or a verb of having seen. A

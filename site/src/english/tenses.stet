@@ -7,13 +7,19 @@ import ./verbs { Verb, determiners, prepositions }
 // For the time that runs from `first` up to `end`. It's the last verb before it in its clause, or
 // else the one that it leads up to, or else one that its clause leaves out.
 pub fn own_verb(passage: Passage, first: Size, end: Size) -> Verb? {
+  // Nothing happens on Friday in "we booked for Friday" or "before Friday's climb we rested".
+  if passage.previous(first) == "for" { return none }
   found = verbs.in_sentence(passage, first)
-  earlier = found.last_where(verb => verb.at < first)
-  if earlier is some(verb) and runs_on_to(passage, verb.at, first) { return verb }
+  earlier = found.filter(verb => verb.at < first)
+  if earlier.last() is some(verb) and runs_on_to(passage, verb.at, first) { return verb }
+  if passage.previous(first) is "before" | "of" | "with" | "like" | "unlike" { return none }
 
   later = found.filter(verb => verb.at >= end and leads_up_to(passage, first, end, verb.at))
   if later.first_where(verb => not verb.is_aside) is some(verb) { return verb }
-  if earlier is some(verb) and is_left_out(passage, verb.at, first, end) { return verb }
+  if earlier.last_where(verb => not verb.is_aside) is some(verb)
+      and is_left_out(passage, verb.at, first, end) {
+    return verb
+  }
 
   // "At the inn we dined" only looked like an aside, if "on Monday" has no other verb.
   next = passage.then(end, parts_of_day) else end
@@ -52,10 +58,16 @@ fn leads_up_to(passage: Passage, first: Size, end: Size, verb: Size) -> Bool {
 }
 
 // Whether a time's clause goes on with an earlier verb, as in "we saw the hills and the sea on
-// Monday". After a comma and "and", or after another time, it may well have a verb that isn't
-// known, so there it can have no more than a name or one noun.
+// Monday". Where it may have a verb of its own that isn't known, it can have no more than a name or
+// one noun. That's after a comma and "and", after another time, and in "and sleep in Conwy".
 fn is_left_out(passage: Passage, verb: Size, first: Size, end: Size) -> Bool {
-  var may_have_verb = passage.previous(first) == "on" and passage.previous(first - 1) == "and"
+  clause = passage.clause_around(first)
+  head = clause.first_where(at => passage.tokens[at].word is not "and" | "then") else first
+  start = if passage.previous(first) == "on" { first - 1 } else { first }
+  is_thing = passage.tokens[head].is_capitalized
+    or determiners.has(passage.tokens[head].word)
+    or prepositions.has(passage.tokens[head].word)
+  var may_have_verb = passage.previous(start) == "and" or (not is_thing and head + 1 < start)
   for at in verb + 1..=first {
     word = passage.tokens[at].word
     if passage.gap_before(at).has(';') or word is "but" | "so" | "because" | "while" {
@@ -67,11 +79,12 @@ fn is_left_out(passage: Passage, verb: Size, first: Size, end: Size) -> Bool {
     }
   }
 
-  not may_have_verb or passage.clause_around(first).all(at => {
+  not may_have_verb or clause.all(at => {
     token = passage.tokens[at]
     first <= at < end
       or token.is_capitalized
-      or token.word is "and" | "then" | "on"
+      or token.word is "and" | "then"
+      or prepositions.has(token.word)
       or parts_of_day.has(token.word)
       or determiners.has(token.word)
       or determiners.has(passage.previous(at))

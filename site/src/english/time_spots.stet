@@ -5,6 +5,7 @@ import ./dates
 import ./numbers
 import ./passage { Passage }
 import ./spots { Spot }
+import ./tenses
 
 pub const words_for_tour: List<Text> = ["tour", "trip", "holiday", "journey", "break", "itinerary"]
 
@@ -90,31 +91,32 @@ fn may_be_verb(passage: Passage, at: Size) -> Bool {
     or (word.ends_with("s") and word is not "as" | "this" | "his" | "its" | "perhaps" | "across")
 }
 
+// It's only yesterday's in "last night's", or when its own verb is in the past tense.
 fn last_night(passage: Passage, at: Size) -> Spot? {
-  _ = try passage.after(at, ["last night"])
-  if is_final_night(passage, at) { none } else { suited_to_sentence(passage, at, at + 1, -1) }
+  end = try passage.after(at, ["last night"])
+  if is_ranked(passage, at) { return none }
+  is_yesterdays = passage.next(end) == "s" or has_past_verb(passage, at, end)
+  if is_yesterdays { suited_to_sentence(passage, at, at + 1, -1) } else { none }
 }
 
-// Whether "last night" is the last of several, as in "a memorable last night", and not yesterday's.
-fn is_final_night(passage: Passage, at: Size) -> Bool {
+// Whether the words beside "last night" make it the last of several, whatever the tense.
+fn is_ranked(passage: Passage, at: Size) -> Bool {
   has_owner = passage.previous(at) is "our" | "your" | "their" | "his" | "her" | "the" | "this"
     | "a" | "one" | "very" | "s"
   is_next_to_last = passage.has_joint(at, :hyphen)
     or (at >= 2 and passage.after(at - 2, ["second to", "next to"]) is not none)
-  if has_owner or is_next_to_last or passage.next(at + 2) == "of" { return true }
-
-  // "We saw a play last night" has the same shape, so the tense decides.
-  has_place = passage.next(at + 2) is "in" | "at" | "here" | "together"
-  is_described =
-    passage.is_led_by(at, ["a", "an"]) or (has_place and passage.is_led_by(at, ["our", "your"]))
-  is_described and not passage.clause_around(at).any(word => is_past_verb(passage, word))
+  is_nth_and_last =
+    passage.previous(at) == "and" and numbers.read_ordinal(passage.previous(at - 1)) is not none
+  has_owner or is_next_to_last or is_nth_and_last or passage.next(at + 2) == "of"
 }
 
-fn is_past_verb(passage: Passage, at: Size) -> Bool {
-  word = passage.tokens[at].word
-  word is "was" | "were" | "had" | "saw" | "ate" | "met" | "went" | "heard" | "slept" | "spent"
-      | "took"
-    or (word.ends_with("ed") and passage.previous(at) is "we" | "you")
+fn has_past_verb(passage: Passage, first: Size, end: Size) -> Bool {
+  verb = tenses.own_verb(passage, first, end) else return false
+
+  // In "we came early for dinner and last night in Bath", it's one more thing in a list.
+  before = passage.previous(first)
+  is_listed = verb.at < first and (before == "and" or (before == "" and passage.next(end) != ""))
+  verb.is_past and not is_listed
 }
 
 fn counted_days(passage: Passage, at: Size) -> Spot? {

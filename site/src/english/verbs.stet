@@ -3,8 +3,8 @@ import ./passage { Passage }
 import ./pinning { sentence_around }
 import ./time_spots
 
-// `is_ours` is whether it comes after "we" or "you". An aside isn't what its sentence says, as in
-// "the inn we loved" or "as we promised".
+// `is_ours` is whether it comes after "we" or "you", or goes on from a verb that does. An aside
+// isn't what its sentence says, as in "the inn we loved" or "as we promised".
 pub data Verb { at: Size, is_past: Bool, is_ours: Bool = false, is_aside: Bool = false }
 
 pub const determiners: List<Text> = [
@@ -24,20 +24,26 @@ const adverbs: List<Text> = [
   "last", "later", "never", "next", "now", "often", "once", "soon", "still", "then", "too",
 ]
 
-const irregular_pasts: List<Text> = [
-  "ate", "awoke", "became", "began", "blew", "bought", "broke", "brought", "built", "came",
-  "caught", "chose", "did", "didn", "drank", "drew", "drove", "dug", "fell", "felt", "flew",
-  "forgot", "found", "gave", "got", "grew", "had", "hadn", "heard", "held", "hung", "kept", "knew",
-  "learnt", "left", "lit", "lost", "made", "met", "paid", "ran", "rang", "rode", "rose", "said",
-  "sang", "sank", "sat", "saw", "sent", "shone", "slept", "sought", "spent", "spoke", "stood",
-  "strode", "struck", "swam", "swept", "taught", "thought", "threw", "told", "took", "was", "wasn",
-  "went", "were", "weren", "woke", "won", "wore", "wound", "wrote",
+// These can only be verbs in the past tense.
+const sure_pasts: List<Text> = [
+  "ate", "awoke", "became", "began", "blew", "broke", "came", "chose", "did", "didn", "drank",
+  "drew", "drove", "fell", "flew", "forgot", "gave", "grew", "hadn", "knew", "ran", "rang", "rode",
+  "sang", "sank", "spoke", "strode", "swam", "threw", "took", "was", "wasn", "went", "were",
+  "weren", "woke", "wore", "wrote",
+]
+
+// These may also describe a noun, as words that end in "ed" may, or else be one.
+const other_pasts: List<Text> = [
+  "bought", "brought", "built", "caught", "dug", "felt", "found", "got", "had", "heard", "held",
+  "hung", "kept", "learnt", "left", "lit", "lost", "made", "met", "paid", "rose", "said", "sat",
+  "saw", "sent", "shone", "slept", "sought", "spent", "stood", "struck", "swept", "taught",
+  "thought", "told", "won", "wound",
 ]
 
 // These are verbs in the present tense, whatever their subject is.
 const presents: List<Text> = [
-  "is", "isn", "are", "aren", "has", "will", "shall", "can", "awaits", "begins", "brings", "offers",
-  "sees", "starts", "takes",
+  "is", "isn", "are", "aren", "has", "will", "shall", "can", "should", "must", "awaits", "begins",
+  "brings", "offers", "sees", "starts", "takes",
 ]
 
 // These are taken for verbs when they follow "and" or a comma.
@@ -86,12 +92,63 @@ fn verb_at(passage: Passage, at: Size, last: Verb?) -> Verb? {
     return Verb { at, is_past: true, is_ours: true }
   }
 
-  if word is "was" | "were" { return Verb { at, is_past: true } }
   if is_present(passage, at, last) { return Verb { at, is_past: false } }
   is_joined = passage.has_joint(start, :pause)
     or passage.previous(start) is "and" | "but"
     or passage.tokens[start].word == "then"
-  if is_joined { joined_verb(passage, at, try last) } else { none }
+  if is_joined and last is some(earlier) and joined_verb(passage, at, earlier) is some(verb) {
+    return verb
+  }
+
+  if not is_past(word) or not has_subject(passage, start, at, last) { return none }
+  Verb {
+    at,
+    is_past: true,
+    // "We left as the sun rose" is all of one time.
+    is_ours: last is some(earlier) and earlier.is_ours and earlier.is_past,
+    // As in "bags packed, we leave".
+    is_aside: passage.has_joint(at + 1, :pause) and passage.tokens[at + 1].word is "we" | "you",
+  }
+}
+
+// Whether a word that looks past is a verb, with a subject before `start`, as in "the band played".
+// It's none in "a guided walk", "in the old walled town" or "last night spent in Bath".
+fn has_subject(passage: Passage, start: Size, at: Size, last: Verb?) -> Bool {
+  (word, subject, next) = (passage.tokens[at].word, passage.previous(start), passage.next(at + 1))
+  if determiners.has(subject) or prepositions.has(subject) or passage.has_joint(at, :hyphen) {
+    return false
+  }
+
+  if sure_pasts.has(word) or subject is "it" | "he" | "she" | "they" | "i" | "who" { return true }
+  if subject == "night" {
+    return determiners.has(next) or word is "had" | "brought" | "ended"
+  }
+
+  if subject is "" | "and" | "but" | "or" | "s" | "long" | "much" | "most" | "well" { return false }
+  is_passive = word is "included" | "provided" | "served" | "booked" | "reserved"
+    and (next is "" | "last" or prepositions.has(next))
+  if is_passive or next == "by" { return false }
+
+  // After another verb, it's more likely to be "we saw the hills and the old ruined abbey".
+  if last is some(earlier) {
+    is_describing = next != ""
+      and not (determiners.has(next) or prepositions.has(next) or is_adverb(next) or next == "us")
+    if is_describing or passage.tokens[earlier.at].clause == passage.tokens[at].clause {
+      return false
+    }
+  }
+
+  var first = start - 1
+  while first + 4 > start
+      and not determiners.has(passage.tokens[first].word)
+      and passage.previous(first) is not "" | "night"
+      and not prepositions.has(passage.previous(first)) {
+    first -= 1
+  }
+
+  // "A city the Romans built" is no statement.
+  passage.previous(first) is "" | "night" | "and" | "but" | "as" | "when" | "where" | "because"
+    or passage.tokens[first - 1].is_capitalized
 }
 
 fn is_adverb(word: Str) -> Bool {
@@ -103,7 +160,8 @@ fn is_past(word: Str) -> Bool {
     return word is "agreed" | "disagreed" | "freed" | "guaranteed"
   }
 
-  irregular_pasts.has(word)
+  sure_pasts.has(word)
+    or other_pasts.has(word)
     or (word.ends_with("ed") and word is not "bed" | "embed" | "shed" | "shred" | "sled" | "wed")
 }
 
@@ -130,6 +188,7 @@ fn our_verb(passage: Passage, subject: Size, at: Size) -> Verb {
     is_ours: true,
     is_aside: passage.is_led_by(subject, determiners)
       and not has_object
+      and word is not "dined" | "slept" | "sang" | "danced" | "ate" | "rested" | "talked" | "were"
       and not passage.is_led_by(subject - 1, ["after", "before"]),
   }
 }
@@ -158,6 +217,7 @@ fn joined_verb(passage: Passage, at: Size, last: Verb) -> Verb? {
     return if last.is_past { Verb { ..last, at } } else { none }
   }
 
+  if token.word is "set" | "put" { return Verb { ..last, at } }
   has_object = determiners.has(passage.next(at + 1)) and not token.word.ends_with("ing")
   is_verb = verbs_of_travel.has(token.word)
     or (has_object and token.word is not "and" | "but" | "so" | "as" | "because" | "yesterday")
