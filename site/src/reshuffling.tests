@@ -3,6 +3,7 @@
 import ./english/draft { Draft }
 import ./english/linking { link_tour }
 import ./rules/fixtures { five_days }
+import ./rules/meaning { Meaning }
 import ./rules/proofread { Proof, proofread }
 import ./rules/tour { Tour }
 
@@ -43,6 +44,12 @@ pub fn position(tour: Tour, day: Size) -> Size {
 }
 
 pub fn proof_of(tour: Tour, day: Size) -> Proof { proofread(tour)[position(tour, day)] }
+
+pub fn meanings(tour: Tour, day: Size) -> List<Meaning> {
+  proof_of(tour, day)
+    .pieces()
+    .filter_map(piece => if piece is :phrase(it) { it.meaning } else { none })
+}
 
 // A day's text, with what's flagged or offered, and then the words that are due to be reread.
 pub fn marked_up(tour: Tour, day: Size) -> Text {

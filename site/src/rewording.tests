@@ -1,7 +1,9 @@
 // What becomes of a time when its sentence is reworded in place. These are written on day 2 or 4,
 // on either side of the castle's day, and reworded after any reshuffle.
 import ./english/linking { link_tour }
-import ./reshuffling { Moves, marked_up, position, proof_of, reshuffled, retyped, written }
+import ./reshuffling {
+  Moves, marked_up, meanings, position, proof_of, reshuffled, retyped, written,
+}
 import ./rules/meaning { Meaning, Target }
 import ./rules/names { Name }
 import ./rules/prose { Piece, text_of }
@@ -44,12 +46,6 @@ fn reworded(tour: Tour, day: Size, words: Str, typed: Str) -> Tour {
   text = shown(tour, day)
   edits = List.filled_by(typed.size + 1, size => text.replace(words, typed.first_bytes(size)))
   retyped(tour, day, edits)
-}
-
-fn meanings(tour: Tour, day: Size) -> List<Meaning> {
-  proof_of(tour, day)
-    .pieces()
-    .filter_map(piece => if piece is :phrase(it) { it.meaning } else { none })
 }
 
 fn time_of(tour: Tour, day: Size) -> Meaning {
