@@ -198,6 +198,7 @@ That no two days share an id is proved of every change, and checked at run time 
 - A night is taken for tonight's, unless its words are true of another night and the sentence points there, as in "on our last night we dine out" or "the pub we enjoyed on our first night".
 - A weekday with no date that's a week or more away is flagged, since a reader would take it for the nearer one. So is "next Monday" on a Monday.
 - A date that agrees with its day is still flagged if it looks back at a day that's no longer behind us, since rule 3 comes first. It looks back if it's in the past tense, or was written about an earlier day. A date that looks ahead is true from either side.
+- A time that opens its sentence follows the same thing with or without a comma after it. It also reaches past an aside to its own verb, as in "Tomorrow, after lunch, we visit Conwy Castle". A comma after any other time still parts it from a sight, unless that sight is on the day that it gives, so "After lunch tomorrow, we visit Conwy Castle" follows the next day, and the castle is only watched.
 - In "the castle we saw yesterday", the time follows the castle, even if the sentence also names a visit that really was yesterday.
 - In "the castle we saw" or "we saw the castle", the verb is flagged if the castle is still to come and nothing else in the sentence is flagged for it. That's so even if the sentence's time is linked to something else.
 - In "we saw the baths, the abbey and the castle", each sight is followed, and flagged if it's still to come.

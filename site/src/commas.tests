@@ -5,7 +5,8 @@ const times: List<Text> = [
   "Tomorrow", "Yesterday", "Today", "Tomorrow morning", "Early tomorrow", "And tomorrow",
   "The day after tomorrow", "In two days", "In three days’ time", "Two days ago", "Last night",
   "On Tuesday", "On Wednesday evening", "Next Thursday", "By Friday", "On day 4",
-  "On Thursday 13 May", "On Tuesday, May 11th, 2027", "Later in the tour", "Earlier in our trip",
+  "This Tuesday", "On Thursday the 13th", "On Thursday 13 May", "On Tuesday, May 11th, 2027",
+  "Later in the tour", "Earlier in our trip",
   "We rest. Tomorrow", "We rest, but tomorrow",
 ]
 
@@ -19,6 +20,7 @@ const statements: List<Text> = [
   "we reach Conwy",
   "we leave Bath for our only night in Conwy",
   "we rest",
+  "we stopped for tea",
   "we saw the hills",
   "we return to the inn we enjoyed",
   "after lunch, we visit Conwy Castle",

@@ -97,6 +97,15 @@ pub fn Passage.run_together(edit self, first: Size, end: Size) {
   }
 }
 
+// If a comma is all that starts a new clause at this position, the clause before runs on instead.
+pub fn Passage.run_over_comma(edit self, at: Size) {
+  if @has_joint(at, :pause)
+      and unicode.trim(@gap_before(at)) == ","
+      and not starts_clause(Token { ..@tokens[at], joint: :space }) {
+    @run_together(at - 1, at + 1)
+  }
+}
+
 // The word at a position, if it runs on from the one before with no punctuation. Otherwise "".
 pub fn Passage.next(self, at: Size) -> Str {
   if at < @tokens.size and @tokens[at].joint is not :pause | :stop { @tokens[at].word } else { "" }

@@ -25,7 +25,8 @@ pub data Setting {
 }
 
 pub fn Setting.new(tour: Tour, today: Size, text: Str, places: read Places? = none) -> Setting {
-  setting_among(places else Places(tour), tour, today, with_whole_dates(Passage(text)))
+  passage = with_opening_times(with_whole_dates(Passage(text)))
+  setting_among(places else Places(tour), tour, today, passage)
 }
 
 // Nothing is linked to a sight that no day lists any longer, but a list may still promise one.
@@ -47,6 +48,15 @@ fn setting_among(take places: Places, tour: Tour, today: Size, take passage: Pas
 fn with_whole_dates(take passage: Passage) -> Passage {
   for at in 0..passage.tokens.size {
     if time_spots.dated_weekday(passage, at) is some(spot) { passage.run_together(at, spot.end) }
+  }
+
+  passage
+}
+
+// Nor does the comma in "Tomorrow, we see the castle".
+fn with_opening_times(take passage: Passage) -> Passage {
+  for at in 0..passage.tokens.size {
+    if time_spots.opening_time(passage, at) is some(end) { passage.run_over_comma(end) }
   }
 
   passage
@@ -264,7 +274,18 @@ fn Setting.seen_at(self, time: Spot) -> List<Mention> {
 fn Setting.visits_in_view(self, spot: Spot) -> List<Mention> {
   sure = @mentions.filter(mention => not mention.is_weak)
   named = sure.filter(mention => @same_clause(mention.at, spot.first))
-  if not named.is_empty() or not @says_it(spot.first) { return named }
+  if not named.is_empty() { return named }
+
+  // "Tomorrow, after lunch, we see the castle" has its sight beside its verb.
+  if time_spots.opening_time(@passage, spot.first) is some(end)
+      and tenses.own_verb(@passage, spot.first, end) is some(verb)
+      and verb.is_ours
+      and verb.at >= end
+      and not @same_clause(verb.at, spot.first) {
+    return sure.filter(mention => @same_clause(mention.at, verb.at))
+  }
+
+  if not @says_it(spot.first) { return [] }
   last = sure.last_where(mention => mention.at < spot.first) else return []
   is_recent = @passage.tokens[spot.first].sentence - @passage.tokens[last.at].sentence <= 1
   sure.filter(mention => is_recent and mention.at == last.at)

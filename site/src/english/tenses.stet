@@ -14,7 +14,9 @@ pub fn own_verb(passage: Passage, first: Size, end: Size) -> Verb? {
   if earlier.last() is some(verb) and runs_on_to(passage, verb.at, first) { return verb }
   if passage.previous(first) is "before" | "of" | "with" | "like" | "unlike" { return none }
 
-  later = found.filter(verb => verb.at >= end and leads_up_to(passage, first, end, verb.at))
+  next = passage.then(end, parts_of_day) else end
+  later = found.filter(verb => verb.at >= next and leads_up_to(passage, first, next, verb.at))
+  if passage.next(next) is "we" | "you" and later.first() is some(verb) { return verb }
   if later.first_where(verb => not verb.is_aside) is some(verb) { return verb }
   if earlier.last_where(verb => not verb.is_aside) is some(verb)
       and is_left_out(passage, verb.at, first, end) {
@@ -22,7 +24,6 @@ pub fn own_verb(passage: Passage, first: Size, end: Size) -> Verb? {
   }
 
   // "At the inn we dined" only looked like an aside, if "on Monday" has no other verb.
-  next = passage.then(end, parts_of_day) else end
   is_opening = passage.previous(first) is "on" | "last"
     and opens_clause(passage, first - 1)
     and prepositions.has(passage.tokens.get(next)?.word else "")
@@ -49,7 +50,7 @@ fn leads_up_to(passage: Passage, first: Size, end: Size, verb: Size) -> Bool {
     if passage.gap_before(at).has(';') { return false }
     if passage.tokens[at].word is not "and" | "but" | "so" | "because" { continue }
     is_in_phrase = passage.tokens[at].word == "and"
-      and not passage.has_joint(at, :pause)
+      and (at == end or not passage.has_joint(at, :pause))
       and passage.next(at + 1) is not "we" | "you"
     if not (is_in_phrase and (is_opening or names_a_day(passage.next(at + 1)))) { return false }
   }

@@ -18,6 +18,12 @@ const verbs_of_having_seen: List<Text> = [
 
 pub const parts_of_day: List<Text> = ["morning", "afternoon", "evening", "night", "lunchtime"]
 
+// These can come before a time that opens its sentence.
+const openers: List<Text> = [
+  "and", "but", "so", "then", "on", "by", "from", "early", "earlier", "late", "later", "last",
+  "next", "this", "first", "thing",
+]
+
 // These happen on their own day of the week, wherever the tour is.
 const weekly_events: List<Text> = [
   "market", "markets", "roast", "lunch", "brunch", "service", "mass", "evensong", "fair", "matinee",
@@ -39,6 +45,22 @@ pub fn spot_at(passage: Passage, at: Size) -> Spot? {
     else day_number(passage, at)
     else vague_time(passage, at)
     else tensed_verb(passage, at)
+}
+
+// A time that opens its sentence, or a new statement in it, as in "we rest, but tomorrow". Returns
+// the position after it, and after any part of the day that goes with it.
+pub fn opening_time(passage: Passage, at: Size) -> Size? {
+  var first = at
+  while openers.has(passage.previous(first)) { first -= 1 }
+  word = passage.tokens[first].word
+  is_opening = passage.has_joint(first, :stop)
+    or word == "but"
+    or (passage.has_joint(first, :pause)
+      and (word is "and" | "so" or passage.gap_before(first).has(';')))
+  if not is_opening { return none }
+  spot = try spot_at(passage, at)
+  if not spot.says.tells_when() and vague_time(passage, at) is none { return none }
+  passage.then(spot.end, parts_of_day) else spot.end
 }
 
 fn named_day(passage: Passage, at: Size) -> Spot? {
