@@ -41,6 +41,8 @@ const sentences: List<Text> = [
   "You will recall that on Monday we VERB Avebury.",
   "We rest now, but on Monday we VERB Avebury.",
   "We rested, and on Monday we VERB Avebury.",
+  "Dinner is included\nOn Monday we VERB Avebury.",
+  "We rested\nOn Monday we VERB Avebury.",
   "On Monday, as we promised, we VERB Avebury.",
   "On Monday, as you know, we VERB Avebury.",
   "On Monday, having seen the hills, we VERB Avebury.",

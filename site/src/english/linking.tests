@@ -260,6 +260,11 @@ test "a day of six thousand words is linked" {
   expect links(4, text).size == 3 * 460
 }
 
+test "so is a day of two thousand words that has line breaks and no full stops" {
+  text = "On Monday we left London, and last night the band sang\n".repeat(200)
+  expect links(4, text).size == 2 * 200
+}
+
 test "the second of two sights that we saw is flagged if it lies ahead" {
   expect links(2, "We saw Stonehenge and Conwy Castle.")
     == ["We saw: Stonehenge", "Conwy Castle: Conwy Castle (flagged)"]

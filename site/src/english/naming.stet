@@ -93,7 +93,7 @@ fn new_name(before: Context, first: Size, end: Size, after: Context) -> Text? {
       or after.words(after.first, from) != before.words(before.first, first)
       or after.words(until, after.end) != before.words(end, before.end)
       or after.setting.mentions.any(other => from <= other.at < until and after.is_definite(other))
-      or verbs.in_sentence(after.setting.passage, from).any(verb => from <= verb.at < until) {
+      or verbs.around(after.setting.passage, from, until).any(verb => from <= verb.at < until) {
     return none
   }
 

@@ -2,14 +2,14 @@
 import ../rules/calendar { Weekday }
 import ./passage { Passage }
 import ./time_spots { parts_of_day }
-import ./verbs { Verb, determiners, prepositions }
+import ./verbs { Verb, determiners, opens_clause, prepositions }
 
 // For the time that runs from `first` up to `end`. It's the last verb before it in its clause, or
 // else the one that it leads up to, or else one that its clause leaves out.
 pub fn own_verb(passage: Passage, first: Size, end: Size) -> Verb? {
   // Nothing happens on Friday in "we booked for Friday" or "before Friday's climb we rested".
   if passage.previous(first) == "for" { return none }
-  found = verbs.in_sentence(passage, first)
+  found = verbs.around(passage, first, end)
   earlier = found.filter(verb => verb.at < first)
   if earlier.last() is some(verb) and runs_on_to(passage, verb.at, first) { return verb }
   if passage.previous(first) is "before" | "of" | "with" | "like" | "unlike" { return none }
@@ -30,15 +30,13 @@ pub fn own_verb(passage: Passage, first: Size, end: Size) -> Verb? {
   if is_opening { later.first() } else { none }
 }
 
-fn opens_clause(passage: Passage, at: Size) -> Bool {
-  passage.previous(at) is "" | "and" | "but" | "so" | "then"
-}
-
-// "We recall that on Monday we left" has a new clause with no comma.
+// "We recall that on Monday we left" has a new clause with no comma, and so has a line that begins
+// "On Monday" after one with no full stop.
 fn runs_on_to(passage: Passage, verb: Size, time: Size) -> Bool {
   passage.tokens[verb].clause == passage.tokens[time].clause
-    and not passage.tokens[verb + 1..time].any(
+    and not passage.tokens[verb + 1..=time].any(
       token => token.word is "that" | "as" | "since" | "when" | "where" | "though" | "although"
+        or (token.is_capitalized and token.word is "on" | "last")
     )
 }
 

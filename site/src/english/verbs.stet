@@ -1,6 +1,6 @@
 // Finds a sentence's verbs and their tenses. It goes by the words beside them, so it misses some.
 import ./passage { Passage }
-import ./pinning { sentence_around }
+import ./pinning { starts_sentence }
 import ./time_spots
 
 // `is_ours` is whether it comes after "we" or "you", or goes on from a verb that does. An aside
@@ -52,21 +52,41 @@ const verbs_of_travel: List<Text> = [
   "leave", "meet", "move", "reach", "return", "sail", "see", "spend", "stay", "travel", "visit",
 ]
 
-// The verbs in the sentence that has the word at this position.
-pub fn in_sentence(passage: Passage, word: Size) -> List<Verb> {
-  (first, end) = sentence_around(passage, word)
+// The verbs of the statement that has the words from `first` up to `end`, as far as the first that
+// comes after them and isn't an aside. Lines with no full stops can make a very long sentence.
+pub fn around(passage: Passage, first: Size, end: Size) -> List<Verb> {
+  start = start_of_statement(passage, first)
   var verbs = List<Verb>(), is_in_aside = false
-  for at in first..end {
+  for at in start..passage.tokens.size {
+    if at > start and starts_sentence(passage, at) { break }
     if passage.has_joint(at, :pause) { is_in_aside = false }
     if opens_aside(passage, at) {
       is_in_aside = true
     } else if verb_at(passage, at, verbs.last()) is some(verb) {
-      verbs.push(Verb { ..verb, is_aside: verb.is_aside or is_in_aside })
+      is_aside = verb.is_aside or is_in_aside
+      verbs.push(Verb { ..verb, is_aside })
+      if at >= end and not is_aside { break }
       is_in_aside = false
     }
   }
 
   verbs
+}
+
+pub fn opens_clause(passage: Passage, at: Size) -> Bool {
+  passage.previous(at) is "" | "and" | "but" | "so" | "then"
+}
+
+// It's the start of the sentence, or else the "and" or "but" that leads to the last "we" before it.
+fn start_of_statement(passage: Passage, word: Size) -> Size {
+  var at = word, is_past_we = false
+  while at > 0 and not starts_sentence(passage, at) {
+    if is_past_we and passage.tokens[at].word is "and" | "but" { break }
+    if passage.tokens[at].word == "we" { is_past_we = true }
+    at -= 1
+  }
+
+  at
 }
 
 fn opens_aside(passage: Passage, at: Size) -> Bool {
@@ -187,6 +207,7 @@ fn our_verb(passage: Passage, subject: Size, at: Size) -> Verb {
       or time_spots.past_verb_at(passage, subject) is not none,
     is_ours: true,
     is_aside: passage.is_led_by(subject, determiners)
+      and not opens_clause(passage, subject)
       and not has_object
       and word is not "dined" | "slept" | "sang" | "danced" | "ate" | "rested" | "talked" | "were"
       and not passage.is_led_by(subject - 1, ["after", "before"]),
