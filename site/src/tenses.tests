@@ -22,6 +22,7 @@ const verbs: List<(Text, Text)> = [
   ("had tea at", "have booked tea at"),
   ("didn’t miss", "don’t miss"),
   ("all finally reached", "will finally reach"),
+  ("very much liked", "quite like"),
   ("then found", "then find"),
 ]
 

@@ -21,7 +21,8 @@ pub const prepositions: List<Text> = [
 // These can stand between a subject and its verb, as most words that end in "ly" can.
 const adverbs: List<Text> = [
   "again", "all", "almost", "already", "also", "always", "both", "each", "even", "first", "just",
-  "last", "later", "never", "next", "now", "often", "once", "soon", "still", "then", "too",
+  "last", "later", "much", "never", "next", "now", "often", "once", "quite", "soon", "still",
+  "then", "too", "very",
 ]
 
 // These can only be verbs in the past tense.
@@ -101,9 +102,12 @@ fn opens_aside(passage: Passage, at: Size) -> Bool {
 // `last` is the verb before this word in its sentence.
 fn verb_at(passage: Passage, at: Size, last: Verb?) -> Verb? {
   word = passage.tokens[at].word
-  if is_adverb(word) or determiners.has(word) or prepositions.has(word) { return none }
+  if is_adverb(word) or determiners.has(word) { return none }
   var start = at
   while is_adverb(passage.previous(start)) { start -= 1 }
+
+  // After "we", even "like" and "near" are verbs.
+  if prepositions.has(word) and passage.previous(start) != "we" { return none }
   if passage.previous(start) is "we" | "you" and not is_object(passage, start - 1, last) {
     return our_verb(passage, start - 1, at)
   }
@@ -144,7 +148,7 @@ fn has_subject(passage: Passage, start: Size, at: Size, last: Verb?) -> Bool {
     return determiners.has(next) or word is "had" | "brought" | "ended"
   }
 
-  if subject is "" | "and" | "but" | "or" | "s" | "long" | "much" | "most" | "well" { return false }
+  if subject is "" | "and" | "but" | "or" | "s" | "long" | "most" | "well" { return false }
   is_passive = word is "included" | "provided" | "served" | "booked" | "reserved"
     and (next is "" | "last" or prepositions.has(next))
   if is_passive or next == "by" { return false }
