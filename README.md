@@ -7,10 +7,6 @@ A tour brochure editor that keeps phrases like "tomorrow", "our second night" an
     stet test           # runs the tests, and with --scripts checks pictures of the page (needs Python 3)
     stet release        # writes the site to site/dist
 
-## An open question
-
-Is a line for each stay right, when the route leaves a hotel and comes back to it? You asked "Copy hotel list" for one line per hotel, from the first check-in to the last check-out. That would also book the nights in between: move "Bath on foot" two days later, and the sample's 7 nights would be copied as 9. The nights across all hotels have to equal the overnight stops (rule 4), so such a hotel gets a line each time that we check in.
-
 ## Using it
 
 - **Reshuffle.** Drag a day along the route, set it aside for another season, or change the departure. While you hold a day, the threads and badges beside the route show what dropping it would do.
@@ -141,7 +137,7 @@ Other forms aren't read as dates, so the weekday may be rewritten in "Monday the
     The Mortimer Inn, Ludlow: Sun 16 May 2027 to Mon 17 May 2027, 1 night
     7 nights in all
 
-Hotels are told apart by name and town, ignoring case and accents. Each is spelled as on its first night on the route, without any spaces at either end. A blank town is left out, and days that are set aside don't count. A hotel that we come back to, after a night at another or at none, has a line for each stay, in the order of the route.
+Hotels are told apart by name and town, ignoring case and accents. Each is spelled as on its first night on the route, without any spaces at either end. A blank town is left out, and days that are set aside don't count. A hotel that we come back to, after a night at another or at none, has a line for each stay, in the order of the route, so that the nights in between aren't booked.
 
 Flags and words to reread neither appear in the list nor stop it. Copying changes nothing in the tour, and adds no step to undo. The menu item is disabled while no day on the route has a hotel.
 
@@ -179,11 +175,13 @@ The proofs cover a phrase's own words and not the rest of its sentence, and say 
 These are only tested:
 
 - The guesses behind the links, as said above. Random runs of edits check six looks back against the words that a guest would read.
+- Finding a time's own verb and its tense, and what "last night" means. Many shapes of sentence are checked against the route after random reshuffles, and so is an opening time with and without its comma.
+- Finding that a sight was typed out or renamed, and that a picked link outlasts its sight. Reworded sentences are compared with the same words written afresh.
 - Finding words to watch, finding them again after a rewrite, which link answers for a name, and which typing counts as reading. Words that are missed are outside rule 12. Random runs of edits check two counts and three sights against a plain model.
 - The copied hotel list's lines, with their names, dates and nights. The lists of random routes are read back, and have to book each night once, at its own hotel. No test has the browser refuse a copy.
-- Splitting text into words and sentences, and reading dates. Rule 6 takes those as they're found.
+- Splitting text into words and sentences, and reading dates. Rule 6 takes those as they're found. Sentences with random line breaks are compared with the same on one line.
 - How a rewrite sits in its sentence: its capitals, its apostrophe and any "on" or "here". Each kind is read back from its sentence, before and after it's accepted.
-- That a cut and pasted sentence keeps its links, and that a phrase which you unlinked, held or set free stays so as you type around it.
+- That a sentence keeps its links when it's cut and pasted or its lines are broken elsewhere, and that a phrase which you unlinked, held or set free stays so as you type around it.
 - Reading a saved tour's JSON, and what the dates and counts of an earlier release become.
 - Comparing names, which ignores case and accents.
 - That the page calls these rules, and all that it draws, saves, undoes, copies and prints. A flag's note is tested to be visible, on the screen and in print. A script in test/ finds a flagged phrase's red wash and wavy line, and the blue wash of words to reread, in pictures of the page: light, dark, printed and being edited.
@@ -218,6 +216,7 @@ That no two days share an id is proved of every change, and checked at run time 
 - A sight isn't new if it differs from a listed one only in case, accents, punctuation or a leading "The". A name that an earlier release made due, because you listed it afterward, stays due until you read it.
 - A spare day in a tour from an earlier release is read against the route that it's not on. So when it's put back, its counts are due, and so are other days' sights that it names.
 - Each watched count keeps a copy of the route, so a 60-day tour with two on each day saves about half a megabyte. The earlier release drops what you've read, and can't open a tour that has a linked "third day" or "next three nights".
+- A tour from an earlier release keeps the links that it has, even one that would now be guessed otherwise. Unlink such a phrase and link it again. A sight's name that's only found now, across a line break, may be due to be reread.
 - A departure is in the years 2000 to 2999.
 
 ## The code

@@ -1,5 +1,7 @@
 # Reviews
 
+Each review describes the page as it was then. Bugs 1, 2, 3, 5, 9 and 10 have since been fixed, and the others are open.
+
 ## 9 January 2027, of 40ed6ea
 
 I read the rules, the linker and the page, and then drove the page with ordinary brochure sentences, through moves, new departures, and changes to visits and hotels. I also tried undo, reloading, replacing the tour and getting it back, copying and printing.

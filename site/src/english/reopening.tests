@@ -21,6 +21,12 @@ test "a weekday that had gone stale stays with its day, though another now has i
     == [(Text("Monday 10 May"), proofread.Status.flagged(:wrong_date))]
 }
 
+test "a date that an earlier release cut off at a line break is taken in, with its break" {
+  spans = proofread(reopened([todays("Monday", :monday), :words(" \n10 May")], delay: 1))[0].spans
+  expect spans.map(span => (span.piece.text(), span.status))
+    == [(Text("Monday \n10 May"), proofread.Status.flagged(:wrong_date))]
+}
+
 test "a weekday that was unlinked stays unlinked" {
   prose: List<Piece> = [:unlinked("Monday"), :words(" 10 May")]
   expect reopened(prose).days[0].prose == prose
