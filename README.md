@@ -154,7 +154,7 @@ These are proved, for any tour and any order of days.
 3. **A phrase that's linked as a look back is flagged, and never rewritten, once its day or sight lies ahead.** If it's linked to a sight, it's flagged unless an earlier day visits that sight. A look back that was taken for a look ahead has no such protection.
     - The flag stays when you accept new words, add a day, hold a weekday or set it free, or reopen the tour. It also stays when the page links other words or finds the day for a date.
     - "Link to" leaves it a look back, and only moves it to something that's behind us.
-    - Typing before or after a phrase keeps its link, so long as the phrase is still guessed to mean the same, and either you picked the link or its sight isn't found to have been taken out. A look back also keeps its link when its sight is found to have only been renamed. If you delete one of two like passages, the one that's left may get the first one's link.
+    - Typing before or after a phrase keeps its link, so long as the phrase is still guessed to mean the same, and either you picked the link or its sight isn't found to have been taken out. A look back that was guessed also keeps its link when its sight is found to have only been renamed. If you delete one of two like passages, the one that's left may get the first one's link.
 4. **Nights counted across all hotels equal the tour's overnight stops.** Each overnight stop is in exactly one booking, at its own hotel. Nights in a row at one hotel are one booking, and the bookings are in the order of the route.
     - The copied hotel list ends with the number of overnight stops. Copying it never saves the tour or adds a step to undo.
 5. **A day that has a "Starts in" is flagged just when the day before ended somewhere else,** or for day 1, when the tour sets out from somewhere else. A missing hotel between two days is flagged too, and so is a hotel on the last day.

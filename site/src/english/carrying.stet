@@ -24,6 +24,8 @@ pub fn Version.new(tour: Tour, today: Size, text: Str, places: Places) -> Versio
 // A mark whose words are now at `start`, where they're spelled as `piece` is.
 pub data Moved { mark: Mark, start: Size, piece: Piece }
 
+pub fn Moved.new(mark: Mark, start: Size) -> Moved { Moved { mark, start, piece: mark.piece } }
+
 // The piece to keep in a mark's new place. It's none if the words there are to be linked afresh.
 pub fn carried(moved: Moved, before: Version, after: Version) -> Piece? {
   claim if result is some(kept) {

@@ -129,8 +129,11 @@ pub fn Draft.pieces(self, tour: Tour, today: Size) -> List<Piece> {
   claim if Places(tour) returns places
       and Version(tour, today, @original.text, places) returns before
       and Version(tour, today, @text, places) returns after {
-    every index in 0..@starts.size {
-      if @kept_in_place(index, before, after) returns some(piece) { has_link(result, piece) }
+    every index, mark in @original.marks {
+      if @starts[index] is some(start)
+          and carried(Moved(mark, start), before, after) returns some(piece) {
+        has_link(result, piece)
+      }
     }
   }
 
@@ -138,10 +141,13 @@ pub fn Draft.pieces(self, tour: Tour, today: Size) -> List<Piece> {
   (before, after) =
     (Version(tour, today, @original.text, places), Version(tour, today, @text, places))
   var kept = Marked(@text)
-  for index in 0..@starts.size {
+  for index, mark in @original.marks {
     invariant kept.text == @text
     invariant every done in 0..index {
-      if @kept_in_place(done, before, after) returns some(piece) { kept.has(piece) }
+      if @starts[done] is some(at)
+          and carried(Moved(@original.marks[done], at), before, after) returns some(piece) {
+        kept.has(piece)
+      }
     }
 
     invariant every other in kept.marks {
@@ -152,7 +158,7 @@ pub fn Draft.pieces(self, tour: Tour, today: Size) -> List<Piece> {
     }
 
     start = @starts[index] else continue
-    kept.add(start, @kept_in_place(index, before, after) else continue)
+    kept.add(start, carried(Moved(mark, start), before, after) else continue)
   }
 
   // These come second, so that a deleted sentence can't take the place of one like it.
@@ -168,11 +174,6 @@ pub fn Draft.pieces(self, tour: Tour, today: Size) -> List<Piece> {
   pieces = kept.pieces()
   prove every mark in in_place.marks { pieces.has(mark.piece) }
   link_day(tour, today, pieces, places: places)
-}
-
-fn Draft.kept_in_place(self, index: Size, before: Version, after: Version) -> Piece? {
-  mark = @original.marks[index]
-  carried(Moved { mark, start: try @starts[index], piece: mark.piece }, before, after)
 }
 
 // A sentence keeps its links if it's cut and pasted back, or deleted and brought back, or if its
