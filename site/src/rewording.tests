@@ -4,6 +4,7 @@ import ./english/linking { link_tour }
 import ./reshuffling {
   Moves, marked_up, meanings, position, proof_of, reshuffled, retyped, written,
 }
+import ./rules/fixtures { five_days }
 import ./rules/meaning { Meaning, Target }
 import ./rules/names { Name }
 import ./rules/prose { Piece, text_of }
@@ -157,4 +158,34 @@ test "a weekday that's held stays held when it lets go of its sight" {
   revising.toggle_fixed_weekday(edit tour, 1, 1)
   expect meanings(reworded(tour, 2, "see the castle", "sail"), 2)
     == [Meaning { about: :day(3), side: :ahead, says: :fixed_weekday(:wednesday) }]
+}
+
+test "a sight with a stop in its name is typed out, or renamed, like any other" {
+  var tour = five_days()
+  revising.set_visits(edit tour, 3, [Name("Westward Ho! Beach")])
+  tour = written(
+    4,
+    each("Yesterday we saw Westward Ho! Beach.", "Westward Ho! Beach we saw yesterday."),
+    tour: tour,
+  )
+  expect time_of(reworded(tour, 4, "Westward Ho! Beach", "the sands"), 4) == time_of(tour, 4)
+  expect time_of(reworded(tour, 4, "Westward Ho! Beach", ""), 4).about == :day(3)
+}
+
+const fragments: List<Text> = [
+  "we saw ", "the castle ", "Westward Ho! Beach ", "yesterday ", "on Monday ", "last night ", "it ",
+  ", ", ". ", "\n", "and ", "we ", "left ", "the ", "old ", "is ", "9.30 ", "nights’ ", "for two ",
+  "-", "you ", "then ",
+]
+
+type Picks = List<u8> where it.size <= 12
+
+test "no rewording saves other words than were typed" (parts: (Picks, Picks, Picks, Picks)) {
+  [before, words, typed, after] = [parts.0, parts.1, parts.2, parts.3].map(
+    picks => picks.map(pick => fragments[Int(pick) % fragments.size]).join("")
+  ) else panic("there are four")
+  var tour = five_days()
+  revising.set_visits(edit tour, 2, [Name("Westward Ho! Beach")])
+  tour = retyped(written(4, "{before}{words}{after}", tour: tour), 4, ["{before}{typed}{after}"])
+  expect text_of(tour.days[3].prose) == "{before}{typed}{after}"
 }
