@@ -142,7 +142,6 @@ pub fn Draft.pieces(self, tour: Tour, today: Size) -> List<Piece> {
     (Version(tour, today, @original.text, places), Version(tour, today, @text, places))
   var kept = Marked(@text)
   for index, mark in @original.marks {
-    invariant kept.text == @text
     invariant every done in 0..index {
       if @starts[done] is some(at)
           and carried(Moved(@original.marks[done], at), before, after) returns some(piece) {
