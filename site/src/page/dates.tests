@@ -112,3 +112,18 @@ test "an hour and a month aren't a date" {
   tab.click("Depart a day later")
   expect prose(tab, 1) == "We join the coach on Tuesday at 9.30, with the May blossom out."
 }
+
+test "a new day mends a “tomorrow” and a date that had no day, and Undo brings back their flags" {
+  set_time_limit(120s)
+  tab = open_tab("/")
+  tab.click("Set aside Home by way of Oxford")
+  paste_in(tab, 7, "Tomorrow we go home. We are back on Monday 17 May.")
+  no_day = "No day of the tour fits this."
+  expect flagged(tab) == ["Tomorrow", "Monday 17 May"]
+  expect reasons(tab, 7).count(reason => reason == no_day) == 2
+  tab.click("Add a day")
+  expect flagged(tab).is_empty()
+  tab.click("Undo")
+  expect flagged(tab) == ["Tomorrow", "Monday 17 May"]
+  expect reasons(tab, 7).count(reason => reason == no_day) == 2
+}

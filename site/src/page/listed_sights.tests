@@ -1,7 +1,8 @@
 // A time answers for every sight in the list that it's given for.
 import test_tabs { css, open_tab }
 import ./steps {
-  first_release_tour, flagged, list_visit, move, paste_in, prose, reasons, remove_visit, standing,
+  first_release_tour, flagged, list_visit, move, move_visit, paste_in, prose, reasons, remove_visit,
+  standing,
 }
 
 with test_tabs
@@ -84,4 +85,18 @@ test "a list that an earlier release saved is checked as soon as it's opened" {
   tab.store(:local, "tour", saved)
   tab.reload()
   expect reasons(tab, 2) == ["Tintern Abbey is on day 4, but Conwy Castle is on day 5."]
+}
+
+test "a town in a list doesn't hide a sight that has moved, looking ahead or back" {
+  set_time_limit(120s)
+  tab = open_tab("/")
+  plan = "Tomorrow we see the castle, Llandudno and the garden."
+  look_back = "We saw Stonehenge, Llandudno and Conwy Castle."
+  paste_in(tab, 4, plan)
+  paste_in(tab, 7, look_back)
+  move_visit(tab, "Conwy Castle", 5, 8)
+  expect prose(tab, 4) == plan and prose(tab, 7) == look_back
+  expect tab.texts(css("#day-4 .prose .flagged")) == ["Tomorrow"]
+  expect reasons(tab, 4) == ["Bodnant Garden is on day 5, but Conwy Castle is on day 8."]
+  expect tab.texts(css("#day-7 .prose .flagged")) == ["Conwy Castle"]
 }

@@ -1,5 +1,5 @@
 import test_tabs { css, open_tab, wait }
-import ./steps { flagged, move, phrases, prose, rewritten, titles }
+import ./steps { flagged, move, phrases, prose, rewritten, standing, titles }
 
 with test_tabs
 
@@ -122,4 +122,14 @@ test "a day can be dragged aside, and a spare one onto the route" {
   tab.drag("Move Cotswold lanes", "Move Over the Mendips")
   expect tab.texts(css(".spare .title")) == ["Bath on foot"]
   expect titles(tab).size == 8 and titles(tab).has("Cotswold lanes")
+}
+
+test "a spare day that's deleted comes back with Undo, and can then be put back" {
+  tab = open_tab("/")
+  tab.click("Delete Cotswold lanes")
+  expect tab.is_visible("Deleted “Cotswold lanes”. Undo will bring it back.")
+  tab.click("Undo")
+  tab.click("Put back Cotswold lanes")
+  expect titles(tab)[3] == "Cotswold lanes"
+  expect standing(tab) == ["Nothing to check", "8 rewritten"] and tab.is_disabled("Redo")
 }

@@ -1,6 +1,6 @@
 // A time stops following a sight that's typed out of its sentence.
 import test_tabs { css, open_tab }
-import ./steps { flagged, move_visit, paste_in, prose, reasons, reword, rewritten }
+import ./steps { due, flagged, move_visit, paste_in, prose, reasons, reword, rewritten }
 
 with test_tabs
 
@@ -47,4 +47,17 @@ test "a link that the writer picked stays when its sight is typed out, even afte
   reword(tab, 5, "ride the railway", "go by steam")
   move_visit(tab, "Ffestiniog Railway", 6, 7)
   expect prose(tab, 5) == "In two days we go by steam."
+}
+
+test "renaming a sight keeps its link, and doesn't read another sentence, even after a reload" {
+  set_time_limit(120s)
+  tab = open_tab("/")
+  paste_in(tab, 6, "The siege lasted ten days. Yesterday we saw the castle.")
+  tab.click("Set aside Over the Mendips")
+  expect due(tab) == ["ten days"]
+  reword(tab, 5, "castle", "fortress")
+  tab.reload()
+  move_visit(tab, "Conwy Castle", 4, 6)
+  expect tab.texts(css("#day-6 .prose .flagged")) == ["Yesterday"]
+  expect tab.texts(css("#day-6 .prose .due")) == ["ten days"]
 }
