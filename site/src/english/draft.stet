@@ -176,14 +176,14 @@ pub fn Draft.pieces(self, tour: Tour, today: Size) -> List<Piece> {
 }
 
 // A sentence keeps its links if it's cut and pasted back, or deleted and brought back, or if its
-// lines are broken elsewhere.
+// lines are broken elsewhere. Only the mark's own stretch has to be the same.
 fn found_again(mark: Mark, before: Passage, after: Passage) -> Moved? {
   claim if result is some(moved) { moved.piece is not :words(_) }
 
   word = before.words_before(mark.start)
   if before.tokens.get(word)?.start != mark.start { return none }
-  first = before.sentence_bounds(word).0
-  end = before.sentence_bounds(before.words_before(mark.end) - 1).1
+  first = before.stretch_around(word).0
+  end = before.stretch_around(before.words_before(mark.end) - 1).1
   shift = (try find_words(before, first, end, after)) - first
 
   start = shifted(mark.start, before, shift, after)

@@ -145,19 +145,19 @@ fn Linker.add(edit self, spot: Spot, meaning: Meaning) {
 // A phrase that's been linked, with the positions of its first word and of the word after it.
 data Linked { first: Size, end: Size, meaning: Meaning }
 
-fn Linker.linked_in_sentence(self, at: Size) -> List<Linked> {
+fn Linker.linked_in_stretch(self, at: Size) -> List<Linked> {
   passage = @setting.passage
   @marked.marks.filter_map(mark => {
     :phrase(phrase) = mark.piece else return none
     first = passage.words_before(mark.start)
-    if first == passage.tokens.size or not @setting.same_sentence(first, at) { return none }
+    if first == passage.tokens.size or not passage.same_stretch(first, at) { return none }
     Linked { first, end: passage.words_before(mark.end), meaning: phrase.meaning }
   })
 }
 
-// The phrases in this sentence that already follow the day that a visit is on.
+// The phrases in this stretch that already follow the day that a visit is on.
 fn Linker.followers(self, at: Size, day_id: Int) -> List<Linked> {
-  @linked_in_sentence(at).filter(linked => linked.meaning.about is :visit(id, _) and id == day_id)
+  @linked_in_stretch(at).filter(linked => linked.meaning.about is :visit(id, _) and id == day_id)
 }
 
 fn Linker.untimed_meaning(self, spot: Spot) -> Meaning? {
@@ -167,8 +167,10 @@ fn Linker.untimed_meaning(self, spot: Spot) -> Meaning? {
 
   if spot.side is some(side) {
     // In "we saw it yesterday", the time does the following, even if the writer has redirected it.
-    has_time = @linked_in_sentence(spot.first)
-      .any(linked => linked.meaning.side == side and @setting.same_clause(linked.first, spot.first))
+    has_time = @linked_in_stretch(spot.first).any(
+      linked => linked.meaning.side == side
+        and @setting.passage.same_clause(linked.first, spot.first)
+    )
     mention = try @setting.visit_meant(spot, side)
 
     // Only another look back can stand in for this one, or it wouldn't be flagged when it's ahead.
@@ -202,9 +204,9 @@ fn Linker.unflagged_object(self, verb: Spot) -> Mention? {
   if objects.any(object => @has_look_back_at(object)) { none } else { first }
 }
 
-// Whether a link in its sentence already looks back at this sight.
+// Whether a link in its stretch already looks back at this sight.
 fn Linker.has_look_back_at(self, mention: Mention) -> Bool {
-  @linked_in_sentence(mention.at).any(
+  @linked_in_stretch(mention.at).any(
     linked => linked.meaning.side == :back
       and linked.meaning.about is :visit(_, name)
       and mention.name.matches(name)
@@ -276,8 +278,9 @@ fn Linker.other_night(self, spot: Spot) -> Meaning? {
 fn Linker.speaks_of_today(self, spot: Spot) -> Bool {
   spot.says is :ranked_day(_, _)
     and @setting.passage.previous(spot.first) != "for"
-    and not @linked_in_sentence(spot.first).any(
-      linked => linked.meaning.side != :same_day and @setting.same_clause(linked.first, spot.first)
+    and not @linked_in_stretch(spot.first).any(
+      linked => linked.meaning.side != :same_day
+        and @setting.passage.same_clause(linked.first, spot.first)
     )
 }
 
@@ -285,7 +288,7 @@ fn Linker.speaks_of_today(self, spot: Spot) -> Bool {
 // Friday". Only a night or a day can be looked back on, since the rest are in the present tense.
 fn Linker.time_given(self, spot: Spot) -> Linked? {
   passage = @setting.passage
-  times = @linked_in_sentence(spot.first).filter(
+  times = @linked_in_stretch(spot.first).filter(
     linked => linked.meaning.says.tells_when()
       and (linked.meaning.side != :back or spot.says is :night(_, _) | :ranked_day(_, _))
       and not linked.meaning.is_stray_date()
@@ -293,7 +296,7 @@ fn Linker.time_given(self, spot: Spot) -> Linked? {
   earlier = times.filter(time => time.end <= spot.first)
   next_word = passage.then(spot.end, ["on"]) else spot.end
   beside = times.first_where(time => time.first == next_word and passage.next(spot.end) != "")
-    else earlier.last_where(time => @setting.same_clause(time.end, spot.first))
+    else earlier.last_where(time => passage.same_clause(time.end, spot.first))
   if beside is some(time) { return time }
 
   // "Tomorrow we leave Bath and arrive in Conwy" is all about tomorrow, unless we sleep there
@@ -321,7 +324,7 @@ fn Linker.link_listed(edit self, verb: Spot) {
   }
 }
 
-// So does any other name in a sentence that looks back, if its visit is behind us.
+// So does any other name in a stretch that looks back, if its visit is behind us.
 fn Linker.link_other_looks_back(edit self) {
   claim adds_guesses(old @marked, @marked)
 
@@ -332,7 +335,7 @@ fn Linker.link_other_looks_back(edit self) {
     if not is_name or shares_name or not is_earlier { continue }
     if not @followers(mention.at, mention.day_id).is_empty() { continue }
 
-    if @linked_in_sentence(mention.at).any(other => other.meaning.side == :back) {
+    if @linked_in_stretch(mention.at).any(other => other.meaning.side == :back) {
       @link_name(mention)
     }
   }

@@ -1,4 +1,4 @@
-// Reads a list of sights, such as "the castle, the green hills and Bodnant Garden". A sentence is
+// Reads a list of sights, such as "the castle, the green hills and Bodnant Garden". A stretch is
 // taken in parts, which end where a clause does or at any other comma.
 import ../rules/names { Name }
 import ../rules/tour { Day }
@@ -31,14 +31,14 @@ const other_days = [
   "days later", "day earlier", "days earlier",
 ]
 
-// `named` is the sights in the sentence of the time that runs from `first` up to `end`.
+// `named` is the sights in the stretch of the time that runs from `first` up to `end`.
 data Reader { passage: read Passage, named: List<Mention>, first: Size, end: Size }
 
 // The other sights in the same list as `sight`, which the time from `first` up to `end` follows.
 // Where a word could name several, one that `day` visits is meant.
 pub fn listed_with(setting: Setting, first: Size, end: Size, sight: Name, day: Day) -> List<Name> {
   named = setting.mentions.filter(
-    mention => setting.same_sentence(mention.at, first)
+    mention => setting.passage.same_stretch(mention.at, first)
       and (not mention.is_weak or mention.name.matches(sight))
   )
   followed = named
@@ -66,8 +66,7 @@ fn Reader.list_from(self, head: Mention) -> List<Size> {
 
   // Commas alone may turn out to have joined nothing, as in "unlike the abbey, the castle is ours".
   var until_last_and: Size = 1, is_in_remark = false
-  while at < @passage.tokens.size
-      and @passage.tokens[at].sentence == @passage.tokens[start].sentence {
+  while at < @passage.tokens.size and @passage.same_stretch(at, start) {
     (gap, end) = (@passage.gap_before(at), @end_of_part(at))
     if gap.has(';') or @has_other_time(at, end) { break }
     first = @after_joining_words(at, end)

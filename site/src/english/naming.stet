@@ -1,9 +1,8 @@
 // Whether an edit has taken a sight out of a phrase's sentence, or only given it another name.
 import ../rules/names { Name }
 import ../rules/prose { Basis }
-import ./passage { Passage }
-import ./pinning { sentence_around }
 import ./places { Mention }
+import ./sentences { sentence_with_whole_names }
 import ./subjects { Setting }
 import ./time_spots
 import ./verbs { determiners, prepositions }
@@ -19,16 +18,10 @@ pub type Context { setting: read Setting, at: Size, first: Size, end: Size }
 pub fn Context.new(setting: Setting, byte: Size) -> Context {
   at = setting.passage.words_before(byte)
   if at == setting.passage.tokens.size { return Context { setting, at, first: at, end: at } }
-  (start, end) = whole_sentence(setting.passage, at)
+  (start, end) = sentence_with_whole_names(setting.passage, at)
   reaches_back = start > 0 and setting.says_it(at)
-  first = if reaches_back { whole_sentence(setting.passage, start - 1).0 } else { start }
+  first = if reaches_back { sentence_with_whole_names(setting.passage, start - 1).0 } else { start }
   Context { setting, at, first, end }
-}
-
-// It runs past the stop in "9.30", and past one in a sight's name.
-fn whole_sentence(passage: Passage, at: Size) -> (Size, Size) {
-  (first, end) = sentence_around(passage, at)
-  (passage.sentence_bounds(first).0, passage.sentence_bounds(end - 1).1)
 }
 
 pub fn fate_of(sight: Name, basis: Basis, before: Context, after: Context) -> Fate {
@@ -63,7 +56,7 @@ fn Context.is_definite(self, mention: Mention) -> Bool {
 
 fn Context.has_other_time(self, mention: Mention) -> Bool {
   passage = @setting.passage
-  not @setting.same_clause(mention.at, @at)
+  not passage.same_clause(mention.at, @at)
     and passage.clause_around(mention.at)
       .any(at => time_spots.spot_at(passage, at)?.says.tells_when() == true)
 }

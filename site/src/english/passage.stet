@@ -1,4 +1,5 @@
-// Splits prose into words, clauses and sentences, so that phrases can be looked for in it.
+// Splits prose into words, clauses and stretches, so that phrases can be looked for in it. A
+// stretch is the words between two stops. sentences.stet says how that differs from a sentence.
 import text_search
 import unicode
 
@@ -15,7 +16,7 @@ pub data Token {
   is_capitalized: Bool,
   joint: Joint,
   clause: Int,
-  sentence: Int,
+  stretch: Int,
 }
 
 pub data Passage { text: Text, tokens: List<Token> }
@@ -39,10 +40,10 @@ fn Passage.add_word(edit self, start: Size, end: Size) {
   written = @text[start..end]
   word = text_search.fold(written)
   is_capitalized = unicode.lower(written) != written
-  var token = Token { start, end, word, is_capitalized, joint: :stop, clause: 0, sentence: 0 }
+  var token = Token { start, end, word, is_capitalized, joint: :stop, clause: 0, stretch: 0 }
   if @tokens.last() is some(last) {
     token.joint = joint_between(last.word, unwrapped(@text[last.end..start]))
-    token.sentence = last.sentence + (if token.joint == :stop { 1 } else { 0 })
+    token.stretch = last.stretch + (if token.joint == :stop { 1 } else { 0 })
     token.clause = last.clause + (if starts_clause(token) { 1 } else { 0 })
   }
 
@@ -85,14 +86,14 @@ fn starts_clause(token: Token) -> Bool {
   }
 }
 
-// Takes out any breaks between clauses or sentences from the word at `first` up to `end`.
+// Takes out any breaks between clauses or stretches from the word at `first` up to `end`.
 pub fn Passage.run_together(edit self, first: Size, end: Size) {
-  (clause, sentence) = (@tokens[first].clause, @tokens[first].sentence)
-  (last_clause, last_sentence) = (@tokens[end - 1].clause, @tokens[end - 1].sentence)
+  (clause, stretch) = (@tokens[first].clause, @tokens[first].stretch)
+  (last_clause, last_stretch) = (@tokens[end - 1].clause, @tokens[end - 1].stretch)
   for at in first..@tokens.size {
     edit token = @tokens[at]
-    if token.sentence > last_sentence { break }
-    token.sentence = sentence
+    if token.stretch > last_stretch { break }
+    token.stretch = stretch
     if token.clause <= last_clause { token.clause = clause }
   }
 }
@@ -185,12 +186,20 @@ pub fn Passage.words_before(self, byte: Size) -> Size {
   @tokens.partition_point(token => token.start < byte)
 }
 
-// The positions of the first word in a word's sentence, and of the word after its last.
-pub fn Passage.sentence_bounds(self, at: Size) -> (Size, Size) {
-  sentence = @tokens[at].sentence
+pub fn Passage.same_stretch(self, first: Size, second: Size) -> Bool {
+  @tokens[first].stretch == @tokens[second].stretch
+}
+
+pub fn Passage.same_clause(self, first: Size, second: Size) -> Bool {
+  @tokens[first].clause == @tokens[second].clause
+}
+
+// The positions of the first word in a word's stretch, and of the word after its last.
+pub fn Passage.stretch_around(self, at: Size) -> (Size, Size) {
+  stretch = @tokens[at].stretch
   (
-    @tokens.partition_point(token => token.sentence < sentence),
-    @tokens.partition_point(token => token.sentence <= sentence),
+    @tokens.partition_point(token => token.stretch < stretch),
+    @tokens.partition_point(token => token.stretch <= stretch),
   )
 }
 

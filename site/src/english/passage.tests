@@ -5,9 +5,9 @@ expect words("We’ll see Ynys Môn’s two-night fair.")
 
 expect words(" … ").is_empty()
 
-test "a saint's full stop doesn't end a sentence, nor does a new line, but a blank one does" {
+test "a saint's full stop doesn't end a stretch, nor does a new line, but a blank one does" {
   passage = Passage("See St. Davids. Rest\nNow\n\nGo")
-  expect passage.tokens.map(token => token.sentence) == [0, 0, 0, 1, 1, 2]
+  expect passage.tokens.map(token => token.stretch) == [0, 0, 0, 1, 1, 2]
 }
 
 expect unwrapped("An eight-\nday \r\n tour -\nor so.\n \nRest")

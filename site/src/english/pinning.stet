@@ -1,16 +1,14 @@
 // Finds the weekdays that the words around them hold still. This goes by the prose and not by the
 // links, so it covers a phrase however and whenever that was linked.
-import ../rules/calendar { Weekday }
 import ../rules/prose { Piece, spelled, text_of }
 import ./dates
 import ./passage { Passage }
 import ./pins
+import ./sentences { starts_sentence }
 
 const market_words: List<Text> = [
   "market", "markets", "open", "opens", "opening", "closed", "closes", "shut",
 ]
-
-const titles: List<Text> = ["dr", "mr", "mrs"]
 
 // The positions of the phrases that must never be given a new weekday.
 pub fn pinned_pieces(prose: [Piece]) -> List<Size> {
@@ -95,31 +93,4 @@ fn is_market_word(passage: Passage, at: Size) -> Bool {
 
   word = passage.tokens[at].word
   market_words.has(word) and not (word == "market" and passage.next(at + 1) is "town" | "towns")
-}
-
-// The positions of the first word in a word's sentence, and of the word after its last.
-pub fn sentence_around(passage: Passage, at: Size) -> (Size, Size) {
-  var first = at, end = at + 1
-  while first > 0 and not starts_sentence(passage, first) { first -= 1 }
-  while end < passage.tokens.size and not starts_sentence(passage, end) { end += 1 }
-  (first, end)
-}
-
-// Opening hours are full of stops that end nothing, as in "open from 9.30 to 5 p.m. Monday".
-pub fn starts_sentence(passage: Passage, at: Size) -> Bool {
-  claim if result { passage.has_joint(at, :stop) }
-
-  (before, token) = (passage.tokens[at - 1], passage.tokens[at])
-  if token.joint != :stop { return false }
-  gap = passage.gap_before(at)
-  if gap.bytes.any(byte => byte is '!' | '?' | '\n') { return true }
-  is_initial = before.is_capitalized and before.word.size == 1 and before.joint != :apostrophe
-  is_short_form = is_initial or titles.has(before.word) or before.word is "incl" | "excl"
-  if is_short_form or gap.contains(".,") or not token.is_capitalized { return false }
-
-  // A sentence may well end in "p.m." or "Aug.", but a weekday straight after that belongs to the
-  // hours or the date, and a title could be either.
-  is_dotted = (before.word.size == 1 and passage.gap_before(at - 1) == ".")
-    or dates.is_short_month(before.word)
-  not is_dotted or (Weekday.from_name(token.word) is none and not titles.has(token.word))
 }

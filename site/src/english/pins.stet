@@ -3,7 +3,7 @@
 import ../rules/prose { Piece, spelled }
 import ./dates
 import ./passage { Passage }
-import ./pinning { starts_sentence }
+import ./sentences { starts_sentence }
 
 // `passage` is the text of `prose`, split into words, and `dated` is where its dates are.
 pub spec fn is_pinned(prose: [Piece], passage: Passage, dated: [Size], at: Int) -> Bool {

@@ -45,7 +45,7 @@ fn sights_of(day: Day, position: Size?) -> List<Sight> {
 
 fn place_called(name: Name) -> Place? {
   tokens = Passage(name.text).tokens
-  has_stop = tokens.any(token => token.sentence > 0)
+  has_stop = tokens.any(token => token.stretch > 0)
   var words = tokens.map(token => token.word)
   if words.size > 1 and words[0] == "the" { words.remove(0) }
   if words.is_empty() { none } else { Place { name, words, has_stop } }

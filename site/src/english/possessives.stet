@@ -36,7 +36,7 @@ fn ending_before(passage: Passage, at: Size) -> Text? {
 
 // Whether the mark before this word has to be the end of a quotation, as in ‘for two nights’ only.
 fn closes_quotation(passage: Passage, at: Size) -> Bool {
-  (first, end) = passage.sentence_bounds(at)
+  (first, end) = passage.stretch_around(at)
   earlier =
     List.filled_by(at - first, step => first + step).filter_map(gap => quote_at(passage, gap))
   later = List.filled_by(end - at, step => at + 1 + step).filter_map(gap => quote_at(passage, gap))

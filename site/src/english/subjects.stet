@@ -44,7 +44,7 @@ fn setting_among(take places: Places, tour: Tour, today: Size, take passage: Pas
 }
 
 // The comma in "on Friday, May 14th we saw" doesn't end a clause, nor the stop in "Aug." a
-// sentence.
+// stretch.
 fn with_whole_dates(take passage: Passage) -> Passage {
   for at in 0..passage.tokens.size {
     if time_spots.dated_weekday(passage, at) is some(spot) { passage.run_together(at, spot.end) }
@@ -60,14 +60,6 @@ fn with_opening_times(take passage: Passage) -> Passage {
   }
 
   passage
-}
-
-pub fn Setting.same_sentence(self, first: Size, second: Size) -> Bool {
-  @passage.tokens[first].sentence == @passage.tokens[second].sentence
-}
-
-pub fn Setting.same_clause(self, first: Size, second: Size) -> Bool {
-  @passage.tokens[first].clause == @passage.tokens[second].clause
 }
 
 pub fn Setting.day_target(self, position: Size) -> Target {
@@ -88,7 +80,7 @@ pub fn Setting.timed_meaning(self, spot: Spot) -> Meaning? {
 
   seen = if side == :back { @seen_at(spot) } else { [] }
   bearing_out = @mentions.filter(
-    mention => @same_sentence(mention.at, spot.first)
+    mention => @passage.same_stretch(mention.at, spot.first)
       and (seen.is_empty() or seen.has(mention))
       and mention.position is some(at)
       and pointed_at.has(at)
@@ -223,7 +215,8 @@ pub fn Setting.objects_of(self, first: Size, end: Size) -> List<Mention> {
   next = @passage.next(end)
   after = if next == "the" { end + 1 } else { end }
   before = if @passage.previous(first) is "which" | "that" { first - 1 } else { first }
-  named = @mentions.filter(mention => not mention.is_weak and @same_clause(mention.at, first))
+  named =
+    @mentions.filter(mention => not mention.is_weak and @passage.same_clause(mention.at, first))
   objects = named.filter(mention => mention.at == after)
   if not objects.is_empty() or next is "the" | "a" | "an" | "some" { return objects }
   named.filter(mention => mention.end == before)
@@ -234,7 +227,7 @@ pub fn Setting.objects_of(self, first: Size, end: Size) -> List<Mention> {
 pub fn Setting.listed_after(self, verb: Size) -> List<Mention> {
   var listed = List<Mention>(), until_last_and: Size = 0
   var at = @passage.end_of_clause(verb)
-  while at < @passage.tokens.size and @same_sentence(at, verb) {
+  while at < @passage.tokens.size and @passage.same_stretch(at, verb) {
     name = @passage.after(at, ["and the", "and", "the"]) else at
     clause_end = @passage.end_of_clause(at)
     named = @mentions.filter(mention => mention.at == name and not mention.is_weak)
@@ -273,7 +266,7 @@ fn Setting.seen_at(self, time: Spot) -> List<Mention> {
 // In "Remember the abbey? We saw it yesterday", "it" is the visit that was last named.
 fn Setting.visits_in_view(self, spot: Spot) -> List<Mention> {
   sure = @mentions.filter(mention => not mention.is_weak)
-  named = sure.filter(mention => @same_clause(mention.at, spot.first))
+  named = sure.filter(mention => @passage.same_clause(mention.at, spot.first))
   if not named.is_empty() { return named }
 
   // "Tomorrow, after lunch, we see the castle" has its sight beside its verb.
@@ -281,13 +274,13 @@ fn Setting.visits_in_view(self, spot: Spot) -> List<Mention> {
       and tenses.own_verb(@passage, spot.first, end) is some(verb)
       and verb.is_ours
       and verb.at >= end
-      and not @same_clause(verb.at, spot.first) {
-    return sure.filter(mention => @same_clause(mention.at, verb.at))
+      and not @passage.same_clause(verb.at, spot.first) {
+    return sure.filter(mention => @passage.same_clause(mention.at, verb.at))
   }
 
   if not @says_it(spot.first) { return [] }
   last = sure.last_where(mention => mention.at < spot.first) else return []
-  is_recent = @passage.tokens[spot.first].sentence - @passage.tokens[last.at].sentence <= 1
+  is_recent = @passage.tokens[spot.first].stretch - @passage.tokens[last.at].stretch <= 1
   sure.filter(mention => is_recent and mention.at == last.at)
 }
 

@@ -33,7 +33,7 @@ pub fn own_verb(passage: Passage, first: Size, end: Size) -> Verb? {
 // "We recall that on Monday we left" has a new clause with no comma, and so has a line that begins
 // "On Monday" after one with no full stop.
 fn runs_on_to(passage: Passage, verb: Size, time: Size) -> Bool {
-  passage.tokens[verb].clause == passage.tokens[time].clause
+  passage.same_clause(verb, time)
     and not passage.tokens[verb + 1..=time].any(
       token => token.word is "that" | "as" | "since" | "when" | "where" | "though" | "although"
         or (token.is_capitalized and token.word is "on" | "last")

@@ -1,6 +1,6 @@
 // Finds a sentence's verbs and their tenses. It goes by the words beside them, so it misses some.
 import ./passage { Passage }
-import ./pinning { starts_sentence }
+import ./sentences { starts_sentence }
 import ./time_spots
 
 // `is_ours` is whether it comes after "we" or "you", or goes on from a verb that does. An aside
@@ -157,9 +157,7 @@ fn has_subject(passage: Passage, start: Size, at: Size, last: Verb?) -> Bool {
   if last is some(earlier) {
     is_describing = next != ""
       and not (determiners.has(next) or prepositions.has(next) or is_adverb(next) or next == "us")
-    if is_describing or passage.tokens[earlier.at].clause == passage.tokens[at].clause {
-      return false
-    }
+    if is_describing or passage.same_clause(earlier.at, at) { return false }
   }
 
   var first = start - 1

@@ -5,7 +5,7 @@ import ../rules/tour { Day, Tour }
 import ../rules/watch { Watch, is_due }
 import ./draft { shared_end, shared_start }
 import ./passage { Passage }
-import ./pinning { sentence_around }
+import ./sentences { sentence_around }
 import ./subjects { Setting }
 import ./watching { are_same_words, carried, read_afresh }
 

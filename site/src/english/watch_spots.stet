@@ -5,7 +5,7 @@ import ../rules/tour { Day }
 import ./lists
 import ./marked { Marked }
 import ./numbers
-import ./pinning { sentence_around, starts_sentence }
+import ./sentences { sentence_around, starts_sentence }
 import ./subjects { Setting }
 
 // The positions are of words, and `sights` is empty for a count.
