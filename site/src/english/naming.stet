@@ -5,7 +5,8 @@ import ./places { Mention }
 import ./sentences { sentence_with_whole_names }
 import ./subjects { Setting }
 import ./time_spots
-import ./verbs { determiners, prepositions }
+import ./verbs
+import ./word_classes { determiners, prepositions }
 
 // A sight that the sentence didn't name to begin with can't be taken out.
 pub type Fate = stays | renamed(Text) | taken_out

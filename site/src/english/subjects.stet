@@ -7,8 +7,10 @@ import ../rules/tour { Tour }
 import ./passage { Passage }
 import ./places { Mention, Places }
 import ./spots { Spot }
+import ./own_verbs
 import ./tenses
 import ./time_spots
+import ./verbs
 
 const words_after_object: List<Text> = [
   "in", "on", "at", "from", "with", "by", "before", "after", "during", "too", "as", "which",
@@ -125,51 +127,27 @@ pub fn Setting.side_meant(self, spot: Spot) -> Side? {
     return if gap < 0 { Side.back } else if gap == 0 { Side.same_day } else { Side.ahead }
   }
 
-  if @looks_back(spot) { Side.back } else { none }
+  is_past = tenses.is_day_past(@passage, spot.first, spot.end, () => @is_todays(spot))
+  if is_past { Side.back } else { none }
 }
 
-// For a weekday, a date or a day's number.
-fn Setting.looks_back(self, spot: Spot) -> Bool {
-  clause = @passage.clause_around(spot.first)
-  verb = tenses.own_verb(@passage, spot.first, spot.end) else return @has_past_tense(clause, spot)
-  if not verb.is_past {
-    // The past tense is another verb's in "the inn we enjoyed is ours on Friday", and in "on Friday
-    // we return to the inn we enjoyed".
-    near = clause.filter(at => if verb.at < spot.first { at > verb.at } else { at < spot.first })
-    return @has_past_tense(near, spot)
-  }
-
-  is_today = @days_fitting(spot.says, none).has(@today) and not @is_another_week(spot)
-  (verb.is_ours and not is_today) or @has_past_tense(clause, spot)
-}
-
-// Whether these words of a phrase's clause have "was", "were" or a verb of having seen. A
-// description that comes later has a tense of its own, as in "the house where the poet was born".
-fn Setting.has_past_tense(self, words: [Size], spot: Spot) -> Bool {
-  for at in words {
-    word = @passage.tokens[at].word
-    if at >= spot.end and word is "where" | "which" | "that" | "who" | "whose" | "what" | "how" {
-      break
-    }
-
-    if word is "was" | "were" | "seen" | "visited" { return true }
-    if time_spots.past_verb_at(@passage, at) is not none { return true }
-  }
-
-  false
+// Whether it's this day's own weekday, date or number.
+fn Setting.is_todays(self, spot: Spot) -> Bool {
+  @days_fitting(spot.says, none).has(@today) and not @is_another_week(spot)
 }
 
 // The side that a sentence puts a night on, as in "the band from our first night" or "on our last
 // night we dine out". It's none for "it's our last night", which can only be tonight.
 pub fn Setting.side_of_night(self, spot: Spot) -> Side? {
-  (before, clause) = (@passage.previous(spot.first), @passage.clause_around(spot.first))
-  if @has_past_tense(clause, spot) or before is "from" | "since" | "than" | "like" | "unlike" {
+  before = @passage.previous(spot.first)
+  if tenses.is_rank_past(@passage, spot.first, spot.end)
+      or before is "from" | "since" | "than" | "like" | "unlike" {
     return Side.back
   }
 
-  is_planned =
-    clause.any(at => @passage.tokens[at].word is "will" | "ll" | "save" | "keep" | "forward")
-  if is_planned or before is "on" | "until" | "till" | "before" { Side.ahead } else { none }
+  is_ahead =
+    tenses.is_rank_planned(@passage, spot.first) or before is "on" | "until" | "till" | "before"
+  if is_ahead { Side.ahead } else { none }
 }
 
 fn Setting.says_it_is(self, spot: Spot) -> Bool {
@@ -253,7 +231,7 @@ pub fn Setting.listed_after(self, verb: Size) -> List<Mention> {
 fn Setting.seen_at(self, time: Spot) -> List<Mention> {
   start = if @passage.previous(time.first) == "on" { time.first - 1 } else { time.first }
   for verb in @passage.clause_around(time.first) {
-    end = time_spots.past_verb_at(@passage, verb) else continue
+    end = verbs.having_seen_at(@passage, verb) else continue
     objects = @objects_of(verb, end)
     if verb == time.end or end == start or objects.any(object => object.end == start) {
       return if objects.any(object => object.position == @today) { [] } else { objects }
@@ -271,7 +249,7 @@ fn Setting.visits_in_view(self, spot: Spot) -> List<Mention> {
 
   // "Tomorrow, after lunch, we see the castle" has its sight beside its verb.
   if time_spots.opening_time(@passage, spot.first) is some(end)
-      and tenses.own_verb(@passage, spot.first, end) is some(verb)
+      and own_verbs.own_verb(@passage, spot.first, end) is some(verb)
       and verb.is_ours
       and verb.at >= end
       and not @passage.same_clause(verb.at, spot.first) {
@@ -287,7 +265,7 @@ fn Setting.visits_in_view(self, spot: Spot) -> List<Mention> {
 // Whether a word's clause has "we saw it", or the like.
 pub fn Setting.says_it(self, word: Size) -> Bool {
   @passage.clause_around(word)
-    .any(at => time_spots.past_verb_at(@passage, at) is some(end) and @passage.next(end) == "it")
+    .any(at => verbs.having_seen_at(@passage, at) is some(end) and @passage.next(end) == "it")
 }
 
 fn Setting.nearest(self, mentions: [Mention], spot: Spot) -> Mention? {

@@ -1,95 +1,69 @@
-// Finds the verb that a time belongs to, whose tense says whether it looks back.
-import ../rules/calendar { Weekday }
+// Whether a phrase is in the past tense. Each kind of phrase has its own test:
+//
+//   "on Friday", "Friday 14 May", "day 4"   is_day_past           its own verb, or a sure sign
+//   "last night"                            is_last_night_past    its own verb, with any subject
+//   "our first night", "our third day"      is_rank_past          a sure sign in its clause
+//   "in three days"                         is_how_long_it_took   the word before, "was" or "were"
+//
+// A sure sign is "was", "were" or a verb of having seen. own_verbs.stet finds a phrase's own verb
+// among those that verbs.stet finds, and verb_forms.stet has the words. Each phrase runs from the
+// word at `first` up to `end`.
+import ./own_verbs { own_verb }
 import ./passage { Passage }
-import ./time_spots { parts_of_day }
-import ./verbs { Verb, determiners, opens_clause, prepositions }
+import ./verbs
 
-// For the time that runs from `first` up to `end`. It's the last verb before it in its clause, or
-// else the one that it leads up to, or else one that its clause leaves out.
-pub fn own_verb(passage: Passage, first: Size, end: Size) -> Verb? {
-  // Nothing happens on Friday in "we booked for Friday" or "before Friday's climb we rested".
-  if passage.previous(first) == "for" { return none }
-  found = verbs.around(passage, first, end)
-  earlier = found.filter(verb => verb.at < first)
-  if earlier.last() is some(verb) and runs_on_to(passage, verb.at, first) { return verb }
-  if passage.previous(first) is "before" | "of" | "with" | "like" | "unlike" { return none }
-
-  next = passage.then(end, parts_of_day) else end
-  later = found.filter(verb => verb.at >= next and leads_up_to(passage, first, next, verb.at))
-  if passage.next(next) is "we" | "you" and later.first() is some(verb) { return verb }
-  if later.first_where(verb => not verb.is_aside) is some(verb) { return verb }
-  if earlier.last_where(verb => not verb.is_aside) is some(verb)
-      and is_left_out(passage, verb.at, first, end) {
-    return verb
-  }
-
-  // "At the inn we dined" only looked like an aside, if "on Monday" has no other verb.
-  is_opening = passage.previous(first) is "on" | "last"
-    and opens_clause(passage, first - 1)
-    and prepositions.has(passage.tokens.get(next)?.word else "")
-  if is_opening { later.first() } else { none }
-}
-
-// "We recall that on Monday we left" has a new clause with no comma, and so has a line that begins
-// "On Monday" after one with no full stop.
-fn runs_on_to(passage: Passage, verb: Size, time: Size) -> Bool {
-  passage.same_clause(verb, time)
-    and not passage.tokens[verb + 1..=time].any(
-      token => token.word is "that" | "as" | "since" | "when" | "where" | "though" | "although"
-        or (token.is_capitalized and token.word is "on" | "last")
-    )
-}
-
-// Whether no new statement begins between a time and a later verb. A time that opens its clause has
-// a verb to come, so it reaches past the "and" in "on Monday, after tea and cake, we left".
-fn leads_up_to(passage: Passage, first: Size, end: Size, verb: Size) -> Bool {
-  is_opening = passage.previous(first) == "on" and opens_clause(passage, first - 1)
-  for at in end..=verb {
-    if passage.gap_before(at).has(';') { return false }
-    if passage.tokens[at].word is not "and" | "but" | "so" | "because" { continue }
-    is_in_phrase = passage.tokens[at].word == "and"
-      and (at == end or not passage.has_joint(at, :pause))
-      and passage.next(at + 1) is not "we" | "you"
-    if not (is_in_phrase and (is_opening or names_a_day(passage.next(at + 1)))) { return false }
-  }
-
-  true
-}
-
-// Whether a time's clause goes on with an earlier verb, as in "we saw the hills and the sea on
-// Monday". Where it may have a verb of its own that isn't known, it can have no more than a name or
-// one noun. That's after a comma and "and", after another time, and in "and sleep in Conwy".
-fn is_left_out(passage: Passage, verb: Size, first: Size, end: Size) -> Bool {
+// Today's own weekday takes a sure sign, since "on Wednesday we stopped for tea" may be of today.
+pub fn is_day_past(passage: Passage, first: Size, end: Size, is_todays: fn() -> Bool) -> Bool {
   clause = passage.clause_around(first)
-  head = clause.first_where(at => passage.tokens[at].word is not "and" | "then") else first
-  start = if passage.previous(first) == "on" { first - 1 } else { first }
-  is_thing = passage.tokens[head].is_capitalized
-    or determiners.has(passage.tokens[head].word)
-    or prepositions.has(passage.tokens[head].word)
-  var may_have_verb = passage.previous(start) == "and" or (not is_thing and head + 1 < start)
-  for at in verb + 1..=first {
-    word = passage.tokens[at].word
-    if passage.gap_before(at).has(';') or word is "but" | "so" | "because" | "while" {
-      return false
-    }
-
-    if (word == "and" and passage.has_joint(at, :pause)) or (at < first and names_a_day(word)) {
-      may_have_verb = true
-    }
+  verb = own_verb(passage, first, end) else return has_sure_sign(passage, clause, end)
+  if verb.is_past {
+    return (verb.is_ours and not is_todays()) or has_sure_sign(passage, clause, end)
   }
 
-  not may_have_verb or clause.all(at => {
-    token = passage.tokens[at]
-    first <= at < end
-      or token.is_capitalized
-      or token.word is "and" | "then"
-      or prepositions.has(token.word)
-      or parts_of_day.has(token.word)
-      or determiners.has(token.word)
-      or determiners.has(passage.previous(at))
-  })
+  // The past tense is another verb's in "the inn we enjoyed is ours on Friday", and in "on Friday
+  // we return to the inn we enjoyed".
+  near = clause.filter(at => if verb.at < first { at > verb.at } else { at < first })
+  has_sure_sign(passage, near, end)
 }
 
-fn names_a_day(word: Str) -> Bool {
-  word is "yesterday" | "today" | "tomorrow" or Weekday.from_name(word) is not none
+pub fn is_last_night_past(passage: Passage, first: Size, end: Size) -> Bool {
+  verb = own_verb(passage, first, end) else return false
+
+  // In "we came early for dinner and last night in Bath", it's one more thing in a list.
+  before = passage.previous(first)
+  is_listed = verb.at < first and (before == "and" or (before == "" and passage.next(end) != ""))
+  verb.is_past and not is_listed
+}
+
+// As in "the pub we enjoyed on our first night".
+pub fn is_rank_past(passage: Passage, first: Size, end: Size) -> Bool {
+  has_sure_sign(passage, passage.clause_around(first), end)
+}
+
+// Whether it's planned instead, as in "we save the spa for our last night".
+pub fn is_rank_planned(passage: Passage, first: Size) -> Bool {
+  passage.clause_around(first)
+    .any(at => passage.tokens[at].word is "will" | "ll" | "save" | "keep" | "forward")
+}
+
+// "Built in three days" is how long it took, even if the castle is three days ahead.
+pub fn is_how_long_it_took(passage: Passage, first: Size) -> Bool {
+  verb = passage.previous(first)
+  verb.ends_with("ed")
+    or verb is "built" | "fell"
+    or passage.clause_around(first)
+      .any(at => at < first and passage.tokens[at].word is "was" | "were")
+}
+
+// `words` are in the phrase's clause. A description that comes after the phrase has a tense of its
+// own, as in "the house where the poet was born".
+fn has_sure_sign(passage: Passage, words: [Size], end: Size) -> Bool {
+  for at in words {
+    word = passage.tokens[at].word
+    if at >= end and word is "where" | "which" | "that" | "who" | "whose" | "what" | "how" { break }
+    if word is "was" | "were" | "seen" | "visited" { return true }
+    if verbs.having_seen_at(passage, at) is not none { return true }
+  }
+
+  false
 }

@@ -6,17 +6,11 @@ import ./numbers
 import ./passage { Passage }
 import ./spots { Spot }
 import ./tenses
+import ./verb_forms { may_follow_day }
+import ./verbs
+import ./word_classes { parts_of_day }
 
 pub const words_for_tour: List<Text> = ["tour", "trip", "holiday", "journey", "break", "itinerary"]
-
-const verbs_of_seeing: List<Text> = ["see", "visit", "tour", "explore"]
-
-const verbs_of_having_seen: List<Text> = [
-  "saw", "seen", "visited", "toured", "explored", "admired", "passed", "climbed", "glimpsed",
-  "walked", "rode", "enjoyed", "discovered", "photographed",
-]
-
-pub const parts_of_day: List<Text> = ["morning", "afternoon", "evening", "night", "lunchtime"]
 
 // These can come before a time that opens its sentence.
 const openers: List<Text> = [
@@ -90,8 +84,11 @@ fn suited_to_sentence(passage: Passage, first: Size, end: Size, gap: Int) -> Spo
     | "before" | "after" | "since" | "to"
   tail_end = passage.then(end, parts_of_day) else end
   if passage.next(tail_end) == "s" { return Spot { ..near, end: tail_end + 1 } }
+
+  // A weekday reads well whether or not it's the subject, where "in two days offers" doesn't.
   is_subject = passage.previous(first) is "" | "and" | "but" | "as" | "because"
-    and may_be_verb(passage, tail_end)
+    and passage.next(tail_end) != ""
+    and may_follow_day(passage.next(tail_end), passage.tokens[tail_end].is_capitalized)
   if follows_preposition or is_subject { return Spot { ..near, end: tail_end } }
   if tail_end > end or passage.previous(first) is "early" | "late" | "earlier" | "later" {
     return Spot { ..near, end: tail_end, grammar: :adverb }
@@ -100,24 +97,11 @@ fn suited_to_sentence(passage: Passage, first: Size, end: Size, gap: Int) -> Spo
   Spot(first, end, :days_away(gap))
 }
 
-// Whether the word here could have a day as its subject. A weekday reads well either way, where "in
-// two days offers" doesn't, so a plural such as "guests" may count too.
-fn may_be_verb(passage: Passage, at: Size) -> Bool {
-  word = passage.next(at)
-  if word is "is" | "was" | "will" | "brings" | "takes" | "sees" | "begins" | "starts" {
-    return true
-  }
-
-  if word == "" or passage.tokens[at].is_capitalized { return false }
-  word is "can" | "could" | "may" | "should" | "brought" | "gave" | "took"
-    or (word.ends_with("s") and word is not "as" | "this" | "his" | "its" | "perhaps" | "across")
-}
-
 // It's only yesterday's in "last night's", or when its own verb is in the past tense.
 fn last_night(passage: Passage, at: Size) -> Spot? {
   end = try passage.after(at, ["last night"])
   if is_ranked(passage, at) { return none }
-  is_yesterdays = passage.next(end) == "s" or has_past_verb(passage, at, end)
+  is_yesterdays = passage.next(end) == "s" or tenses.is_last_night_past(passage, at, end)
   if is_yesterdays { suited_to_sentence(passage, at, at + 1, -1) } else { none }
 }
 
@@ -132,15 +116,6 @@ fn is_ranked(passage: Passage, at: Size) -> Bool {
   has_owner or is_next_to_last or is_nth_and_last or passage.next(at + 2) == "of"
 }
 
-fn has_past_verb(passage: Passage, first: Size, end: Size) -> Bool {
-  verb = tenses.own_verb(passage, first, end) else return false
-
-  // In "we came early for dinner and last night in Bath", it's one more thing in a list.
-  before = passage.previous(first)
-  is_listed = verb.at < first and (before == "and" or (before == "" and passage.next(end) != ""))
-  verb.is_past and not is_listed
-}
-
 fn counted_days(passage: Passage, at: Size) -> Spot? {
   if count_at(passage, at) is some(count)
       and passage.then(at + 1, ["days ago", "nights ago"]) is some(end) {
@@ -151,14 +126,7 @@ fn counted_days(passage: Passage, at: Size) -> Spot? {
   count = try count_at(passage, at + 1)
   if passage.then(at + 2, ["days time"]) is some(end) { return Spot(at, end, :days_away(count)) }
   end = try passage.then(at + 2, ["days"])
-
-  // "Built in three days" is how long it took, even if the castle is three days ahead.
-  verb = passage.previous(at)
-  is_history = verb.ends_with("ed")
-    or verb is "built" | "fell"
-    or passage.clause_around(at)
-      .any(word => word < at and passage.tokens[word].word is "was" | "were")
-  if is_history { return none }
+  if tenses.is_how_long_it_took(passage, at) { return none }
   Spot { ..Spot(at, end, :days_away(count)), needs_visit: passage.previous(at) != "" }
 }
 
@@ -213,17 +181,9 @@ fn vague_time(passage: Passage, at: Size) -> Spot? {
 }
 
 fn tensed_verb(passage: Passage, at: Size) -> Spot? {
-  if past_verb_at(passage, at) is some(end) { return looking(:back, at, end) }
+  if verbs.having_seen_at(passage, at) is some(end) { return looking(:back, at, end) }
   if passage.after(at, ["revisit", "revisiting"]) is some(end) { return looking(:back, at, end) }
-  verb = try passage.after(at, ["we will", "we ll", "we shall", "you will", "you ll"])
-  looking(:ahead, at, try passage.then(verb, verbs_of_seeing))
-}
-
-// Finds a verb such as "we saw" or "having visited", and returns the position after it.
-pub fn past_verb_at(passage: Passage, at: Size) -> Size? {
-  subjects = ["we have", "we ve", "you have", "you ve", "we", "you", "having"]
-  verb = try passage.after(at, subjects)
-  passage.then(passage.then(verb, ["already", "first"]) else verb, verbs_of_having_seen)
+  looking(:ahead, at, try verbs.will_see_at(passage, at))
 }
 
 pub fn looking(side: Side, first: Size, end: Size) -> Spot {

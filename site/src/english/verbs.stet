@@ -1,57 +1,13 @@
-// Finds a sentence's verbs and their tenses. It goes by the words beside them, so it misses some.
+// Finds a sentence's verbs, from the forms in verb_forms.stet. It goes by the words beside them, so
+// it misses some.
 import ./passage { Passage }
 import ./sentences { starts_sentence }
-import ./time_spots
+import ./verb_forms { is_past, presents, sure_pasts, verbs_of_having_seen, verbs_of_seeing, verbs_of_travel }
+import ./word_classes { determiners, is_adverb, prepositions }
 
 // `is_ours` is whether it comes after "we" or "you", or goes on from a verb that does. An aside
 // isn't what its sentence says, as in "the inn we loved" or "as we promised".
 pub data Verb { at: Size, is_past: Bool, is_ours: Bool = false, is_aside: Bool = false }
-
-pub const determiners: List<Text> = [
-  "the", "a", "an", "our", "your", "its", "their", "this", "some",
-]
-
-pub const prepositions: List<Text> = [
-  "about", "above", "across", "after", "along", "among", "around", "at", "before", "behind",
-  "below", "beside", "between", "beyond", "by", "despite", "during", "for", "from", "in", "inside",
-  "into", "like", "near", "of", "on", "outside", "over", "past", "through", "to", "toward",
-  "towards", "under", "unlike", "until", "with", "without",
-]
-
-// These can stand between a subject and its verb, as most words that end in "ly" can.
-const adverbs: List<Text> = [
-  "again", "all", "almost", "already", "also", "always", "both", "each", "even", "first", "just",
-  "last", "later", "much", "never", "next", "now", "often", "once", "quite", "soon", "still",
-  "then", "too", "very",
-]
-
-// These can only be verbs in the past tense.
-const sure_pasts: List<Text> = [
-  "ate", "awoke", "became", "began", "blew", "broke", "came", "chose", "did", "didn", "drank",
-  "drew", "drove", "fell", "flew", "forgot", "gave", "grew", "hadn", "knew", "ran", "rang", "rode",
-  "sang", "sank", "spoke", "strode", "swam", "threw", "took", "was", "wasn", "went", "were",
-  "weren", "woke", "wore", "wrote",
-]
-
-// These may also describe a noun, as words that end in "ed" may, or else be one.
-const other_pasts: List<Text> = [
-  "bought", "brought", "built", "caught", "dug", "felt", "found", "got", "had", "heard", "held",
-  "hung", "kept", "learnt", "left", "lit", "lost", "made", "met", "paid", "rose", "said", "sat",
-  "saw", "sent", "shone", "slept", "sought", "spent", "stood", "struck", "swept", "taught",
-  "thought", "told", "won", "wound",
-]
-
-// These are verbs in the present tense, whatever their subject is.
-const presents: List<Text> = [
-  "is", "isn", "are", "aren", "has", "will", "shall", "can", "should", "must", "awaits", "begins",
-  "brings", "offers", "sees", "starts", "takes",
-]
-
-// These are taken for verbs when they follow "and" or a comma.
-const verbs_of_travel: List<Text> = [
-  "arrive", "come", "continue", "cross", "depart", "dine", "drive", "explore", "fly", "go", "head",
-  "leave", "meet", "move", "reach", "return", "sail", "see", "spend", "stay", "travel", "visit",
-]
 
 // The verbs of the statement that has the words from `first` up to `end`, as far as the first that
 // comes after them and isn't an aside. Lines with no full stops can make a very long sentence.
@@ -72,6 +28,19 @@ pub fn around(passage: Passage, first: Size, end: Size) -> List<Verb> {
   }
 
   verbs
+}
+
+// If "we saw", "having visited" or the like begins here, returns the position after it.
+pub fn having_seen_at(passage: Passage, at: Size) -> Size? {
+  subjects = ["we have", "we ve", "you have", "you ve", "we", "you", "having"]
+  verb = try passage.after(at, subjects)
+  passage.then(passage.then(verb, ["already", "first"]) else verb, verbs_of_having_seen)
+}
+
+// The same, for "we will see" or the like.
+pub fn will_see_at(passage: Passage, at: Size) -> Size? {
+  verb = try passage.after(at, ["we will", "we ll", "we shall", "you will", "you ll"])
+  passage.then(verb, verbs_of_seeing)
 }
 
 pub fn opens_clause(passage: Passage, at: Size) -> Bool {
@@ -173,20 +142,6 @@ fn has_subject(passage: Passage, start: Size, at: Size, last: Verb?) -> Bool {
     or passage.tokens[first - 1].is_capitalized
 }
 
-fn is_adverb(word: Str) -> Bool {
-  adverbs.has(word) or (word.ends_with("ly") and word is not "fly" | "apply" | "rely" | "july")
-}
-
-fn is_past(word: Str) -> Bool {
-  if word.ends_with("eed") {
-    return word is "agreed" | "disagreed" | "freed" | "guaranteed"
-  }
-
-  sure_pasts.has(word)
-    or other_pasts.has(word)
-    or (word.ends_with("ed") and word is not "bed" | "embed" | "shed" | "shred" | "sled" | "wed")
-}
-
 // "You" is no subject in "we took you home" or "the spa leaves you refreshed".
 fn is_object(passage: Passage, at: Size, last: Verb?) -> Bool {
   before = passage.previous(at)
@@ -206,7 +161,7 @@ fn our_verb(passage: Passage, subject: Size, at: Size) -> Verb {
     // "We have booked" may be of a day to come, but "we have seen" isn't.
     is_past: is_past(word)
       or (word == "d" and is_past(next))
-      or time_spots.past_verb_at(passage, subject) is not none,
+      or having_seen_at(passage, subject) is not none,
     is_ours: true,
     is_aside: passage.is_led_by(subject, determiners)
       and not opens_clause(passage, subject)
