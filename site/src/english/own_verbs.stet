@@ -57,37 +57,60 @@ fn leads_up_to(passage: Passage, first: Size, end: Size, verb: Size) -> Bool {
 }
 
 // Whether a time's clause goes on with an earlier verb, as in "we saw the hills and the sea on
-// Monday". Where it may have a verb of its own that isn't known, it can have no more than a name or
-// one noun. That's after a comma and "and", after another time, and in "and sleep in Conwy".
+// Monday".
 fn is_left_out(passage: Passage, verb: Size, first: Size, end: Size) -> Bool {
+  if is_cut_off(passage, verb, first) { return false }
   clause = passage.clause_around(first)
-  head = clause.first_where(at => passage.tokens[at].word is not "and" | "then") else first
-  start = if passage.previous(first) == "on" { first - 1 } else { first }
+  not may_have_unknown_verb(passage, clause, verb, first)
+    or clause.all(at => first <= at < end or cannot_be_verb(passage, at))
+}
+
+// As in "we booked early; dinner on Monday" or "we booked early, so dinner on Monday".
+fn is_cut_off(passage: Passage, verb: Size, time: Size) -> Bool {
+  for at in verb + 1..=time {
+    if passage.gap_before(at).has(';') { return true }
+    if passage.tokens[at].word is "but" | "so" | "because" | "while" { return true }
+  }
+
+  false
+}
+
+// Whether the time's `clause` reads like a new statement, whose verb verbs.stet may have missed.
+fn may_have_unknown_verb(passage: Passage, clause: [Size], verb: Size, time: Size) -> Bool {
+  start = if passage.previous(time) == "on" { time - 1 } else { time }
+
+  // "We loved the inn and Monday promises more."
+  if passage.previous(start) == "and" { return true }
+
+  // "We loved the inn and sleep in Wales on Monday."
+  head = clause.first_where(at => passage.tokens[at].word is not "and" | "then") else time
   is_thing = passage.tokens[head].is_capitalized
     or determiners.has(passage.tokens[head].word)
     or prepositions.has(passage.tokens[head].word)
-  var may_have_verb = passage.previous(start) == "and" or (not is_thing and head + 1 < start)
-  for at in verb + 1..=first {
-    word = passage.tokens[at].word
-    if passage.gap_before(at).has(';') or word is "but" | "so" | "because" | "while" {
-      return false
-    }
+  if not is_thing and head + 1 < start { return true }
 
-    if (word == "and" and passage.has_joint(at, :pause)) or (at < first and names_a_day(word)) {
-      may_have_verb = true
-    }
+  for at in verb + 1..=time {
+    word = passage.tokens[at].word
+
+    // "We loved the inn, and the ferry sails on Monday."
+    if word == "and" and passage.has_joint(at, :pause) { return true }
+
+    // "We left on Monday and the ferry sails on Friday."
+    if at < time and names_a_day(word) { return true }
   }
 
-  not may_have_verb or clause.all(at => {
-    token = passage.tokens[at]
-    first <= at < end
-      or token.is_capitalized
-      or token.word is "and" | "then"
-      or prepositions.has(token.word)
-      or parts_of_day.has(token.word)
-      or determiners.has(token.word)
-      or determiners.has(passage.previous(at))
-  })
+  false
+}
+
+// That's so of every word in "and Wales on Monday morning" or "and the hills on Monday".
+fn cannot_be_verb(passage: Passage, at: Size) -> Bool {
+  token = passage.tokens[at]
+  token.is_capitalized
+    or token.word is "and" | "then"
+    or prepositions.has(token.word)
+    or parts_of_day.has(token.word)
+    or determiners.has(token.word)
+    or determiners.has(passage.previous(at))
 }
 
 fn names_a_day(word: Str) -> Bool {

@@ -42,6 +42,8 @@ pub const presents: List<Text> = [
   "brings", "offers", "sees", "starts", "takes",
 ]
 
+pub fn is_same_in_both_tenses(word: Str) -> Bool { word is "set" | "put" }
+
 // These are taken for verbs when they follow "and" or a comma.
 pub const verbs_of_travel: List<Text> = [
   "arrive", "come", "continue", "cross", "depart", "dine", "drive", "explore", "fly", "go", "head",
@@ -58,4 +60,27 @@ pub fn may_follow_day(word: Str, is_capitalized: Bool) -> Bool {
   if is_capitalized { return false }
   word is "can" | "could" | "may" | "should" | "brought" | "gave" | "took"
     or (word.ends_with("s") and word is not "as" | "this" | "his" | "its" | "perhaps" | "across")
+}
+
+// As in "last night brought rain".
+pub fn is_what_a_night_did(word: Str) -> Bool { word is "had" | "brought" | "ended" }
+
+// As in "dinner included".
+pub fn is_often_passive(word: Str) -> Bool {
+  word is "included" | "provided" | "served" | "booked" | "reserved"
+}
+
+// As in "at the inn we dined".
+pub fn needs_no_object(word: Str) -> Bool {
+  word is "dined" | "slept" | "sang" | "danced" | "ate" | "rested" | "talked" | "were"
+}
+
+// As in "we hope you slept well".
+pub fn is_verb_of_thinking(word: Str) -> Bool {
+  word is "hope" | "trust" | "know" | "think" | "recall" | "remember"
+}
+
+// As in "the spa leaves you refreshed".
+pub fn takes_you_as_object(word: Str) -> Bool {
+  word is "get" | "gets" | "keep" | "keeps" | "leave" | "leaves" | "find" | "finds" | "have"
 }

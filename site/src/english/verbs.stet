@@ -2,7 +2,7 @@
 // it misses some.
 import ./passage { Passage }
 import ./sentences { starts_sentence }
-import ./verb_forms { is_past, presents, sure_pasts, verbs_of_having_seen, verbs_of_seeing, verbs_of_travel }
+import ./verb_forms { is_past }
 import ./word_classes { determiners, is_adverb, prepositions }
 
 // `is_ours` is whether it comes after "we" or "you", or goes on from a verb that does. An aside
@@ -34,13 +34,13 @@ pub fn around(passage: Passage, first: Size, end: Size) -> List<Verb> {
 pub fn having_seen_at(passage: Passage, at: Size) -> Size? {
   subjects = ["we have", "we ve", "you have", "you ve", "we", "you", "having"]
   verb = try passage.after(at, subjects)
-  passage.then(passage.then(verb, ["already", "first"]) else verb, verbs_of_having_seen)
+  passage.then(passage.then(verb, ["already", "first"]) else verb, verb_forms.verbs_of_having_seen)
 }
 
 // The same, for "we will see" or the like.
 pub fn will_see_at(passage: Passage, at: Size) -> Size? {
   verb = try passage.after(at, ["we will", "we ll", "we shall", "you will", "you ll"])
-  passage.then(verb, verbs_of_seeing)
+  passage.then(verb, verb_forms.verbs_of_seeing)
 }
 
 pub fn opens_clause(passage: Passage, at: Size) -> Bool {
@@ -104,77 +104,109 @@ fn verb_at(passage: Passage, at: Size, last: Verb?) -> Verb? {
   }
 }
 
-// Whether a word that looks past is a verb, with a subject before `start`, as in "the band played".
-// It's none in "a guided walk", "in the old walled town" or "last night spent in Bath".
+// Whether a word that looks past is a verb with a subject, as in "the band played", and not a
+// description. `start` is where any adverbs before it begin.
 fn has_subject(passage: Passage, start: Size, at: Size, last: Verb?) -> Bool {
-  (word, subject, next) = (passage.tokens[at].word, passage.previous(start), passage.next(at + 1))
-  if determiners.has(subject) or prepositions.has(subject) or passage.has_joint(at, :hyphen) {
+  (word, before, next) = (passage.tokens[at].word, passage.previous(start), passage.next(at + 1))
+
+  // "A guided walk", "with packed lunches" and "well-earned" have no room for a subject.
+  if determiners.has(before) or prepositions.has(before) or passage.has_joint(at, :hyphen) {
     return false
   }
 
-  if sure_pasts.has(word) or subject is "it" | "he" | "she" | "they" | "i" | "who" { return true }
-  if subject == "night" {
-    return determiners.has(next) or word is "had" | "brought" | "ended"
+  // "Rain fell" and "it rained" can be nothing else.
+  if verb_forms.sure_pasts.has(word) or before is "it" | "he" | "she" | "they" | "i" | "who" {
+    return true
   }
 
-  if subject is "" | "and" | "but" | "or" | "s" | "long" | "most" | "well" { return false }
-  is_passive = word is "included" | "provided" | "served" | "booked" | "reserved"
-    and (next is "" | "last" or prepositions.has(next))
-  if is_passive or next == "by" { return false }
-
-  // After another verb, it's more likely to be "we saw the hills and the old ruined abbey".
-  if last is some(earlier) {
-    is_describing = next != ""
-      and not (determiners.has(next) or prepositions.has(next) or is_adverb(next) or next == "us")
-    if is_describing or passage.same_clause(earlier.at, at) { return false }
+  // The night does something in "last night brought rain", but not in "last night spent in Bath".
+  if before == "night" {
+    return determiners.has(next) or verb_forms.is_what_a_night_did(word)
   }
 
-  var first = start - 1
-  while first + 4 > start
+  // These are no subjects either: "lanes and walled gardens", "Bath's famed", "long awaited".
+  if before is "" | "and" | "but" | "or" | "s" | "long" | "most" | "well" { return false }
+  if is_passive(word, next) { return false }
+  if last is some(earlier) and belongs_to_object(passage, at, earlier) { return false }
+  opens_statement(passage, start_of_subject(passage, start))
+}
+
+// As in "dinner included", "dinner served at eight" or "dinner followed by a show".
+fn is_passive(word: Str, next: Str) -> Bool {
+  next == "by"
+    or (verb_forms.is_often_passive(word) and (next is "" | "last" or prepositions.has(next)))
+}
+
+// After another verb, it describes that verb's object if it's in the same clause, as in "we see the
+// hills bathed in light", or if a noun follows it, as in "we see the hills and the old ruined
+// abbey".
+fn belongs_to_object(passage: Passage, at: Size, earlier: Verb) -> Bool {
+  next = passage.next(at + 1)
+  is_before_noun = next != ""
+    and not (determiners.has(next) or prepositions.has(next) or is_adverb(next) or next == "us")
+  is_before_noun or passage.same_clause(earlier.at, at)
+}
+
+// A subject has at most four words, and reaches back to its "the", a preposition or "last night".
+fn start_of_subject(passage: Passage, end: Size) -> Size {
+  var first = end - 1
+  while first + 4 > end
       and not determiners.has(passage.tokens[first].word)
       and passage.previous(first) is not "" | "night"
       and not prepositions.has(passage.previous(first)) {
     first -= 1
   }
 
-  // "A city the Romans built" is no statement.
-  passage.previous(first) is "" | "night" | "and" | "but" | "as" | "when" | "where" | "because"
-    or passage.tokens[first - 1].is_capitalized
+  first
 }
 
-// "You" is no subject in "we took you home" or "the spa leaves you refreshed".
+// A statement opens its clause, or follows a time or a name, as in "last night in Bath the band
+// played". "A city the Romans built" is no statement.
+fn opens_statement(passage: Passage, subject: Size) -> Bool {
+  passage.previous(subject) is "" | "night" | "and" | "but" | "as" | "when" | "where" | "because"
+    or passage.tokens[subject - 1].is_capitalized
+}
+
+// "You" is no subject in "we took you home" or "the spa leaves you refreshed", but it is in "we
+// hope you slept well".
 fn is_object(passage: Passage, at: Size, last: Verb?) -> Bool {
   before = passage.previous(at)
-  if passage.tokens[at].word != "you" or before == "" { return false }
-  if before is "hope" | "trust" | "know" | "think" | "recall" | "remember" { return false }
-  last?.at == at - 1
-    or before is "to" | "for" | "with" | "get" | "gets" | "keep" | "keeps" | "leave" | "leaves"
-      | "find" | "finds" | "have"
+  if passage.tokens[at].word != "you" or before == "" or verb_forms.is_verb_of_thinking(before) {
+    return false
+  }
+
+  last?.at == at - 1 or before is "to" | "for" | "with" or verb_forms.takes_you_as_object(before)
 }
 
 fn our_verb(passage: Passage, subject: Size, at: Size) -> Verb {
   word = passage.tokens[at].word
-  next = passage.next(at + 1)
-  has_object = determiners.has(next) or (next != "" and passage.tokens[at + 1].is_capitalized)
   Verb {
     at,
-    // "We have booked" may be of a day to come, but "we have seen" isn't.
+    // "We have booked" may be of a day to come, but "we'd booked" and "we have seen" aren't.
     is_past: is_past(word)
-      or (word == "d" and is_past(next))
+      or (word == "d" and is_past(passage.next(at + 1)))
       or having_seen_at(passage, subject) is not none,
     is_ours: true,
-    is_aside: passage.is_led_by(subject, determiners)
-      and not opens_clause(passage, subject)
-      and not has_object
-      and word is not "dined" | "slept" | "sang" | "danced" | "ate" | "rested" | "talked" | "were"
-      and not passage.is_led_by(subject - 1, ["after", "before"]),
+    is_aside: describes_noun(passage, subject, at),
   }
+}
+
+// Whether "we" and its verb only describe the noun before them, as in "the inn we loved". They
+// don't in "at the inn we met the mayor", "at the inn we dined" or "after a long drive we stopped".
+fn describes_noun(passage: Passage, subject: Size, verb: Size) -> Bool {
+  next = passage.next(verb + 1)
+  has_object = determiners.has(next) or (next != "" and passage.tokens[verb + 1].is_capitalized)
+  passage.is_led_by(subject, determiners)
+    and not opens_clause(passage, subject)
+    and not has_object
+    and not verb_forms.needs_no_object(passage.tokens[verb].word)
+    and not passage.is_led_by(subject - 1, ["after", "before"])
 }
 
 fn is_present(passage: Passage, at: Size, last: Verb?) -> Bool {
   (word, before) = (passage.tokens[at].word, passage.previous(at))
   if before == "" or determiners.has(before) or is_past(word) { return false }
-  presents.has(word)
+  verb_forms.presents.has(word)
     or (word is "s" | "ll" and before is "it" | "there" | "that")
     or (passage.next(at + 1) == "us" and not word.ends_with("ing") and before != "to")
     // As in "the inn we loved serves dinner".
@@ -195,9 +227,9 @@ fn joined_verb(passage: Passage, at: Size, last: Verb) -> Verb? {
     return if last.is_past { Verb { ..last, at } } else { none }
   }
 
-  if token.word is "set" | "put" { return Verb { ..last, at } }
+  if verb_forms.is_same_in_both_tenses(token.word) { return Verb { ..last, at } }
   has_object = determiners.has(passage.next(at + 1)) and not token.word.ends_with("ing")
-  is_verb = verbs_of_travel.has(token.word)
+  is_verb = verb_forms.verbs_of_travel.has(token.word)
     or (has_object and token.word is not "and" | "but" | "so" | "as" | "because" | "yesterday")
   if is_verb { Verb { ..last, at, is_past: false } } else { none }
 }
