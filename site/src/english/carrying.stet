@@ -8,8 +8,9 @@ import ./marked { Mark, Marked }
 import ./naming { Context, Fate }
 import ./passage { unwrapped }
 import ./places { Places }
+import ./setting { Setting }
 import ./spots { Spot }
-import ./subjects { Setting }
+import ./subjects
 
 // A day's text before or after the edits, with the links that it would get from scratch.
 pub data Version { setting: Setting, guesses: Marked }
@@ -106,7 +107,7 @@ fn still_picked(moved: Moved, link: Phrase, before: Version, after: Version) -> 
       passage = after.setting.passage
       (first, end) = (passage.words_before(moved.start), passage.words_before(moved.end()))
       (says, grammar) = (fresh.meaning.says, fresh.grammar)
-      side = after.setting.side_meant(Spot(first, end, says))
+      side = subjects.side_meant(after.setting, Spot(first, end, says))
       if side == :back and link.meaning.side != :back { return none }
       if earlier is [guess] and guess.text() == fresh.text() and guess.meaning.says == says {
         return link

@@ -5,12 +5,14 @@ import ../rules/meaning { Meaning, Saying, Target, side_of }
 import ../rules/prose { Phrase, Piece, is_marked, is_same_link, keeps_links, spelled, text_of }
 import ../rules/tour { Tour, differs_in_text_alone }
 import ../rules/warnings { keeps_warnings }
+import ./lists
 import ./marked { Marked }
 import ./noting { noted }
 import ./places { Mention, Places }
 import ./possessives
+import ./setting { Setting }
 import ./spots { Spot, find_spots }
-import ./subjects { Setting, visit_target }
+import ./subjects { visit_target }
 import ./watching { keeps_readings }
 
 type Linker { setting: read Setting, marked: Marked }
@@ -61,7 +63,7 @@ fn with_new_links(setting: Setting, pieces: [Piece]) -> List<Piece> {
   for spot in spots.filter(spot => spot.says.tells_when()) {
     invariant adds_guesses(begun, linker.marked)
 
-    linker.add(spot, linker.setting.timed_meaning(spot) else continue)
+    linker.add(spot, subjects.timed_meaning(linker.setting, spot) else continue)
   }
 
   for spot in spots.filter(spot => not spot.says.tells_when()) {
@@ -171,7 +173,7 @@ fn Linker.untimed_meaning(self, spot: Spot) -> Meaning? {
       linked => linked.meaning.side == side
         and @setting.passage.same_clause(linked.first, spot.first)
     )
-    mention = try @setting.visit_meant(spot, side)
+    mention = try subjects.visit_meant(@setting, spot, side)
 
     // Only another look back can stand in for this one, or it wouldn't be flagged when it's ahead.
     is_followed = @followers(spot.first, mention.day_id)
@@ -198,7 +200,7 @@ fn Linker.untimed_meaning(self, spot: Spot) -> Meaning? {
 // A visit that a verb looks back at too soon, where no other link says so. The sentence's time may
 // have been taken for another visit's, or been linked before this one was listed.
 fn Linker.unflagged_object(self, verb: Spot) -> Mention? {
-  objects = @setting.objects_of(verb.first, verb.end)
+  objects = subjects.objects_of(@setting, verb.first, verb.end)
   first = try objects.first()
   if objects.any(object => object.position is some(at) and at <= @setting.today) { return none }
   if objects.any(object => @has_look_back_at(object)) { none } else { first }
@@ -260,7 +262,7 @@ fn Linker.true_reading(self, spot: Spot, meaning: Meaning) -> Meaning? {
 fn Linker.other_night(self, spot: Spot) -> Meaning? {
   (tour, today) = (@setting.tour, @setting.today)
   nights = List.filled_by(tour.days.size, at => Meaning {
-    about: @setting.day_target(at),
+    about: subjects.day_target(@setting, at),
     side: side_of(today, at),
     says: spot.says,
   })
@@ -269,7 +271,7 @@ fn Linker.other_night(self, spot: Spot) -> Meaning? {
     return nights.first_where(night => @agrees(night))
   }
 
-  side = try @setting.side_of_night(spot)
+  side = try subjects.side_of_night(@setting, spot)
   nights.first_where(night => night.side == side and @agrees(night))
 }
 
@@ -319,7 +321,7 @@ fn Linker.is_bound_by(self, spot: Spot, time: Linked) -> Bool {
 fn Linker.link_listed(edit self, verb: Spot) {
   claim adds_guesses(old @marked, @marked)
 
-  for mention in @setting.listed_after(verb.first) {
+  for mention in lists.seen_after(@setting, verb.first) {
     if not @has_look_back_at(mention) { @link_name(mention) }
   }
 }

@@ -1,24 +1,42 @@
-// Reads a list of sights, such as "the castle, the green hills and Bodnant Garden". A stretch is
-// taken in parts, which end where a clause does or at any other comma.
+// Reads a list of sights, such as "the castle, the green hills and Bodnant Garden". There are two
+// readers, since a mistake costs each something different.
+//
+// `seen_after` finds what "we saw" goes on to name, and each of those gets a link of its own. So
+// it's strict, and gives up at anything that it isn't sure of, such as a town or a remark.
+//
+// `listed_with` finds the other sights that a time answers for. That makes no link, and can only
+// flag the time. So it reads on past towns and remarks, and stops at another time or a new verb.
 import ../rules/names { Name }
 import ../rules/tour { Day }
 import ./passage { Passage }
 import ./places { Mention }
-import ./subjects { Setting }
+import ./setting { Setting }
+import ./subjects
 import ./time_spots
+
+// These can follow a sight in either kind of list. Most other words would be its verb, as in "and
+// the abbey is next".
+const words_after_sight: List<Text> = [
+  "after", "as", "at", "before", "by", "during", "earlier", "from", "in", "on", "too", "where",
+  "which", "with",
+]
+
+// What we saw may go on to a time, as in "we saw the baths and the abbey yesterday" or "last
+// night".
+const words_after_seen_sight = words_after_sight + ["last", "yesterday"]
+
+// A time's list ends at any other time instead, but it allows more, as in "and the garden itself".
+const words_after_timed_sight = words_after_sight + [
+  "about", "above", "across", "afterward", "afterwards", "again", "along", "also", "among", "below",
+  "beside", "beyond", "for", "here", "itself", "later", "near", "of", "outside", "over", "s",
+  "that", "there", "to", "together", "under", "until", "we", "without", "you",
+]
 
 const joining_words: List<Text> = ["and", "then", "also", "finally"]
 
-const determiners: List<Text> = ["the", "a", "an", "some", "its", "their"]
-
-// These can follow a list's item. Most other words would be its verb, as in "and the abbey is
-// next".
-const words_after_item: List<Text> = [
-  "about", "above", "across", "after", "afterward", "afterwards", "again", "along", "also", "among",
-  "as", "at", "before", "below", "beside", "beyond", "by", "during", "earlier", "for", "from",
-  "here", "in", "itself", "later", "near", "of", "on", "outside", "over", "s", "that", "there",
-  "to", "together", "too", "under", "until", "we", "where", "which", "with", "without", "you",
-]
+// These open one more thing to see. They're the determiners but for "our", "your" and "this", which
+// as often open a remark, as in "the castle, our very first stop".
+const words_before_thing: List<Text> = ["the", "a", "an", "some", "its", "their"]
 
 // A part that has one of these is a remark, and not one more thing to see.
 const words_of_remark: List<Text> = [
@@ -31,11 +49,35 @@ const other_days = [
   "days later", "day earlier", "days earlier",
 ]
 
-// `named` is the sights in the stretch of the time that runs from `first` up to `end`.
-data Reader { passage: read Passage, named: List<Mention>, first: Size, end: Size }
+// The later visits in a list that a verb looks back at, which are the garden and the abbey in "we
+// saw the castle, the garden and the abbey". Each is a clause of its own, and the last has "and".
+pub fn seen_after(setting: Setting, verb: Size) -> List<Mention> {
+  passage = setting.passage
+  var listed = List<Mention>(), until_last_and: Size = 0
+  var at = passage.end_of_clause(verb)
+  while at < passage.tokens.size and passage.same_stretch(at, verb) {
+    name = passage.after(at, ["and the", "and", "the"]) else at
+    clause_end = passage.end_of_clause(at)
+    named = setting.mentions.filter(mention => mention.at == name and not mention.is_weak)
+    if named.first()?.end is some(end) {
+      if end < clause_end and not words_after_seen_sight.has(passage.next(end)) { break }
+      if subjects.likeliest(setting, named, name, :back) is some(meant) { listed.push(meant) }
+    } else {
+      // The list may have a few words that name no visit, such as "the green hills".
+      noun = passage.after(at, ["and the", "and a", "the", "a", "an", "some"]) else break
+      if clause_end > noun + 2 { break }
+    }
+
+    if passage.tokens[at].word == "and" { until_last_and = listed.size }
+    at = clause_end
+  }
+
+  listed[..until_last_and]
+}
 
 // The other sights in the same list as `sight`, which the time from `first` up to `end` follows.
-// Where a word could name several, one that `day` visits is meant.
+// Where a word could name several, one that `day` visits is meant. A bare noun only names one
+// straight after its "the", so "the lovely garden" doesn't.
 pub fn listed_with(setting: Setting, first: Size, end: Size, sight: Name, day: Day) -> List<Name> {
   named = setting.mentions.filter(
     mention => setting.passage.same_stretch(mention.at, first)
@@ -57,6 +99,10 @@ pub fn listed_with(setting: Setting, first: Size, end: Size, sight: Name, day: D
 
   []
 }
+
+// Reads the list of the time that runs from `first` up to `end`, whose stretch names the sights in
+// `named`. It takes that in parts, which end where a clause does or at any other comma.
+data Reader { passage: read Passage, named: List<Mention>, first: Size, end: Size }
 
 // Where each sight is named, in the list that begins with this one.
 fn Reader.list_from(self, head: Mention) -> List<Size> {
@@ -135,8 +181,8 @@ fn Reader.has_other_time(self, start: Size, end: Size) -> Bool {
   false
 }
 
-// The sight that a part is about, as in "the lovely garden" or "and the terraces of the garden".
-// After a mere comma, "the equal of Stonehenge" says more of the sight before it.
+// The sight that a part is about, as in "the lovely Bodnant Garden" or "and the terraces of the
+// garden". After a mere comma, "the equal of Stonehenge" says more of the sight before it.
 fn Reader.item_at(self, first: Size, end: Size, has_and: Bool) -> Mention? {
   item = try @named.first_where(mention => first <= mention.at < end)
   if item.at == first { return item }
@@ -159,7 +205,7 @@ fn Reader.is_other_thing(self, first: Size, end: Size) -> Bool {
     return false
   }
 
-  determiners.has(words[0].word)
+  words_before_thing.has(words[0].word)
     or words[0].is_capitalized
     or (words.size <= 3 and not words.any(token => token.is_capitalized))
 }
@@ -167,7 +213,7 @@ fn Reader.is_other_thing(self, first: Size, end: Size) -> Bool {
 fn Reader.starts_statement(self, item: Mention, end: Size) -> Bool {
   if item.end == end or item.end == @first { return false }
   word = @passage.tokens[item.end].word
-  not (words_after_item.has(word) or word.ends_with("ly") or word.ends_with("ing"))
+  not (words_after_timed_sight.has(word) or word.ends_with("ly") or word.ends_with("ing"))
 }
 
 // Whether a list could go on after this sight, whose part runs up to `end`. It doesn't after "the

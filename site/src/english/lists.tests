@@ -89,3 +89,17 @@ test "a sight that's only named beside the list isn't in it" {
 
   expect with_castle(text).is_empty()
 }
+
+test "what we saw ends at a town or a remark, where a time's list reads on" {
+  (between, is_seen) = each(("the green hills", true), ("Llandudno", false), ("far off", false))
+  list = "Conwy Castle, {between}, and Bodnant Garden."
+  seen = seen_after(Setting(five_days(), 3, "We saw {list}"), 0).map(mention => mention.name.text)
+  expect seen.has("Bodnant Garden") == is_seen
+  expect with_castle("[Tomorrow] we see {list}") == ["Bodnant Garden"]
+}
+
+test "a described sight is only in a time's list by its full name" {
+  expect with_castle("[Tomorrow] we see the castle and the lovely garden.").is_empty()
+  expect with_castle("[Tomorrow] we see the castle and the lovely Bodnant Garden.")
+    == ["Bodnant Garden"]
+}

@@ -3,7 +3,8 @@ import ../rules/names { Name }
 import ../rules/prose { Basis }
 import ./places { Mention }
 import ./sentences { sentence_with_whole_names }
-import ./subjects { Setting }
+import ./setting { Setting }
+import ./subjects
 import ./time_spots
 import ./verbs
 import ./word_classes { determiners, prepositions }
@@ -20,7 +21,7 @@ pub fn Context.new(setting: Setting, byte: Size) -> Context {
   at = setting.passage.words_before(byte)
   if at == setting.passage.tokens.size { return Context { setting, at, first: at, end: at } }
   (start, end) = sentence_with_whole_names(setting.passage, at)
-  reaches_back = start > 0 and setting.says_it(at)
+  reaches_back = start > 0 and subjects.says_it(setting, at)
   first = if reaches_back { sentence_with_whole_names(setting.passage, start - 1).0 } else { start }
   Context { setting, at, first, end }
 }

@@ -5,7 +5,7 @@ import ../rules/names { Name }
 import ../rules/prose { Phrase, Piece, is_same_link, spelled }
 import ../rules/tour { Tour }
 import ./lists
-import ./subjects { Setting }
+import ./setting { Setting }
 
 // `setting` has the text of `prose`, in which the lists are read.
 pub fn noted(tour: Tour, today: Size, prose: [Piece], setting: Setting) -> List<Piece> {

@@ -11,8 +11,9 @@ import ./linking { link_tour }
 import ./marked { Marked }
 import ./passage { Passage }
 import ./possessives
+import ./setting { Setting }
 import ./spots { Spot }
-import ./subjects { Setting }
+import ./subjects
 import ./time_spots
 import ./watching
 
@@ -133,7 +134,7 @@ fn dated_meaning(
   kept = link.map(meaning => Meaning { ..meaning, says: spot.says })
     else Meaning { about: :unknown, side: :ahead, says: spot.says }
   today = position else return kept
-  guess = Setting(tour, today, passage.text).timed_meaning(spot) else return kept
+  guess = subjects.timed_meaning(Setting(tour, today, passage.text), spot) else return kept
   if kept.about == :unknown { return guess }
 
   // "Monday" may have been taken for a nearer day than "Monday 17 May". But if it has gone stale,

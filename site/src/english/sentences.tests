@@ -1,7 +1,7 @@
 import ../rules/fixtures { five_days }
 import ../rules/names { Name }
 import ../rules/tour { Day }
-import ./subjects { Setting }
+import ./setting { Setting }
 
 fn words(passage: Passage, bounds: (Size, Size)) -> Text { passage.quote(bounds.0, bounds.1) }
 

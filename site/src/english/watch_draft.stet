@@ -6,7 +6,7 @@ import ../rules/watch { Watch, is_due }
 import ./draft { shared_end, shared_start }
 import ./passage { Passage }
 import ./sentences { sentence_around }
-import ./subjects { Setting }
+import ./setting { Setting }
 import ./watching { are_same_words, carried, read_afresh }
 
 // `text` is what has to stay as it is: the watch's sentence, or just its words if it's dismissed.

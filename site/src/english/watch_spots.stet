@@ -6,7 +6,7 @@ import ./lists
 import ./marked { Marked }
 import ./numbers
 import ./sentences { sentence_around, starts_sentence }
-import ./subjects { Setting }
+import ./setting { Setting }
 
 // The positions are of words, and `sights` is empty for a count.
 pub data WatchSpot { first: Size, end: Size, sights: List<Name> = [], is_answered: Bool = false }

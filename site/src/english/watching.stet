@@ -3,7 +3,7 @@
 import ../rules/tour { Day }
 import ../rules/watch { Standing, Watch, reading_now, visits_any }
 import ./marked { Marked }
-import ./subjects { Setting }
+import ./setting { Setting }
 import ./watch_spots { find_watch_spots }
 
 // The watches that a day would have if all of it were read now. `setting` has the day's text and
