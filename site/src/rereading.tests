@@ -1,16 +1,14 @@
 // Random runs of edits of every kind. After each, the words that are due are compared with a plain
 // model, which keeps a copy of the route from when each was last read and goes by no watch.
 import json
-import ./english/draft { Draft }
 import ./english/linking { link_tour }
 import ./english/plain_text
 import ./english/reopening { read_tour }
-import ./english/watch_draft { WatchDraft }
+import ./reshuffling { keys, retyped, shown }
 import ./rules/fixtures { five_days }
 import ./rules/names { Name }
 import ./rules/placing
 import ./rules/proofread { is_clear, proofread }
-import ./rules/prose { text_of }
 import ./rules/revising
 import ./rules/tour { Day, Tour }
 
@@ -114,10 +112,10 @@ fn Session.change_text(edit self, today: Size, step: Step) {
     }
     :type_in(number) => {
       opening = pick(watched, number).sentence
-      @type_at(today, opening, opening.size, " so")
+      @type_at(opening, opening.size, " so")
       for it in watched.filter(it => it.sentence == opening) { @read(today, it) }
     }
-    :type_before(number) => @type_at(today, pick(watched, number).sentence, 0, "We rest. ")
+    :type_before(number) => @type_at(pick(watched, number).sentence, 0, "We rest. ")
     :still_true(number) => {
       it = pick(watched, number)
       revising.mark_read(
@@ -141,18 +139,10 @@ fn Session.change_text(edit self, today: Size, step: Step) {
 }
 
 // Types a key at a time, this many bytes into a sentence.
-fn Session.type_at(edit self, today: Size, opening: Str, offset: Size, keys: Str) {
-  proof = proofread(@tour)[today]
-  shown = text_of(proof.pieces())
-  at = (shown.bytes.find_bytes(opening) else panic("no sentence is deleted")) + offset
-  var draft = Draft(proof.pieces()), watches = WatchDraft(shown, proof.watches())
-  for count in 1..=keys.size {
-    draft.retype("{shown[..at]}{keys[..count]}{shown[at..]}")
-    watches.retype(draft.text)
-  }
-
-  prose = draft.pieces(@tour, today)
-  @tour.update(Day { ..@tour.days[today], prose, watches: watches.watches(@tour, today, prose) })
+fn Session.type_at(edit self, opening: Str, offset: Size, words: Str) {
+  before = shown(@tour, writer)
+  at = (before.bytes.find_bytes(opening) else panic("no sentence is deleted")) + offset
+  @tour = retyped(@tour, writer, keys(before, at, words))
 }
 
 test "words are due just when what they watch differs from when they were last read" (

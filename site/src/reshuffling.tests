@@ -1,10 +1,11 @@
 // Steps that the tests of whole sentences share. They're written on a day of the test tour, whose
 // id is its number.
-import ./english/draft { Draft }
 import ./english/linking { link_tour }
+import ./english/typing { Typing }
 import ./rules/fixtures { five_days }
 import ./rules/meaning { Meaning }
 import ./rules/proofread { Proof, proofread }
+import ./rules/prose { text_of }
 import ./rules/tour { Tour }
 
 // Each is a day and where it goes, which may be off the route.
@@ -18,12 +19,16 @@ pub fn written(day: Size, text: Str, take tour: Tour = five_days()) -> Tour {
 
 // Turns a day's text into each of the edits, as typing in place does.
 pub fn retyped(take tour: Tour, day: Size, edits: [Text]) -> Tour {
-  today = position(tour, day)
-  var draft = Draft(proofread(tour)[today].pieces())
-  for text in edits { draft.retype(text) }
-  tour.set_prose(today, draft.pieces(tour, today))
+  var typing = Typing(proof_of(tour, day))
+  for text in edits { typing.retype(text) }
+  tour.update(typing.day(tour, position(tour, day)))
   link_tour(edit tour)
   tour
+}
+
+// The edits that put words in at a byte of the text, a key at a time.
+pub fn keys(text: Str, at: Size, words: Str) -> List<Text> {
+  List.filled_by(words.size, count => "{text[..at]}{words.first_bytes(count + 1)}{text[at..]}")
 }
 
 // The day that's written on is never set aside.
@@ -44,6 +49,8 @@ pub fn position(tour: Tour, day: Size) -> Size {
 }
 
 pub fn proof_of(tour: Tour, day: Size) -> Proof { proofread(tour)[position(tour, day)] }
+
+pub fn shown(tour: Tour, day: Size) -> Text { text_of(proof_of(tour, day).pieces()) }
 
 pub fn meanings(tour: Tour, day: Size) -> List<Meaning> {
   proof_of(tour, day)

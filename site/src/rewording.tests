@@ -2,7 +2,7 @@
 // on either side of the castle's day, and reworded after any reshuffle.
 import ./english/linking { link_tour }
 import ./reshuffling {
-  Moves, marked_up, meanings, position, proof_of, reshuffled, retyped, written,
+  Moves, marked_up, meanings, position, proof_of, reshuffled, retyped, shown, written,
 }
 import ./rules/fixtures { five_days }
 import ./rules/meaning { Meaning, Target }
@@ -39,8 +39,6 @@ fn changed(take tour: Tour, day: Size, moves: [(u8, u8)], is_unlisted: Bool) -> 
   link_tour(edit tour)
   reshuffled(tour, day, moves)
 }
-
-fn shown(tour: Tour, day: Size) -> Text { text_of(proof_of(tour, day).pieces()) }
 
 // Deletes the words and then types others, a key at a time.
 fn reworded(tour: Tour, day: Size, words: Str, typed: Str) -> Tour {

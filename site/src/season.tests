@@ -2,15 +2,14 @@
 // read are checked against the route, without going by any link or by the judge.
 import json
 import time
-import ./english/draft { Draft }
 import ./english/linking { link_tour }
 import ./english/reopening { read_tour }
+import ./reshuffling { retyped, shown }
 import ./rules/calendar { Weekday }
 import ./rules/fixtures { five_days }
 import ./rules/names { Name }
 import ./rules/placing
 import ./rules/proofread { proofread }
-import ./rules/prose { text_of }
 import ./rules/retargeting
 import ./rules/revising
 import ./rules/tour { Day, Tour }
@@ -59,7 +58,7 @@ fn take_step(edit tour: Tour, step: Step) {
       tour.departs = tour.departs.plus_days(Int(days) % 9 - 4) else panic("that's within the year")
     :add_day => _ = placing.add_blank_day(edit tour)
     :accept => revising.accept_rewrites(edit tour, none)
-    :type_around(text) => retype(edit tour, pick(retypings, text))
+    :type_around(text) => type_around(edit tour, pick(retypings, text))
     :relink(choice) => relink(edit tour, choice)
     :reopen => {
       opened = read_tour(json.encode(tour)) else panic("it was saved just now")
@@ -73,12 +72,10 @@ fn take_step(edit tour: Tour, step: Step) {
 
 fn today_in(tour: Tour) -> Size { tour.position_of(writer) else panic("it's never set aside") }
 
-fn retype(edit tour: Tour, retyping: Str) {
-  today = today_in(tour)
-  var draft = Draft(proofread(tour)[today].pieces())
-  clause = Text(draft.text.strip_suffix(".") else draft.text)
-  draft.retype(retyping.replace("TEXT", draft.text).replace("CLAUSE", clause))
-  tour.set_prose(today, draft.pieces(tour, today))
+fn type_around(edit tour: Tour, retyping: Str) {
+  text = shown(tour, writer)
+  clause = text.strip_suffix(".") else text
+  tour = retyped(tour, writer, [retyping.replace("TEXT", text).replace("CLAUSE", clause)])
 }
 
 // Only a flagged phrase is relinked, as it would be by a writer who wants to be rid of the flag.
@@ -160,7 +157,7 @@ test "whatever is done to the tour, a look back with no flag gives the castle's 
     take_step(edit tour, step)
     if is_flagged(tour) { continue }
     expect has_seen_castle(tour)
-    text = text_of(proofread(tour)[today_in(tour)].pieces())
+    text = shown(tour, writer)
     seen_on = castle_day(tour) else panic("it's been seen")
     expect true_words(tour, form, seen_on).any(words => text.lower_ascii().contains(words))
   }
@@ -210,12 +207,12 @@ test "words stay as typed and flagged until they've been true, and are then kept
     take_step(edit tour, step)
     truth = true_filling(tour, form)
     if truth == typed { has_been_true = true }
-    shown = text_of(proofread(tour)[today_in(tour)].pieces())
+    text = shown(tour, writer)
     expect is_flagged(tour) == (not has_been_true or truth is none)
     if not has_been_true {
-      expect shown.contains(statements[form].replace("_", typed))
+      expect text.contains(statements[form].replace("_", typed))
     } else if truth is some(words) {
-      expect shown.contains(statements[form].replace("_", words))
+      expect text.contains(statements[form].replace("_", words))
     }
   }
 }

@@ -1,9 +1,9 @@
 // Sights are moved from day to day, dropped and listed again, around a sentence that lists some of
 // them. What's expected comes from the route alone, and not from any link.
 import json
-import ./english/draft { Draft }
 import ./english/linking { link_tour }
 import ./english/reopening { read_tour }
+import ./reshuffling { retyped, shown }
 import ./rules/fixtures { five_days }
 import ./rules/names { Name }
 import ./rules/proofread { proofread }
@@ -55,17 +55,12 @@ fn give(edit tour: Tour, sight: Sight, id: Int?) {
 fn today_in(tour: Tour, id: Int) -> Size { tour.position_of(id) else panic("no day is set aside") }
 
 fn take_step(edit tour: Tour, writer: Int, step: Step) {
-  today = today_in(tour, writer)
   match step {
     :give(sight, day) => give(edit tour, sight, Int(day) % 2 + 3)
     :drop(sight) => give(edit tour, sight, none)
     :move(day, position) => tour.move(Int(day) % 5 + 1, :route, Int(position) % 5)
     :accept => revising.accept_rewrites(edit tour, none)
-    :type_around => {
-      var draft = Draft(proofread(tour)[today].pieces())
-      draft.retype("We rest. {draft.text}")
-      tour.set_prose(today, draft.pieces(tour, today))
-    }
+    :type_around => tour = retyped(tour, writer, ["We rest. {shown(tour, writer)}"])
     :reopen => tour = read_tour(json.encode(tour)) else panic("it was saved just now")
   }
 

@@ -13,7 +13,7 @@ import ./watching { are_same_words, carried, read_afresh }
 // The watch's end is counted from `start`, which is none once that text has been typed over.
 data Anchor { watch: Watch, text: Text, start: Size? }
 
-pub type WatchDraft { text: Text, anchors: List<Anchor> }
+pub type WatchDraft { pub readonly text: Text, anchors: List<Anchor> }
 
 pub fn WatchDraft.new(text: Str, watches: [Watch]) -> WatchDraft {
   passage = Passage(text)

@@ -32,7 +32,7 @@ pub fn close() {
 
 // Words are never rewritten under the caret. The margin shows what they'll become.
 fn spans_to_edit(proof: Proof) -> List<Span> {
-  if session.typing?.0 != proof.day.id { return proof.spans }
+  if session.typing?.day_id != proof.day.id { return proof.spans }
   List.filled_by(proof.spans.size, at => Span { ..proof.spans[at], piece: proof.day.prose[at] })
 }
 

@@ -1,13 +1,11 @@
 // The tour that's open, which is saved in the browser after every change.
 import storage
 import extra/undo
-import ../english/draft { Draft }
 import ../english/linking { link_tour }
 import ../english/reopening { read_tour }
-import ../english/watch_draft { WatchDraft }
+import ../english/typing { Typing }
 import ../rules/placing
 import ../rules/proofread { proofread }
-import ../rules/prose { text_of }
 import ../rules/tour { Day, Tour }
 import ../sample { sample_tour }
 
@@ -19,8 +17,8 @@ var history = undo.History<Tour>.new(max_steps: 200)
 // The field that was last typed in. More typing there joins the same step of the history.
 var typed_in: Text? = none
 
-// The day whose prose is being typed. Any other change ends this, since the drafts would be stale.
-pub var typing: (Int, Draft, WatchDraft)? = none
+// The day whose prose is being typed. Any other change ends this, since it would be stale.
+pub var typing: Typing? = none
 
 pub live tour = @store.value
 pub live proofs = proofread(@tour)
@@ -83,17 +81,14 @@ fn forget_history() {
 
 pub fn type_prose(id: Int, text: Str) {
   position = @tour.position_of(id) else return
-  var (draft, watching) = if @typing is some((day_id, begun, watched)) and day_id == id {
-    (copy begun, copy watched)
+  var typed = if @typing is some(begun) and begun.day_id == id {
+    copy begun
   } else {
-    shown = @proofs[position].pieces()
-    (Draft(shown), WatchDraft(text_of(shown), @proofs[position].watches()))
+    Typing(@proofs[position])
   }
 
-  draft.retype(text)
-  watching.retype(text)
-  prose = draft.pieces(@tour, position)
-  watches = watching.watches(@tour, position, prose)
-  change_day(id, day => day = Day { ..day, prose, watches }, field: "prose {id}")
-  @typing = (id, draft, watching)
+  typed.retype(text)
+  day = typed.day(@tour, position)
+  change(it => it.update(day), field: "prose {id}")
+  @typing = typed
 }
