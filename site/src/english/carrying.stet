@@ -1,5 +1,10 @@
-// What becomes of a link when the words around it are edited. It's kept, flag and all, unless the
-// edits have changed how its phrase reads, or have taken out the sight that it follows.
+// What becomes of a link when the words around it are edited. It's kept, flag and all, while its
+// phrase reads the same and its sight stays in the sentence. Otherwise the words are linked afresh,
+// with three exceptions for a sight that's typed out, as in README.md's "Rewording in place":
+//
+//   a look back whose sight has only been renamed      kept_guess
+//   a weekday that the writer held or set free         still_held_or_freed
+//   a link that the writer picked                      kept_pick
 import ../rules/meaning { Meaning, Target }
 import ../rules/prose { Phrase, Piece, spelling }
 import ../rules/tour { Tour }
@@ -52,28 +57,71 @@ pub fn carried(moved: Moved, before: Version, after: Version) -> Piece? {
     result is some(:phrase(kept)) and kept.meaning == link.meaning
   }
 
-  reads_on = still_reads(moved, before, after)
-  :phrase(link) = moved.piece else return if reads_on { moved.piece } else { none }
-  if link.basis == :picked {
-    return if reads_on {
-      moved.piece
-    } else {
-      :phrase(try still_picked(moved, link, before, after))
+  :phrase(link) = moved.piece else {
+    return if still_reads(moved, before, after) { moved.piece } else { none }
+  }
+
+  kept = if link.basis == :picked {
+    kept_pick(moved, link, before, after)
+  } else {
+    kept_guess(moved, link, before, after)
+  }
+
+  :phrase(try kept)
+}
+
+fn kept_guess(moved: Moved, link: Phrase, before: Version, after: Version) -> Phrase? {
+  match fate(moved, link.meaning.about, before, after) {
+    :stays => if still_reads(moved, before, after) { link } else { none }
+    :renamed(name) if link.meaning.side == :back => Phrase { ..link, basis: :renamed(name) }
+    :renamed(_) | :taken_out => still_held_or_freed(moved, link, before, after)
+  }
+}
+
+// A weekday that was held or set free stays so, though it follows whatever is guessed for it now.
+fn still_held_or_freed(moved: Moved, link: Phrase, before: Version, after: Version) -> Phrase? {
+  [fresh] = moved.later(after) else return none
+  if not is_overruled(moved.earlier(before), moved.piece) { return none }
+  if not still_reads(moved, before, after) { return none }
+  meaning = Meaning { ..fresh.meaning, says: link.meaning.says }
+  Phrase { ..link, meaning, basis: :guessed, has_been_true: false }
+}
+
+// A link that the writer picked outlasts its sentence's sight, unless it looked ahead and its words
+// now look back.
+fn kept_pick(moved: Moved, link: Phrase, before: Version, after: Version) -> Phrase? {
+  claim if result is some(kept) {
+    kept == Phrase {
+      ..link,
+      grammar: kept.grammar,
+      meaning: Meaning { ..link.meaning, says: kept.meaning.says },
     }
   }
 
-  match fate(moved, link.meaning.about, before, after) {
-    :stays => if reads_on { moved.piece } else { none }
-    :renamed(name) if link.meaning.side == :back =>
-      :phrase(Phrase { ..link, basis: :renamed(name) })
-    else => {
-      // A weekday that was held or set free stays so, whatever it follows now.
-      [fresh] = moved.later(after) else return none
-      if not reads_on or not is_overruled(moved.earlier(before), moved.piece) { return none }
-      meaning = Meaning { ..fresh.meaning, says: link.meaning.says }
-      :phrase(Phrase { ..link, meaning, basis: :guessed, has_been_true: false })
-    }
+  if still_reads(moved, before, after) { return link }
+  (earlier, later) = (moved.earlier(before), moved.later(after))
+  sights = [link.meaning.about] + earlier.map(guess => guess.meaning.about)
+  if sights.all(about => fate(moved, about, before, after) == :stays) { return none }
+
+  // "In two days" and "we saw" are only ever guessed beside a sight.
+  needs_sight = link.meaning.says is :days_away(_) | :some_time
+  if later.is_empty() and needs_sight and not moved.splits_word(after) { return link }
+
+  [fresh] = later else return none
+  if link.meaning.side != :back and moved.looks_back(fresh, after) { return none }
+  suited_to_new_sentence(link, earlier, fresh)
+}
+
+// `earlier` and `fresh` are what's guessed for a link's words before and after the edits. In
+// "tomorrow is free", the same word can no longer become a count of days.
+fn suited_to_new_sentence(link: Phrase, earlier: [Phrase], fresh: Phrase) -> Phrase? {
+  (says, grammar) = (fresh.meaning.says, fresh.grammar)
+  if earlier is [guess] and guess.text() == fresh.text() and guess.meaning.says == says {
+    return link
   }
+
+  if fresh.text() != unwrapped(link.text()) { return none }
+  Phrase { ..link, grammar, meaning: Meaning { ..link.meaning, says } }
 }
 
 fn fate(moved: Moved, about: Target, before: Version, after: Version) -> Fate {
@@ -84,41 +132,6 @@ fn fate(moved: Moved, about: Target, before: Version, after: Version) -> Fate {
     Context(before.setting, moved.mark.start),
     Context(after.setting, moved.start),
   )
-}
-
-// A link that the writer picked outlasts its sentence's sight, unless it looked ahead and its
-// words now look back.
-fn still_picked(moved: Moved, link: Phrase, before: Version, after: Version) -> Phrase? {
-  claim if result is some(kept) {
-    kept == Phrase {
-      ..link,
-      grammar: kept.grammar,
-      meaning: Meaning { ..link.meaning, says: kept.meaning.says },
-    }
-  }
-
-  earlier = moved.earlier(before)
-  sights = [link.meaning.about] + earlier.map(guess => guess.meaning.about)
-  if sights.all(about => fate(moved, about, before, after) == :stays) { return none }
-  match moved.later(after) {
-    // "In two days" and "we saw" are only ever guessed beside a sight.
-    [] if link.meaning.says is :days_away(_) | :some_time and not moved.splits_word(after) => link
-    [fresh] => {
-      passage = after.setting.passage
-      (first, end) = (passage.words_before(moved.start), passage.words_before(moved.end()))
-      (says, grammar) = (fresh.meaning.says, fresh.grammar)
-      side = subjects.side_meant(after.setting, Spot(first, end, says))
-      if side == :back and link.meaning.side != :back { return none }
-      if earlier is [guess] and guess.text() == fresh.text() and guess.meaning.says == says {
-        return link
-      }
-
-      // In "tomorrow is free", the same word can no longer become a count of days.
-      if fresh.text() != unwrapped(link.text()) { return none }
-      Phrase { ..link, grammar, meaning: Meaning { ..link.meaning, says } }
-    }
-    else => none
-  }
 }
 
 // Whether a mark's words are guessed to mean the same now as they were in their old place. Where
@@ -138,6 +151,13 @@ fn still_reads(moved: Moved, before: Version, after: Version) -> Bool {
 }
 
 fn Moved.end(self) -> Size { @start + @piece.text().size }
+
+// Whether its words look back in their new place, where `fresh` is guessed for them.
+fn Moved.looks_back(self, fresh: Phrase, after: Version) -> Bool {
+  passage = after.setting.passage
+  (first, end) = (passage.words_before(@start), passage.words_before(@end()))
+  subjects.side_meant(after.setting, Spot(first, end, fresh.meaning.says)) == :back
+}
 
 fn Moved.splits_word(self, after: Version) -> Bool {
   end = @end()

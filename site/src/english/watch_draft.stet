@@ -7,7 +7,7 @@ import ./draft { shared_end, shared_start }
 import ./passage { Passage }
 import ./sentences { sentence_around }
 import ./setting { Setting }
-import ./watching { are_same_words, carried, read_afresh }
+import ./watching { are_same_words, read_afresh, with_reading_of }
 
 // `text` is what has to stay as it is: the watch's sentence, or just its words if it's dismissed.
 // The watch's end is counted from `start`, which is none once that text has been typed over.
@@ -72,7 +72,7 @@ pub fn WatchDraft.watches(self, tour: Tour, today: Size, prose: [Piece]) -> List
     // When one of two like sentences is deleted, both may fit the one that's left.
     @anchors
         .filter(anchor => anchor.holds(setting.passage, found))
-        .map(anchor => carried(anchor.watch, found))
+        .map(anchor => with_reading_of(found, anchor.watch))
         .max_by(watch => is_due(tour.days, today, watch))
       else found
   })

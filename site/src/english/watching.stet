@@ -36,7 +36,7 @@ pub fn renewed(setting: Setting, position: Size?, day: Day) -> List<Watch> {
   if not day.is_watched { return fresh }
   fresh.map(
     found => if day.watches.first_where(known => are_same_words(known, found)) is some(known) {
-      carried(known, found)
+      with_reading_of(found, known)
     } else if found.sights.is_empty() {
       found
     } else {
@@ -55,7 +55,7 @@ pub fn are_same_words(known: Watch, found: Watch) -> Bool {
     and (found.sights.is_empty() or known.words == found.words)
 }
 
-pub fn carried(known: Watch, found: Watch) -> Watch {
+pub fn with_reading_of(found: Watch, known: Watch) -> Watch {
   Watch { ..found, last_read: known.last_read, is_dismissed: known.is_dismissed }
 }
 
