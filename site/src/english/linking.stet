@@ -3,7 +3,7 @@
 import ../rules/judge { judge, locate, phrase_holds }
 import ../rules/meaning { Meaning, Saying, Target, side_of }
 import ../rules/prose { Phrase, Piece, is_marked, is_same_link, keeps_links, spelled, text_of }
-import ../rules/tour { Tour, differs_in_text_alone }
+import ../rules/tour { Tour, differs_in_prose_or_watches_alone }
 import ../rules/warnings { keeps_warnings }
 import ./lists
 import ./marked { Marked }
@@ -98,7 +98,7 @@ pub fn guessed(tour: Tour, today: Size, text: Str, places: read Places? = none) 
 
 // Links each day on the route, and watches what's left.
 pub fn link_tour(edit tour: Tour) {
-  claim differs_in_text_alone(tour, old tour)
+  claim differs_in_prose_or_watches_alone(tour, old tour)
   claim every today, day in (old tour).days {
     spelled(tour.days[today].prose) == spelled(day.prose)
       and keeps_links(day.prose, tour.days[today].prose)

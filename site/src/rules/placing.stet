@@ -1,11 +1,12 @@
-// Chooses where on the route a new day or a spare one goes.
+// Chooses where on the route a new day or a spare one goes, and ties to a day the phrases that had
+// none.
 import ./judge { judge }
 import ./meaning { Meaning }
 import ./proofread { proofread }
 import ./prose { Phrase, Piece }
 import ./retargeting
 import ./tour { Day, Tour, differs_in_prose_alone }
-import ./warnings { keeps_warnings, prose_alone_keeps_warnings }
+import ./warnings { keeps_warnings, replacing_prose_keeps_warnings }
 
 // The position that leaves the fewest flags, and among those the fewest rewrites.
 pub fn best_position(tour: Tour, id: Int) -> Size {
@@ -56,46 +57,50 @@ pub fn add_blank_day(edit tour: Tour) -> Int {
     tour.add(size, blank)
   }
 
-  tie_loose_ends(edit tour, id)
+  // Days are usually written in order, so "tomorrow" is often typed before there is one.
+  tie_loose_phrases(edit tour, :new_day(id))
   id
-}
-
-// Days are usually written in order, so "tomorrow" is often typed before there is one.
-fn tie_loose_ends(edit tour: Tour, new_id: Int) {
-  claim only_ties(old tour, tour) and keeps_warnings(old tour, tour)
-
-  for today in 0..tour.days.size {
-    var prose = copy tour.days[today].prose
-    for edit piece in prose {
-      if edit piece is :phrase(phrase) and phrase.meaning.about is :unknown {
-        tied = Meaning { ..phrase.meaning, about: :day(new_id) }
-        if judge(tour, today, tied) is :agrees { phrase.meaning = tied }
-      }
-    }
-
-    tour.set_prose(today, prose)
-  }
-
-  proof prose_alone_keeps_warnings(old tour, tour)
 }
 
 // A date may be typed before the departure is set. It follows the first day that comes to have it.
 pub fn tie_stray_dates(edit tour: Tour) {
   claim only_ties(old tour, tour) and keeps_warnings(old tour, tour)
 
+  tie_loose_phrases(edit tour, :day_with_its_date)
+}
+
+// What a phrase that's about nothing may be tied to.
+type Tie = new_day(id: Int) | day_with_its_date
+
+fn tie_loose_phrases(edit tour: Tour, tie: Tie) {
+  claim only_ties(old tour, tour) and keeps_warnings(old tour, tour)
+
   for today in 0..tour.days.size {
     var prose = copy tour.days[today].prose
     for edit piece in prose {
-      if edit piece is :phrase(phrase) and phrase.meaning.is_stray_date() {
-        choice = retargeting.choices(tour, today, phrase.meaning).first() else continue
-        phrase.meaning = choice.meaning
+      if edit piece is :phrase(phrase) and phrase.meaning.about is :unknown {
+        phrase.meaning = tied_meaning(tour, today, phrase.meaning, tie) else continue
       }
     }
 
     tour.set_prose(today, prose)
   }
 
-  proof prose_alone_keeps_warnings(old tour, tour)
+  proof replacing_prose_keeps_warnings(old tour, tour)
+}
+
+// It's none if the phrase wouldn't be true once it was tied.
+fn tied_meaning(tour: Tour, today: Size, loose: Meaning, tie: Tie) -> Meaning? {
+  match tie {
+    :new_day(id) => {
+      tied = Meaning { ..loose, about: :day(id) }
+      if judge(tour, today, tied) is :agrees { tied } else { none }
+    }
+    :day_with_its_date => {
+      if not loose.is_stray_date() { return none }
+      retargeting.choices(tour, today, loose).first()?.meaning
+    }
+  }
 }
 
 // Whether the only change is that phrases which were about nothing may now be about something.

@@ -7,13 +7,13 @@ import ./names { Name }
 import ./proofread { proofread }
 import ./prose { Phrase, Piece, spelled, spelling, text_of }
 import ./retargeting { Choice, choices }
-import ./tour { Day, Tour, differs_in_prose_alone, differs_in_text_alone }
-import ./warnings { can_replace, is_to_come, keeps_warnings, prose_alone_keeps_warnings }
+import ./tour { Day, Tour, differs_in_prose_alone, differs_in_prose_or_watches_alone }
+import ./warnings { can_replace, is_to_come, keeps_warnings, replacing_prose_keeps_warnings }
 import ./watch { Watch, needs_rereading, only_moves, reading_now }
 
 // Makes the rewritten words the writer's own, on one day or on all of them.
 pub fn accept_rewrites(edit tour: Tour, id: Int?) {
-  claim differs_in_text_alone(tour, old tour) and keeps_warnings(old tour, tour)
+  claim differs_in_prose_or_watches_alone(tour, old tour) and keeps_warnings(old tour, tour)
   claim reads_nothing(old tour, tour)
 
   // What's saved is just what was shown, and no other day is touched.
@@ -32,13 +32,13 @@ pub fn accept_rewrites(edit tour: Tour, id: Int?) {
     if id is none or id == proof.day.id { tour.rewrite_prose(today, proof.pieces()) }
   }
 
-  proof prose_alone_keeps_warnings(old tour, tour)
+  proof replacing_prose_keeps_warnings(old tour, tour)
 }
 
 // Puts in the words that are offered for the phrase at `at`, which has never been true.
 pub fn accept_offer(edit tour: Tour, today: Size, at: Size) {
   require today < tour.days.size and at < tour.days[today].prose.size
-  claim differs_in_text_alone(tour, old tour) and keeps_warnings(old tour, tour)
+  claim differs_in_prose_or_watches_alone(tour, old tour) and keeps_warnings(old tour, tour)
   claim reads_nothing(old tour, tour)
 
   // What's saved is just what was offered, and no other words are touched.
@@ -94,7 +94,7 @@ fn replace_watch(edit tour: Tour, today: Size, before: Watch, after: Watch) {
 
 // Whether one watch is no longer due, and no other has changed, nor any prose.
 spec fn settles_one_watch(before: Tour, after: Tour, today: Size, watch: Watch) -> Bool {
-  differs_in_text_alone(after, before) and every position, day in before.days {
+  differs_in_prose_or_watches_alone(after, before) and every position, day in before.days {
     spec watches = after.days[position].watches
     after.days[position].prose == day.prose
       and watches.size == day.watches.size
@@ -126,7 +126,7 @@ fn follow_new_sights(edit tour: Tour, sights: [Name]) {
   }
 
   for today in 0..tour.days.size { tour.set_prose(today, following(tour, today, sights)) }
-  proof prose_alone_keeps_warnings(old tour, tour)
+  proof replacing_prose_keeps_warnings(old tour, tour)
 }
 
 fn following(tour: Tour, today: Size, sights: [Name]) -> List<Piece> {
@@ -223,7 +223,7 @@ pub fn link_again(edit tour: Tour, today: Size, at: Size) {
   :unlinked(text) = copy prose[at] else return
   prose[at] = :words(text)
   tour.set_prose(today, link_day(tour, today, prose))
-  proof prose_alone_keeps_warnings(old tour, tour)
+  proof replacing_prose_keeps_warnings(old tour, tour)
 }
 
 fn replace_piece(edit tour: Tour, today: Size, at: Size, take piece: Piece) {

@@ -89,7 +89,7 @@ pub spec fn differs_in_prose_alone(tour: Tour, other: Tour) -> Bool {
 }
 
 // The same, but that those days' watches may differ too.
-pub spec fn differs_in_text_alone(tour: Tour, other: Tour) -> Bool {
+pub spec fn differs_in_prose_or_watches_alone(tour: Tour, other: Tour) -> Bool {
   has_same_cover(tour, other)
     and tour.spare == other.spare
     and tour.days.size == other.days.size

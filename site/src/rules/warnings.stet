@@ -3,7 +3,7 @@
 // run, and don't go by the judge.
 import ./meaning { Target }
 import ./prose { Piece, is_marked }
-import ./tour { Day, Tour, differs_in_text_alone }
+import ./tour { Day, Tour, differs_in_prose_or_watches_alone }
 
 // A sight may be visited twice. Then it's the visit that the phrase was written about that counts.
 pub spec fn is_to_come(days: [Day], today: Size, target: Target) -> Bool {
@@ -50,8 +50,9 @@ pub spec fn can_replace(tour: Tour, today: Size, prose: [Piece]) -> Bool {
   }
 }
 
-pub proof fn prose_alone_keeps_warnings(before: Tour, after: Tour) {
-  require differs_in_text_alone(after, before)
+// Watches have no warnings, so they may change too.
+pub proof fn replacing_prose_keeps_warnings(before: Tour, after: Tour) {
+  require differs_in_prose_or_watches_alone(after, before)
   require every today, day in after.days { can_replace(before, today, day.prose) }
   claim keeps_warnings(before, after)
 }
