@@ -1,9 +1,10 @@
 // A sentence gets the same flags and new words wherever its lines happen to break.
 import ./english/linking { link_tour }
 import ./reshuffling { Moves, marked_up, position, proof_of, reshuffled, retyped, written }
+import ./rules/accepting
 import ./rules/meaning { Meaning }
 import ./rules/prose { Piece, text_of }
-import ./rules/revising
+import ./rules/relinking
 
 // Between them, these have every kind of phrase, and every kind of punctuation that a check reads.
 const sentences: List<Text> = [
@@ -69,10 +70,10 @@ test "breaking a day's lines elsewhere changes none of its links" (
 ) {
   (text, id) = (sentences[each(0..sentences.size)], Int(day) % 5 + 1)
   var tour = reshuffled(written(id, wrapped(text, breaks.0)), id, moves)
-  revising.accept_rewrites(edit tour, none)
+  accepting.accept_rewrites(edit tour, none)
   if is_unlinked
       and proof_of(tour, id).pieces().find_where(piece => piece is :phrase(_)) is some(at) {
-    revising.unlink(edit tour, position(tour, id), at)
+    relinking.unlink(edit tour, position(tour, id), at)
     link_tour(edit tour)
   }
 

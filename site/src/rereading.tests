@@ -5,11 +5,13 @@ import ./english/linking { link_tour }
 import ./english/plain_text
 import ./english/reopening { read_tour }
 import ./reshuffling { keys, retyped, shown }
+import ./rules/accepting
 import ./rules/fixtures { five_days }
+import ./rules/listing
 import ./rules/names { Name }
 import ./rules/placing
 import ./rules/proofread { is_clear, proofread }
-import ./rules/revising
+import ./rules/rereading
 import ./rules/tour { Day, Tour }
 
 type Step =
@@ -90,7 +92,7 @@ fn Session.change_route(edit self, step: Step) {
       day = copy (@tour.day(Int(id) % 5 + 1) else panic("it's never deleted"))
       it = pick(watched[2..], number)
       sight = Name(it.words)
-      revising.set_visits(
+      listing.set_visits(
         edit @tour,
         day.id,
         if day.has_visit(sight) { [] } else { day.visits + [sight] },
@@ -98,7 +100,7 @@ fn Session.change_route(edit self, step: Step) {
       if day.id == writer and not @ever_listed.has(it.words) { @last_read[it.words] = "today's" }
       _ = @ever_listed.add(it.words)
     }
-    :accept => revising.accept_rewrites(edit @tour, none)
+    :accept => accepting.accept_rewrites(edit @tour, none)
     :reopen => @tour = read_tour(json.encode(@tour)) else panic("it was saved just now")
     else => {}
   }
@@ -108,7 +110,7 @@ fn Session.change_text(edit self, today: Size, step: Step) {
   proof = proofread(@tour)[today]
   match step {
     :take_offer => if proof.spans.find_where(span => span.status is :flagged(_)) is some(at) {
-      revising.accept_offer(edit @tour, today, at)
+      accepting.accept_offer(edit @tour, today, at)
     }
     :type_in(number) => {
       opening = pick(watched, number).sentence
@@ -118,7 +120,7 @@ fn Session.change_text(edit self, today: Size, step: Step) {
     :type_before(number) => @type_at(pick(watched, number).sentence, 0, "We rest. ")
     :still_true(number) => {
       it = pick(watched, number)
-      revising.mark_read(
+      rereading.mark_read(
         edit @tour,
         today,
         proof.due.first_where(due => due.words == it.words) else return,
@@ -127,7 +129,7 @@ fn Session.change_text(edit self, today: Size, step: Step) {
     }
     :dismiss(number) => {
       it = pick(watched, number)
-      revising.dismiss(
+      rereading.dismiss(
         edit @tour,
         today,
         proof.due.first_where(due => due.words == it.words) else return,

@@ -5,11 +5,12 @@ import ./reshuffling {
   Moves, marked_up, meanings, position, proof_of, reshuffled, retyped, shown, written,
 }
 import ./rules/fixtures { five_days }
+import ./rules/listing
 import ./rules/meaning { Meaning, Target }
 import ./rules/names { Name }
 import ./rules/prose { Piece, text_of }
+import ./rules/relinking
 import ./rules/retargeting { Choice, choices }
-import ./rules/revising
 import ./rules/tour { Tour }
 
 // Each has its day, its words about the castle, and a sentence with a gap for them.
@@ -35,7 +36,7 @@ const rewordings: List<Text> = [
 
 // The castle may also have been taken off its day.
 fn changed(take tour: Tour, day: Size, moves: [(u8, u8)], is_unlisted: Bool) -> Tour {
-  if is_unlisted { revising.set_visits(edit tour, 3, [Name("Bodnant Garden")]) }
+  if is_unlisted { listing.set_visits(edit tour, 3, [Name("Bodnant Garden")]) }
   link_tour(edit tour)
   reshuffled(tour, day, moves)
 }
@@ -75,7 +76,7 @@ test "a link that was picked stays, whatever takes its sight's place" (moves: Mo
   at = proof_of(tour, day).pieces().find_where(piece => piece is :phrase(_))
     else panic("it has one")
   offered = choices(tour, position(tour, day), time_of(tour, day))
-  revising.relink(edit tour, position(tour, day), at, offered[Int(choice) % offered.size])
+  relinking.relink(edit tour, position(tour, day), at, offered[Int(choice) % offered.size])
   tour = changed(tour, day, moves, false)
   typed = if day == 2 {
     each("we rest", "we see the cathedral")
@@ -88,7 +89,7 @@ test "a link that was picked stays, whatever takes its sight's place" (moves: Mo
 
 test "a look ahead that was picked is flagged once it's reworded to look back" {
   var tour = written(2, "On Wednesday we see the castle.")
-  revising.relink(edit tour, 1, 1, Choice { position: 2, meaning: time_of(tour, 2) })
+  relinking.relink(edit tour, 1, 1, Choice { position: 2, meaning: time_of(tour, 2) })
   expect marked_up(reworded(tour, 2, "see the castle", "are free"), 2)
     == "On Wednesday we are free."
   expect marked_up(reworded(tour, 2, "see the castle", "rested"), 2) == "On [Wednesday!] we rested."
@@ -96,10 +97,10 @@ test "a look ahead that was picked is flagged once it's reworded to look back" {
 
 test "a link that was picked takes new words that suit its new sentence" {
   var tour = written(2, "Tomorrow we see the castle.")
-  revising.relink(edit tour, 1, 0, Choice { position: 2, meaning: time_of(tour, 2) })
+  relinking.relink(edit tour, 1, 0, Choice { position: 2, meaning: time_of(tour, 2) })
   tour = reworded(tour, 2, "we see the castle", "brings a surprise")
-  revising.set_visits(edit tour, 3, [])
-  revising.set_visits(edit tour, 5, [Name("Conwy Castle")])
+  listing.set_visits(edit tour, 3, [])
+  listing.set_visits(edit tour, 5, [Name("Conwy Castle")])
   expect marked_up(tour, 2) == "Friday brings a surprise."
 }
 
@@ -153,14 +154,14 @@ test "a time lets go of a sight that's given another time, or another sentence" 
 
 test "a weekday that's held stays held when it lets go of its sight" {
   var tour = written(2, "On Wednesday we see the castle.")
-  revising.toggle_fixed_weekday(edit tour, 1, 1)
+  relinking.toggle_fixed_weekday(edit tour, 1, 1)
   expect meanings(reworded(tour, 2, "see the castle", "sail"), 2)
     == [Meaning { about: :day(3), side: :ahead, says: :fixed_weekday(:wednesday) }]
 }
 
 test "a sight with a stop in its name is typed out, or renamed, like any other" {
   var tour = five_days()
-  revising.set_visits(edit tour, 3, [Name("Westward Ho! Beach")])
+  listing.set_visits(edit tour, 3, [Name("Westward Ho! Beach")])
   tour = written(
     4,
     each("Yesterday we saw Westward Ho! Beach.", "Westward Ho! Beach we saw yesterday."),
@@ -183,7 +184,7 @@ test "no rewording saves other words than were typed" (parts: (Picks, Picks, Pic
     picks => picks.map(pick => fragments[Int(pick) % fragments.size]).join("")
   ) else panic("there are four")
   var tour = five_days()
-  revising.set_visits(edit tour, 2, [Name("Westward Ho! Beach")])
+  listing.set_visits(edit tour, 2, [Name("Westward Ho! Beach")])
   tour = retyped(written(4, "{before}{words}{after}", tour: tour), 4, ["{before}{typed}{after}"])
   expect text_of(tour.days[3].prose) == "{before}{typed}{after}"
 }

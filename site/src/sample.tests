@@ -4,11 +4,11 @@ import ./english/linking { link_day }
 import ./english/passage { Passage }
 import ./english/places { Places }
 import ./english/spots { find_spots }
+import ./rules/accepting { accept_rewrites }
 import ./rules/calendar { Departure, Weekday, date_at }
 import ./rules/fixtures { text_with_offers }
 import ./rules/proofread { Proof, proofread }
 import ./rules/prose { text_of }
-import ./rules/revising { accept_rewrites }
 
 data Move { day: u8, position: u8, is_dropped: Bool }
 

@@ -5,13 +5,14 @@ import time
 import ./english/linking { link_tour }
 import ./english/reopening { read_tour }
 import ./reshuffling { retyped, shown }
+import ./rules/accepting
 import ./rules/calendar { Weekday }
 import ./rules/fixtures { five_days }
 import ./rules/names { Name }
 import ./rules/placing
 import ./rules/proofread { proofread }
+import ./rules/relinking
 import ./rules/retargeting
-import ./rules/revising
 import ./rules/tour { Day, Tour }
 
 type Step =
@@ -57,7 +58,7 @@ fn take_step(edit tour: Tour, step: Step) {
     :depart_later(days) =>
       tour.departs = tour.departs.plus_days(Int(days) % 9 - 4) else panic("that's within the year")
     :add_day => _ = placing.add_blank_day(edit tour)
-    :accept => revising.accept_rewrites(edit tour, none)
+    :accept => accepting.accept_rewrites(edit tour, none)
     :type_around(text) => type_around(edit tour, pick(retypings, text))
     :relink(choice) => relink(edit tour, choice)
     :reopen => {
@@ -88,7 +89,7 @@ fn relink(edit tour: Tour, choice: u8) {
   if phrase.meaning.says == :some_time { return }
   offered = retargeting.choices(tour, today, phrase.meaning)
   if offered.is_empty() { return }
-  revising.relink(edit tour, today, at, pick(offered, choice))
+  relinking.relink(edit tour, today, at, pick(offered, choice))
 }
 
 fn written(text: Str) -> Tour {

@@ -4,10 +4,11 @@ import json
 import ./english/linking { link_tour }
 import ./english/reopening { read_tour }
 import ./reshuffling { retyped, shown }
+import ./rules/accepting
 import ./rules/fixtures { five_days }
+import ./rules/listing
 import ./rules/names { Name }
 import ./rules/proofread { proofread }
-import ./rules/revising
 import ./rules/tour { Tour }
 
 type Sight = castle | garden | mill | stones
@@ -43,7 +44,7 @@ const sentences: List<(Int, Text)> = [
 fn give(edit tour: Tour, sight: Sight, id: Int?) {
   for day in copy tour.days {
     others = day.visits.filter(visit => visit.text != name_of(sight))
-    revising.set_visits(
+    listing.set_visits(
       edit tour,
       day.id,
       if day.id == id { others + [Name(name_of(sight))] } else { others },
@@ -59,7 +60,7 @@ fn take_step(edit tour: Tour, writer: Int, step: Step) {
     :give(sight, day) => give(edit tour, sight, Int(day) % 2 + 3)
     :drop(sight) => give(edit tour, sight, none)
     :move(day, position) => tour.move(Int(day) % 5 + 1, :route, Int(position) % 5)
-    :accept => revising.accept_rewrites(edit tour, none)
+    :accept => accepting.accept_rewrites(edit tour, none)
     :type_around => tour = retyped(tour, writer, ["We rest. {shown(tour, writer)}"])
     :reopen => tour = read_tour(json.encode(tour)) else panic("it was saved just now")
   }

@@ -4,8 +4,8 @@ import ./english/linking { link_tour }
 import ./reshuffling { Moves, marked_up, position, reshuffled, written }
 import ./rules/calendar { weekday_at }
 import ./rules/fixtures { eight_days }
+import ./rules/listing
 import ./rules/names { Name }
-import ./rules/revising
 import ./rules/tour { Tour }
 
 // Each is in the past tense and then in the present.
@@ -55,11 +55,11 @@ const sentences: List<Text> = [
 type Listing = first | later | never_listed
 
 // Writes a text, and lists Avebury on a day.
-fn written_with_sight(text: Str, day: Int, listing: Listing) -> Tour {
+fn written_with_sight(text: Str, day: Int, order: Listing) -> Tour {
   var tour = eight_days()
-  if listing == :first { revising.set_visits(edit tour, day, [Name("Avebury")]) }
+  if order == :first { listing.set_visits(edit tour, day, [Name("Avebury")]) }
   tour = written(3, text, tour: tour)
-  if listing == :later { revising.set_visits(edit tour, day, [Name("Avebury")]) }
+  if order == :later { listing.set_visits(edit tour, day, [Name("Avebury")]) }
   link_tour(edit tour)
   tour
 }
@@ -77,7 +77,7 @@ fn pick<T: Copy>(choices: [T], number: u8) -> T { choices[Int(number) % choices.
 
 test "a weekday gives the day that its verb's tense points to, or is flagged with no new words" (
   verb: u8,
-  listing: Listing,
+  order: Listing,
   moves: Moves,
   days_later: u8,
 ) {
@@ -89,7 +89,7 @@ test "a weekday gives the day that its verb's tense points to, or is flagged wit
     (sentence.replace("VERB", present), 8)
   }
 
-  tour = reshuffled(written_with_sight(text, day, listing), 3, moves, days_later: days_later)
+  tour = reshuffled(written_with_sight(text, day, order), 3, moves, days_later: days_later)
   expect shown(tour) == truth(tour, text, day, is_past)
 }
 

@@ -1,7 +1,8 @@
+import ../rules/accepting
 import ../rules/fixtures { five_days }
 import ../rules/judge { judge }
 import ../rules/prose { text_of }
-import ../rules/revising
+import ../rules/relinking
 
 // Writes a text on day 4, moves that day before the castle's, and then types each of the edits.
 // Gives the phrases that are left, with a "!" after those that are flagged.
@@ -98,8 +99,8 @@ test "what the writer chose for a weekday outlasts any typing around it" (typed:
   var tour = five_days(), before = "The boat", after = " is fun."
   tour.set_prose(0, link_day(tour, 0, [:words("{before} on {words}{after}")]))
   match choice {
-    :unlink => revising.unlink(edit tour, 0, 1)
-    :hold_or_free => revising.toggle_fixed_weekday(edit tour, 0, 1)
+    :unlink => relinking.unlink(edit tour, 0, 1)
+    :hold_or_free => relinking.toggle_fixed_weekday(edit tour, 0, 1)
   }
 
   var draft = Draft(tour.days[0].prose)
@@ -116,7 +117,7 @@ test "“the night” keeps its link through typing, until it's part of another 
   var tour = five_days()
   tour.set_prose(0, link_day(tour, 0, [:words("We stay the next two nights")]))
   tour.move(2, :spare, 0)
-  revising.accept_rewrites(edit tour, none)
+  accepting.accept_rewrites(edit tour, none)
   (text, is_linked) = each(
     ("We stay the night, and rest.", true),
     ("We stay the nightingale", false),

@@ -1,7 +1,7 @@
 import ../reshuffling { keys, retyped, shown }
 import ../rules/fixtures { five_days }
 import ../rules/proofread { proofread }
-import ../rules/revising
+import ../rules/rereading
 import ./linking { link_tour }
 
 // Writes a text on day 1, and drops the last day, so that every count in it is due.
@@ -68,13 +68,13 @@ test "typing takes in a day's rewrites without reading the words after them" {
 
 test "of two like sentences, the one that's left is due if either was" {
   var tour = stale("{first} {first}")
-  revising.mark_read(edit tour, 0, proofread(tour)[0].due[each(0, 1)])
+  rereading.mark_read(edit tour, 0, proofread(tour)[0].due[each(0, 1)])
   expect due(retyped(tour, 1, [first])) == ["ten days"]
 }
 
 test "dismissed words stay so through typing in their sentence, until they're typed over" {
   var tour = stale(first)
-  revising.dismiss(edit tour, 0, proofread(tour)[0].due[0])
+  rereading.dismiss(edit tour, 0, proofread(tour)[0].due[0])
   (text, left) = each<(Text, List<Text>)>(
     ("The long siege took ten days.", []),
     ("The siege took only ten days, sadly.", []),

@@ -1,8 +1,11 @@
+import ../rules/accepting
 import ../rules/fixtures { five_days }
+import ../rules/listing
 import ../rules/names { Name }
 import ../rules/proofread { proofread }
 import ../rules/prose { text_of }
-import ../rules/revising
+import ../rules/relinking
+import ../rules/rereading
 import ../rules/tour { Tour }
 import ./linking { link_tour }
 
@@ -80,15 +83,15 @@ test "a time that's flagged for a dropped sight still answers for its whole list
 
 test "a name is still watched once no day lists it, and under another spelling" {
   var tour = written("Think of the Roman Baths.")
-  revising.set_visits(edit tour, 2, [])
+  listing.set_visits(edit tour, 2, [])
   expect due(tour) == ["Roman Baths"]
-  revising.set_visits(edit tour, 1, [Name("The Roman Baths")])
+  listing.set_visits(edit tour, 1, [Name("The Roman Baths")])
   expect due(tour).is_empty()
 }
 
 test "a name that was written before any day listed it was off the route when it was read" {
   var tour = written("Think of Ashton Windmill.")
-  revising.set_visits(edit tour, 2, [Name("Ashton Windmill")])
+  listing.set_visits(edit tour, 2, [Name("Ashton Windmill")])
   expect due(tour) == ["Ashton Windmill"]
   tour.move(2, :spare, 0)
   expect due(tour).is_empty()
@@ -98,10 +101,10 @@ test "a sight that no day has ever listed is read in the text of the day that li
   var tour =
     written("Think of Ashton Windmill. It took ten days. Stonehenge beats ashton windmill.")
   tour.move(1, :spare, 0)
-  revising.set_visits(edit tour, 4, [Name("The Ashton Windmill")])
+  listing.set_visits(edit tour, 4, [Name("The Ashton Windmill")])
   link_tour(edit tour)
   expect due(tour) == ["ten days", "Stonehenge"]
-  revising.set_visits(edit tour, 4, [])
+  listing.set_visits(edit tour, 4, [])
   expect due(tour) == ["Ashton Windmill", "ten days", "Stonehenge", "ashton windmill"]
 }
 
@@ -110,25 +113,25 @@ type Fate = still_listed | taken_off | set_aside | deleted
 test "listing a sight isn't reading if any day has ever listed it, however it's spelled" {
   var tour = written("Think of the Roman Baths.")
   fate = each(Fate.still_listed, Fate.taken_off, Fate.set_aside, Fate.deleted)
-  if fate == :taken_off { revising.set_visits(edit tour, 2, []) }
+  if fate == :taken_off { listing.set_visits(edit tour, 2, []) }
   if fate is :set_aside | :deleted { tour.move(2, :spare, 0) }
   if fate == :deleted { tour.delete(2) }
   link_tour(edit tour)
   today = tour.position_of(4) else panic("it stays on the route")
-  revising.mark_read(edit tour, today, tour.days[today].watches[0])
+  rereading.mark_read(edit tour, today, tour.days[today].watches[0])
   expect due(tour).is_empty()
-  revising.set_visits(edit tour, 4, [Name(each("Roman Baths", "róman-baths", "The Roman Baths"))])
+  listing.set_visits(edit tour, 4, [Name(each("Roman Baths", "róman-baths", "The Roman Baths"))])
   expect due(tour) == ["Roman Baths"]
 }
 
 test "a day that was set aside when a sight was first listed hasn't read its name" {
   var tour = written("Think of Ashton Windmill.")
   tour.move(4, :spare, 0)
-  revising.set_visits(edit tour, 2, [Name("Ashton Windmill")])
+  listing.set_visits(edit tour, 2, [Name("Ashton Windmill")])
   link_tour(edit tour)
   tour.move(4, :route, 3)
   link_tour(edit tour)
-  revising.set_visits(edit tour, 4, [Name("Ashton Windmill")])
+  listing.set_visits(edit tour, 4, [Name("Ashton Windmill")])
   expect due(tour) == ["Ashton Windmill"]
 }
 
@@ -136,7 +139,7 @@ test "a name that loses its link goes by when it was read, and unlinked words ar
   var tour = written("Tomorrow we end our five-day tour. Friday is for Stonehenge.")
   tour.move(1, :route, 4)
   expect due(tour).is_empty()
-  for at in [2, 4] { revising.unlink(edit tour, 2, at) }
+  for at in [2, 4] { relinking.unlink(edit tour, 2, at) }
   expect due(tour) == ["Stonehenge"]
 }
 
@@ -152,10 +155,10 @@ fn stale() -> Tour {
 test "accepting a rewrite or an offer isn't reading, though it moves the watched words" {
   var tour = stale()
   expect due(tour) == ["ten days", "Stonehenge", "Nine nights"]
-  revising.accept_offer(edit tour, 2, 3)
+  accepting.accept_offer(edit tour, 2, 3)
   expect due(tour) == ["ten days", "Stonehenge", "Nine nights"]
   link_tour(edit tour)
-  revising.accept_rewrites(edit tour, none)
+  accepting.accept_rewrites(edit tour, none)
   expect text_of(tour.days[2].prose)
     == "Our three-night tour has ten days. Our third day is near Stonehenge. Nine nights."
   expect due(tour) == ["ten days", "Stonehenge", "Nine nights"]
@@ -166,8 +169,8 @@ test "accepting a rewrite or an offer isn't reading, though it moves the watched
 test "words that are still true are due again on the old route, and dismissed ones never are" {
   var tour = stale()
   [ten_days, stonehenge, _] = proofread(tour)[2].due else panic("all three are due")
-  revising.mark_read(edit tour, 2, ten_days)
-  revising.dismiss(edit tour, 2, stonehenge)
+  rereading.mark_read(edit tour, 2, ten_days)
+  rereading.dismiss(edit tour, 2, stonehenge)
   expect due(tour) == ["Nine nights"]
   tour.move(1, :route, 0)
   expect due(tour) == ["ten days"]

@@ -1,9 +1,12 @@
 // The changes that the writer can make to the tour, each of which can be undone.
+import ../rules/accepting
 import ../rules/calendar { Departure }
+import ../rules/listing
 import ../rules/names { Name }
 import ../rules/placing
+import ../rules/relinking
+import ../rules/rereading
 import ../rules/retargeting { Choice }
-import ../rules/revising
 import ../rules/route
 import ../rules/tour { Day, Shelf }
 import ../rules/watch { Watch }
@@ -29,11 +32,9 @@ pub fn start_where_we_wake(id: Int) {
   })
 }
 
-pub fn set_visits(id: Int, visits: [Name]) {
-  change(it => revising.set_visits(edit it, id, visits))
-}
+pub fn set_visits(id: Int, visits: [Name]) { change(it => listing.set_visits(edit it, id, visits)) }
 
-pub fn accept_rewrites(id: Int?) { change(it => revising.accept_rewrites(edit it, id)) }
+pub fn accept_rewrites(id: Int?) { change(it => accepting.accept_rewrites(edit it, id)) }
 
 // Returns the new day's id.
 pub fn add_day() -> Int {
@@ -46,24 +47,24 @@ pub fn delete_day(id: Int) { change(it => it.delete(id)) }
 
 // Each of these changes the piece at `at` in the prose of the day at `today`.
 pub fn accept_offer(today: Size, at: Size) {
-  change(it => revising.accept_offer(edit it, today, at))
+  change(it => accepting.accept_offer(edit it, today, at))
 }
 
 pub fn relink(today: Size, at: Size, choice: Choice) {
-  change(it => revising.relink(edit it, today, at, choice))
+  change(it => relinking.relink(edit it, today, at, choice))
 }
 
 pub fn toggle_fixed_weekday(today: Size, at: Size) {
-  change(it => revising.toggle_fixed_weekday(edit it, today, at))
+  change(it => relinking.toggle_fixed_weekday(edit it, today, at))
 }
 
-pub fn unlink(today: Size, at: Size) { change(it => revising.unlink(edit it, today, at)) }
+pub fn unlink(today: Size, at: Size) { change(it => relinking.unlink(edit it, today, at)) }
 
-pub fn link_again(today: Size, at: Size) { change(it => revising.link_again(edit it, today, at)) }
+pub fn link_again(today: Size, at: Size) { change(it => relinking.link_again(edit it, today, at)) }
 
 // Each of these answers the note about a watch on the day at `today`.
 pub fn mark_read(today: Size, watch: Watch) {
-  change(it => revising.mark_read(edit it, today, watch))
+  change(it => rereading.mark_read(edit it, today, watch))
 }
 
-pub fn dismiss(today: Size, watch: Watch) { change(it => revising.dismiss(edit it, today, watch)) }
+pub fn dismiss(today: Size, watch: Watch) { change(it => rereading.dismiss(edit it, today, watch)) }
