@@ -1,5 +1,7 @@
 // A time that opens its sentence follows the same thing, with or without a comma after it.
-import ./reshuffling { Moves, marked_up, meanings, reshuffled, written }
+import ./helpers/changes { Moves, reshuffled, written }
+import ./helpers/reading { marked_up, meanings }
+import ./helpers/tours { day }
 
 const times: List<Text> = [
   "Tomorrow", "Yesterday", "Today", "Tomorrow morning", "Early tomorrow", "And tomorrow",

@@ -1,6 +1,7 @@
 // "Last night" is only yesterday's if it's possessive, or its own verb is in the past tense. These
 // are written on day 3, and what a guest would read is checked against the route.
-import ./reshuffling { Moves, marked_up, position, reshuffled, written }
+import ./helpers/changes { Moves, reshuffled, written }
+import ./helpers/reading { marked_up, position }
 import ./rules/calendar { weekday_at }
 
 const openings: List<Text> = [

@@ -1,6 +1,7 @@
 // A sentence gets the same flags and new words wherever its lines happen to break.
 import ./english/linking { link_tour }
-import ./reshuffling { Moves, marked_up, position, proof_of, reshuffled, retyped, written }
+import ./helpers/changes { Moves, reshuffled, retyped, written }
+import ./helpers/reading { marked_up, position, proof_of }
 import ./rules/accepting
 import ./rules/meaning { Meaning }
 import ./rules/prose { Piece, text_of }

@@ -1,7 +1,8 @@
 // Ordinary brochure prose that only resembles a phrase. It must come through any reshuffle as it
 // was written, and with no offer of other words.
 import ./english/linking { link_tour }
-import ./rules/fixtures { five_days, text_with_offers }
+import ./helpers/reading { text_with_offers }
+import ./helpers/tours { five_days }
 import ./rules/proofread { proofread }
 
 // Writes a text on day 2, which has that id, and gives what's shown or offered there after some

@@ -4,9 +4,10 @@ import json
 import ./english/linking { link_tour }
 import ./english/plain_text
 import ./english/reopening { read_tour }
-import ./reshuffling { keys, retyped, shown }
+import ./helpers/changes { keys, retyped }
+import ./helpers/reading { shown }
+import ./helpers/tours { five_days }
 import ./rules/accepting
-import ./rules/fixtures { five_days }
 import ./rules/listing
 import ./rules/names { Name }
 import ./rules/placing

@@ -1,10 +1,9 @@
 // What becomes of a time when its sentence is reworded in place. These are written on day 2 or 4,
 // on either side of the castle's day, and reworded after any reshuffle.
 import ./english/linking { link_tour }
-import ./reshuffling {
-  Moves, marked_up, meanings, position, proof_of, reshuffled, retyped, shown, written,
-}
-import ./rules/fixtures { five_days }
+import ./helpers/changes { Moves, reshuffled, retyped, written }
+import ./helpers/reading { marked_up, meanings, position, proof_of, shown }
+import ./helpers/tours { day, five_days }
 import ./rules/listing
 import ./rules/meaning { Meaning, Target }
 import ./rules/names { Name }

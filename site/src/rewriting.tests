@@ -1,6 +1,6 @@
 // A rewrite has to leave a sentence that can be printed.
 import ./english/linking { link_tour }
-import ./rules/fixtures { five_days }
+import ./helpers/tours { five_days }
 import ./rules/proofread { proofread }
 import ./rules/prose { text_of }
 

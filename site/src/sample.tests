@@ -4,9 +4,9 @@ import ./english/linking { link_day }
 import ./english/passage { Passage }
 import ./english/places { Places }
 import ./english/spots { find_spots }
+import ./helpers/reading { text_with_offers }
 import ./rules/accepting { accept_rewrites }
 import ./rules/calendar { Departure, Weekday, date_at }
-import ./rules/fixtures { text_with_offers }
 import ./rules/proofread { Proof, proofread }
 import ./rules/prose { text_of }
 

@@ -4,10 +4,11 @@ import json
 import time
 import ./english/linking { link_tour }
 import ./english/reopening { read_tour }
-import ./reshuffling { retyped, shown }
+import ./helpers/changes { retyped }
+import ./helpers/reading { shown }
+import ./helpers/tours { five_days }
 import ./rules/accepting
 import ./rules/calendar { Weekday }
-import ./rules/fixtures { five_days }
 import ./rules/names { Name }
 import ./rules/placing
 import ./rules/proofread { proofread }

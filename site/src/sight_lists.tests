@@ -3,9 +3,10 @@
 import json
 import ./english/linking { link_tour }
 import ./english/reopening { read_tour }
-import ./reshuffling { retyped, shown }
+import ./helpers/changes { retyped }
+import ./helpers/reading { shown }
+import ./helpers/tours { five_days }
 import ./rules/accepting
-import ./rules/fixtures { five_days }
 import ./rules/listing
 import ./rules/names { Name }
 import ./rules/proofread { proofread }

@@ -1,9 +1,10 @@
 // A weekday's own verb says which day it means. These are written on day 3, a Wednesday, of a tour
 // that has a Monday at each end, and what a guest would read is checked against the route.
 import ./english/linking { link_tour }
-import ./reshuffling { Moves, marked_up, position, reshuffled, written }
+import ./helpers/changes { Moves, reshuffled, written }
+import ./helpers/reading { marked_up, position }
+import ./helpers/tours { eight_days }
 import ./rules/calendar { weekday_at }
-import ./rules/fixtures { eight_days }
 import ./rules/listing
 import ./rules/names { Name }
 import ./rules/tour { Tour }

@@ -1,5 +1,5 @@
+import ../helpers/tours { five_days }
 import ../rules/accepting
-import ../rules/fixtures { five_days }
 import ../rules/judge { judge }
 import ../rules/prose { text_of }
 import ../rules/relinking

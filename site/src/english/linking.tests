@@ -1,4 +1,4 @@
-import ../rules/fixtures { eight_days, five_days }
+import ../helpers/tours { day, eight_days, five_days }
 import ../rules/names { Name }
 import ../rules/proofread { proofread }
 import ../rules/prose { text_of }

@@ -1,4 +1,4 @@
-import ../rules/fixtures { five_days }
+import ../helpers/tours { five_days }
 
 // The sights that are in the castle's list, for the time that's in brackets.
 fn with_castle(bracketed: Str) -> List<Text> {

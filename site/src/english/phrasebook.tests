@@ -1,6 +1,6 @@
 // The phrasebook is only about a phrase's own words. These tests put every kind of rewrite back in
 // its sentence, and read that afresh.
-import ../rules/fixtures { five_days }
+import ../helpers/tours { five_days }
 import ../rules/meaning { Meaning }
 import ../rules/prose { Phrase }
 import ./linking { link_day }

@@ -1,4 +1,4 @@
-import ../rules/fixtures { five_days }
+import ../helpers/tours { five_days }
 import ./linking { link_day }
 
 fn pinned(text: Str) -> List<Text> {

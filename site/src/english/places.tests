@@ -1,4 +1,4 @@
-import ../rules/fixtures { five_days }
+import ../helpers/tours { five_days }
 
 fn named(text: Str) -> List<Text> {
   Places(five_days()).mentions(Passage(text)).map(mention => {

@@ -1,5 +1,5 @@
 import time
-import ../rules/fixtures { day, five_days }
+import ../helpers/tours { day, five_days }
 
 // Each night is a town and a hotel. The tour departs on Thursday 30 December 2027.
 fn tour_of(nights: [(Text, Text)]) -> Tour {

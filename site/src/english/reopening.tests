@@ -1,5 +1,5 @@
+import ../helpers/tours { five_days }
 import ../rules/calendar { Weekday }
-import ../rules/fixtures { five_days }
 import ../rules/proofread { proofread }
 
 // Saves the test tour with this prose on day 1, and opens it again.

@@ -1,4 +1,4 @@
-import ../rules/fixtures { five_days }
+import ../helpers/tours { five_days }
 import ../rules/names { Name }
 import ../rules/tour { Day }
 import ./setting { Setting }

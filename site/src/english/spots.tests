@@ -1,5 +1,5 @@
+import ../helpers/tours { five_days }
 import ../rules/calendar { WrittenDate }
-import ../rules/fixtures { five_days }
 import ../rules/meaning { Scope }
 import ../rules/names { Name }
 

@@ -1,5 +1,6 @@
-import ../reshuffling { keys, retyped, shown }
-import ../rules/fixtures { five_days }
+import ../helpers/changes { keys, retyped }
+import ../helpers/reading { shown }
+import ../helpers/tours { five_days }
 import ../rules/proofread { proofread }
 import ../rules/rereading
 import ./linking { link_tour }

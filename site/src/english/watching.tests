@@ -1,5 +1,5 @@
+import ../helpers/tours { five_days }
 import ../rules/accepting
-import ../rules/fixtures { five_days }
 import ../rules/listing
 import ../rules/names { Name }
 import ../rules/proofread { proofread }

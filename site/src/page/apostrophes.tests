@@ -1,5 +1,5 @@
 import test_tabs { open_tab }
-import ./steps { load_first_release_tour, prose, write }
+import ../helpers/page_steps { load_first_release_tour, prose, write }
 
 with test_tabs
 

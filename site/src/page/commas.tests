@@ -1,6 +1,6 @@
 // A comma after a sentence's opening time doesn't cut it off from its sight.
 import test_tabs { css, open_tab }
-import ./steps { flagged, paste_in, prose, reasons }
+import ../helpers/page_steps { flagged, paste_in, prose, reasons }
 
 with test_tabs
 

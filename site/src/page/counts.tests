@@ -1,6 +1,6 @@
 // Counts of days, of the nights that are left, and of the nights away.
 import test_tabs { css, open_tab }
-import ./steps { due, flagged, move, paste_in, prose, reasons }
+import ../helpers/page_steps { due, flagged, move, paste_in, prose, reasons }
 
 with test_tabs
 

@@ -1,12 +1,12 @@
 import test_tabs { css, open_tab }
-import ./steps { pick, reasons }
+import ../helpers/page_steps { from_tour_menu, reasons }
 
 with test_tabs
 
 test "the cover gives the dates of a tour with no days, and of one with a single day" {
   set_time_limit(120s)
   tab = open_tab("/")
-  pick(tab, "Open or start another…")
+  from_tour_menu(tab, "Open or start another…")
   tab.click("Start a blank tour")
   tab.type("Departs", "2027-05-10")
   expect tab.texts(css(".dates")) == ["Departs Monday 10 May 2027"]

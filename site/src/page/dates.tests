@@ -1,5 +1,5 @@
 import test_tabs { open_tab }
-import ./steps {
+import ../helpers/page_steps {
   flagged, load_first_release_tour, move, paste_in, phrases, prose, reasons, standing, write,
 }
 

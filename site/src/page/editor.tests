@@ -1,5 +1,5 @@
 import test_tabs { css, open_tab }
-import ./steps { move, paste_in, phrases, prose, reasons, write }
+import ../helpers/page_steps { move, paste_in, phrases, prose, reasons, write }
 
 with test_tabs
 

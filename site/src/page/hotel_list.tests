@@ -1,5 +1,5 @@
 import test_tabs { BrowserTab, css, open_tab }
-import ./steps { move, paste_in, pick, standing }
+import ../helpers/page_steps { from_tour_menu, move, paste_in, standing }
 
 with test_tabs
 
@@ -42,7 +42,7 @@ test "no column is cut off, at the narrowest width of each layout" {
 }
 
 fn copied_list(tab: BrowserTab) -> List<Text> {
-  pick(tab, "Copy hotel list")
+  from_tour_menu(tab, "Copy hotel list")
   (tab.copied() else "").lines().map(line => Text(line))
 }
 
@@ -55,7 +55,7 @@ fn set_hotel(tab: BrowserTab, day: Int, hotel: Str) {
 test "the hotel list is copied, which changes nothing" {
   tab = open_tab("/")
   saved = tab.stored(:local, "tour")
-  pick(tab, "Copy hotel list")
+  from_tour_menu(tab, "Copy hotel list")
   expect tab.copied() == """
     Castles & Crescents
     The Pulteney Lodge, Bath: Mon 10 May 2027 to Thu 13 May 2027, 3 nights
@@ -149,7 +149,7 @@ fn can_copy_list(tab: BrowserTab) -> Bool {
 test "there's no list to copy until a day on the route has a hotel" {
   set_time_limit(120s)
   tab = open_tab("/")
-  pick(tab, "Open or start another…")
+  from_tour_menu(tab, "Open or start another…")
   tab.click("Start a blank tour")
   expect not can_copy_list(tab)
   tab.type("Departs", "2027-05-10")

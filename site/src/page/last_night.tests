@@ -1,6 +1,6 @@
 // "Last night" may be yesterday's, or the last of a stay.
 import test_tabs { open_tab }
-import ./steps { due, move, paste_in, prose }
+import ../helpers/page_steps { due, move, paste_in, prose }
 
 with test_tabs
 

@@ -1,6 +1,8 @@
 // Prose that's pasted from a PDF has a break at the end of every line.
 import test_tabs { BrowserTab, css, open_tab }
-import ./steps { flagged, move, move_visit, paste_in, prose, reasons, reword, rewritten }
+import ../helpers/page_steps {
+  flagged, move, move_visit, paste_in, prose, reasons, reword, rewritten,
+}
 
 with test_tabs
 

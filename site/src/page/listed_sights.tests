@@ -1,6 +1,6 @@
 // A time answers for every sight in the list that it's given for.
 import test_tabs { css, open_tab }
-import ./steps {
+import ../helpers/page_steps {
   first_release_tour, flagged, list_visit, move, move_visit, paste_in, prose, reasons, remove_visit,
   standing,
 }

@@ -1,6 +1,6 @@
 // A look back at a later visit is flagged, however the tour came to be as it is.
 import test_tabs { BrowserTab, css, open_tab }
-import ./steps { list_visit, move, paste_in, prose, reasons, titles }
+import ../helpers/page_steps { list_visit, move, paste_in, prose, reasons, titles }
 
 with test_tabs
 

@@ -1,5 +1,7 @@
 import test_tabs { css, open_tab }
-import ./steps { flagged, load_first_release_tour, move, phrases, prose, reasons, standing, write }
+import ../helpers/page_steps {
+  flagged, load_first_release_tour, move, phrases, prose, reasons, standing, write,
+}
 
 with test_tabs
 

@@ -1,5 +1,5 @@
 import test_tabs { css, open_tab }
-import ./steps { flagged, move, phrases, reasons, rewritten, standing, write }
+import ../helpers/page_steps { flagged, move, phrases, reasons, rewritten, standing, write }
 
 with test_tabs
 

@@ -1,5 +1,5 @@
 import test_tabs { open_tab }
-import ./steps { paste_in, prose }
+import ../helpers/page_steps { paste_in, prose }
 
 with test_tabs
 

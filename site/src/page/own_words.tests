@@ -1,6 +1,6 @@
 // Only words that have been true are rewritten. The rest stay as typed, with a flag and an offer.
 import test_tabs { css, open_tab }
-import ./steps {
+import ../helpers/page_steps {
   first_release_tour, flagged, list_visit, move, paste_in, prose, reasons, rewritten, write,
 }
 

@@ -1,5 +1,5 @@
 import test_tabs { BrowserTab, css, open_tab, role }
-import ./steps { flagged, move, paste_in, phrases, prose, reasons, rewritten, write }
+import ../helpers/page_steps { flagged, move, paste_in, phrases, prose, reasons, rewritten, write }
 
 with test_tabs
 

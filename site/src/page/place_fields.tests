@@ -1,5 +1,5 @@
 import test_tabs { css, open_tab, role }
-import ./steps {
+import ../helpers/page_steps {
   flagged, list_visit, paste_in, phrases, prose, reasons, rewritten, standing, titles, write,
 }
 

@@ -1,5 +1,5 @@
 import test_tabs { css, open_tab, wait }
-import ./steps { flagged, move, phrases, prose, rewritten, standing, titles }
+import ../helpers/page_steps { flagged, move, phrases, prose, rewritten, standing, titles }
 
 with test_tabs
 

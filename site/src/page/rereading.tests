@@ -1,6 +1,8 @@
 // Counts and sights that have no link are watched, and marked when they're due to be reread.
 import test_tabs { css, open_tab }
-import ./steps { due, list_visit, move, paste_in, pick, prose, reasons, standing }
+import ../helpers/page_steps {
+  due, from_tour_menu, list_visit, move, paste_in, prose, reasons, standing,
+}
 
 with test_tabs
 
@@ -109,7 +111,7 @@ test "only typing in its own sentence reads a count, and a copy marks what's due
   both: List<Text> = ["last night", "following day"]
   paste_in(tab, 6, wales)
   tab.click("Put back Cotswold lanes")
-  pick(tab, "Accept all rewrites")
+  from_tour_menu(tab, "Accept all rewrites")
   expect due(tab) == both
   tab.click("Edit day 7")
   for character in " Bring a coat.".chars { tab.paste("Day’s text", "{character}") }
@@ -117,14 +119,14 @@ test "only typing in its own sentence reads a count, and a copy marks what's due
   expect due(tab) == both and prose(tab, 6) == "{wales} Bring a coat."
   tab.reload()
   expect due(tab) == both
-  pick(tab, "Save to a file")
+  from_tour_menu(tab, "Save to a file")
 
   other = open_tab("/", browser: "other")
   other.add_file("tour.json", "application/json", tab.downloads()[0].body)
-  pick(other, "Open or start another…")
+  from_tour_menu(other, "Open or start another…")
   other.drop_files(css(".drop-zone"), ["tour.json"])
   expect due(other) == both
-  pick(other, "Copy as text")
+  from_tour_menu(other, "Copy as text")
   expect (other.copied() else "").lines().filter(line => line.contains("REREAD")) == [
     "This is our last night [REREAD] in Wales. The following day [REREAD] is a long one. Bring a coat.",
   ]

@@ -1,6 +1,8 @@
 // A time stops following a sight that's typed out of its sentence.
 import test_tabs { css, open_tab }
-import ./steps { due, flagged, move_visit, paste_in, prose, reasons, reword, rewritten }
+import ../helpers/page_steps {
+  due, flagged, move_visit, paste_in, prose, reasons, reword, rewritten,
+}
 
 with test_tabs
 

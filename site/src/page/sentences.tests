@@ -1,6 +1,6 @@
 // A full stop doesn't always end a sentence.
 import test_tabs { open_tab }
-import ./steps { flagged, move_visit, paste_in, prose, reasons, standing }
+import ../helpers/page_steps { flagged, move_visit, paste_in, prose, reasons, standing }
 
 with test_tabs
 

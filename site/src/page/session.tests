@@ -1,5 +1,5 @@
 import test_tabs { open_tab }
-import ./steps { standing, titles }
+import ../helpers/page_steps { standing, titles }
 
 with test_tabs
 

@@ -1,6 +1,6 @@
 // A verb's tense says whether its time is a plan, a look back or history.
 import test_tabs { css, open_tab }
-import ./steps { due, move, paste_in, prose, reasons }
+import ../helpers/page_steps { due, move, paste_in, prose, reasons }
 
 with test_tabs
 

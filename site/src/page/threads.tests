@@ -1,5 +1,5 @@
 import test_tabs { BrowserTab, css, open_tab }
-import ./steps { move }
+import ../helpers/page_steps { move }
 
 with test_tabs
 

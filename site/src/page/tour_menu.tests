@@ -1,12 +1,12 @@
 import test_tabs { css, open_tab }
-import ./steps { first_release_tour, phrases, pick, standing, titles }
+import ../helpers/page_steps { first_release_tour, from_tour_menu, phrases, standing, titles }
 
 with test_tabs
 
 test "a tour can be written from nothing, and is copied with its flags" {
   set_time_limit(120s)
   tab = open_tab("/")
-  pick(tab, "Open or start another…")
+  from_tour_menu(tab, "Open or start another…")
   tab.click("Start a blank tour")
   expect tab.texts(css(".total")) == ["0 nights booked, for 0 overnight stops"]
   tab.type("Departs", "2027-06-04")
@@ -18,7 +18,7 @@ test "a tour can be written from nothing, and is copied with its flags" {
   tab.type("Day’s title", "Home")
   tab.type("Day’s text", "We leave York.")
   tab.click("Depart a day later")
-  pick(tab, "Copy as text")
+  from_tour_menu(tab, "Copy as text")
   expect tab.copied() == """
     Untitled tour
 
@@ -32,7 +32,7 @@ test "a tour can be written from nothing, and is copied with its flags" {
     """
 
   tab.click("Set aside Untitled day")
-  pick(tab, "Copy as text")
+  from_tour_menu(tab, "Copy as text")
   expect tab.copied() == """
     Untitled tour
 
@@ -48,13 +48,13 @@ test "a saved file opens in another browser with its links, flags and spare days
   set_time_limit(120s)
   tab = open_tab("/")
   tab.click("Set aside Bath on foot")
-  pick(tab, "Save to a file")
+  from_tour_menu(tab, "Save to a file")
   [file] = tab.downloads() else panic("there should be one file")
   expect file.name == "castles-crescents-2027.json"
 
   other = open_tab("/", browser: "other")
   other.add_file("tour.json", "application/json", file.body)
-  pick(other, "Open or start another…")
+  from_tour_menu(other, "Open or start another…")
   other.drop_files(css(".drop-zone"), ["tour.json"])
   expect standing(other) == ["3 to check", "4 rewritten"]
   other.click("Undo")
@@ -64,7 +64,7 @@ test "a saved file opens in another browser with its links, flags and spare days
 test "a file from the first release opens with its dates linked" {
   tab = open_tab("/")
   tab.add_file("tour.json", "application/json", first_release_tour)
-  pick(tab, "Open or start another…")
+  from_tour_menu(tab, "Open or start another…")
   tab.drop_files(css(".drop-zone"), ["tour.json"])
   expect phrases(tab, 1) == ["Monday 10 May", "Monday 17 May"]
   expect standing(tab) == ["Nothing to check"]
@@ -73,7 +73,7 @@ test "a file from the first release opens with its dates linked" {
 test "a file that isn't a tour is refused, and the tour is kept" {
   tab = open_tab("/")
   tab.add_file("notes.json", "application/json", each("", "[1]", `{"title":"x"}`).bytes)
-  pick(tab, "Open or start another…")
+  from_tour_menu(tab, "Open or start another…")
   tab.drop_files(css(".drop-zone"), ["notes.json"])
   expect tab.is_visible("That file isn’t a tour that was saved from this page.")
   tab.click("Cancel")
@@ -83,7 +83,7 @@ test "a file that isn't a tour is refused, and the tour is kept" {
 test "accepting all the rewrites leaves the flags" {
   tab = open_tab("/")
   tab.click("Set aside Bath on foot")
-  pick(tab, "Accept all rewrites")
+  from_tour_menu(tab, "Accept all rewrites")
   expect standing(tab) == ["3 to check"] and phrases(tab, 1)[3] == "two nights"
 }
 

@@ -1,5 +1,5 @@
 import time
-import ./fixtures { day, five_days }
+import ../helpers/tours { day, five_days }
 
 fn castle_yesterday() -> Meaning {
   Meaning { about: :visit(3, Name("Conwy Castle")), side: :back, says: :days_away(-1) }

@@ -1,5 +1,5 @@
+import ../helpers/tours { five_days }
 import ./calendar { WrittenDate }
-import ./fixtures { five_days }
 import ./meaning { Side }
 import ./prose { Phrase }
 

@@ -1,4 +1,4 @@
-import ./fixtures { five_days }
+import ../helpers/tours { five_days }
 import ./names { Name }
 
 test "a phrase is rewritten, then flagged, and then comes back as it was written" {

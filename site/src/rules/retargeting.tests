@@ -1,4 +1,4 @@
-import ./fixtures { five_days }
+import ../helpers/tours { five_days }
 import ./names { Name }
 
 fn days_offered(today: Size, meaning: Meaning) -> List<Int> {

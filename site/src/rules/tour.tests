@@ -1,5 +1,5 @@
 import time
-import ./fixtures { five_days }
+import ../helpers/tours { five_days }
 
 fn three_days() -> Tour {
   var tour = Tour("Test", "London", time.Date { year: 2027, month: 5, day: 10 })

@@ -1,4 +1,4 @@
-import ./fixtures { five_days }
+import ../helpers/tours { five_days }
 import ./tour { Shelf }
 
 fn read_on(days: [Day], today: Size, sights: [Str]) -> Watch {

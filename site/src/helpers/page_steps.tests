@@ -46,7 +46,7 @@ pub fn paste_in(tab: BrowserTab, day: Int, text: Str) {
   tab.click("Done")
 }
 
-pub fn pick(tab: BrowserTab, item: Str) {
+pub fn from_tour_menu(tab: BrowserTab, item: Str) {
   tab.click("Tour")
   tab.click(item)
 }

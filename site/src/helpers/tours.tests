@@ -1,8 +1,8 @@
-// A small tour for tests. It leaves London on Monday 10 May 2027, and its days have the ids 1 to 5.
+// The tours that tests start from. The test tour leaves London on Monday 10 May 2027, and its days
+// have the ids 1 to 5.
 import time
-import ./names { Name }
-import ./proofread { Proof }
-import ./tour { Day, Tour }
+import ../rules/names { Name }
+import ../rules/tour { Day, Tour }
 
 pub fn day(visits: [Str], ends_in: Str, hotel: Str) -> Day {
   Day {
@@ -29,15 +29,4 @@ pub fn eight_days() -> Tour {
   for _ in 0..2 { _ = tour.add(5, Day { id: 0 }) }
   _ = tour.add(7, Day { id: 0, visits: [Name("Kew")] })
   tour
-}
-
-// How a day would read if the writer took every offer in its margin.
-pub fn text_with_offers(proof: Proof) -> Text {
-  proof.spans
-    .map(span => if span.status is :flagged(:never_true(offer)) {
-      offer.text()
-    } else {
-      span.piece.text()
-    })
-    .join("")
 }

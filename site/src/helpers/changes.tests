@@ -1,12 +1,10 @@
-// Steps that the tests of whole sentences share. They're written on a day of the test tour, whose
-// id is its number.
-import ./english/linking { link_tour }
-import ./english/typing { Typing }
-import ./rules/fixtures { five_days }
-import ./rules/meaning { Meaning }
-import ./rules/proofread { Proof, proofread }
-import ./rules/prose { text_of }
-import ./rules/tour { Tour }
+// Changes to a tour, which link it afterward as the page does. `day` is an id, which in the test
+// tour is also the number that the day starts with.
+import ../english/linking { link_tour }
+import ../english/typing { Typing }
+import ../rules/tour { Tour }
+import ./reading { position, proof_of }
+import ./tours { five_days }
 
 // Each is a day and where it goes, which may be off the route.
 pub type Moves = List<(u8, u8)> where it.size <= 4
@@ -42,30 +40,4 @@ pub fn reshuffled(take tour: Tour, day: Size, moves: [(u8, u8)], days_later: u8 
   }
 
   tour
-}
-
-pub fn position(tour: Tour, day: Size) -> Size {
-  tour.position_of(day) else panic("it's on the route")
-}
-
-pub fn proof_of(tour: Tour, day: Size) -> Proof { proofread(tour)[position(tour, day)] }
-
-pub fn shown(tour: Tour, day: Size) -> Text { text_of(proof_of(tour, day).pieces()) }
-
-pub fn meanings(tour: Tour, day: Size) -> List<Meaning> {
-  proof_of(tour, day)
-    .pieces()
-    .filter_map(piece => if piece is :phrase(it) { it.meaning } else { none })
-}
-
-// A day's text, with what's flagged or offered, and then the words that are due to be reread.
-pub fn marked_up(tour: Tour, day: Size) -> Text {
-  proof = proof_of(tour, day)
-  spans = proof.spans.map(span => match span.status {
-    :flagged(:never_true(offer)) => "[{span.piece.text()} → {offer.text()}?]"
-    :flagged(_) => "[{span.piece.text()}!]"
-    else => span.piece.text()
-  })
-
-  spans.join("") + proof.due.map(watch => " [reread {watch.words}]").join("")
 }
