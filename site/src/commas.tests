@@ -1,5 +1,6 @@
 // A time that opens its sentence follows the same thing, with or without a comma after it.
 import ./helpers/changes { Moves, reshuffled, written }
+import ./helpers/inputs { pick }
 import ./helpers/reading { marked_up, meanings }
 import ./helpers/tours { day }
 
@@ -36,7 +37,7 @@ test "a comma after an opening time changes no link, flag or rewrite" (
   moves: Moves,
   days_later: u8,
 ) {
-  (time, rest) = (times[each(0..times.size)], statements[Int(statement) % statements.size])
+  (time, rest) = (times[each(0..times.size)], pick(statements, statement))
   id = Int(day) % 5 + 1
   plain = reshuffled(written(id, "{time} {rest}."), id, moves, days_later: days_later)
   paused = reshuffled(written(id, "{time}, {rest}."), id, moves, days_later: days_later)

@@ -1,6 +1,7 @@
 // "Last night" is only yesterday's if it's possessive, or its own verb is in the past tense. These
 // are written on day 3, and what a guest would read is checked against the route.
 import ./helpers/changes { Moves, reshuffled, written }
+import ./helpers/inputs { pick, split_at_brackets }
 import ./helpers/reading { marked_up, position }
 import ./rules/calendar { weekday_at }
 
@@ -48,7 +49,7 @@ test "with no past tense of its own, last night is never rewritten, and is watch
   moves: Moves,
   days_later: u8,
 ) {
-  (before, after) = (openings[Int(opening) % openings.size], endings[each(0..endings.size)])
+  (before, after) = (pick(openings, opening), endings[each(0..endings.size)])
   words = if before == "" { "Last night" } else { "last night" }
   tour = reshuffled(written(3, "{before}{words}{after}."), 3, moves, days_later: days_later)
   is_same_route = tour.days.map(day => day.id) == [1, 2, 3, 4, 5]
@@ -92,7 +93,7 @@ const looks_back: List<(Text, Text)> = [
 
 test "otherwise it gives the night before, or is flagged" (moves: Moves, days_later: u8) {
   (sentence, on) = looks_back[each(0..looks_back.size)]
-  (before, word, after) = parts_of(sentence)
+  (before, word, after) = split_at_brackets(sentence)
   tour = reshuffled(written(3, "{before}{word}{after}"), 3, moves, days_later: days_later)
   shown = marked_up(tour, 3)
   if tour.position_of(2) is some(at) and at < position(tour, 3) {
@@ -101,9 +102,4 @@ test "otherwise it gives the night before, or is flagged" (moves: Moves, days_la
   } else {
     expect shown.starts_with("{before}[{word} night") and shown.contains("!]")
   }
-}
-
-fn parts_of(sentence: Str) -> (Text, Text, Text) {
-  [before, word, after] = sentence.replace("]", "[").split('[').list() else panic("it has brackets")
-  (before, word, after)
 }

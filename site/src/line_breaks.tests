@@ -1,6 +1,7 @@
 // A sentence gets the same flags and new words wherever its lines happen to break.
 import ./english/linking { link_tour }
 import ./helpers/changes { Moves, reshuffled, retyped, written }
+import ./helpers/inputs { pick }
 import ./helpers/reading { marked_up, position, proof_of }
 import ./rules/accepting
 import ./rules/meaning { Meaning }
@@ -38,7 +39,7 @@ fn wrapped(text: Str, picks: [u8]) -> Text {
   for character in text.chars {
     if character is not ' ' { result.push_char(character) }
     if character is not ' ' | '-' { continue }
-    gap = gaps[Int(picks[count % picks.size]) % gaps.size]
+    gap = pick(gaps, picks[count % picks.size])
     if character == ' ' or gap != " " { result.add(gap) }
     count += 1
   }

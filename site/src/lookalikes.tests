@@ -1,23 +1,11 @@
 // Ordinary brochure prose that only resembles a phrase. It must come through any reshuffle as it
 // was written, and with no offer of other words.
-import ./english/linking { link_tour }
-import ./helpers/reading { text_with_offers }
-import ./helpers/tours { five_days }
-import ./rules/proofread { proofread }
+import ./helpers/changes { Move, Moves, reshuffled, written }
+import ./helpers/reading { proof_of, text_with_offers }
 
-// Writes a text on day 2, which has that id, and gives what's shown or offered there after some
-// changes.
-fn shown_after(text: Str, moves: [(u8, u8)], days_later: Int) -> Text {
-  var tour = five_days()
-  tour.set_prose(1, [:words(text)])
-  link_tour(edit tour)
-  tour.departs = tour.departs.plus_days(days_later) else panic("that's within the year")
-  for (day, position) in moves {
-    tour.move(Int(day) % 5 + 1, :route, Int(position) % 5)
-    link_tour(edit tour)
-  }
-
-  text_with_offers(proofread(tour)[tour.position_of(2) else panic("it's never set aside")])
+// Writes a text on day 2, and gives what's shown or offered there after some changes.
+fn shown_after(text: Str, moves: [Move], days_later: u8) -> Text {
+  text_with_offers(proof_of(reshuffled(written(2, text), 2, moves, days_later: days_later), 2))
 }
 
 test "a promise, a side trip and a feast day keep their words" {
@@ -58,13 +46,11 @@ const families: List<(Text, List<Text>)> = [
   ),
 ]
 
-type Moves = List<(u8, u8)> where it.size <= 4
-
 test "no order of days or departure changes a lookalike" (moves: Moves, days_later: u8) {
   for (sentence, fillings) in families {
     for words in fillings {
       text = sentence.replace("_", words)
-      expect shown_after(text, moves, Int(days_later) % 7) == text
+      expect shown_after(text, moves, days_later) == text
     }
   }
 }

@@ -4,9 +4,9 @@ import json
 import ./english/linking { link_tour }
 import ./english/plain_text
 import ./english/reopening { read_tour }
-import ./helpers/changes { keys, retyped }
+import ./helpers/changes { keys, retyped, written }
+import ./helpers/inputs { pick }
 import ./helpers/reading { shown }
-import ./helpers/tours { five_days }
 import ./rules/accepting
 import ./rules/listing
 import ./rules/names { Name }
@@ -49,8 +49,6 @@ const watched: List<Watched> = [
   Watched { words: "Wells Cathedral", sentence: "Well,", is_sight: true },
   Watched { words: "Ashton Windmill", sentence: "Pity", is_sight: true },
 ]
-
-fn pick<T: Copy>(choices: [T], number: u8) -> T { choices[Int(number) % choices.size] }
 
 // What some words watch, written out.
 fn state_of(tour: Tour, today: Size, it: Watched) -> Text {
@@ -151,9 +149,7 @@ fn Session.type_at(edit self, opening: Str, offset: Size, words: Str) {
 test "words are due just when what they watch differs from when they were last read" (
   steps: Steps,
 ) {
-  var tour = five_days()
-  tour.set_prose(writer - 1, [:words(text)])
-  link_tour(edit tour)
+  tour = written(writer, text)
   var session = Session {
     tour,
     last_read: Map.of(watched, it => (it.words, state_of(tour, writer - 1, it))),

@@ -1,7 +1,8 @@
 // What becomes of a time when its sentence is reworded in place. These are written on day 2 or 4,
 // on either side of the castle's day, and reworded after any reshuffle.
 import ./english/linking { link_tour }
-import ./helpers/changes { Moves, reshuffled, retyped, written }
+import ./helpers/changes { Move, Moves, reshuffled, retyped, written }
+import ./helpers/inputs { pick, strung_together }
 import ./helpers/reading { marked_up, meanings, position, proof_of, shown }
 import ./helpers/tours { day, five_days }
 import ./rules/listing
@@ -34,7 +35,7 @@ const rewordings: List<Text> = [
 ]
 
 // The castle may also have been taken off its day.
-fn changed(take tour: Tour, day: Size, moves: [(u8, u8)], is_unlisted: Bool) -> Tour {
+fn changed(take tour: Tour, day: Size, moves: [Move], is_unlisted: Bool) -> Tour {
   if is_unlisted { listing.set_visits(edit tour, 3, [Name("Bodnant Garden")]) }
   link_tour(edit tour)
   reshuffled(tour, day, moves)
@@ -75,7 +76,7 @@ test "a link that was picked stays, whatever takes its sight's place" (moves: Mo
   at = proof_of(tour, day).pieces().find_where(piece => piece is :phrase(_))
     else panic("it has one")
   offered = choices(tour, position(tour, day), time_of(tour, day))
-  relinking.relink(edit tour, position(tour, day), at, offered[Int(choice) % offered.size])
+  relinking.relink(edit tour, position(tour, day), at, pick(offered, choice))
   tour = changed(tour, day, moves, false)
   typed = if day == 2 {
     each("we rest", "we see the cathedral")
@@ -180,7 +181,7 @@ type Picks = List<u8> where it.size <= 12
 
 test "no rewording saves other words than were typed" (parts: (Picks, Picks, Picks, Picks)) {
   [before, words, typed, after] = [parts.0, parts.1, parts.2, parts.3].map(
-    picks => picks.map(pick => fragments[Int(pick) % fragments.size]).join("")
+    picks => strung_together(fragments, picks)
   ) else panic("there are four")
   var tour = five_days()
   listing.set_visits(edit tour, 2, [Name("Westward Ho! Beach")])

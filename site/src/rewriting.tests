@@ -1,24 +1,21 @@
 // A rewrite has to leave a sentence that can be printed.
-import ./english/linking { link_tour }
-import ./helpers/tours { five_days }
-import ./rules/proofread { proofread }
-import ./rules/prose { text_of }
+import ./helpers/changes { written }
+import ./helpers/reading { shown }
 
 // Writes a text on a day of the test tour, moves that day, and gives what it shows there.
-fn shown(text: Str, written_on: Size, moved_to: Size) -> Text {
-  var tour = five_days()
-  tour.set_prose(written_on - 1, [:words(text)])
-  link_tour(edit tour)
-  tour.move(written_on, :route, moved_to - 1)
-  text_of(proofread(tour)[moved_to - 1].pieces())
+fn shown_when_moved(text: Str, day: Size, to: Size) -> Text {
+  var tour = written(day, text)
+  tour.move(day, :route, to - 1)
+  shown(tour, day)
 }
 
 test "a sentence that began with a digit still begins with a capital" {
-  expect shown("3 days ago we saw Stonehenge.", 4, 2) == "Yesterday we saw Stonehenge."
+  expect shown_when_moved("3 days ago we saw Stonehenge.", 4, 2) == "Yesterday we saw Stonehenge."
 }
 
 test "a day that does something is still a day" {
-  expect shown("Tomorrow offers a free afternoon.", 2, 1) == "Wednesday offers a free afternoon."
+  expect shown_when_moved("Tomorrow offers a free afternoon.", 2, 1)
+    == "Wednesday offers a free afternoon."
 }
 
 test "a rewrite has a capital just when it opens a sentence" {
@@ -32,7 +29,7 @@ test "a rewrite has a capital just when it opens a sentence" {
   )
   time =
     each("3 days ago", "3 nights ago", if is_opening { "Three days ago" } else { "three days ago" })
-  text = shown("{before}{time} we saw Stonehenge.", 4, each(2, 3, 5))
+  text = shown_when_moved("{before}{time} we saw Stonehenge.", 4, each(2, 3, 5))
   first = text[before.size]
   expect first.is_digit() or (first is 'A'..='Z') == is_opening
 }
@@ -40,7 +37,7 @@ test "a rewrite has a capital just when it opens a sentence" {
 test "a day is given its weekday if it's the verb's subject, and a count if it's not" {
   before = each("", "We rest, for ", "We rest and ")
   verb = each("offers", "promises", "holds", "has", "should bring", "may bring", "can bring")
-  expect shown("{before}tomorrow {verb} more.", 2, 1) == "{before}Wednesday {verb} more."
+  expect shown_when_moved("{before}tomorrow {verb} more.", 2, 1) == "{before}Wednesday {verb} more."
   rest = each("we sail", "as usual we sail", "this all ends", "its gates swing", "Wales awaits")
-  expect shown("Tomorrow {rest}.", 2, 1) == "In two days {rest}."
+  expect shown_when_moved("Tomorrow {rest}.", 2, 1) == "In two days {rest}."
 }

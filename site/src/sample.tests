@@ -4,6 +4,7 @@ import ./english/linking { link_day }
 import ./english/passage { Passage }
 import ./english/places { Places }
 import ./english/spots { find_spots }
+import ./helpers/inputs { pick }
 import ./helpers/reading { text_with_offers }
 import ./rules/accepting { accept_rewrites }
 import ./rules/calendar { Departure, Weekday, date_at }
@@ -78,8 +79,6 @@ fn with_text(today: Size, text: Str, departs: Departure = sample.departs) -> Tou
 fn proof_of(tour: Tour, today: Size) -> Proof? {
   proofread(tour).first_where(proof => proof.day.id == sample.days[today].id)
 }
-
-fn pick(choices: [Text], number: u8) -> Text { choices[Int(number) % choices.size] }
 
 const market_words: List<Text> = [
   "market", "markets", "open", "opens", "opening", "closed", "closes", "shut", "Market", "OPEN",

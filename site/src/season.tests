@@ -4,14 +4,13 @@ import json
 import time
 import ./english/linking { link_tour }
 import ./english/reopening { read_tour }
-import ./helpers/changes { retyped }
-import ./helpers/reading { shown }
-import ./helpers/tours { five_days }
+import ./helpers/changes { retyped, written }
+import ./helpers/inputs { pick }
+import ./helpers/reading { position, proof_of, shown }
 import ./rules/accepting
 import ./rules/calendar { Weekday }
 import ./rules/names { Name }
 import ./rules/placing
-import ./rules/proofread { proofread }
 import ./rules/relinking
 import ./rules/retargeting
 import ./rules/tour { Day, Tour }
@@ -50,11 +49,9 @@ const retypings: List<Text> = [
   "TEXT",
 ]
 
-fn pick<T: Copy>(choices: [T], number: u8) -> T { choices[Int(number) % choices.size] }
-
 fn take_step(edit tour: Tour, step: Step) {
   match step {
-    :move(day, position) => tour.move(Int(day) % 6 + 1, :route, Int(position) % 8)
+    :move(day, to) => tour.move(Int(day) % 6 + 1, :route, Int(to) % 8)
     :set_aside(day) => tour.move(pick([1, 2, 3, 5], day), :spare, 0)
     :depart_later(days) =>
       tour.departs = tour.departs.plus_days(Int(days) % 9 - 4) else panic("that's within the year")
@@ -72,8 +69,6 @@ fn take_step(edit tour: Tour, step: Step) {
   link_tour(edit tour)
 }
 
-fn today_in(tour: Tour) -> Size { tour.position_of(writer) else panic("it's never set aside") }
-
 fn type_around(edit tour: Tour, retyping: Str) {
   text = shown(tour, writer)
   clause = text.strip_suffix(".") else text
@@ -82,8 +77,8 @@ fn type_around(edit tour: Tour, retyping: Str) {
 
 // Only a flagged phrase is relinked, as it would be by a writer who wants to be rid of the flag.
 fn relink(edit tour: Tour, choice: u8) {
-  today = today_in(tour)
-  at = proofread(tour)[today].spans.find_where(span => span.status is :flagged(_)) else return
+  today = position(tour, writer)
+  at = proof_of(tour, writer).spans.find_where(span => span.status is :flagged(_)) else return
   :phrase(phrase) = copy tour.days[today].prose[at] else panic("only a phrase is flagged")
 
   // To point the verb itself elsewhere is to say that some other sight is meant.
@@ -93,29 +88,22 @@ fn relink(edit tour: Tour, choice: u8) {
   relinking.relink(edit tour, today, at, pick(offered, choice))
 }
 
-fn written(text: Str) -> Tour {
-  var tour = five_days()
-  tour.set_prose(today_in(tour), [:words(text)])
-  link_tour(edit tour)
-  tour
-}
-
 fn castle_day(tour: Tour) -> Size? {
   tour.days.find_where(day => day.visits.any(visit => visit.text == "Conwy Castle"))
 }
 
 fn is_flagged(tour: Tour) -> Bool {
-  proofread(tour)[today_in(tour)].spans.any(span => span.status is :flagged(_))
+  proof_of(tour, writer).spans.any(span => span.status is :flagged(_))
 }
 
 fn has_seen_castle(tour: Tour) -> Bool {
-  castle_day(tour) is some(seen_on) and seen_on < today_in(tour)
+  castle_day(tour) is some(seen_on) and seen_on < position(tour, writer)
 }
 
 test "while the castle is still to come, no edit takes the flag off a look back at it" (
   steps: Steps,
 ) {
-  var tour = written(looks_back[each(0..looks_back.size)])
+  var tour = written(writer, looks_back[each(0..looks_back.size)])
   tour.move(3, :route, 3)
   for step in steps {
     take_step(edit tour, step)
@@ -135,7 +123,7 @@ const weekdays: List<Text> = [
 
 // What the look back at `form` has to have in it, to be true of the route as it is.
 fn true_words(tour: Tour, form: Size, seen_on: Size) -> List<Text> {
-  gap = today_in(tour) - seen_on
+  gap = position(tour, writer) - seen_on
   date = tour.departs.plus_days(seen_on) else panic("that's within the year")
   weekday = weekdays[date.weekday() - 1]
   match form {
@@ -152,7 +140,7 @@ test "whatever is done to the tour, a look back with no flag gives the castle's 
   steps: Steps,
 ) {
   form = each(0..looks_back.size)
-  var tour = written(looks_back[form])
+  var tour = written(writer, looks_back[form])
   for step in steps {
     // After a relink, the time is about whatever the writer chose.
     if step is :relink(_) { continue }
@@ -179,7 +167,7 @@ fn nights(count: Int) -> Text {
 
 // It's none if no words would make the statement true.
 fn true_filling(tour: Tour, form: Size) -> Text? {
-  today = today_in(tour)
+  today = position(tour, writer)
   is_elsewhere = tour.days.map(day => day.hotel.text != "The Crescent")
   match form {
     0 => "{tour.days.size}"
@@ -198,7 +186,7 @@ test "words stay as typed and flagged until they've been true, and are then kept
 ) {
   (form, count) = (each(0..statements.size), Int(number) % 3 + 1)
   typed = [Text("{count + 4}"), nights(count), Weekday.all[count + 2].label, "{count}"][form]
-  var tour = written(statements[form].replace("_", typed)), has_been_true = false
+  var tour = written(writer, statements[form].replace("_", typed)), has_been_true = false
   for step in [Step.accept] + steps {
     // A relink or a new clause may change what the statement is about.
     if step is :relink(_)

@@ -3,8 +3,8 @@
 import json
 import ./english/linking { link_tour }
 import ./english/reopening { read_tour }
-import ./helpers/changes { retyped }
-import ./helpers/reading { shown }
+import ./helpers/changes { retyped, written }
+import ./helpers/reading { position, shown }
 import ./helpers/tours { five_days }
 import ./rules/accepting
 import ./rules/listing
@@ -54,13 +54,11 @@ fn give(edit tour: Tour, sight: Sight, id: Int?) {
   }
 }
 
-fn today_in(tour: Tour, id: Int) -> Size { tour.position_of(id) else panic("no day is set aside") }
-
 fn take_step(edit tour: Tour, writer: Int, step: Step) {
   match step {
     :give(sight, day) => give(edit tour, sight, Int(day) % 2 + 3)
     :drop(sight) => give(edit tour, sight, none)
-    :move(day, position) => tour.move(Int(day) % 5 + 1, :route, Int(position) % 5)
+    :move(day, to) => tour.move(Int(day) % 5 + 1, :route, Int(to) % 5)
     :accept => accepting.accept_rewrites(edit tour, none)
     :type_around => tour = retyped(tour, writer, ["We rest. {shown(tour, writer)}"])
     :reopen => tour = read_tour(json.encode(tour)) else panic("it was saved just now")
@@ -75,11 +73,10 @@ test "a list is flagged just when its sights aren't all on one day, on the side 
   (writer, text) = sentences[each(0..sentences.size)]
   var tour = five_days()
   give(edit tour, :mill, 3)
-  tour.set_prose(writer - 1, [:words(text)])
-  link_tour(edit tour)
+  tour = written(writer, text, tour: tour)
   for step in steps {
     take_step(edit tour, writer, step)
-    today = today_in(tour, writer)
+    today = position(tour, writer)
     together = tour.days.find_where(
       day => [Sight.castle, :garden, :mill].all(sight => day.has_visit(Name(name_of(sight))))
     )

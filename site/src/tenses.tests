@@ -2,6 +2,7 @@
 // that has a Monday at each end, and what a guest would read is checked against the route.
 import ./english/linking { link_tour }
 import ./helpers/changes { Moves, reshuffled, written }
+import ./helpers/inputs { pick }
 import ./helpers/reading { marked_up, position }
 import ./helpers/tours { eight_days }
 import ./rules/calendar { weekday_at }
@@ -73,8 +74,6 @@ fn truth(tour: Tour, text: Str, day: Int, is_past: Bool) -> Text {
 }
 
 fn shown(tour: Tour) -> Text { marked_up(tour, 3).replace(" [reread Avebury]", "") }
-
-fn pick<T: Copy>(choices: [T], number: u8) -> T { choices[Int(number) % choices.size] }
 
 test "a weekday gives the day that its verb's tense points to, or is flagged with no new words" (
   verb: u8,

@@ -1,3 +1,4 @@
+import ../helpers/inputs { pick }
 import ../helpers/tours { five_days }
 import ../rules/accepting
 import ../rules/judge { judge }
@@ -104,8 +105,8 @@ test "what the writer chose for a weekday outlasts any typing around it" (typed:
   }
 
   var draft = Draft(tour.days[0].prose)
-  for (pick, is_before) in typed {
-    insertion = insertions[Int(pick) % insertions.size]
+  for (number, is_before) in typed {
+    insertion = pick(insertions, number)
     if is_before { before += insertion } else { after = insertion + after }
     draft.retype("{before} on {words}{after}")
   }

@@ -1,14 +1,13 @@
-import ../helpers/tours { five_days }
+import ../helpers/changes { written }
+import ../helpers/reading { position }
 import ../rules/names { Name }
 import ../rules/proofread { proofread }
-import ./linking { link_day, link_tour }
 
 // Writes a text on a day of the test tour, changes the tour, and gives the reason for each flag.
 fn reasons(day: Size, text: Str, change: fn(edit Tour)) -> List<Text> {
-  var tour = five_days()
-  tour.set_prose(day - 1, link_day(tour, day - 1, [:words(text)]))
+  var tour = written(day, text)
   change(edit tour)
-  today = tour.position_of(day) else panic("it's still on the route")
+  today = position(tour, day)
   proofread(tour)[today].spans.filter_map(span => {
     (:phrase(phrase), :flagged(problem)) = (span.piece, span.status) else return none
     flag(tour, today, phrase.meaning, problem)
@@ -43,11 +42,9 @@ test "a visit that's now today's is neither behind nor ahead" {
 
 // Writes a text on day 4 of the test tour, changes the tour, and says why it's to be reread.
 fn changes(text: Str, change: fn(edit Tour)) -> List<Text> {
-  var tour = five_days()
-  tour.set_prose(3, [:words(text)])
-  link_tour(edit tour)
+  var tour = written(4, text)
   change(edit tour)
-  today = tour.position_of(4) else panic("it's still on the route")
+  today = position(tour, 4)
   proofread(tour)[today].due.map(watch => reread(tour, today, watch))
 }
 

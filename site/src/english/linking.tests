@@ -1,3 +1,4 @@
+import ../helpers/inputs { strung_together }
 import ../helpers/tours { day, eight_days, five_days }
 import ../rules/names { Name }
 import ../rules/proofread { proofread }
@@ -240,7 +241,7 @@ const fragments: List<Text> = [
 type Picks = List<u8> where it.size <= 80
 
 test "linking never changes the text, and a second pass changes nothing" (picks: Picks, day: u8) {
-  text = picks.map(pick => fragments[Int(pick) % fragments.size]).join("")
+  text = strung_together(fragments, picks)
   (tour, today) = (five_days(), Int(day) % 5)
   linked = link_day(tour, today, [:words(text)])
   expect text_of(linked) == text
@@ -248,7 +249,7 @@ test "linking never changes the text, and a second pass changes nothing" (picks:
 }
 
 test "whatever is typed is shown as typed, until the tour changes" (picks: Picks, day: u8) {
-  text = picks.map(pick => fragments[Int(pick) % fragments.size]).join("")
+  text = strung_together(fragments, picks)
   var tour = five_days()
   today = Int(day) % 5
   tour.set_prose(today, link_day(tour, today, [:words(text)]))

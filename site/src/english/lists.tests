@@ -1,10 +1,10 @@
+import ../helpers/inputs { split_at_brackets }
 import ../helpers/tours { five_days }
 
 // The sights that are in the castle's list, for the time that's in brackets.
 fn with_castle(bracketed: Str) -> List<Text> {
   tour = five_days()
-  (before, some(rest)) = bracketed.cut('[') else panic("it has brackets")
-  (time, some(after)) = rest.cut(']') else panic("it has brackets")
+  (before, time, after) = split_at_brackets(bracketed)
   setting = Setting(tour, 1, "{before}{time}{after}")
   first = setting.passage.words_before(before.size)
   end = setting.passage.words_before(before.size + time.size)

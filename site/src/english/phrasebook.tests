@@ -1,5 +1,6 @@
 // The phrasebook is only about a phrase's own words. These tests put every kind of rewrite back in
 // its sentence, and read that afresh.
+import ../helpers/inputs { pick, split_at_brackets }
 import ../helpers/tours { five_days }
 import ../rules/meaning { Meaning }
 import ../rules/prose { Phrase }
@@ -101,11 +102,10 @@ fn ranks(written: Rank) -> List<Rank> {
 data Sentence { before: Text, phrase: Phrase, after: Text }
 
 fn linked(bracketed: Str) -> Sentence {
-  (before, some(rest)) = bracketed.cut('[') else panic("it has brackets")
-  (words, some(after)) = rest.cut(']') else panic("it has brackets")
+  (before, words, after) = split_at_brackets(bracketed)
   phrases = link_day(tour, 2, [:words("{before}{words}{after}")])
     .filter_map(piece => if piece is :phrase(phrase) { phrase } else { none })
-  expect phrases.map(phrase => phrase.text()) == [Text(words)]
+  expect phrases.map(phrase => phrase.text()) == [words]
   Sentence { before, phrase: phrases[0], after }
 }
 
@@ -135,9 +135,9 @@ test "every rewrite reads back as what it was meant to say, and keeps its capita
 
 test "so does the rewrite of a rewrite that was accepted" (picks: (u8, u8)) {
   var sentence = linked(sentences[each(0..sentences.size)])
-  for pick in [picks.0, picks.1] {
+  for number in [picks.0, picks.1] {
     choices = restatements(sentence.phrase.meaning.says)
-    sentence = sentence.saying(choices[Int(pick) % choices.size])
+    sentence = sentence.saying(pick(choices, number))
   }
 
   expect (sentence.text(), read(sentence.text()))

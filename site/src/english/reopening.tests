@@ -1,3 +1,5 @@
+import ../helpers/changes { written }
+import ../helpers/inputs { strung_together }
 import ../helpers/tours { five_days }
 import ../rules/calendar { Weekday }
 import ../rules/proofread { proofread }
@@ -41,10 +43,8 @@ const fragments: List<Text> = [
 type Picks = List<u8> where it.size <= 40
 
 test "a tour from this release opens just as it was saved" (picks: Picks, delay: u8) {
-  text = picks.map(pick => fragments[Int(pick) % fragments.size]).join("")
-  var tour = five_days()
-  tour.set_prose(0, [:words(text)])
-  link_tour(edit tour)
+  text = strung_together(fragments, picks)
+  var tour = written(1, text)
   tour.departs = tour.departs.plus_days(Int(delay) % 15 - 7) else panic("that's within the year")
   link_tour(edit tour)
   expect read_tour(json.encode(tour)) == tour

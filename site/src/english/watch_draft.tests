@@ -1,21 +1,10 @@
-import ../helpers/changes { keys, retyped }
-import ../helpers/reading { shown }
-import ../helpers/tours { five_days }
+import ../helpers/changes { keys, reshuffled, retyped, written }
+import ../helpers/reading { due_words, shown }
 import ../rules/proofread { proofread }
 import ../rules/rereading
-import ./linking { link_tour }
 
 // Writes a text on day 1, and drops the last day, so that every count in it is due.
-fn stale(text: Str) -> Tour {
-  var tour = five_days()
-  tour.set_prose(0, [:words(text)])
-  link_tour(edit tour)
-  tour.move(5, :spare, 0)
-  link_tour(edit tour)
-  tour
-}
-
-fn due(tour: Tour) -> List<Text> { proofread(tour)[0].due.map(watch => watch.words) }
+fn stale(text: Str) -> Tour { reshuffled(written(1, text), 1, [(4, 5)]) }
 
 const first = "The siege took ten days."
 const second = "The next day Dr. Foster came at 9.30 sharp."
@@ -30,32 +19,33 @@ test "a new sentence that's typed before, between or after doesn't read the othe
     (both.size, " {sentence}"),
   )
 
-  expect due(retyped(stale(both), 1, keys(both, at, words))) == ["ten days", "next day"]
+  expect due_words(retyped(stale(both), 1, keys(both, at, words))) == ["ten days", "next day"]
 }
 
 test "a key anywhere in a sentence reads that one alone" {
   at = each(0..both.size)
   if at == first.size { return }
-  expect due(retyped(stale(both), 1, keys(both, at, "x")))
+  expect due_words(retyped(stale(both), 1, keys(both, at, "x")))
     == [if at < first.size { "next day" } else { "ten days" }]
 }
 
 test "a sentence is read by a key that's taken back, or by being added to" {
-  expect due(retyped(stale(both), 1, [both.replace("siege", "sieges"), both])) == ["next day"]
-  expect due(retyped(stale("It took ten days"), 1, [
+  expect due_words(retyped(stale(both), 1, [both.replace("siege", "sieges"), both])) == ["next day"]
+  expect due_words(retyped(stale("It took ten days"), 1, [
     each("It took ten days.", "It took ten days or so"),
   ])).is_empty()
 }
 
 test "a sentence isn't read when its neighbor is deleted, or when it's cut and pasted" {
   backspaces = List.filled_by(first.size + 1, count => first[..first.size - count] + second)
-  expect due(retyped(stale(both), 1, backspaces)) == ["next day"]
-  expect due(retyped(stale(both), 1, [second, "{second} {first}"])) == ["next day", "ten days"]
-  expect due(retyped(stale(both), 1, ["Oh! {both} Well."])) == ["ten days", "next day"]
+  expect due_words(retyped(stale(both), 1, backspaces)) == ["next day"]
+  expect due_words(retyped(stale(both), 1, [second, "{second} {first}"]))
+    == ["next day", "ten days"]
+  expect due_words(retyped(stale(both), 1, ["Oh! {both} Well."])) == ["ten days", "next day"]
 }
 
 test "a sentence that's typed out again is read" {
-  expect due(retyped(stale(both), 1, [Text(first)] + keys(first, first.size, " {second}")))
+  expect due_words(retyped(stale(both), 1, [Text(first)] + keys(first, first.size, " {second}")))
     == ["ten days"]
 }
 
@@ -64,13 +54,13 @@ test "typing takes in a day's rewrites without reading the words after them" {
     stale("Our four-night tour is a five-day tour. We rest for two nights. {first} See Stonehenge.")
   text = shown(tour, 1)
   expect text.starts_with("Our four-night tour is a four-day tour")
-  expect due(retyped(tour, 1, ["{text} Oh."])) == ["ten days"]
+  expect due_words(retyped(tour, 1, ["{text} Oh."])) == ["ten days"]
 }
 
 test "of two like sentences, the one that's left is due if either was" {
   var tour = stale("{first} {first}")
   rereading.mark_read(edit tour, 0, proofread(tour)[0].due[each(0, 1)])
-  expect due(retyped(tour, 1, [first])) == ["ten days"]
+  expect due_words(retyped(tour, 1, [first])) == ["ten days"]
 }
 
 test "dismissed words stay so through typing in their sentence, until they're typed over" {
@@ -85,7 +75,7 @@ test "dismissed words stay so through typing in their sentence, until they're ty
 
   tour = retyped(tour, 1, [text])
   tour.move(4, :spare, 0)
-  expect due(tour) == left
+  expect due_words(tour) == left
 }
 
 test "no edits leave a watch off its words" (edits: List<(u8, u8, Text)>) {

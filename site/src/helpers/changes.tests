@@ -6,8 +6,9 @@ import ../rules/tour { Tour }
 import ./reading { position, proof_of }
 import ./tours { five_days }
 
-// Each is a day and where it goes, which may be off the route.
-pub type Moves = List<(u8, u8)> where it.size <= 4
+// A day and the position that it goes to. Both count from 0, and wrap around the tour's size.
+pub type Move = (u8, u8)
+pub type Moves = List<Move> where it.size <= 4
 
 pub fn written(day: Size, text: Str, take tour: Tour = five_days()) -> Tour {
   tour.set_prose(position(tour, day), [:words(text)])
@@ -29,8 +30,9 @@ pub fn keys(text: Str, at: Size, words: Str) -> List<Text> {
   List.filled_by(words.size, count => "{text[..at]}{words.first_bytes(count + 1)}{text[at..]}")
 }
 
-// The day that's written on is never set aside.
-pub fn reshuffled(take tour: Tour, day: Size, moves: [(u8, u8)], days_later: u8 = 0) -> Tour {
+// A position just past the end sets a day aside, unless it's `day`, which always stays on the
+// route.
+pub fn reshuffled(take tour: Tour, day: Size, moves: [Move], days_later: u8 = 0) -> Tour {
   size = tour.days.size + tour.spare.size
   tour.departs = tour.departs.plus_days(days_later % 8) else panic("that's within the year")
   for (moved, to) in moves {

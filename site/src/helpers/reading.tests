@@ -12,6 +12,11 @@ pub fn proof_of(tour: Tour, day: Size) -> Proof { proofread(tour)[position(tour,
 
 pub fn shown(tour: Tour, day: Size) -> Text { text_of(proof_of(tour, day).pieces()) }
 
+// The words that are due to be reread, on any day.
+pub fn due_words(tour: Tour) -> List<Text> {
+  proofread(tour).flat_map(proof => proof.due.map(watch => watch.words))
+}
+
 pub fn meanings(tour: Tour, day: Size) -> List<Meaning> {
   proof_of(tour, day)
     .pieces()
