@@ -2,7 +2,6 @@
 import ./helpers/changes { Moves, reshuffled, written }
 import ./helpers/inputs { pick }
 import ./helpers/reading { marked_up, meanings }
-import ./helpers/tours { day }
 
 const times: List<Text> = [
   "Tomorrow", "Yesterday", "Today", "Tomorrow morning", "Early tomorrow", "And tomorrow",

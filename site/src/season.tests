@@ -9,11 +9,10 @@ import ./helpers/inputs { pick }
 import ./helpers/reading { position, proof_of, shown }
 import ./rules/accepting
 import ./rules/calendar { Weekday }
-import ./rules/names { Name }
 import ./rules/placing
 import ./rules/relinking
 import ./rules/retargeting
-import ./rules/tour { Day, Tour }
+import ./rules/tour { Tour }
 
 type Step =
   | move(day: u8, position: u8)

@@ -1,7 +1,7 @@
 // Links the phrases in a day's prose that aren't linked yet. Existing links keep their words and
 // their meanings.
 import ../rules/judge { judge, locate, phrase_holds }
-import ../rules/meaning { Meaning, Saying, Target, side_of }
+import ../rules/meaning { Meaning, side_of }
 import ../rules/prose { Phrase, Piece, is_marked, is_same_link, keeps_links, spelled, text_of }
 import ../rules/tour { Tour, differs_in_prose_or_watches_alone }
 import ../rules/warnings { keeps_warnings }

@@ -1,5 +1,5 @@
 import ../helpers/inputs { strung_together }
-import ../helpers/tours { day, eight_days, five_days }
+import ../helpers/tours { eight_days, five_days }
 import ../rules/names { Name }
 import ../rules/proofread { proofread }
 import ../rules/prose { text_of }

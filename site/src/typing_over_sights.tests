@@ -4,11 +4,11 @@ import ./english/linking { link_tour }
 import ./helpers/changes { Move, Moves, reshuffled, retyped, written }
 import ./helpers/inputs { pick, strung_together }
 import ./helpers/reading { marked_up, meanings, position, proof_of, shown }
-import ./helpers/tours { day, five_days }
+import ./helpers/tours { five_days }
 import ./rules/listing
 import ./rules/meaning { Meaning, Target }
 import ./rules/names { Name }
-import ./rules/prose { Piece, text_of }
+import ./rules/prose { text_of }
 import ./rules/relinking
 import ./rules/retargeting { Choice, choices }
 import ./rules/tour { Tour }
