@@ -1,4 +1,5 @@
 import test_tabs { css, open_tab }
+import ./helpers/page_steps { from_tour_menu, move, reasons, standing, type_over }
 
 with test_tabs
 
@@ -26,6 +27,28 @@ test "the guide's experiment does what it says, and is only offered for the unto
   tab.click("Try it: swap days 2 and 3")
   expect tab.texts(css(".day h2"))[1..3] == ["Over the Mendips", "Bath on foot"]
   expect not tab.is_visible("Try it: swap days 2 and 3")
+}
+
+test "the README's example goes as it's shown" {
+  set_time_limit(120s)
+  tab = open_tab("/")
+  expect standing(tab) == ["Nothing to check"]
+  move(tab, "Steam through the mountains", -1)
+  expect standing(tab) == ["2 to check", "2 rewritten"]
+  expect tab.texts(css(".note li"))
+    == ["our last night in Conwy → our second night in Conwy", "Friday → Saturday"]
+  expect reasons(tab, 6) == ["Conwy Castle now lies ahead, on day 6, but this looks back at it."]
+
+  tab.click("Reword “yesterday” on day 5")
+  type_over(tab, "saw yesterday", "see tomorrow")
+  tab.click("Reword “tomorrow” on day 6")
+  type_over(tab, "tomorrow the railway carries", "yesterday the railway carried")
+  expect standing(tab) == ["Nothing to check"]
+
+  from_tour_menu(tab, "Copy as text")
+  copied = tab.copied() else panic("nothing was copied")
+  expect copied.contains("the castle we see tomorrow. We return to our hotel for our second night")
+  expect copied.contains("We spend Saturday morning") and not copied.contains("[")
 }
 
 test "the page fits a phone, even with flags showing and a day open" {

@@ -69,6 +69,12 @@ pub fn load_first_release_tour(tab: BrowserTab) {
 // Types over some words of a day's text, without clearing the rest.
 pub fn reword(tab: BrowserTab, day: Int, words: Str, typed: Str) {
   tab.click("Edit day {day}")
+  type_over(tab, words, typed)
+}
+
+// The same, in the day that's open, wherever its caret is.
+pub fn type_over(tab: BrowserTab, words: Str, typed: Str) {
+  tab.press("control+end")
   text = tab.value("Day’s text")
   (before, some(after)) = text.cut_text(words) else panic("the day has those words")
   for _ in 0..after.char_count() { tab.press("left") }
