@@ -10,7 +10,7 @@ import ../rules/rereading
 import ../rules/tour { Tour }
 import ./linking { link_tour }
 
-// These are written on day 4 of the test tour, which comes after the castle and the garden.
+// What is watched in a text on day 4, which comes after the castle and the garden.
 fn watched(text: Str) -> List<Text> {
   written(4, text).days[3].watches.filter(watch => not watch.is_answered).map(watch => watch.words)
 }
